@@ -1,0 +1,3 @@
+// Folds a stream of symbols into nested, counted phrases, and expands them back to the input.
+
+pub module
