@@ -1,0 +1,25 @@
+// Numbers the distinct symbols of a stream. The grammar holds only these numbers, so each symbol is
+// stored once, and the caller's functions are needed only as a symbol arrives.
+
+import ./index { Index }
+
+// A symbol's id is its position in `symbols`.
+pub type Alphabet<T: Owned + Copy> { pub readonly symbols: List<T>, ids: Index }
+
+pub fn Alphabet.new() -> Alphabet<T> { Alphabet { symbols: [], ids: Index.new() } }
+
+// Returns the id of a symbol, and keeps a copy of the symbol if it's new.
+pub fn Alphabet.intern(edit self, symbol: T, hash: u64, equal: fn(T, T) -> Bool) -> Size {
+  // Whatever the hash is, the id stands for this symbol, and earlier ids keep their meaning.
+  claim result < @symbols.size
+  claim if result < old @symbols.size {
+    equal(@symbols[result], symbol) and identical(@symbols, old @symbols)
+  } else {
+    identical(@symbols, old @symbols + [symbol])
+  }
+
+  known = @ids.find_or_add(hash, @symbols.size, id => equal(@symbols[id], symbol))
+  if known is some(id) { return id }
+  @symbols.push(symbol)
+  @symbols.size - 1
+}
