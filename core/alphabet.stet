@@ -4,12 +4,14 @@
 import ./index { Index }
 
 // A symbol's id is its position in `symbols`.
-pub type Alphabet<T: Owned + Copy> { pub readonly symbols: List<T>, ids: Index }
+pub type Alphabet<T: Copy> { pub readonly symbols: List<T>, ids: Index }
 
 pub fn Alphabet.new() -> Alphabet<T> { Alphabet { symbols: [], ids: Index.new() } }
 
 // Returns the id of a symbol, and keeps a copy of the symbol if it's new.
 pub fn Alphabet.intern(edit self, symbol: T, hash: u64, equal: fn(T, T) -> Bool) -> Size {
+  from symbol
+
   // Whatever the hash is, the id stands for this symbol, and earlier ids keep their meaning.
   claim result < @symbols.size
   claim if result < old @symbols.size {
