@@ -3,7 +3,7 @@
 pub module
 
 import ./core/alphabet { Alphabet }
-import ./core/grammar { Grammar, NodeId }
+import ./core/grammar { Grammar, NodeId, PhraseId, top }
 
 // A grammar of the phrases that repeat among the symbols that have been pushed so far.
 pub type Summary<T: Copy> { alphabet: Alphabet<T>, grammar: Grammar }
@@ -28,25 +28,44 @@ pub fn Summary.extend(edit self, symbols: [T], equal: fn(T, T) -> Bool, hash: fn
 }
 
 // The number of symbols that have been pushed.
-pub fn Summary.size(self) -> Size { @grammar.size }
+pub fn Summary.size(self) -> Int { @grammar.size_of(:phrase(top)) }
 
 // The entries at the top level, which together stand for the whole input.
 pub fn Summary.entries(self) -> Entries<T> {
-  Entries { summary: self, upcoming: @grammar.first_entry() }
+  Entries { summary: self, upcoming: @grammar.first_entry(top) }
 }
 
-// One or more consecutive copies of a symbol.
-pub data Entry<T: Copy> { symbol: read T, count: Int }
+// One or more consecutive copies of an item. Its neighbors have other items.
+pub data Entry<T: Copy> { item: Item<T>, count: Int }
 
+pub type Item<T: Copy> = symbol(read T) | phrase(Phrase<T>)
+
+// A sequence of entries that's used at least twice. It borrows its summary, because the next symbol
+// may change or remove any phrase.
+pub type Phrase<T: Copy> { summary: read Summary<T>, id: PhraseId }
+
+pub fn Phrase.entries(self) -> Entries<T> {
+  Entries { summary: @summary, upcoming: @summary.grammar.first_entry(@id) }
+}
+
+// The number of symbols that it expands to.
+pub fn Phrase.size(self) -> Int { @summary.grammar.size_of(:phrase(@id)) }
+
+// The sum of the counts of the entries that have this phrase as their item.
+pub fn Phrase.uses(self) -> Int { @summary.grammar.uses_of(@id) }
+
+// Goes through the entries of a phrase or of the top level, in order.
 pub type Entries<T: Copy> { summary: read Summary<T>, upcoming: NodeId? }
 
 pub Entries<T> is Iterator {
   fn next(edit self) -> Entry<T>? {
     node = try @upcoming
     @upcoming = @summary.grammar.entry_after(node)
-    Entry {
-      symbol: @summary.alphabet.symbols[@summary.grammar.symbol_at(node)],
-      count: @summary.grammar.count_at(node),
+    item: Item<T> = match @summary.grammar.item_at(node) {
+      :symbol(id) => :symbol(@summary.alphabet.symbols[id])
+      :phrase(id) => :phrase(Phrase { summary: @summary, id })
     }
+
+    Entry { item, count: @summary.grammar.count_at(node) }
   }
 }

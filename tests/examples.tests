@@ -1,15 +1,42 @@
-import sequitur { Summary }
+import sequitur { Entries, Summary }
 import ./helpers { summary_of }
 
-fn runs_of(input: Str) -> Text {
-  summary_of(input).entries().map(entry => "{entry.symbol}{entry.count}").join(" ")
+// Writes each phrase in place, in parentheses.
+fn nested(entries: Entries<Char>) -> Text {
+  parts = (copy entries).map(entry => {
+    item = match entry.item {
+      :symbol(symbol) => "{symbol}"
+      :phrase(phrase) => "({nested(phrase.entries())})"
+    }
+
+    if entry.count == 1 { item } else { "{item}{entry.count}" }
+  })
+
+  parts.join("")
 }
 
-test runs_of {
-  ""        => ""
-  "a"       => "a1"
-  "aaaaa"   => "a5"
-  "aabccca" => "a2 b1 c3 a1"
+fn folded(input: Str) -> Text { nested(summary_of(input).entries()) }
+
+test folded {
+  ""               => ""
+  "a"              => "a"
+  "aaaaa"          => "a5"
+  "aabccca"        => "a2bc3a"
+  "abab"           => "(ab)2"
+  "ababab"         => "(ab)3"
+  "abcdbc"         => "a(bc)d(bc)"
+  "abcabc"         => "(abc)2"
+  "abcdbcabcd"     => "(a(bc)d)(bc)(a(bc)d)"
+  "aabaab"         => "(a2b)2"
+  "aabab"          => "a2bab"
+  "abbcabbb"       => "(ab2)c(ab2)b"
+  "abababcabababc" => "((ab)3c)2"
+}
+
+test "a phrase knows its size, and a counted repeat adds its count to the uses" {
+  summary = summary_of("aabaabaabcaab")
+  :phrase(phrase) = (try summary.entries().first()).item else panic("it starts with a phrase")
+  expect phrase.size() == 3 and phrase.uses() == 4
 }
 
 expect summary_of("aabccca").size() == 7
