@@ -3,6 +3,7 @@
 pub module
 
 import ./core/alphabet { Alphabet }
+import ./core/cursor { Cursor }
 import ./core/grammar { Grammar, NodeId, PhraseId, top }
 
 // A grammar of the phrases that repeat among the symbols that have been pushed so far.
@@ -35,6 +36,11 @@ pub fn Summary.entries(self) -> Entries<T> {
   Entries { summary: self, upcoming: @grammar.first_entry(top) }
 }
 
+// The input so far, a symbol or a piece at a time.
+pub fn Summary.expand(self) -> Expansion<T> {
+  Expansion { summary: self, cursor: Cursor.new(@grammar, top) }
+}
+
 // One or more consecutive copies of an item. Its neighbors have other items.
 pub data Entry<T: Copy> { item: Item<T>, count: Int }
 
@@ -46,6 +52,11 @@ pub type Phrase<T: Copy> { summary: read Summary<T>, id: PhraseId }
 
 pub fn Phrase.entries(self) -> Entries<T> {
   Entries { summary: @summary, upcoming: @summary.grammar.first_entry(@id) }
+}
+
+// The symbols that one copy of the phrase stands for.
+pub fn Phrase.expand(self) -> Expansion<T> {
+  Expansion { summary: @summary, cursor: Cursor.new(@summary.grammar, @id) }
 }
 
 // The number of symbols that it expands to.
@@ -69,3 +80,26 @@ pub Entries<T> is Iterator {
     Entry { item, count: @summary.grammar.count_at(node) }
   }
 }
+
+// Gives a copy of each symbol of a phrase or of the whole input, in amortized constant time.
+// Its memory depends only on how deeply the phrases nest.
+pub type Expansion<T: Copy> { summary: read Summary<T>, cursor: Cursor }
+
+pub Expansion<T> is Iterator {
+  fn next(edit self) -> T? {
+    @summary.alphabet.symbols[try @cursor.next(@summary.grammar)]
+  }
+}
+
+// Returns the next symbols. There are fewer than `limit` only at the end.
+pub fn Expansion.next_piece(edit self, limit: Size) -> List<T> {
+  var piece = List<T>()
+  while piece.size < limit and @next() is some(symbol) { piece.push(symbol) }
+  piece
+}
+
+// Passes over that many symbols, or all that are left, without expanding them. It takes a step for
+// each entry that it passes, whatever that entry's size and count.
+pub fn Expansion.skip(edit self, count: Size) { @cursor.skip(@summary.grammar, count) }
+
+pub fn Expansion.symbols_left(self) -> Int { @cursor.symbols_left }

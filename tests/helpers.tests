@@ -1,11 +1,33 @@
+import random
 import sequitur { Summary }
 
 pub fn same_char(a: Char, b: Char) -> Bool { a == b }
 
 pub fn hash_char(c: Char) -> u64 { u64(Int(c)) }
 
-pub fn summary_of(input: Str) -> Summary<Char> {
+pub fn summarize(input: [Char]) -> Summary<Char> {
   var summary = Summary<Char>.new()
-  summary.extend(input.char_list(), same_char, hash_char)
+  summary.extend(input, same_char, hash_char)
   summary
+}
+
+pub fn summary_of(input: Str) -> Summary<Char> { summarize(input.char_list()) }
+
+// Makes input that's rich in runs, loops and near repeats, by copying stretches of itself.
+pub fn repetitive_input(seed: u32, size: Size) -> List<Char> {
+  var rng = random.new(seed), input = List<Char>()
+  letters = "abcde".char_list()[..2 + rng.below(4)].list()
+  longest_copy = 1 + rng.below(40)
+  while input.size < size {
+    if input.is_empty() or rng.chance(0.3) {
+      input.grow_by(1 + rng.below(3), letters[rng.below(letters.size)])
+    } else {
+      stretch = copy input[rng.below(input.size)..].first_items(1 + rng.below(longest_copy))
+      copies = if rng.chance(0.3) { 2 + rng.below(3) } else { 1 }
+      for _ in 0..copies { input.extend(stretch) }
+    }
+  }
+
+  input.truncate(size)
+  input
 }

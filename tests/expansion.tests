@@ -1,0 +1,65 @@
+import sequitur { Summary }
+import ./helpers { repetitive_input, summarize, summary_of }
+
+test "an empty summary expands to nothing" {
+  summary = summary_of("")
+  var expansion = summary.expand()
+  expansion.skip(3)
+  expect expansion.symbols_left() == 0 and expansion.next() is none
+  expect expansion.next_piece(3).is_empty()
+}
+
+test "a phrase expands to one copy of itself" {
+  summary = summary_of("abababcabababc")
+  :phrase(phrase) = (try summary.entries().first()).item else panic("it starts with a phrase")
+  expect phrase.expand().list() == "abababc".char_list()
+}
+
+type Read = one | piece(u8) | skip(u8)
+
+test "any mix of reading and skipping agrees with the input" (seed: u32, reads: List<Read>) {
+  input = repetitive_input(seed, 400)
+  summary = summarize(input)
+  var expansion = summary.expand(), at = 0
+  for step in reads {
+    match step {
+      :one => {
+        expect expansion.next() == input.get(at)
+        at += 1
+      }
+      :piece(limit) => {
+        expect expansion.next_piece(limit) == input[at..].first_items(limit)
+        at += limit
+      }
+      :skip(count) => {
+        expansion.skip(count)
+        at += count
+      }
+    }
+
+    at = min(at, input.size)
+    expect expansion.symbols_left() == input.size - at
+  }
+
+  expect (take expansion).list() == input[at..]
+}
+
+test "a skip can stop at every position" {
+  input = repetitive_input(u32(each(0..4)), 200)
+  summary = summarize(input)
+  for at in 0..=input.size {
+    var expansion = summary.expand()
+    expansion.skip(at)
+    expect (take expansion).list() == input[at..]
+  }
+}
+
+test "symbols that own their data come back whole" {
+  calls: List<Text> = ["open", "read", "read", "close", "open", "read", "read", "close"]
+  var summary = Summary<Text>.new()
+  summary.extend(calls, (a, b) => a == b, call => u64(call.size))
+
+  var expansion = summary.expand()
+  expect expansion.next_piece(5) == calls[..5]
+  expect expansion.next() == "read"
+}
