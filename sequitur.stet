@@ -50,6 +50,10 @@ pub type Item<T: Copy> = symbol(read T) | phrase(Phrase<T>)
 // may change or remove any phrase.
 pub type Phrase<T: Copy> { summary: read Summary<T>, id: PhraseId }
 
+// Tells this phrase from the summary's others, as a key in a Map. It only holds until the next
+// push.
+pub fn Phrase.id(self) -> Int { @id }
+
 pub fn Phrase.entries(self) -> Entries<T> {
   Entries { summary: @summary, upcoming: @summary.grammar.first_entry(@id) }
 }

@@ -1,0 +1,164 @@
+// Checks the rules in NOTES.md through the public interface, without trusting any size or number of
+// uses that the package keeps.
+
+import sequitur { Entries, Summary }
+import ./helpers { hash_char, repetitive_input, same_char, summarize }
+
+type PlainItem = symbol(Char) | phrase(Int)
+type PlainEntry { item: PlainItem, count: Int }
+
+// A copy of a grammar in plain lists, with what each phrase says about itself.
+type PlainGrammar { top: List<PlainEntry> = [], phrases: Map<Int, PlainPhrase> = Map() }
+type PlainPhrase { entries: List<PlainEntry>, size: Int, uses: Int }
+
+fn plain_grammar(summary: Summary<Char>) -> PlainGrammar {
+  var phrases = Map<Int, PlainPhrase>()
+  top = plain_entries(summary.entries(), edit phrases)
+  PlainGrammar { top, phrases }
+}
+
+fn plain_entries(entries: Entries<Char>, edit phrases: Map<Int, PlainPhrase>) -> List<PlainEntry> {
+  (copy entries).map(entry => match entry.item {
+    :symbol(symbol) => PlainEntry { item: :symbol(symbol), count: entry.count }
+    :phrase(phrase) => {
+      if not phrases.has(phrase.id()) {
+        body = plain_entries(phrase.entries(), edit phrases)
+        phrases[phrase.id()] = PlainPhrase {
+          entries: body,
+          size: phrase.size(),
+          uses: phrase.uses(),
+        }
+      }
+
+      PlainEntry { item: :phrase(phrase.id()), count: entry.count }
+    }
+  })
+}
+
+fn PlainGrammar.expand(self, entries: [PlainEntry]) -> List<Char> {
+  var symbols = List<Char>()
+  for entry in entries {
+    once: List<Char> = match entry.item {
+      :symbol(symbol) => [symbol]
+      :phrase(id) => @expand(@phrases[id].entries)
+    }
+
+    for _ in 0..entry.count { symbols.extend(once) }
+  }
+
+  symbols
+}
+
+fn expect_rules(summary: Summary<Char>, input: [Char]) {
+  plain = plain_grammar(summary)
+  expect plain.expand(plain.top) == input
+  expect summary.expand().list() == input and summary.size() == input.size
+
+  var uses = Map<Int, Int>(), pairs = Set<(PlainEntry, PlainEntry)>()
+  for entries in [plain.top] + plain.phrases.map((_, phrase) => phrase.entries) {
+    for at, entry in entries {
+      expect entry.count >= 1
+      if entry.item is :phrase(id) { uses.get_or_insert(id, 0) += entry.count }
+      next = entries.get(at + 1) else continue
+      expect entry.item != next.item
+      expect not pairs.has((entry, next))
+      pairs.add((entry, next))
+    }
+  }
+
+  for id, phrase in plain.phrases {
+    expect uses[id] >= 2 and phrase.uses == uses[id]
+    expect phrase.entries.size >= 2 and phrase.size == plain.expand(phrase.entries).size
+  }
+}
+
+fn expect_rules_of_continuations(summary: Summary<Char>, input: [Char], letters: Str, size: Int) {
+  expect_rules(summary, input)
+  if input.size == size { return }
+  for letter in letters.chars {
+    var longer = copy summary
+    longer.push(letter, same_char, hash_char)
+    expect_rules_of_continuations(longer, input + [letter], letters, size)
+  }
+}
+
+test "the rules hold for every short input" {
+  set_time_limit(120s)
+  (letters, size) = each(("ab", 13), ("abc", 8))
+  expect_rules_of_continuations(Summary.new(), [], letters, size)
+}
+
+test "the rules hold after each symbol of repetitive input" (seed: u32) {
+  set_time_limit(120s)
+  input = repetitive_input(seed, 150)
+  var summary = Summary<Char>.new()
+  for at, symbol in input {
+    summary.push(symbol, same_char, hash_char)
+    expect_rules(summary, input[..at + 1])
+  }
+}
+
+test "the rules hold for long input" {
+  input = repetitive_input(u32(each(0..8)), 20_000)
+  expect_rules(summarize(input), input)
+}
+
+test "the rules hold for any symbols" (input: List<Char>) { expect_rules(summarize(input), input) }
+
+test "the grammar is the same however the input is divided" (seed: u32, sizes: List<u8>) {
+  input = repetitive_input(seed, 400)
+  var summary = Summary<Char>.new(), at = 0
+  for size in sizes {
+    piece = input[at..].first_items(Int(size) % 32)
+    summary.extend(piece, same_char, hash_char)
+    at += piece.size
+    expect summary.expand().list() == input[..at]
+  }
+
+  for symbol in input[at..] { summary.push(symbol, same_char, hash_char) }
+  expect plain_grammar(summary) == plain_grammar(summarize(input))
+}
+
+test "a constant hash gives the same grammar" (seed: u32) {
+  input = repetitive_input(seed, 200)
+  var summary = Summary<Char>.new()
+  summary.extend(input, same_char, _ => 7)
+  expect plain_grammar(summary) == plain_grammar(summarize(input))
+}
+
+test "a hash that changes between calls loses no input" (seed: u32) {
+  input = repetitive_input(seed, 200)
+  var summary = Summary<Char>.new()
+  for at, symbol in input { summary.push(symbol, same_char, _ => u64(at % 3)) }
+  expect summary.expand().list() == input
+}
+
+test "the first of the symbols that are equal stands for them all" {
+  var summary = Summary<Char>.new()
+  letters = "AbaB".char_list()
+  summary.extend(
+    letters,
+    (a, b) => a.lower_ascii() == b.lower_ascii(),
+    c => hash_char(c.lower_ascii()),
+  )
+  expect summary.expand().list() == "AbAb".char_list()
+}
+
+test "a symbol that isn't equal to itself comes back each time" {
+  var summary = Summary<F64>.new()
+  summary.extend([0.0 / 0.0, 1.0, 0.0 / 0.0], (a, b) => a == b, x => x.bits())
+  expect summary.expand().map(x => x.is_nan()) == [true, false, true]
+}
+
+test "a loop's grammar stops growing, whatever comes before it" (seed: u32, start: u8, size: u8) {
+  input = repetitive_input(seed, 100)
+  body = input[Int(start) % 50..][..1 + Int(size) % 30]
+  var summary = summarize(input), sizes = List<Int>()
+  for _ in 0..2 {
+    for _ in 0..60 { summary.extend(body, same_char, hash_char) }
+    plain = plain_grammar(summary)
+    sizes.push(plain.top.size + plain.phrases.values().sum(phrase => phrase.entries.size))
+  }
+
+  expect sizes[1] <= sizes[0]
+}
