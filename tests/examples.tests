@@ -1,19 +1,5 @@
-import sequitur { Entries, Summary }
-import ./helpers { summary_of }
-
-// Writes each phrase in place, in parentheses.
-fn nested(entries: Entries<Char>) -> Text {
-  parts = (copy entries).map(entry => {
-    item = match entry.item {
-      :symbol(symbol) => "{symbol}"
-      :phrase(phrase) => "({nested(phrase.entries())})"
-    }
-
-    if entry.count == 1 { item } else { "{item}{entry.count}" }
-  })
-
-  parts.join("")
-}
+import sequitur { Summary }
+import ./helpers { nested, summary_of }
 
 fn folded(input: Str) -> Text { nested(summary_of(input).entries()) }
 

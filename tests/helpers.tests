@@ -1,5 +1,5 @@
 import random
-import sequitur { Summary }
+import sequitur { Entries, Summary }
 
 pub fn same_char(a: Char, b: Char) -> Bool { a == b }
 
@@ -12,6 +12,20 @@ pub fn summarize(input: [Char]) -> Summary<Char> {
 }
 
 pub fn summary_of(input: Str) -> Summary<Char> { summarize(input.char_list()) }
+
+// Writes each phrase in place, in parentheses.
+pub fn nested(entries: Entries<Char>) -> Text {
+  parts = (copy entries).map(entry => {
+    item = match entry.item {
+      :symbol(symbol) => "{symbol}"
+      :phrase(phrase) => "({nested(phrase.entries())})"
+    }
+
+    if entry.count == 1 { item } else { "{item}{entry.count}" }
+  })
+
+  parts.join("")
+}
 
 // Makes input that's rich in runs, loops and near repeats, by copying stretches of itself.
 pub fn repetitive_input(seed: u32, size: Size) -> List<Char> {

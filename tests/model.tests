@@ -1,0 +1,101 @@
+// Compares the package with a plain version, which searches its whole grammar for each rewrite.
+
+import ./helpers { nested, repetitive_input, summarize }
+
+type Item = symbol(Char) | phrase(Int)
+type Entry { item: Item, count: Int = 1 }
+
+// The first body is the top level. A phrase that's gone has an empty one.
+type Model { bodies: List<List<Entry>> = [[]] }
+
+fn Model.push(edit self, symbol: Char) {
+  @bodies[0].push(Entry { item: :symbol(symbol) })
+  while @dissolve_a_phrase() or @merge_neighbors() or @fold_a_pair() {}
+}
+
+fn Model.dissolve_a_phrase(edit self) -> Bool {
+  var uses = List.filled(@bodies.size, 0)
+  for body in @bodies {
+    for entry in body {
+      if entry.item is :phrase(id) { uses[id] += entry.count }
+    }
+  }
+
+  phrase = uses.find(1) else return false
+  @replace_all([Entry { item: :phrase(phrase) }], replace(edit @bodies[phrase], []), phrase)
+  true
+}
+
+fn Model.merge_neighbors(edit self) -> Bool {
+  for edit body in @bodies {
+    for at in 1..body.size {
+      if body[at - 1].item == body[at].item {
+        second = body.remove(at)
+        body[at - 1].count += second.count
+        return true
+      }
+    }
+  }
+
+  false
+}
+
+fn Model.fold_a_pair(edit self) -> Bool {
+  pair = @repeated_pair() else return false
+  phrase = @bodies.find(pair) else @bodies.size
+  if phrase == @bodies.size { @bodies.push(pair) }
+  @replace_all(pair, [Entry { item: :phrase(phrase) }], phrase)
+  true
+}
+
+fn Model.repeated_pair(self) -> List<Entry>? {
+  var seen = Set<(Entry, Entry)>()
+  for body in @bodies {
+    for at in 1..body.size {
+      if seen.has((body[at - 1], body[at])) { return copy body[at - 1..at + 1] }
+      seen.add((body[at - 1], body[at]))
+    }
+  }
+
+  none
+}
+
+fn Model.replace_all(edit self, before: [Entry], after: [Entry], except_in: Int) {
+  for id in 0..@bodies.size {
+    if id == except_in { continue }
+    var rewritten = List<Entry>(), at = 0
+    while at < @bodies[id].size {
+      if @bodies[id][at..].first_items(before.size) == before {
+        rewritten.extend(after)
+        at += before.size
+      } else {
+        rewritten.push(@bodies[id][at])
+        at += 1
+      }
+    }
+
+    @bodies[id] = rewritten
+  }
+}
+
+fn Model.nested(self, id: Int) -> Text {
+  parts = @bodies[id].map(entry => {
+    item = match entry.item {
+      :symbol(symbol) => "{symbol}"
+      :phrase(inner) => "({@nested(inner)})"
+    }
+
+    if entry.count == 1 { item } else { "{item}{entry.count}" }
+  })
+
+  parts.join("")
+}
+
+test "it finds the same phrases as the plain version" (seed: u32) {
+  set_time_limit(120s)
+  input = repetitive_input(seed, 200)
+  var model = Model {}
+  for symbol in input { model.push(symbol) }
+  summary = summarize(input)
+  expect nested(summary.entries()) == model.nested(0)
+}
