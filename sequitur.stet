@@ -3,6 +3,7 @@
 pub module
 
 import ./core/alphabet { Alphabet }
+import ./core/census
 import ./core/cursor { Cursor }
 import ./core/grammar { Grammar, NodeId, PhraseId, top }
 
@@ -40,6 +41,51 @@ pub fn Summary.entries(self) -> Entries<T> {
 pub fn Summary.expand(self) -> Expansion<T> {
   Expansion { summary: self, cursor: Cursor.new(@grammar, top) }
 }
+
+// Every phrase, each before all those that it uses. It takes time in proportion to the grammar.
+pub fn Summary.phrases(self) -> List<CountedPhrase<T>> {
+  census.occurrences(@grammar)[1..].map(((id, occurrences)) => {
+    CountedPhrase { phrase: Phrase { summary: self, id }, occurrences }
+  })
+}
+
+// Writes out the grammar, with a line for the top level and one for each phrase, in the order of
+// `phrases`. `show` writes a symbol. For "abababcabababc", the lines are "top = #1^2", "#1 = #2^3
+// c" and "#2 = a b". This is for people to read, so nothing is escaped.
+pub fn Summary.describe(self, show: fn(T) -> Text) -> Text {
+  phrases = @phrases().map(counted => counted.phrase)
+  var numbers = Map<Int, Int>()
+  for at, phrase in phrases { numbers[phrase.id] = at + 1 }
+
+  var lines = "top ={describe_entries(@entries(), numbers, show)}"
+  for phrase in phrases {
+    lines.add("\n#{numbers[phrase.id]} ={describe_entries(phrase.entries(), numbers, show)}")
+  }
+
+  lines
+}
+
+fn describe_entries<T: Copy>(
+  entries: Entries<T>,
+  numbers: Map<Int, Int>,
+  show: fn(T) -> Text,
+) -> Text {
+  var line = ""
+  for entry in copy entries {
+    match entry.item {
+      :symbol(symbol) => line.add(" {show(symbol)}")
+      :phrase(phrase) => line.add(" #{numbers[phrase.id]}")
+    }
+
+    if entry.count > 1 { line.add("^{entry.count}") }
+  }
+
+  line
+}
+
+// `occurrences` is the number of copies of the phrase that an expansion of the input goes through.
+// The same symbols may also occur in places where the grammar groups them differently.
+pub data CountedPhrase<T: Copy> { phrase: Phrase<T>, occurrences: Int }
 
 // One or more consecutive copies of an item. Its neighbors have other items.
 pub data Entry<T: Copy> { item: Item<T>, count: Int }

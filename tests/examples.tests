@@ -19,6 +19,15 @@ test folded {
   "abababcabababc" => "((ab)3c)2"
 }
 
+fn described(input: Str) -> Text { summary_of(input).describe(symbol => "{symbol}") }
+
+test described {
+  ""               => "top ="
+  "aab"            => "top = a^2 b"
+  "abababcabababc" => "top = #1^2\n#1 = #2^3 c\n#2 = a b"
+  "bcxabcdabcd"    => "top = #2 x #1^2\n#1 = a #2 d\n#2 = b c"
+}
+
 test "a phrase knows its size, and a counted repeat adds its count to the uses" {
   summary = summary_of("aabaabaabcaab")
   :phrase(phrase) = (try summary.entries().first()).item else panic("it starts with a phrase")

@@ -119,6 +119,34 @@ test "the grammar is the same however the input is divided" (seed: u32, sizes: L
   expect plain_grammar(summary) == plain_grammar(summarize(input))
 }
 
+fn PlainGrammar.count_occurrences(self, entries: [PlainEntry], edit counts: Map<Int, Int>) {
+  for entry in entries {
+    :phrase(id) = entry.item else continue
+    for _ in 0..entry.count {
+      counts.increment(id)
+      @count_occurrences(@phrases[id].entries, edit counts)
+    }
+  }
+}
+
+test "each phrase is listed once, outermost first, with its occurrences" (seed: u32) {
+  summary = summarize(repetitive_input(seed, 400))
+  plain = plain_grammar(summary)
+  var expected = Map<Int, Int>(), listed = Map<Int, Int>()
+  plain.count_occurrences(plain.top, edit expected)
+
+  for counted in summary.phrases() {
+    id = counted.phrase.id()
+    expect not listed.has(id)
+    listed[id] = counted.occurrences
+    entries = plain.phrases[id].entries
+    expect not entries.any(entry => entry.item is :phrase(inner) and listed.has(inner))
+    expect counted.phrase.expand().list() == plain.expand(entries)
+  }
+
+  expect listed == expected
+}
+
 test "a constant hash gives the same grammar" (seed: u32) {
   input = repetitive_input(seed, 200)
   var summary = Summary<Char>.new()
