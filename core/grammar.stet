@@ -59,9 +59,7 @@ pub fn Grammar.new() -> Grammar {
 
 // Adds a symbol to the end of the input.
 pub fn Grammar.append(edit self, symbol: Size) {
-  head = @phrases[top].head
-  @phrases[top].size += 1
-  @insert_between(@nodes[head].previous, head, symbol)
+  @add_last_entry(symbol)
   while @unchecked.pop() is some(node) { @check_pair(node) }
 }
 
@@ -87,6 +85,12 @@ pub fn Grammar.size_of(self, item: Item) -> Int {
 }
 
 pub fn Grammar.uses_of(self, phrase: PhraseId) -> Int { @phrases[phrase].uses }
+
+fn Grammar.add_last_entry(edit self, symbol: Size) {
+  head = @phrases[top].head
+  @phrases[top].size += 1
+  @insert_between(@nodes[head].previous, head, symbol)
+}
 
 // Puts a pair in the index, or makes the rewrite that it calls for. Since the node was queued, it
 // may have been released, reused or checked, all of which are harmless.

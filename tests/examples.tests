@@ -52,3 +52,22 @@ test "a symbol that owns its data needn't outlive the summary" {
 
   expect summary.entries().map(entry => entry.count) == [4, 4]
 }
+
+test "each symbol is hashed once, and only compared with those that have its hash" {
+  var summary = Summary<Int>.new(), hashes = 0, comparisons = 0
+  for n in 0..1000 {
+    summary.push(
+      n % 300,
+      (a, b) => {
+        comparisons += 1
+        a == b
+      },
+      symbol => {
+        hashes += 1
+        u64(symbol)
+      },
+    )
+  }
+
+  expect hashes == 1000 and comparisons == 700
+}

@@ -1,0 +1,80 @@
+// Times the package on streams of several shapes, and checks that each expands to its input. The
+// argument is the number of symbols in each stream.
+
+import random
+import sequitur { Summary }
+
+type Shape =
+  | one_run
+  | nested_loops
+  | fibonacci
+  | growing_prefixes
+  | coin_flips
+  | random_bytes
+  | all_different
+
+fn stream(shape: Shape, size: Size) -> List<u64> {
+  var rng = random.new(1), symbols = List<u64>()
+  while symbols.size < size {
+    match shape {
+      :one_run => symbols.push(0)
+      :nested_loops => {
+        symbols.extend([0, 1, 2])
+        for _ in 0..1 + rng.below(8) { symbols.extend([3, 4, 4, 4, 5, 6]) }
+      }
+      :fibonacci => symbols = if symbols.is_empty() { [0] } else { symbols.flat_map(grown) }
+      // Each prefix is a phrase inside the next, so these nest thousands deep.
+      :growing_prefixes => for symbol in 0..=(2 * symbols.size).isqrt() + 1 {
+        symbols.push(u64(symbol))
+      }
+      :coin_flips => symbols.push(u64(rng.below(2)))
+      :random_bytes => symbols.push(u64(rng.below(256)))
+      // These look like the addresses of pages, and each is its own hash.
+      :all_different => symbols.push(u64(symbols.size) * 4096)
+    }
+  }
+
+  symbols.truncate(size)
+  symbols
+}
+
+// One step of the Fibonacci word, which repeats at every scale but never settles into a loop.
+fn grown(symbol: u64) -> List<u64> {
+  if symbol == 0 { [0, 1] } else { [0] }
+}
+
+fn measure(shape: Shape, size: Size) -> Bool {
+  input = stream(shape, size)
+  var summary = Summary<u64>.new()
+  started = Clock.monotonic()
+  summary.extend(input, (a, b) => a == b, symbol => symbol)
+  pushed = Clock.monotonic()
+  output = summary.expand().list()
+  expanded = Clock.monotonic()
+
+  phrases = summary.phrases()
+  entries = summary.entries().count() + phrases.sum(counted => counted.phrase.entries().count())
+  push_time = (pushed - started).micros() * 1000 / size
+  expand_time = (expanded - pushed).micros() * 1000 / size
+  Console.print(
+    "{shape.name}: {push_time} ns a push, {expand_time} ns to expand a symbol, {phrases.size} phrases, {entries} entries"
+  )
+  output == input
+}
+
+fn main() -> u8 {
+  size = Env.args().first()?.to_int() else 0
+  if size < 1 {
+    Log.line("usage: bench SYMBOLS")
+    return 2
+  }
+
+  for shape in Shape.all {
+    if not measure(shape, size) {
+      Log.line("{shape.name} didn't expand to its input")
+      return 1
+    }
+  }
+
+  0
+}
