@@ -1,7 +1,7 @@
 // A hash table of ids, whose keys are kept elsewhere. The caller supplies each key's hash and says
 // which id matches it, which a Map can't do with functions that arrive with each call.
 //
-// It uses linear probing, and is never more than half full.
+// It uses linear probing, and is never more than three quarters full.
 
 import hint
 
@@ -34,7 +34,7 @@ pub fn Index.find_or_add(edit self, hash: u64, new_id: Size, matches: fn(Int) ->
 
   @slots[at] = Slot { hash: scrambled, id: new_id }
   @size += 1
-  if @size * 2 > @slots.size { @grow() }
+  if @size * 4 > @slots.size * 3 { @grow() }
   none
 }
 
