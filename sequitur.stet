@@ -19,7 +19,12 @@ pub fn Summary.new() -> Summary<T> { Summary { alphabet: Alphabet.new(), grammar
 pub fn Summary.push(edit self, symbol: T, equal: fn(T, T) -> Bool, hash: fn(T) -> u64) {
   from symbol
 
-  @grammar.append(@alphabet.intern(symbol, hash(symbol), equal))
+  symbol_hash = hash(symbol)
+
+  // Pairs are hashed by their ids, which anyone can predict. With this seed, a caller's keyed hash
+  // also keeps hostile input from making pairs collide.
+  if @size() == 0 { @grammar.set_seed(symbol_hash) }
+  @grammar.append(@alphabet.intern(symbol, symbol_hash, equal))
 }
 
 // Pushes each of the symbols in turn.

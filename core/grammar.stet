@@ -49,12 +49,20 @@ pub type Grammar {
   spare_phrases: List<PhraseId> = [],
   pairs: Index = Index.new(),
   unchecked: List<NodeId> = [],
+  seed: u64 = 0,
 }
 
 pub fn Grammar.new() -> Grammar {
   var grammar = Grammar {}
   _ = grammar.add_phrase(0)
   grammar
+}
+
+// Changes which pairs collide in the index, and has no effect on the grammar.
+pub fn Grammar.set_seed(edit self, seed: u64) {
+  require @pairs.size == 0
+
+  @seed = seed
 }
 
 // Adds a symbol to the end of the input.
@@ -99,8 +107,8 @@ fn Grammar.check_pair(edit self, first: NodeId) {
   pair = pair_at(@nodes, first)
   if pair.first_code == pair.second_code { return @merge(first) }
 
-  twin =
-    @pairs.find_or_add(pair_hash(pair), first, other => pair_at(@nodes, other) == pair) else return
+  hash = pair_hash(pair, @seed)
+  twin = @pairs.find_or_add(hash, first, other => pair_at(@nodes, other) == pair) else return
   if twin != first { @fold(first, twin) }
 }
 
@@ -237,12 +245,12 @@ fn pair_at(nodes: [Node], node: NodeId) -> Pair {
 
 // Takes the pair that starts at a node out of the index, if it's there.
 fn Grammar.forget_pair(edit self, node: NodeId) {
-  if @starts_pair(node) { @pairs.remove(pair_hash(pair_at(@nodes, node)), node) }
+  if @starts_pair(node) { @pairs.remove(pair_hash(pair_at(@nodes, node), @seed), node) }
 }
 
-fn pair_hash(pair: Pair) -> u64 {
+fn pair_hash(pair: Pair, seed: u64) -> u64 {
   first = entry_hash(pair.first_code, pair.first_count)
-  scramble(first) +% entry_hash(pair.second_code, pair.second_count)
+  scramble(first ^ seed) +% entry_hash(pair.second_code, pair.second_count)
 }
 
 fn entry_hash(code: Code, count: Int) -> u64 {

@@ -37,3 +37,19 @@ test "a loop that keeps running needs no more memory" {
 
   expect sizes[0] == sizes[1]
 }
+
+test "pairs that were chosen to collide under one seed don't under another" {
+  var crowded = List<Pair>()
+  for first_code in 0..200 {
+    for second_code in 0..200 {
+      pair = Pair { first_code, first_count: 1, second_code, second_count: 1 }
+      if home(pair, 0) == 0 { crowded.push(pair) }
+    }
+  }
+
+  expect crowded.size > 100
+  expect Set.of(crowded.map(pair => home(pair, 1))).size > crowded.size / 2
+}
+
+// Where a pair belongs in an index of 256 slots.
+fn home(pair: Pair, seed: u64) -> u64 { scramble(pair_hash(pair, seed)) % 256 }
