@@ -55,8 +55,8 @@ pub fn Summary.phrases(self) -> List<CountedPhrase<T>> {
 }
 
 // Writes out the grammar, with a line for the top level and one for each phrase, in the order of
-// `phrases`. `show` writes a symbol. For "abababcabababc", the lines are "top = #1^2", "#1 = #2^3
-// c" and "#2 = a b". This is for people to read, so nothing is escaped.
+// `phrases`. A line such as "#1 = #2^3 c" says that phrase 1 is three copies of phrase 2 and then a
+// c. `show` writes a symbol. This is for people to read, so nothing is escaped.
 pub fn Summary.describe(self, show: fn(T) -> Text) -> Text {
   phrases = @phrases().map(counted => counted.phrase)
   var numbers = Map<Int, Int>()
