@@ -1,0 +1,23 @@
+import system { FakeLog, FakeStdout }
+
+test "it finds the loops and the motifs" {
+  var stdout = FakeStdout.new()
+  with Console = edit stdout, Log = FakeLog.new() { main() }
+  expect stdout.out.utf8_lossy() == """
+    A trace of 50402 calls:
+    top = start #1^200 exit
+    #1 = open #2^50 close
+    #2 = read parse^3 write
+    After 25199 calls: write close open read
+
+    Twinkle, Twinkle, Little Star:
+    top = #2 #1^2 #2
+    #1 = G^2 #3 D
+    #2 = C^2 G^2 A^2 G #3 D^2 C
+    #3 = F^2 E^2
+    2 times: G G F F E E D
+    2 times: C C G G A A G F F E E D D C
+    4 times: F F E E
+
+    """
+}
