@@ -11,3 +11,11 @@
 5. Consecutive copies of a symbol or a phrase are one entry with a count.
 6. Twice the input takes about twice the time, if my hash is well behaved.
 7. A poor hash only costs me time. It never makes two different symbols into one.
+
+## Other rules
+- A pair only repeats if its counts do too, so `a^2 b` and `a b` don't share a phrase.
+- A phrase has at least two entries. A run of one symbol is just an entry with a count.
+- A hash that gives equal symbols different values may miss repeats, but the expansion is still exact. So is that of a symbol that isn't equal to itself, such as NaN.
+- Reading or skipping past the end of an expansion stops at the end, and isn't an error.
+- A phrase's occurrences count only the places where the grammar uses it, and not every place where its symbols appear.
+- The numbers in `describe` are positions in `phrases()`, counted from 1, and aren't ids.
