@@ -3,8 +3,6 @@
 //
 // It uses linear probing, and is never more than three quarters full.
 
-import hint
-
 const vacant = -1
 const first_capacity = 8
 
@@ -62,7 +60,6 @@ pub fn Index.remove(edit self, hash: u64, id: Size) {
 }
 
 fn Index.grow(edit self) {
-  hint.no_inline()
   capacity = @slots.size * 2
   for slot in replace(edit @slots, List.filled(capacity, Slot {})) {
     if slot.id == vacant { continue }
