@@ -1,0 +1,228 @@
+// Compares the package with the textbook form of the algorithm, which is quick enough for long
+// input.
+//
+// Each phrase is a ring of doubly linked nodes, which starts and ends at its head. Every new pair
+// is checked, and any rewrite may happen anywhere in the grammar.
+
+import random
+import sequitur { Entries, Summary }
+import ./helpers { repetitive_input, summarize }
+
+type Item = symbol(Int) | phrase(Int)
+
+// Only an entry has a count above 0. A head's item is its own phrase.
+type Node { previous: Int, next: Int, item: Item, count: Int }
+type Phrase { head: Int, size: Int, uses: Int }
+type Pair = (Item, Int, Item, Int)
+
+// The first phrase is the top level. Each pair is known by its first node, and is either in `pairs`
+// or in `unchecked`.
+type Linked {
+  nodes: List<Node> = [Node { previous: 0, next: 0, item: :phrase(0), count: 0 }],
+  phrases: List<Phrase> = [Phrase { head: 0, size: 0, uses: 0 }],
+  pairs: Map<Pair, Int> = Map(),
+  unchecked: List<Int> = [],
+}
+
+fn Linked.push(edit self, symbol: Int) {
+  @insert_between(@nodes[0].previous, 0, :symbol(symbol))
+  while @unchecked.pop() is some(node) { @check_pair(node) }
+}
+
+fn Linked.check_pair(edit self, first: Int) {
+  pair = @pair_at(first) else return
+  if pair.0 == pair.2 { return @merge(first) }
+  twin = @pairs.get_or_insert(pair, first)
+  if twin != first { @fold(first, twin) }
+}
+
+fn Linked.merge(edit self, first: Int) {
+  Node { previous: before, next: second, .. } = @nodes[first]
+  @forget_pair(before)
+  @forget_pair(second)
+  @nodes[first].count += @nodes[second].count
+  @join(first, @nodes[second].next)
+  @unchecked.push(before)
+  @nodes[second].count = 0
+}
+
+fn Linked.fold(edit self, first: Int, twin: Int) {
+  phrase = @phrase_filled_by(twin) else { @extract_phrase(twin) }
+  second = @nodes[first].next
+  @replace_pair(first, phrase)
+  for entry in [first, second] {
+    if @nodes[entry].item is :phrase(inner) { @phrases[inner].uses -= @nodes[entry].count }
+    @nodes[entry].count = 0
+  }
+
+  for entry in [twin, @nodes[twin].next] {
+    if @nodes[entry].item is :phrase(inner) and @phrases[inner].uses == 1 {
+      @dissolve(inner, entry)
+    }
+  }
+}
+
+fn Linked.phrase_filled_by(self, first: Int) -> Int? {
+  before = @nodes[first].previous
+  after = @nodes[@nodes[first].next].next
+  if before == after and @nodes[before].item is :phrase(phrase) { phrase } else { none }
+}
+
+fn Linked.extract_phrase(edit self, first: Int) -> Int {
+  second = @nodes[first].next
+  phrase = @phrases.size
+  head = @add_node(:phrase(phrase), 0)
+  @phrases.push(Phrase { head, size: @entry_size(first) + @entry_size(second), uses: 0 })
+  @replace_pair(first, phrase)
+  @link(head, first)
+  @link(second, head)
+  phrase
+}
+
+fn Linked.replace_pair(edit self, first: Int, phrase: Int) {
+  Node { previous: before, next: second, .. } = @nodes[first]
+  @forget_pair(before)
+  @forget_pair(second)
+  @insert_between(before, @nodes[second].next, :phrase(phrase))
+  @phrases[phrase].uses += 1
+}
+
+fn Linked.dissolve(edit self, phrase: Int, only_use: Int) {
+  before = @nodes[only_use].previous
+  head = @phrases[phrase].head
+  @forget_pair(before)
+  @forget_pair(only_use)
+  @join(@nodes[head].previous, @nodes[only_use].next)
+  @join(before, @nodes[head].next)
+  @nodes[only_use].count = 0
+  @phrases[phrase].uses = 0
+}
+
+fn Linked.insert_between(edit self, before: Int, after: Int, item: Item) {
+  entry = @add_node(item, 1)
+  @join(entry, after)
+  @join(before, entry)
+}
+
+fn Linked.join(edit self, first: Int, second: Int) {
+  @link(first, second)
+  if @pair_at(first) is not none { @unchecked.push(first) }
+}
+
+fn Linked.link(edit self, first: Int, second: Int) {
+  @nodes[first].next = second
+  @nodes[second].previous = first
+}
+
+fn Linked.add_node(edit self, item: Item, count: Int) -> Int {
+  @nodes.push(Node { previous: @nodes.size, next: @nodes.size, item, count })
+  @nodes.size - 1
+}
+
+fn Linked.entry_size(self, entry: Int) -> Int {
+  node = @nodes[entry]
+  if node.item is :phrase(id) { @phrases[id].size * node.count } else { node.count }
+}
+
+fn Linked.pair_at(self, node: Int) -> Pair? {
+  first = @nodes[node]
+  second = @nodes[first.next]
+  if first.count == 0 or second.count == 0 { return none }
+  (first.item, first.count, second.item, second.count)
+}
+
+fn Linked.forget_pair(edit self, node: Int) {
+  if @pair_at(node) is some(pair) and @pairs.get(pair) == node { _ = @pairs.swap_remove(pair) }
+}
+
+// All that a caller can see of a phrase. Entries name a phrase by its position in the listing.
+type Listed { entries: List<(Item, Int)>, size: Int, uses: Int, occurrences: Int }
+
+fn Linked.entries(self, phrase: Int) -> List<(Item, Int)> {
+  var entries = List<(Item, Int)>(), node = @nodes[@nodes[@phrases[phrase].head].next]
+  while node.count > 0 {
+    entries.push((node.item, node.count))
+    node = @nodes[node.next]
+  }
+
+  entries
+}
+
+// The top level, and then each phrase once all its uses have been listed.
+fn Linked.listing(self, input_size: Int) -> List<Listed> {
+  var order: List<Int> = [0], positions = List.filled(@phrases.size, 0), at = 0
+  var uses = List.filled(@phrases.size, 0), occurrences = List.filled(@phrases.size, 0)
+  occurrences[0] = 1
+  while order.get(at) is some(outer) {
+    positions[outer] = at
+    at += 1
+    for (item, count) in @entries(outer) {
+      :phrase(inner) = item else continue
+      uses[inner] += count
+      occurrences[inner] += count * occurrences[outer]
+      if uses[inner] == @phrases[inner].uses { order.push(inner) }
+    }
+  }
+
+  order.map(id => Listed {
+    entries: @entries(id).map(((item, count)) => {
+      (if item is :phrase(inner) { Item.phrase(positions[inner]) } else { item }, count)
+    }),
+    size: if id == 0 { input_size } else { @phrases[id].size },
+    uses: uses[id],
+    occurrences: occurrences[id],
+  })
+}
+
+fn listing(summary: Summary<Char>) -> List<Listed> {
+  phrases = summary.phrases()
+  var positions = Map<Int, Int>()
+  for at, counted in phrases { positions[counted.phrase.id()] = at + 1 }
+
+  entries = listed_entries(summary.entries(), positions)
+  top = Listed { entries, size: summary.size(), uses: 0, occurrences: 1 }
+  [top] + phrases.map(counted => Listed {
+    entries: listed_entries(counted.phrase.entries(), positions),
+    size: counted.phrase.size(),
+    uses: counted.phrase.uses(),
+    occurrences: counted.occurrences,
+  })
+}
+
+fn listed_entries(entries: Entries<Char>, positions: Map<Int, Int>) -> List<(Item, Int)> {
+  (copy entries).map(entry => match entry.item {
+    :symbol(symbol) => (Item.symbol(Int(symbol)), entry.count)
+    :phrase(phrase) => (Item.phrase(positions[phrase.id()]), entry.count)
+  })
+}
+
+fn expect_same_answers(input: [Char]) {
+  var linked = Linked {}
+  for symbol in input { linked.push(Int(symbol)) }
+  summary = summarize(input)
+  expect listing(summary) == linked.listing(input.size)
+  expect summary.expand().list() == input
+}
+
+test "it agrees with the linked version on repetitive input" (seed: u32) {
+  set_time_limit(120s)
+  expect_same_answers(repetitive_input(seed, 600))
+}
+
+test "it agrees with the linked version on random input" (seed: u32) {
+  set_time_limit(120s)
+  var rng = random.new(seed)
+  letters = 2 + rng.below(6)
+  expect_same_answers(List.filled_by(400, _ => Char(u8(rng.below(letters)))))
+}
+
+test "it agrees with the linked version on long input" {
+  set_time_limit(120s)
+  expect_same_answers(repetitive_input(u32(each(0..4)), 70_000))
+}
+
+const source: [u8] = embed "../README.md"
+
+test "it agrees with the linked version on English" {
+  expect_same_answers(source.utf8_lossy().char_list())
+}
