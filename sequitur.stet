@@ -5,7 +5,7 @@ pub module
 import ./core/alphabet { Alphabet }
 import ./core/census
 import ./core/cursor { Cursor }
-import ./core/grammar { Grammar, NodeId, PhraseId, top }
+import ./core/grammar { Grammar, PhraseId, Range, is_phrase, symbol_id, top }
 
 // A grammar of the phrases that repeat among the symbols that have been pushed so far.
 pub type Summary<T: Copy> { alphabet: Alphabet<T>, grammar: Grammar }
@@ -35,16 +35,16 @@ pub fn Summary.extend(edit self, symbols: [T], equal: fn(T, T) -> Bool, hash: fn
 }
 
 // The number of symbols that have been pushed.
-pub fn Summary.size(self) -> Int { @grammar.size_of(:phrase(top)) }
+pub fn Summary.size(self) -> Int { @grammar.size }
 
 // The entries at the top level, which together stand for the whole input.
 pub fn Summary.entries(self) -> Entries<T> {
-  Entries { summary: self, upcoming: @grammar.first_entry(top) }
+  Entries { summary: self, range: @grammar.range_of(top) }
 }
 
 // The input so far, a symbol or a piece at a time.
 pub fn Summary.expand(self) -> Expansion<T> {
-  Expansion { summary: self, cursor: Cursor.new(@grammar, top) }
+  Expansion { summary: self, cursor: Cursor.new(@grammar, top, @size()) }
 }
 
 // Every phrase, each before all those that it uses. It takes time in proportion to the grammar.
@@ -106,33 +106,33 @@ pub type Phrase<T: Copy> { summary: read Summary<T>, id: PhraseId }
 pub fn Phrase.id(self) -> Int { @id }
 
 pub fn Phrase.entries(self) -> Entries<T> {
-  Entries { summary: @summary, upcoming: @summary.grammar.first_entry(@id) }
+  Entries { summary: @summary, range: @summary.grammar.range_of(@id) }
 }
 
 // The symbols that one copy of the phrase stands for.
 pub fn Phrase.expand(self) -> Expansion<T> {
-  Expansion { summary: @summary, cursor: Cursor.new(@summary.grammar, @id) }
+  Expansion { summary: @summary, cursor: Cursor.new(@summary.grammar, @id, @size()) }
 }
 
 // The number of symbols that it expands to.
-pub fn Phrase.size(self) -> Int { @summary.grammar.size_of(:phrase(@id)) }
+pub fn Phrase.size(self) -> Int { @summary.grammar.size_of(@id) }
 
 // The sum of the counts of the entries that have this phrase as their item.
 pub fn Phrase.uses(self) -> Int { @summary.grammar.uses_of(@id) }
 
 // Goes through the entries of a phrase or of the top level, in order.
-pub type Entries<T: Copy> { summary: read Summary<T>, upcoming: NodeId? }
+pub type Entries<T: Copy> { summary: read Summary<T>, range: Range }
 
 pub Entries<T> is Iterator {
   fn next(edit self) -> Entry<T>? {
-    node = try @upcoming
-    @upcoming = @summary.grammar.entry_after(node)
-    item: Item<T> = match @summary.grammar.item_at(node) {
-      :symbol(id) => :symbol(@summary.alphabet.symbols[id])
-      :phrase(id) => :phrase(Phrase { summary: @summary, id })
+    (code, count) = try @summary.grammar.next_entry(edit @range)
+    item: Item<T> = if is_phrase(code) {
+      :phrase(Phrase { summary: @summary, id: code })
+    } else {
+      :symbol(@summary.alphabet.symbols[symbol_id(code)])
     }
 
-    Entry { item, count: @summary.grammar.count_at(node) }
+    Entry { item, count }
   }
 }
 

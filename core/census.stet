@@ -1,26 +1,26 @@
 // Lists a grammar's phrases, and counts how often each occurs in the input.
 
-import ./grammar { Grammar, PhraseId, top }
+import ./grammar { Grammar, PhraseId, is_phrase, top }
 
 // Returns the number of copies of each phrase that an expansion of the input goes through. The top
 // level is first, and each phrase comes before all that it uses.
 pub fn occurrences(grammar: Grammar) -> List<(PhraseId, Int)> {
-  var finished: List<(PhraseId, Int)> = [(top, 1)], tallies = Map<PhraseId, Tally>(), at = 0
+  var finished: List<(PhraseId, Int)> = [(top, 1)], at = 0
+  var tallies = List.filled_by(grammar.id_limit(), id => Tally { uses_left: grammar.uses_of(id) })
   while finished.get(at) is some((outer, outer_occurrences)) {
     at += 1
-    var upcoming = grammar.first_entry(outer)
-    while upcoming is some(entry) {
-      upcoming = grammar.entry_after(entry)
-      :phrase(inner) = grammar.item_at(entry) else continue
-      edit tally = tallies.get_or_insert(inner, Tally {})
-      tally.uses += grammar.count_at(entry)
-      tally.occurrences += grammar.count_at(entry) * outer_occurrences
-      if tally.uses == grammar.uses_of(inner) { finished.push((inner, tally.occurrences)) }
+    var range = grammar.range_of(outer)
+    while grammar.next_entry(edit range) is some((item, count)) {
+      if not is_phrase(item) { continue }
+      edit tally = tallies[item]
+      tally.uses_left -= count
+      tally.occurrences += count * outer_occurrences
+      if tally.uses_left == 0 { finished.push((item, tally.occurrences)) }
     }
   }
 
   finished
 }
 
-// The uses of a phrase that have been seen so far, and the occurrences that they account for.
-type Tally { uses: Int = 0, occurrences: Int = 0 }
+// The uses of a phrase that are yet to be seen, and the occurrences that the others account for.
+type Tally { uses_left: Int, occurrences: Int = 0 }

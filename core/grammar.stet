@@ -1,258 +1,334 @@
 // Sequitur with counts, on symbols that are known here only by their ids.
 //
-// Each phrase is a ring of doubly linked nodes, which starts and ends at its head, so any entry can
-// be replaced in constant time. After each symbol, these rewrites are made until none applies:
-// - Two neighbors with the same item merge into one entry.
-// - A pair of entries that occurs twice is replaced by a phrase.
-// - A phrase that's used once is replaced by its entries.
+// The whole grammar is one list of cells: the top level, with each phrase's entries written out in
+// place of its first use. So a phrase is a range of cells, and ranges nest. Every other entry is
+// one cell. If a first use has a count, a repeat cell after the range holds the further copies.
 //
-// Take twice the number of entries, less the number of phrases. A symbol adds 2 to that, each
-// rewrite takes at least 1 away, and it's never negative. So n symbols need at most 2n rewrites.
+//     top = x #1^3 y #2        x [[a b] c] #1^2 y #2
+//     #1 = #2 c
+//     #2 = a b
+//
+// Cells never move, and only the last one is ever removed. That's enough because of three facts,
+// which all come from the grammar having had no repeats before the latest symbol:
+// - A pair can only repeat at the end of the top level. Its earlier copy, the twin, stays put.
+// - A rewrite never removes a first use, so the only phrase that can be left with one use is the
+//   first item of the pair. It's the newest phrase, and the entries that meet when it's dissolved
+//   were neighbors before it was made, so they need no check.
+// - A phrase that has just been made or lengthened is in no repeated pair.
+//
+// Each rewrite that doesn't end a push removes a cell, and a push adds at most one. So n symbols
+// need at most 2n rewrites.
 
-import ./index { Index, scramble }
-
-// A position in `Grammar.nodes`.
-pub type NodeId = Int
+import ./pairs { Pairs }
 
 // A position in `Grammar.phrases`. Once a phrase is gone, a new one may get its id.
 pub type PhraseId = Int
 
-// The top level is stored like a phrase, but no entry uses it.
+// Stands for the top level. No entry uses it.
 pub const top: PhraseId = 0
 
-pub type Item = symbol(Int) | phrase(PhraseId)
+// A phrase is its own id, and a symbol is negative.
+pub type Item = Int
 
-// An Item in half the space. A symbol is its own id, and a phrase is negative.
-type Code = Int
+pub fn symbol_item(symbol: Int) -> Item { ~symbol }
 
-fn phrase_code(phrase: PhraseId) -> Code { -1 - phrase }
+pub fn symbol_id(item: Item) -> Int { ~item }
 
-fn decode(code: Code) -> Item {
-  if code >= 0 { :symbol(code) } else { :phrase(-1 - code) }
+pub fn is_phrase(item: Item) -> Bool { item > 0 }
+
+// Says if an entry is the first or last of its phrase, which is then in the bits above these two.
+// An entry can't be both, since a phrase has at least two.
+type Edge = Int
+
+const opening_bit = 1
+const closing_bit = 2
+const middle: Edge = 0
+
+// A repeat cell ends the first use of a phrase, much as its last entry would have.
+const repeat: Edge = closing_bit
+
+fn opening(phrase: PhraseId) -> Edge { (phrase << 2) | opening_bit }
+
+fn closing(phrase: PhraseId) -> Edge { (phrase << 2) | closing_bit }
+
+fn opens(edge: Edge) -> Bool { (edge & opening_bit) != 0 }
+
+fn closes(edge: Edge) -> Bool { (edge & closing_bit) != 0 }
+
+fn phrase_of(edge: Edge) -> PhraseId { edge >> 2 }
+
+// A cell that can still be removed is in no phrase, so the upper bits of its edge are free. They
+// hold its slot in the table of pairs.
+fn middle_with_slot(slot: Int) -> Edge { slot << 2 }
+
+fn slot_of(edge: Edge) -> Int { edge >> 2 }
+
+pub data Cell { item: Item, count: Int, edge: Edge }
+
+// A phrase, and the entry that is its first use.
+type Phrase {
+  start: Int,
+  end: Int,
+  edge: Edge,
+  // The number of symbols that it expands to.
+  size: Int,
+  // The sum of the counts of the entries that use it.
+  uses: Int,
+  // The phrases that start at one cell form a ring. Each names the next one in, which is its first
+  // entry, and the innermost names the outermost.
+  inner: PhraseId,
+  // Its last entry when it was made or lengthened, in the form that a Twin has.
+  last: PhraseId,
 }
 
-// Only an entry has a count above 0, so heads and spare nodes have 0. A head's code is that of its
-// own phrase.
-type Node { previous: NodeId, next: NodeId, code: Code, count: Int }
+// Two neighboring entries, the second of which starts at the cell `at`. Each is the first use of
+// the phrase that's named, or else a single cell.
+type Twin { left: PhraseId, at: Int, right: PhraseId }
 
-// `size` is the number of symbols that it expands to, and `uses` adds up the counts of its entries
-// in other phrases and at the top level.
-type Phrase { head: NodeId, size: Int, uses: Int }
+const one_cell: PhraseId = 0
 
-// A pair of adjacent entries is known by its first node. Every pair is either in `pairs`, which
-// never holds two that are alike, or in `unchecked`, which is empty between calls. So a pair has to
-// be forgotten before either of its entries changes, and then checked again.
+// The first cell and the first phrase are placeholders that match nothing. Every symbol shares that
+// phrase, which saves asking which kind an item is.
+//
+// `pairs` has every other cell, under the pair that it made with the one before when it was added.
+// A first use isn't a cell, so its pairs are found from its phrase instead.
 pub type Grammar {
-  nodes: List<Node> = [],
-  phrases: List<Phrase> = [],
-  spare_nodes: List<NodeId> = [],
-  spare_phrases: List<PhraseId> = [],
-  pairs: Index = Index.new(),
-  unchecked: List<NodeId> = [],
-  seed: u64 = 0,
+  pub readonly cells: List<Cell> = [Cell { item: top, count: 0, edge: repeat }],
+  phrases: List<Phrase> = [
+    Phrase { start: 1, end: 0, edge: middle, size: 1, uses: 0, inner: top, last: one_cell },
+  ],
+  pairs: Pairs = Pairs.new(),
+  pub readonly size: Int = 0,
 }
 
-pub fn Grammar.new() -> Grammar {
-  var grammar = Grammar {}
-  _ = grammar.add_phrase(0)
-  grammar
-}
+pub fn Grammar.new() -> Grammar { Grammar {} }
 
-// Changes which pairs collide in the index, and has no effect on the grammar.
-pub fn Grammar.set_seed(edit self, seed: u64) {
-  require @pairs.size == 0
-
-  @seed = seed
-}
+// Changes which pairs collide in the table, and has no effect on the grammar.
+pub fn Grammar.set_seed(edit self, seed: u64) { @pairs.set_seed(seed) }
 
 // Adds a symbol to the end of the input.
 pub fn Grammar.append(edit self, symbol: Size) {
-  @add_last_entry(symbol)
-  while @unchecked.pop() is some(node) { @check_pair(node) }
-}
+  @size += 1
 
-pub fn Grammar.first_entry(self, phrase: PhraseId) -> NodeId? {
-  @entry_after(@phrases[phrase].head)
-}
+  // This entry belongs at the end of the top level. It's only stored, and counted as a use, once no
+  // rewrite applies.
+  var item = symbol_item(symbol), count = 1
+  loop {
+    last = @cells[@cells.size - 1]
+    if last.item == item {
+      if last.edge == repeat { return @add_repeat(item) }
+      @remove_last_cell()
+      count += last.count
+      continue
+    }
 
-pub fn Grammar.entry_after(self, node: NodeId) -> NodeId? {
-  next = @nodes[node].next
-  if @is_entry(next) { next } else { none }
-}
+    twin = @twin_beside_first_use(last, item, count) else {
+      hash = @pairs.hash(last.item, last.count, item, count)
+      match @pairs.search(hash, at => @is_pair_of_cells(at, last, item, count)) {
+        :found(at) => Twin { left: one_cell, at, right: one_cell }
+        :vacant(slot) => return @add_cell(item, count, slot, hash)
+      }
+    }
 
-pub fn Grammar.item_at(self, entry: NodeId) -> Item { decode(@nodes[entry].code) }
-
-pub fn Grammar.count_at(self, entry: NodeId) -> Int { @nodes[entry].count }
-
-// The number of symbols that one copy of an item expands to.
-pub fn Grammar.size_of(self, item: Item) -> Int {
-  match item {
-    :symbol(_) => 1
-    :phrase(phrase) => @phrases[phrase].size
+    is_used_only_here = twin.left != one_cell and @phrases[twin.left].uses == 2
+    left_edge = @edge_at(twin.left, twin.at - 1)
+    right_edge = @edge_at(twin.right, twin.at)
+    if opens(left_edge) and closes(right_edge) {
+      @remove_last_cell()
+      if is_used_only_here { @dissolve_newest_phrase() }
+      (item, count) = (phrase_of(left_edge), 1)
+    } else if is_used_only_here {
+      return @lengthen_phrase(twin, item, count)
+    } else {
+      return @add_phrase(twin, item, count)
+    }
   }
 }
+
+// Looks for the twin of the last cell and the new entry, if one of its entries is a first use.
+inline fn Grammar.twin_beside_first_use(self, last: Cell, item: Item, count: Int) -> Twin? {
+  left = @phrases[record_of(last.item)]
+  right = @phrases[record_of(item)]
+  at = left.end + Int(last.count > 1)
+  if @cells.get(at) is some(next) and (next.item == item or right.start == at) {
+    if is_phrase(last.item) and not closes(left.edge) and @first_count(last.item) == last.count {
+      if next.item == item and next.count == count and not opens(next.edge) {
+        return Twin { left: last.item, at, right: one_cell }
+      }
+
+      if right.start == at and not opens(right.edge) and @first_count(item) == count {
+        return Twin { left: last.item, at, right: item }
+      }
+    }
+  }
+
+  previous = @cells[right.start - 1]
+  if previous.item == last.item and previous.count == last.count and not closes(previous.edge) {
+    if not opens(right.edge) and @first_count(item) == count {
+      return Twin { left: one_cell, at: right.start, right: item }
+    }
+  }
+
+  none
+}
+
+// Two cells stop being a pair when a phrase ends or starts between them.
+inline fn Grammar.is_pair_of_cells(self, at: Int, last: Cell, item: Item, count: Int) -> Bool {
+  left = @cells[at - 1]
+  right = @cells[at]
+  left.item == last.item
+    and left.count == last.count
+    and right.item == item
+    and right.count == count
+    and not closes(left.edge)
+    and not opens(right.edge)
+}
+
+// Makes a phrase of the twin, and uses it in place of the last cell and the new entry.
+fn Grammar.add_phrase(edit self, twin: Twin, item: Item, count: Int) {
+  id = @phrases.size
+  last = @cells[@cells.size - 1]
+  left_edge = @edge_at(twin.left, twin.at - 1)
+  right_edge = @edge_at(twin.right, twin.at)
+  start = if twin.left == one_cell { twin.at - 1 } else { @phrases[twin.left].start }
+  end = @end_of(twin, count)
+
+  // It joins the ring after the phrase that it opens, or else as the outermost.
+  ring_edge = if opens(left_edge) { left_edge } else { @cells[start].edge }
+  inner = if opens(ring_edge) { replace(edit @phrases[phrase_of(ring_edge)].inner, id) } else { id }
+  edge = if opens(left_edge) { left_edge } else if closes(right_edge) { right_edge } else { middle }
+  size = @size_of(last.item) * last.count + @size_of(item) * count
+  @remove_last_cell()
+  @phrases.push(Phrase { start, end, edge, size, uses: 1, inner, last: twin.right })
+  @set_edge(twin.left, start, opening(id))
+  @set_edge(twin.right, twin.at, closing(id))
+
+  before = @cells[@cells.size - 1]
+  hash = @pairs.hash(before.item, before.count, id, 1)
+  @add_cell(id, 1, @pairs.vacancy(hash), hash)
+  @merge_with_first_use(id)
+}
+
+// Moves the twin's second entry into the phrase before it. That has the effect of making a phrase
+// of the two and dissolving the old one, whose only other use is the last cell.
+fn Grammar.lengthen_phrase(edit self, twin: Twin, item: Item, count: Int) {
+  id = twin.left
+  right_edge = @edge_at(twin.right, twin.at)
+  @set_edge(@phrases[id].last, twin.at - 1, middle)
+  @set_edge(twin.right, twin.at, closing(id))
+  end = @end_of(twin, count)
+  added_size = @size_of(item) * count
+  edit phrase = @phrases[id]
+  if closes(right_edge) { phrase.edge = right_edge }
+  phrase.size += added_size
+  phrase.end = end
+  phrase.last = twin.right
+  @merge_with_first_use(id)
+}
+
+// Hands the newest phrase's entries back to the phrase that it opens.
+fn Grammar.dissolve_newest_phrase(edit self) {
+  id = @phrases.size - 1
+  phrase = @phrases[id]
+  first = if @cells[phrase.start].edge == opening(id) { one_cell } else { phrase.inner }
+  @set_edge(first, phrase.start, phrase.edge)
+  @set_edge(phrase.last, phrase.end - 1, middle)
+  @phrases[phrase_of(phrase.edge)].inner = phrase.inner
+  @phrases.truncate(id)
+}
+
+// The last cell is a phrase's second use. If it comes right after the first, they are one entry.
+inline fn Grammar.merge_with_first_use(edit self, id: PhraseId) {
+  at = @cells.size - 1
+  if @phrases[id].end == at { @cells[at].edge = repeat }
+}
+
+fn Grammar.add_repeat(edit self, id: PhraseId) {
+  @cells[@cells.size - 1].count += 1
+  @phrases[id].uses += 1
+}
+
+inline fn Grammar.add_cell(edit self, item: Item, count: Int, slot: Int, hash: u64) {
+  @pairs.put(slot, hash, @cells.size)
+  @cells.push(Cell { item, count, edge: middle_with_slot(slot) })
+  @phrases[record_of(item)].uses += count
+  if @cells.size > @pairs.capacity() { @grow_pairs() }
+}
+
+inline fn Grammar.remove_last_cell(edit self) {
+  cell = @cells.pop() else panic("the placeholder is never removed")
+  @pairs.remove_newest(slot_of(cell.edge))
+  @phrases[record_of(cell.item)].uses -= cell.count
+}
+
+// Adds the cells again in order, so that the last can still be taken back first.
+fn Grammar.grow_pairs(edit self) {
+  @pairs.clear_and_grow()
+  for at in 1..@cells.size {
+    (before, cell) = (@cells[at - 1], @cells[at])
+    hash = @pairs.hash(before.item, before.count, cell.item, cell.count)
+    slot = @pairs.vacancy(hash)
+    @pairs.put(slot, hash, at)
+    if not opens(cell.edge) and not closes(cell.edge) { @cells[at].edge = middle_with_slot(slot) }
+  }
+}
+
+fn record_of(item: Item) -> PhraseId { max(item, top) }
+
+inline fn Grammar.edge_at(self, first_use: PhraseId, cell: Int) -> Edge {
+  if first_use == one_cell { @cells[cell].edge } else { @phrases[first_use].edge }
+}
+
+inline fn Grammar.set_edge(edit self, first_use: PhraseId, cell: Int, edge: Edge) {
+  if first_use == one_cell { @cells[cell].edge = edge } else { @phrases[first_use].edge = edge }
+}
+
+// The cell after the twin, whose second entry has this count.
+inline fn Grammar.end_of(self, twin: Twin, count: Int) -> Int {
+  if twin.right == one_cell { twin.at + 1 } else { @phrases[twin.right].end + Int(count > 1) }
+}
+
+// The count of a phrase's first use.
+inline fn Grammar.first_count(self, id: PhraseId) -> Int {
+  next = @cells[@phrases[id].end]
+  if next.edge == repeat and next.item == id { next.count + 1 } else { 1 }
+}
+
+// One more than the highest id of a phrase.
+pub fn Grammar.id_limit(self) -> Int { @phrases.size }
+
+// The number of symbols that one copy of an item expands to.
+pub fn Grammar.size_of(self, item: Item) -> Int { @phrases[record_of(item)].size }
 
 pub fn Grammar.uses_of(self, phrase: PhraseId) -> Int { @phrases[phrase].uses }
 
-fn Grammar.add_last_entry(edit self, symbol: Size) {
-  head = @phrases[top].head
-  @phrases[top].size += 1
-  @insert_between(@nodes[head].previous, head, symbol)
+// The cells of a phrase or of the top level that are yet to be read.
+pub data Range { phrase: PhraseId, at: Int, end: Int }
+
+pub fn Grammar.range_of(self, phrase: PhraseId) -> Range {
+  record = @phrases[phrase]
+  Range { phrase, at: record.start, end: if phrase == top { @cells.size } else { record.end } }
 }
 
-// Puts a pair in the index, or makes the rewrite that it calls for. Since the node was queued, it
-// may have been released, reused or checked, all of which are harmless.
-fn Grammar.check_pair(edit self, first: NodeId) {
-  if not @starts_pair(first) { return }
-  pair = pair_at(@nodes, first)
-  if pair.first_code == pair.second_code { return @merge(first) }
-
-  hash = pair_hash(pair, @seed)
-  twin = @pairs.find_or_add(hash, first, other => pair_at(@nodes, other) == pair) else return
-  if twin != first { @fold(first, twin) }
-}
-
-// Makes one entry of two neighbors that have the same item.
-fn Grammar.merge(edit self, first: NodeId) {
-  before = @nodes[first].previous
-  second = @nodes[first].next
-  @forget_pair(before)
-  @forget_pair(second)
-  @nodes[first].count += @nodes[second].count
-  @join(first, @nodes[second].next)
-  @unchecked.push(before)
-  @release_node(second)
-}
-
-// Makes two pairs that are alike share a phrase. Only the twin is in the index. They can't overlap,
-// since the two items of a pair differ.
-fn Grammar.fold(edit self, first: NodeId, twin: NodeId) {
-  phrase = @phrase_filled_by(twin) else { @extract_phrase(twin) }
-  second = @nodes[first].next
-  @replace_pair(first, phrase)
-  for entry in [first, second] {
-    if @item_at(entry) is :phrase(inner) { @phrases[inner].uses -= @nodes[entry].count }
-    @release_node(entry)
+// Returns the item and the count of a range's next entry, and moves past it.
+pub inline fn Grammar.next_entry(self, edit range: Range) -> (Item, Int)? {
+  if range.at == range.end { return none }
+  first_use = @first_use_at(range)
+  if first_use == one_cell {
+    cell = @cells[range.at]
+    range.at += 1
+    return (cell.item, cell.count)
   }
 
-  // Only the pair's own items have lost uses, and each is still used by the twin.
-  for entry in [twin, @nodes[twin].next] {
-    if @item_at(entry) is :phrase(inner) and @phrases[inner].uses == 1 { @dissolve(inner, entry) }
-  }
+  count = @first_count(first_use)
+  range.at = @phrases[first_use].end + Int(count > 1)
+  (first_use, count)
 }
 
-// The phrase that has just this pair, if there is one. A pair that has a twin can't fill the top
-// level, as there would be no room in the input for the twin.
-fn Grammar.phrase_filled_by(self, first: NodeId) -> PhraseId? {
-  before = @nodes[first].previous
-  after = @nodes[@nodes[first].next].next
-  if before == after and @item_at(before) is :phrase(phrase) { phrase } else { none }
-}
-
-// Moves a pair into a new phrase, which takes its place. The pair stays in the index.
-fn Grammar.extract_phrase(edit self, first: NodeId) -> PhraseId {
-  second = @nodes[first].next
-  phrase = @add_phrase(@entry_size(first) + @entry_size(second))
-  @replace_pair(first, phrase)
-  @link(@phrases[phrase].head, first)
-  @link(second, @phrases[phrase].head)
-  phrase
-}
-
-// Puts one use of a phrase where a pair was. The pair's nodes are left to the caller.
-fn Grammar.replace_pair(edit self, first: NodeId, phrase: PhraseId) {
-  before = @nodes[first].previous
-  second = @nodes[first].next
-  @forget_pair(before)
-  @forget_pair(second)
-  @insert_between(before, @nodes[second].next, phrase_code(phrase))
-  @phrases[phrase].uses += 1
-}
-
-// Puts a phrase's entries in place of its only use.
-fn Grammar.dissolve(edit self, phrase: PhraseId, only_use: NodeId) {
-  before = @nodes[only_use].previous
-  head = @phrases[phrase].head
-  @forget_pair(before)
-  @forget_pair(only_use)
-  @join(@nodes[head].previous, @nodes[only_use].next)
-  @join(before, @nodes[head].next)
-  @release_node(only_use)
-  @release_node(head)
-  @phrases[phrase].uses = 0
-  @spare_phrases.push(phrase)
-}
-
-fn Grammar.insert_between(edit self, before: NodeId, after: NodeId, code: Code) {
-  entry = @add_node(code, 1)
-  @join(entry, after)
-  @join(before, entry)
-}
-
-// Links two nodes, and queues the pair that they may make.
-fn Grammar.join(edit self, first: NodeId, second: NodeId) {
-  @link(first, second)
-  if @starts_pair(first) { @unchecked.push(first) }
-}
-
-fn Grammar.link(edit self, first: NodeId, second: NodeId) {
-  @nodes[first].next = second
-  @nodes[second].previous = first
-}
-
-// Returns a phrase that has no entries or uses yet.
-fn Grammar.add_phrase(edit self, size: Int) -> PhraseId {
-  id = @spare_phrases.pop() else @phrases.size
-  head = @add_node(phrase_code(id), 0)
-  phrase = Phrase { head, size, uses: 0 }
-  if id < @phrases.size { @phrases[id] = phrase } else { @phrases.push(phrase) }
-  id
-}
-
-// Returns a node that's linked to itself.
-fn Grammar.add_node(edit self, code: Code, count: Int) -> NodeId {
-  id = @spare_nodes.pop() else @nodes.size
-  node = Node { previous: id, next: id, code, count }
-  if id < @nodes.size { @nodes[id] = node } else { @nodes.push(node) }
-  id
-}
-
-fn Grammar.release_node(edit self, node: NodeId) {
-  @nodes[node].count = 0
-  @spare_nodes.push(node)
-}
-
-fn Grammar.is_entry(self, node: NodeId) -> Bool { @nodes[node].count > 0 }
-
-fn Grammar.entry_size(self, entry: NodeId) -> Int { @size_of(@item_at(entry)) * @count_at(entry) }
-
-type Pair { first_code: Code, first_count: Int, second_code: Code, second_count: Int }
-
-fn Grammar.starts_pair(self, node: NodeId) -> Bool {
-  @is_entry(node) and @is_entry(@nodes[node].next)
-}
-
-fn pair_at(nodes: [Node], node: NodeId) -> Pair {
-  first = nodes[node]
-  second = nodes[first.next]
-  Pair {
-    first_code: first.code,
-    first_count: first.count,
-    second_code: second.code,
-    second_count: second.count,
-  }
-}
-
-// Takes the pair that starts at a node out of the index, if it's there.
-fn Grammar.forget_pair(edit self, node: NodeId) {
-  if @starts_pair(node) { @pairs.remove(pair_hash(pair_at(@nodes, node), @seed), node) }
-}
-
-fn pair_hash(pair: Pair, seed: u64) -> u64 {
-  first = entry_hash(pair.first_code, pair.first_count)
-  scramble(first ^ seed) +% entry_hash(pair.second_code, pair.second_count)
-}
-
-fn entry_hash(code: Code, count: Int) -> u64 {
-  u64.wrap(code) +% u64.wrap(count) *% 0x9e37_79b9_7f4a_7c15
+// The largest phrase inside the range's own that starts at its next cell.
+inline fn Grammar.first_use_at(self, range: Range) -> PhraseId {
+  edge = @cells[range.at].edge
+  if not opens(edge) or phrase_of(edge) == range.phrase { return one_cell }
+  is_at_start = range.phrase != top and @phrases[range.phrase].start == range.at
+  @phrases[if is_at_start { range.phrase } else { phrase_of(edge) }].inner
 }

@@ -1,28 +1,32 @@
 import random
 
-test "the work for each symbol is bounded, on average" (seed: u32) {
-  letters = each(2, 3, 20)
-  var rng = random.new(seed), grammar = Grammar.new(), checks = 0
-  for _ in 0..500 {
-    grammar.add_last_entry(Size(rng.below(letters)))
-    while grammar.unchecked.pop() is some(node) {
-      grammar.check_pair(node)
-      checks += 1
-    }
-  }
+test "the cells are the top level, with each phrase written out at its first use" {
+  var grammar = Grammar.new()
+  for symbol in "xabcabcabcyab".bytes { grammar.append(symbol) }
+  cells = grammar.cells[1..].map(cell => {
+    item = if is_phrase(cell.item) { "#" } else { "{Char(u8(symbol_id(cell.item)))}" }
+    "{item}{cell.count}"
+  })
 
-  // A symbol queues one pair, and allows two rewrites that each queue at most four.
-  expect checks <= 9 * 500
+  expect cells.join(" ") == "x1 a1 b1 c1 #2 y1 #1"
+  expect grammar.phrases[1..].map(phrase => (phrase.start, phrase.end)) == [(2, 5), (2, 4)]
 }
 
 test "nothing is left behind by a rewrite" (seed: u32) {
   var rng = random.new(seed), grammar = Grammar.new()
   for _ in 0..500 { grammar.append(Size(rng.below(3))) }
 
-  entries = grammar.nodes.count(node => node.count > 0)
-  heads = grammar.phrases.size - grammar.spare_phrases.size
-  expect grammar.nodes.size == entries + heads + grammar.spare_nodes.size
-  expect grammar.pairs.size == entries - heads
+  var entries = 0
+  for id in 0..grammar.id_limit() {
+    var range = grammar.range_of(id)
+    while grammar.next_entry(edit range) is not none { entries += 1 }
+    expect id == top or grammar.uses_of(id) >= 2
+  }
+
+  // Each entry is a cell or a first use, and the placeholder counts as a repeat cell.
+  repeats = grammar.cells.count(cell => cell.edge == repeat)
+  expect entries == grammar.cells.size - repeats + grammar.id_limit() - 1
+  expect grammar.pairs.count() == grammar.cells.size - 1
 }
 
 test "a loop that keeps running needs no more memory" {
@@ -32,24 +36,8 @@ test "a loop that keeps running needs no more memory" {
       for symbol in [0, 1, 2, 1, 2, 3, 3, 4] { grammar.append(Size(symbol)) }
     }
 
-    sizes.push((grammar.nodes.size, grammar.phrases.size, grammar.pairs.size))
+    sizes.push((grammar.cells.size, grammar.phrases.size, grammar.pairs.count()))
   }
 
   expect sizes[0] == sizes[1]
 }
-
-test "pairs that were chosen to collide under one seed don't under another" {
-  var crowded = List<Pair>()
-  for first_code in 0..200 {
-    for second_code in 0..200 {
-      pair = Pair { first_code, first_count: 1, second_code, second_count: 1 }
-      if home(pair, 0) == 0 { crowded.push(pair) }
-    }
-  }
-
-  expect crowded.size > 100
-  expect Set.of(crowded.map(pair => home(pair, 1))).size > crowded.size / 2
-}
-
-// Where a pair belongs in an index of 256 slots.
-fn home(pair: Pair, seed: u64) -> u64 { scramble(pair_hash(pair, seed)) % 256 }
