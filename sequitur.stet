@@ -3,14 +3,14 @@
 pub module
 
 import ./core/alphabet { Alphabet }
-import ./core/census
 import ./core/cursor { Cursor }
-import ./core/grammar { Grammar, PhraseId, Range, is_phrase, symbol_id, top }
+import ./core/grammar { PhraseId, Range, is_phrase, symbol_id, top }
+import ./core/store { Store }
 
 // A grammar of the phrases that repeat among the symbols that have been pushed so far.
-pub type Summary<T: Copy> { alphabet: Alphabet<T>, grammar: Grammar }
+pub type Summary<T: Copy> { alphabet: Alphabet<T>, grammar: Store }
 
-pub fn Summary.new() -> Summary<T> { Summary { alphabet: Alphabet.new(), grammar: Grammar.new() } }
+pub fn Summary.new() -> Summary<T> { Summary { alphabet: Alphabet.new(), grammar: Store.new() } }
 
 // Adds a symbol to the end of the input, in amortized constant time.
 //
@@ -35,7 +35,7 @@ pub fn Summary.extend(edit self, symbols: [T], equal: fn(T, T) -> Bool, hash: fn
 }
 
 // The number of symbols that have been pushed.
-pub fn Summary.size(self) -> Int { @grammar.size }
+pub fn Summary.size(self) -> Int { @grammar.size() }
 
 // The entries at the top level, which together stand for the whole input.
 pub fn Summary.entries(self) -> Entries<T> {
@@ -44,12 +44,12 @@ pub fn Summary.entries(self) -> Entries<T> {
 
 // The input so far, a symbol or a piece at a time.
 pub fn Summary.expand(self) -> Expansion<T> {
-  Expansion { summary: self, cursor: Cursor.new(@grammar, top, @size()) }
+  Expansion { summary: self, cursor: Cursor.new(@grammar.range_of(top), @size()) }
 }
 
 // Every phrase, each before all those that it uses. It takes time in proportion to the grammar.
 pub fn Summary.phrases(self) -> List<CountedPhrase<T>> {
-  census.occurrences(@grammar)[1..].map(((id, occurrences)) => {
+  @grammar.occurrences()[1..].map(((id, occurrences)) => {
     CountedPhrase { phrase: Phrase { summary: self, id }, occurrences }
   })
 }
@@ -111,7 +111,7 @@ pub fn Phrase.entries(self) -> Entries<T> {
 
 // The symbols that one copy of the phrase stands for.
 pub fn Phrase.expand(self) -> Expansion<T> {
-  Expansion { summary: @summary, cursor: Cursor.new(@summary.grammar, @id, @size()) }
+  Expansion { summary: @summary, cursor: Cursor.new(@summary.grammar.range_of(@id), @size()) }
 }
 
 // The number of symbols that it expands to.
@@ -142,7 +142,7 @@ pub type Expansion<T: Copy> { summary: read Summary<T>, cursor: Cursor }
 
 pub Expansion<T> is Iterator {
   fn next(edit self) -> T? {
-    @summary.alphabet.symbols[try @cursor.next(@summary.grammar)]
+    @summary.alphabet.symbols[try @summary.grammar.next_symbol(edit @cursor)]
   }
 }
 
@@ -155,6 +155,6 @@ pub fn Expansion.next_piece(edit self, limit: Size) -> List<T> {
 
 // Passes over that many symbols, or all that are left, without expanding them. It takes a step for
 // each entry that it passes, whatever that entry's size and count.
-pub fn Expansion.skip(edit self, count: Size) { @cursor.skip(@summary.grammar, count) }
+pub fn Expansion.skip(edit self, count: Size) { @summary.grammar.skip(edit @cursor, count) }
 
 pub fn Expansion.symbols_left(self) -> Int { @cursor.symbols_left }

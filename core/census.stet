@@ -1,10 +1,11 @@
 // Lists a grammar's phrases, and counts how often each occurs in the input.
 
 import ./grammar { Grammar, PhraseId, is_phrase, top }
+import ./word { Word }
 
 // Returns the number of copies of each phrase that an expansion of the input goes through. The top
 // level is first, and each phrase comes before all that it uses.
-pub fn occurrences(grammar: Grammar) -> List<(PhraseId, Int)> {
+pub fn occurrences(grammar: Grammar<any Word>) -> List<(PhraseId, Int)> {
   var finished: List<(PhraseId, Int)> = [(top, 1)], at = 0
   var tallies = List.filled_by(grammar.id_limit(), id => Tally { uses_left: grammar.uses_of(id) })
   while finished.get(at) is some((outer, outer_occurrences)) {

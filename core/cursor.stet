@@ -1,7 +1,8 @@
 // A position in the expansion of a phrase. It keeps its own stack, since the input decides how
 // deeply phrases nest.
 
-import ./grammar { Grammar, Item, PhraseId, Range, is_phrase, symbol_id }
+import ./grammar { Grammar, Item, Range, is_phrase, symbol_id }
+import ./word { Word }
 
 // The item of a range's current entry, and how many of its copies haven't been started.
 type Frame { range: Range, item: Item = 0, copies_left: Int = 0 }
@@ -9,12 +10,12 @@ type Frame { range: Range, item: Item = 0, copies_left: Int = 0 }
 // Every call has to pass the grammar that the cursor was made for, unchanged.
 pub type Cursor { frames: List<Frame>, pub readonly symbols_left: Int }
 
-pub fn Cursor.new(grammar: Grammar, phrase: PhraseId, size: Int) -> Cursor {
-  Cursor { frames: [Frame { range: grammar.range_of(phrase) }], symbols_left: size }
+pub fn Cursor.new(range: Range, size: Int) -> Cursor {
+  Cursor { frames: [Frame { range }], symbols_left: size }
 }
 
 // Returns the id of the next symbol.
-pub fn Cursor.next(edit self, grammar: Grammar) -> Int? {
+pub fn Cursor.next(edit self, grammar: Grammar<any Word>) -> Int? {
   while @unfinished_frame(grammar) is some(at) {
     @frames[at].copies_left -= 1
     item = @frames[at].item
@@ -30,7 +31,7 @@ pub fn Cursor.next(edit self, grammar: Grammar) -> Int? {
 }
 
 // Passes over that many symbols, or all that are left. It only enters the phrases that it stops in.
-pub fn Cursor.skip(edit self, grammar: Grammar, count: Size) {
+pub fn Cursor.skip(edit self, grammar: Grammar<any Word>, count: Size) {
   var distance: Int = count
   while distance > 0 and @unfinished_frame(grammar) is some(at) {
     item = @frames[at].item
@@ -48,7 +49,7 @@ pub fn Cursor.skip(edit self, grammar: Grammar, count: Size) {
 }
 
 // Moves on until the innermost frame has a copy left, and returns that frame's position.
-fn Cursor.unfinished_frame(edit self, grammar: Grammar) -> Int? {
+fn Cursor.unfinished_frame(edit self, grammar: Grammar<any Word>) -> Int? {
   while edit @frames.last() is some(frame) {
     if frame.copies_left > 0 { return @frames.size - 1 }
     if grammar.next_entry(edit frame.range) is some((item, count)) {

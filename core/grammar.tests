@@ -1,7 +1,7 @@
 import random
 
 test "the cells are the top level, with each phrase written out at its first use" {
-  var grammar = Grammar.new()
+  var grammar = Grammar<Int>.new()
   for symbol in "xabcabcabcyab".bytes { grammar.append(symbol) }
   cells = grammar.cells[1..].map(cell => {
     item = if is_phrase(cell.item) { "#" } else { "{Char(u8(symbol_id(cell.item)))}" }
@@ -13,7 +13,7 @@ test "the cells are the top level, with each phrase written out at its first use
 }
 
 test "nothing is left behind by a rewrite" (seed: u32) {
-  var rng = random.new(seed), grammar = Grammar.new()
+  var rng = random.new(seed), grammar = Grammar<Int>.new()
   for _ in 0..500 { grammar.append(Size(rng.below(3))) }
 
   var entries = 0
@@ -30,7 +30,7 @@ test "nothing is left behind by a rewrite" (seed: u32) {
 }
 
 test "a loop that keeps running needs no more memory" {
-  var grammar = Grammar.new(), sizes = List<(Int, Int, Int)>()
+  var grammar = Grammar<Int>.new(), sizes = List<(Int, Int, Int)>()
   for _ in 0..2 {
     for _ in 0..1000 {
       for symbol in [0, 1, 2, 1, 2, 3, 3, 4] { grammar.append(Size(symbol)) }

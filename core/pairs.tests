@@ -2,7 +2,7 @@ import random
 
 test "it agrees with a stack, however many cells share a hash" (seed: u32) {
   hash_count = each(1, 5, 1000)
-  var rng = random.new(seed), pairs = Pairs.new(), keys: List<Int> = [-1], slots = List<Int>()
+  var rng = random.new(seed), pairs = Pairs<i16>.new(), keys: List<Int> = [-1], slots = List<Int>()
   for _ in 0..200 {
     key = rng.below(40)
     hash = pairs.hash((key + seed) % hash_count, 1, 0, 1)
@@ -26,7 +26,7 @@ test "it agrees with a stack, however many cells share a hash" (seed: u32) {
 }
 
 test "pairs that were chosen to collide under one seed don't under another" {
-  var pairs = Pairs.new(), crowded = List<(Int, Int)>()
+  var pairs = Pairs<i16>.new(), crowded = List<(Int, Int)>()
   for first in 0..200 {
     for second in 0..200 {
       if pairs.home(pairs.hash(first, 1, second, 1)) == 0 { crowded.push((first, second)) }

@@ -1,0 +1,106 @@
+// A grammar in the narrowest type that its input allows. It moves to a wider one as the input
+// grows.
+
+import ./census
+import ./cursor { Cursor }
+import ./grammar { Grammar, Item, PhraseId, Range }
+
+pub type Store = small(Grammar<i16>) | medium(Grammar<i32>) | large(Grammar<Int>)
+
+pub fn Store.new() -> Store { :small(Grammar.new()) }
+
+// Changes which pairs collide, and has no effect on the grammar. There has to be no input yet.
+pub fn Store.set_seed(edit self, seed: u64) {
+  if edit self is :small(grammar) { grammar.set_seed(seed) }
+}
+
+pub inline fn Store.append(edit self, symbol: Size) {
+  is_full = match edit self {
+    :small(grammar) => {
+      grammar.append(symbol)
+      grammar.is_full()
+    }
+    :medium(grammar) => {
+      grammar.append(symbol)
+      grammar.is_full()
+    }
+    :large(grammar) => {
+      grammar.append(symbol)
+      grammar.is_full()
+    }
+  }
+
+  if is_full { @widen() }
+}
+
+fn Store.widen(edit self) {
+  match self {
+    :small(grammar) => self = :medium(grammar.widened())
+    :medium(grammar) => self = :large(grammar.widened())
+    :large(_) => {}
+  }
+}
+
+pub fn Store.size(self) -> Int {
+  match self {
+    :small(grammar) => grammar.size
+    :medium(grammar) => grammar.size
+    :large(grammar) => grammar.size
+  }
+}
+
+pub fn Store.size_of(self, item: Item) -> Int {
+  match self {
+    :small(grammar) => grammar.size_of(item)
+    :medium(grammar) => grammar.size_of(item)
+    :large(grammar) => grammar.size_of(item)
+  }
+}
+
+pub fn Store.uses_of(self, phrase: PhraseId) -> Int {
+  match self {
+    :small(grammar) => grammar.uses_of(phrase)
+    :medium(grammar) => grammar.uses_of(phrase)
+    :large(grammar) => grammar.uses_of(phrase)
+  }
+}
+
+pub fn Store.range_of(self, phrase: PhraseId) -> Range {
+  match self {
+    :small(grammar) => grammar.range_of(phrase)
+    :medium(grammar) => grammar.range_of(phrase)
+    :large(grammar) => grammar.range_of(phrase)
+  }
+}
+
+pub inline fn Store.next_entry(self, edit range: Range) -> (Item, Int)? {
+  match self {
+    :small(grammar) => grammar.next_entry(edit range)
+    :medium(grammar) => grammar.next_entry(edit range)
+    :large(grammar) => grammar.next_entry(edit range)
+  }
+}
+
+pub fn Store.occurrences(self) -> List<(PhraseId, Int)> {
+  match self {
+    :small(grammar) => census.occurrences(grammar)
+    :medium(grammar) => census.occurrences(grammar)
+    :large(grammar) => census.occurrences(grammar)
+  }
+}
+
+pub fn Store.next_symbol(self, edit cursor: Cursor) -> Int? {
+  match self {
+    :small(grammar) => cursor.next(grammar)
+    :medium(grammar) => cursor.next(grammar)
+    :large(grammar) => cursor.next(grammar)
+  }
+}
+
+pub fn Store.skip(self, edit cursor: Cursor, count: Size) {
+  match self {
+    :small(grammar) => cursor.skip(grammar, count)
+    :medium(grammar) => cursor.skip(grammar, count)
+    :large(grammar) => cursor.skip(grammar, count)
+  }
+}

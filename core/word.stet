@@ -1,0 +1,30 @@
+// The integer types that a grammar can be stored in. A short input gets a narrow one, so that more
+// of its grammar fits in the cache.
+
+pub trait Word: Plain + Equal {
+  const bits: Int
+  of_int(number: Int) -> Self
+  int(self) -> Int
+}
+
+i16 is Word {
+  bits = 16
+  inline fn of_int(number: Int) -> i16 { i16(number) }
+  inline fn int(self) -> Int { self }
+}
+
+i32 is Word {
+  bits = 32
+  inline fn of_int(number: Int) -> i32 { i32(number) }
+  inline fn int(self) -> Int { self }
+}
+
+Int is Word {
+  bits = 64
+  inline fn of_int(number: Int) -> Int { number }
+  inline fn int(self) -> Int { self }
+}
+
+pub inline fn convert<W: Word, V: Word>(word: W) -> V { V.of_int(word.int()) }
+
+pub inline fn add<W: Word>(edit word: W, amount: Int) { word = W.of_int(word.int() + amount) }
