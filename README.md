@@ -68,6 +68,6 @@ The grammar may be larger than the smallest possible. In `C D E C C D E C`, for 
 - Expanding gives exactly the input, however it was divided between calls.
 - Every phrase is used at least twice, no adjacent pair of entries occurs twice, and neighbors never have the same item.
 - Browsing, counting occurrences, reading in pieces and skipping agree with the input.
-- Time is linear. The tests count the work for each symbol, and run two million symbols of each of seven shapes.
+- Time is linear. The tests count the work for each symbol, and run two million symbols of each of eight shapes.
 
 The tests check the grammar's rules on every string of up to 13 symbols from two letters and up to 8 from three, and on generated input. They also compare it with a plain version of the algorithm. Indexes and arithmetic that aren't proved safe are checked at run time.

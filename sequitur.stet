@@ -4,7 +4,7 @@ pub module
 
 import ./core/alphabet { Alphabet }
 import ./core/cursor { Cursor }
-import ./core/grammar { PhraseId, Range, is_phrase, symbol_id, top }
+import ./core/grammar { PhraseId, Range, id_of, is_phrase, phrase_item, top }
 import ./core/store { Store }
 
 // A grammar of the phrases that repeat among the symbols that have been pushed so far.
@@ -115,7 +115,7 @@ pub fn Phrase.expand(self) -> Expansion<T> {
 }
 
 // The number of symbols that it expands to.
-pub fn Phrase.size(self) -> Int { @summary.grammar.size_of(@id) }
+pub fn Phrase.size(self) -> Int { @summary.grammar.size_of(phrase_item(@id)) }
 
 // The sum of the counts of the entries that have this phrase as their item.
 pub fn Phrase.uses(self) -> Int { @summary.grammar.uses_of(@id) }
@@ -127,9 +127,9 @@ pub Entries<T> is Iterator {
   fn next(edit self) -> Entry<T>? {
     (code, count) = try @summary.grammar.next_entry(edit @range)
     item: Item<T> = if is_phrase(code) {
-      :phrase(Phrase { summary: @summary, id: code })
+      :phrase(Phrase { summary: @summary, id: id_of(code) })
     } else {
-      :symbol(@summary.alphabet.symbols[symbol_id(code)])
+      :symbol(@summary.alphabet.symbols[id_of(code)])
     }
 
     Entry { item, count }

@@ -12,6 +12,7 @@ type Shape =
   | coin_flips
   | random_bytes
   | all_different
+  | broken_pairs
 
 fn stream(shape: Shape, size: Size) -> List<u64> {
   var rng = random.new(1), symbols = List<u64>()
@@ -31,6 +32,11 @@ fn stream(shape: Shape, size: Size) -> List<u64> {
       :random_bytes => symbols.push(u64(rng.below(256)))
       // These look like the addresses of pages, and each is its own hash.
       :all_different => symbols.push(u64(symbols.size) * 4096)
+      // The pair 0 1 is made again and again, and each time a new phrase takes away its 0.
+      :broken_pairs => {
+        fresh = u64(symbols.size) + 2
+        symbols.extend([fresh, 0, 1, fresh + 1, fresh, 0, fresh + 2])
+      }
     }
   }
 

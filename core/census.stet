@@ -1,6 +1,6 @@
 // Lists a grammar's phrases, and counts how often each occurs in the input.
 
-import ./grammar { Grammar, PhraseId, is_phrase, top }
+import ./grammar { Grammar, PhraseId, id_of, is_phrase, top }
 import ./word { Word }
 
 // Returns the number of copies of each phrase that an expansion of the input goes through. The top
@@ -13,10 +13,10 @@ pub fn occurrences(grammar: Grammar<any Word>) -> List<(PhraseId, Int)> {
     var range = grammar.range_of(outer)
     while grammar.next_entry(edit range) is some((item, count)) {
       if not is_phrase(item) { continue }
-      edit tally = tallies[item]
+      edit tally = tallies[id_of(item)]
       tally.uses_left -= count
       tally.occurrences += count * outer_occurrences
-      if tally.uses_left == 0 { finished.push((item, tally.occurrences)) }
+      if tally.uses_left == 0 { finished.push((id_of(item), tally.occurrences)) }
     }
   }
 

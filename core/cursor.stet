@@ -1,7 +1,7 @@
 // A position in the expansion of a phrase. It keeps its own stack, since the input decides how
 // deeply phrases nest.
 
-import ./grammar { Grammar, Item, Range, is_phrase, symbol_id }
+import ./grammar { Grammar, Item, Range, is_phrase, id_of }
 import ./word { Word }
 
 // The item of a range's current entry, and how many of its copies haven't been started.
@@ -21,10 +21,10 @@ pub fn Cursor.next(edit self, grammar: Grammar<any Word>) -> Int? {
     item = @frames[at].item
     if not is_phrase(item) {
       @symbols_left -= 1
-      return symbol_id(item)
+      return id_of(item)
     }
 
-    @frames.push(Frame { range: grammar.range_of(item) })
+    @frames.push(Frame { range: grammar.range_of(id_of(item)) })
   }
 
   none
@@ -38,7 +38,7 @@ pub fn Cursor.skip(edit self, grammar: Grammar<any Word>, count: Size) {
     size = grammar.size_of(item)
     if distance < size {
       @frames[at].copies_left -= 1
-      @frames.push(Frame { range: grammar.range_of(item) })
+      @frames.push(Frame { range: grammar.range_of(id_of(item)) })
     } else {
       copies = min(distance / size, @frames[at].copies_left)
       @frames[at].copies_left -= copies

@@ -19,7 +19,7 @@
 // Each rewrite that doesn't end a push removes a cell, and a push adds at most one. So n symbols
 // need at most 2n rewrites.
 
-import ./pairs { Pairs }
+import ./pairs { Pairs, Ticket, slot_of }
 import ./word { Word, add, convert }
 
 // A position in `Grammar.phrases`. Once a phrase is gone, a new one may get its id.
@@ -28,14 +28,16 @@ pub type PhraseId = Int
 // Stands for the top level. No entry uses it.
 pub const top: PhraseId = 0
 
-// A phrase is its own id, and a symbol is negative.
+// The id of a symbol or a phrase, above a bit that says which.
 pub type Item = Int
 
-pub fn symbol_item(symbol: Int) -> Item { ~symbol }
+pub fn symbol_item(symbol: Size) -> Item { (symbol << 1) | 1 }
 
-pub fn symbol_id(item: Item) -> Int { ~item }
+pub fn phrase_item(phrase: PhraseId) -> Item { phrase << 1 }
 
-pub fn is_phrase(item: Item) -> Bool { item > 0 }
+pub fn id_of(item: Item) -> Int { item >> 1 }
+
+pub fn is_phrase(item: Item) -> Bool { (item & 1) == 0 }
 
 // Says if an entry is the first or last of its phrase, which is then in the bits above these two.
 // An entry can't be both, since a phrase has at least two.
@@ -59,10 +61,10 @@ fn closes(edge: Edge) -> Bool { (edge & closing_bit) != 0 }
 fn phrase_of(edge: Edge) -> PhraseId { edge >> 2 }
 
 // A cell that can still be removed is in no phrase, so the upper bits of its edge are free. They
-// hold its slot in the table of pairs.
-fn middle_with_slot(slot: Int) -> Edge { slot << 2 }
+// hold its ticket from the table of pairs.
+fn middle_with_ticket(ticket: Ticket) -> Edge { ticket * 4 }
 
-fn slot_of(edge: Edge) -> Int { edge >> 2 }
+fn ticket_of(edge: Edge) -> Ticket { edge >> 2 }
 
 pub data Cell<W: Word = Int> { item: W, count: W, edge: W }
 
@@ -104,36 +106,36 @@ type Twin { left: PhraseId, at: Int, right: PhraseId }
 
 const one_cell: PhraseId = 0
 
-// The first cell and the first phrase are placeholders that match nothing. Every symbol shares that
-// phrase, which saves asking which kind an item is.
+// The first cell is a placeholder that matches nothing, and so is the phrase `top`.
 //
-// `pairs` has every other cell, under the pair that it made with the one before when it was added.
-// A first use isn't a cell, so its pairs are found from its phrase instead.
+// `pairs` finds a cell by the pair that it made with the one before when it was added. A first use
+// isn't a cell, so its pairs are found from its phrase instead.
+//
+// The last cell is open: it isn't in `pairs` or counted in its phrase's uses, because the next
+// symbol will often replace it. The others are settled.
 pub type Grammar<W: Word> {
   cells: List<Cell<W>>,
   phrases: List<Phrase<W>>,
   pairs: Pairs<W>,
+  // The hash of the pair that ends with the open cell.
+  open_hash: u64 = 0,
+  // The cells from here on have a slot in `pairs`, but may not have been written to it.
+  unwritten: Int = 1,
   pub readonly size: Int = 0,
 }
 
 pub fn Grammar.new() -> Grammar<W> {
-  cell = Cell<Int> { item: top, count: 0, edge: repeat }
-  phrase = Phrase<Int> {
-    start: 1,
-    end: 0,
-    edge: middle,
-    size: 1,
-    uses: 0,
-    inner: top,
-    last: one_cell,
-  }
-
+  cell = Cell<Int> { item: phrase_item(top), count: 0, edge: repeat }
+  phrase = Phrase<Int> { start: 1, end: 0, edge: middle, size: 0, uses: 0, inner: top, last: 0 }
   Grammar { cells: [cell.to()], phrases: [phrase.to()], pairs: Pairs.new() }
 }
 
-// Whether another symbol might make a number too large for W. The largest is an edge that holds a
-// slot, which is less than 16 times the size of the input.
-pub fn Grammar.is_full(self) -> Bool { @size >= 1 << (W.bits - 5) }
+// Whether another symbol might make a number too large for W. The size of the input bounds the
+// counts. Of the other numbers the largest is an edge that holds a ticket, which is less than 64
+// times the number of cells.
+pub fn Grammar.is_full(self) -> Bool {
+  @size >= 1 << min(W.bits - 1, 62) or @cells.size >= 1 << (W.bits - 6)
+}
 
 // The same grammar in a wider type.
 pub fn Grammar.widened<W: Word, V: Word>(self) -> Grammar<V> {
@@ -141,6 +143,7 @@ pub fn Grammar.widened<W: Word, V: Word>(self) -> Grammar<V> {
     cells: @cells.map(cell => cell.to()),
     phrases: @phrases.map(phrase => phrase.to()),
     pairs: @pairs.widened(),
+    open_hash: @open_hash,
     size: @size,
   }
 
@@ -154,83 +157,161 @@ pub fn Grammar.set_seed(edit self, seed: u64) { @pairs.set_seed(seed) }
 // Adds a symbol to the end of the input.
 pub fn Grammar.append(edit self, symbol: Size) {
   @size += 1
-
-  // This entry belongs at the end of the top level. It's only stored, and counted as a use, once no
-  // rewrite applies.
+  last = @last_cell()
   var item = symbol_item(symbol), count = 1
+  if last.item == item {
+    count = last.count + 1
+  } else if is_phrase(last.item) and @cell_after_first_use(last, item, 1) is some(at) {
+    item = @fold(Twin { left: id_of(last.item), at, right: one_cell }, item, 1) else return
+  } else {
+    hash = @pairs.hash(last.item, last.count, item, 1)
+    at = @twin_cell(hash, last, item, 1) else return @add_cell(last, item, hash)
+    item = @fold(Twin { left: one_cell, at, right: one_cell }, item, 1) else return
+  }
+
+  @replace_open_cell(item, count)
+}
+
+// Puts an entry in the open cell, and makes the rewrites that follow from that.
+inline fn Grammar.replace_open_cell(edit self, new_item: Item, new_count: Int) {
+  var item = new_item, count = new_count
   loop {
-    last = @last_cell()
-    if last.item == item {
-      if last.edge == repeat { return @add_repeat(item) }
-      @remove_last_cell()
-      count += last.count
-      continue
+    before = @cell(@cells.size - 2)
+    if before.item == item {
+      @reopen(before)
+      count += before.count
+      if before.edge != repeat { continue }
+      @cells[@cells.size - 1].count = W.of_int(count)
+      return
     }
 
-    twin = @twin_beside_first_use(last, item, count) else {
-      hash = @pairs.hash(last.item, last.count, item, count)
-      match @pairs.search(hash, at => @is_pair_of_cells(at, last, item, count)) {
-        :found(at) => Twin { left: one_cell, at, right: one_cell }
-        :vacant(slot) => return @add_cell(item, count, slot, hash)
+    if @twin_with_first_use(before, item, count) is some(twin) {
+      @reopen(before)
+      item = @fold(twin, item, count) else {
+        @open_hash = @hash_at(@cells.size - 1)
+        return
       }
+    } else {
+      hash = @pairs.hash(before.item, before.count, item, count)
+      at = @twin_cell(hash, before, item, count) else {
+        @cells[@cells.size - 1] = Cell<Int> { item, count, edge: middle }.to()
+        @open_hash = hash
+        return
+      }
+
+      @reopen(before)
+      item = @fold(Twin { left: one_cell, at, right: one_cell }, item, count) else return
     }
 
-    is_used_only_here = twin.left != one_cell and @phrase(twin.left).uses == 2
-    left_edge = @edge_at(twin.left, twin.at - 1)
-    right_edge = @edge_at(twin.right, twin.at)
-    if opens(left_edge) and closes(right_edge) {
-      @remove_last_cell()
-      if is_used_only_here { @dissolve_newest_phrase() }
-      (item, count) = (phrase_of(left_edge), 1)
-    } else if is_used_only_here {
-      return @lengthen_phrase(twin, item, count)
-    } else {
-      return @add_phrase(twin, item, count)
-    }
+    count = 1
   }
 }
 
-// Looks for the twin of the last cell and the new entry, if one of its entries is a first use.
-inline fn Grammar.twin_beside_first_use(self, last: Cell, item: Item, count: Int) -> Twin? {
-  left = @phrase(record_of(last.item))
-  right = @phrase(record_of(item))
-  at = left.end + Int(last.count > 1)
-  if at < @cells.size and (@cell(at).item == item or right.start == at) {
-    next = @cell(at)
-    if is_phrase(last.item) and not closes(left.edge) and @first_count(last.item) == last.count {
-      if next.item == item and next.count == count and not opens(next.edge) {
-        return Twin { left: last.item, at, right: one_cell }
-      }
-
-      if right.start == at and not opens(right.edge) and @first_count(item) == count {
-        return Twin { left: last.item, at, right: item }
-      }
-    }
+// Deals with the twin of the open cell and an entry that would follow it. If the twin is the whole
+// of a phrase, that's returned for the caller to put in the open cell. Otherwise the push is done.
+inline fn Grammar.fold(edit self, twin: Twin, item: Item, count: Int) -> Item? {
+  is_used_only_here = twin.left != one_cell and @phrase(twin.left).uses == 1
+  left_edge = @edge_at(twin.left, twin.at - 1)
+  if opens(left_edge) and closes(@edge_at(twin.right, twin.at)) {
+    if is_used_only_here { @dissolve_newest_phrase() }
+    return phrase_item(phrase_of(left_edge))
   }
 
-  previous = @cell(right.start - 1)
-  if previous.item == last.item and previous.count == last.count and not closes(previous.edge) {
-    if not opens(right.edge) and @first_count(item) == count {
-      return Twin { left: one_cell, at: right.start, right: item }
+  // The twin's edges are about to change, and they may hold tickets.
+  if twin.at >= @unwritten { @write_pairs() }
+  if is_used_only_here {
+    @lengthen_phrase(twin, item, count)
+  } else {
+    @add_phrase(twin, item, count)
+  }
+
+  none
+}
+
+// Looks for a twin in which either entry is a first use.
+inline fn Grammar.twin_with_first_use(self, left: Cell, item: Item, count: Int) -> Twin? {
+  if is_phrase(left.item) and @cell_after_first_use(left, item, count) is some(at) {
+    return Twin { left: id_of(left.item), at, right: one_cell }
+  }
+
+  if not is_phrase(item) { return none }
+  right = id_of(item)
+  if opens(@phrase(right).edge) { return none }
+  at = @phrase(right).start
+  previous = @cell(at - 1)
+  if not closes(previous.edge) {
+    if previous.item == left.item
+        and previous.count == left.count
+        and @first_count(right) == count {
+      return Twin { left: one_cell, at, right }
+    }
+  } else if is_phrase(left.item) and @phrase(id_of(left.item)).end + Int(left.count > 1) == at {
+    if @is_first_use_followed(left) and @first_count(right) == count {
+      return Twin { left: id_of(left.item), at, right }
     }
   }
 
   none
 }
 
-// Two cells stop being a pair when a phrase ends or starts between them.
-inline fn Grammar.is_pair_of_cells(self, at: Int, last: Cell, item: Item, count: Int) -> Bool {
-  left = @cell(at - 1)
-  right = @cell(at)
-  left.item == last.item
-    and left.count == last.count
-    and right.item == item
-    and right.count == count
-    and not closes(left.edge)
-    and not opens(right.edge)
+// Looks for a twin that's a first use and then a cell, and returns the position of that cell.
+inline fn Grammar.cell_after_first_use(self, left: Cell, item: Item, count: Int) -> Int? {
+  at = @phrase(id_of(left.item)).end + Int(left.count > 1)
+  if at >= @cells.size - 1 or @cell(at).item != item { return none }
+  if @cell(at).count != count or opens(@cell(at).edge) { return none }
+  if @is_first_use_followed(left) { at } else { none }
 }
 
-// Makes a phrase of the twin, and uses it in place of the last cell and the new entry.
+// Whether the first use of a cell's phrase has the same count, and another entry after it.
+inline fn Grammar.is_first_use_followed(self, cell: Cell) -> Bool {
+  id = id_of(cell.item)
+  not closes(@phrase(id).edge) and @first_count(id) == cell.count
+}
+
+// Looks for a twin that's two cells, and returns the position of the second.
+inline fn Grammar.twin_cell(edit self, hash: u64, left: Cell, item: Item, count: Int) -> Int? {
+  match @pairs.glance(hash) {
+    :absent => return none
+    :likely(at) if @has_cells(at, left, item, count) and @are_neighbors(at) => return at
+    else => {}
+  }
+
+  @search_pairs(hash, left, item, count)
+}
+
+// This is for the few searches that a glance doesn't settle.
+//
+// Any number of cells may once have made this pair, so those that no longer do are dropped as they
+// are met. None of them can make it again. That would take the phrase that ends there growing by
+// the pair's second entry, and the input since that phrase's last use is already longer than that.
+fn Grammar.search_pairs(edit self, hash: u64, left: Cell, item: Item, count: Int) -> Int? {
+  var search = @pairs.search(hash)
+  while @pairs.next_slot(edit search, hash) is some(slot) {
+    @write_pairs()
+    at = @pairs.cell(slot)
+    if not @has_cells(at, left, item, count) { continue }
+    if @are_neighbors(at) { return at }
+    @pairs.drop(slot)
+  }
+
+  none
+}
+
+// Whether these are the settled cells that end at a position. It may come from an unwritten slot.
+inline fn Grammar.has_cells(self, at: Int, left: Cell, item: Item, count: Int) -> Bool {
+  0 < at < @cells.size - 1
+    and @cell(at - 1).item == left.item
+    and @cell(at).item == item
+    and @cell(at - 1).count == left.count
+    and @cell(at).count == count
+}
+
+// A cell and the one before stop being a pair when a phrase ends or starts between them.
+inline fn Grammar.are_neighbors(self, at: Int) -> Bool {
+  not closes(@cell(at - 1).edge) and not opens(@cell(at).edge)
+}
+
+// Makes a phrase of the twin, and puts it in the open cell.
 fn Grammar.add_phrase(edit self, twin: Twin, item: Item, count: Int) {
   id = @phrases.size
   last = @last_cell()
@@ -249,20 +330,20 @@ fn Grammar.add_phrase(edit self, twin: Twin, item: Item, count: Int) {
 
   edge = if opens(left_edge) { left_edge } else if closes(right_edge) { right_edge } else { middle }
   size = @size_of(last.item) * last.count + @size_of(item) * count
-  @remove_last_cell()
   @phrases.push(Phrase<Int> { start, end, edge, size, uses: 1, inner, last: twin.right }.to())
   @set_edge(twin.left, start, opening(id))
   @set_edge(twin.right, twin.at, closing(id))
 
-  before = @last_cell()
-  hash = @pairs.hash(before.item, before.count, id, 1)
-  @add_cell(id, 1, @pairs.vacancy(hash), hash)
-  @merge_with_first_use(id)
+  at = @cells.size - 1
+  before = @cell(at - 1)
+  @open_hash = @pairs.hash(before.item, before.count, phrase_item(id), 1)
+  open_edge = if end == at { repeat } else { middle }
+  @cells[at] = Cell<Int> { item: phrase_item(id), count: 1, edge: open_edge }.to()
 }
 
 // Moves the twin's second entry into the phrase before it. That has the effect of making a phrase
-// of the two and dissolving the old one, whose only other use is the last cell.
-fn Grammar.lengthen_phrase(edit self, twin: Twin, item: Item, count: Int) {
+// of the two and dissolving the old one, whose only other use is the open cell.
+inline fn Grammar.lengthen_phrase(edit self, twin: Twin, item: Item, count: Int) {
   id = twin.left
   right_edge = @edge_at(twin.right, twin.at)
   @set_edge(@phrase(id).last, twin.at - 1, middle)
@@ -274,11 +355,11 @@ fn Grammar.lengthen_phrase(edit self, twin: Twin, item: Item, count: Int) {
   add(edit phrase.size, added_size)
   phrase.end = W.of_int(end)
   phrase.last = W.of_int(twin.right)
-  @merge_with_first_use(id)
+  if end == @cells.size - 1 { @cells[end].edge = W.of_int(repeat) }
 }
 
 // Hands the newest phrase's entries back to the phrase that it opens.
-fn Grammar.dissolve_newest_phrase(edit self) {
+inline fn Grammar.dissolve_newest_phrase(edit self) {
   id = @phrases.size - 1
   phrase = @phrase(id)
   first = if @cell(phrase.start).edge == opening(id) { one_cell } else { phrase.inner }
@@ -288,45 +369,68 @@ fn Grammar.dissolve_newest_phrase(edit self) {
   @phrases.truncate(id)
 }
 
-// The last cell is a phrase's second use. If it comes right after the first, they are one entry.
-inline fn Grammar.merge_with_first_use(edit self, id: PhraseId) {
-  at = @cells.size - 1
-  if @phrase(id).end == at { @cells[at].edge = W.of_int(repeat) }
-}
-
-fn Grammar.add_repeat(edit self, id: PhraseId) {
-  add(edit @cells[@cells.size - 1].count, 1)
-  add(edit @phrases[id].uses, 1)
-}
-
-inline fn Grammar.add_cell(edit self, item: Item, count: Int, slot: Int, hash: u64) {
-  @pairs.put(slot, hash, @cells.size)
-  @cells.push(Cell<Int> { item, count, edge: middle_with_slot(slot) }.to())
-  add(edit @phrases[record_of(item)].uses, count)
-  if @cells.size > @pairs.capacity() {
-    @pairs.clear_and_grow()
-    @index_cells()
+// Settles the open cell, and opens another for a symbol. A repeat cell is part of a first use, so
+// it doesn't go in `pairs`.
+inline fn Grammar.add_cell(edit self, last: Cell, symbol: Item, hash: u64) {
+  if is_phrase(last.item) { add(edit @phrases[id_of(last.item)].uses, last.count) }
+  if last.edge != repeat {
+    @cells[@cells.size - 1].edge = W.of_int(middle_with_ticket(@pairs.claim_slot(@open_hash)))
   }
+
+  @open_hash = hash
+  @cells.push(Cell<Int> { item: symbol, count: 1, edge: middle }.to())
+  if @cells.size > @pairs.capacity { @grow_pairs() }
 }
 
-inline fn Grammar.remove_last_cell(edit self) {
-  cell = @last_cell()
+// Removes the open cell, and opens this one, which is before it.
+inline fn Grammar.reopen(edit self, cell: Cell) {
   _ = @cells.pop()
-  @pairs.remove_newest(slot_of(cell.edge))
-  add(edit @phrases[record_of(cell.item)].uses, -cell.count)
+  @unwritten = min(@unwritten, @cells.size - 1)
+  if is_phrase(cell.item) {
+    add(edit @phrases[id_of(cell.item)].uses, -cell.count)
+    if cell.edge == repeat { return }
+  }
+
+  @pairs.release_newest(ticket_of(cell.edge))
+}
+
+fn Grammar.write_pairs(edit self) {
+  for at in @unwritten..@cells.size - 1 {
+    edge = @cell(at).edge
+    if edge != repeat { @pairs.write(slot_of(ticket_of(edge)), at) }
+  }
+
+  @unwritten = @cells.size - 1
+}
+
+fn Grammar.grow_pairs(edit self) {
+  @pairs.clear_and_grow()
+  @index_cells()
 }
 
 // Fills an empty table. The cells go in order, so that the last can still be taken back first.
 fn Grammar.index_cells(edit self) {
-  for at in 1..@cells.size {
-    (before, cell) = (@cell(at - 1), @cell(at))
-    hash = @pairs.hash(before.item, before.count, cell.item, cell.count)
-    slot = @pairs.vacancy(hash)
-    @pairs.put(slot, hash, at)
-    if not opens(cell.edge) and not closes(cell.edge) {
-      @cells[at].edge = W.of_int(middle_with_slot(slot))
+  @unwritten = max(@cells.size - 1, 1)
+  for at in 1..@cells.size - 1 {
+    cell = @cell(at)
+    if cell.edge == repeat or opens(cell.edge) { continue }
+    hash = @hash_at(at)
+
+    // The phrase that ends here may yet grow. Only the last such cell with this pair is kept.
+    if closes(@cell(at - 1).edge) {
+      _ = @search_pairs(hash, @cell(at - 1), cell.item, cell.count)
     }
+
+    ticket = @pairs.claim_slot(hash)
+    @pairs.write(slot_of(ticket), at)
+    if not closes(cell.edge) { @cells[at].edge = W.of_int(middle_with_ticket(ticket)) }
   }
+}
+
+// The hash of the pair that ends with a cell.
+inline fn Grammar.hash_at(self, at: Int) -> u64 {
+  (before, cell) = (@cell(at - 1), @cell(at))
+  @pairs.hash(before.item, before.count, cell.item, cell.count)
 }
 
 pub inline fn Grammar.cell(self, at: Int) -> Cell { @cells[at].to() }
@@ -334,8 +438,6 @@ pub inline fn Grammar.cell(self, at: Int) -> Cell { @cells[at].to() }
 inline fn Grammar.last_cell(self) -> Cell { @cell(@cells.size - 1) }
 
 inline fn Grammar.phrase(self, id: PhraseId) -> Phrase { @phrases[id].to() }
-
-fn record_of(item: Item) -> PhraseId { max(item, top) }
 
 inline fn Grammar.edge_at(self, first_use: PhraseId, cell: Int) -> Edge {
   if first_use == one_cell { @cell(cell).edge } else { @phrase(first_use).edge }
@@ -357,16 +459,21 @@ inline fn Grammar.end_of(self, twin: Twin, count: Int) -> Int {
 // The count of a phrase's first use.
 inline fn Grammar.first_count(self, id: PhraseId) -> Int {
   next = @cell(@phrase(id).end)
-  if next.edge == repeat and next.item == id { next.count + 1 } else { 1 }
+  if next.edge == repeat and next.item == phrase_item(id) { next.count + 1 } else { 1 }
 }
 
 // One more than the highest id of a phrase.
 pub fn Grammar.id_limit(self) -> Int { @phrases.size }
 
 // The number of symbols that one copy of an item expands to.
-pub fn Grammar.size_of(self, item: Item) -> Int { @phrase(record_of(item)).size }
+pub fn Grammar.size_of(self, item: Item) -> Int {
+  if is_phrase(item) { @phrase(id_of(item)).size } else { 1 }
+}
 
-pub fn Grammar.uses_of(self, phrase: PhraseId) -> Int { @phrase(phrase).uses }
+pub fn Grammar.uses_of(self, phrase: PhraseId) -> Int {
+  last = @last_cell()
+  @phrase(phrase).uses + if last.item == phrase_item(phrase) { last.count } else { 0 }
+}
 
 // The cells of a phrase or of the top level that are yet to be read.
 pub data Range { phrase: PhraseId, at: Int, end: Int }
@@ -388,7 +495,7 @@ pub inline fn Grammar.next_entry(self, edit range: Range) -> (Item, Int)? {
 
   count = @first_count(first_use)
   range.at = @phrase(first_use).end + Int(count > 1)
-  (first_use, count)
+  (phrase_item(first_use), count)
 }
 
 // The largest phrase inside the range's own that starts at its next cell.

@@ -4,7 +4,7 @@ test "the cells are the top level, with each phrase written out at its first use
   var grammar = Grammar<Int>.new()
   for symbol in "xabcabcabcyab".bytes { grammar.append(symbol) }
   cells = grammar.cells[1..].map(cell => {
-    item = if is_phrase(cell.item) { "#" } else { "{Char(u8(symbol_id(cell.item)))}" }
+    item = if is_phrase(cell.item) { "#" } else { "{Char(u8(id_of(cell.item)))}" }
     "{item}{cell.count}"
   })
 
@@ -26,7 +26,12 @@ test "nothing is left behind by a rewrite" (seed: u32) {
   // Each entry is a cell or a first use, and the placeholder counts as a repeat cell.
   repeats = grammar.cells.count(cell => cell.edge == repeat)
   expect entries == grammar.cells.size - repeats + grammar.id_limit() - 1
-  expect grammar.pairs.count() == grammar.cells.size - 1
+
+  // The table has each settled cell that still makes a pair, and no cell that's gone.
+  settled = grammar.cells.size - 1
+  var paired = 0
+  for at in 1..settled { paired += Int(grammar.are_neighbors(at)) }
+  expect paired <= grammar.pairs.count() < settled
 }
 
 test "a loop that keeps running needs no more memory" {
@@ -40,4 +45,15 @@ test "a loop that keeps running needs no more memory" {
   }
 
   expect sizes[0] == sizes[1]
+}
+
+test "cells that no longer make a pair don't pile up in its search" {
+  var grammar = Grammar<Int>.new()
+  for fresh in 2..3000 by 3 {
+    for symbol in [fresh, 0, 1, fresh + 1, fresh, 0, fresh + 2] { grammar.append(Size(symbol)) }
+    hash = grammar.pairs.hash(symbol_item(0), 1, symbol_item(1), 1)
+    var search = grammar.pairs.search(hash), candidates = 0
+    while grammar.pairs.next_slot(edit search, hash) is not none { candidates += 1 }
+    expect candidates <= 4
+  }
 }

@@ -1,39 +1,51 @@
-// A hash table that finds a cell by the pair of entries that ends there. It uses linear probing.
+// A hash table that finds a cell by the pair of entries that ends there.
 //
-// Only the newest cell is ever removed. No search for an older one passes over its slot, so
-// removing it is just a matter of emptying that slot.
+// Slots come in groups of eight, which fill from the front and overflow into the next group. Each
+// slot has a tag, which is a byte of its hash, and a group's tags are compared all at once. Most
+// searches find nothing, and so only read the tags, which are a small part of the table.
+//
+// A cell that's released has to be the newest, so its slot can simply go back to what it was. An
+// older one can be dropped, which leaves a mark that searches pass over and a new cell can take.
 
 import ./word { Word }
 
-const vacant = 0
-const first_slot_count = 256
+const group_size = 8
+const first_group_count = 64
+const low_bits: u64 = 0x0101_0101_0101_0101
+const high_bits: u64 = 0x8080_8080_8080_8080
 
-// The number of slots is a power of two, and more than any cell's position. So a slot has the
-// position in the bits under `mask`, and room above for more of the hash, which settles most
-// searches without reading a cell.
-pub type Pairs<W: Word> { slots: List<W>, seed: u64 = 0 }
+// A vacant slot's tag is 0, and a cell's is above this.
+const dropped: u64 = 1
 
-pub type Search = found(Int) | vacant(Int)
+// A slot, above a bit for the tag that it had before it was claimed.
+pub type Ticket = Int
 
-pub fn Pairs.new() -> Pairs<W> { Pairs { slots: vacant_slots(first_slot_count) } }
+pub fn slot_of(ticket: Ticket) -> Int { ticket >> 1 }
 
-// An empty table of the same size and seed.
-pub fn Pairs.widened<W: Word, V: Word>(self) -> Pairs<V> {
-  Pairs { slots: vacant_slots(@slots.size), seed: @seed }
+// The number of groups is a power of two. `capacity` is how many cells it should hold at most.
+pub type Pairs<W: Word> { tags: List<u64>, cells: List<W>, seed: u64, pub readonly capacity: Int }
+
+pub fn Pairs.new() -> Pairs<W> { empty_pairs(first_group_count, 0) }
+
+fn empty_pairs<W: Word>(group_count: Int, seed: u64) -> Pairs<W> {
+  Pairs {
+    tags: List.filled(group_count, u64(0)),
+    cells: List.filled(group_count * group_size, W.of_int(0)),
+    seed,
+    capacity: group_count * if group_count < 1 << 16 { 3 } else { 5 },
+  }
 }
 
-fn vacant_slots<W: Word>(count: Int) -> List<W> { List.filled(count, W.of_int(vacant)) }
+// An empty table of the same size and seed.
+pub fn Pairs.widened<W: Word, V: Word>(self) -> Pairs<V> { empty_pairs(@tags.size, @seed) }
 
 // The table has to be empty.
 pub fn Pairs.set_seed(edit self, seed: u64) { @seed = seed }
 
-// How many cells it should hold at most.
-pub fn Pairs.capacity(self) -> Int { @slots.size / 2 }
-
 pub fn Pairs.clear_and_grow(edit self) {
-  slot_count = @slots.size * 2
-  @slots = []  // This frees the old table before the new one is made.
-  @slots = vacant_slots(slot_count)
+  group_count = @tags.size * 2
+  (@tags, @cells) = ([], [])  // This frees the old table before the new one is made.
+  self = empty_pairs(group_count, @seed)
 }
 
 pub inline fn Pairs.hash(
@@ -43,45 +55,91 @@ pub inline fn Pairs.hash(
   second: Int,
   second_count: Int,
 ) -> u64 {
-  once = fold_multiply(entry_bits(first, first_count) ^ @seed, 0xbf58_476d_1ce4_e5b9)
-  fold_multiply(once ^ entry_bits(second, second_count), 0x94d0_49bb_1331_11eb)
+  once = fold_multiply(side_by_side(first, second) ^ @seed, 0xbf58_476d_1ce4_e5b9)
+  fold_multiply(once ^ side_by_side(first_count, second_count), 0x94d0_49bb_1331_11eb)
 }
 
-fn entry_bits(item: Int, count: Int) -> u64 { u64.wrap(item) +% u64.wrap(count).rotate_left(32) }
+fn side_by_side(a: Int, b: Int) -> u64 { u64.wrap(a) +% u64.wrap(b).rotate_left(32) }
 
 fn fold_multiply(a: u64, b: u64) -> u64 { (a *% b) ^ a.mul_high(b) }
 
-// Returns the cell that was added with this hash and passes the test, or else a slot for it.
-pub inline fn Pairs.search(self, hash: u64, matches: fn(Int) -> Bool) -> Search {
-  tag = @tag(hash)
-  var slot = @home(hash)
-  while @slots[slot].int() != vacant {
-    cell = @slots[slot].int() ^ tag
-    if cell <= @mask() and matches(cell) { return :found(cell) }
-    slot = (slot + 1) & @mask()
+pub type Glance = absent | likely(Int) | unknown
+
+pub inline fn Pairs.glance(self, hash: u64) -> Glance {
+  group = @home(hash)
+  tags = @tags[group]
+  matches = zero_bytes(tags ^ (tag_of(hash) *% low_bits))
+  if matches != 0 {
+    return :likely(@cell(group * group_size + (matches.trailing_zeros() >> 3)))
   }
 
-  :vacant(slot)
+  if is_full(tags) { :unknown } else { :absent }
 }
 
-// Returns a slot for a pair that's known to be new.
-pub inline fn Pairs.vacancy(self, hash: u64) -> Int {
-  var slot = @home(hash)
-  while @slots[slot].int() != vacant { slot = (slot + 1) & @mask() }
+// How far a search has got. `matches` has a bit for each slot of the group that's yet to be tried.
+pub type Search { group: Int, matches: u64 }
+
+pub inline fn Pairs.search(self, hash: u64) -> Search { @search_group(@home(hash), hash) }
+
+inline fn Pairs.search_group(self, group: Int, hash: u64) -> Search {
+  Search { group, matches: zero_bytes(@tags[group] ^ (tag_of(hash) *% low_bits)) }
+}
+
+// Returns each slot that was claimed with this hash, and a few others.
+pub inline fn Pairs.next_slot(self, edit search: Search, hash: u64) -> Int? {
+  while search.matches == 0 {
+    if not is_full(@tags[search.group]) { return none }
+    search = @search_group(@after(search.group), hash)
+  }
+
+  slot = search.group * group_size + (search.matches.trailing_zeros() >> 3)
+  search.matches &= search.matches - 1
   slot
 }
 
-pub inline fn Pairs.put(edit self, slot: Int, hash: u64, cell: Int) {
-  @slots[slot] = W.of_int(@tag(hash) | cell)
+// Takes a slot for a new cell. Until the cell is written to it, it has whatever was there before.
+pub inline fn Pairs.claim_slot(edit self, hash: u64) -> Ticket {
+  var group = @home(hash)
+  loop {
+    tags = @tags[group]
+    free = zero_bytes(tags & ~low_bits)
+    if free != 0 {
+      shift = free.trailing_zeros() & 56
+      old_tag = (tags >> shift) & 1
+      @tags[group] = tags ^ ((tag_of(hash) ^ old_tag) <<% shift)
+      return group * group_size * 2 + (shift >> 2) + Int(old_tag)
+    }
+
+    group = @after(group)
+  }
 }
 
-pub inline fn Pairs.remove_newest(edit self, slot: Int) { @slots[slot] = W.of_int(vacant) }
+pub inline fn Pairs.release_newest(edit self, ticket: Ticket) {
+  @set_tag(slot_of(ticket), u64(ticket & 1))
+}
 
-fn Pairs.mask(self) -> Int { @slots.size - 1 }
+pub fn Pairs.drop(edit self, slot: Int) { @set_tag(slot, dropped) }
 
-fn Pairs.home(self, hash: u64) -> Int { Int.wrap(hash) & @mask() }
+inline fn Pairs.set_tag(edit self, slot: Int, tag: u64) {
+  shift = (slot & 7) * 8
+  edit tags = @tags[slot >> 3]
+  tags = (tags & ~(u64(0xff) <<% shift)) | (tag <<% shift)
+}
 
-fn Pairs.tag(self, hash: u64) -> Int { Int(hash >> (65 - W.bits)) & ~@mask() }
+pub inline fn Pairs.write(edit self, slot: Int, cell: Int) { @cells[slot] = W.of_int(cell) }
 
-// How many cells it holds. This looks at every slot.
-pub fn Pairs.count(self) -> Int { @slots.count(slot => slot.int() != vacant) }
+pub inline fn Pairs.cell(self, slot: Int) -> Int { @cells[slot].int() }
+
+fn Pairs.home(self, hash: u64) -> Int { Int.wrap(hash) & (@tags.size - 1) }
+
+fn Pairs.after(self, group: Int) -> Int { (group + 1) & (@tags.size - 1) }
+
+fn tag_of(hash: u64) -> u64 { max(hash >> 56, dropped + 1) }
+
+fn is_full(tags: u64) -> Bool { tags >> 56 != 0 }
+
+// Sets the top bit of each byte that's 0. It may do the same for a 1 that's just above such a byte.
+fn zero_bytes(word: u64) -> u64 { (word -% low_bits) & ~word & high_bits }
+
+// How many slots aren't vacant. This looks at every group.
+pub fn Pairs.count(self) -> Int { @tags.sum(tags => tags.bit_width().ceil_div(8)) }

@@ -2,31 +2,40 @@ import random
 
 test "it agrees with a stack, however many cells share a hash" (seed: u32) {
   hash_count = each(1, 5, 1000)
-  var rng = random.new(seed), pairs = Pairs<i16>.new(), keys: List<Int> = [-1], slots = List<Int>()
+  var rng = random.new(seed), pairs = Pairs<u16>.new()
+  var keys = List<Int?>(), tickets = List<Ticket>()
   for _ in 0..200 {
     key = rng.below(40)
     hash = pairs.hash((key + seed) % hash_count, 1, 0, 1)
-    match pairs.search(hash, cell => keys[cell] == key) {
-      :found(cell) => expect keys.find(key) == cell
-      :vacant(slot) => {
-        expect not keys.has(key) and slot == pairs.vacancy(hash)
-        pairs.put(slot, hash, keys.size)
-        keys.push(key)
-        slots.push(slot)
-      }
+    var search = pairs.search(hash), found: Int? = none
+    while found is none and pairs.next_slot(edit search, hash) is some(slot) {
+      if keys[pairs.cell(slot)] == key { found = pairs.cell(slot) }
     }
 
-    while rng.chance(0.3) and slots.pop() is some(slot) {
-      pairs.remove_newest(slot)
+    expect found == keys.find(key)
+    if found is some(cell) {
+      expect pairs.glance(hash) is not :absent
+      if rng.chance(0.3) {
+        pairs.drop(slot_of(tickets[cell]))
+        keys[cell] = none
+      }
+    } else {
+      tickets.push(pairs.claim_slot(hash))
+      pairs.write(slot_of(tickets[keys.size]), keys.size)
+      keys.push(key)
+    }
+
+    while rng.chance(0.3) and tickets.pop() is some(ticket) {
+      pairs.release_newest(ticket)
       _ = keys.pop()
     }
 
-    expect pairs.count() == slots.size
+    expect pairs.count() <= tickets.size
   }
 }
 
 test "pairs that were chosen to collide under one seed don't under another" {
-  var pairs = Pairs<i16>.new(), crowded = List<(Int, Int)>()
+  var pairs = empty_pairs<u16>(256, 0), crowded = List<(Int, Int)>()
   for first in 0..200 {
     for second in 0..200 {
       if pairs.home(pairs.hash(first, 1, second, 1)) == 0 { crowded.push((first, second)) }

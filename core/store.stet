@@ -5,7 +5,7 @@ import ./census
 import ./cursor { Cursor }
 import ./grammar { Grammar, Item, PhraseId, Range }
 
-pub type Store = small(Grammar<i16>) | medium(Grammar<i32>) | large(Grammar<Int>)
+pub type Store = small(Grammar<u16>) | medium(Grammar<u32>) | large(Grammar<Int>)
 
 pub fn Store.new() -> Store { :small(Grammar.new()) }
 

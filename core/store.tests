@@ -1,11 +1,11 @@
 import random
-import ./grammar { top }
+import ./grammar { phrase_item, top }
 
 fn Store.listing(self) -> List<(Int, Int, List<(Item, Int)>)> {
   @occurrences().map(((id, occurrences)) => {
     var range = @range_of(id), entries = List<(Item, Int)>()
     while @next_entry(edit range) is some(entry) { entries.push(entry) }
-    (occurrences, if id == top { @size() } else { @size_of(id) }, entries)
+    (occurrences, if id == top { @size() } else { @size_of(phrase_item(id)) }, entries)
   })
 }
 
@@ -24,8 +24,8 @@ test "the grammar is the same wherever it's widened" (seed: u32, first: u8, seco
 }
 
 test "it widens before a count, an id or a position stops fitting" {
-  period = each(1, 2, 40_000)
+  period = each(1, 2, 70_000)
   var store = Store.new()
-  for at in 0..40_000 { store.append(Size(at % period)) }
-  expect store is :medium(_) and store.size() == 40_000
+  for at in 0..70_000 { store.append(Size(at % period)) }
+  expect store is :medium(_) and store.size() == 70_000
 }

@@ -7,15 +7,15 @@ pub trait Word: Plain + Equal {
   int(self) -> Int
 }
 
-i16 is Word {
+u16 is Word {
   bits = 16
-  inline fn of_int(number: Int) -> i16 { i16(number) }
+  inline fn of_int(number: Int) -> u16 { u16(number) }
   inline fn int(self) -> Int { self }
 }
 
-i32 is Word {
+u32 is Word {
   bits = 32
-  inline fn of_int(number: Int) -> i32 { i32(number) }
+  inline fn of_int(number: Int) -> u32 { u32(number) }
   inline fn int(self) -> Int { self }
 }
 
