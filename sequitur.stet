@@ -23,7 +23,7 @@ pub fn Summary.push(edit self, symbol: T, equal: fn(T, T) -> Bool, hash: fn(T) -
 
   // Pairs are hashed by their ids, which anyone can predict. With this seed, a caller's keyed hash
   // also keeps hostile input from making pairs collide.
-  if @size() == 0 { @grammar.set_seed(symbol_hash) }
+  if @alphabet.symbols.is_empty() { @grammar.set_seed(symbol_hash) }
   @grammar.append(@alphabet.intern(symbol, symbol_hash, equal))
 }
 

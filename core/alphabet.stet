@@ -9,7 +9,7 @@ pub type Alphabet<T: Copy> { pub readonly symbols: List<T>, ids: Index }
 pub fn Alphabet.new() -> Alphabet<T> { Alphabet { symbols: [], ids: Index.new() } }
 
 // Returns the id of a symbol, and keeps a copy of the symbol if it's new.
-pub fn Alphabet.intern(edit self, symbol: T, hash: u64, equal: fn(T, T) -> Bool) -> Size {
+pub inline fn Alphabet.intern(edit self, symbol: T, hash: u64, equal: fn(T, T) -> Bool) -> Size {
   from symbol
 
   // Whatever the hash is, the id stands for this symbol, and earlier ids keep their meaning.
@@ -20,8 +20,8 @@ pub fn Alphabet.intern(edit self, symbol: T, hash: u64, equal: fn(T, T) -> Bool)
     identical(@symbols, old @symbols + [symbol])
   }
 
-  known = @ids.find_or_add(hash, @symbols.size, id => equal(@symbols[id], symbol))
-  if known is some(id) { return id }
+  if @ids.find(hash, id => equal(@symbols[id], symbol)) is some(id) { return id }
+  @ids.add(hash)
   @symbols.push(symbol)
   @symbols.size - 1
 }

@@ -1,87 +1,96 @@
-// A hash table of ids, whose keys are kept elsewhere. The caller supplies each key's hash and says
-// which id matches it, which a Map can't do with functions that arrive with each call.
+// A hash table that numbers keys, which are kept elsewhere. The caller supplies each key's hash and
+// says which id matches it, which a Map can't do with functions that arrive with each call.
 //
-// It uses linear probing, and is never more than three quarters full.
+// It uses linear probing. While it's small it's kept sparse, so the first slot is usually right.
 
-const vacant = -1
-const first_capacity = 8
+import ./word { Word, fold_multiply }
 
-// The hash has been through `scramble`.
-type Slot { hash: u64 = 0, id: Int = vacant }
+const vacant = 0
+const first_slot_count = 256
+const most_narrow_keys = 0xffff
 
-// The number of slots is a power of two.
-pub type Index {
-  slots: List<Slot> = List.filled(first_capacity, Slot {}),
-  pub readonly size: Size = 0,
+// A slot holds one more than an id. The number of slots is a power of two.
+type Slots = narrow(List<u16>) | wide(List<Int>)
+
+// An id is a position in `hashes`. The slots are made again when there are more than `capacity`.
+pub type Index { slots: Slots, hashes: List<u64>, capacity: Int }
+
+pub fn Index.new() -> Index {
+  var index = Index { slots: :narrow([]), hashes: [], capacity: 0 }
+  index.hashes.reserve(32)
+  index.make_slots(first_slot_count)
+  index
 }
 
-pub fn Index.new() -> Index { Index {} }
-
-// Returns the id that was added with this hash and passes the test. If there isn't one, it adds
-// new_id and returns none.
-pub fn Index.find_or_add(edit self, hash: u64, new_id: Size, matches: fn(Int) -> Bool) -> Int? {
+// Returns the id that was added with this hash and passes the test.
+pub inline fn Index.find(self, hash: u64, matches: fn(Int) -> Bool) -> Int? {
   claim if result is some(id) { matches(id) }
 
-  scrambled = scramble(hash)
-  var at = @home(scrambled)
-  while @slots[at].id != vacant {
-    slot = @slots[at]
-    if slot.hash == scrambled and matches(slot.id) { return slot.id }
-    at = @after(at)
+  match @slots {
+    :narrow(slots) => search(slots, @hashes, hash, matches)
+    :wide(slots) => search(slots, @hashes, hash, matches)
+  }
+}
+
+inline fn search<W: Word>(slots: [W], hashes: [u64], hash: u64, matches: fn(Int) -> Bool) -> Int? {
+  claim if result is some(id) { matches(id) }
+
+  var at = home(hash, slots.size)
+  while slots[at].int() != vacant {
+    id = slots[at].int() - 1
+    if hashes[id] == hash and matches(id) { return id }
+    at = (at + 1) & (slots.size - 1)
   }
 
-  @slots[at] = Slot { hash: scrambled, id: new_id }
-  @size += 1
-  if @size * 4 > @slots.size * 3 { @grow() }
   none
 }
 
-// Removes an id that was added with this hash, or does nothing if it isn't there.
-pub fn Index.remove(edit self, hash: u64, id: Size) {
-  var gap = @home(scramble(hash))
-  while @slots[gap].id != id {
-    if @slots[gap].id == vacant { return }
-    gap = @after(gap)
-  }
-
-  // A search stops at a vacant slot, so each later id whose search crosses the gap moves into it.
-  var at = @after(gap)
-  while @slots[at].id != vacant {
-    if @distance(@home(@slots[at].hash), at) >= @distance(gap, at) {
-      @slots[gap] = @slots[at]
-      gap = at
-    }
-
-    at = @after(at)
-  }
-
-  @slots[gap] = Slot {}
-  @size -= 1
-}
-
-fn Index.grow(edit self) {
-  capacity = @slots.size * 2
-  for slot in replace(edit @slots, List.filled(capacity, Slot {})) {
-    if slot.id == vacant { continue }
-    var at = @home(slot.hash)
-    while @slots[at].id != vacant { at = @after(at) }
-    @slots[at] = slot
+// Gives the next id to a key with this hash.
+pub fn Index.add(edit self, hash: u64) {
+  @hashes.push(hash)
+  if @hashes.size > @capacity { return @make_slots(@slot_count() * 2) }
+  match edit @slots {
+    :narrow(slots) => place(edit slots, hash, @hashes.size - 1)
+    :wide(slots) => place(edit slots, hash, @hashes.size - 1)
   }
 }
 
-// The slot where the search for a scrambled hash starts.
-fn Index.home(self, scrambled: u64) -> Int { Int(scrambled & u64(@slots.size - 1)) }
+fn Index.make_slots(edit self, count: Int) {
+  @slots = :narrow([])  // This frees the old table before the new one is made.
+  if @hashes.size <= most_narrow_keys {
+    (@slots, @capacity) = (:narrow(filled_slots(@hashes, count)), min(count / 4, most_narrow_keys))
+  } else {
+    (@slots, @capacity) = (:wide(filled_slots(@hashes, count)), count / 8 * 5)
+  }
+}
 
-fn Index.after(self, at: Int) -> Int { (at + 1) & (@slots.size - 1) }
+fn Index.slot_count(self) -> Int {
+  match @slots {
+    :narrow(slots) => slots.size
+    :wide(slots) => slots.size
+  }
+}
 
-// How many steps a search takes from one slot to another, wrapping around at the end.
-fn Index.distance(self, start: Int, end: Int) -> Int { (end - start) & (@slots.size - 1) }
+// Keys that came early are likely to be common, and going in order gives them their first choice.
+fn filled_slots<W: Word>(hashes: [u64], count: Int) -> List<W> {
+  var slots = List.filled(count, W.of_int(vacant))
+  for id, hash in hashes {
+    if hashes.get(id + 16) is some(later) { slots.prefetch(home(later, count)) }
+    place(edit slots, hash, id)
+  }
 
-// Spreads every bit of a number over all the others, so that hashes which differ in only a few
-// bits, such as aligned addresses, don't crowd together. This is SplitMix64's last step, which
-// never gives two numbers the same result.
-pub fn scramble(number: u64) -> u64 {
-  once = (number ^ (number >> 30)) *% 0xbf58_476d_1ce4_e5b9
-  twice = (once ^ (once >> 27)) *% 0x94d0_49bb_1331_11eb
-  twice ^ (twice >> 31)
+  slots
+}
+
+inline fn place<W: Word>(edit slots: [W], hash: u64, id: Int) {
+  var at = home(hash, slots.size)
+  while slots[at].int() != vacant { at = (at + 1) & (slots.size - 1) }
+  slots[at] = W.of_int(id + 1)
+}
+
+// The slot where a search starts. Hashes that differ in only a few bits, such as aligned addresses,
+// are spread out first.
+fn home(hash: u64, slot_count: Int) -> Int {
+  spread = fold_multiply(hash, 0xbf58_476d_1ce4_e5b9) *% 0x94d0_49bb_1331_11eb
+  Int(spread.mul_high(u64(slot_count)))
 }

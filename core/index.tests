@@ -1,35 +1,40 @@
 import random
 
-test "it agrees with a Set, however many keys share a hash" (seed: u32) {
+test "it agrees with a list, however many keys share a hash" (seed: u32) {
   hash_count = each(1, 5, 1000)
-  var rng = random.new(seed), index = Index.new(), model = Set<Int>()
+  var rng = random.new(seed), index = Index.new(), keys = List<Int>()
   for _ in 0..200 {
-    key = rng.below(40)
+    key = rng.below(100)
     hash = u64((key + seed) % hash_count)
-    if rng.chance(0.6) {
-      expected: Int? = if model.has(key) { key } else { none }
-      expect index.find_or_add(hash, key, id => id == key) == expected
-      model.add(key)
-    } else {
-      index.remove(hash, key)
-      _ = model.swap_remove(key)
+    expect index.find(hash, id => keys[id] == key) == keys.find(key)
+    if not keys.has(key) {
+      index.add(hash)
+      keys.push(key)
     }
-
-    expect index.size == model.size
   }
 }
 
 test "hashes that differ in only their low or high bits don't crowd together" {
   shift = each(0, 12, 32, 50)
   var index = Index.new()
-  for key in 0..4000 {
-    _ = index.find_or_add(u64(key) << shift, key, id => id == key)
-  }
+  for key in 0..4000 { index.add(u64(key) << shift) }
 
+  :narrow(slots) = index.slots else panic("there are few keys")
   var detours = 0
-  for at, slot in index.slots {
-    if slot.id != vacant { detours += index.distance(index.home(slot.hash), at) }
+  for at, slot in slots {
+    if slot != vacant {
+      detours += (at - home(index.hashes[slot - 1], slots.size)) & (slots.size - 1)
+    }
   }
 
-  expect detours < index.size
+  expect detours < 4000
+}
+
+test "it still finds every key once their ids need wider slots" {
+  var index = Index.new()
+  for key in 0..70_000 {
+    index.add(u64(key))
+    expect index.find(u64(key), id => id == key) == key
+    expect index.find(u64(key / 2), id => id == key / 2) == key / 2
+  }
 }

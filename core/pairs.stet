@@ -7,7 +7,7 @@
 // A cell that's released has to be the newest, so its slot can simply go back to what it was. An
 // older one can be dropped, which leaves a mark that searches pass over and a new cell can take.
 
-import ./word { Word }
+import ./word { Word, fold_multiply }
 
 const group_size = 8
 const first_group_count = 64
@@ -60,8 +60,6 @@ pub inline fn Pairs.hash(
 }
 
 fn side_by_side(a: Int, b: Int) -> u64 { u64.wrap(a) +% u64.wrap(b).rotate_left(32) }
-
-fn fold_multiply(a: u64, b: u64) -> u64 { (a *% b) ^ a.mul_high(b) }
 
 pub type Glance = absent | likely(Int) | unknown
 

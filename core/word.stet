@@ -28,3 +28,6 @@ Int is Word {
 pub inline fn convert<W: Word, V: Word>(word: W) -> V { V.of_int(word.int()) }
 
 pub inline fn add<W: Word>(edit word: W, amount: Int) { word = W.of_int(word.int() + amount) }
+
+// Mixes the bits of a hash, by combining the two halves of a product.
+pub fn fold_multiply(a: u64, b: u64) -> u64 { (a *% b) ^ a.mul_high(b) }
