@@ -7,6 +7,8 @@ import ./core/cursor { Cursor }
 import ./core/grammar { PhraseId, Range, id_of, is_phrase, phrase_item, top }
 import ./core/store { Store }
 
+const block_size = 1024
+
 // A grammar of the phrases that repeat among the symbols that have been pushed so far.
 pub type Summary<T: Copy> { alphabet: Alphabet<T>, grammar: Store }
 
@@ -31,7 +33,21 @@ pub fn Summary.push(edit self, symbol: T, equal: fn(T, T) -> Bool, hash: fn(T) -
 pub fn Summary.extend(edit self, symbols: [T], equal: fn(T, T) -> Bool, hash: fn(T) -> u64) {
   from symbols
 
-  for symbol in symbols { @push(symbol, equal, hash) }
+  // Working in blocks only pays once the summary may have outgrown the cache.
+  if symbols.size < 32 or @size() + symbols.size < 20_000 {
+    for symbol in symbols { @push(symbol, equal, hash) }
+    return
+  }
+
+  // Each stage handles a whole block, so that it can wait for several cache misses at once.
+  var hashes = [u64(0); block_size], ids = [Size(0); block_size]
+  for block in symbols.chunks(block_size) {
+    for at, symbol in block { hashes[at] = hash(symbol) }
+    if @alphabet.symbols.is_empty() { @grammar.set_seed(hashes[0]) }
+    @alphabet.prefetch(hashes[..block.size])
+    for at, symbol in block { ids[at] = @alphabet.intern(symbol, hashes[at], equal) }
+    @grammar.append_all(ids[..block.size])
+  }
 }
 
 // The number of symbols that have been pushed.

@@ -25,3 +25,11 @@ pub inline fn Alphabet.intern(edit self, symbol: T, hash: u64, equal: fn(T, T) -
   @symbols.push(symbol)
   @symbols.size - 1
 }
+
+// Asks for the memory that interning symbols with these hashes will need, unless it's all likely to
+// be in the cache.
+pub fn Alphabet.prefetch(self, hashes: [u64]) {
+  if @symbols.size < 4096 { return }
+  for hash in hashes { @ids.prefetch_slot(hash) }
+  for hash in hashes { @symbols.prefetch(@ids.prefetch_first_id(hash)) }
+}

@@ -19,6 +19,8 @@
 // Each rewrite that doesn't end a push removes a cell, and a push adds at most one. So n symbols
 // need at most 2n rewrites.
 
+part lookahead
+
 import ./pairs { Pairs, Ticket, slot_of }
 import ./word { Word, add, convert }
 
@@ -130,11 +132,11 @@ pub fn Grammar.new() -> Grammar<W> {
   Grammar { cells: [cell.to()], phrases: [phrase.to()], pairs: Pairs.new() }
 }
 
-// Whether another symbol might make a number too large for W. The size of the input bounds the
-// counts. Of the other numbers the largest is an edge that holds a ticket, which is less than 64
-// times the number of cells.
-pub fn Grammar.is_full(self) -> Bool {
-  @size >= 1 << min(W.bits - 1, 62) or @cells.size >= 1 << (W.bits - 6)
+// Whether every number is sure to fit in W after that many more symbols. The size of the input
+// bounds the counts. Of the other numbers the largest is an edge that holds a ticket, which is less
+// than 64 times the number of cells.
+pub fn Grammar.has_room(self, symbols: Size) -> Bool {
+  @size <= (1 << min(W.bits - 1, 62)) - symbols and @cells.size <= (1 << (W.bits - 6)) - symbols
 }
 
 // The same grammar in a wider type.
@@ -374,7 +376,9 @@ inline fn Grammar.dissolve_newest_phrase(edit self) {
 inline fn Grammar.add_cell(edit self, last: Cell, symbol: Item, hash: u64) {
   if is_phrase(last.item) { add(edit @phrases[id_of(last.item)].uses, last.count) }
   if last.edge != repeat {
-    @cells[@cells.size - 1].edge = W.of_int(middle_with_ticket(@pairs.claim_slot(@open_hash)))
+    ticket = @pairs.claim_slot(@open_hash)
+    @cells[@cells.size - 1].edge = W.of_int(middle_with_ticket(ticket))
+    @pairs.prefetch_slot(slot_of(ticket))
   }
 
   @open_hash = hash
@@ -412,6 +416,13 @@ fn Grammar.grow_pairs(edit self) {
 fn Grammar.index_cells(edit self) {
   @unwritten = max(@cells.size - 1, 1)
   for at in 1..@cells.size - 1 {
+    if at + 16 < @cells.size {
+      later = @hash_at(at + 16)
+      @pairs.prefetch_tags(later)
+      @pairs.prefetch_slots(later)
+      @cells.prefetch(at + 128)
+    }
+
     cell = @cell(at)
     if cell.edge == repeat or opens(cell.edge) { continue }
     hash = @hash_at(at)

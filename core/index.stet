@@ -45,6 +45,24 @@ inline fn search<W: Word>(slots: [W], hashes: [u64], hash: u64, matches: fn(Int)
   none
 }
 
+pub inline fn Index.prefetch_slot(self, hash: u64) {
+  match @slots {
+    :narrow(slots) => slots.prefetch(home(hash, slots.size))
+    :wide(slots) => slots.prefetch(home(hash, slots.size))
+  }
+}
+
+// Returns the id that a search will try first, or -1, and prefetches what it needs for that.
+pub inline fn Index.prefetch_first_id(self, hash: u64) -> Int {
+  id = match @slots {
+    :narrow(slots) => Int(slots[home(hash, slots.size)]) - 1
+    :wide(slots) => slots[home(hash, slots.size)] - 1
+  }
+
+  @hashes.prefetch(id)
+  id
+}
+
 // Gives the next id to a key with this hash.
 pub fn Index.add(edit self, hash: u64) {
   @hashes.push(hash)

@@ -32,8 +32,14 @@ fn empty_pairs<W: Word>(group_count: Int, seed: u64) -> Pairs<W> {
     tags: List.filled(group_count, u64(0)),
     cells: List.filled(group_count * group_size, W.of_int(0)),
     seed,
-    capacity: group_count * if group_count < 1 << 16 { 3 } else { 5 },
+    capacity: group_count * cells_per_group(group_count),
   }
+}
+
+// Full groups make searches longer, which matters most while the table is in the cache. Once it's
+// far larger than that, the memory and the work of growing matter more.
+fn cells_per_group(group_count: Int) -> Int {
+  if group_count < 1 << 16 { 3 } else if group_count < 1 << 20 { 5 } else { 7 }
 }
 
 // An empty table of the same size and seed.
@@ -73,6 +79,18 @@ pub inline fn Pairs.glance(self, hash: u64) -> Glance {
 
   if is_full(tags) { :unknown } else { :absent }
 }
+
+// Returns the slot that a glance would try, or a negative number. It doesn't branch on which.
+pub inline fn Pairs.likely_slot(self, hash: u64) -> Int {
+  Search { group, matches } = @search(hash)
+  (group * group_size + (matches.trailing_zeros() >> 3)) | -Int(matches == 0)
+}
+
+pub inline fn Pairs.prefetch_tags(self, hash: u64) { @tags.prefetch(@home(hash)) }
+
+pub inline fn Pairs.prefetch_slots(self, hash: u64) { @cells.prefetch(@home(hash) * group_size) }
+
+pub inline fn Pairs.prefetch_slot(self, slot: Int) { @cells.prefetch(slot) }
 
 // How far a search has got. `matches` has a bit for each slot of the group that's yet to be tried.
 pub type Search { group: Int, matches: u64 }

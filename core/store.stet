@@ -15,22 +15,31 @@ pub fn Store.set_seed(edit self, seed: u64) {
 }
 
 pub inline fn Store.append(edit self, symbol: Size) {
-  is_full = match edit self {
-    :small(grammar) => {
-      grammar.append(symbol)
-      grammar.is_full()
-    }
-    :medium(grammar) => {
-      grammar.append(symbol)
-      grammar.is_full()
-    }
-    :large(grammar) => {
-      grammar.append(symbol)
-      grammar.is_full()
-    }
+  match edit self {
+    :medium(grammar) => if grammar.has_room(1) { return grammar.append(symbol) }
+    :small(grammar) => if grammar.has_room(1) { return grammar.append(symbol) }
+    :large(grammar) => return grammar.append(symbol)
   }
 
-  if is_full { @widen() }
+  @append_all([symbol])
+}
+
+// There can't be more symbols than one widening makes room for, which is millions.
+pub fn Store.append_all(edit self, symbols: [Size]) {
+  if not @has_room(symbols.size) { @widen() }
+  match edit self {
+    :small(grammar) => grammar.append_all(symbols)
+    :medium(grammar) => grammar.append_all(symbols)
+    :large(grammar) => grammar.append_all(symbols)
+  }
+}
+
+fn Store.has_room(self, symbols: Size) -> Bool {
+  match self {
+    :small(grammar) => grammar.has_room(symbols)
+    :medium(grammar) => grammar.has_room(symbols)
+    :large(_) => true
+  }
 }
 
 fn Store.widen(edit self) {

@@ -221,6 +221,13 @@ test "it agrees with the linked version on long input" {
   expect_same_answers(repetitive_input(u32(each(0..4)), 70_000))
 }
 
+test "it agrees with the linked version on a grammar that's large enough to look ahead in" {
+  set_time_limit(120s)
+  var rng = random.new(1)
+  words = List.filled_by(90_000, _ => Char(256 + rng.below(1 + rng.below(1 + rng.below(9000)))))
+  expect_same_answers(words + repetitive_input(1, 3000) + words[..3000])
+}
+
 const source: [u8] = embed "../README.md"
 
 test "it agrees with the linked version on English" {

@@ -119,6 +119,16 @@ test "the grammar is the same however the input is divided" (seed: u32, sizes: L
   expect plain_grammar(summary) == plain_grammar(summarize(input))
 }
 
+test "large batches give the same grammar as single pushes" {
+  set_time_limit(120s)
+  input = repetitive_input(7, 30_000)
+  size = each(31, 32, 1000, 1025)
+  var pushed = Summary<Char>.new(), extended = Summary<Char>.new()
+  for symbol in input { pushed.push(symbol, same_char, hash_char) }
+  for batch in input.chunks(size) { extended.extend(batch, same_char, hash_char) }
+  expect plain_grammar(pushed) == plain_grammar(extended)
+}
+
 fn PlainGrammar.count_occurrences(self, entries: [PlainEntry], edit counts: Map<Int, Int>) {
   for entry in entries {
     :phrase(id) = entry.item else continue
