@@ -164,9 +164,12 @@ pub Expansion<T> is Iterator {
 
 // Returns the next symbols. There are fewer than `limit` only at the end.
 pub fn Expansion.next_piece(edit self, limit: Size) -> List<T> {
-  var piece = List<T>()
-  while piece.size < limit and @next() is some(symbol) { piece.push(symbol) }
-  piece
+  size = min(limit, @symbols_left())
+  if size < 16 {
+    return List.filled_by(size, _ => @next() else panic("symbols are left"))
+  }
+
+  @summary.grammar.next_piece(edit @cursor, size, @summary.alphabet.symbols)
 }
 
 // Passes over that many symbols, or all that are left, without expanding them. It takes a step for

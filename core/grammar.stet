@@ -19,7 +19,7 @@
 // Each rewrite that doesn't end a push removes a cell, and a push adds at most one. So n symbols
 // need at most 2n rewrites.
 
-part lookahead
+part lookahead, reading
 
 import ./pairs { Pairs, Ticket, slot_of }
 import ./word { Word, add, convert }
@@ -471,48 +471,4 @@ inline fn Grammar.end_of(self, twin: Twin, count: Int) -> Int {
 inline fn Grammar.first_count(self, id: PhraseId) -> Int {
   next = @cell(@phrase(id).end)
   if next.edge == repeat and next.item == phrase_item(id) { next.count + 1 } else { 1 }
-}
-
-// One more than the highest id of a phrase.
-pub fn Grammar.id_limit(self) -> Int { @phrases.size }
-
-// The number of symbols that one copy of an item expands to.
-pub fn Grammar.size_of(self, item: Item) -> Int {
-  if is_phrase(item) { @phrase(id_of(item)).size } else { 1 }
-}
-
-pub fn Grammar.uses_of(self, phrase: PhraseId) -> Int {
-  last = @last_cell()
-  @phrase(phrase).uses + if last.item == phrase_item(phrase) { last.count } else { 0 }
-}
-
-// The cells of a phrase or of the top level that are yet to be read.
-pub data Range { phrase: PhraseId, at: Int, end: Int }
-
-pub fn Grammar.range_of(self, phrase: PhraseId) -> Range {
-  record = @phrase(phrase)
-  Range { phrase, at: record.start, end: if phrase == top { @cells.size } else { record.end } }
-}
-
-// Returns the item and the count of a range's next entry, and moves past it.
-pub inline fn Grammar.next_entry(self, edit range: Range) -> (Item, Int)? {
-  if range.at == range.end { return none }
-  first_use = @first_use_at(range)
-  if first_use == one_cell {
-    cell = @cell(range.at)
-    range.at += 1
-    return (cell.item, cell.count)
-  }
-
-  count = @first_count(first_use)
-  range.at = @phrase(first_use).end + Int(count > 1)
-  (phrase_item(first_use), count)
-}
-
-// The largest phrase inside the range's own that starts at its next cell.
-inline fn Grammar.first_use_at(self, range: Range) -> PhraseId {
-  edge = @cell(range.at).edge
-  if not opens(edge) or phrase_of(edge) == range.phrase { return one_cell }
-  is_at_start = range.phrase != top and @phrase(range.phrase).start == range.at
-  @phrase(if is_at_start { range.phrase } else { phrase_of(edge) }).inner
 }

@@ -98,7 +98,7 @@ pub fn Store.occurrences(self) -> List<(PhraseId, Int)> {
   }
 }
 
-pub fn Store.next_symbol(self, edit cursor: Cursor) -> Int? {
+pub inline fn Store.next_symbol(self, edit cursor: Cursor) -> Int? {
   match self {
     :small(grammar) => cursor.next(grammar)
     :medium(grammar) => cursor.next(grammar)
@@ -111,5 +111,16 @@ pub fn Store.skip(self, edit cursor: Cursor, count: Size) {
     :small(grammar) => cursor.skip(grammar, count)
     :medium(grammar) => cursor.skip(grammar, count)
     :large(grammar) => cursor.skip(grammar, count)
+  }
+}
+
+// Returns that many of a cursor's symbols, given those that the ids stand for.
+pub fn Store.next_piece<T: Copy>(self, edit cursor: Cursor, size: Size, symbols: [T]) -> List<T> {
+  from symbols
+
+  match self {
+    :small(grammar) => cursor.next_ids(grammar, size).map(id => symbols[id])
+    :medium(grammar) => cursor.next_ids(grammar, size).map(id => symbols[id])
+    :large(grammar) => cursor.next_ids(grammar, size).map(id => symbols[id])
   }
 }

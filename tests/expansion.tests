@@ -63,3 +63,26 @@ test "symbols that own their data come back whole" {
   expect expansion.next_piece(5) == calls[..5]
   expect expansion.next() == "read"
 }
+
+test "pieces of any size agree with a long input" {
+  set_time_limit(120s)
+  input = repetitive_input(u32(each(0..3)), 40_000)
+  summary = summarize(input)
+  for limit in [15, 16, 17, 4096, 50_000] {
+    var expansion = summary.expand()
+    for piece in input.chunks(limit) { expect expansion.next_piece(limit) == piece }
+    expect expansion.symbols_left() == 0
+  }
+}
+
+test "a phrase is the same whether it's read by symbols, by pieces or after a skip" (seed: u32) {
+  summary = summarize(repetitive_input(seed, 300))
+  for counted in summary.phrases() {
+    symbols = counted.phrase.expand().list()
+    for skipped in [0, 1, symbols.size / 2, symbols.size - 1] {
+      var expansion = counted.phrase.expand()
+      expansion.skip(skipped)
+      expect expansion.next_piece(1000) == symbols[skipped..]
+    }
+  }
+}

@@ -1,0 +1,74 @@
+// Goes through a grammar's phrases and entries.
+
+part of grammar
+
+// One more than the highest id of a phrase.
+pub fn Grammar.id_limit(self) -> Int { @phrases.size }
+
+// The number of symbols that one copy of an item expands to.
+pub fn Grammar.size_of(self, item: Item) -> Int {
+  if is_phrase(item) { @phrase(id_of(item)).size } else { 1 }
+}
+
+pub fn Grammar.uses_of(self, phrase: PhraseId) -> Int {
+  last = @last_cell()
+  @phrase(phrase).uses + if last.item == phrase_item(phrase) { last.count } else { 0 }
+}
+
+// The cells of a phrase or of the top level that are yet to be read.
+pub data Range { phrase: PhraseId, at: Int, end: Int }
+
+pub fn Grammar.range_of(self, phrase: PhraseId) -> Range {
+  record = @phrase(phrase)
+  Range { phrase, at: record.start, end: if phrase == top { @cells.size } else { record.end } }
+}
+
+// Returns the item and the count of a range's next entry, and moves past it.
+pub inline fn Grammar.next_entry(self, edit range: Range) -> (Item, Int)? {
+  if range.at == range.end { return none }
+  first_use = @first_use_at(range)
+  if first_use == one_cell {
+    cell = @cell(range.at)
+    range.at += 1
+    return (cell.item, cell.count)
+  }
+
+  count = @first_count(first_use)
+  range.at = @phrase(first_use).end + Int(count > 1)
+  (phrase_item(first_use), count)
+}
+
+// The largest phrase inside the range's own that starts at its next cell.
+inline fn Grammar.first_use_at(self, range: Range) -> PhraseId {
+  edge = @cell(range.at).edge
+  if not opens(edge) or phrase_of(edge) == range.phrase { return one_cell }
+  is_at_start = range.phrase != top and @phrase(range.phrase).start == range.at
+  @phrase(if is_at_start { range.phrase } else { phrase_of(edge) }).inner
+}
+
+// Moves past the largest phrase that's written out at the range's next cell and has no more symbols
+// than the limit, and returns its size.
+pub fn Grammar.pass_first_use(self, edit range: Range, limit: Int) -> Int? {
+  var id = @first_use_at(range)
+  if id == one_cell { return none }
+  while @phrase(id).size > limit {
+    if @cell(range.at).edge == opening(id) { return none }
+    id = @phrase(id).inner
+  }
+
+  range.at = @phrase(id).end
+  @phrase(id).size
+}
+
+// In a long range, asks for the phrases that later cells use, and then for their own cells.
+pub inline fn Grammar.prefetch_phrases(self, range: Range) {
+  if range.end - range.at <= 256 { return }
+  @phrases.prefetch(@phrase_or_top(range.at + 32))
+  @cells.prefetch(@phrase(@phrase_or_top(range.at + 16)).start)
+}
+
+// The phrase that a cell uses, worked out without a branch.
+inline fn Grammar.phrase_or_top(self, at: Int) -> PhraseId {
+  item = @cell(at).item
+  id_of(item) & -Int(is_phrase(item))
+}
