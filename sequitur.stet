@@ -65,7 +65,7 @@ pub fn Summary.expand(self) -> Expansion<T> {
 
 // Every phrase, each before all those that it uses. It takes time in proportion to the grammar.
 pub fn Summary.phrases(self) -> List<CountedPhrase<T>> {
-  @grammar.occurrences()[1..].map(((id, occurrences)) => {
+  @grammar.list_phrases((id, occurrences) => {
     CountedPhrase { phrase: Phrase { summary: self, id }, occurrences }
   })
 }

@@ -84,7 +84,7 @@ pub fn Cursor.next_ids<W: Word>(edit self, grammar: Grammar<W>, size: Size) -> L
         continue
       }
 
-      grammar.prefetch_phrases(frame.range)
+      grammar.prefetch_expansions(frame.range)
       cell = grammar.cell(frame.range.at)
       frame.range.at += 1
       if not is_phrase(cell.item) and cell.count == 1 {

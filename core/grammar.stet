@@ -41,6 +41,9 @@ pub fn id_of(item: Item) -> Int { item >> 1 }
 
 pub fn is_phrase(item: Item) -> Bool { (item & 1) == 0 }
 
+// This doesn't branch on which kind the item is, since that's hard to predict.
+pub fn phrase_or_top(item: Item) -> PhraseId { id_of(item) & -Int(is_phrase(item)) }
+
 // Says if an entry is the first or last of its phrase, which is then in the bits above these two.
 // An entry can't be both, since a phrase has at least two.
 type Edge = Int

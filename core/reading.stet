@@ -2,6 +2,9 @@
 
 part of grammar
 
+// A range with fewer cells than this isn't worth prefetching for.
+const long_range = 256
+
 // One more than the highest id of a phrase.
 pub fn Grammar.id_limit(self) -> Int { @phrases.size }
 
@@ -60,15 +63,26 @@ pub fn Grammar.pass_first_use(self, edit range: Range, limit: Int) -> Int? {
   @phrase(id).size
 }
 
-// In a long range, asks for the phrases that later cells use, and then for their own cells.
-pub inline fn Grammar.prefetch_phrases(self, range: Range) {
-  if range.end - range.at <= 256 { return }
-  @phrases.prefetch(@phrase_or_top(range.at + 32))
-  @cells.prefetch(@phrase(@phrase_or_top(range.at + 16)).start)
+// In a long range, returns the phrase that a later cell uses or opens, or else `top`, for the
+// caller to prefetch what it keeps about that. It prefetches the phrase's own record.
+pub inline fn Grammar.upcoming_phrase(self, range: Range) -> PhraseId? {
+  if range.end - range.at <= long_range { return none }
+  cell = @cell(range.at + 32)
+  opened = phrase_of(cell.edge) & -Int(opens(cell.edge))
+  @phrases.prefetch(opened)
+  opened | (phrase_or_top(cell.item) & -Int(opened == top))
 }
 
-// The phrase that a cell uses, worked out without a branch.
-inline fn Grammar.phrase_or_top(self, at: Int) -> PhraseId {
-  item = @cell(at).item
-  id_of(item) & -Int(is_phrase(item))
+// In a long range, asks for the phrases that later cells use, and then for their own cells.
+pub inline fn Grammar.prefetch_expansions(self, range: Range) {
+  if range.end - range.at <= long_range { return }
+  @prefetch_phrase(phrase_or_top(@cell(range.at + 32).item))
+  @prefetch_cells_of(phrase_or_top(@cell(range.at + 16).item))
+}
+
+pub inline fn Grammar.prefetch_phrase(self, id: PhraseId) { @phrases.prefetch(id) }
+
+pub inline fn Grammar.prefetch_cells_of(self, id: PhraseId) {
+  @cells.prefetch(@phrase(id).start)
+  @cells.prefetch(@phrase(id).end)
 }

@@ -4,6 +4,7 @@
 import ./census
 import ./cursor { Cursor }
 import ./grammar { Grammar, Item, PhraseId, Range }
+import ./word { Word }
 
 pub type Store = small(Grammar<u16>) | medium(Grammar<u32>) | large(Grammar<Int>)
 
@@ -84,17 +85,23 @@ pub fn Store.range_of(self, phrase: PhraseId) -> Range {
 
 pub inline fn Store.next_entry(self, edit range: Range) -> (Item, Int)? {
   match self {
-    :small(grammar) => grammar.next_entry(edit range)
-    :medium(grammar) => grammar.next_entry(edit range)
-    :large(grammar) => grammar.next_entry(edit range)
+    :small(grammar) => browse(grammar, edit range)
+    :medium(grammar) => browse(grammar, edit range)
+    :large(grammar) => browse(grammar, edit range)
   }
 }
 
-pub fn Store.occurrences(self) -> List<(PhraseId, Int)> {
+// Callers mostly go on to ask about the phrases that they meet.
+inline fn browse(grammar: Grammar<any Word>, edit range: Range) -> (Item, Int)? {
+  if grammar.upcoming_phrase(range) is some(later) { grammar.prefetch_phrase(later) }
+  grammar.next_entry(edit range)
+}
+
+pub fn Store.list_phrases<R>(self, report: fn(PhraseId, Int) -> R) -> List<R> {
   match self {
-    :small(grammar) => census.occurrences(grammar)
-    :medium(grammar) => census.occurrences(grammar)
-    :large(grammar) => census.occurrences(grammar)
+    :small(grammar) => census.list(grammar, report)
+    :medium(grammar) => census.list(grammar, report)
+    :large(grammar) => census.list(grammar, report)
   }
 }
 

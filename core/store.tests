@@ -2,7 +2,8 @@ import random
 import ./grammar { phrase_item, top }
 
 fn Store.listing(self) -> List<(Int, Int, List<(Item, Int)>)> {
-  @occurrences().map(((id, occurrences)) => {
+  phrases: List<(Int, Int)> = [(top, 1)]
+  (phrases + @list_phrases((id, occurrences) => (id, occurrences))).map(((id, occurrences)) => {
     var range = @range_of(id), entries = List<(Item, Int)>()
     while @next_entry(edit range) is some(entry) { entries.push(entry) }
     (occurrences, if id == top { @size() } else { @size_of(phrase_item(id)) }, entries)
