@@ -107,7 +107,7 @@ inline fn Phrase.to<W: Word, V: Word>(self) -> Phrase<V> {
 
 // Two neighboring entries, the second of which starts at the cell `at`. Each is the first use of
 // the phrase that's named, or else a single cell.
-type Twin { left: PhraseId, at: Int, right: PhraseId }
+type Twin { left: PhraseId, left_edge: Edge, at: Int, right: PhraseId, right_edge: Edge }
 
 const one_cell: PhraseId = 0
 
@@ -132,7 +132,14 @@ pub type Grammar<W: Word> {
 pub fn Grammar.new() -> Grammar<W> {
   cell = Cell<Int> { item: phrase_item(top), count: 0, edge: repeat }
   phrase = Phrase<Int> { start: 1, end: 0, edge: middle, size: 0, uses: 0, inner: top, last: 0 }
-  Grammar { cells: [cell.to()], phrases: [phrase.to()], pairs: Pairs.new() }
+
+  // The lists start with room for a few hundred symbols, so a short input seldom has to grow them.
+  var grammar = Grammar<W> { cells: [], phrases: [], pairs: Pairs.new() }
+  grammar.cells.reserve_exact(96)
+  grammar.cells.push(cell.to())
+  grammar.phrases.reserve_exact(24)
+  grammar.phrases.push(phrase.to())
+  grammar
 }
 
 // Whether every number is sure to fit in W after that many more symbols. The size of the input
@@ -166,12 +173,12 @@ pub fn Grammar.append(edit self, symbol: Size) {
   var item = symbol_item(symbol), count = 1
   if last.item == item {
     count = last.count + 1
-  } else if is_phrase(last.item) and @cell_after_first_use(last, item, 1) is some(at) {
-    item = @fold(Twin { left: id_of(last.item), at, right: one_cell }, item, 1) else return
+  } else if is_phrase(last.item) and @first_use_then_cell(last, item, 1) is some(twin) {
+    item = @fold(twin, last, item, 1) else return
   } else {
     hash = @pairs.hash(last.item, last.count, item, 1)
-    at = @twin_cell(hash, last, item, 1) else return @add_cell(last, item, hash)
-    item = @fold(Twin { left: one_cell, at, right: one_cell }, item, 1) else return
+    twin = @two_cells(hash, last, item, 1) else return @add_cell(last, item, hash)
+    item = @fold(twin, last, item, 1) else return
   }
 
   @replace_open_cell(item, count)
@@ -192,20 +199,20 @@ inline fn Grammar.replace_open_cell(edit self, new_item: Item, new_count: Int) {
 
     if @twin_with_first_use(before, item, count) is some(twin) {
       @reopen(before)
-      item = @fold(twin, item, count) else {
+      item = @fold(twin, before, item, count) else {
         @open_hash = @hash_at(@cells.size - 1)
         return
       }
     } else {
       hash = @pairs.hash(before.item, before.count, item, count)
-      at = @twin_cell(hash, before, item, count) else {
+      twin = @two_cells(hash, before, item, count) else {
         @cells[@cells.size - 1] = Cell<Int> { item, count, edge: middle }.to()
         @open_hash = hash
         return
       }
 
       @reopen(before)
-      item = @fold(Twin { left: one_cell, at, right: one_cell }, item, count) else return
+      item = @fold(twin, before, item, count) else return
     }
 
     count = 1
@@ -214,20 +221,20 @@ inline fn Grammar.replace_open_cell(edit self, new_item: Item, new_count: Int) {
 
 // Deals with the twin of the open cell and an entry that would follow it. If the twin is the whole
 // of a phrase, that's returned for the caller to put in the open cell. Otherwise the push is done.
-inline fn Grammar.fold(edit self, twin: Twin, item: Item, count: Int) -> Item? {
+inline fn Grammar.fold(edit self, twin: Twin, last: Cell, item: Item, count: Int) -> Item? {
   is_used_only_here = twin.left != one_cell and @phrase(twin.left).uses == 1
-  left_edge = @edge_at(twin.left, twin.at - 1)
-  if opens(left_edge) and closes(@edge_at(twin.right, twin.at)) {
+  if opens(twin.left_edge) and closes(twin.right_edge) {
     if is_used_only_here { @dissolve_newest_phrase() }
-    return phrase_item(phrase_of(left_edge))
+    return phrase_item(phrase_of(twin.left_edge))
   }
 
   // The twin's edges are about to change, and they may hold tickets.
   if twin.at >= @unwritten { @write_pairs() }
+  size = @size_of(item) * count
   if is_used_only_here {
-    @lengthen_phrase(twin, item, count)
+    @lengthen_phrase(twin, @end_of(twin, count), size)
   } else {
-    @add_phrase(twin, item, count)
+    @add_phrase(twin, @end_of(twin, count), size + @size_of(last.item) * last.count)
   }
 
   none
@@ -235,53 +242,59 @@ inline fn Grammar.fold(edit self, twin: Twin, item: Item, count: Int) -> Item? {
 
 // Looks for a twin in which either entry is a first use.
 inline fn Grammar.twin_with_first_use(self, left: Cell, item: Item, count: Int) -> Twin? {
-  if is_phrase(left.item) and @cell_after_first_use(left, item, count) is some(at) {
-    return Twin { left: id_of(left.item), at, right: one_cell }
-  }
-
+  if is_phrase(left.item) and @first_use_then_cell(left, item, count) is some(twin) { return twin }
   if not is_phrase(item) { return none }
   right = id_of(item)
-  if opens(@phrase(right).edge) { return none }
-  at = @phrase(right).start
+  Phrase { start: at, edge: right_edge, .. } = @phrase(right)
+  if opens(right_edge) { return none }
+
   previous = @cell(at - 1)
   if not closes(previous.edge) {
-    if previous.item == left.item
-        and previous.count == left.count
-        and @first_count(right) == count {
-      return Twin { left: one_cell, at, right }
-    }
-  } else if is_phrase(left.item) and @phrase(id_of(left.item)).end + Int(left.count > 1) == at {
-    if @is_first_use_followed(left) and @first_count(right) == count {
-      return Twin { left: id_of(left.item), at, right }
-    }
+    if previous.item != left.item or previous.count != left.count { return none }
+    if @first_count(right) != count { return none }
+    return Twin { left: one_cell, left_edge: previous.edge, at, right, right_edge }
   }
 
-  none
+  if not is_phrase(left.item) { return none }
+  Phrase { end, edge: left_edge, .. } = @phrase(id_of(left.item))
+  if end + Int(left.count > 1) != at or closes(left_edge) { return none }
+  if @first_count(id_of(left.item)) != left.count or @first_count(right) != count { return none }
+  Twin { left: id_of(left.item), left_edge, at, right, right_edge }
 }
 
-// Looks for a twin that's a first use and then a cell, and returns the position of that cell.
-inline fn Grammar.cell_after_first_use(self, left: Cell, item: Item, count: Int) -> Int? {
-  at = @phrase(id_of(left.item)).end + Int(left.count > 1)
-  if at >= @cells.size - 1 or @cell(at).item != item { return none }
-  if @cell(at).count != count or opens(@cell(at).edge) { return none }
-  if @is_first_use_followed(left) { at } else { none }
+// Looks for a twin that's a first use and then a cell.
+inline fn Grammar.first_use_then_cell(self, left: Cell, item: Item, count: Int) -> Twin? {
+  id = id_of(left.item)
+  var at = @phrase(id).end
+  if left.count > 1 {
+    at += 1
+    if at >= @cells.size - 1 or @first_count(id) != left.count { return none }
+  }
+
+  // If the count is 1 and the first use's isn't, this is its repeat cell, which can't match.
+  next = @cell(at)
+  if next.item != item or next.count != count or opens(next.edge) { return none }
+  left_edge = @phrase(id).edge
+  if closes(left_edge) { return none }
+  Twin { left: id, left_edge, at, right: one_cell, right_edge: next.edge }
 }
 
-// Whether the first use of a cell's phrase has the same count, and another entry after it.
-inline fn Grammar.is_first_use_followed(self, cell: Cell) -> Bool {
-  id = id_of(cell.item)
-  not closes(@phrase(id).edge) and @first_count(id) == cell.count
-}
-
-// Looks for a twin that's two cells, and returns the position of the second.
-inline fn Grammar.twin_cell(edit self, hash: u64, left: Cell, item: Item, count: Int) -> Int? {
+// Looks for a twin that's two cells.
+inline fn Grammar.two_cells(edit self, hash: u64, left: Cell, item: Item, count: Int) -> Twin? {
   match @pairs.glance(hash) {
     :absent => return none
-    :likely(at) if @has_cells(at, left, item, count) and @are_neighbors(at) => return at
+    :likely(at) if @has_cells(at, left, item, count) and @are_neighbors(at) => {
+      return @cells_ending_at(at)
+    }
     else => {}
   }
 
-  @search_pairs(hash, left, item, count)
+  @cells_ending_at(try @search_pairs(hash, left, item, count))
+}
+
+inline fn Grammar.cells_ending_at(self, at: Int) -> Twin {
+  (left_edge, right_edge) = (@cell(at - 1).edge, @cell(at).edge)
+  Twin { left: one_cell, left_edge, at, right: one_cell, right_edge }
 }
 
 // This is for the few searches that a glance doesn't settle.
@@ -317,13 +330,10 @@ inline fn Grammar.are_neighbors(self, at: Int) -> Bool {
 }
 
 // Makes a phrase of the twin, and puts it in the open cell.
-fn Grammar.add_phrase(edit self, twin: Twin, item: Item, count: Int) {
+inline fn Grammar.add_phrase(edit self, twin: Twin, end: Int, size: Int) {
   id = @phrases.size
-  last = @last_cell()
-  left_edge = @edge_at(twin.left, twin.at - 1)
-  right_edge = @edge_at(twin.right, twin.at)
+  Twin { left_edge, right_edge, .. } = twin
   start = if twin.left == one_cell { twin.at - 1 } else { @phrase(twin.left).start }
-  end = @end_of(twin, count)
 
   // It joins the ring after the phrase that it opens, or else as the outermost.
   ring_edge = if opens(left_edge) { left_edge } else { @cell(start).edge }
@@ -334,7 +344,6 @@ fn Grammar.add_phrase(edit self, twin: Twin, item: Item, count: Int) {
   }
 
   edge = if opens(left_edge) { left_edge } else if closes(right_edge) { right_edge } else { middle }
-  size = @size_of(last.item) * last.count + @size_of(item) * count
   @phrases.push(Phrase<Int> { start, end, edge, size, uses: 1, inner, last: twin.right }.to())
   @set_edge(twin.left, start, opening(id))
   @set_edge(twin.right, twin.at, closing(id))
@@ -348,15 +357,12 @@ fn Grammar.add_phrase(edit self, twin: Twin, item: Item, count: Int) {
 
 // Moves the twin's second entry into the phrase before it. That has the effect of making a phrase
 // of the two and dissolving the old one, whose only other use is the open cell.
-inline fn Grammar.lengthen_phrase(edit self, twin: Twin, item: Item, count: Int) {
+inline fn Grammar.lengthen_phrase(edit self, twin: Twin, end: Int, added_size: Int) {
   id = twin.left
-  right_edge = @edge_at(twin.right, twin.at)
   @set_edge(@phrase(id).last, twin.at - 1, middle)
   @set_edge(twin.right, twin.at, closing(id))
-  end = @end_of(twin, count)
-  added_size = @size_of(item) * count
   edit phrase = @phrases[id]
-  if closes(right_edge) { phrase.edge = W.of_int(right_edge) }
+  if closes(twin.right_edge) { phrase.edge = W.of_int(twin.right_edge) }
   add(edit phrase.size, added_size)
   phrase.end = W.of_int(end)
   phrase.last = W.of_int(twin.right)
@@ -452,10 +458,6 @@ pub inline fn Grammar.cell(self, at: Int) -> Cell { @cells[at].to() }
 inline fn Grammar.last_cell(self) -> Cell { @cell(@cells.size - 1) }
 
 inline fn Grammar.phrase(self, id: PhraseId) -> Phrase { @phrases[id].to() }
-
-inline fn Grammar.edge_at(self, first_use: PhraseId, cell: Int) -> Edge {
-  if first_use == one_cell { @cell(cell).edge } else { @phrase(first_use).edge }
-}
 
 inline fn Grammar.set_edge(edit self, first_use: PhraseId, cell: Int, edge: Edge) {
   if first_use == one_cell {

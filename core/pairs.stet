@@ -10,7 +10,7 @@
 import ./word { Word, fold_multiply }
 
 const group_size = 8
-const first_group_count = 64
+const first_group_count = 32
 const low_bits: u64 = 0x0101_0101_0101_0101
 const high_bits: u64 = 0x8080_8080_8080_8080
 
@@ -36,10 +36,10 @@ fn empty_pairs<W: Word>(group_count: Int, seed: u64) -> Pairs<W> {
   }
 }
 
-// Full groups make searches longer, which matters most while the table is in the cache. Once it's
-// far larger than that, the memory and the work of growing matter more.
+// Full groups make searches longer. Once the table is far larger than the cache, its memory and the
+// work of growing it matter more.
 fn cells_per_group(group_count: Int) -> Int {
-  if group_count < 1 << 16 { 3 } else if group_count < 1 << 20 { 5 } else { 7 }
+  if group_count < 1 << 20 { 5 } else { 7 }
 }
 
 // An empty table of the same size and seed.
