@@ -22,7 +22,10 @@ pub inline fn Cursor.next(edit self, grammar: Grammar<any Word>) -> Int? {
   loop {
     if @frame.copies_left == 0 {
       @leave_finished_frames()
-      if @frame.copies_left == 0 { @frame.start_cell(grammar) }
+      if @frame.copies_left == 0 {
+        grammar.prefetch_expansions(@frame.range)
+        @frame.start_cell(grammar)
+      }
     }
 
     @frame.copies_left -= 1

@@ -2,9 +2,6 @@
 
 part of grammar
 
-// A range with fewer cells than this isn't worth prefetching for.
-const long_range = 256
-
 // One more than the highest id of a phrase.
 pub fn Grammar.id_limit(self) -> Int { @phrases.size }
 
@@ -63,10 +60,15 @@ pub fn Grammar.pass_first_use(self, edit range: Range, limit: Int) -> Int? {
   @phrase(id).size
 }
 
+// A short range has no later cells to look at, and a few phrases stay in the cache.
+inline fn Grammar.is_worth_prefetching(self, range: Range) -> Bool {
+  range.end - range.at > 256 and @phrases.size > 4096
+}
+
 // In a long range, returns the phrase that a later cell uses or opens, or else `top`, for the
 // caller to prefetch what it keeps about that. It prefetches the phrase's own record.
 pub inline fn Grammar.upcoming_phrase(self, range: Range) -> PhraseId? {
-  if range.end - range.at <= long_range { return none }
+  if not @is_worth_prefetching(range) { return none }
   cell = @cell(range.at + 32)
   opened = phrase_of(cell.edge) & -Int(opens(cell.edge))
   @phrases.prefetch(opened)
@@ -75,7 +77,7 @@ pub inline fn Grammar.upcoming_phrase(self, range: Range) -> PhraseId? {
 
 // In a long range, asks for the phrases that later cells use, and then for their own cells.
 pub inline fn Grammar.prefetch_expansions(self, range: Range) {
-  if range.end - range.at <= long_range { return }
+  if not @is_worth_prefetching(range) { return }
   @prefetch_phrase(phrase_or_top(@cell(range.at + 32).item))
   @prefetch_cells_of(phrase_or_top(@cell(range.at + 16).item))
 }
