@@ -16,6 +16,8 @@
 //   were neighbors before it was made, so they need no check.
 // - A phrase that has just been made or lengthened is in no repeated pair.
 //
+// These aren't proved. tests/linked.tests has a version that assumes none of them.
+//
 // Each rewrite that doesn't end a push removes a cell, and a push adds at most one. So n symbols
 // need at most 2n rewrites.
 
@@ -224,7 +226,7 @@ inline fn Grammar.replace_open_cell(edit self, new_item: Item, new_count: Int) {
 inline fn Grammar.fold(edit self, twin: Twin, last: Cell, item: Item, count: Int) -> Item? {
   is_used_only_here = twin.left != one_cell and @phrase(twin.left).uses == 1
   if opens(twin.left_edge) and closes(twin.right_edge) {
-    if is_used_only_here { @dissolve_newest_phrase() }
+    if is_used_only_here { @dissolve(twin.left) }
     return phrase_item(phrase_of(twin.left_edge))
   }
 
@@ -369,9 +371,10 @@ inline fn Grammar.lengthen_phrase(edit self, twin: Twin, end: Int, added_size: I
   if end == @cells.size - 1 { @cells[end].edge = W.of_int(repeat) }
 }
 
-// Hands the newest phrase's entries back to the phrase that it opens.
-inline fn Grammar.dissolve_newest_phrase(edit self) {
-  id = @phrases.size - 1
+// Hands a phrase's entries back to the phrase that it opens.
+inline fn Grammar.dissolve(edit self, id: PhraseId) {
+  require id == @phrases.size - 1
+
   phrase = @phrase(id)
   first = if @cell(phrase.start).edge == opening(id) { one_cell } else { phrase.inner }
   @set_edge(first, phrase.start, phrase.edge)
