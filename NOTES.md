@@ -19,3 +19,4 @@
 - Reading or skipping past the end of an expansion stops at the end, and isn't an error.
 - A phrase's occurrences count only the places where the grammar uses it, and not every place where its symbols appear.
 - The numbers in `describe` are positions in `phrases()`, counted from 1, and aren't ids.
+- `extend` may hash up to 1,024 symbols before it compares or adds any of them. Each is still hashed once.

@@ -57,7 +57,18 @@ demo/main.stet summarises a call trace and a melody. Build it with `stet build d
 - Phrases can nest thousands deep in a long stream. The package never recurses, and `phrases()` lets you visit them all without recursing.
 
 ## Time and memory
-A push takes about 100 ns on repetitive input, and up to about 600 ns on ten million symbols that hardly repeat, where the tables outgrow the cache. Such input needs about 100 bytes a symbol, while a steady loop needs no more memory as it runs. To measure your machine, build the benchmark with `stet build bench/main.stet -o tmp/bench`, and run `tmp/bench 10000000`.
+These times are from a 2.5 GHz Xeon. Each load is fed in, has its phrases listed and their entries read, and is expanded in pieces of 4,096. The memory is the whole benchmark's, including about 60 MB for the text itself.
+
+| Load | Feeding | Reading | Peak memory |
+|-|-|-|-|
+| 50 million calls from nested loops, pushed one at a time | 2.1 s | 0.3 s | 37 MB |
+| 10 million words, in batches of 1,000 | 1.4 s | 0.4 s | 220 MB |
+| 100,000 melodies of 200 notes, with a summary each | 0.8 s | 0.4 s | 280 MB if all are kept |
+
+- Input that hardly repeats needs about 20 bytes a symbol, and about 25 more for each distinct one, besides the symbol itself. The first figure doubles once a grammar has some 67 million entries or its input 2 billion symbols. A steady loop needs no more memory as it runs, and even an empty summary takes about 2.5 KB.
+- On long input that hardly repeats, `extend` is much faster than `push`, because it can fetch memory ahead. `next_piece` is likewise faster than `next`.
+
+To measure your machine, run `stet build bench/loads/main.stet -o tmp/loads`, and then `tmp/loads trace`, `words` or `melodies`. bench/main.stet times eight other shapes of input, and takes the number of symbols as its argument.
 
 The grammar may be larger than the smallest possible. In `C D E C C D E C`, for example, the two middle notes become one entry. That is no longer the same as a single `C`, so only `D E` becomes a phrase.
 
@@ -68,6 +79,6 @@ The grammar may be larger than the smallest possible. In `C D E C C D E C`, for 
 - Expanding gives exactly the input, however it was divided between calls.
 - Every phrase is used at least twice, no adjacent pair of entries occurs twice, and neighbors never have the same item.
 - Browsing, counting occurrences, reading in pieces and skipping agree with the input.
-- Time is linear. The tests count the work for each symbol, and run two million symbols of each of eight shapes.
+- Time is linear. The tests run two million symbols of each of eight shapes, and the three loads above, under a time limit.
 
-The tests check the grammar's rules on every string of up to 13 symbols from two letters and up to 8 from three, and on generated input. They also compare it with a plain version of the algorithm. Indexes and arithmetic that aren't proved safe are checked at run time.
+The tests check the grammar's rules on every string of up to 13 symbols from two letters and up to 8 from three, and on generated input. They also compare it with two plain versions of the algorithm. The package relies on a repeated pair only ever arising at the end of the input, which isn't proved, and those versions don't. Indexes and arithmetic that aren't proved safe are checked at run time.
