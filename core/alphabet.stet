@@ -5,6 +5,14 @@ import ./index { Index }
 
 // A symbol's id is its position in `symbols`.
 pub type Alphabet<T: Copy> { pub readonly symbols: List<T>, ids: Index }
+  claim @ids.hashes.size == @symbols.size
+
+// The hash that each symbol came with.
+pub spec fn Alphabet.hashes(self) -> [u64] {
+  claim result.size == @symbols.size
+
+  @ids.hashes
+}
 
 pub fn Alphabet.new() -> Alphabet<T> { Alphabet { symbols: [], ids: Index.new() } }
 
@@ -18,6 +26,12 @@ pub inline fn Alphabet.intern(edit self, symbol: T, hash: u64, equal: fn(T, T) -
     equal(@symbols[result], symbol) and identical(@symbols, old @symbols)
   } else {
     identical(@symbols, old @symbols + [symbol])
+  }
+
+  // A symbol is only new if none that came with the same hash is equal to it.
+  claim @hashes() == (old self).hashes() + if result < old @symbols.size { [] } else { [hash] }
+  claim every id, known in old @symbols {
+    if (old self).hashes()[id] == hash and equal(known, symbol) { result < old @symbols.size }
   }
 
   if @ids.find(hash, id => equal(@symbols[id], symbol)) is some(id) { return id }
