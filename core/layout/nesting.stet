@@ -1,0 +1,146 @@
+// Each rewrite keeps the phrases' homes, and keeps their ranges nested.
+
+part of layout
+
+// What follows from the last two cells repeating a pair.
+pub proof fn twin_is_earlier(layout: Layout, twin: Twin) {
+  require layout.has_homes(), layout.is_nested(), layout.repeats(twin)
+
+  spec before = layout.cells.size - 2
+
+  claim 1 <= layout.start_of(twin) < twin.at < layout.end_of(twin) <= before
+  claim not layout.is_repeat(before), layout.cells[before].edge == Edge {}
+
+  // Only the twin's first entry can be left with one use, and then it's the newest phrase.
+  claim every id in 1..layout.phrases.size {
+    if layout.phrases[id].home == before { id == twin.left and id == layout.phrases.size - 1 }
+  }
+
+  claim if layout.loses_a_use(twin) {
+    layout.phrases[twin.left].end == twin.at and layout.cells[before].count == 1
+  }
+}
+
+// Each phrase is around both entries of the pair, or else inside or apart from each.
+spec fn Layout.is_unbroken(self, twin: Twin) -> Bool {
+  require @is_pair(twin)
+
+  every id in 1..@phrases.size {
+    phrase = @phrases[id]
+    phrase.stop() <= @start_of(twin)
+      or @end_of(twin) <= phrase.start
+      or (twin.left != 0 and (id == twin.left or @phrases[twin.left].encloses(phrase)))
+      or (twin.right != 0 and (id == twin.right or @phrases[twin.right].encloses(phrase)))
+      or (phrase.start <= @start_of(twin) and @end_of(twin) <= phrase.end)
+  }
+}
+
+pub proof fn pair_is_unbroken(layout: Layout, twin: Twin) {
+  require layout.has_homes(), layout.is_nested(), layout.is_pair(twin)
+  claim layout.is_unbroken(twin)
+}
+
+pub proof fn whole_twin_is_a_phrase(layout: Layout, twin: Twin) {
+  require layout.has_homes(), layout.is_nested(), layout.is_pair(twin), layout.is_whole(twin)
+
+  spec id = layout.left_edge(twin).opens
+
+  claim 1 <= id < layout.phrases.size, id == layout.right_edge(twin).closes
+  claim layout.phrases[id].start == layout.start_of(twin)
+  claim layout.phrases[id].end == layout.end_of(twin)
+
+  pair_is_unbroken(layout, twin)
+}
+
+pub proof fn symbol_keeps_nesting(layout: Layout, symbol: Int) {
+  require layout.has_homes(), layout.is_nested(), symbol >= 0
+
+  spec next = layout.with_symbol(symbol)
+
+  claim next.has_homes(), next.is_nested(), next.is_open()
+}
+
+pub proof fn merging_keeps_nesting(layout: Layout) {
+  require layout.has_homes(), layout.is_nested(), layout.can_merge()
+
+  spec next = layout.merged()
+
+  claim next.has_homes(), next.is_nested()
+}
+
+pub proof fn reusing_keeps_nesting(layout: Layout, twin: Twin) {
+  require layout.has_homes(), layout.is_nested(), layout.repeats(twin)
+  require layout.is_whole(twin), not layout.loses_a_use(twin)
+
+  spec next = layout.reusing(twin)
+
+  claim next.has_homes(), next.is_nested(), next.is_open()
+
+  twin_is_earlier(layout, twin)
+  whole_twin_is_a_phrase(layout, twin)
+}
+
+pub proof fn new_phrase_keeps_nesting(layout: Layout, twin: Twin) {
+  require layout.has_homes(), layout.is_nested(), layout.repeats(twin)
+  require not layout.is_whole(twin), not layout.loses_a_use(twin)
+
+  spec next = layout.with_phrase(twin)
+
+  claim next.has_homes(), next.is_nested()
+
+  twin_is_earlier(layout, twin)
+  pair_is_unbroken(layout, twin)
+  prove next.has_homes()
+  prove next.ranges_nest()
+}
+
+// A phrase has one first entry, and one last.
+pub proof fn edges_are_unique(layout: Layout) {
+  require layout.has_homes(), layout.is_nested()
+
+  claim every a in 1..layout.phrases.size {
+    every b in 1..layout.phrases.size {
+      (first, second) = (layout.phrases[a], layout.phrases[b])
+      a == b
+        or ((first.start != second.start or first.edge.opens != second.edge.opens)
+          and (first.edge.closes == 0 or first.edge.closes != second.edge.closes))
+    }
+  }
+
+  claim every id in 1..layout.phrases.size {
+    phrase = layout.phrases[id]
+    layout.cells[phrase.start].edge.opens != phrase.edge.opens
+      and (phrase.edge.closes == 0
+        or layout.cells[phrase.stop() - 1].edge.closes != phrase.edge.closes)
+  }
+}
+
+pub proof fn lengthening_keeps_nesting(layout: Layout, twin: Twin) {
+  require layout.has_homes(), layout.is_nested(), layout.is_linked(), layout.repeats(twin)
+  require not layout.is_whole(twin), layout.loses_a_use(twin)
+
+  spec next = layout.lengthened(twin)
+
+  claim next.has_homes(), next.is_nested()
+
+  twin_is_earlier(layout, twin)
+  pair_is_unbroken(layout, twin)
+  edges_are_unique(layout)
+  prove next.has_homes()
+  prove next.ranges_nest()
+}
+
+pub proof fn dissolving_keeps_nesting(layout: Layout, twin: Twin) {
+  require layout.has_homes(), layout.is_nested(), layout.is_linked(), layout.repeats(twin)
+  require layout.is_whole(twin), layout.loses_a_use(twin)
+
+  spec next = layout.dissolved(twin)
+
+  claim next.has_homes(), next.is_nested(), next.is_open()
+
+  twin_is_earlier(layout, twin)
+  whole_twin_is_a_phrase(layout, twin)
+  edges_are_unique(layout)
+  prove next.has_homes()
+  prove next.ranges_nest()
+}
