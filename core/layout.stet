@@ -3,7 +3,7 @@
 //
 // The parts prove that each rewrite keeps a layout valid.
 
-part layout/links, layout/nesting
+part layout/links, layout/nesting, layout/spelling
 
 // The phrases that an entry is the first and the last of, or 0.
 pub spec data Edge { opens: Int = 0, closes: Int = 0 }
@@ -12,7 +12,7 @@ pub spec data Edge { opens: Int = 0, closes: Int = 0 }
 pub spec data Cell { item: Int, count: Int, edge: Edge = Edge {} }
 
 // `home` is the first cell that uses the phrase, which is where it was made. `closer` is its last
-// entry now, and the other fields are those that the grammar stores.
+// entry now, and `text` is the symbols that it stands for. The grammar stores the other fields.
 pub spec data Phrase {
   start: Int,
   end: Int,
@@ -21,16 +21,25 @@ pub spec data Phrase {
   last: Int,
   home: Int,
   closer: Int,
+  text: List<Int>,
 }
 
-// The first cell and the first phrase are placeholders.
-pub spec data Layout { cells: List<Cell>, phrases: List<Phrase> }
+// The first cell and the first phrase are placeholders. `input` has the ids of the symbols so far,
+// and `offsets` says where each cell starts in it, and then where it ends.
+pub spec data Layout {
+  cells: List<Cell>,
+  phrases: List<Phrase>,
+  input: List<Int>,
+  offsets: List<Int>,
+}
 
 // Two entries that meet at a cell. Each is the first use of the phrase that's named, or if that's
 // 0, a single cell.
 pub spec data Twin { left: Int, at: Int, right: Int }
 
-pub spec fn Layout.is_valid(self) -> Bool { @has_homes() and @is_nested() and @is_linked() }
+pub spec fn Layout.is_valid(self) -> Bool {
+  @has_homes() and @is_nested() and @is_linked() and @spells_input()
+}
 
 // Each phrase is written out before any cell uses it, and is used by a cell as well. Their homes
 // are in the order of their ids.
@@ -151,6 +160,47 @@ spec fn Layout.has_closer(self, id: Int) -> Bool {
     and @edge_of(closer, end - 1).closes == id
 }
 
+// Each cell expands to its own stretch of the input, and each phrase to that of its range.
+pub spec fn Layout.spells_input(self) -> Bool {
+  @has_offsets()
+    and (every at in 1..@cells.size {
+      @stretch(at, at + 1) == copies(@text_of(@cells[at].item), @cells[at].count)
+    })
+    and every id in 1..@phrases.size {
+      @phrases[id].text == @stretch(@phrases[id].start, @phrases[id].end)
+    }
+}
+
+pub spec fn Layout.has_offsets(self) -> Bool {
+  @offsets.size == @cells.size + 1
+    and @cells.size >= 1
+    and @offsets[1] == 0
+    and @offsets[@cells.size] == @input.size
+    and every end in 1..@offsets.size {
+      every start in 1..end { @offsets[start] < @offsets[end] }
+    }
+}
+
+// The part of the input that some cells cover.
+pub spec fn Layout.stretch(self, start: Int, end: Int) -> [Int] {
+  opaque
+
+  if not (1 <= start <= end < @offsets.size) { return [] }
+  (from, to) = (@offsets[start], @offsets[end])
+  if 0 <= from <= to <= @input.size { @input[from..to] } else { [] }
+}
+
+// The symbols that one copy of an item stands for.
+pub spec fn Layout.text_of(self, item: Int) -> [Int] {
+  if item % 2 == 0 and 1 <= item / 2 < @phrases.size { @phrases[item / 2].text } else { [item / 2] }
+}
+
+pub spec fn copies(text: [Int], count: Int) -> [Int] {
+  claim result.size == text.size * max(count, 0)
+
+  if count <= 0 { [] } else { text + copies(text, count - 1) }
+}
+
 // The edge of a first use, or if that's 0, of the cell.
 pub spec fn Layout.edge_of(self, first_use: Int, at: Int) -> Edge {
   if 1 <= first_use < @phrases.size { return @phrases[first_use].edge }
@@ -222,7 +272,12 @@ pub spec fn Layout.loses_a_use(self, twin: Twin) -> Bool {
 }
 
 pub spec fn Layout.with_symbol(self, symbol: Int) -> Layout {
-  Layout { ..self, cells: @cells + [Cell { item: 2 * symbol + 1, count: 1 }] }
+  Layout {
+    cells: @cells + [Cell { item: 2 * symbol + 1, count: 1 }],
+    phrases: @phrases,
+    input: @input + [symbol],
+    offsets: @offsets + [@input.size + 1],
+  }
 }
 
 // Whether the last two cells have the same item.
@@ -248,7 +303,17 @@ pub spec fn Layout.reusing(self, twin: Twin) -> Layout {
 spec fn Layout.ending_with(self, item: Int, count: Int) -> Layout {
   require @cells.size >= 2
 
-  Layout { ..self, cells: @cells[..@cells.size - 2] + [Cell { item, count }] }
+  @rewritten(@cells[..@cells.size - 2] + [Cell { item, count }], @phrases)
+}
+
+// After any rewrite, the last cell covers what the last two did.
+spec fn Layout.rewritten(self, cells: [Cell], phrases: [Phrase]) -> Layout {
+  Layout {
+    cells,
+    phrases,
+    input: @input,
+    offsets: @offsets[..max(@offsets.size - 2, 0)] + [@input.size],
+  }
 }
 
 // A rewrite gives two entries new edges. Each is the first use of a phrase, or if that's 0, a cell.
@@ -300,6 +365,7 @@ spec fn Layout.phrases_after(
       and now.end == was.end
       and now.home == was.home
       and now.last == was.last
+      and now.text == was.text
       and now.edge == edge_after(first, second, id, 0, was.edge)
       and now.inner == (if id == inner.0 { inner.1 } else { was.inner })
       and now.closer == (if id == closer.0 { closer.1 } else { was.closer })
@@ -329,6 +395,7 @@ spec fn Layout.phrase_of(self, twin: Twin, inner: Int) -> Phrase {
     last: twin.right,
     home: @cells.size - 2,
     closer: twin.right,
+    text: @stretch(@start_of(twin), @end_of(twin)),
   }
 }
 
@@ -342,7 +409,7 @@ pub spec fn Layout.with_phrase(self, twin: Twin) -> Layout {
   second = Mark { first_use: twin.right, at: twin.at, edge: Edge { closes: id } }
   older = @phrases_after(id, first, second, (owner, id), (@right_edge(twin).closes, id))
   phrase = @phrase_of(twin, if 1 <= owner < id { @phrases[owner].inner } else { id })
-  Layout { cells: @cells_after(first, second, id), phrases: older + [phrase] }
+  @rewritten(@cells_after(first, second, id), older + [phrase])
 }
 
 // Moves the twin's second entry into its first, which is the newest phrase.
@@ -354,7 +421,7 @@ pub spec fn Layout.lengthened(self, twin: Twin) -> Layout {
   second = Mark { first_use: twin.right, at: twin.at, edge: Edge { closes: id } }
   older = @phrases_after(id, first, second, (0, 0), (@right_edge(twin).closes, id))
   phrase = @phrase_of(twin, @phrases[id].inner)
-  Layout { cells: @cells_after(first, second, id), phrases: older + [phrase] }
+  @rewritten(@cells_after(first, second, id), older + [phrase])
 }
 
 // Uses the phrase that the twin is the whole of, and hands it the entries of the twin's first,
@@ -371,8 +438,6 @@ pub spec fn Layout.dissolved(self, twin: Twin) -> Layout {
   }
 
   second = Mark { first_use: last, at: twin.at - 1, edge: Edge {} }
-  Layout {
-    cells: @cells_after(first, second, edge.opens),
-    phrases: @phrases_after(id, first, second, (edge.opens, inner), (0, 0)),
-  }
+  older = @phrases_after(id, first, second, (edge.opens, inner), (0, 0))
+  @rewritten(@cells_after(first, second, edge.opens), older)
 }

@@ -1,0 +1,158 @@
+// Each rewrite leaves the cells expanding to the input.
+
+part of layout
+
+pub proof fn copies_join(text: [Int], first: Int, second: Int) {
+  require first >= 0, second >= 0
+  claim copies(text, first) + copies(text, second) == copies(text, first + second)
+
+  if first > 0 { copies_join(text, first - 1, second) }
+}
+
+pub proof fn stretch_is_input(layout: Layout, start: Int, end: Int) {
+  require layout.has_offsets(), 1 <= start <= end <= layout.cells.size
+  claim 0 <= layout.offsets[start] <= layout.offsets[end] <= layout.input.size
+  claim layout.stretch(start, end) == layout.input[layout.offsets[start]..layout.offsets[end]]
+
+  unfold layout.stretch(start, end)
+}
+
+pub proof fn stretches_join(layout: Layout, start: Int, middle: Int, end: Int) {
+  require layout.has_offsets(), 1 <= start <= middle <= end <= layout.cells.size
+  claim layout.stretch(start, middle) + layout.stretch(middle, end) == layout.stretch(start, end)
+
+  stretch_is_input(layout, start, middle)
+  stretch_is_input(layout, middle, end)
+  stretch_is_input(layout, start, end)
+}
+
+// A first use covers as many copies of its phrase as its count says.
+pub proof fn first_use_spells(layout: Layout, id: Int) {
+  require layout.has_homes(), layout.spells_input(), 1 <= id < layout.phrases.size
+
+  spec phrase = layout.phrases[id]
+
+  claim layout.stretch(phrase.start, phrase.stop()) == copies(phrase.text, layout.first_count(id))
+
+  stretches_join(layout, phrase.start, phrase.end, phrase.stop())
+}
+
+proof fn twin_spells_last_cells(layout: Layout, twin: Twin) {
+  require layout.has_homes(), layout.spells_input(), layout.repeats(twin)
+
+  spec size = layout.cells.size
+  spec start = layout.start_of(twin)
+  spec end = layout.end_of(twin)
+
+  claim layout.stretch(start, end) == layout.stretch(size - 2, size)
+
+  if twin.left != 0 { first_use_spells(layout, twin.left) }
+  if twin.right != 0 { first_use_spells(layout, twin.right) }
+  prove layout.stretch(start, twin.at) == layout.stretch(size - 2, size - 1)
+  prove layout.stretch(twin.at, end) == layout.stretch(size - 1, size)
+  stretches_join(layout, start, twin.at, end)
+  stretches_join(layout, size - 2, size - 1, size)
+}
+
+proof fn rewrite_keeps_stretches(layout: Layout, next: Layout) {
+  require layout.has_offsets(), layout.cells.size >= 3, next.cells.size == layout.cells.size - 1
+  require next == layout.rewritten(next.cells, next.phrases)
+
+  spec last = next.cells.size - 1
+
+  claim next.has_offsets()
+  claim next.stretch(last, last + 1) == layout.stretch(last, last + 2)
+  claim every end in 1..=last {
+    every start in 1..=end { next.stretch(start, end) == layout.stretch(start, end) }
+  }
+
+  prove next.has_offsets()
+  stretch_is_input(next, last, last + 1)
+  stretch_is_input(layout, last, last + 2)
+  prove every end in 1..=last {
+    every start in 1..=end { next.stretch(start, end) == layout.stretch(start, end) }
+  } by {
+    stretch_is_input(next, start, end)
+    stretch_is_input(layout, start, end)
+  }
+}
+
+pub proof fn symbol_keeps_spelling(layout: Layout, symbol: Int) {
+  require layout.has_homes(), layout.spells_input(), symbol >= 0
+
+  spec next = layout.with_symbol(symbol)
+
+  claim next.spells_input()
+
+  prove next.has_offsets()
+  stretch_is_input(next, layout.cells.size, next.cells.size)
+  prove every end in 1..=layout.cells.size {
+    every start in 1..=end { next.stretch(start, end) == layout.stretch(start, end) }
+  } by {
+    stretch_is_input(next, start, end)
+    stretch_is_input(layout, start, end)
+  }
+}
+
+pub proof fn merging_keeps_spelling(layout: Layout) {
+  require layout.has_homes(), layout.spells_input(), layout.can_merge()
+
+  spec next = layout.merged()
+  spec size = layout.cells.size
+
+  claim next.spells_input()
+
+  (before, last) = (layout.cells[size - 2], layout.cells[size - 1])
+  rewrite_keeps_stretches(layout, next)
+  stretches_join(layout, size - 2, size - 1, size)
+  copies_join(layout.text_of(last.item), before.count, last.count)
+}
+
+pub proof fn reusing_keeps_spelling(layout: Layout, twin: Twin) {
+  require layout.is_valid(), layout.repeats(twin), layout.is_whole(twin)
+
+  spec next = layout.reusing(twin)
+
+  claim next.spells_input()
+
+  whole_twin_is_a_phrase(layout, twin)
+  twin_spells_last_cells(layout, twin)
+  rewrite_keeps_stretches(layout, next)
+}
+
+pub proof fn new_phrase_keeps_spelling(layout: Layout, twin: Twin) {
+  require layout.is_valid(), layout.repeats(twin)
+
+  spec next = layout.with_phrase(twin)
+
+  claim next.spells_input()
+
+  twin_is_earlier(layout, twin)
+  twin_spells_last_cells(layout, twin)
+  rewrite_keeps_stretches(layout, next)
+}
+
+pub proof fn lengthening_keeps_spelling(layout: Layout, twin: Twin) {
+  require layout.is_valid(), layout.repeats(twin), layout.loses_a_use(twin)
+
+  spec next = layout.lengthened(twin)
+
+  claim next.spells_input()
+
+  twin_is_earlier(layout, twin)
+  twin_spells_last_cells(layout, twin)
+  rewrite_keeps_stretches(layout, next)
+}
+
+pub proof fn dissolving_keeps_spelling(layout: Layout, twin: Twin) {
+  require layout.is_valid(), layout.repeats(twin), layout.is_whole(twin), layout.loses_a_use(twin)
+
+  spec next = layout.dissolved(twin)
+
+  claim next.spells_input()
+
+  twin_is_earlier(layout, twin)
+  whole_twin_is_a_phrase(layout, twin)
+  twin_spells_last_cells(layout, twin)
+  rewrite_keeps_stretches(layout, next)
+}
