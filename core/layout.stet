@@ -3,7 +3,7 @@
 //
 // The parts prove that each rewrite keeps a layout valid.
 
-part layout/links, layout/nesting, layout/spelling
+part layout/links, layout/nesting, layout/seams, layout/spelling
 
 // The phrases that an entry is the first and the last of, or 0.
 pub spec data Edge { opens: Int = 0, closes: Int = 0 }
@@ -24,6 +24,10 @@ pub spec data Phrase {
   text: List<Int>,
 }
 
+// The neighboring entries that meet just before a cell. Each is the first use of the phrase that's
+// named, or if that's 0, a single cell.
+pub spec data Seam { left: Int = 0, right: Int = 0 }
+
 // The first cell and the first phrase are placeholders. `input` has the ids of the symbols so far,
 // and `offsets` says where each cell starts in it, and then where it ends.
 pub spec data Layout {
@@ -31,14 +35,14 @@ pub spec data Layout {
   phrases: List<Phrase>,
   input: List<Int>,
   offsets: List<Int>,
+  seams: List<Seam>,
 }
 
-// Two entries that meet at a cell. Each is the first use of the phrase that's named, or if that's
-// 0, a single cell.
+// A seam, and the cell that it comes before.
 pub spec data Twin { left: Int, at: Int, right: Int }
 
 pub spec fn Layout.is_valid(self) -> Bool {
-  @has_homes() and @is_nested() and @is_linked() and @spells_input()
+  @has_homes() and @is_nested() and @is_linked() and @spells_input() and @has_seams()
 }
 
 // Each phrase is written out before any cell uses it, and is used by a cell as well. Their homes
@@ -239,6 +243,17 @@ pub spec fn Layout.is_pair(self, twin: Twin) -> Bool {
     and @right_edge(twin).opens == 0
 }
 
+// A pair meets before each cell, but for the first and those that repeat a first use.
+pub spec fn Layout.has_seams(self) -> Bool {
+  @seams.size == @cells.size
+    and every at in 2..@cells.size { @is_repeat(at) or @is_pair(@twin_at(at)) }
+}
+
+pub spec fn Layout.twin_at(self, at: Int) -> Twin {
+  seam = @seams.get(at) else Seam {}
+  Twin { left: seam.left, at, right: seam.right }
+}
+
 // The item and the count of a first use, or if that's 0, of the cell.
 pub spec fn Layout.entry(self, first_use: Int, at: Int) -> (Int, Int) {
   if 1 <= first_use < @phrases.size { return (2 * first_use, @first_count(first_use)) }
@@ -272,11 +287,14 @@ pub spec fn Layout.loses_a_use(self, twin: Twin) -> Bool {
 }
 
 pub spec fn Layout.with_symbol(self, symbol: Int) -> Layout {
+  last = @cells.size - 1
   Layout {
     cells: @cells + [Cell { item: 2 * symbol + 1, count: 1 }],
     phrases: @phrases,
     input: @input + [symbol],
     offsets: @offsets + [@input.size + 1],
+    seams: @seams
+      + [Seam { left: if last >= 0 and @is_repeat(last) { @cells[last].item / 2 } else { 0 } }],
   }
 }
 
@@ -303,16 +321,21 @@ pub spec fn Layout.reusing(self, twin: Twin) -> Layout {
 spec fn Layout.ending_with(self, item: Int, count: Int) -> Layout {
   require @cells.size >= 2
 
-  @rewritten(@cells[..@cells.size - 2] + [Cell { item, count }], @phrases)
+  @rewritten(
+    @cells[..@cells.size - 2] + [Cell { item, count }],
+    @phrases,
+    @seams_after((0, 0), (0, 0), (0, 0)),
+  )
 }
 
 // After any rewrite, the last cell covers what the last two did.
-spec fn Layout.rewritten(self, cells: [Cell], phrases: [Phrase]) -> Layout {
+spec fn Layout.rewritten(self, cells: [Cell], phrases: [Phrase], seams: [Seam]) -> Layout {
   Layout {
     cells,
     phrases,
     input: @input,
     offsets: @offsets[..max(@offsets.size - 2, 0)] + [@input.size],
+    seams,
   }
 }
 
@@ -379,6 +402,50 @@ spec fn Layout.phrases_after(
   })
 }
 
+// All the seams but the last. Each pair has the position of one that changes, or 0, and the first
+// use that's then on its right or its left.
+spec fn Layout.seams_after(
+  self,
+  right: (Int, Int),
+  left: (Int, Int),
+  other_left: (Int, Int),
+) -> [Seam] {
+  opaque
+
+  claim result.size == max(@seams.size - 1, 0)
+  claim every at in 0..result.size {
+    result[at].right == (if at == right.0 { right.1 } else { @seams[at].right })
+      and result[at].left
+        == if at == left.0 {
+          left.1
+        } else if at == other_left.0 {
+          other_left.1
+        } else {
+          @seams[at].left
+        }
+  }
+
+  range_list(0, max(@seams.size - 1, 0)).map(at => Seam {
+    left: if at == left.0 {
+      left.1
+    } else if at == other_left.0 {
+      other_left.1
+    } else {
+      @seams[at].left
+    },
+    right: if at == right.0 { right.1 } else { @seams[at].right },
+  })
+}
+
+// The seams on each side of the twin, or 0 where it has no neighbor.
+spec fn Layout.seam_before(self, twin: Twin) -> Int {
+  if @left_edge(twin).opens == 0 { @start_of(twin) } else { 0 }
+}
+
+spec fn Layout.seam_after(self, twin: Twin) -> Int {
+  if @right_edge(twin).closes == 0 { @end_of(twin) } else { 0 }
+}
+
 // The phrase that a new one goes after in its ring: the one that it opens, or else the innermost.
 pub spec fn Layout.ring_owner(self, twin: Twin) -> Int {
   opens = @left_edge(twin).opens
@@ -409,7 +476,8 @@ pub spec fn Layout.with_phrase(self, twin: Twin) -> Layout {
   second = Mark { first_use: twin.right, at: twin.at, edge: Edge { closes: id } }
   older = @phrases_after(id, first, second, (owner, id), (@right_edge(twin).closes, id))
   phrase = @phrase_of(twin, if 1 <= owner < id { @phrases[owner].inner } else { id })
-  @rewritten(@cells_after(first, second, id), older + [phrase])
+  seams = @seams_after((@seam_before(twin), id), (@seam_after(twin), id), (0, 0))
+  @rewritten(@cells_after(first, second, id), older + [phrase], seams)
 }
 
 // Moves the twin's second entry into its first, which is the newest phrase.
@@ -421,7 +489,8 @@ pub spec fn Layout.lengthened(self, twin: Twin) -> Layout {
   second = Mark { first_use: twin.right, at: twin.at, edge: Edge { closes: id } }
   older = @phrases_after(id, first, second, (0, 0), (@right_edge(twin).closes, id))
   phrase = @phrase_of(twin, @phrases[id].inner)
-  @rewritten(@cells_after(first, second, id), older + [phrase])
+  seams = @seams_after((0, 0), (@seam_after(twin), id), (twin.at, @phrases[id].last))
+  @rewritten(@cells_after(first, second, id), older + [phrase], seams)
 }
 
 // Uses the phrase that the twin is the whole of, and hands it the entries of the twin's first,
@@ -439,5 +508,9 @@ pub spec fn Layout.dissolved(self, twin: Twin) -> Layout {
 
   second = Mark { first_use: last, at: twin.at - 1, edge: Edge {} }
   older = @phrases_after(id, first, second, (edge.opens, inner), (0, 0))
-  @rewritten(@cells_after(first, second, edge.opens), older)
+  @rewritten(
+    @cells_after(first, second, edge.opens),
+    older,
+    @seams_after((0, 0), (0, 0), (twin.at, last)),
+  )
 }

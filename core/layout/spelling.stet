@@ -56,7 +56,7 @@ proof fn twin_spells_last_cells(layout: Layout, twin: Twin) {
 
 proof fn rewrite_keeps_stretches(layout: Layout, next: Layout) {
   require layout.has_offsets(), layout.cells.size >= 3, next.cells.size == layout.cells.size - 1
-  require next == layout.rewritten(next.cells, next.phrases)
+  require next == layout.rewritten(next.cells, next.phrases, next.seams)
 
   spec last = next.cells.size - 1
 
