@@ -3,7 +3,7 @@
 //
 // The parts prove that each rewrite keeps a layout valid.
 
-part layout/links, layout/nesting, layout/seams, layout/spelling
+part layout/links, layout/nesting, layout/seams, layout/spelling, layout/uniqueness
 
 // The phrases that an entry is the first and the last of, or 0.
 pub spec data Edge { opens: Int = 0, closes: Int = 0 }
@@ -258,6 +258,26 @@ pub spec fn Layout.twin_at(self, at: Int) -> Twin {
 pub spec fn Layout.entry(self, first_use: Int, at: Int) -> (Int, Int) {
   if 1 <= first_use < @phrases.size { return (2 * first_use, @first_count(first_use)) }
   if 0 <= at < @cells.size { (@cells[at].item, @cells[at].count) } else { (0, 0) }
+}
+
+pub spec fn Layout.is_seam(self, at: Int) -> Bool { 2 <= at < @cells.size and not @is_repeat(at) }
+
+pub spec data Pair { left: (Int, Int), right: (Int, Int) }
+
+pub spec fn Layout.pair_at(self, at: Int) -> Pair {
+  opaque
+
+  Pair { left: @entry(@twin_at(at).left, at - 1), right: @entry(@twin_at(at).right, at) }
+}
+
+// The pair at a seam has two different items, and no earlier seam has that pair.
+pub spec fn Layout.has_new_pair(self, at: Int) -> Bool {
+  @pair_at(at).left.0 != @pair_at(at).right.0
+    and every earlier in 2..at { not @is_seam(earlier) or @pair_at(earlier) != @pair_at(at) }
+}
+
+pub spec fn Layout.has_no_repeats_before(self, limit: Int) -> Bool {
+  every at in 2..limit { not @is_seam(at) or @has_new_pair(at) }
 }
 
 // Whether the last cell may be rewritten, which it can't be once it's a phrase's home.

@@ -128,6 +128,13 @@ pub proof fn lengthening_keeps_nesting(layout: Layout, twin: Twin) {
   edges_are_unique(layout)
   prove next.has_homes()
   prove next.ranges_nest()
+  prove every at in 1..next.cells.size {
+    next.is_repeat(at) or next.has_true_edge(0, at, at + 1, next.cells[at].edge)
+  }
+
+  prove every id in 1..twin.left {
+    next.has_true_edge(id, next.phrases[id].start, next.phrases[id].stop(), next.phrases[id].edge)
+  }
 }
 
 pub proof fn dissolving_keeps_nesting(layout: Layout, twin: Twin) {
