@@ -3,7 +3,13 @@
 //
 // The parts prove that each rewrite keeps a layout valid.
 
-part layout/links, layout/nesting, layout/seams, layout/spelling, layout/uniqueness
+part layout/links
+part layout/nesting
+part layout/seams
+part layout/spelling
+part layout/steps
+part layout/uniqueness
+part layout/wanted
 
 // The phrases that an entry is the first and the last of, or 0.
 pub spec data Edge { opens: Int = 0, closes: Int = 0 }
@@ -205,6 +211,23 @@ pub spec fn copies(text: [Int], count: Int) -> [Int] {
   if count <= 0 { [] } else { text + copies(text, count - 1) }
 }
 
+// What's true between pushes.
+pub spec fn Layout.is_finished(self) -> Bool {
+  opaque
+
+  @is_valid()
+    and @has_no_repeats_before(@cells.size)
+    and @hides_no_repeats()
+    and @wants_last_cells(@cells.size)
+}
+
+// What's true during a push, when the pair that ends with the last cell is yet to be looked for.
+pub spec fn Layout.is_pending(self) -> Bool {
+  opaque
+
+  @is_valid() and @is_open() and @is_unique_so_far() and @wants_last_cells(@cells.size - 1)
+}
+
 // The edge of a first use, or if that's 0, of the cell.
 pub spec fn Layout.edge_of(self, first_use: Int, at: Int) -> Edge {
   if 1 <= first_use < @phrases.size { return @phrases[first_use].edge }
@@ -280,9 +303,13 @@ pub spec fn Layout.has_no_repeats_before(self, limit: Int) -> Bool {
   every at in 2..limit { not @is_seam(at) or @has_new_pair(at) }
 }
 
-// Whether the last cell may be rewritten, which it can't be once it's a phrase's home.
+// Whether the last cell may be rewritten. If it's a phrase's home, its count is one that the first
+// use doesn't have, so it never will be.
 pub spec fn Layout.is_open(self) -> Bool {
-  @cells.size >= 2 and every id in 1..@phrases.size { @phrases[id].home < @cells.size - 1 }
+  last = @cells.size - 1
+  last >= 1 and every id in 1..@phrases.size {
+    @phrases[id].home < last or (@cells[last].count > 1 and @phrases[id].end < last)
+  }
 }
 
 // Whether the last two cells repeat an earlier pair.

@@ -9,6 +9,7 @@ pub proof fn twin_is_earlier(layout: Layout, twin: Twin) {
   spec before = layout.cells.size - 2
 
   claim 1 <= layout.start_of(twin) < twin.at < layout.end_of(twin) <= before
+  claim every id in 1..layout.phrases.size { layout.phrases[id].home <= before }
   claim not layout.is_repeat(before), layout.cells[before].edge == Edge {}
 
   // Only the twin's first entry can be left with one use, and then it's the newest phrase.
@@ -66,6 +67,7 @@ pub proof fn merging_keeps_nesting(layout: Layout) {
   spec next = layout.merged()
 
   claim next.has_homes(), next.is_nested()
+  claim layout.cells.size >= 3, layout.is_repeat(layout.cells.size - 2) or next.is_open()
 }
 
 pub proof fn reusing_keeps_nesting(layout: Layout, twin: Twin) {

@@ -1,0 +1,131 @@
+// Which cells the table of pairs has to find. A cell that stops being wanted is never wanted again,
+// so the table may drop it.
+
+part of layout
+
+// Whether a cell makes a pair with the one before, or may do again.
+pub spec fn Layout.is_wanted(self, at: Int) -> Bool {
+  opaque
+
+  Twin { left, right, .. } = @twin_at(at)
+  @is_seam(at)
+    and right == 0
+    and (left == 0
+      or (@can_come_back(at) and 1 <= left < @phrases.size and @phrases[left].last == 0))
+}
+
+// A cell and the one before, whatever starts or ends between them.
+pub spec fn Layout.cells_at(self, at: Int) -> Pair {
+  Pair { left: @entry(0, at - 1), right: @entry(0, at) }
+}
+
+// Of the cells that are alike and follow cells that are alike, only the last can be wanted.
+pub spec fn Layout.wants_last_cells(self, limit: Int) -> Bool {
+  every later in 2..limit {
+    every at in 2..later { not @is_wanted(at) or @cells_at(at) != @cells_at(later) }
+  }
+}
+
+// Whether a cell comes after every phrase, as it has to if it's ever to be removed.
+pub spec fn Layout.is_loose(self, at: Int) -> Bool {
+  opaque
+
+  every id in 1..@phrases.size { @phrases[id].end <= at }
+}
+
+// Whether the table needs no more of the cells before `limit` than it did for an earlier layout.
+pub spec fn Layout.needs_no_more(self, earlier: Layout, limit: Int) -> Bool {
+  every at in 1..limit {
+    (not @is_wanted(at) or earlier.is_wanted(at)) and (not @is_loose(at) or earlier.is_loose(at))
+  }
+}
+
+proof fn symbol_wants_no_more(layout: Layout, symbol: Int) {
+  require layout.is_valid(), symbol >= 0
+
+  spec next = layout.with_symbol(symbol)
+
+  claim next.needs_no_more(layout, layout.cells.size)
+
+  prove every at in 1..layout.cells.size { not next.is_wanted(at) or layout.is_wanted(at) } by {
+    if at >= 2 { symbol_keeps_seam(layout, symbol, at) }
+    unfold next.is_wanted(at)
+    unfold layout.is_wanted(at)
+  }
+}
+
+proof fn merging_wants_no_more(layout: Layout) {
+  require layout.is_valid(), layout.can_merge()
+
+  spec next = layout.merged()
+
+  claim next.needs_no_more(layout, layout.cells.size - 2)
+
+  prove every at in 1..layout.cells.size - 2 { not next.is_wanted(at) or layout.is_wanted(at) } by {
+    if at >= 2 { merging_keeps_seam(layout, at) }
+    unfold next.is_wanted(at)
+    unfold layout.is_wanted(at)
+  }
+}
+
+proof fn folding_wants_no_more(layout: Layout, twin: Twin) {
+  require layout.is_valid(), layout.repeats(twin)
+
+  spec next = layout.folded(twin)
+
+  claim next.needs_no_more(layout, layout.cells.size - 2)
+
+  twin_is_earlier(layout, twin)
+  pair_is_at_its_seam(layout, twin)
+  pair_has_neighbors(layout, twin)
+  if layout.loses_a_use(twin) { twin_comes_back(layout, twin) }
+  prove every at in 1..layout.cells.size - 2 { not next.is_loose(at) or layout.is_loose(at) } by {
+    unfold next.is_loose(at)
+    unfold layout.is_loose(at)
+    if layout.loses_a_use(twin) {
+      prove if next.is_loose(at) { layout.phrases[twin.left].end <= at } by {
+        id = if layout.is_whole(twin) { layout.left_edge(twin).opens } else { twin.left }
+        prove layout.phrases[twin.left].end <= next.phrases[id].end
+      }
+    }
+
+    prove every id in 1..layout.phrases.size {
+      id >= next.phrases.size or layout.phrases[id].end <= next.phrases[id].end
+    }
+  }
+
+  prove every at in 1..layout.cells.size - 2 { not next.is_wanted(at) or layout.is_wanted(at) } by {
+    if at >= 2 and layout.is_whole(twin) {
+      if layout.loses_a_use(twin) {
+        dissolving_keeps_seam(layout, twin, at)
+      } else {
+        reusing_keeps_seam(layout, twin, at)
+      }
+    } else if at >= 2 {
+      if layout.loses_a_use(twin) {
+        lengthening_keeps_seam(layout, twin, at)
+      } else {
+        new_phrase_keeps_seam(layout, twin, at)
+      }
+    }
+
+    unfold next.is_wanted(at)
+    unfold layout.is_wanted(at)
+  }
+}
+
+// A cell that matches the last one, as the cell before it does, is only wanted if they're a pair
+// now. To make it again, the phrase that ends there would have to grow by the pair's second entry,
+// and the input since that phrase's home is already longer than that.
+pub proof fn broken_pair_is_unwanted(layout: Layout, at: Int) {
+  require layout.is_valid(), 2 <= at < layout.cells.size - 1, layout.is_wanted(at)
+  require layout.cells_at(at) == layout.cells_at(layout.cells.size - 1)
+  claim layout.is_pair(Twin { left: 0, at, right: 0 })
+
+  last = layout.cells.size - 1
+  unfold layout.is_wanted(at)
+  unfold layout.can_come_back(at)
+  prove layout.stretch(at, at + 1) == layout.stretch(last, last + 1)
+  stretch_is_input(layout, at, at + 1)
+  stretch_is_input(layout, last, last + 1)
+}
