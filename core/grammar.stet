@@ -21,9 +21,10 @@
 // Each rewrite that doesn't end a push removes a cell, and a push adds at most one. So n symbols
 // need at most 2n rewrites.
 
-part lookahead, reading
+part grammar/storage, lookahead, reading
 
-import ./pairs { Pairs, Ticket, slot_of }
+import ./layout { Layout, empty_layout }
+import ./pairs { Pairs, Search, Ticket, live_slots_differ, seeded_hash, slot_of }
 import ./word { Word, add, convert }
 
 // A position in `Grammar.phrases`. Once a phrase is gone, a new one may get its id.
@@ -35,13 +36,29 @@ pub const top: PhraseId = 0
 // The id of a symbol or a phrase, above a bit that says which.
 pub type Item = Int
 
-pub fn symbol_item(symbol: Size) -> Item { (symbol << 1) | 1 }
+pub fn symbol_item(symbol: Size) -> Item {
+  claim result == 2 * symbol + 1
 
-pub fn phrase_item(phrase: PhraseId) -> Item { phrase << 1 }
+  (symbol << 1) | 1
+}
 
-pub fn id_of(item: Item) -> Int { item >> 1 }
+pub fn phrase_item(phrase: PhraseId) -> Item {
+  claim result == 2 * phrase
 
-pub fn is_phrase(item: Item) -> Bool { (item & 1) == 0 }
+  phrase << 1
+}
+
+pub fn id_of(item: Item) -> Int {
+  claim 2 * result <= item <= 2 * result + 1
+
+  item >> 1
+}
+
+pub fn is_phrase(item: Item) -> Bool {
+  claim result == (item % 2 == 0)
+
+  (item & 1) == 0
+}
 
 // This doesn't branch on which kind the item is, since that's hard to predict.
 pub fn phrase_or_top(item: Item) -> PhraseId { id_of(item) & -Int(is_phrase(item)) }
@@ -57,9 +74,17 @@ const middle: Edge = 0
 // A repeat cell ends the first use of a phrase, much as its last entry would have.
 const repeat: Edge = closing_bit
 
-fn opening(phrase: PhraseId) -> Edge { (phrase << 2) | opening_bit }
+fn opening(phrase: PhraseId) -> Edge {
+  claim result == 4 * phrase + 1
 
-fn closing(phrase: PhraseId) -> Edge { (phrase << 2) | closing_bit }
+  (phrase << 2) | opening_bit
+}
+
+fn closing(phrase: PhraseId) -> Edge {
+  claim result == 4 * phrase + 2
+
+  (phrase << 2) | closing_bit
+}
 
 fn opens(edge: Edge) -> Bool { (edge & opening_bit) != 0 }
 
@@ -129,9 +154,12 @@ pub type Grammar<W: Word> {
   // The cells from here on have a slot in `pairs`, but may not have been written to it.
   unwritten: Int = 1,
   pub readonly size: Int = 0,
+  pub readonly layout: ProofOnly<Layout> = proof_only(empty_layout()),
 }
 
 pub fn Grammar.new() -> Grammar<W> {
+  claim result.is_valid(), result.size == 0
+
   cell = Cell<Int> { item: phrase_item(top), count: 0, edge: repeat }
   phrase = Phrase<Int> { start: 1, end: 0, edge: middle, size: 0, uses: 0, inner: top, last: 0 }
 
@@ -152,13 +180,17 @@ pub fn Grammar.has_room(self, symbols: Size) -> Bool {
 }
 
 // The same grammar in a wider type.
-pub fn Grammar.widened<W: Word, V: Word>(self) -> Grammar<V> {
+internal fn Grammar.widened<W: Word, V: Word>(self) -> Grammar<V> {
+  proved require @is_valid()
+  claim result.is_valid(), result.layout == @layout
+
   var grammar = Grammar<V> {
     cells: @cells.map(cell => cell.to()),
     phrases: @phrases.map(phrase => phrase.to()),
     pairs: @pairs.widened(),
     open_hash: @open_hash,
     size: @size,
+    layout: @layout,
   }
 
   grammar.index_cells()
@@ -166,15 +198,25 @@ pub fn Grammar.widened<W: Word, V: Word>(self) -> Grammar<V> {
 }
 
 // Changes which pairs collide in the table, and has no effect on the grammar.
-pub fn Grammar.set_seed(edit self, seed: u64) { @pairs.set_seed(seed) }
+pub fn Grammar.set_seed(edit self, seed: u64) {
+  claim if (old self).is_valid() and @size == 0 { @is_valid() }
+
+  proof if @is_valid() { layout.sizes_are_bounded(@layout) }
+  @pairs.set_seed(seed)
+}
 
 // Adds a symbol to the end of the input.
-pub fn Grammar.append(edit self, symbol: Size) {
+internal fn Grammar.append(edit self, symbol: Size) {
+  proved require @is_valid()
+  claim @is_valid(), @layout.input == old @layout.input + [symbol]
+
   @size += 1
+  @note_symbol(symbol)
   last = @last_cell()
   var item = symbol_item(symbol), count = 1
   if last.item == item {
     count = last.count + 1
+    @note_merge()
   } else if is_phrase(last.item) and @first_use_then_cell(last, item, 1) is some(twin) {
     item = @fold(twin, last, item, 1) else return
   } else {
@@ -188,11 +230,20 @@ pub fn Grammar.append(edit self, symbol: Size) {
 
 // Puts an entry in the open cell, and makes the rewrites that follow from that.
 inline fn Grammar.replace_open_cell(edit self, new_item: Item, new_count: Int) {
+  proved require @is_pending(new_item, new_count), @cells.size == @layout.cells.size
+  claim @is_valid(), @layout.input == old @layout.input
+
   var item = new_item, count = new_count
   loop {
+    invariant @is_pending(item, count), @cells.size == @layout.cells.size
+    invariant @layout.input == old @layout.input
+    decreases @cells.size
+
     before = @cell(@cells.size - 2)
     if before.item == item {
+      proof layout.describe_merge(@layout)
       @reopen(before)
+      @note_merge()
       count += before.count
       if before.edge != repeat { continue }
       @cells[@cells.size - 1].count = W.of_int(count)
@@ -200,6 +251,7 @@ inline fn Grammar.replace_open_cell(edit self, new_item: Item, new_count: Int) {
     }
 
     if @twin_with_first_use(before, item, count) is some(twin) {
+      proof layout.describe_twin(@layout, twin.model())
       @reopen(before)
       item = @fold(twin, before, item, count) else {
         @open_hash = @hash_at(@cells.size - 1)
@@ -210,9 +262,11 @@ inline fn Grammar.replace_open_cell(edit self, new_item: Item, new_count: Int) {
       twin = @two_cells(hash, before, item, count) else {
         @cells[@cells.size - 1] = Cell<Int> { item, count, edge: middle }.to()
         @open_hash = hash
+        proof layout.finish(@layout)
         return
       }
 
+      proof layout.describe_twin(@layout, twin.model())
       @reopen(before)
       item = @fold(twin, before, item, count) else return
     }
@@ -224,9 +278,19 @@ inline fn Grammar.replace_open_cell(edit self, new_item: Item, new_count: Int) {
 // Deals with the twin of the open cell and an entry that would follow it. If the twin is the whole
 // of a phrase, that's returned for the caller to put in the open cell. Otherwise the push is done.
 inline fn Grammar.fold(edit self, twin: Twin, last: Cell, item: Item, count: Int) -> Item? {
+  proved require @is_searching(last, item, count), @is_twin(twin)
+  proved require @cells.size == @layout.cells.size - 1
+  claim @layout.input == old @layout.input, @cells.size == @layout.cells.size
+  claim if result is some(phrase) { @is_pending(phrase, 1) }
+  claim if result is none { @is_valid_but_for_open_hash() }
+  claim if result is none and (twin.left == one_cell or (old self).has_open_hash()) {
+    @has_open_hash()
+  }
+
+  proof layout.describe_twin(@layout, twin.model())
   is_used_only_here = twin.left != one_cell and @phrase(twin.left).uses == 1
   if opens(twin.left_edge) and closes(twin.right_edge) {
-    if is_used_only_here { @dissolve(twin.left) }
+    if is_used_only_here { @dissolve(twin) } else { @note_reuse(twin) }
     return phrase_item(phrase_of(twin.left_edge))
   }
 
@@ -244,6 +308,13 @@ inline fn Grammar.fold(edit self, twin: Twin, last: Cell, item: Item, count: Int
 
 // Looks for a twin in which either entry is a first use.
 inline fn Grammar.twin_with_first_use(self, left: Cell, item: Item, count: Int) -> Twin? {
+  proved require @is_searching(left, item, count)
+  claim if result is some(twin) { @is_twin(twin) }
+  claim if result is none {
+    @has_no_twin(true, false) and @has_no_twin(false, true) and @has_no_twin(true, true)
+  }
+
+  proof layout.pending_is_valid(@layout)
   if is_phrase(left.item) and @first_use_then_cell(left, item, count) is some(twin) { return twin }
   if not is_phrase(item) { return none }
   right = id_of(item)
@@ -266,6 +337,10 @@ inline fn Grammar.twin_with_first_use(self, left: Cell, item: Item, count: Int) 
 
 // Looks for a twin that's a first use and then a cell.
 inline fn Grammar.first_use_then_cell(self, left: Cell, item: Item, count: Int) -> Twin? {
+  proved require @is_searching(left, item, count), is_phrase(left.item)
+  claim if result is some(twin) { @is_twin(twin) } else { @has_no_twin(true, false) }
+
+  proof layout.pending_is_valid(@layout)
   id = id_of(left.item)
   var at = @phrase(id).end
   if left.count > 1 {
@@ -278,11 +353,25 @@ inline fn Grammar.first_use_then_cell(self, left: Cell, item: Item, count: Int) 
   if next.item != item or next.count != count or opens(next.edge) { return none }
   left_edge = @phrase(id).edge
   if closes(left_edge) { return none }
+  proof if id != top { layout.first_use_has_neighbor(@layout, id) }
   Twin { left: id, left_edge, at, right: one_cell, right_edge: next.edge }
 }
 
 // Looks for a twin that's two cells.
 inline fn Grammar.two_cells(edit self, hash: u64, left: Cell, item: Item, count: Int) -> Twin? {
+  proved require @is_searching(left, item, count), hash == @hash_of(pair_of(left, item, count))
+  claim @has_table(), @pairs.claims.size == old @pairs.claims.size
+  claim if result is some(twin) {
+    @is_twin(twin) and twin.left == one_cell
+  } else {
+    @has_no_twin(false, false)
+  }
+
+  proof {
+    layout.pending_is_valid(@layout)
+    layout.twin_is_wanted(@layout)
+  }
+
   match @pairs.glance(hash) {
     :absent => return none
     :likely(at) if @has_cells(at, left, item, count) and @are_neighbors(at) => {
@@ -305,8 +394,25 @@ inline fn Grammar.cells_ending_at(self, at: Int) -> Twin {
 // are met. None of them can make it again. That would take the phrase that ends there growing by
 // the pair's second entry, and the input since that phrase's last use is already longer than that.
 fn Grammar.search_pairs(edit self, hash: u64, left: Cell, item: Item, count: Int) -> Int? {
+  spec pair = pair_of(left, item, count)
+
+  proved require @has_cells_before(@cells.size - 1), @has_table(), hash == @hash_of(pair)
+  proved require every at in 2..@pairs.claims.size { not @wants(at, pair) or @are_neighbors(at) }
+  claim @has_table(), @pairs.claims.size == old @pairs.claims.size
+  claim @unwritten >= min(old @unwritten, @cells.size - 1)
+  claim if result is some(at) { @has_cells(at, left, item, count) and @are_neighbors(at) }
+  claim if result is none {
+    every at in 2..@pairs.claims.size { not @wants(at, pair) }
+  }
+
   var search = @pairs.search(hash)
   while @pairs.next_slot(edit search, hash) is some(slot) {
+    invariant @has_table(), @pairs.claims.size == old @pairs.claims.size
+    invariant @unwritten >= min(old @unwritten, @cells.size - 1)
+    invariant every at in 2..@pairs.claims.size {
+      not @wants(at, pair) or @pairs.is_ahead(search, hash, @pairs.claims[at].slot())
+    }
+
     @write_pairs()
     at = @pairs.cell(slot)
     if not @has_cells(at, left, item, count) { continue }
@@ -333,6 +439,16 @@ inline fn Grammar.are_neighbors(self, at: Int) -> Bool {
 
 // Makes a phrase of the twin, and puts it in the open cell.
 inline fn Grammar.add_phrase(edit self, twin: Twin, end: Int, size: Int) {
+  proved require @can_rewrite(twin, end), not @layout.loses_a_use(twin.model())
+  proved require size == @layout.size_at(@cells.size - 1) + @layout.size_at(@cells.size)
+  claim @is_valid(), @layout.input == old @layout.input
+
+  proof {
+    layout.describe_twin(@layout, twin.model())
+    layout.describe_links(@layout, twin.model())
+    layout.fold(@layout, twin.model())
+  }
+
   id = @phrases.size
   Twin { left_edge, right_edge, .. } = twin
   start = if twin.left == one_cell { twin.at - 1 } else { @phrase(twin.left).start }
@@ -355,11 +471,31 @@ inline fn Grammar.add_phrase(edit self, twin: Twin, end: Int, size: Int) {
   @open_hash = @pairs.hash(before.item, before.count, phrase_item(id), 1)
   open_edge = if end == at { repeat } else { middle }
   @cells[at] = Cell<Int> { item: phrase_item(id), count: 1, edge: open_edge }.to()
+  @layout = proof_only(@layout.with_phrase(twin.model()))
+
+  proof {
+    prove @has_cell(at), @has_open_hash()
+    prove every settled in 0..@cells.size - 1 { @has_cell(settled) }
+    prove @has_phrase(id)
+    prove every other in 1..id { @has_phrase(other) }
+    prove every settled in 0..@cells.size - 1 { @has_claim(settled) }
+  }
 }
 
 // Moves the twin's second entry into the phrase before it. That has the effect of making a phrase
 // of the two and dissolving the old one, whose only other use is the open cell.
 inline fn Grammar.lengthen_phrase(edit self, twin: Twin, end: Int, added_size: Int) {
+  proved require @can_rewrite(twin, end), @layout.loses_a_use(twin.model())
+  proved require added_size == @layout.size_at(@cells.size)
+  claim @is_valid_but_for_open_hash(), @layout.input == old @layout.input
+  claim if (old self).has_open_hash() { @has_open_hash() }
+
+  proof {
+    layout.describe_twin(@layout, twin.model())
+    layout.describe_links(@layout, twin.model())
+    layout.fold(@layout, twin.model())
+  }
+
   id = twin.left
   @set_edge(@phrase(id).last, twin.at - 1, middle)
   @set_edge(twin.right, twin.at, closing(id))
@@ -369,28 +505,67 @@ inline fn Grammar.lengthen_phrase(edit self, twin: Twin, end: Int, added_size: I
   phrase.end = W.of_int(end)
   phrase.last = W.of_int(twin.right)
   if end == @cells.size - 1 { @cells[end].edge = W.of_int(repeat) }
+  @layout = proof_only(@layout.lengthened(twin.model()))
+
+  proof {
+    prove @has_cell(@cells.size - 1)
+    prove every settled in 0..@cells.size - 1 { @has_cell(settled) }
+    prove @has_phrase(id)
+    prove every other in 1..id { @has_phrase(other) }
+    prove every settled in 0..@cells.size - 1 { @has_claim(settled) }
+  }
 }
 
-// Hands a phrase's entries back to the phrase that it opens.
-inline fn Grammar.dissolve(edit self, id: PhraseId) {
-  require id == @phrases.size - 1
+// Hands the entries of the twin's first phrase, which is the newest, back to the one that it opens.
+inline fn Grammar.dissolve(edit self, twin: Twin) {
+  proved require @can_reuse(twin), @layout.loses_a_use(twin.model())
+  claim @is_pending(phrase_item(phrase_of(twin.left_edge)), 1)
+  claim @layout.input == old @layout.input, @cells.size == @layout.cells.size
 
+  proof {
+    layout.describe_twin(@layout, twin.model())
+    layout.describe_links(@layout, twin.model())
+    layout.fold(@layout, twin.model())
+  }
+
+  id = twin.left
   phrase = @phrase(id)
   first = if @cell(phrase.start).edge == opening(id) { one_cell } else { phrase.inner }
   @set_edge(first, phrase.start, phrase.edge)
   @set_edge(phrase.last, phrase.end - 1, middle)
   @phrases[phrase_of(phrase.edge)].inner = W.of_int(phrase.inner)
   @phrases.truncate(id)
+  @layout = proof_only(@layout.dissolved(twin.model()))
+
+  proof {
+    prove every settled in 0..@cells.size - 1 { @has_cell(settled) }
+    prove every other in 1..@phrases.size { @has_phrase(other) }
+    prove every settled in 0..@cells.size - 1 { @has_claim(settled) }
+  }
 }
 
 // Settles the open cell, and opens another for a symbol. A repeat cell is part of a first use, so
 // it doesn't go in `pairs`.
 inline fn Grammar.add_cell(edit self, last: Cell, symbol: Item, hash: u64) {
+  proved require @is_searching(last, symbol, 1), @cells.size == @layout.cells.size - 1
+  proved require not is_phrase(symbol), @has_open_hash(), hash == @hash_of(pair_of(last, symbol, 1))
+  proved require @has_no_twin(false, false), not is_phrase(last.item) or @has_no_twin(true, false)
+  claim @is_valid()
+
+  proof {
+    layout.pending_is_valid(@layout)
+    layout.finish(@layout)
+    layout.uses_grow_by_a_cell(@layout, @cells.size - 1)
+    if @cells.size > 1 { layout.describe_wanted_cell(@layout, @cells.size - 1) }
+  }
+
   if is_phrase(last.item) { add(edit @phrases[id_of(last.item)].uses, last.count) }
   if last.edge != repeat {
     ticket = @pairs.claim_slot(@open_hash)
     @cells[@cells.size - 1].edge = W.of_int(middle_with_ticket(ticket))
     @pairs.prefetch_slot(slot_of(ticket))
+  } else {
+    @pairs.skip_cell()
   }
 
   @open_hash = hash
@@ -400,18 +575,36 @@ inline fn Grammar.add_cell(edit self, last: Cell, symbol: Item, hash: u64) {
 
 // Removes the open cell, and opens this one, which is before it.
 inline fn Grammar.reopen(edit self, cell: Cell) {
+  proved require @has_state(),
+    @cells.size == @layout.cells.size >= 3,
+    cell == @cell(@cells.size - 2)
+  proved require @layout.is_pending(),
+    @layout.is_loose(@cells.size - 2) or @layout.is_repeat(@cells.size - 2)
+  claim @has_state(), @cells == (old @cells)[..old @cells.size - 1]
+
+  proof {
+    layout.pending_is_valid(@layout)
+    layout.uses_grow_by_a_cell(@layout, @cells.size - 2)
+  }
+
   _ = @cells.pop()
   @unwritten = min(@unwritten, @cells.size - 1)
   if is_phrase(cell.item) {
     add(edit @phrases[id_of(cell.item)].uses, -cell.count)
-    if cell.edge == repeat { return }
+    if cell.edge == repeat { return @pairs.forget_newest() }
   }
 
   @pairs.release_newest(ticket_of(cell.edge))
 }
 
 fn Grammar.write_pairs(edit self) {
+  proved require @has_cells_before(@cells.size - 1), @has_table()
+  claim @has_table(), @unwritten == @cells.size - 1
+
+  proof live_slots_differ(@pairs)
   for at in @unwritten..@cells.size - 1 {
+    invariant @pairs.cells.size == old @pairs.cells.size, @is_written_before(at)
+
     edge = @cell(at).edge
     if edge != repeat { @pairs.write(slot_of(ticket_of(edge)), at) }
   }
@@ -420,14 +613,25 @@ fn Grammar.write_pairs(edit self) {
 }
 
 fn Grammar.grow_pairs(edit self) {
+  proved require @is_valid()
+  claim @is_valid()
+
   @pairs.clear_and_grow()
   @index_cells()
 }
 
 // Fills an empty table. The cells go in order, so that the last can still be taken back first.
 fn Grammar.index_cells(edit self) {
+  proved require @is_stored(), @has_open_hash(), @pairs.is_valid(), @pairs.claims.is_empty()
+  claim @is_valid()
+
   @unwritten = max(@cells.size - 1, 1)
+  if @cells.size > 1 { @pairs.skip_cell() }
   for at in 1..@cells.size - 1 {
+    invariant @is_stored(), @has_table(), @unwritten >= @cells.size - 1
+    invariant @pairs.claims.size == min(at, @cells.size - 1)
+
+    proof layout.describe_wanted_cell(@layout, at)
     if at + 16 < @cells.size {
       later = @hash_at(at + 16)
       @pairs.prefetch_tags(later)
@@ -436,7 +640,11 @@ fn Grammar.index_cells(edit self) {
     }
 
     cell = @cell(at)
-    if cell.edge == repeat or opens(cell.edge) { continue }
+    if cell.edge == repeat or opens(cell.edge) {
+      @pairs.skip_cell()
+      continue
+    }
+
     hash = @hash_at(at)
 
     // The phrase that ends here may yet grow. Only the last such cell with this pair is kept.
@@ -445,6 +653,7 @@ fn Grammar.index_cells(edit self) {
     }
 
     ticket = @pairs.claim_slot(hash)
+    proof live_slots_differ(@pairs)
     @pairs.write(slot_of(ticket), at)
     if not closes(cell.edge) { @cells[at].edge = W.of_int(middle_with_ticket(ticket)) }
   }
@@ -452,6 +661,8 @@ fn Grammar.index_cells(edit self) {
 
 // The hash of the pair that ends with a cell.
 inline fn Grammar.hash_at(self, at: Int) -> u64 {
+  claim result == @hash_of(pair_of(@cell(at - 1), @cell(at).item, @cell(at).count))
+
   (before, cell) = (@cell(at - 1), @cell(at))
   @pairs.hash(before.item, before.count, cell.item, cell.count)
 }
@@ -477,6 +688,10 @@ inline fn Grammar.end_of(self, twin: Twin, count: Int) -> Int {
 
 // The count of a phrase's first use.
 inline fn Grammar.first_count(self, id: PhraseId) -> Int {
+  claim if @layout.has_homes() and @has_phrase(id) and @has_cell(@phrase(id).end) {
+    result == @layout.first_count(id)
+  }
+
   next = @cell(@phrase(id).end)
   if next.edge == repeat and next.item == phrase_item(id) { next.count + 1 } else { 1 }
 }

@@ -8,7 +8,7 @@ part layout/nesting
 part layout/seams
 part layout/spelling
 part layout/steps
-part layout/uniqueness
+part layout/uniqueness, layout/uses
 part layout/wanted
 
 // The phrases that an entry is the first and the last of, or 0.
@@ -209,6 +209,17 @@ pub spec fn copies(text: [Int], count: Int) -> [Int] {
   claim result.size == text.size * max(count, 0)
 
   if count <= 0 { [] } else { text + copies(text, count - 1) }
+}
+
+// The sum of the counts of the cells before `limit` that use a phrase.
+pub spec fn Layout.uses_before(self, limit: Int, id: Int) -> Int {
+  opaque
+
+  decreases limit
+
+  if limit <= 1 { return 0 }
+  (item, count) = @entry(0, limit - 1)
+  @uses_before(limit - 1, id) + if item == 2 * id { count } else { 0 }
 }
 
 // What's true between pushes.

@@ -13,15 +13,27 @@ const most_cached_cells = 50_000
 type Guess { hash: u64 = 0, first: Int = 0, last: Int = 0, twin: Int = 0 }
 
 // Adds symbols to the end of the input.
-pub fn Grammar.append_all(edit self, symbols: [Size]) {
+internal fn Grammar.append_all(edit self, symbols: [Size]) {
+  proved require @is_valid()
+  claim @is_valid(), @layout.input == old @layout.input + symbols
+
   if @cells.size > most_cached_cells { return @append_looking_ahead(symbols) }
-  for symbol in symbols { @append(symbol) }
+  for at, symbol in symbols {
+    invariant @is_valid(), @layout.input == old @layout.input + symbols[..at]
+
+    @append(symbol)
+  }
 }
 
 fn Grammar.append_looking_ahead(edit self, symbols: [Size]) {
+  proved require @is_valid()
+  claim @is_valid(), @layout.input == old @layout.input + symbols
+
   var guesses = [Guess {}; 2 * stride], twins = [Guess {}; 2 * stride], is_growing = true
   for at in 1..min(stride, symbols.size) { guesses[at] = @guess_symbols(symbols, at) }
   for start in 0..symbols.size by stride {
+    invariant @is_valid(), @layout.input == old @layout.input + symbols[..min(start, symbols.size)]
+
     end = min(start + stride, symbols.size)
     if is_growing {
       @follow_guesses(symbols, edit guesses, end - start, edit twins)
@@ -30,6 +42,8 @@ fn Grammar.append_looking_ahead(edit self, symbols: [Size]) {
     // Repetitive input adds few cells, and keeps to memory that it has just used.
     cells_before = @cells.size
     for at in start..end {
+      invariant @is_valid(), @layout.input == old @layout.input + symbols[..at]
+
       if is_growing and at + stride < symbols.size {
         guesses[at - start] = @guess_symbols(symbols, at + stride)
       }

@@ -104,6 +104,8 @@ pub inline fn Pairs.hash(
   second: Int,
   second_count: Int,
 ) -> u64 {
+  claim result == seeded_hash(@seed, first, first_count, second, second_count)
+
   seeded_hash(@seed, first, first_count, second, second_count)
 }
 

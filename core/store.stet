@@ -4,19 +4,45 @@
 import ./census
 import ./cursor { Cursor }
 import ./grammar { Grammar, Item, PhraseId, Range }
+import ./layout { Layout }
 import ./word { Word }
 
-pub type Store = small(Grammar<u16>) | medium(Grammar<u32>) | large(Grammar<Int>)
+type AnyGrammar = small(Grammar<u16>) | medium(Grammar<u32>) | large(Grammar<Int>)
 
-pub fn Store.new() -> Store { :small(Grammar.new()) }
+pub type Store { grammar: AnyGrammar }
+  claim match @grammar {
+    :small(grammar) => grammar.is_valid()
+    :medium(grammar) => grammar.is_valid()
+    :large(grammar) => grammar.is_valid()
+  }
 
-// Changes which pairs collide, and has no effect on the grammar. There has to be no input yet.
+pub spec fn Store.layout(self) -> Layout {
+  claim result.is_finished()
+
+  match @grammar {
+    :small(grammar) => grammar.layout
+    :medium(grammar) => grammar.layout
+    :large(grammar) => grammar.layout
+  }
+}
+
+pub fn Store.new() -> Store {
+  claim result.layout().input.is_empty()
+
+  Store { grammar: :small(Grammar.new()) }
+}
+
+// Changes which pairs collide, and has no effect on the grammar. It's ignored once there's input.
 pub fn Store.set_seed(edit self, seed: u64) {
-  if edit self is :small(grammar) { grammar.set_seed(seed) }
+  claim @layout() == (old self).layout()
+
+  if edit @grammar is :small(grammar) and grammar.size == 0 { grammar.set_seed(seed) }
 }
 
 pub inline fn Store.append(edit self, symbol: Size) {
-  match edit self {
+  claim @layout().input == (old self).layout().input + [symbol]
+
+  match edit @grammar {
     :medium(grammar) => if grammar.has_room(1) { return grammar.append(symbol) }
     :small(grammar) => if grammar.has_room(1) { return grammar.append(symbol) }
     :large(grammar) => return grammar.append(symbol)
@@ -27,8 +53,10 @@ pub inline fn Store.append(edit self, symbol: Size) {
 
 // There can't be more symbols than one widening makes room for, which is millions.
 pub fn Store.append_all(edit self, symbols: [Size]) {
+  claim @layout().input == (old self).layout().input + symbols
+
   if not @has_room(symbols.size) { @widen() }
-  match edit self {
+  match edit @grammar {
     :small(grammar) => grammar.append_all(symbols)
     :medium(grammar) => grammar.append_all(symbols)
     :large(grammar) => grammar.append_all(symbols)
@@ -36,7 +64,7 @@ pub fn Store.append_all(edit self, symbols: [Size]) {
 }
 
 fn Store.has_room(self, symbols: Size) -> Bool {
-  match self {
+  match @grammar {
     :small(grammar) => grammar.has_room(symbols)
     :medium(grammar) => grammar.has_room(symbols)
     :large(_) => true
@@ -44,15 +72,17 @@ fn Store.has_room(self, symbols: Size) -> Bool {
 }
 
 fn Store.widen(edit self) {
-  match self {
-    :small(grammar) => self = :medium(grammar.widened())
-    :medium(grammar) => self = :large(grammar.widened())
+  claim @layout() == (old self).layout()
+
+  match @grammar {
+    :small(grammar) => @grammar = :medium(grammar.widened())
+    :medium(grammar) => @grammar = :large(grammar.widened())
     :large(_) => {}
   }
 }
 
 pub fn Store.size(self) -> Int {
-  match self {
+  match @grammar {
     :small(grammar) => grammar.size
     :medium(grammar) => grammar.size
     :large(grammar) => grammar.size
@@ -60,7 +90,7 @@ pub fn Store.size(self) -> Int {
 }
 
 pub fn Store.size_of(self, item: Item) -> Int {
-  match self {
+  match @grammar {
     :small(grammar) => grammar.size_of(item)
     :medium(grammar) => grammar.size_of(item)
     :large(grammar) => grammar.size_of(item)
@@ -68,7 +98,7 @@ pub fn Store.size_of(self, item: Item) -> Int {
 }
 
 pub fn Store.uses_of(self, phrase: PhraseId) -> Int {
-  match self {
+  match @grammar {
     :small(grammar) => grammar.uses_of(phrase)
     :medium(grammar) => grammar.uses_of(phrase)
     :large(grammar) => grammar.uses_of(phrase)
@@ -76,7 +106,7 @@ pub fn Store.uses_of(self, phrase: PhraseId) -> Int {
 }
 
 pub fn Store.range_of(self, phrase: PhraseId) -> Range {
-  match self {
+  match @grammar {
     :small(grammar) => grammar.range_of(phrase)
     :medium(grammar) => grammar.range_of(phrase)
     :large(grammar) => grammar.range_of(phrase)
@@ -84,7 +114,7 @@ pub fn Store.range_of(self, phrase: PhraseId) -> Range {
 }
 
 pub inline fn Store.next_entry(self, edit range: Range) -> (Item, Int)? {
-  match self {
+  match @grammar {
     :small(grammar) => browse(grammar, edit range)
     :medium(grammar) => browse(grammar, edit range)
     :large(grammar) => browse(grammar, edit range)
@@ -98,7 +128,7 @@ inline fn browse(grammar: Grammar<any Word>, edit range: Range) -> (Item, Int)? 
 }
 
 pub fn Store.list_phrases<R>(self, report: fn(PhraseId, Int) -> R) -> List<R> {
-  match self {
+  match @grammar {
     :small(grammar) => census.list(grammar, report)
     :medium(grammar) => census.list(grammar, report)
     :large(grammar) => census.list(grammar, report)
@@ -106,7 +136,7 @@ pub fn Store.list_phrases<R>(self, report: fn(PhraseId, Int) -> R) -> List<R> {
 }
 
 pub inline fn Store.next_symbol(self, edit cursor: Cursor) -> Int? {
-  match self {
+  match @grammar {
     :small(grammar) => cursor.next(grammar)
     :medium(grammar) => cursor.next(grammar)
     :large(grammar) => cursor.next(grammar)
@@ -114,7 +144,7 @@ pub inline fn Store.next_symbol(self, edit cursor: Cursor) -> Int? {
 }
 
 pub fn Store.skip(self, edit cursor: Cursor, count: Size) {
-  match self {
+  match @grammar {
     :small(grammar) => cursor.skip(grammar, count)
     :medium(grammar) => cursor.skip(grammar, count)
     :large(grammar) => cursor.skip(grammar, count)
@@ -125,7 +155,7 @@ pub fn Store.skip(self, edit cursor: Cursor, count: Size) {
 pub fn Store.next_piece<T: Copy>(self, edit cursor: Cursor, size: Size, symbols: [T]) -> List<T> {
   from symbols
 
-  match self {
+  match @grammar {
     :small(grammar) => cursor.next_ids(grammar, size).map(id => symbols[id])
     :medium(grammar) => cursor.next_ids(grammar, size).map(id => symbols[id])
     :large(grammar) => cursor.next_ids(grammar, size).map(id => symbols[id])

@@ -20,7 +20,7 @@ test "the grammar is the same wherever it's widened" (seed: u32, first: u8, seco
     widened.append(symbol)
   }
 
-  expect narrow is :small(_) and widened is :large(_)
+  expect narrow.grammar is :small(_) and widened.grammar is :large(_)
   expect narrow.listing() == widened.listing()
 }
 
@@ -28,5 +28,5 @@ test "it widens before a count, an id or a position stops fitting" {
   period = each(1, 2, 70_000)
   var store = Store.new()
   for at in 0..70_000 { store.append(Size(at % period)) }
-  expect store is :medium(_) and store.size() == 70_000
+  expect store.grammar is :medium(_) and store.size() == 70_000
 }

@@ -153,3 +153,14 @@ pub proof fn dissolving_keeps_nesting(layout: Layout, twin: Twin) {
   prove next.has_homes()
   prove next.ranges_nest()
 }
+
+// A first use that doesn't close a phrase isn't followed by another's repeat cell.
+pub proof fn first_use_has_neighbor(layout: Layout, id: Int) {
+  require layout.has_homes(), layout.is_nested(), 1 <= id < layout.phrases.size
+
+  spec phrase = layout.phrases[id]
+
+  claim phrase.edge.closes != 0
+    or phrase.stop() == layout.cells.size
+    or not layout.is_repeat(phrase.stop())
+}

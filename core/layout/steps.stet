@@ -36,12 +36,36 @@ pub spec fn Layout.folded(self, twin: Twin) -> Layout {
   }
 }
 
+// Whether the cells before `limit` are those of an earlier layout, apart from their edges.
+pub spec fn Layout.keeps_cells(self, earlier: Layout, limit: Int) -> Bool {
+  0 <= limit <= min(@cells.size, earlier.cells.size)
+    and @needs_no_more(earlier, limit)
+    and (every at in 0..limit {
+      @entry(0, at) == earlier.entry(0, at) and @is_repeat(at) == earlier.is_repeat(at)
+    })
+    and every id in 1..@phrases.size {
+      @uses_before(limit, id) == earlier.uses_before(limit, id)
+        and @uses_before(limit - 1, id) == earlier.uses_before(limit - 1, id)
+    }
+}
+
+pub proof fn pending_is_valid(layout: Layout) {
+  require layout.is_pending()
+  claim layout.has_homes(),
+    layout.is_nested(),
+    layout.is_linked(),
+    layout.has_seams(),
+    layout.is_open()
+
+  unfold layout.is_pending()
+}
+
 pub proof fn add_symbol(layout: Layout, symbol: Int) {
   require layout.is_finished(), symbol >= 0
 
   spec next = layout.with_symbol(symbol)
 
-  claim next.is_pending(), next.needs_no_more(layout, layout.cells.size)
+  claim next.is_pending(), next.keeps_cells(layout, layout.cells.size)
 
   unfold layout.is_finished()
   unfold next.is_pending()
@@ -50,6 +74,8 @@ pub proof fn add_symbol(layout: Layout, symbol: Int) {
   symbol_keeps_seams(layout, symbol)
   symbol_keeps_uniqueness(layout, symbol)
   symbol_wants_no_more(layout, symbol)
+  same_cells_have_same_uses(layout, next, layout.cells.size)
+  same_cells_have_same_uses(layout, next, layout.cells.size - 1)
   prove next.is_linked()
   prove next.wants_last_cells(layout.cells.size)
 }
@@ -61,7 +87,7 @@ pub proof fn merge(layout: Layout) {
   spec before = layout.cells.size - 2
 
   claim if layout.is_repeat(before) { next.is_finished() } else { next.is_pending() }
-  claim next.needs_no_more(layout, before)
+  claim next.keeps_cells(layout, before)
 
   unfold layout.is_pending()
   unfold next.is_pending()
@@ -71,6 +97,8 @@ pub proof fn merge(layout: Layout) {
   merging_keeps_seams(layout)
   merging_keeps_uniqueness(layout)
   merging_wants_no_more(layout)
+  same_cells_have_same_uses(layout, next, before)
+  same_cells_have_same_uses(layout, next, before - 1)
   prove next.is_linked()
   prove next.wants_last_cells(before)
   prove if layout.is_repeat(before) { next.wants_last_cells(before + 1) }
@@ -114,14 +142,20 @@ pub proof fn fold(layout: Layout, twin: Twin) {
   spec before = layout.cells.size - 2
 
   claim if layout.is_whole(twin) { next.is_pending() } else { next.is_finished() }
-  claim next.needs_no_more(layout, before)
+  claim next.keeps_cells(layout, before), next.cells.size == before + 1, next.input == layout.input
+  claim next.is_repeat(before) == (not layout.is_whole(twin) and layout.end_of(twin) == before)
+  claim every at in 1..before { not next.is_loose(at) or next.cells[at].edge == Edge {} }
 
   unfold layout.is_pending()
   unfold next.is_pending()
   unfold next.is_finished()
   folding_is_valid(layout, twin)
+  loose_cells_have_no_edge(next)
   folding_wants_no_more(layout, twin)
   prove next.cells.size == before + 1
+  twin_is_earlier(layout, twin)
+  same_cells_have_same_uses(layout, next, before)
+  same_cells_have_same_uses(layout, next, before - 1)
   prove every at in 2..before { next.cells_at(at) == layout.cells_at(at) }
   prove next.wants_last_cells(before)
   if not layout.is_whole(twin) {
@@ -162,4 +196,80 @@ pub proof fn finish(layout: Layout) {
       unfold layout.pair_at(at)
     }
   }
+}
+
+// What the code needs to know of a twin before it rewrites it.
+pub proof fn describe_twin(layout: Layout, twin: Twin) {
+  require layout.is_pending(), layout.repeats(twin)
+
+  spec before = layout.cells.size - 2
+  spec start = layout.start_of(twin)
+  spec end = layout.end_of(twin)
+
+  claim 1 <= start < twin.at < end <= before, not layout.is_repeat(before), layout.is_loose(before)
+  claim layout.uses_before(before, layout.phrases.size) == 0
+  claim if twin.left != 0 {
+    layout.loses_a_use(twin) == (layout.uses_before(before, twin.left) == 0)
+  }
+
+  claim layout.stretch(start, end).size == layout.size_at(before) + layout.size_at(before + 1)
+  claim layout.stretch(start, end).size <= layout.input.size
+  claim if layout.loses_a_use(twin) {
+    twin.left == layout.phrases.size - 1
+      and layout.phrases[twin.left].end == twin.at
+      and layout.cells[before].count == 1
+  }
+
+  unfold layout.is_pending()
+  unfold layout.is_loose(before)
+  twin_is_earlier(layout, twin)
+  uses_start_at_home(layout, before, layout.phrases.size)
+  if twin.left != 0 { uses_start_at_home(layout, before, twin.left) }
+  twin_spells_last_cells(layout, twin)
+  stretches_join(layout, before, before + 1, before + 2)
+  stretch_is_input(layout, start, end)
+}
+
+// The number of symbols that a cell expands to.
+pub spec fn Layout.size_at(self, at: Int) -> Int {
+  (item, count) = @entry(0, at)
+  @text_of(item).size * count
+}
+
+pub proof fn describe_merge(layout: Layout) {
+  require layout.is_pending(), layout.can_merge()
+  claim layout.cells.size >= 3,
+    layout.is_loose(layout.cells.size - 2) or layout.is_repeat(layout.cells.size - 2)
+
+  unfold layout.is_pending()
+  unfold layout.is_loose(layout.cells.size - 2)
+}
+
+// The phrases and cells that a rewrite edits are there, and are different ones.
+pub proof fn describe_links(layout: Layout, twin: Twin) {
+  require layout.is_pending(), layout.repeats(twin)
+
+  spec start = layout.start_of(twin)
+
+  claim not layout.is_repeat(start), 0 <= layout.ring_owner(twin) < layout.phrases.size
+  claim twin.left == 0 or twin.left != twin.right
+  claim if layout.loses_a_use(twin) {
+    Phrase { edge, inner, last, text, .. } = layout.phrases[twin.left]
+    0 <= last < twin.left
+      and 0 <= edge.opens < twin.left
+      and start < twin.at - 1
+      and text.size == layout.size_at(layout.cells.size - 2)
+      and (if last == 0 {
+        layout.edge_of(0, twin.at - 1).closes == twin.left and not layout.is_repeat(twin.at - 1)
+      } else {
+        last != twin.right
+      })
+      and (layout.edge_of(0, start).opens == twin.left
+        or (1 <= inner < twin.left and inner != last))
+      and layout.edge_of(0, start).opens != 0
+  }
+
+  unfold layout.is_pending()
+  twin_is_earlier(layout, twin)
+  pair_has_neighbors(layout, twin)
 }

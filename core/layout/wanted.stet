@@ -129,3 +129,56 @@ pub proof fn broken_pair_is_unwanted(layout: Layout, at: Int) {
   stretch_is_input(layout, at, at + 1)
   stretch_is_input(layout, last, last + 1)
 }
+
+pub proof fn loose_cells_have_no_edge(layout: Layout) {
+  require layout.has_homes(), layout.is_nested()
+  claim every at in 1..layout.cells.size {
+    not layout.is_loose(at) or layout.cells[at].edge == Edge {}
+  } by {
+    unfold layout.is_loose(at)
+  }
+}
+
+// A search for the last two cells may drop any that it finds to be no pair, and the table has
+// their twin if that's two cells.
+pub proof fn twin_is_wanted(layout: Layout) {
+  require layout.is_pending()
+
+  spec last = layout.cells.size - 1
+
+  claim every at in 2..last {
+    if layout.is_wanted(at) and layout.cells_at(at) == layout.cells_at(last) {
+      layout.is_pair(Twin { left: 0, at, right: 0 })
+    }
+  } by {
+    unfold layout.is_pending()
+    if layout.is_wanted(at) and layout.cells_at(at) == layout.cells_at(last) {
+      broken_pair_is_unwanted(layout, at)
+    }
+  }
+
+  claim every at in 2..last {
+    if layout.is_seam(at) and layout.twin_at(at).left == 0 and layout.twin_at(at).right == 0 {
+      layout.is_wanted(at)
+    }
+  } by {
+    unfold layout.is_wanted(at)
+  }
+}
+
+// What filling the table again relies on.
+pub proof fn describe_wanted_cell(layout: Layout, at: Int) {
+  require layout.is_finished(), 1 <= at < layout.cells.size
+  claim if layout.is_wanted(at) {
+    not layout.is_repeat(at) and layout.cells[at].edge.opens == 0
+  }
+
+  claim if layout.is_loose(at) { layout.cells[at].edge == Edge {} }
+  claim every earlier in 2..at {
+    not layout.is_wanted(earlier) or layout.cells_at(earlier) != layout.cells_at(at)
+  }
+
+  unfold layout.is_finished()
+  unfold layout.is_wanted(at)
+  loose_cells_have_no_edge(layout)
+}

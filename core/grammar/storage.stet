@@ -1,0 +1,234 @@
+// Says how a grammar stores its layout, for the proofs.
+//
+// A push starts by adding its symbol to the layout, which then has one cell that the grammar only
+// has in variables. The grammar's open cell is the layout's last, or the one before that.
+
+part of grammar
+
+// What's true between pushes.
+pub spec fn Grammar.is_valid(self) -> Bool { @is_valid_but_for_open_hash() and @has_open_hash() }
+
+spec fn Grammar.is_valid_but_for_open_hash(self) -> Bool {
+  @is_stored() and @has_table() and @pairs.claims.size == @cells.size - 1
+}
+
+// All that reading the grammar relies on.
+pub spec fn Grammar.is_stored(self) -> Bool {
+  @layout.is_finished()
+    and @size == @layout.input.size
+    and @cells.size == @layout.cells.size
+    and @has_cells_before(@cells.size)
+    and @has_phrases()
+}
+
+// What's true during a push.
+spec fn Grammar.has_state(self) -> Bool {
+  @size == @layout.input.size
+    and @layout.cells.size - 1 <= @cells.size <= @layout.cells.size
+    and @has_cells_before(@layout.cells.size - 1)
+    and @has_phrases()
+    and @has_table()
+    and @pairs.claims.size == @cells.size - 1
+}
+
+// The layout ends with this entry, and its pair is yet to be looked for.
+spec fn Grammar.is_pending(self, item: Item, count: Int) -> Bool {
+  @has_state()
+    and @layout.is_pending()
+    and @layout.cells.size >= 2
+    and @layout.cells[@layout.cells.size - 1] == layout.Cell { item, count }
+}
+
+spec fn Grammar.is_searching(self, left: Cell, item: Item, count: Int) -> Bool {
+  @is_pending(item, count) and left == @cell(@layout.cells.size - 2) and left.item != item
+}
+
+spec fn Grammar.has_cells_before(self, limit: Int) -> Bool {
+  1 <= @cells.size
+    and limit <= @cells.size
+    and limit <= @layout.cells.size
+    and every at in 0..limit { @has_cell(at) }
+}
+
+spec fn Grammar.has_cell(self, at: Int) -> Bool {
+  if not (0 <= at < @cells.size and at < @layout.cells.size) { return false }
+  (cell, model) = (@cells[at], @layout.cells[at])
+  cell.item.int() == model.item
+    and cell.count.int() == model.count
+    and if @layout.is_repeat(at) {
+      cell.edge.int() == repeat
+    } else {
+      stands_for(cell.edge.int(), model.edge)
+    }
+}
+
+spec fn stands_for(edge: Int, model: layout.Edge) -> Bool {
+  if model.opens != 0 {
+    return model.opens > 0 and model.closes == 0 and edge == 4 * model.opens + 1
+  }
+
+  if model.closes != 0 { return model.closes > 0 and edge == 4 * model.closes + 2 }
+  edge >= 0 and edge % 4 == 0
+}
+
+spec fn Grammar.has_phrases(self) -> Bool {
+  @phrases.size == @layout.phrases.size
+    and @phrases.size >= 1
+    and @phrases[top].start.int() == 1
+    and @phrases[top].end.int() == 0
+    and every id in 1..@phrases.size { @has_phrase(id) }
+}
+
+spec fn Grammar.has_phrase(self, id: PhraseId) -> Bool {
+  if not (1 <= id < @phrases.size and id < @layout.phrases.size) { return false }
+  (phrase, model) = (@phrases[id], @layout.phrases[id])
+  phrase.start.int() == model.start
+    and phrase.end.int() == model.end
+    and stands_for(phrase.edge.int(), model.edge)
+    and phrase.size.int() == model.text.size
+    and phrase.uses.int() == 1 + @layout.uses_before(@cells.size - 1, id)
+    and phrase.inner.int() == model.inner
+    and phrase.last.int() == model.last
+}
+
+// The table can find each cell that's wanted, of those that it has been given.
+spec fn Grammar.has_table(self) -> Bool {
+  settled = @cells.size - 1
+  @pairs.is_valid()
+    and @pairs.claims.size <= settled < @layout.cells.size
+    and 0 <= @unwritten <= max(settled, 1)
+    and (@pairs.claims.size == settled or @unwritten >= settled)
+    and @is_written_before(@unwritten)
+    and every at in 0..@pairs.claims.size { @has_claim(at) }
+}
+
+spec fn Grammar.is_written_before(self, limit: Int) -> Bool {
+  every at, known in @pairs.claims {
+    if known.is_live and at < limit {
+      0 <= known.slot() < @pairs.cells.size and @pairs.cells[known.slot()].int() == at
+    }
+  }
+}
+
+// A cell that may yet be written or released has its ticket.
+spec fn Grammar.has_claim(self, at: Int) -> Bool {
+  require 0 <= at < @pairs.claims.size, at < @cells.size, at < @layout.cells.size
+
+  known = @pairs.claims[at]
+  has_ticket = known.has_slot and @cells[at].edge.int() == 4 * known.ticket
+  (at == 0
+      or not @layout.is_wanted(at)
+      or (known.is_live and known.hash == @hash_of(@layout.cells_at(at))))
+    and if @layout.is_repeat(at) {
+      not known.is_live
+    } else {
+      (at < @unwritten or (known.is_live and has_ticket))
+        and (not @layout.is_loose(at) or has_ticket)
+    }
+}
+
+spec fn Grammar.has_open_hash(self) -> Bool {
+  at = @cells.size - 1
+  0 <= at < @layout.cells.size
+    and (@layout.is_repeat(at) or @open_hash == @hash_of(@layout.cells_at(at)))
+}
+
+spec fn Grammar.hash_of(self, pair: layout.Pair) -> u64 {
+  hash_with_seed(@pairs.seed, pair.left.0, pair.left.1, pair.right.0, pair.right.1)
+}
+
+spec fn hash_with_seed(seed: u64, a: Int, b: Int, c: Int, d: Int) -> u64 {
+  opaque
+
+  if is_int(a) and is_int(b) and is_int(c) and is_int(d) {
+    seeded_hash(seed, a, b, c, d)
+  } else {
+    0
+  }
+}
+
+spec fn is_int(number: Int) -> Bool { Int.min_value() <= number <= Int.max_value() }
+
+spec fn pair_of(left: Cell, item: Item, count: Int) -> layout.Pair {
+  layout.Pair { left: (left.item, left.count), right: (item, count) }
+}
+
+spec fn Grammar.wants(self, at: Int, pair: layout.Pair) -> Bool {
+  @layout.is_wanted(at) and @layout.cells_at(at) == pair
+}
+
+spec fn Twin.model(self) -> layout.Twin { layout.Twin { left: @left, at: @at, right: @right } }
+
+spec fn Grammar.is_twin(self, twin: Twin) -> Bool {
+  @layout.repeats(twin.model())
+    and stands_for(twin.left_edge, @layout.left_edge(twin.model()))
+    and stands_for(twin.right_edge, @layout.right_edge(twin.model()))
+}
+
+// Whether the last two cells have no twin of one kind, by which of its entries are first uses.
+spec fn Grammar.has_no_twin(self, left: Bool, right: Bool) -> Bool {
+  every at in 2..@layout.cells.size - 1 {
+    twin = @layout.twin_at(at)
+    (twin.left != 0) != left or (twin.right != 0) != right or not @layout.repeats(twin)
+  }
+}
+
+spec fn Grammar.can_fold(self, twin: Twin) -> Bool {
+  @has_state() and @layout.is_pending() and @cells.size == @layout.cells.size - 1 and @is_twin(twin)
+}
+
+spec fn Grammar.can_reuse(self, twin: Twin) -> Bool {
+  @can_fold(twin) and @layout.is_whole(twin.model())
+}
+
+spec fn Grammar.can_rewrite(self, twin: Twin, end: Int) -> Bool {
+  @can_fold(twin)
+    and not @layout.is_whole(twin.model())
+    and twin.at < @unwritten
+    and end == @layout.end_of(twin.model())
+}
+
+// These three steps change nothing but the layout, so they compile to nothing.
+inline fn Grammar.note_symbol(edit self, symbol: Size) {
+  proved require @layout.is_finished(),
+    @size == @layout.input.size + 1,
+    @cells.size == @layout.cells.size
+  proved require @has_cells_before(@cells.size), @has_phrases(), @has_table(), @has_open_hash()
+  proved require @pairs.claims.size == @cells.size - 1
+  claim @is_pending(2 * symbol + 1, 1), @cells.size == @layout.cells.size - 1, @has_open_hash()
+  claim @layout.input == old @layout.input + [symbol]
+
+  proof layout.add_symbol(@layout, symbol)
+  @layout = proof_only(@layout.with_symbol(symbol))
+}
+
+inline fn Grammar.note_merge(edit self) {
+  spec before = old @layout.cells.size - 2
+
+  proved require @has_state(), @layout.is_pending(), @cells.size == @layout.cells.size - 1
+  proved require @layout.entry(0, before).0 == @layout.entry(0, before + 1).0
+  claim @layout == (old @layout).merged(),
+    @has_state(),
+    @layout.is_repeat(before) == (old @layout).is_repeat(before)
+  claim if @layout.is_repeat(before) { @layout.is_finished() } else { @layout.is_pending() }
+
+  proof {
+    layout.pending_is_valid(@layout)
+    layout.merge(@layout)
+  }
+
+  @layout = proof_only(@layout.merged())
+}
+
+inline fn Grammar.note_reuse(edit self, twin: Twin) {
+  proved require @can_reuse(twin), not @layout.loses_a_use(twin.model())
+  claim @is_pending(phrase_item(phrase_of(twin.left_edge)), 1)
+  claim @layout.input == old @layout.input, @cells.size == @layout.cells.size
+
+  proof {
+    layout.describe_twin(@layout, twin.model())
+    layout.fold(@layout, twin.model())
+  }
+
+  @layout = proof_only(@layout.reusing(twin.model()))
+}
