@@ -60,7 +60,7 @@ pub fn Summary.entries(self) -> Entries<T> {
 
 // The input so far, a symbol or a piece at a time.
 pub fn Summary.expand(self) -> Expansion<T> {
-  Expansion { summary: self, cursor: Cursor.new(@grammar.range_of(top), @size()) }
+  Expansion { summary: self, cursor: @grammar.cursor_for(top) }
 }
 
 // Every phrase, each before all those that it uses. It takes time in proportion to the grammar.
@@ -127,7 +127,7 @@ pub fn Phrase.entries(self) -> Entries<T> {
 
 // The symbols that one copy of the phrase stands for.
 pub fn Phrase.expand(self) -> Expansion<T> {
-  Expansion { summary: @summary, cursor: Cursor.new(@summary.grammar.range_of(@id), @size()) }
+  Expansion { summary: @summary, cursor: @summary.grammar.cursor_for(@id) }
 }
 
 // The number of symbols that it expands to.

@@ -3,7 +3,10 @@
 //
 // A first use is written out in place, so a range expands to what its cells do, one after another.
 
+part cursor/position
+
 import ./grammar { Grammar, Item, Range, id_of, is_phrase }
+import ./layout { Layout, copies }
 import ./word { Word }
 
 // The item of a range's current cell, and how many of its copies haven't been started.
@@ -12,24 +15,56 @@ type Frame { range: Range, item: Item = 0, copies_left: Int = 0 }
 // Every call has to pass the grammar that the cursor was made for, unchanged.
 pub type Cursor { frame: Frame, outer_frames: List<Frame> = [], pub readonly symbols_left: Int }
 
-pub fn Cursor.new(range: Range, size: Int) -> Cursor {
+// Whether this is a cursor for that layout.
+pub spec fn Cursor.fits(self, model: Layout) -> Bool {
+  @position().fits(model) and @symbols_left == @rest(model).size
+}
+
+// The ids of the symbols that are yet to be read.
+pub spec fn Cursor.rest(self, model: Layout) -> [Int] { @position().rest(model) }
+
+spec fn Cursor.position(self) -> Position { Position { frame: @frame, outer: @outer_frames } }
+
+pub fn Cursor.new(range: Range, size: Int, model: ProofOnly<Layout>) -> Cursor {
+  claim if model.is_finished()
+      and range.is_in(model)
+      and size == model.stretch(range.at, range.end).size {
+    result.fits(model) and result.rest(model) == model.stretch(range.at, range.end)
+  }
+
+  proof start_reading(model, range)
   Cursor { frame: Frame { range }, symbols_left: size }
 }
 
 // Returns the id of the next symbol.
 pub inline fn Cursor.next(edit self, grammar: Grammar<any Word>) -> Int? {
+  spec model = grammar.layout
+  spec is_ready = grammar.is_stored() and (old self).fits(model)
+  spec whole = (old self).rest(model)
+
+  claim if is_ready {
+    @fits(model) and whole == (if result is some(id) { [id] } else { [] }) + @rest(model)
+  }
+
+  claim if is_ready { (result is none) == whole.is_empty() }
+
   if @symbols_left == 0 { return none }
   loop {
+    invariant @symbols_left == old @symbols_left
+    invariant if is_ready { @position().fits(model) and @rest(model) == whole }
+
     if @frame.copies_left == 0 {
-      @leave_finished_frames()
+      @leave_finished_frames(proof_only(model))
       if @frame.copies_left == 0 {
         grammar.prefetch_expansions(@frame.range)
-        @frame.start_cell(grammar)
+        @start_cell(grammar)
       }
     }
 
-    @frame.copies_left -= 1
+    proof describe_position(model, @position())
     if not is_phrase(@frame.item) {
+      proof pass_copies(model, @position(), 1)
+      @frame.copies_left -= 1
       @symbols_left -= 1
       return id_of(@frame.item)
     }
@@ -40,27 +75,45 @@ pub inline fn Cursor.next(edit self, grammar: Grammar<any Word>) -> Int? {
 
 // Passes over that many symbols, or all that are left. It only enters the phrases that it stops in.
 pub fn Cursor.skip(edit self, grammar: Grammar<any Word>, count: Size) {
+  spec model = grammar.layout
+  spec is_ready = grammar.is_stored() and (old self).fits(model)
+  spec whole = (old self).rest(model)
+  spec skipped = min(count, whole.size)
+
+  claim if is_ready { @fits(model) and @rest(model) == whole[skipped..] }
+
   var distance = min(count, @symbols_left)
   @symbols_left -= distance
   while distance > 0 {
-    @leave_finished_frames()
+    invariant if is_ready {
+      0 <= distance <= skipped
+        and @symbols_left == whole.size - skipped
+        and @position().fits(model)
+        and @rest(model) == whole[skipped - distance..]
+    }
+
+    @leave_finished_frames(proof_only(model))
     if @frame.copies_left == 0 {
+      spec before = @position()
+      proof describe_position(model, before)
       if grammar.pass_first_use(edit @frame.range, distance) is some(size) {
+        proof pass_cells(model, before, @frame.range.at)
         distance -= size
         continue
       }
 
-      @frame.start_cell(grammar)
+      @start_cell(grammar)
     }
 
+    proof describe_position(model, @position())
     size = grammar.size_of(@frame.item)
     if distance < size {
-      @frame.copies_left -= 1
       @enter(grammar)
     } else {
-      copies = min(distance / size, @frame.copies_left)
-      @frame.copies_left -= copies
-      distance -= copies * size
+      passed = min(distance / size, @frame.copies_left)
+      proof pass_copies(model, @position(), passed)
+      @frame.copies_left -= passed
+      distance -= passed * size
     }
   }
 }
@@ -74,36 +127,82 @@ type Sighting<W: Word> { item: W, at: W }
 // Returns the ids of the next symbols, of which there have to be enough. A phrase that has already
 // been expanded among them is copied from there.
 pub fn Cursor.next_ids<W: Word>(edit self, grammar: Grammar<W>, size: Size) -> List<W> {
+  spec model = grammar.layout
+  spec is_ready = grammar.is_stored() and (old self).fits(model)
+  spec whole = (old self).rest(model)
+
   require size <= @symbols_left
+  claim result.size == size
+  claim if is_ready { @fits(model) and @rest(model) == whole[size..] }
+  claim if is_ready {
+    every at in 0..size { result[at].int() == whole[at] }
+  }
 
   zero = W.of_int(0)
   var ids = List.filled(size + short_copy, zero), frame = @frame, done = 0
   var sightings =
     List.filled(1 << min(size / 4, 4095).bit_width(), Sighting { item: zero, at: zero })
   while done < size {
+    spec position = Position { frame, outer: @outer_frames }
+
+    invariant ids.size == size + short_copy, @symbols_left == old @symbols_left
+    invariant if is_ready {
+      0 <= done <= size and position.fits(model) and position.rest(model) == whole[done..]
+    }
+
+    invariant if is_ready {
+      every at in 0..done { ids[at].int() == whole[at] }
+    }
+
+    invariant if is_ready {
+      every seen in sightings {
+        position.has_seen(model, whole, seen.item.int(), seen.at.int())
+      }
+    }
+
+    spec var now = Position { frame, outer: @outer_frames }
+    proof describe_position(model, now)
     if frame.copies_left == 0 {
       if frame.range.at == frame.range.end {
+        proof leave_frame(model, now)
         frame = @outer_frames.pop() else panic("symbols are left")
         continue
       }
 
       grammar.prefetch_expansions(frame.range)
-      cell = grammar.cell(frame.range.at)
+      (item, count) = grammar.read_cell(frame.range.at)
       frame.range.at += 1
-      if not is_phrase(cell.item) and cell.count == 1 {
-        ids[done] = W.of_int(id_of(cell.item))
+      if not is_phrase(item) and count == 1 {
+        proof pass_symbol(model, now)
+        ids[done] = W.of_int(id_of(item))
         done += 1
         continue
       }
 
-      (frame.item, frame.copies_left) = (cell.item, cell.count)
+      (frame.item, frame.copies_left) = (item, count)
+      proof start_cell(model, now, item, count)
+      spec now = Position { frame, outer: @outer_frames }
+      proof describe_position(model, now)
     }
 
     if not is_phrase(frame.item) {
-      copies = min(frame.copies_left, size - done)
-      for at in done..done + copies { ids[at] = W.of_int(id_of(frame.item)) }
-      frame.copies_left -= copies
-      done += copies
+      run = min(frame.copies_left, size - done)
+      proof {
+        pass_copies(model, now, run)
+        copies_of_a_symbol(frame.item / 2, run)
+      }
+
+      for at in done..done + run {
+        invariant ids.size == size + short_copy
+        invariant if is_ready {
+          every earlier in 0..at { ids[earlier].int() == whole[earlier] }
+        }
+
+        ids[at] = W.of_int(id_of(frame.item))
+      }
+
+      frame.copies_left -= run
+      done += run
       continue
     }
 
@@ -111,6 +210,7 @@ pub fn Cursor.next_ids<W: Word>(edit self, grammar: Grammar<W>, size: Size) -> L
     phrase_size = grammar.size_of(frame.item)
     edit sighting = sightings[id_of(frame.item) & (sightings.size - 1)]
     if sighting.item.int() == frame.item and phrase_size <= size - done {
+      proof pass_copies(model, now, 1)
       if phrase_size <= short_copy {
         ids.copy_items(sighting.at.int(), done, short_copy)
       } else {
@@ -122,6 +222,7 @@ pub fn Cursor.next_ids<W: Word>(edit self, grammar: Grammar<W>, size: Size) -> L
       sighting = Sighting { item: W.of_int(frame.item), at: W.of_int(done) }
       @outer_frames.push(frame)
       frame = Frame { range: grammar.range_of(id_of(frame.item)) }
+      proof enter_phrase(model, now, Position { frame, outer: @outer_frames })
     }
   }
 
@@ -132,20 +233,54 @@ pub fn Cursor.next_ids<W: Word>(edit self, grammar: Grammar<W>, size: Size) -> L
 }
 
 // There has to be a symbol left.
-inline fn Cursor.leave_finished_frames(edit self) {
+inline fn Cursor.leave_finished_frames(edit self, model: ProofOnly<Layout>) {
+  claim @frame.copies_left != 0 or @frame.range.at != @frame.range.end
+  claim if (old self).position().fits(model) {
+    @position().is_as_far_as(model, (old self).position())
+  }
+
   while @frame.copies_left == 0 and @frame.range.at == @frame.range.end {
+    invariant if (old self).position().fits(model) {
+      @position().is_as_far_as(model, (old self).position())
+    }
+
+    proof leave_frame(model, @position())
     @frame = @outer_frames.pop() else panic("symbols are left")
   }
 }
 
-inline fn Frame.start_cell(edit self, grammar: Grammar<any Word>) {
-  cell = grammar.cell(@range.at)
-  @range.at += 1
-  (@item, @copies_left) = (cell.item, cell.count)
+inline fn Cursor.start_cell(edit self, grammar: Grammar<any Word>) {
+  spec model = grammar.layout
+
+  proved require @frame.copies_left == 0, @frame.range.at != @frame.range.end
+  claim if grammar.is_stored() and (old self).position().fits(model) {
+    @position().is_as_far_as(model, (old self).position()) and @frame.copies_left > 0
+  }
+
+  (@frame.item, @frame.copies_left) = grammar.read_cell(@frame.range.at)
+  @frame.range.at += 1
+  proof {
+    describe_position(model, (old self).position())
+    start_cell(model, (old self).position(), @frame.item, @frame.copies_left)
+  }
 }
 
 // Starts on a copy of the current cell's phrase.
 inline fn Cursor.enter(edit self, grammar: Grammar<any Word>) {
+  spec model = grammar.layout
+
+  claim if grammar.is_stored()
+      and (old self).position().fits(model)
+      and old @frame.copies_left != 0
+      and old @frame.item % 2 == 0 {
+    @position().is_as_far_as(model, (old self).position())
+  }
+
+  @frame.copies_left -= 1
   @outer_frames.push(@frame)
   @frame = Frame { range: grammar.range_of(id_of(@frame.item)) }
+  proof {
+    describe_position(model, (old self).position())
+    enter_phrase(model, (old self).position(), @position())
+  }
 }

@@ -98,7 +98,7 @@ fn middle_with_ticket(ticket: Ticket) -> Edge { ticket * 4 }
 
 fn ticket_of(edge: Edge) -> Ticket { edge >> 2 }
 
-pub data Cell<W: Word = Int> { item: W, count: W, edge: W }
+data Cell<W: Word = Int> { item: W, count: W, edge: W }
 
 inline fn Cell.to<W: Word, V: Word>(self) -> Cell<V> {
   Cell { item: convert(@item), count: convert(@count), edge: convert(@edge) }
@@ -667,7 +667,7 @@ inline fn Grammar.hash_at(self, at: Int) -> u64 {
   @pairs.hash(before.item, before.count, cell.item, cell.count)
 }
 
-pub inline fn Grammar.cell(self, at: Int) -> Cell { @cells[at].to() }
+inline fn Grammar.cell(self, at: Int) -> Cell { @cells[at].to() }
 
 inline fn Grammar.last_cell(self) -> Cell { @cell(@cells.size - 1) }
 

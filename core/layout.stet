@@ -5,10 +5,12 @@
 
 part layout/links
 part layout/nesting
+part layout/reading
 part layout/seams
 part layout/spelling
 part layout/steps
-part layout/uniqueness, layout/uses
+part layout/uniqueness
+part layout/uses
 part layout/wanted
 
 // The phrases that an entry is the first and the last of, or 0.

@@ -7,6 +7,8 @@ pub fn Grammar.id_limit(self) -> Int { @phrases.size }
 
 // The number of symbols that one copy of an item expands to.
 pub fn Grammar.size_of(self, item: Item) -> Int {
+  claim if @is_stored() and @layout.has_item(item) { result == @layout.text_of(item).size }
+
   if is_phrase(item) { @phrase(id_of(item)).size } else { 1 }
 }
 
@@ -18,7 +20,21 @@ pub fn Grammar.uses_of(self, phrase: PhraseId) -> Int {
 // The cells of a phrase or of the top level that are yet to be read.
 pub data Range { phrase: PhraseId, at: Int, end: Int }
 
+pub spec fn Range.is_in(self, model: Layout) -> Bool {
+  0 <= @phrase < model.phrases.size
+    and @end == model.end_of_range(@phrase)
+    and model.start_of_range(@phrase) <= @at <= @end
+}
+
+pub spec fn Range.is_all_of(self, model: Layout, phrase: PhraseId) -> Bool {
+  @phrase == phrase and @at == model.start_of_range(phrase) and @end == model.end_of_range(phrase)
+}
+
 pub fn Grammar.range_of(self, phrase: PhraseId) -> Range {
+  claim if @is_stored() {
+    0 <= phrase < @layout.phrases.size and result.is_all_of(@layout, phrase)
+  }
+
   record = @phrase(phrase)
   Range { phrase, at: record.start, end: if phrase == top { @cells.size } else { record.end } }
 }
@@ -38,8 +54,21 @@ pub inline fn Grammar.next_entry(self, edit range: Range) -> (Item, Int)? {
   (phrase_item(first_use), count)
 }
 
+// The item and the count of a cell.
+pub inline fn Grammar.read_cell(self, at: Int) -> (Item, Int) {
+  claim if @is_stored() { result == @layout.entry(0, at) }
+
+  Cell { item, count, .. } = @cell(at)
+  (item, count)
+}
+
 // The largest phrase inside the range's own that starts at its next cell.
 inline fn Grammar.first_use_at(self, range: Range) -> PhraseId {
+  claim if @is_stored() and range.is_in(@layout) and range.at < range.end {
+    result == @layout.first_use_at(range.phrase, range.at)
+  }
+
+  proof layout.describe_first_use(@layout, range.phrase, range.at)
   edge = @cell(range.at).edge
   if not opens(edge) or phrase_of(edge) == range.phrase { return one_cell }
   is_at_start = range.phrase != top and @phrase(range.phrase).start == range.at
@@ -49,13 +78,27 @@ inline fn Grammar.first_use_at(self, range: Range) -> PhraseId {
 // Moves past the largest phrase that's written out at the range's next cell and has no more symbols
 // than the limit, and returns its size.
 pub fn Grammar.pass_first_use(self, edit range: Range, limit: Int) -> Int? {
+  spec is_readable = @is_stored() and (old range).is_in(@layout) and old range.at < old range.end
+
+  claim range.phrase == old range.phrase, range.end == old range.end
+  claim if result is none { range.at == old range.at }
+  claim if is_readable and result is some(size) {
+    old range.at <= range.at <= range.end
+      and size == @layout.stretch(old range.at, range.at).size <= limit
+  }
+
+  proof layout.describe_first_use(@layout, range.phrase, range.at)
   var id = @first_use_at(range)
   if id == one_cell { return none }
   while @phrase(id).size > limit {
+    invariant if is_readable { @layout.is_written_in(id, range.at, range.end) }
+
+    proof layout.describe_inner_phrase(@layout, id, range.at, range.end)
     if @cell(range.at).edge == opening(id) { return none }
     id = @phrase(id).inner
   }
 
+  proof layout.describe_inner_phrase(@layout, id, range.at, range.end)
   range.at = @phrase(id).end
   @phrase(id).size
 }

@@ -3,7 +3,7 @@
 
 import ./census
 import ./cursor { Cursor }
-import ./grammar { Grammar, Item, PhraseId, Range }
+import ./grammar { Grammar, Item, PhraseId, Range, phrase_item, top }
 import ./layout { Layout }
 import ./word { Word }
 
@@ -82,6 +82,8 @@ fn Store.widen(edit self) {
 }
 
 pub fn Store.size(self) -> Int {
+  claim result == @layout().input.size
+
   match @grammar {
     :small(grammar) => grammar.size
     :medium(grammar) => grammar.size
@@ -90,6 +92,8 @@ pub fn Store.size(self) -> Int {
 }
 
 pub fn Store.size_of(self, item: Item) -> Int {
+  claim if @layout().has_item(item) { result == @layout().text_of(item).size }
+
   match @grammar {
     :small(grammar) => grammar.size_of(item)
     :medium(grammar) => grammar.size_of(item)
@@ -106,6 +110,8 @@ pub fn Store.uses_of(self, phrase: PhraseId) -> Int {
 }
 
 pub fn Store.range_of(self, phrase: PhraseId) -> Range {
+  claim 0 <= phrase < @layout().phrases.size, result.is_all_of(@layout(), phrase)
+
   match @grammar {
     :small(grammar) => grammar.range_of(phrase)
     :medium(grammar) => grammar.range_of(phrase)
@@ -135,7 +141,26 @@ pub fn Store.list_phrases<R>(self, report: fn(PhraseId, Int) -> R) -> List<R> {
   }
 }
 
+// A cursor at the start of a phrase, or of the whole input.
+pub fn Store.cursor_for(self, phrase: PhraseId) -> Cursor {
+  claim 0 <= phrase < @layout().phrases.size, result.fits(@layout())
+  claim result.rest(@layout()) == @layout().text_of_range(phrase)
+
+  range = @range_of(phrase)
+  proof layout.describe_range(@layout(), phrase)
+  size = if phrase == top { @size() } else { @size_of(phrase_item(phrase)) }
+  Cursor.new(range, size, proof_only(@layout()))
+}
+
 pub inline fn Store.next_symbol(self, edit cursor: Cursor) -> Int? {
+  spec whole = (old cursor).rest(@layout())
+
+  claim if (old cursor).fits(@layout()) {
+    cursor.fits(@layout())
+      and (result is none) == whole.is_empty()
+      and whole == (if result is some(id) { [id] } else { [] }) + cursor.rest(@layout())
+  }
+
   match @grammar {
     :small(grammar) => cursor.next(grammar)
     :medium(grammar) => cursor.next(grammar)
@@ -144,6 +169,12 @@ pub inline fn Store.next_symbol(self, edit cursor: Cursor) -> Int? {
 }
 
 pub fn Store.skip(self, edit cursor: Cursor, count: Size) {
+  spec whole = (old cursor).rest(@layout())
+
+  claim if (old cursor).fits(@layout()) {
+    cursor.fits(@layout()) and cursor.rest(@layout()) == whole[min(count, whole.size)..]
+  }
+
   match @grammar {
     :small(grammar) => cursor.skip(grammar, count)
     :medium(grammar) => cursor.skip(grammar, count)
@@ -154,6 +185,16 @@ pub fn Store.skip(self, edit cursor: Cursor, count: Size) {
 // Returns that many of a cursor's symbols, given those that the ids stand for.
 pub fn Store.next_piece<T: Copy>(self, edit cursor: Cursor, size: Size, symbols: [T]) -> List<T> {
   from symbols
+  spec whole = (old cursor).rest(@layout())
+
+  claim if (old cursor).fits(@layout()) {
+    result.size == size <= whole.size
+      and cursor.fits(@layout())
+      and cursor.rest(@layout()) == whole[size..]
+      and every at in 0..size {
+        0 <= whole[at] < symbols.size and identical(result[at], symbols[whole[at]])
+      }
+  }
 
   match @grammar {
     :small(grammar) => cursor.next_ids(grammar, size).map(id => symbols[id])

@@ -1,5 +1,4 @@
 import random
-import ./grammar { phrase_item, top }
 
 fn Store.listing(self) -> List<(Int, Int, List<(Item, Int)>)> {
   phrases: List<(Int, Int)> = [(top, 1)]
