@@ -2,17 +2,41 @@
 
 pub module
 
-import ./core/alphabet { Alphabet }
+import ./core/alphabet { Alphabet, spelled }
 import ./core/cursor { Cursor }
 import ./core/grammar { PhraseId, Range, id_of, is_phrase, phrase_item, top }
+import ./core/layout
 import ./core/store { Store }
 
 const block_size = 1024
 
 // A grammar of the phrases that repeat among the symbols that have been pushed so far.
 pub type Summary<T: Copy> { alphabet: Alphabet<T>, grammar: Store }
+  claim @alphabet.has_ids(@grammar.layout().input)
 
-pub fn Summary.new() -> Summary<T> { Summary { alphabet: Alphabet.new(), grammar: Store.new() } }
+// The symbols that have been pushed. Each is the first to have come of those that are equal to it.
+pub spec fn Summary.input(self) -> [T] { spelled(@alphabet.symbols, @grammar.layout().input) }
+
+// Whether the input is an earlier one, and then each of these symbols or one that's equal to it.
+pub spec fn Summary.has_added(self, earlier: [T], symbols: [T], equal: fn(T, T) -> Bool) -> Bool {
+  @input().size == earlier.size + symbols.size
+    and (every at, symbol in earlier { identical(@input()[at], symbol) })
+    and every at, symbol in symbols {
+      kept = @input()[earlier.size + at]
+      identical(kept, symbol) or equal(kept, symbol)
+    }
+}
+
+// Whether no two of the symbols that it keeps are equal and have the same hash.
+pub spec fn Summary.keeps_each_once(self, equal: fn(T, T) -> Bool, hash: fn(T) -> u64) -> Bool {
+  @alphabet.has_each_once(equal, hash)
+}
+
+pub fn Summary.new() -> Summary<T> {
+  claim result.input().is_empty(), result.alphabet.symbols.is_empty()
+
+  Summary { alphabet: Alphabet.new(), grammar: Store.new() }
+}
 
 // Adds a symbol to the end of the input, in amortized constant time.
 //
@@ -20,6 +44,8 @@ pub fn Summary.new() -> Summary<T> { Summary { alphabet: Alphabet.new(), grammar
 // symbols that are equal, only the first is kept, and it stands for all of them.
 pub fn Summary.push(edit self, symbol: T, equal: fn(T, T) -> Bool, hash: fn(T) -> u64) {
   from symbol
+  claim @has_added((old self).input(), [symbol], equal)
+  claim if (old self).keeps_each_once(equal, hash) { @keeps_each_once(equal, hash) }
 
   symbol_hash = hash(symbol)
 
@@ -32,26 +58,67 @@ pub fn Summary.push(edit self, symbol: T, equal: fn(T, T) -> Bool, hash: fn(T) -
 // Pushes each of the symbols in turn.
 pub fn Summary.extend(edit self, symbols: [T], equal: fn(T, T) -> Bool, hash: fn(T) -> u64) {
   from symbols
+  spec earlier = (old self).input()
+  spec was_each_once = (old self).keeps_each_once(equal, hash)
+
+  claim @has_added(earlier, symbols, equal)
+  claim if was_each_once { @keeps_each_once(equal, hash) }
 
   // Working in blocks only pays once the summary may have outgrown the cache.
   if symbols.size < 32 or @size() + symbols.size < 20_000 {
-    for symbol in symbols { @push(symbol, equal, hash) }
+    for at, symbol in symbols {
+      invariant @has_added(earlier, symbols[..at], equal)
+      invariant if was_each_once { @keeps_each_once(equal, hash) }
+
+      @push(symbol, equal, hash)
+    }
+
     return
   }
 
   // Each stage handles a whole block, so that it can wait for several cache misses at once.
   var hashes = [u64(0); block_size], ids = [Size(0); block_size]
-  for block in symbols.chunks(block_size) {
+  for start in 0..symbols.size by block_size {
+    invariant @alphabet.has_ids(@grammar.layout().input)
+    invariant @has_added(earlier, symbols[..min(start, symbols.size)], equal)
+    invariant if was_each_once { @keeps_each_once(equal, hash) }
+
+    spec input_before = @input()
+    block = symbols[start..min(start + block_size, symbols.size)]
     for at, symbol in block { hashes[at] = hash(symbol) }
     if @alphabet.symbols.is_empty() { @grammar.set_seed(hashes[0]) }
     @alphabet.prefetch(hashes[..block.size])
-    for at, symbol in block { ids[at] = @alphabet.intern(symbol, hashes[at], equal) }
+    spec before = @alphabet.symbols
+    for at, symbol in block {
+      invariant @alphabet.symbols.size >= before.size
+      invariant every id, known in before { identical(@alphabet.symbols[id], known) }
+      invariant every done in 0..at {
+        ids[done] < @alphabet.symbols.size
+          and (identical(@alphabet.symbols[ids[done]], block[done])
+            or equal(@alphabet.symbols[ids[done]], block[done]))
+      }
+
+      invariant if was_each_once { @alphabet.has_each_once(equal, hash) }
+
+      ids[at] = @alphabet.intern(symbol, hashes[at], equal)
+    }
+
+    spec was = @grammar.layout().input
     @grammar.append_all(ids[..block.size])
+    prove @alphabet.has_ids(@grammar.layout().input), @input().size == was.size + block.size
+    prove every at in 0..was.size { identical(@input()[at], input_before[at]) }
+    prove every at in 0..block.size {
+      identical(@input()[was.size + at], @alphabet.symbols[ids[at]])
+    }
   }
 }
 
 // The number of symbols that have been pushed.
-pub fn Summary.size(self) -> Int { @grammar.size() }
+pub fn Summary.size(self) -> Int {
+  claim result == @input().size
+
+  @grammar.size()
+}
 
 // The entries at the top level, which together stand for the whole input.
 pub fn Summary.entries(self) -> Entries<T> {
@@ -60,6 +127,8 @@ pub fn Summary.entries(self) -> Entries<T> {
 
 // The input so far, a symbol or a piece at a time.
 pub fn Summary.expand(self) -> Expansion<T> {
+  claim identical(result.remaining(), @input())
+
   Expansion { summary: self, cursor: @grammar.cursor_for(top) }
 }
 
@@ -115,7 +184,12 @@ pub type Item<T: Copy> = symbol(read T) | phrase(Phrase<T>)
 
 // A sequence of entries that's used at least twice. It borrows its summary, because the next symbol
 // may change or remove any phrase.
-pub type Phrase<T: Copy> { summary: read Summary<T>, id: PhraseId }
+pub type Phrase<T: Copy> { summary: read Summary<T>, id: PhraseId } where id != top
+
+// The symbols that one copy of the phrase stands for, which are a stretch of the input.
+pub spec fn Phrase.symbols(self) -> [T] {
+  spelled(@summary.alphabet.symbols, @summary.grammar.layout().text_of_range(@id))
+}
 
 // Tells this phrase from the summary's others, as a key in a Map. It only holds until the next
 // push.
@@ -125,8 +199,11 @@ pub fn Phrase.entries(self) -> Entries<T> {
   Entries { summary: @summary, range: @summary.grammar.range_of(@id) }
 }
 
-// The symbols that one copy of the phrase stands for.
+// Goes through the symbols that one copy of the phrase stands for.
 pub fn Phrase.expand(self) -> Expansion<T> {
+  claim identical(result.remaining(), @symbols())
+
+  proof layout.describe_range(@summary.grammar.layout(), @id)
   Expansion { summary: @summary, cursor: @summary.grammar.cursor_for(@id) }
 }
 
@@ -155,18 +232,46 @@ pub Entries<T> is Iterator {
 // Gives a copy of each symbol of a phrase or of the whole input, in amortized constant time.
 // Its memory depends only on how deeply the phrases nest.
 pub type Expansion<T: Copy> { summary: read Summary<T>, cursor: Cursor }
+  claim @cursor.fits(@summary.grammar.layout()),
+    @summary.alphabet.has_ids(@cursor.rest(@summary.grammar.layout()))
+
+// The symbols that are yet to be read.
+pub spec fn Expansion.remaining(self) -> [T] {
+  spelled(@summary.alphabet.symbols, @cursor.rest(@summary.grammar.layout()))
+}
 
 pub Expansion<T> is Iterator {
   fn next(edit self) -> T? {
+    claim if result is some(symbol) {
+      identical((old self).remaining(), [symbol] + @remaining())
+    } else {
+      (old self).remaining().is_empty() and @remaining().is_empty()
+    }
+
     @summary.alphabet.symbols[try @summary.grammar.next_symbol(edit @cursor)]
   }
 }
 
 // Returns the next symbols. There are fewer than `limit` only at the end.
 pub fn Expansion.next_piece(edit self, limit: Size) -> List<T> {
+  spec whole = (old self).remaining()
+
+  claim result.size == min(limit, whole.size)
+  claim identical(result, whole[..result.size]), identical(@remaining(), whole[result.size..])
+
   size = min(limit, @symbols_left())
   if size < 16 {
-    return List.filled_by(size, _ => @next() else panic("symbols are left"))
+    var piece = List<T>()
+    piece.reserve_exact(size)
+    for at in 0..size {
+      invariant piece.size == at,
+        identical(piece, whole[..at]),
+        identical(@remaining(), whole[at..])
+
+      piece.push(@next() else panic("symbols are left"))
+    }
+
+    return piece
   }
 
   @summary.grammar.next_piece(edit @cursor, size, @summary.alphabet.symbols)
@@ -174,6 +279,16 @@ pub fn Expansion.next_piece(edit self, limit: Size) -> List<T> {
 
 // Passes over that many symbols, or all that are left, without expanding them. It takes a step for
 // each entry that it passes, whatever that entry's size and count.
-pub fn Expansion.skip(edit self, count: Size) { @summary.grammar.skip(edit @cursor, count) }
+pub fn Expansion.skip(edit self, count: Size) {
+  spec whole = (old self).remaining()
 
-pub fn Expansion.symbols_left(self) -> Int { @cursor.symbols_left }
+  claim identical(@remaining(), whole[min(count, whole.size)..])
+
+  @summary.grammar.skip(edit @cursor, count)
+}
+
+pub fn Expansion.symbols_left(self) -> Int {
+  claim result == @remaining().size
+
+  @cursor.symbols_left
+}

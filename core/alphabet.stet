@@ -14,7 +14,40 @@ pub spec fn Alphabet.hashes(self) -> [u64] {
   @ids.hashes
 }
 
-pub fn Alphabet.new() -> Alphabet<T> { Alphabet { symbols: [], ids: Index.new() } }
+pub spec fn Alphabet.has_ids(self, ids: [Int]) -> Bool {
+  every id in ids { 0 <= id < @symbols.size }
+}
+
+// The symbols that some ids stand for.
+pub spec fn spelled<T: Exact>(symbols: [T], ids: [Int]) -> [T] {
+  opaque
+  spec has_ids = every id in ids { 0 <= id < symbols.size }
+
+  claim if has_ids {
+    result.size == ids.size and every at, id in ids { identical(result[at], symbols[id]) }
+  }
+
+  if (every id in ids { 0 <= id < symbols.size }) {
+    range_list(0, ids.size).map(at => symbols[ids[at]])
+  } else {
+    []
+  }
+}
+
+// Whether each symbol came with its own hash, and is unequal to the earlier ones that have that.
+pub spec fn Alphabet.has_each_once(self, equal: fn(T, T) -> Bool, hash: fn(T) -> u64) -> Bool {
+  every id, symbol in @symbols {
+    @hashes()[id] == hash(symbol) and every earlier in 0..id {
+      @hashes()[earlier] != hash(symbol) or not equal(@symbols[earlier], symbol)
+    }
+  }
+}
+
+pub fn Alphabet.new() -> Alphabet<T> {
+  claim result.symbols.is_empty()
+
+  Alphabet { symbols: [], ids: Index.new() }
+}
 
 // Returns the id of a symbol, and keeps a copy of the symbol if it's new.
 pub inline fn Alphabet.intern(edit self, symbol: T, hash: u64, equal: fn(T, T) -> Bool) -> Size {

@@ -173,7 +173,11 @@ pub fn Cursor.next_ids<W: Word>(edit self, grammar: Grammar<W>, size: Size) -> L
       (item, count) = grammar.read_cell(frame.range.at)
       frame.range.at += 1
       if not is_phrase(item) and count == 1 {
-        proof pass_symbol(model, now)
+        proof {
+          pass_symbol(model, now)
+          split_rest(whole, done, [item / 2], Position { frame, outer: @outer_frames }.rest(model))
+        }
+
         ids[done] = W.of_int(id_of(item))
         done += 1
         continue
@@ -187,21 +191,19 @@ pub fn Cursor.next_ids<W: Word>(edit self, grammar: Grammar<W>, size: Size) -> L
 
     if not is_phrase(frame.item) {
       run = min(frame.copies_left, size - done)
+      fill(edit ids, done, run, id_of(frame.item))
+      frame.copies_left -= run
       proof {
         pass_copies(model, now, run)
         copies_of_a_symbol(frame.item / 2, run)
+        split_rest(
+          whole,
+          done,
+          copies([frame.item / 2], run),
+          Position { frame, outer: @outer_frames }.rest(model),
+        )
       }
 
-      for at in done..done + run {
-        invariant ids.size == size + short_copy
-        invariant if is_ready {
-          every earlier in 0..at { ids[earlier].int() == whole[earlier] }
-        }
-
-        ids[at] = W.of_int(id_of(frame.item))
-      }
-
-      frame.copies_left -= run
       done += run
       continue
     }
@@ -210,7 +212,16 @@ pub fn Cursor.next_ids<W: Word>(edit self, grammar: Grammar<W>, size: Size) -> L
     phrase_size = grammar.size_of(frame.item)
     edit sighting = sightings[id_of(frame.item) & (sightings.size - 1)]
     if sighting.item.int() == frame.item and phrase_size <= size - done {
-      proof pass_copies(model, now, 1)
+      proof {
+        pass_copies(model, now, 1)
+        split_rest(
+          whole,
+          done,
+          model.text_of(frame.item),
+          Position { frame, outer: @outer_frames }.rest(model),
+        )
+      }
+
       if phrase_size <= short_copy {
         ids.copy_items(sighting.at.int(), done, short_copy)
       } else {
@@ -230,6 +241,14 @@ pub fn Cursor.next_ids<W: Word>(edit self, grammar: Grammar<W>, size: Size) -> L
   @symbols_left -= size
   ids.truncate(size)
   ids
+}
+
+inline fn fill<W: Word>(edit ids: [W], start: Int, count: Int, id: Int) {
+  claim every at in 0..ids.size {
+    ids[at].int() == if start <= at < start + count { id } else { (old ids)[at].int() }
+  }
+
+  for at in start..start + count { ids[at] = W.of_int(id) }
 }
 
 // There has to be a symbol left.

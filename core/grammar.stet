@@ -384,6 +384,18 @@ inline fn Grammar.two_cells(edit self, hash: u64, left: Cell, item: Item, count:
 }
 
 inline fn Grammar.cells_ending_at(self, at: Int) -> Twin {
+  spec last = @layout.cells.size - 1
+
+  proved require @layout.is_pending(), @has_cells_before(last), 0 < at < last, @are_neighbors(at)
+  proved require @layout.cells_at(at) == @layout.cells_at(last),
+    @layout.entry(0, at - 1).0 != @layout.entry(0, at).0
+  claim @is_twin(result), result.left == one_cell
+
+  proof {
+    layout.cells_are_a_twin(@layout, at)
+    prove @has_cell(at - 1), @has_cell(at)
+  }
+
   (left_edge, right_edge) = (@cell(at - 1).edge, @cell(at).edge)
   Twin { left: one_cell, left_edge, at, right: one_cell, right_edge }
 }

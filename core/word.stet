@@ -3,7 +3,10 @@
 
 pub trait Word: Plain + Equal {
   const bits: Int
+
   of_int(number: Int) -> Self
+    claim result.int() == number
+
   int(self) -> Int
 }
 

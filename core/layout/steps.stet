@@ -273,3 +273,18 @@ pub proof fn describe_links(layout: Layout, twin: Twin) {
   twin_is_earlier(layout, twin)
   pair_has_neighbors(layout, twin)
 }
+
+pub proof fn cells_are_a_twin(layout: Layout, at: Int) {
+  spec last = layout.cells.size - 1
+
+  require layout.is_pending(), 0 < at < last, layout.cells_at(at) == layout.cells_at(last)
+  require layout.entry(0, at - 1).0 != layout.entry(0, at).0
+
+  claim if not layout.is_repeat(at - 1)
+      and layout.cells[at - 1].edge.closes == 0
+      and layout.cells[at].edge.opens == 0 {
+    layout.repeats(Twin { left: 0, at, right: 0 })
+  }
+
+  unfold layout.is_pending()
+}
