@@ -1,7 +1,8 @@
 // The package's promises, as claims about the calls that a user would make. Each holds for any
 // hash function.
 
-import ./sequitur { Summary }
+import ./core/layout
+import ./sequitur { Entries, Entry, Summary }
 
 fn same(a: Int, b: Int) -> Bool { a == b }
 
@@ -43,4 +44,47 @@ pub fn read_in_pieces(input: [Int], skipped: Size, limit: Size, hash: fn(Int) ->
   }
 
   output
+}
+
+// Consecutive copies of an item are one entry, anywhere in the grammar.
+pub fn neighbors_differ(entries: Entries<Int>, _hash: fn(Int) -> u64) -> Bool {
+  claim if entries.summary.keeps_each_once(same, _hash) { result }
+
+  var rest = copy entries
+  first = rest.next() else return true
+  proof layout.pairs_differ(rest.summary.layout(), rest.range.phrase, rest.range.at, 0, 0)
+  second = rest.next() else return true
+  not have_same_item(first, second)
+}
+
+// No adjacent pair of entries, counts included, occurs at two places in the grammar.
+pub fn pair_occurs_once(here: Entries<Int>, there: Entries<Int>, _hash: fn(Int) -> u64) -> Bool {
+  claim if identical(here.summary, there.summary) and here.summary.keeps_each_once(same, _hash) {
+    result
+  }
+
+  var a = copy here, b = copy there
+  first = a.next() else return true
+  other_first = b.next() else return true
+  if a.range == b.range { return true }
+
+  proof layout.pairs_differ(
+    a.summary.layout(),
+    a.range.phrase,
+    a.range.at,
+    b.range.phrase,
+    b.range.at,
+  )
+  second = a.next() else return true
+  other_second = b.next() else return true
+  not (are_same(first, other_first) and are_same(second, other_second))
+}
+
+fn are_same(a: Entry<Int>, b: Entry<Int>) -> Bool { have_same_item(a, b) and a.count == b.count }
+
+fn have_same_item(a: Entry<Int>, b: Entry<Int>) -> Bool {
+  match a.item {
+    :symbol(symbol) => b.item is :symbol(other) and symbol == other
+    :phrase(phrase) => b.item is :phrase(other) and phrase.id() == other.id()
+  }
 }

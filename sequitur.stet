@@ -14,8 +14,14 @@ const block_size = 1024
 pub type Summary<T: Copy> { alphabet: Alphabet<T>, grammar: Store }
   claim @alphabet.has_ids(@grammar.layout().input)
 
+internal spec fn Summary.layout(self) -> layout.Layout {
+  claim result.is_finished()
+
+  @grammar.layout()
+}
+
 // The symbols that have been pushed. Each is the first to have come of those that are equal to it.
-pub spec fn Summary.input(self) -> [T] { spelled(@alphabet.symbols, @grammar.layout().input) }
+pub spec fn Summary.input(self) -> [T] { spelled(@alphabet.symbols, @layout().input) }
 
 // Whether the input is an earlier one, and then each of these symbols or one that's equal to it.
 pub spec fn Summary.has_added(self, earlier: [T], symbols: [T], equal: fn(T, T) -> Bool) -> Bool {
@@ -122,6 +128,13 @@ pub fn Summary.size(self) -> Int {
 
 // The entries at the top level, which together stand for the whole input.
 pub fn Summary.entries(self) -> Entries<T> {
+  claim identical(result.summary, self), result.ids() == @layout().input
+
+  proof {
+    layout.describe_range(@layout(), top)
+    layout.range_starts_with_an_entry(@layout(), top)
+  }
+
   Entries { summary: self, range: @grammar.range_of(top) }
 }
 
@@ -188,7 +201,7 @@ pub type Phrase<T: Copy> { summary: read Summary<T>, id: PhraseId } where id != 
 
 // The symbols that one copy of the phrase stands for, which are a stretch of the input.
 pub spec fn Phrase.symbols(self) -> [T] {
-  spelled(@summary.alphabet.symbols, @summary.grammar.layout().text_of_range(@id))
+  spelled(@summary.alphabet.symbols, @summary.layout().text_of_range(@id))
 }
 
 // Tells this phrase from the summary's others, as a key in a Map. It only holds until the next
@@ -196,6 +209,15 @@ pub spec fn Phrase.symbols(self) -> [T] {
 pub fn Phrase.id(self) -> Int { @id }
 
 pub fn Phrase.entries(self) -> Entries<T> {
+  spec model = @summary.layout()
+
+  claim identical(result.summary, @summary), result.ids() == model.text_of_range(@id)
+
+  proof {
+    layout.describe_range(model, @id)
+    layout.range_starts_with_an_entry(model, @id)
+  }
+
   Entries { summary: @summary, range: @summary.grammar.range_of(@id) }
 }
 
@@ -203,21 +225,76 @@ pub fn Phrase.entries(self) -> Entries<T> {
 pub fn Phrase.expand(self) -> Expansion<T> {
   claim identical(result.remaining(), @symbols())
 
-  proof layout.describe_range(@summary.grammar.layout(), @id)
+  proof layout.describe_range(@summary.layout(), @id)
   Expansion { summary: @summary, cursor: @summary.grammar.cursor_for(@id) }
 }
 
 // The number of symbols that it expands to.
-pub fn Phrase.size(self) -> Int { @summary.grammar.size_of(phrase_item(@id)) }
+pub fn Phrase.size(self) -> Int {
+  claim if 1 <= @id < @summary.layout().phrases.size { result == @symbols().size }
+
+  proof layout.describe_range(@summary.layout(), @id)
+  @summary.grammar.size_of(phrase_item(@id))
+}
 
 // The sum of the counts of the entries that have this phrase as their item.
-pub fn Phrase.uses(self) -> Int { @summary.grammar.uses_of(@id) }
+pub fn Phrase.uses(self) -> Int {
+  spec model = @summary.layout()
+
+  // It has a first use, and the cells that name it.
+  claim result == 1 + model.uses_before(model.cells.size, @id), result >= 2
+
+  @summary.grammar.uses_of(@id)
+}
 
 // Goes through the entries of a phrase or of the top level, in order.
-pub type Entries<T: Copy> { summary: read Summary<T>, range: Range }
+pub type Entries<T: Copy> {
+  internal readonly summary: read Summary<T>,
+  internal readonly range: Range,
+}
+  claim @range.is_at_entry(@summary.layout())
+
+// The ids of the symbols that the entries which are left expand to.
+spec fn Entries.ids(self) -> [Int] { @summary.layout().stretch(@range.at, @range.end) }
+
+// Whether an entry is the one that the grammar has as this item and count.
+spec fn Summary.has_entry(self, entry: Entry<T>, stored: (Int, Int)) -> Bool {
+  id = stored.0 / 2
+  entry.count == stored.1 and stored.0 >= 1 and match entry.item {
+    :symbol(symbol) =>
+      stored.0 % 2 == 1 and id < @alphabet.symbols.size and identical(symbol, @alphabet.symbols[id])
+    :phrase(phrase) => stored.0 % 2 == 0 and phrase.id == id and identical(phrase.summary, self)
+  }
+}
 
 pub Entries<T> is Iterator {
   fn next(edit self) -> Entry<T>? {
+    spec model = old @summary.layout()
+    spec was = old @range
+    spec stored = model.entry_at(was.phrase, was.at)
+
+    claim identical(@summary, old @summary),
+      @range.phrase == was.phrase,
+      (result is none) == (was.at == was.end)
+
+    // The entries expand to their phrase.
+    claim if result is some(entry) {
+      @summary.has_entry(entry, stored)
+        and (old self).ids() == layout.copies(model.text_of(stored.0), entry.count) + @ids()
+    }
+
+    // Each is in the pairs on either side of it.
+    claim if result is not none {
+      @range.at > was.at
+        and (was.at == model.start_of_range(was.phrase) or model.pair_at(was.at).right == stored)
+        and (@range.at == @range.end or model.pair_at(@range.at).left == stored)
+    }
+
+    proof if was.at != was.end {
+      layout.describe_entry(model, was.phrase, was.at)
+      layout.split_stretch(model, was.at, model.after_entry(was.phrase, was.at), was.end)
+    }
+
     (code, count) = try @summary.grammar.next_entry(edit @range)
     item: Item<T> = if is_phrase(code) {
       :phrase(Phrase { summary: @summary, id: id_of(code) })
@@ -232,12 +309,11 @@ pub Entries<T> is Iterator {
 // Gives a copy of each symbol of a phrase or of the whole input, in amortized constant time.
 // Its memory depends only on how deeply the phrases nest.
 pub type Expansion<T: Copy> { summary: read Summary<T>, cursor: Cursor }
-  claim @cursor.fits(@summary.grammar.layout()),
-    @summary.alphabet.has_ids(@cursor.rest(@summary.grammar.layout()))
+  claim @cursor.fits(@summary.layout()), @summary.alphabet.has_ids(@cursor.rest(@summary.layout()))
 
 // The symbols that are yet to be read.
 pub spec fn Expansion.remaining(self) -> [T] {
-  spelled(@summary.alphabet.symbols, @cursor.rest(@summary.grammar.layout()))
+  spelled(@summary.alphabet.symbols, @cursor.rest(@summary.layout()))
 }
 
 pub Expansion<T> is Iterator {

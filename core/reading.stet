@@ -13,6 +13,15 @@ pub fn Grammar.size_of(self, item: Item) -> Int {
 }
 
 pub fn Grammar.uses_of(self, phrase: PhraseId) -> Int {
+  claim if @is_stored() and phrase != top {
+    result == 1 + @layout.uses_before(@cells.size, phrase) >= 2
+  }
+
+  proof if @is_stored() {
+    layout.phrase_is_used_again(@layout, phrase)
+    layout.uses_grow_by_a_cell(@layout, @cells.size - 1)
+  }
+
   last = @last_cell()
   @phrase(phrase).uses + if last.item == phrase_item(phrase) { last.count } else { 0 }
 }
@@ -30,6 +39,21 @@ pub spec fn Range.is_all_of(self, model: Layout, phrase: PhraseId) -> Bool {
   @phrase == phrase and @at == model.start_of_range(phrase) and @end == model.end_of_range(phrase)
 }
 
+// Whether the range is at one of its phrase's entries, or has passed them all.
+pub spec fn Range.is_at_entry(self, model: Layout) -> Bool {
+  @is_in(model) and model.is_at_entry(@phrase, @at)
+}
+
+// Whether the range has just passed the next entry of an earlier one, which is this.
+pub spec fn Range.has_passed(self, model: Layout, earlier: Range, entry: (Item, Int)?) -> Bool {
+  if earlier.at == earlier.end { return entry is none and self == earlier }
+  entry is some(passed)
+    and passed == model.entry_at(earlier.phrase, earlier.at)
+    and @phrase == earlier.phrase
+    and @end == earlier.end
+    and @at == model.after_entry(earlier.phrase, earlier.at)
+}
+
 pub fn Grammar.range_of(self, phrase: PhraseId) -> Range {
   claim if @is_stored() {
     0 <= phrase < @layout.phrases.size and result.is_all_of(@layout, phrase)
@@ -41,7 +65,15 @@ pub fn Grammar.range_of(self, phrase: PhraseId) -> Range {
 
 // Returns the item and the count of a range's next entry, and moves past it.
 pub inline fn Grammar.next_entry(self, edit range: Range) -> (Item, Int)? {
+  claim if @is_stored() and (old range).is_at_entry(@layout) {
+    range.has_passed(@layout, old range, result)
+  }
+
   if range.at == range.end { return none }
+  proof if @is_stored() and range.is_at_entry(@layout) {
+    layout.describe_entry(@layout, range.phrase, range.at)
+  }
+
   first_use = @first_use_at(range)
   if first_use == one_cell {
     cell = @cell(range.at)

@@ -102,6 +102,10 @@ pub fn Store.size_of(self, item: Item) -> Int {
 }
 
 pub fn Store.uses_of(self, phrase: PhraseId) -> Int {
+  claim if phrase != top {
+    result == 1 + @layout().uses_before(@layout().cells.size, phrase) >= 2
+  }
+
   match @grammar {
     :small(grammar) => grammar.uses_of(phrase)
     :medium(grammar) => grammar.uses_of(phrase)
@@ -120,6 +124,8 @@ pub fn Store.range_of(self, phrase: PhraseId) -> Range {
 }
 
 pub inline fn Store.next_entry(self, edit range: Range) -> (Item, Int)? {
+  claim if (old range).is_at_entry(@layout()) { range.has_passed(@layout(), old range, result) }
+
   match @grammar {
     :small(grammar) => browse(grammar, edit range)
     :medium(grammar) => browse(grammar, edit range)

@@ -102,3 +102,139 @@ pub proof fn describe_inner_phrase(layout: Layout, id: Int, start: Int, end: Int
 
   unfold layout.is_finished()
 }
+
+// Whether an entry of the phrase `outer` starts at a cell, or else the phrase ends there.
+pub spec fn Layout.is_at_entry(self, outer: Int, at: Int) -> Bool {
+  opaque
+
+  (start, end) = (@start_of_range(outer), @end_of_range(outer))
+  at == end or every id in 1..@phrases.size {
+    phrase = @phrases[id]
+    at <= phrase.start
+      or phrase.stop() <= at
+      or (outer != 0 and phrase.start <= start and end <= phrase.end)
+  }
+}
+
+// The item and the count of that entry.
+pub spec fn Layout.entry_at(self, outer: Int, at: Int) -> (Int, Int) {
+  @entry(@first_use_at(outer, at), at)
+}
+
+pub spec fn Layout.after_entry(self, outer: Int, at: Int) -> Int {
+  id = @first_use_at(outer, at)
+  if 1 <= id < @phrases.size { @phrases[id].stop() } else { at + 1 }
+}
+
+pub proof fn range_starts_with_an_entry(layout: Layout, outer: Int) {
+  require layout.is_finished()
+  claim if 0 <= outer < layout.phrases.size {
+    layout.is_at_entry(outer, layout.start_of_range(outer))
+  }
+
+  unfold layout.is_finished()
+  unfold layout.is_at_entry(outer, layout.start_of_range(outer))
+}
+
+pub spec fn Layout.has_entry(self, outer: Int, at: Int) -> Bool {
+  0 <= outer < @phrases.size
+    and @start_of_range(outer) <= at < @end_of_range(outer)
+    and @is_at_entry(outer, at)
+}
+
+// No phrase inside `outer` is around the entry, so the next one starts where it stops.
+proof fn entry_is_outermost(layout: Layout, outer: Int, at: Int) {
+  spec id = layout.first_use_at(outer, at)
+  spec next = layout.after_entry(outer, at)
+  spec start = layout.start_of_range(outer)
+  spec end = layout.end_of_range(outer)
+
+  require layout.has_homes(), layout.is_nested(), layout.is_linked(), layout.has_entry(outer, at)
+
+  claim 0 <= id < layout.phrases.size, at < next <= end, not layout.is_repeat(at)
+  claim id == 0 or layout.phrases[id].start == at
+  claim layout.is_at_entry(outer, next)
+  claim at == start or layout.edge_of(id, at).opens == 0
+  claim next == end or (layout.edge_of(id, at).closes == 0 and not layout.is_repeat(next))
+
+  unfold layout.is_at_entry(outer, at)
+  unfold layout.is_at_entry(outer, next)
+  prove not layout.is_repeat(at)
+  prove layout.edge_of(id, at).opens == if at == start { outer } else { 0 }
+  prove at < next <= end
+  prove every other in 1..layout.phrases.size {
+    phrase = layout.phrases[other]
+    phrase.start != at
+      or phrase.stop() <= next
+      or (outer != 0 and at == start and end <= phrase.end)
+  }
+}
+
+// Going through a phrase's entries expands it, and meets the pairs at its seams.
+pub proof fn describe_entry(layout: Layout, outer: Int, at: Int) {
+  spec entry = layout.entry_at(outer, at)
+  spec next = layout.after_entry(outer, at)
+  spec id = layout.first_use_at(outer, at)
+
+  require layout.is_finished(), layout.has_entry(outer, at)
+
+  claim layout.has_homes(), 0 <= id < layout.phrases.size
+  claim 1 <= at < next <= layout.end_of_range(outer) <= layout.cells.size,
+    layout.is_at_entry(outer, next)
+  claim layout.has_item(entry.0), entry.1 >= 1
+  claim layout.stretch(at, next) == copies(layout.text_of(entry.0), entry.1)
+  claim at == layout.start_of_range(outer) or layout.pair_at(at).right == entry
+  claim next == layout.end_of_range(outer) or layout.pair_at(next).left == entry
+
+  unfold layout.is_finished()
+  entry_is_outermost(layout, outer, at)
+  if id != 0 { first_use_spells(layout, id) }
+  if at != layout.start_of_range(outer) {
+    pair_is_unbroken(layout, layout.twin_at(at))
+    prove layout.twin_at(at).right == id
+    unfold layout.pair_at(at)
+  }
+
+  if next != layout.end_of_range(outer) {
+    pair_is_unbroken(layout, layout.twin_at(next))
+    prove layout.twin_at(next).left == id
+    unfold layout.pair_at(next)
+  }
+}
+
+// Whether a cell is between two entries of a phrase.
+pub spec fn Layout.is_between_entries(self, outer: Int, at: Int) -> Bool {
+  @has_entry(outer, at) and at != @start_of_range(outer)
+}
+
+// Neighbors have different items, and no two places have the same pair.
+pub proof fn pairs_differ(layout: Layout, outer: Int, at: Int, other_outer: Int, other_at: Int) {
+  require layout.is_finished()
+  claim if layout.is_between_entries(outer, at) {
+    layout.pair_at(at).left.0 != layout.pair_at(at).right.0
+  }
+
+  claim if layout.is_between_entries(outer, at)
+      and layout.is_between_entries(other_outer, other_at) {
+    (outer == other_outer and at == other_at) or layout.pair_at(at) != layout.pair_at(other_at)
+  }
+
+  unfold layout.is_finished()
+  unfold layout.is_at_entry(outer, at)
+  unfold layout.is_at_entry(other_outer, other_at)
+  if layout.is_between_entries(outer, at) { prove layout.is_seam(at) }
+  if layout.is_between_entries(other_outer, other_at) { prove layout.is_seam(other_at) }
+}
+
+pub proof fn phrase_is_used_again(layout: Layout, id: Int) {
+  spec last = layout.cells.size - 1
+
+  require layout.is_finished()
+
+  claim if 1 <= id < layout.phrases.size {
+    layout.uses_before(last + 1, id) >= 1 and layout.cells[0].item == 0
+  }
+
+  unfold layout.is_finished()
+  if id >= 1 { uses_start_at_home(layout, last + 1, id) }
+}
