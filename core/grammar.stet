@@ -25,7 +25,7 @@ part grammar/storage, lookahead, reading
 
 import ./layout { Layout, empty_layout }
 import ./pairs { Pairs, Search, Ticket, live_slots_differ, seeded_hash, slot_of }
-import ./word { Word, add, convert }
+import ./word { Word, convert, fit, fits, limit }
 
 // A position in `Grammar.phrases`. Once a phrase is gone, a new one may get its id.
 pub type PhraseId = Int
@@ -101,6 +101,8 @@ fn ticket_of(edge: Edge) -> Ticket { edge >> 2 }
 data Cell<W: Word = Int> { item: W, count: W, edge: W }
 
 inline fn Cell.to<W: Word, V: Word>(self) -> Cell<V> {
+  proved require fits<V>(@item.int()), fits<V>(@count.int()), fits<V>(@edge.int())
+
   Cell { item: convert(@item), count: convert(@count), edge: convert(@edge) }
 }
 
@@ -121,6 +123,12 @@ type Phrase<W: Word = Int> {
 }
 
 inline fn Phrase.to<W: Word, V: Word>(self) -> Phrase<V> {
+  proved require fits<V>(@start.int()),
+    fits<V>(@end.int()),
+    fits<V>(@edge.int()),
+    fits<V>(@size.int())
+  proved require fits<V>(@uses.int()), fits<V>(@inner.int()), fits<V>(@last.int())
+
   Phrase {
     start: convert(@start),
     end: convert(@end),
@@ -172,16 +180,19 @@ pub fn Grammar.new() -> Grammar<W> {
   grammar
 }
 
-// Whether every number is sure to fit in W after that many more symbols. The size of the input
-// bounds the counts. Of the other numbers the largest is an edge that holds a ticket, which is less
-// than 64 times the number of cells.
-pub fn Grammar.has_room(self, symbols: Size) -> Bool {
-  @size <= (1 << min(W.bits - 1, 62)) - symbols and @cells.size <= (1 << (W.bits - 6)) - symbols
+// Whether every number is sure to fit in W after that many more symbols, with ids up to this. The
+// size of the input bounds the counts. Of the other numbers the largest is an edge that holds a
+// ticket, which is less than 64 times the number of cells.
+pub fn Grammar.has_room(self, symbols: Size, highest_id: Size) -> Bool {
+  claim if @is_stored() and result { @can_take(symbols) and fits<W>(2 * highest_id + 1) }
+
+  half = 1 << min(W.bits - 1, 62)
+  @size <= half - symbols and @cells.size <= (1 << (W.bits - 6)) - symbols and highest_id < half
 }
 
 // The same grammar in a wider type.
 internal fn Grammar.widened<W: Word, V: Word>(self) -> Grammar<V> {
-  proved require @is_valid()
+  proved require @is_valid(), W.bits < V.bits
   claim result.is_valid(), result.layout == @layout
 
   var grammar = Grammar<V> {
@@ -207,8 +218,10 @@ pub fn Grammar.set_seed(edit self, seed: u64) {
 
 // Adds a symbol to the end of the input.
 internal fn Grammar.append(edit self, symbol: Size) {
-  proved require @is_valid()
-  claim @is_valid(), @layout.input == old @layout.input + [symbol]
+  proved require @is_valid(), @can_take(1), fits<W>(2 * symbol + 1)
+  claim @is_valid(),
+    @layout.input == old @layout.input + [symbol],
+    @cells.size <= old @cells.size + 1
 
   @size += 1
   @note_symbol(symbol)
@@ -231,12 +244,12 @@ internal fn Grammar.append(edit self, symbol: Size) {
 // Puts an entry in the open cell, and makes the rewrites that follow from that.
 inline fn Grammar.replace_open_cell(edit self, new_item: Item, new_count: Int) {
   proved require @is_pending(new_item, new_count), @cells.size == @layout.cells.size
-  claim @is_valid(), @layout.input == old @layout.input
+  claim @is_valid(), @layout.input == old @layout.input, @cells.size <= old @cells.size
 
   var item = new_item, count = new_count
   loop {
     invariant @is_pending(item, count), @cells.size == @layout.cells.size
-    invariant @layout.input == old @layout.input
+    invariant @layout.input == old @layout.input, @cells.size <= old @cells.size
     decreases @cells.size
 
     before = @cell(@cells.size - 2)
@@ -246,7 +259,8 @@ inline fn Grammar.replace_open_cell(edit self, new_item: Item, new_count: Int) {
       @note_merge()
       count += before.count
       if before.edge != repeat { continue }
-      @cells[@cells.size - 1].count = W.of_int(count)
+      proof layout.numbers_are_bounded(@layout)
+      @cells[@cells.size - 1].count = fit(count)
       return
     }
 
@@ -260,6 +274,7 @@ inline fn Grammar.replace_open_cell(edit self, new_item: Item, new_count: Int) {
     } else {
       hash = @pairs.hash(before.item, before.count, item, count)
       twin = @two_cells(hash, before, item, count) else {
+        proof layout.numbers_are_bounded(@layout)
         @cells[@cells.size - 1] = Cell<Int> { item, count, edge: middle }.to()
         @open_hash = hash
         proof layout.finish(@layout)
@@ -280,7 +295,7 @@ inline fn Grammar.replace_open_cell(edit self, new_item: Item, new_count: Int) {
 inline fn Grammar.fold(edit self, twin: Twin, last: Cell, item: Item, count: Int) -> Item? {
   proved require @is_searching(last, item, count), @is_twin(twin)
   proved require @cells.size == @layout.cells.size - 1
-  claim @layout.input == old @layout.input, @cells.size == @layout.cells.size
+  claim @layout.input == old @layout.input, @cells.size == @layout.cells.size == old @cells.size
   claim if result is some(phrase) { @is_pending(phrase, 1) }
   claim if result is none { @is_valid_but_for_open_hash() }
   claim if result is none and (twin.left == one_cell or (old self).has_open_hash()) {
@@ -468,7 +483,7 @@ inline fn Grammar.add_phrase(edit self, twin: Twin, end: Int, size: Int) {
   // It joins the ring after the phrase that it opens, or else as the outermost.
   ring_edge = if opens(left_edge) { left_edge } else { @cell(start).edge }
   inner = if opens(ring_edge) {
-    replace(edit @phrases[phrase_of(ring_edge)].inner, W.of_int(id)).int()
+    replace(edit @phrases[phrase_of(ring_edge)].inner, fit<W>(id)).int()
   } else {
     id
   }
@@ -489,6 +504,11 @@ inline fn Grammar.add_phrase(edit self, twin: Twin, end: Int, size: Int) {
     prove @has_cell(at), @has_open_hash()
     prove every settled in 0..@cells.size - 1 { @has_cell(settled) }
     prove @has_phrase(id)
+    prove every other in 1..id { @phrases[other].inner.int() == @layout.phrases[other].inner }
+    prove every other in 1..id {
+      stands_for(@phrases[other].edge.int(), @layout.phrases[other].edge)
+    }
+
     prove every other in 1..id { @has_phrase(other) }
     prove every settled in 0..@cells.size - 1 { @has_claim(settled) }
   }
@@ -512,11 +532,11 @@ inline fn Grammar.lengthen_phrase(edit self, twin: Twin, end: Int, added_size: I
   @set_edge(@phrase(id).last, twin.at - 1, middle)
   @set_edge(twin.right, twin.at, closing(id))
   edit phrase = @phrases[id]
-  if closes(twin.right_edge) { phrase.edge = W.of_int(twin.right_edge) }
-  add(edit phrase.size, added_size)
-  phrase.end = W.of_int(end)
-  phrase.last = W.of_int(twin.right)
-  if end == @cells.size - 1 { @cells[end].edge = W.of_int(repeat) }
+  if closes(twin.right_edge) { phrase.edge = fit(twin.right_edge) }
+  phrase.size = fit(phrase.size.int() + added_size)
+  phrase.end = fit(end)
+  phrase.last = fit(twin.right)
+  if end == @cells.size - 1 { @cells[end].edge = fit(repeat) }
   @layout = proof_only(@layout.lengthened(twin.model()))
 
   proof {
@@ -545,7 +565,7 @@ inline fn Grammar.dissolve(edit self, twin: Twin) {
   first = if @cell(phrase.start).edge == opening(id) { one_cell } else { phrase.inner }
   @set_edge(first, phrase.start, phrase.edge)
   @set_edge(phrase.last, phrase.end - 1, middle)
-  @phrases[phrase_of(phrase.edge)].inner = W.of_int(phrase.inner)
+  @phrases[phrase_of(phrase.edge)].inner = fit(phrase.inner)
   @phrases.truncate(id)
   @layout = proof_only(@layout.dissolved(twin.model()))
 
@@ -562,19 +582,21 @@ inline fn Grammar.add_cell(edit self, last: Cell, symbol: Item, hash: u64) {
   proved require @is_searching(last, symbol, 1), @cells.size == @layout.cells.size - 1
   proved require not is_phrase(symbol), @has_open_hash(), hash == @hash_of(pair_of(last, symbol, 1))
   proved require @has_no_twin(false, false), not is_phrase(last.item) or @has_no_twin(true, false)
-  claim @is_valid()
+  claim @is_valid(), @cells.size == old @cells.size + 1
 
   proof {
     layout.pending_is_valid(@layout)
     layout.finish(@layout)
+    layout.numbers_are_bounded(@layout)
+    layout.uses_are_bounded(@layout, @cells.size, last.item / 2)
     layout.uses_grow_by_a_cell(@layout, @cells.size - 1)
     if @cells.size > 1 { layout.describe_wanted_cell(@layout, @cells.size - 1) }
   }
 
-  if is_phrase(last.item) { add(edit @phrases[id_of(last.item)].uses, last.count) }
+  if is_phrase(last.item) { @add_uses(id_of(last.item), last.count) }
   if last.edge != repeat {
     ticket = @pairs.claim_slot(@open_hash)
-    @cells[@cells.size - 1].edge = W.of_int(middle_with_ticket(ticket))
+    @cells[@cells.size - 1].edge = fit(middle_with_ticket(ticket))
     @pairs.prefetch_slot(slot_of(ticket))
   } else {
     @pairs.skip_cell()
@@ -596,17 +618,24 @@ inline fn Grammar.reopen(edit self, cell: Cell) {
 
   proof {
     layout.pending_is_valid(@layout)
+    layout.uses_are_bounded(@layout, @cells.size - 2, cell.item / 2)
     layout.uses_grow_by_a_cell(@layout, @cells.size - 2)
   }
 
   _ = @cells.pop()
   @unwritten = min(@unwritten, @cells.size - 1)
   if is_phrase(cell.item) {
-    add(edit @phrases[id_of(cell.item)].uses, -cell.count)
+    @add_uses(id_of(cell.item), -cell.count)
     if cell.edge == repeat { return @pairs.forget_newest() }
   }
 
   @pairs.release_newest(ticket_of(cell.edge))
+}
+
+inline fn Grammar.add_uses(edit self, id: PhraseId, count: Int) {
+  proved require 0 <= id < @phrases.size, fits<W>(@phrases[id].uses.int() + count)
+
+  @phrases[id].uses = fit(@phrases[id].uses.int() + count)
 }
 
 fn Grammar.write_pairs(edit self) {
@@ -625,7 +654,7 @@ fn Grammar.write_pairs(edit self) {
 }
 
 fn Grammar.grow_pairs(edit self) {
-  proved require @is_valid()
+  proved require @is_valid(), @cells.size > @pairs.capacity
   claim @is_valid()
 
   @pairs.clear_and_grow()
@@ -635,6 +664,7 @@ fn Grammar.grow_pairs(edit self) {
 // Fills an empty table. The cells go in order, so that the last can still be taken back first.
 fn Grammar.index_cells(edit self) {
   proved require @is_stored(), @has_open_hash(), @pairs.is_valid(), @pairs.claims.is_empty()
+  proved require @is_within_limits()
   claim @is_valid()
 
   @unwritten = max(@cells.size - 1, 1)
@@ -664,10 +694,30 @@ fn Grammar.index_cells(edit self) {
       _ = @search_pairs(hash, @cell(at - 1), cell.item, cell.count)
     }
 
-    ticket = @pairs.claim_slot(hash)
-    proof live_slots_differ(@pairs)
-    @pairs.write(slot_of(ticket), at)
-    if not closes(cell.edge) { @cells[at].edge = W.of_int(middle_with_ticket(ticket)) }
+    @index_cell(at, cell.edge, hash)
+  }
+}
+
+inline fn Grammar.index_cell(edit self, at: Int, edge: Edge, hash: u64) {
+  proved require @is_stored(),
+    @has_table(),
+    1 <= at == @pairs.claims.size,
+    at < @cells.size - 1 <= @unwritten
+  proved require edge == @cell(at).edge,
+    edge != repeat,
+    not opens(edge),
+    hash == @hash_of(@layout.cells_at(at))
+  claim @is_stored(), @has_table(), @pairs.claims.size == at + 1
+
+  ticket = @pairs.claim_slot(hash)
+  proof live_slots_differ(@pairs)
+  @pairs.write(slot_of(ticket), at)
+  if not closes(edge) { @cells[at].edge = fit(middle_with_ticket(ticket)) }
+
+  proof {
+    layout.describe_wanted_cell(@layout, at)
+    prove (old self).has_cell(at), @has_cell(at), @has_claim(at)
+    prove every earlier in 0..at { (old self).has_claim(earlier) and @has_claim(earlier) }
   }
 }
 
@@ -686,10 +736,12 @@ inline fn Grammar.last_cell(self) -> Cell { @cell(@cells.size - 1) }
 inline fn Grammar.phrase(self, id: PhraseId) -> Phrase { @phrases[id].to() }
 
 inline fn Grammar.set_edge(edit self, first_use: PhraseId, cell: Int, edge: Edge) {
+  proved require fits<W>(edge)
+
   if first_use == one_cell {
-    @cells[cell].edge = W.of_int(edge)
+    @cells[cell].edge = fit(edge)
   } else {
-    @phrases[first_use].edge = W.of_int(edge)
+    @phrases[first_use].edge = fit(edge)
   }
 }
 

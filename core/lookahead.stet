@@ -14,25 +14,27 @@ type Guess { hash: u64 = 0, first: Int = 0, last: Int = 0, twin: Int = 0 }
 
 // Adds symbols to the end of the input.
 internal fn Grammar.append_all(edit self, symbols: [Size]) {
-  proved require @is_valid()
+  proved require @is_valid(), @can_take(symbols.size), every id in symbols { fits<W>(2 * id + 1) }
   claim @is_valid(), @layout.input == old @layout.input + symbols
 
   if @cells.size > most_cached_cells { return @append_looking_ahead(symbols) }
   for at, symbol in symbols {
     invariant @is_valid(), @layout.input == old @layout.input + symbols[..at]
+    invariant @can_take(symbols.size - at)
 
     @append(symbol)
   }
 }
 
 fn Grammar.append_looking_ahead(edit self, symbols: [Size]) {
-  proved require @is_valid()
+  proved require @is_valid(), @can_take(symbols.size), every id in symbols { fits<W>(2 * id + 1) }
   claim @is_valid(), @layout.input == old @layout.input + symbols
 
   var guesses = [Guess {}; 2 * stride], twins = [Guess {}; 2 * stride], is_growing = true
   for at in 1..min(stride, symbols.size) { guesses[at] = @guess_symbols(symbols, at) }
   for start in 0..symbols.size by stride {
     invariant @is_valid(), @layout.input == old @layout.input + symbols[..min(start, symbols.size)]
+    invariant @can_take(symbols.size - min(start, symbols.size))
 
     end = min(start + stride, symbols.size)
     if is_growing {
@@ -43,6 +45,7 @@ fn Grammar.append_looking_ahead(edit self, symbols: [Size]) {
     cells_before = @cells.size
     for at in start..end {
       invariant @is_valid(), @layout.input == old @layout.input + symbols[..at]
+      invariant @can_take(symbols.size - at)
 
       if is_growing and at + stride < symbols.size {
         guesses[at - start] = @guess_symbols(symbols, at + stride)

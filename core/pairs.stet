@@ -9,7 +9,7 @@
 
 part pairs/claims
 
-import ./word { Word, fold_multiply }
+import ./word { Word, fit, fits, fold_multiply }
 
 const group_size = 8
 const first_group_count = 32
@@ -65,7 +65,7 @@ fn empty_pairs<W: Word>(group_count: Int, seed: u64) -> Pairs<W> {
 
   Pairs {
     tags: List.filled(group_count, u64(0)),
-    cells: List.filled(group_count * group_size, W.of_int(0)),
+    cells: List.filled(group_count * group_size, fit<W>(0)),
     seed,
     capacity: group_count * cells_per_group(group_count),
   }
@@ -295,7 +295,11 @@ inline fn Pairs.set_tag(edit self, slot: Int, tag: u64) {
   }
 }
 
-pub inline fn Pairs.write(edit self, slot: Int, cell: Int) { @cells[slot] = W.of_int(cell) }
+internal inline fn Pairs.write(edit self, slot: Int, cell: Int) {
+  proved require fits<W>(cell)
+
+  @cells[slot] = fit(cell)
+}
 
 pub inline fn Pairs.cell(self, slot: Int) -> Int { @cells[slot].int() }
 

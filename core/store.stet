@@ -43,19 +43,30 @@ pub inline fn Store.append(edit self, symbol: Size) {
   claim @layout().input == (old self).layout().input + [symbol]
 
   match edit @grammar {
-    :medium(grammar) => if grammar.has_room(1) { return grammar.append(symbol) }
-    :small(grammar) => if grammar.has_room(1) { return grammar.append(symbol) }
+    :medium(grammar) => if grammar.has_room(1, symbol) { return grammar.append(symbol) }
+    :small(grammar) => if grammar.has_room(1, symbol) { return grammar.append(symbol) }
     :large(grammar) => return grammar.append(symbol)
   }
 
   @append_all([symbol])
 }
 
-// There can't be more symbols than one widening makes room for, which is millions.
 pub fn Store.append_all(edit self, symbols: [Size]) {
   claim @layout().input == (old self).layout().input + symbols
 
-  if not @has_room(symbols.size) { @widen() }
+  var highest_id: Size = 0
+  for at, id in symbols {
+    invariant every earlier in symbols[..at] { earlier <= highest_id }
+
+    highest_id = max(highest_id, id)
+  }
+
+  while not @has_room(symbols.size, highest_id) {
+    invariant @layout() == (old self).layout()
+
+    @widen()
+  }
+
   match edit @grammar {
     :small(grammar) => grammar.append_all(symbols)
     :medium(grammar) => grammar.append_all(symbols)
@@ -63,10 +74,10 @@ pub fn Store.append_all(edit self, symbols: [Size]) {
   }
 }
 
-fn Store.has_room(self, symbols: Size) -> Bool {
+fn Store.has_room(self, symbols: Size, highest_id: Size) -> Bool {
   match @grammar {
-    :small(grammar) => grammar.has_room(symbols)
-    :medium(grammar) => grammar.has_room(symbols)
+    :small(grammar) => grammar.has_room(symbols, highest_id)
+    :medium(grammar) => grammar.has_room(symbols, highest_id)
     :large(_) => true
   }
 }

@@ -8,6 +8,7 @@ pub trait Word: Plain + Equal {
     claim result.int() == number
 
   int(self) -> Int
+    claim fits<Self>(result)
 }
 
 u16 is Word {
@@ -28,7 +29,27 @@ Int is Word {
   inline fn int(self) -> Int { self }
 }
 
-pub inline fn convert<W: Word, V: Word>(word: W) -> V { V.of_int(word.int()) }
+pub spec fn fits<W: Word>(number: Int) -> Bool { W.bits == 64 or 0 <= number < limit<W>() }
+
+// One more than the largest number that a narrow type holds.
+pub spec fn limit<W: Word>() -> Int {
+  if W.bits == 16 { 1 << 16 } else { 1 << 32 }
+}
+
+// The same as `of_int`, for a number that's proved to fit.
+internal inline fn fit<W: Word>(number: Int) -> W {
+  proved require fits<W>(number)
+  claim result.int() == number
+
+  W.of_int(number)
+}
+
+internal inline fn convert<W: Word, V: Word>(word: W) -> V {
+  proved require fits<V>(word.int())
+  claim result.int() == word.int()
+
+  fit(word.int())
+}
 
 pub inline fn add<W: Word>(edit word: W, amount: Int) { word = W.of_int(word.int() + amount) }
 

@@ -37,17 +37,18 @@ spec fn Grammar.is_pending(self, item: Item, count: Int) -> Bool {
     and @layout.is_pending()
     and @layout.cells.size >= 2
     and @layout.cells[@layout.cells.size - 1] == layout.Cell { item, count }
+    and fits<W>(item)
 }
 
 spec fn Grammar.is_searching(self, left: Cell, item: Item, count: Int) -> Bool {
   @is_pending(item, count) and left == @cell(@layout.cells.size - 2) and left.item != item
 }
 
-spec fn Grammar.has_cells_before(self, limit: Int) -> Bool {
+spec fn Grammar.has_cells_before(self, end: Int) -> Bool {
   1 <= @cells.size
-    and limit <= @cells.size
-    and limit <= @layout.cells.size
-    and every at in 0..limit { @has_cell(at) }
+    and end <= @cells.size
+    and end <= @layout.cells.size
+    and every at in 0..end { @has_cell(at) }
 }
 
 spec fn Grammar.has_cell(self, at: Int) -> Bool {
@@ -95,6 +96,7 @@ spec fn Grammar.has_phrase(self, id: PhraseId) -> Bool {
 spec fn Grammar.has_table(self) -> Bool {
   settled = @cells.size - 1
   @pairs.is_valid()
+    and @is_within_limits()
     and @pairs.claims.size <= settled < @layout.cells.size
     and 0 <= @unwritten <= max(settled, 1)
     and (@pairs.claims.size == settled or @unwritten >= settled)
@@ -102,9 +104,19 @@ spec fn Grammar.has_table(self) -> Bool {
     and every at in 0..@pairs.claims.size { @has_claim(at) }
 }
 
-spec fn Grammar.is_written_before(self, limit: Int) -> Bool {
+spec fn Grammar.is_within_limits(self) -> Bool {
+  @can_take(0) and (W.bits == 64 or 8 * @pairs.cells.size <= limit<W>())
+}
+
+pub spec fn Grammar.can_take(self, symbols: Int) -> Bool {
+  W.bits == 64
+    or (2 * (@layout.input.size + symbols) <= limit<W>()
+      and 64 * (@layout.cells.size + symbols) <= limit<W>())
+}
+
+spec fn Grammar.is_written_before(self, end: Int) -> Bool {
   every at, known in @pairs.claims {
-    if known.is_live and at < limit {
+    if known.is_live and at < end {
       0 <= known.slot() < @pairs.cells.size and @pairs.cells[known.slot()].int() == at
     }
   }
@@ -194,7 +206,7 @@ inline fn Grammar.note_symbol(edit self, symbol: Size) {
     @size == @layout.input.size + 1,
     @cells.size == @layout.cells.size
   proved require @has_cells_before(@cells.size), @has_phrases(), @has_table(), @has_open_hash()
-  proved require @pairs.claims.size == @cells.size - 1
+  proved require @pairs.claims.size == @cells.size - 1, @can_take(1), fits<W>(2 * symbol + 1)
   claim @is_pending(2 * symbol + 1, 1), @cells.size == @layout.cells.size - 1, @has_open_hash()
   claim @layout.input == old @layout.input + [symbol]
 

@@ -253,6 +253,7 @@ pub proof fn describe_links(layout: Layout, twin: Twin) {
 
   claim not layout.is_repeat(start), 0 <= layout.ring_owner(twin) < layout.phrases.size
   claim twin.left == 0 or twin.left != twin.right
+  claim layout.right_edge(twin).closes < layout.phrases.size < layout.cells.size
   claim if layout.loses_a_use(twin) {
     Phrase { edge, inner, last, text, .. } = layout.phrases[twin.left]
     0 <= last < twin.left
@@ -272,6 +273,8 @@ pub proof fn describe_links(layout: Layout, twin: Twin) {
   unfold layout.is_pending()
   twin_is_earlier(layout, twin)
   pair_has_neighbors(layout, twin)
+  numbers_are_bounded(layout)
+  prove layout.phrases.size < layout.cells.size
 }
 
 pub proof fn cells_are_a_twin(layout: Layout, at: Int) {

@@ -1,4 +1,4 @@
-// Counts the uses of a phrase.
+// Counts the uses of a phrase, and bounds the numbers that a grammar stores.
 
 part of layout
 
@@ -38,4 +38,43 @@ pub proof fn sizes_are_bounded(layout: Layout) {
 
   unfold layout.is_finished()
   prove every at in 1..=layout.cells.size { layout.offsets[at] >= at - 1 }
+}
+
+pub proof fn numbers_are_bounded(layout: Layout) {
+  spec last = layout.cells.size - 1
+
+  require layout.is_finished() or layout.is_pending()
+
+  claim last >= 0,
+    layout.phrases.size <= max(last, 1),
+    0 <= layout.cells[last].count <= layout.input.size
+
+  unfold layout.is_finished()
+  unfold layout.is_pending()
+  prove every id in 1..layout.phrases.size { layout.phrases[id].home > id }
+  if last >= 1 { cell_covers_its_count(layout, last) }
+}
+
+proof fn cell_covers_its_count(layout: Layout, at: Int) {
+  require layout.has_homes(), layout.spells_input(), 1 <= at < layout.cells.size
+  claim 0 <= layout.offsets[at],
+    layout.offsets[at] + layout.cells[at].count <= layout.offsets[at + 1] <= layout.input.size
+
+  stretch_is_input(layout, at, at + 1)
+  prove layout.text_of(layout.cells[at].item).size >= 1
+}
+
+pub proof fn uses_are_bounded(layout: Layout, limit: Int, id: Int) {
+  require layout.is_finished() or layout.is_pending(), 1 <= limit <= layout.cells.size
+  decreases limit
+  claim limit < layout.offsets.size,
+    0 <= layout.uses_before(limit, id) <= layout.offsets[limit] <= layout.input.size
+
+  unfold layout.is_finished()
+  unfold layout.is_pending()
+  unfold layout.uses_before(limit, id)
+  if limit > 1 {
+    uses_are_bounded(layout, limit - 1, id)
+    cell_covers_its_count(layout, limit - 1)
+  }
 }

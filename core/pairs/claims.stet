@@ -3,7 +3,13 @@
 
 part of pairs
 
-spec fn is_group_count(count: Int) -> Bool { 0 < count <= 1 << 58 and (count & (count - 1)) == 0 }
+spec fn is_group_count(count: Int) -> Bool {
+  opaque
+
+  claim if result { 0 < count <= 1 << 58 }
+
+  0 < count <= 1 << 58 and (count & (count - 1)) == 0
+}
 
 spec fn home_of(hash: u64, group_count: Int) -> Int {
   opaque
