@@ -268,7 +268,7 @@ spec fn Summary.has_entry(self, entry: Entry<T>, stored: (Int, Int)) -> Bool {
 }
 
 pub Entries<T> is Iterator {
-  fn next(edit self) -> Entry<T>? {
+  inline fn next(edit self) -> Entry<T>? {
     spec model = old @summary.layout()
     spec was = old @range
     spec stored = model.entry_at(was.phrase, was.at)
