@@ -1,53 +1,8 @@
 // Times the package on streams of several shapes, and checks that each expands to its input. The
 // argument is the number of symbols in each stream.
 
-import random
 import sequitur { Summary }
-
-type Shape =
-  | one_run
-  | nested_loops
-  | fibonacci
-  | growing_prefixes
-  | coin_flips
-  | random_bytes
-  | all_different
-  | broken_pairs
-
-fn stream(shape: Shape, size: Size) -> List<u64> {
-  var rng = random.new(1), symbols = List<u64>()
-  while symbols.size < size {
-    match shape {
-      :one_run => symbols.push(0)
-      :nested_loops => {
-        symbols.extend([0, 1, 2])
-        for _ in 0..1 + rng.below(8) { symbols.extend([3, 4, 4, 4, 5, 6]) }
-      }
-      :fibonacci => symbols = if symbols.is_empty() { [0] } else { symbols.flat_map(grown) }
-      // Each prefix is a phrase inside the next, so these nest thousands deep.
-      :growing_prefixes => for symbol in 0..=(2 * symbols.size).isqrt() + 1 {
-        symbols.push(u64(symbol))
-      }
-      :coin_flips => symbols.push(u64(rng.below(2)))
-      :random_bytes => symbols.push(u64(rng.below(256)))
-      // These look like the addresses of pages, and each is its own hash.
-      :all_different => symbols.push(u64(symbols.size) * 4096)
-      // The pair 0 1 is made again and again, and each time a new phrase takes away its 0.
-      :broken_pairs => {
-        fresh = u64(symbols.size) + 2
-        symbols.extend([fresh, 0, 1, fresh + 1, fresh, 0, fresh + 2])
-      }
-    }
-  }
-
-  symbols.truncate(size)
-  symbols
-}
-
-// One step of the Fibonacci word, which repeats at every scale but never settles into a loop.
-fn grown(symbol: u64) -> List<u64> {
-  if symbol == 0 { [0, 1] } else { [0] }
-}
+import ./shapes { Shape, stream }
 
 fn measure(shape: Shape, size: Size) -> Bool {
   input = stream(shape, size)

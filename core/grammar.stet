@@ -223,6 +223,10 @@ internal fn Grammar.append(edit self, symbol: Size) {
     @layout.input == old @layout.input + [symbol],
     @cells.size <= old @cells.size + 1
 
+  // Over all pushes, these come to at most two searches of the table and one fold for each symbol.
+  claim Grammar.two_cells.calls.size + @cells.size <= old @cells.size + 2
+  claim Grammar.fold.calls.size + @cells.size <= old @cells.size + 1
+
   @size += 1
   @note_symbol(symbol)
   last = @last_cell()
@@ -245,11 +249,15 @@ internal fn Grammar.append(edit self, symbol: Size) {
 inline fn Grammar.replace_open_cell(edit self, new_item: Item, new_count: Int) {
   proved require @is_pending(new_item, new_count), @cells.size == @layout.cells.size
   claim @is_valid(), @layout.input == old @layout.input, @cells.size <= old @cells.size
+  claim Grammar.two_cells.calls.size + @cells.size <= old @cells.size + 1
+  claim Grammar.fold.calls.size + @cells.size <= old @cells.size
 
   var item = new_item, count = new_count
   loop {
     invariant @is_pending(item, count), @cells.size == @layout.cells.size
     invariant @layout.input == old @layout.input, @cells.size <= old @cells.size
+    invariant Grammar.two_cells.calls.size + @cells.size <= old @cells.size
+    invariant Grammar.fold.calls.size + @cells.size <= old @cells.size
     decreases @cells.size
 
     before = @cell(@cells.size - 2)
