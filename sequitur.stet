@@ -20,7 +20,7 @@ internal spec fn Summary.layout(self) -> layout.Layout {
   @grammar.layout()
 }
 
-// The symbols that have been pushed. Each is the first to have come of those that are equal to it.
+// The symbols that have been pushed, as the summary keeps them.
 pub spec fn Summary.input(self) -> [T] { spelled(@alphabet.symbols, @layout().input) }
 
 // Whether the input is an earlier one, and then each of these symbols or one that's equal to it.
@@ -94,21 +94,7 @@ pub fn Summary.extend(edit self, symbols: [T], equal: fn(T, T) -> Bool, hash: fn
     for at, symbol in block { hashes[at] = hash(symbol) }
     if @alphabet.symbols.is_empty() { @grammar.set_seed(hashes[0]) }
     @alphabet.prefetch(hashes[..block.size])
-    spec before = @alphabet.symbols
-    for at, symbol in block {
-      invariant @alphabet.symbols.size >= before.size
-      invariant every id, known in before { identical(@alphabet.symbols[id], known) }
-      invariant every done in 0..at {
-        ids[done] < @alphabet.symbols.size
-          and (identical(@alphabet.symbols[ids[done]], block[done])
-            or equal(@alphabet.symbols[ids[done]], block[done]))
-      }
-
-      invariant if was_each_once { @alphabet.has_each_once(equal, hash) }
-
-      ids[at] = @alphabet.intern(symbol, hashes[at], equal)
-    }
-
+    @alphabet.intern_all(block, hashes[..block.size], edit ids[..block.size], equal, hash)
     spec was = @grammar.layout().input
     @grammar.append_all(ids[..block.size])
     prove @alphabet.has_ids(@grammar.layout().input), @input().size == was.size + block.size
@@ -281,6 +267,13 @@ pub Entries<T> is Iterator {
     claim if result is some(entry) {
       @summary.has_entry(entry, stored)
         and (old self).ids() == layout.copies(model.text_of(stored.0), entry.count) + @ids()
+    }
+
+    // A phrase has at least two.
+    claim if result is not none
+        and was.phrase != top
+        and was.at == model.start_of_range(was.phrase) {
+      @range.at < @range.end
     }
 
     // Each is in the pairs on either side of it.

@@ -73,6 +73,41 @@ pub inline fn Alphabet.intern(edit self, symbol: T, hash: u64, equal: fn(T, T) -
   @symbols.size - 1
 }
 
+// Interns each symbol, and writes down its id. `_hash` is what gave the hashes, for the claims.
+pub inline fn Alphabet.intern_all(
+  edit self,
+  symbols: [T],
+  hashes: [u64],
+  edit ids: [Size],
+  equal: fn(T, T) -> Bool,
+  _hash: fn(T) -> u64,
+) {
+  from symbols
+  spec was_each_once = (old self).has_each_once(equal, _hash)
+    and every at, symbol in symbols { hashes.get(at) == _hash(symbol) }
+
+  claim @extends(old self), if was_each_once { @has_each_once(equal, _hash) }
+  claim every at, symbol in symbols { at < ids.size and @stands_for(ids[at], symbol, equal) }
+
+  for at, symbol in symbols {
+    invariant @extends(old self), if was_each_once { @has_each_once(equal, _hash) }
+    invariant every done in 0..at {
+      done < ids.size and @stands_for(ids[done], symbols[done], equal)
+    }
+
+    ids[at] = @intern(symbol, hashes[at], equal)
+  }
+}
+
+spec fn Alphabet.extends(self, earlier: Alphabet<T>) -> Bool {
+  earlier.symbols.size <= @symbols.size
+    and every id, known in earlier.symbols { identical(@symbols[id], known) }
+}
+
+spec fn Alphabet.stands_for(self, id: Int, symbol: T, equal: fn(T, T) -> Bool) -> Bool {
+  0 <= id < @symbols.size and (identical(@symbols[id], symbol) or equal(@symbols[id], symbol))
+}
+
 // Asks for the memory that interning symbols with these hashes will need, unless it's all likely to
 // be in the cache.
 pub fn Alphabet.prefetch(self, hashes: [u64]) {

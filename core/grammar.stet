@@ -16,10 +16,8 @@
 //   were neighbors before it was made, so they need no check.
 // - A phrase that has just been made or lengthened is in no repeated pair.
 //
-// These aren't proved. tests/linked.tests has a version that assumes none of them.
-//
-// Each rewrite that doesn't end a push removes a cell, and a push adds at most one. So n symbols
-// need at most 2n rewrites.
+// layout.stet proves these of a model, and the claims here prove that the code keeps to that model.
+// `stet doc core/grammar.stet --code` prints this file without them.
 
 part grammar/storage, lookahead, reading
 
@@ -428,6 +426,7 @@ inline fn Grammar.cells_ending_at(self, at: Int) -> Twin {
 // Any number of cells may once have made this pair, so those that no longer do are dropped as they
 // are met. None of them can make it again. That would take the phrase that ends there growing by
 // the pair's second entry, and the input since that phrase's last use is already longer than that.
+// `layout.broken_pair_is_unwanted` proves it.
 fn Grammar.search_pairs(edit self, hash: u64, left: Cell, item: Item, count: Int) -> Int? {
   spec pair = pair_of(left, item, count)
 

@@ -1,7 +1,9 @@
 // What a grammar's cells and phrases mean, and the rewrites that a push is made of. It's only used
 // in proofs, so it has no tables, no packed bits and no narrow numbers.
 //
-// The parts prove that each rewrite keeps a layout valid.
+// A push adds a cell for its symbol, and then merges or folds the last two cells until it can't.
+// layout/steps.stet proves that this leads from one finished layout to another, and is the part to
+// read first. Most of the others each show that every rewrite keeps one of the conditions here.
 
 part layout/links
 part layout/nesting

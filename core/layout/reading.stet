@@ -153,7 +153,7 @@ proof fn entry_is_outermost(layout: Layout, outer: Int, at: Int) {
 
   claim 0 <= id < layout.phrases.size, at < next <= end, not layout.is_repeat(at)
   claim id == 0 or layout.phrases[id].start == at
-  claim layout.is_at_entry(outer, next)
+  claim layout.is_at_entry(outer, next), outer == 0 or at != start or next < end
   claim at == start or layout.edge_of(id, at).opens == 0
   claim next == end or (layout.edge_of(id, at).closes == 0 and not layout.is_repeat(next))
 
@@ -182,6 +182,7 @@ pub proof fn describe_entry(layout: Layout, outer: Int, at: Int) {
   claim 1 <= at < next <= layout.end_of_range(outer) <= layout.cells.size,
     layout.is_at_entry(outer, next)
   claim layout.has_item(entry.0), entry.1 >= 1
+  claim outer == 0 or at != layout.start_of_range(outer) or next < layout.end_of_range(outer)
   claim layout.stretch(at, next) == copies(layout.text_of(entry.0), entry.1)
   claim at == layout.start_of_range(outer) or layout.pair_at(at).right == entry
   claim next == layout.end_of_range(outer) or layout.pair_at(next).left == entry
