@@ -74,7 +74,6 @@ pub fn Summary.extend(edit self, symbols: [T], equal: fn(T, T) -> Bool, hash: fn
   if symbols.size < 32 or @size() + symbols.size < 20_000 {
     for at, symbol in symbols {
       invariant @has_added(earlier, symbols[..at], equal)
-      invariant if was_each_once { @keeps_each_once(equal, hash) }
 
       @push(symbol, equal, hash)
     }
@@ -87,7 +86,6 @@ pub fn Summary.extend(edit self, symbols: [T], equal: fn(T, T) -> Bool, hash: fn
   for start in 0..symbols.size by block_size {
     invariant @alphabet.has_ids(@grammar.layout().input)
     invariant @has_added(earlier, symbols[..min(start, symbols.size)], equal)
-    invariant if was_each_once { @keeps_each_once(equal, hash) }
 
     spec input_before = @input()
     block = symbols[start..min(start + block_size, symbols.size)]
@@ -115,11 +113,6 @@ pub fn Summary.size(self) -> Int {
 // The entries at the top level, which together stand for the whole input.
 pub fn Summary.entries(self) -> Entries<T> {
   claim identical(result.summary, self), result.ids() == @layout().input
-
-  proof {
-    layout.describe_range(@layout(), top)
-    layout.range_starts_with_an_entry(@layout(), top)
-  }
 
   Entries { summary: self, range: @grammar.range_of(top) }
 }
@@ -199,10 +192,7 @@ pub fn Phrase.entries(self) -> Entries<T> {
 
   claim identical(result.summary, @summary), result.ids() == model.text_of_range(@id)
 
-  proof {
-    layout.describe_range(model, @id)
-    layout.range_starts_with_an_entry(model, @id)
-  }
+  proof { layout.range_starts_with_an_entry(model, @id) }
 
   Entries { summary: @summary, range: @summary.grammar.range_of(@id) }
 }

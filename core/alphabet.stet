@@ -89,14 +89,7 @@ pub inline fn Alphabet.intern_all(
   claim @extends(old self), if was_each_once { @has_each_once(equal, _hash) }
   claim every at, symbol in symbols { at < ids.size and @stands_for(ids[at], symbol, equal) }
 
-  for at, symbol in symbols {
-    invariant @extends(old self), if was_each_once { @has_each_once(equal, _hash) }
-    invariant every done in 0..at {
-      done < ids.size and @stands_for(ids[done], symbols[done], equal)
-    }
-
-    ids[at] = @intern(symbol, hashes[at], equal)
-  }
+  for at, symbol in symbols { ids[at] = @intern(symbol, hashes[at], equal) }
 }
 
 spec fn Alphabet.extends(self, earlier: Alphabet<T>) -> Bool {

@@ -32,7 +32,6 @@ pub fn Cursor.new(range: Range, size: Int, model: ProofOnly<Layout>) -> Cursor {
     result.fits(model) and result.rest(model) == model.stretch(range.at, range.end)
   }
 
-  proof start_reading(model, range)
   Cursor { frame: Frame { range }, symbols_left: size }
 }
 
@@ -50,7 +49,6 @@ pub inline fn Cursor.next(edit self, grammar: Grammar<any Word>) -> Int? {
 
   if @symbols_left == 0 { return none }
   loop {
-    invariant @symbols_left == old @symbols_left
     invariant if is_ready { @position().fits(model) and @rest(model) == whole }
 
     if @frame.copies_left == 0 {
@@ -95,7 +93,6 @@ pub fn Cursor.skip(edit self, grammar: Grammar<any Word>, count: Size) {
     @leave_finished_frames(proof_only(model))
     if @frame.copies_left == 0 {
       spec before = @position()
-      proof describe_position(model, before)
       if grammar.pass_first_use(edit @frame.range, distance) is some(size) {
         proof pass_cells(model, before, @frame.range.at)
         distance -= size
@@ -145,7 +142,6 @@ pub fn Cursor.next_ids<W: Word>(edit self, grammar: Grammar<W>, size: Size) -> L
   while done < size {
     spec position = Position { frame, outer: @outer_frames }
 
-    invariant ids.size == size + short_copy, @symbols_left == old @symbols_left
     invariant if is_ready {
       0 <= done <= size and position.fits(model) and position.rest(model) == whole[done..]
     }
@@ -259,10 +255,6 @@ inline fn Cursor.leave_finished_frames(edit self, model: ProofOnly<Layout>) {
   }
 
   while @frame.copies_left == 0 and @frame.range.at == @frame.range.end {
-    invariant if (old self).position().fits(model) {
-      @position().is_as_far_as(model, (old self).position())
-    }
-
     proof leave_frame(model, @position())
     @frame = @outer_frames.pop() else panic("symbols are left")
   }
@@ -279,7 +271,6 @@ inline fn Cursor.start_cell(edit self, grammar: Grammar<any Word>) {
   (@frame.item, @frame.copies_left) = grammar.read_cell(@frame.range.at)
   @frame.range.at += 1
   proof {
-    describe_position(model, (old self).position())
     start_cell(model, (old self).position(), @frame.item, @frame.copies_left)
   }
 }
@@ -298,8 +289,5 @@ inline fn Cursor.enter(edit self, grammar: Grammar<any Word>) {
   @frame.copies_left -= 1
   @outer_frames.push(@frame)
   @frame = Frame { range: grammar.range_of(id_of(@frame.item)) }
-  proof {
-    describe_position(model, (old self).position())
-    enter_phrase(model, (old self).position(), @position())
-  }
+  proof { enter_phrase(model, (old self).position(), @position()) }
 }

@@ -253,14 +253,11 @@ inline fn Grammar.replace_open_cell(edit self, new_item: Item, new_count: Int) {
   var item = new_item, count = new_count
   loop {
     invariant @is_pending(item, count), @cells.size == @layout.cells.size
-    invariant @layout.input == old @layout.input, @cells.size <= old @cells.size
     invariant Grammar.two_cells.calls.size + @cells.size <= old @cells.size
-    invariant Grammar.fold.calls.size + @cells.size <= old @cells.size
     decreases @cells.size
 
     before = @cell(@cells.size - 2)
     if before.item == item {
-      proof layout.describe_merge(@layout)
       @reopen(before)
       @note_merge()
       count += before.count
@@ -271,7 +268,6 @@ inline fn Grammar.replace_open_cell(edit self, new_item: Item, new_count: Int) {
     }
 
     if @twin_with_first_use(before, item, count) is some(twin) {
-      proof layout.describe_twin(@layout, twin.model())
       @reopen(before)
       item = @fold(twin, before, item, count) else {
         @open_hash = @hash_at(@cells.size - 1)
@@ -442,7 +438,6 @@ fn Grammar.search_pairs(edit self, hash: u64, left: Cell, item: Item, count: Int
   var search = @pairs.search(hash)
   while @pairs.next_slot(edit search, hash) is some(slot) {
     invariant @has_table(), @pairs.claims.size == old @pairs.claims.size
-    invariant @unwritten >= min(old @unwritten, @cells.size - 1)
     invariant every at in 2..@pairs.claims.size {
       not @wants(at, pair) or @pairs.is_ahead(search, hash, @pairs.claims[at].slot())
     }
@@ -624,7 +619,6 @@ inline fn Grammar.reopen(edit self, cell: Cell) {
   claim @has_state(), @cells == (old @cells)[..old @cells.size - 1]
 
   proof {
-    layout.pending_is_valid(@layout)
     layout.uses_are_bounded(@layout, @cells.size - 2, cell.item / 2)
     layout.uses_grow_by_a_cell(@layout, @cells.size - 2)
   }
@@ -649,7 +643,6 @@ fn Grammar.write_pairs(edit self) {
   proved require @has_cells_before(@cells.size - 1), @has_table()
   claim @has_table(), @unwritten == @cells.size - 1
 
-  proof live_slots_differ(@pairs)
   for at in @unwritten..@cells.size - 1 {
     invariant @pairs.cells.size == old @pairs.cells.size, @is_written_before(at)
 

@@ -155,6 +155,7 @@ fn filled_slots<W: Word>(hashes: [u64], count: Int) -> List<W> {
 
   var slots = List.filled(count, W.of_int(vacant))
   for id, hash in hashes {
+    // Placing an id moves no other.
     invariant holds(slots, hashes[..id])
 
     if hashes.get(id + 16) is some(later) { slots.prefetch(home(later, count)) }

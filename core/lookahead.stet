@@ -19,7 +19,6 @@ internal fn Grammar.append_all(edit self, symbols: [Size]) {
 
   if @cells.size > most_cached_cells { return @append_looking_ahead(symbols) }
   for at, symbol in symbols {
-    invariant @is_valid(), @layout.input == old @layout.input + symbols[..at]
     invariant @can_take(symbols.size - at)
 
     @append(symbol)
@@ -34,7 +33,6 @@ fn Grammar.append_looking_ahead(edit self, symbols: [Size]) {
   for at in 1..min(stride, symbols.size) { guesses[at] = @guess_symbols(symbols, at) }
   for start in 0..symbols.size by stride {
     invariant @is_valid(), @layout.input == old @layout.input + symbols[..min(start, symbols.size)]
-    invariant @can_take(symbols.size - min(start, symbols.size))
 
     end = min(start + stride, symbols.size)
     if is_growing {

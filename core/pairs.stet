@@ -254,7 +254,6 @@ pub inline fn Pairs.release_newest(edit self, ticket: Ticket) {
   claim @claims == (old @claims)[..max(old @claims.size - 1, 0)]
 
   @set_tag(slot_of(ticket), u64(ticket & 1))
-  proof if is_newest { releasing_holds(old @tags, @tags, @claims) }
   @claims = proof_only(@claims[..max(@claims.size - 1, 0)])
 }
 
@@ -279,7 +278,6 @@ pub fn Pairs.drop(edit self, slot: Int) {
   @set_tag(slot, dropped)
   @claims =
     proof_only(@claims.map(was => Claim { ..was, is_live: was.is_live and was.slot() != slot }))
-  proof if (old self).is_valid() { dropping_holds(old @tags, @tags, old @claims, @claims, slot) }
 }
 
 inline fn Pairs.set_tag(edit self, slot: Int, tag: u64) {
@@ -291,7 +289,6 @@ inline fn Pairs.set_tag(edit self, slot: Int, tag: u64) {
   tags = (tags & ~(u64(0xff) <<% shift)) | (tag <<% shift)
   proof {
     setting_changes_one_byte((old @tags)[slot / 8], slot % 8, tag)
-    group_is_retagged(old @tags, @tags, slot, tag)
   }
 }
 

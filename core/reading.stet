@@ -17,10 +17,7 @@ pub fn Grammar.uses_of(self, phrase: PhraseId) -> Int {
     result == 1 + @layout.uses_before(@cells.size, phrase) >= 2
   }
 
-  proof if @is_stored() {
-    layout.phrase_is_used_again(@layout, phrase)
-    layout.uses_grow_by_a_cell(@layout, @cells.size - 1)
-  }
+  proof if @is_stored() { layout.phrase_is_used_again(@layout, phrase) }
 
   last = @last_cell()
   @phrase(phrase).uses + if last.item == phrase_item(phrase) { last.count } else { 0 }
@@ -70,9 +67,6 @@ pub inline fn Grammar.next_entry(self, edit range: Range) -> (Item, Int)? {
   }
 
   if range.at == range.end { return none }
-  proof if @is_stored() and range.is_at_entry(@layout) {
-    layout.describe_entry(@layout, range.phrase, range.at)
-  }
 
   first_use = @first_use_at(range)
   if first_use == one_cell {

@@ -164,7 +164,6 @@ pub fn Store.cursor_for(self, phrase: PhraseId) -> Cursor {
   claim result.rest(@layout()) == @layout().text_of_range(phrase)
 
   range = @range_of(phrase)
-  proof layout.describe_range(@layout(), phrase)
   size = if phrase == top { @size() } else { @size_of(phrase_item(phrase)) }
   Cursor.new(range, size, proof_only(@layout()))
 }

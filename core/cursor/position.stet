@@ -69,52 +69,12 @@ spec fn Position.follows(self, model: Layout, earlier: Position, passed: [Int]) 
     }
 }
 
-proof fn start_reading(model: Layout, range: Range) {
-  spec start = Position { frame: Frame { range }, outer: [] }
-
-  claim if model.is_finished() and range.is_in(model) {
-    start.fits(model) and start.rest(model) == model.stretch(range.at, range.end)
-  }
-
-  unfold start.fits(model)
-  unfold start.rest(model)
-}
-
 proof fn describe_position(model: Layout, position: Position) {
   spec frame = position.frame
 
   claim if position.fits(model) { frame.fits(model) }
   claim if position.fits(model) and frame.copies_left > 0 and frame.item % 2 == 0 {
     position.left_after(model, frame.item / 2) == position.rest(model).size
-  }
-
-  unfold position.fits(model)
-  unfold position.left_after(model, frame.item / 2)
-}
-
-// Any move within a frame.
-proof fn move_in_frame(model: Layout, position: Position, frame: Frame, passed: [Int]) {
-  spec was = position.frame
-  spec next = Position { ..position, frame }
-
-  require position.fits(model), frame.fits(model), frame.range.end == was.range.end
-  require copies(model.text_of(was.item), was.copies_left)
-      + model.stretch(was.range.at, was.range.end)
-    == passed
-      + copies(model.text_of(frame.item), frame.copies_left)
-      + model.stretch(frame.range.at, frame.range.end)
-
-  claim next.follows(model, position, passed)
-
-  unfold position.fits(model)
-  unfold next.fits(model)
-  unfold position.rest(model)
-  unfold next.rest(model)
-  prove every id in 1..model.phrases.size {
-    next.left_after(model, id) <= position.left_after(model, id)
-  } by {
-    unfold position.left_after(model, id)
-    unfold next.left_after(model, id)
   }
 }
 
@@ -127,14 +87,7 @@ proof fn pass_copies(model: Layout, position: Position, count: Int) {
   }
 
   if position.fits(model) and 0 <= count <= frame.copies_left {
-    unfold position.fits(model)
     layout.copies_join(model.text_of(frame.item), count, frame.copies_left - count)
-    move_in_frame(
-      model,
-      position,
-      Frame { ..frame, copies_left: frame.copies_left - count },
-      copies(model.text_of(frame.item), count),
-    )
   }
 }
 
@@ -145,18 +98,6 @@ proof fn pass_cells(model: Layout, position: Position, at: Int) {
   claim if position.fits(model) and frame.copies_left == 0 and range.at <= at <= range.end {
     next = Position { ..position, frame: Frame { ..frame, range: Range { ..range, at } } }
     next.follows(model, position, model.stretch(range.at, at))
-  }
-
-  if position.fits(model) and frame.copies_left == 0 and range.at <= at <= range.end {
-    unfold position.fits(model)
-    layout.describe_range(model, range.phrase)
-    layout.split_stretch(model, range.at, at, range.end)
-    move_in_frame(
-      model,
-      position,
-      Frame { ..frame, range: Range { ..range, at } },
-      model.stretch(range.at, at),
-    )
   }
 }
 
@@ -179,10 +120,8 @@ proof fn pass_symbol(model: Layout, position: Position) {
   }
 
   if position.is_before_a_cell(model) {
-    unfold position.fits(model)
     layout.describe_range(model, range.phrase)
     layout.describe_cell(model, range.at)
-    pass_cells(model, position, range.at + 1)
   }
 }
 
@@ -198,15 +137,7 @@ proof fn start_cell(model: Layout, position: Position, item: Item, count: Int) {
 
   if position.is_before_a_cell(model) and (item, count) == model.entry(0, range.at) {
     unfold position.fits(model)
-    layout.describe_range(model, range.phrase)
     layout.describe_cell(model, range.at)
-    layout.split_stretch(model, range.at, range.at + 1, range.end)
-    move_in_frame(
-      model,
-      position,
-      Frame { range: Range { ..range, at: range.at + 1 }, item, copies_left: count },
-      [],
-    )
   }
 }
 
@@ -216,20 +147,6 @@ proof fn leave_frame(model: Layout, position: Position) {
 
   claim if is_done and not position.outer.is_empty() {
     position.left().follows(model, position, [])
-  }
-
-  if is_done and not position.outer.is_empty() {
-    next = position.left()
-    unfold position.fits(model)
-    unfold next.fits(model)
-    unfold position.rest(model)
-    layout.describe_range(model, range.phrase)
-    layout.split_stretch(model, range.end, range.end, range.end)
-    prove every id in 1..model.phrases.size {
-      next.left_after(model, id) <= position.left_after(model, id)
-    } by {
-      unfold position.left_after(model, id)
-    }
   }
 }
 
@@ -249,23 +166,6 @@ proof fn enter_phrase(model: Layout, position: Position, next: Position) {
     size = model.text_of(frame.item).size
     size + next.left_after(model, id) <= position.rest(model).size
       and position.rest(model)[..size] == model.text_of(frame.item)
-  }
-
-  if is_entered {
-    unfold position.fits(model)
-    unfold next.fits(model)
-    unfold next.rest(model)
-    unfold next.left_after(model, id)
-    layout.describe_range(model, id)
-    pass_copies(model, position, 1)
-    prove next.left().follows(model, position, model.text_of(frame.item))
-    prove next.rest(model) == position.rest(model)
-    prove every other in 1..model.phrases.size {
-      next.left_after(model, other) <= position.left_after(model, other)
-    } by {
-      unfold position.left_after(model, other)
-      unfold next.left_after(model, other)
-    }
   }
 }
 

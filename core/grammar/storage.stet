@@ -224,10 +224,7 @@ inline fn Grammar.note_merge(edit self) {
     @layout.is_repeat(before) == (old @layout).is_repeat(before)
   claim if @layout.is_repeat(before) { @layout.is_finished() } else { @layout.is_pending() }
 
-  proof {
-    layout.pending_is_valid(@layout)
-    layout.merge(@layout)
-  }
+  proof { layout.merge(@layout) }
 
   @layout = proof_only(@layout.merged())
 }

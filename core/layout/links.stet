@@ -2,7 +2,7 @@
 
 part of layout
 
-pub proof fn new_phrase_keeps_links(layout: Layout, twin: Twin) {
+proof fn new_phrase_keeps_links(layout: Layout, twin: Twin) {
   require layout.has_homes(), layout.is_nested(), layout.is_linked(), layout.repeats(twin)
   require not layout.is_whole(twin), not layout.loses_a_use(twin)
 
@@ -15,7 +15,7 @@ pub proof fn new_phrase_keeps_links(layout: Layout, twin: Twin) {
   prove every id in 1..next.phrases.size { next.has_closer(id) }
 }
 
-pub proof fn lengthening_keeps_links(layout: Layout, twin: Twin) {
+proof fn lengthening_keeps_links(layout: Layout, twin: Twin) {
   require layout.has_homes(), layout.is_nested(), layout.is_linked(), layout.repeats(twin)
   require not layout.is_whole(twin), layout.loses_a_use(twin)
 
@@ -27,7 +27,7 @@ pub proof fn lengthening_keeps_links(layout: Layout, twin: Twin) {
   prove every id in 1..next.phrases.size { next.has_closer(id) }
 }
 
-pub proof fn dissolving_keeps_links(layout: Layout, twin: Twin) {
+proof fn dissolving_keeps_links(layout: Layout, twin: Twin) {
   require layout.has_homes(), layout.is_nested(), layout.is_linked(), layout.repeats(twin)
   require layout.is_whole(twin), layout.loses_a_use(twin)
 

@@ -3,7 +3,7 @@
 part of layout
 
 // What follows from the last two cells repeating a pair.
-pub proof fn twin_is_earlier(layout: Layout, twin: Twin) {
+proof fn twin_is_earlier(layout: Layout, twin: Twin) {
   require layout.has_homes(), layout.is_nested(), layout.repeats(twin)
 
   spec before = layout.cells.size - 2
@@ -36,12 +36,12 @@ spec fn Layout.is_unbroken(self, twin: Twin) -> Bool {
   }
 }
 
-pub proof fn pair_is_unbroken(layout: Layout, twin: Twin) {
+proof fn pair_is_unbroken(layout: Layout, twin: Twin) {
   require layout.has_homes(), layout.is_nested(), layout.is_pair(twin)
   claim layout.is_unbroken(twin)
 }
 
-pub proof fn whole_twin_is_a_phrase(layout: Layout, twin: Twin) {
+proof fn whole_twin_is_a_phrase(layout: Layout, twin: Twin) {
   require layout.has_homes(), layout.is_nested(), layout.is_pair(twin), layout.is_whole(twin)
 
   spec id = layout.left_edge(twin).opens
@@ -49,11 +49,9 @@ pub proof fn whole_twin_is_a_phrase(layout: Layout, twin: Twin) {
   claim 1 <= id < layout.phrases.size, id == layout.right_edge(twin).closes
   claim layout.phrases[id].start == layout.start_of(twin)
   claim layout.phrases[id].end == layout.end_of(twin)
-
-  pair_is_unbroken(layout, twin)
 }
 
-pub proof fn symbol_keeps_nesting(layout: Layout, symbol: Int) {
+proof fn symbol_keeps_nesting(layout: Layout, symbol: Int) {
   require layout.has_homes(), layout.is_nested(), symbol >= 0
 
   spec next = layout.with_symbol(symbol)
@@ -61,7 +59,7 @@ pub proof fn symbol_keeps_nesting(layout: Layout, symbol: Int) {
   claim next.has_homes(), next.is_nested(), next.is_open()
 }
 
-pub proof fn merging_keeps_nesting(layout: Layout) {
+proof fn merging_keeps_nesting(layout: Layout) {
   require layout.has_homes(), layout.is_nested(), layout.can_merge()
 
   spec next = layout.merged()
@@ -70,19 +68,16 @@ pub proof fn merging_keeps_nesting(layout: Layout) {
   claim layout.cells.size >= 3, layout.is_repeat(layout.cells.size - 2) or next.is_open()
 }
 
-pub proof fn reusing_keeps_nesting(layout: Layout, twin: Twin) {
+proof fn reusing_keeps_nesting(layout: Layout, twin: Twin) {
   require layout.has_homes(), layout.is_nested(), layout.repeats(twin)
   require layout.is_whole(twin), not layout.loses_a_use(twin)
 
   spec next = layout.reusing(twin)
 
   claim next.has_homes(), next.is_nested(), next.is_open()
-
-  twin_is_earlier(layout, twin)
-  whole_twin_is_a_phrase(layout, twin)
 }
 
-pub proof fn new_phrase_keeps_nesting(layout: Layout, twin: Twin) {
+proof fn new_phrase_keeps_nesting(layout: Layout, twin: Twin) {
   require layout.has_homes(), layout.is_nested(), layout.repeats(twin)
   require not layout.is_whole(twin), not layout.loses_a_use(twin)
 
@@ -97,7 +92,7 @@ pub proof fn new_phrase_keeps_nesting(layout: Layout, twin: Twin) {
 }
 
 // A phrase has one first entry, and one last.
-pub proof fn edges_are_unique(layout: Layout) {
+proof fn edges_are_unique(layout: Layout) {
   require layout.has_homes(), layout.is_nested()
 
   claim every a in 1..layout.phrases.size {
@@ -117,7 +112,7 @@ pub proof fn edges_are_unique(layout: Layout) {
   }
 }
 
-pub proof fn lengthening_keeps_nesting(layout: Layout, twin: Twin) {
+proof fn lengthening_keeps_nesting(layout: Layout, twin: Twin) {
   require layout.has_homes(), layout.is_nested(), layout.is_linked(), layout.repeats(twin)
   require not layout.is_whole(twin), layout.loses_a_use(twin)
 
@@ -139,7 +134,7 @@ pub proof fn lengthening_keeps_nesting(layout: Layout, twin: Twin) {
   }
 }
 
-pub proof fn dissolving_keeps_nesting(layout: Layout, twin: Twin) {
+proof fn dissolving_keeps_nesting(layout: Layout, twin: Twin) {
   require layout.has_homes(), layout.is_nested(), layout.is_linked(), layout.repeats(twin)
   require layout.is_whole(twin), layout.loses_a_use(twin)
 

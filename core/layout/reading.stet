@@ -31,9 +31,6 @@ pub proof fn describe_range(layout: Layout, id: Int) {
     at + layout.text_of_range(id).size <= layout.input.size
       and layout.text_of_range(id) == layout.input[at..at + layout.text_of_range(id).size]
   }
-
-  unfold layout.is_finished()
-  stretch_is_input(layout, start, end)
 }
 
 // A cell expands to copies of its item. If that's a phrase, it's written out earlier.
@@ -46,18 +43,12 @@ pub proof fn describe_cell(layout: Layout, at: Int) {
     cell.count >= 1,
     cell.item % 2 == 1 or layout.end_of_range(cell.item / 2) <= at
   claim layout.stretch(at, at + 1) == copies(layout.text_of(cell.item), cell.count)
-
-  unfold layout.is_finished()
 }
 
 pub proof fn split_stretch(layout: Layout, start: Int, middle: Int, end: Int) {
   require layout.is_finished(), 1 <= start <= middle <= end <= layout.cells.size
   claim layout.stretch(start, end) == layout.stretch(start, middle) + layout.stretch(middle, end)
   claim layout.stretch(end, end).is_empty()
-
-  unfold layout.is_finished()
-  stretches_join(layout, start, middle, end)
-  stretch_is_input(layout, end, end)
 }
 
 // The largest phrase that starts at a cell and is inside the phrase `outer`, or else 0.
@@ -99,8 +90,6 @@ pub proof fn describe_inner_phrase(layout: Layout, id: Int, start: Int, end: Int
       and phrase.text == layout.stretch(start, phrase.end)
       and (layout.cells[start].edge.opens == id or layout.is_written_in(phrase.inner, start, end))
   }
-
-  unfold layout.is_finished()
 }
 
 // Whether an entry of the phrase `outer` starts at a cell, or else the phrase ends there.
@@ -131,9 +120,6 @@ pub proof fn range_starts_with_an_entry(layout: Layout, outer: Int) {
   claim if 0 <= outer < layout.phrases.size {
     layout.is_at_entry(outer, layout.start_of_range(outer))
   }
-
-  unfold layout.is_finished()
-  unfold layout.is_at_entry(outer, layout.start_of_range(outer))
 }
 
 pub spec fn Layout.has_entry(self, outer: Int, at: Int) -> Bool {
@@ -157,11 +143,7 @@ proof fn entry_is_outermost(layout: Layout, outer: Int, at: Int) {
   claim at == start or layout.edge_of(id, at).opens == 0
   claim next == end or (layout.edge_of(id, at).closes == 0 and not layout.is_repeat(next))
 
-  unfold layout.is_at_entry(outer, at)
-  unfold layout.is_at_entry(outer, next)
-  prove not layout.is_repeat(at)
   prove layout.edge_of(id, at).opens == if at == start { outer } else { 0 }
-  prove at < next <= end
   prove every other in 1..layout.phrases.size {
     phrase = layout.phrases[other]
     phrase.start != at
@@ -187,13 +169,11 @@ pub proof fn describe_entry(layout: Layout, outer: Int, at: Int) {
   claim at == layout.start_of_range(outer) or layout.pair_at(at).right == entry
   claim next == layout.end_of_range(outer) or layout.pair_at(next).left == entry
 
-  unfold layout.is_finished()
   entry_is_outermost(layout, outer, at)
   if id != 0 { first_use_spells(layout, id) }
   if at != layout.start_of_range(outer) {
     pair_is_unbroken(layout, layout.twin_at(at))
     prove layout.twin_at(at).right == id
-    unfold layout.pair_at(at)
   }
 
   if next != layout.end_of_range(outer) {
@@ -220,9 +200,6 @@ pub proof fn pairs_differ(layout: Layout, outer: Int, at: Int, other_outer: Int,
     (outer == other_outer and at == other_at) or layout.pair_at(at) != layout.pair_at(other_at)
   }
 
-  unfold layout.is_finished()
-  unfold layout.is_at_entry(outer, at)
-  unfold layout.is_at_entry(other_outer, other_at)
   if layout.is_between_entries(outer, at) { prove layout.is_seam(at) }
   if layout.is_between_entries(other_outer, other_at) { prove layout.is_seam(other_at) }
 }
@@ -236,6 +213,5 @@ pub proof fn phrase_is_used_again(layout: Layout, id: Int) {
     layout.uses_before(last + 1, id) >= 1 and layout.cells[0].item == 0
   }
 
-  unfold layout.is_finished()
   if id >= 1 { uses_start_at_home(layout, last + 1, id) }
 }

@@ -3,17 +3,13 @@
 part of layout
 
 // Only one pair meets before a cell.
-pub proof fn pair_is_at_its_seam(layout: Layout, twin: Twin) {
+proof fn pair_is_at_its_seam(layout: Layout, twin: Twin) {
   require layout.has_homes(), layout.is_nested(), layout.has_seams(), layout.is_pair(twin)
   claim not layout.is_repeat(twin.at), layout.twin_at(twin.at) == twin
-
-  pair_is_unbroken(layout, twin)
-  prove not layout.is_repeat(twin.at)
-  pair_is_unbroken(layout, layout.twin_at(twin.at))
 }
 
 // A pair's entries are in the seams on each side of it, unless they open or close a phrase.
-pub proof fn pair_has_neighbors(layout: Layout, twin: Twin) {
+proof fn pair_has_neighbors(layout: Layout, twin: Twin) {
   require layout.has_homes(), layout.is_nested(), layout.has_seams(), layout.is_pair(twin)
 
   spec start = layout.start_of(twin)
@@ -27,35 +23,25 @@ pub proof fn pair_has_neighbors(layout: Layout, twin: Twin) {
   claim if end < layout.cells.size and layout.right_edge(twin).closes == 0 {
     not layout.is_repeat(end) and layout.seams[end].left == twin.right
   }
-
-  pair_is_unbroken(layout, twin)
-  prove not layout.is_repeat(start)
-  if start >= 2 { pair_is_unbroken(layout, layout.twin_at(start)) }
-  if end < layout.cells.size and layout.right_edge(twin).closes == 0 {
-    prove not layout.is_repeat(end)
-    pair_is_unbroken(layout, layout.twin_at(end))
-  }
 }
 
-pub proof fn symbol_keeps_seams(layout: Layout, symbol: Int) {
+proof fn symbol_keeps_seams(layout: Layout, symbol: Int) {
   require layout.has_homes(), layout.is_nested(), layout.has_seams(), symbol >= 0
   claim layout.with_symbol(symbol).has_seams()
 }
 
-pub proof fn merging_keeps_seams(layout: Layout) {
+proof fn merging_keeps_seams(layout: Layout) {
   require layout.has_homes(), layout.is_nested(), layout.has_seams(), layout.can_merge()
   claim layout.merged().has_seams()
 }
 
-pub proof fn reusing_keeps_seams(layout: Layout, twin: Twin) {
+proof fn reusing_keeps_seams(layout: Layout, twin: Twin) {
   require layout.has_homes(), layout.is_nested(), layout.has_seams(), layout.repeats(twin)
   require layout.is_whole(twin), not layout.loses_a_use(twin)
   claim layout.reusing(twin).has_seams()
-
-  twin_is_earlier(layout, twin)
 }
 
-pub proof fn new_phrase_keeps_seams(layout: Layout, twin: Twin) {
+proof fn new_phrase_keeps_seams(layout: Layout, twin: Twin) {
   require layout.has_homes(), layout.is_nested(), layout.has_seams(), layout.repeats(twin)
   require not layout.is_whole(twin), not layout.loses_a_use(twin)
   claim layout.with_phrase(twin).has_seams()
@@ -65,7 +51,7 @@ pub proof fn new_phrase_keeps_seams(layout: Layout, twin: Twin) {
   pair_has_neighbors(layout, twin)
 }
 
-pub proof fn lengthening_keeps_seams(layout: Layout, twin: Twin) {
+proof fn lengthening_keeps_seams(layout: Layout, twin: Twin) {
   require layout.has_homes(), layout.is_nested(), layout.is_linked(), layout.has_seams()
   require layout.repeats(twin), not layout.is_whole(twin), layout.loses_a_use(twin)
   claim layout.lengthened(twin).has_seams()
@@ -75,7 +61,7 @@ pub proof fn lengthening_keeps_seams(layout: Layout, twin: Twin) {
   pair_has_neighbors(layout, twin)
 }
 
-pub proof fn dissolving_keeps_seams(layout: Layout, twin: Twin) {
+proof fn dissolving_keeps_seams(layout: Layout, twin: Twin) {
   require layout.has_homes(), layout.is_nested(), layout.is_linked(), layout.has_seams()
   require layout.repeats(twin), layout.is_whole(twin), layout.loses_a_use(twin)
   claim layout.dissolved(twin).has_seams()

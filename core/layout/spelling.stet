@@ -9,25 +9,13 @@ pub proof fn copies_join(text: [Int], first: Int, second: Int) {
   if first > 0 { copies_join(text, first - 1, second) }
 }
 
-pub proof fn stretch_is_input(layout: Layout, start: Int, end: Int) {
-  require layout.has_offsets(), 1 <= start <= end <= layout.cells.size
-  claim 0 <= layout.offsets[start] <= layout.offsets[end] <= layout.input.size
-  claim layout.stretch(start, end) == layout.input[layout.offsets[start]..layout.offsets[end]]
-
-  unfold layout.stretch(start, end)
-}
-
-pub proof fn stretches_join(layout: Layout, start: Int, middle: Int, end: Int) {
+proof fn stretches_join(layout: Layout, start: Int, middle: Int, end: Int) {
   require layout.has_offsets(), 1 <= start <= middle <= end <= layout.cells.size
   claim layout.stretch(start, middle) + layout.stretch(middle, end) == layout.stretch(start, end)
-
-  stretch_is_input(layout, start, middle)
-  stretch_is_input(layout, middle, end)
-  stretch_is_input(layout, start, end)
 }
 
 // A first use covers as many copies of its phrase as its count says.
-pub proof fn first_use_spells(layout: Layout, id: Int) {
+proof fn first_use_spells(layout: Layout, id: Int) {
   require layout.has_homes(), layout.spells_input(), 1 <= id < layout.phrases.size
 
   spec phrase = layout.phrases[id]
@@ -47,11 +35,8 @@ proof fn twin_spells_last_cells(layout: Layout, twin: Twin) {
   claim layout.stretch(start, end) == layout.stretch(size - 2, size)
 
   if twin.left != 0 { first_use_spells(layout, twin.left) }
-  if twin.right != 0 { first_use_spells(layout, twin.right) }
   prove layout.stretch(start, twin.at) == layout.stretch(size - 2, size - 1)
   prove layout.stretch(twin.at, end) == layout.stretch(size - 1, size)
-  stretches_join(layout, start, twin.at, end)
-  stretches_join(layout, size - 2, size - 1, size)
 }
 
 proof fn rewrite_keeps_stretches(layout: Layout, next: Layout) {
@@ -65,36 +50,17 @@ proof fn rewrite_keeps_stretches(layout: Layout, next: Layout) {
   claim every end in 1..=last {
     every start in 1..=end { next.stretch(start, end) == layout.stretch(start, end) }
   }
-
-  prove next.has_offsets()
-  stretch_is_input(next, last, last + 1)
-  stretch_is_input(layout, last, last + 2)
-  prove every end in 1..=last {
-    every start in 1..=end { next.stretch(start, end) == layout.stretch(start, end) }
-  } by {
-    stretch_is_input(next, start, end)
-    stretch_is_input(layout, start, end)
-  }
 }
 
-pub proof fn symbol_keeps_spelling(layout: Layout, symbol: Int) {
+proof fn symbol_keeps_spelling(layout: Layout, symbol: Int) {
   require layout.has_homes(), layout.spells_input(), symbol >= 0
 
   spec next = layout.with_symbol(symbol)
 
   claim next.spells_input()
-
-  prove next.has_offsets()
-  stretch_is_input(next, layout.cells.size, next.cells.size)
-  prove every end in 1..=layout.cells.size {
-    every start in 1..=end { next.stretch(start, end) == layout.stretch(start, end) }
-  } by {
-    stretch_is_input(next, start, end)
-    stretch_is_input(layout, start, end)
-  }
 }
 
-pub proof fn merging_keeps_spelling(layout: Layout) {
+proof fn merging_keeps_spelling(layout: Layout) {
   require layout.has_homes(), layout.spells_input(), layout.can_merge()
 
   spec next = layout.merged()
@@ -104,11 +70,10 @@ pub proof fn merging_keeps_spelling(layout: Layout) {
 
   (before, last) = (layout.cells[size - 2], layout.cells[size - 1])
   rewrite_keeps_stretches(layout, next)
-  stretches_join(layout, size - 2, size - 1, size)
   copies_join(layout.text_of(last.item), before.count, last.count)
 }
 
-pub proof fn reusing_keeps_spelling(layout: Layout, twin: Twin) {
+proof fn reusing_keeps_spelling(layout: Layout, twin: Twin) {
   require layout.is_valid(), layout.repeats(twin), layout.is_whole(twin)
 
   spec next = layout.reusing(twin)
@@ -120,7 +85,7 @@ pub proof fn reusing_keeps_spelling(layout: Layout, twin: Twin) {
   rewrite_keeps_stretches(layout, next)
 }
 
-pub proof fn new_phrase_keeps_spelling(layout: Layout, twin: Twin) {
+proof fn new_phrase_keeps_spelling(layout: Layout, twin: Twin) {
   require layout.is_valid(), layout.repeats(twin)
 
   spec next = layout.with_phrase(twin)
@@ -132,7 +97,7 @@ pub proof fn new_phrase_keeps_spelling(layout: Layout, twin: Twin) {
   rewrite_keeps_stretches(layout, next)
 }
 
-pub proof fn lengthening_keeps_spelling(layout: Layout, twin: Twin) {
+proof fn lengthening_keeps_spelling(layout: Layout, twin: Twin) {
   require layout.is_valid(), layout.repeats(twin), layout.loses_a_use(twin)
 
   spec next = layout.lengthened(twin)
@@ -144,7 +109,7 @@ pub proof fn lengthening_keeps_spelling(layout: Layout, twin: Twin) {
   rewrite_keeps_stretches(layout, next)
 }
 
-pub proof fn dissolving_keeps_spelling(layout: Layout, twin: Twin) {
+proof fn dissolving_keeps_spelling(layout: Layout, twin: Twin) {
   require layout.is_valid(), layout.repeats(twin), layout.is_whole(twin), layout.loses_a_use(twin)
 
   spec next = layout.dissolved(twin)

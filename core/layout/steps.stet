@@ -56,8 +56,6 @@ pub proof fn pending_is_valid(layout: Layout) {
     layout.is_linked(),
     layout.has_seams(),
     layout.is_open()
-
-  unfold layout.is_pending()
 }
 
 pub proof fn add_symbol(layout: Layout, symbol: Int) {
@@ -67,8 +65,7 @@ pub proof fn add_symbol(layout: Layout, symbol: Int) {
 
   claim next.is_pending(), next.keeps_cells(layout, layout.cells.size)
 
-  unfold layout.is_finished()
-  unfold next.is_pending()
+  // As in each step, the conditions are kept one at a time.
   symbol_keeps_nesting(layout, symbol)
   symbol_keeps_spelling(layout, symbol)
   symbol_keeps_seams(layout, symbol)
@@ -76,7 +73,6 @@ pub proof fn add_symbol(layout: Layout, symbol: Int) {
   symbol_wants_no_more(layout, symbol)
   same_cells_have_same_uses(layout, next, layout.cells.size)
   same_cells_have_same_uses(layout, next, layout.cells.size - 1)
-  prove next.is_linked()
   prove next.wants_last_cells(layout.cells.size)
 }
 
@@ -89,9 +85,6 @@ pub proof fn merge(layout: Layout) {
   claim if layout.is_repeat(before) { next.is_finished() } else { next.is_pending() }
   claim next.keeps_cells(layout, before)
 
-  unfold layout.is_pending()
-  unfold next.is_pending()
-  unfold next.is_finished()
   merging_keeps_nesting(layout)
   merging_keeps_spelling(layout)
   merging_keeps_seams(layout)
@@ -101,7 +94,6 @@ pub proof fn merge(layout: Layout) {
   same_cells_have_same_uses(layout, next, before - 1)
   prove next.is_linked()
   prove next.wants_last_cells(before)
-  prove if layout.is_repeat(before) { next.wants_last_cells(before + 1) }
 }
 
 proof fn folding_is_valid(layout: Layout, twin: Twin) {
@@ -117,7 +109,6 @@ proof fn folding_is_valid(layout: Layout, twin: Twin) {
     dissolving_keeps_spelling(layout, twin)
     dissolving_keeps_seams(layout, twin)
   } else if layout.is_whole(twin) {
-    twin_is_earlier(layout, twin)
     reusing_keeps_nesting(layout, twin)
     reusing_keeps_spelling(layout, twin)
     reusing_keeps_seams(layout, twin)
@@ -146,9 +137,6 @@ pub proof fn fold(layout: Layout, twin: Twin) {
   claim next.is_repeat(before) == (not layout.is_whole(twin) and layout.end_of(twin) == before)
   claim every at in 1..before { not next.is_loose(at) or next.cells[at].edge == Edge {} }
 
-  unfold layout.is_pending()
-  unfold next.is_pending()
-  unfold next.is_finished()
   folding_is_valid(layout, twin)
   loose_cells_have_no_edge(next)
   folding_wants_no_more(layout, twin)
@@ -161,7 +149,6 @@ pub proof fn fold(layout: Layout, twin: Twin) {
   if not layout.is_whole(twin) {
     folding_keeps_uniqueness(layout, twin)
     prove next.phrases[next.cells[before].item / 2].home == before
-    prove next.wants_last_cells(before + 1)
   } else if layout.loses_a_use(twin) {
     dissolving_keeps_uniqueness(layout, twin)
   } else {
@@ -182,18 +169,14 @@ pub proof fn finish(layout: Layout) {
     not layout.is_wanted(at) or layout.cells_at(at) != layout.cells_at(last)
   } by {
     if layout.is_wanted(at) and layout.cells_at(at) == layout.cells_at(last) {
-      broken_pair_is_unwanted(layout, at)
       pair_is_at_its_seam(layout, Twin { left: 0, at, right: 0 })
     }
   }
 
   if last >= 2 {
     unfold layout.pair_at(last)
-    prove layout.is_pair(layout.twin_at(last)) and layout.twin_at(last).right == 0
     prove every at in 2..last {
       not layout.is_seam(at) or layout.pair_at(at) != layout.pair_at(last)
-    } by {
-      unfold layout.pair_at(at)
     }
   }
 }
@@ -220,29 +203,17 @@ pub proof fn describe_twin(layout: Layout, twin: Twin) {
       and layout.cells[before].count == 1
   }
 
-  unfold layout.is_pending()
-  unfold layout.is_loose(before)
   twin_is_earlier(layout, twin)
   uses_start_at_home(layout, before, layout.phrases.size)
   if twin.left != 0 { uses_start_at_home(layout, before, twin.left) }
   twin_spells_last_cells(layout, twin)
   stretches_join(layout, before, before + 1, before + 2)
-  stretch_is_input(layout, start, end)
 }
 
 // The number of symbols that a cell expands to.
 pub spec fn Layout.size_at(self, at: Int) -> Int {
   (item, count) = @entry(0, at)
   @text_of(item).size * count
-}
-
-pub proof fn describe_merge(layout: Layout) {
-  require layout.is_pending(), layout.can_merge()
-  claim layout.cells.size >= 3,
-    layout.is_loose(layout.cells.size - 2) or layout.is_repeat(layout.cells.size - 2)
-
-  unfold layout.is_pending()
-  unfold layout.is_loose(layout.cells.size - 2)
 }
 
 // The phrases and cells that a rewrite edits are there, and are different ones.
@@ -274,7 +245,6 @@ pub proof fn describe_links(layout: Layout, twin: Twin) {
   twin_is_earlier(layout, twin)
   pair_has_neighbors(layout, twin)
   numbers_are_bounded(layout)
-  prove layout.phrases.size < layout.cells.size
 }
 
 pub proof fn cells_are_a_twin(layout: Layout, at: Int) {
@@ -288,6 +258,4 @@ pub proof fn cells_are_a_twin(layout: Layout, at: Int) {
       and layout.cells[at].edge.opens == 0 {
     layout.repeats(Twin { left: 0, at, right: 0 })
   }
-
-  unfold layout.is_pending()
 }

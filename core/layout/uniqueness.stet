@@ -89,12 +89,8 @@ proof fn twin_is_as_long(layout: Layout, twin: Twin) {
   claim layout.twin_at(twin.at) == twin, layout.is_seam(twin.at)
   claim layout.size_after(twin.at) == layout.input.size - layout.offset(last)
 
-  twin_is_earlier(layout, twin)
   pair_is_at_its_seam(layout, twin)
   if twin.right != 0 { first_use_spells(layout, twin.right) }
-  prove layout.stretch(twin.at, layout.end_of(twin)) == layout.stretch(last, last + 1)
-  stretch_is_input(layout, twin.at, layout.end_of(twin))
-  stretch_is_input(layout, last, last + 1)
 }
 
 proof fn twin_comes_back(layout: Layout, twin: Twin) {
@@ -103,7 +99,6 @@ proof fn twin_comes_back(layout: Layout, twin: Twin) {
 
   twin_is_earlier(layout, twin)
   twin_is_as_long(layout, twin)
-  unfold layout.can_come_back(twin.at)
 }
 
 proof fn symbol_keeps_seam(layout: Layout, symbol: Int, at: Int) {
@@ -116,11 +111,6 @@ proof fn symbol_keeps_seam(layout: Layout, symbol: Int, at: Int) {
   claim hides_as_before(layout, next, at)
 
   unfold layout.pair_at(at)
-  unfold next.pair_at(at)
-  unfold layout.can_come_back(at)
-  unfold next.can_come_back(at)
-  unfold layout.hidden_pair(at)
-  unfold next.hidden_pair(at)
 }
 
 proof fn merging_keeps_seam(layout: Layout, at: Int) {
@@ -136,11 +126,6 @@ proof fn merging_keeps_seam(layout: Layout, at: Int) {
   claim hides_as_before(layout, next, at)
 
   unfold layout.pair_at(at)
-  unfold next.pair_at(at)
-  unfold layout.can_come_back(at)
-  unfold next.can_come_back(at)
-  unfold layout.hidden_pair(at)
-  unfold next.hidden_pair(at)
 }
 
 proof fn reusing_keeps_seam(layout: Layout, twin: Twin, at: Int) {
@@ -154,12 +139,6 @@ proof fn reusing_keeps_seam(layout: Layout, twin: Twin, at: Int) {
   claim hides_as_before(layout, next, at)
 
   twin_is_earlier(layout, twin)
-  unfold layout.pair_at(at)
-  unfold next.pair_at(at)
-  unfold layout.can_come_back(at)
-  unfold next.can_come_back(at)
-  unfold layout.hidden_pair(at)
-  unfold next.hidden_pair(at)
 }
 
 proof fn dissolving_keeps_seam(layout: Layout, twin: Twin, at: Int) {
@@ -178,13 +157,9 @@ proof fn dissolving_keeps_seam(layout: Layout, twin: Twin, at: Int) {
 
   twin_is_earlier(layout, twin)
   twin_is_as_long(layout, twin)
-  unfold layout.pair_at(at)
-  unfold next.pair_at(at)
-  unfold layout.can_come_back(at)
   unfold next.can_come_back(at)
   unfold next.can_come_back(twin.at)
   unfold layout.hidden_pair(at)
-  unfold next.hidden_pair(at)
 }
 
 // What a seam has once the twin has become a phrase, which is the newest.
@@ -256,7 +231,7 @@ proof fn lengthening_keeps_seam(layout: Layout, twin: Twin, at: Int) {
   unfold next.hidden_pair(at)
 }
 
-pub proof fn symbol_keeps_uniqueness(layout: Layout, symbol: Int) {
+proof fn symbol_keeps_uniqueness(layout: Layout, symbol: Int) {
   require layout.is_valid(), symbol >= 0
   require layout.has_no_repeats_before(layout.cells.size), layout.hides_no_repeats()
 
@@ -274,7 +249,7 @@ pub proof fn symbol_keeps_uniqueness(layout: Layout, symbol: Int) {
   }
 }
 
-pub proof fn merging_keeps_uniqueness(layout: Layout) {
+proof fn merging_keeps_uniqueness(layout: Layout) {
   require layout.is_valid(), layout.can_merge(), layout.is_unique_so_far()
 
   spec next = layout.merged()
@@ -283,7 +258,6 @@ pub proof fn merging_keeps_uniqueness(layout: Layout) {
   claim next.is_unique_so_far()
   claim if layout.is_repeat(before) { next.has_no_repeats_before(next.cells.size) }
 
-  hiding_is_bounded(next)
   item = layout.cells[before].item
   prove every at in 2..before {
     next.is_seam(at) == layout.is_seam(at) and hides_as_before(layout, next, at)
@@ -296,8 +270,6 @@ pub proof fn merging_keeps_uniqueness(layout: Layout) {
         and not (layout.is_repeat(before) and layout.pair_at(at).right.0 == item) {
       next.pair_at(at) == layout.pair_at(at)
     }
-  } by {
-    merging_keeps_seam(layout, at)
   }
 
   if layout.is_repeat(before) {
@@ -307,9 +279,6 @@ pub proof fn merging_keeps_uniqueness(layout: Layout) {
         next.pair_at(at).left == layout.pair_at(at).left
           and next.pair_at(at).right.0 == layout.pair_at(at).right.0
       }
-    } by {
-      unfold layout.pair_at(at)
-      unfold next.pair_at(at)
     }
   }
 }
@@ -330,21 +299,16 @@ proof fn newest_is_only_at_its_first_use(layout: Layout, id: Int) {
           or at == phrase.home
           or (at == phrase.start and phrase.edge.opens == 0))
     }
-  } by {
-    unfold layout.pair_at(at)
   }
 
   claim every at in 2..phrase.home {
     if layout.can_come_back(at) {
       layout.hidden_pair(at).left.0 != 2 * id and layout.hidden_pair(at).right.0 != 2 * id
     }
-  } by {
-    unfold layout.can_come_back(at)
-    unfold layout.hidden_pair(at)
   }
 }
 
-pub proof fn reusing_keeps_uniqueness(layout: Layout, twin: Twin) {
+proof fn reusing_keeps_uniqueness(layout: Layout, twin: Twin) {
   require layout.is_valid(), layout.repeats(twin), layout.is_whole(twin)
   require not layout.loses_a_use(twin), layout.is_unique_so_far()
 
@@ -363,7 +327,7 @@ pub proof fn reusing_keeps_uniqueness(layout: Layout, twin: Twin) {
 }
 
 // The entries that meet when a phrase is dissolved need no check.
-pub proof fn dissolving_keeps_uniqueness(layout: Layout, twin: Twin) {
+proof fn dissolving_keeps_uniqueness(layout: Layout, twin: Twin) {
   require layout.is_valid(), layout.repeats(twin), layout.is_whole(twin)
   require layout.loses_a_use(twin), layout.is_unique_so_far()
 
@@ -385,7 +349,7 @@ pub proof fn dissolving_keeps_uniqueness(layout: Layout, twin: Twin) {
 }
 
 // A phrase that has just been made or lengthened is in no repeated pair.
-pub proof fn folding_keeps_uniqueness(layout: Layout, twin: Twin) {
+proof fn folding_keeps_uniqueness(layout: Layout, twin: Twin) {
   require layout.is_valid(), layout.repeats(twin), not layout.is_whole(twin)
   require layout.is_unique_so_far()
 

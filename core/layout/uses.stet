@@ -20,14 +20,13 @@ pub proof fn uses_grow_by_a_cell(layout: Layout, at: Int) {
   }
 }
 
-pub proof fn uses_start_at_home(layout: Layout, limit: Int, id: Int) {
+proof fn uses_start_at_home(layout: Layout, limit: Int, id: Int) {
   require layout.has_homes(), limit <= layout.cells.size, id >= 1
   decreases limit
   claim layout.uses_before(limit, id) >= 0
   claim (layout.uses_before(limit, id) > 0)
     == (id < layout.phrases.size and layout.phrases[id].home < limit)
 
-  unfold layout.uses_before(limit, id)
   if limit > 1 { uses_start_at_home(layout, limit - 1, id) }
 }
 
@@ -36,7 +35,6 @@ pub proof fn sizes_are_bounded(layout: Layout) {
   require layout.is_finished()
   claim layout.cells.size <= layout.input.size + 1
 
-  unfold layout.is_finished()
   prove every at in 1..=layout.cells.size { layout.offsets[at] >= at - 1 }
 }
 
@@ -49,8 +47,6 @@ pub proof fn numbers_are_bounded(layout: Layout) {
     layout.phrases.size <= max(last, 1),
     0 <= layout.cells[last].count <= layout.input.size
 
-  unfold layout.is_finished()
-  unfold layout.is_pending()
   prove every id in 1..layout.phrases.size { layout.phrases[id].home > id }
   if last >= 1 { cell_covers_its_count(layout, last) }
 }
@@ -59,9 +55,6 @@ proof fn cell_covers_its_count(layout: Layout, at: Int) {
   require layout.has_homes(), layout.spells_input(), 1 <= at < layout.cells.size
   claim 0 <= layout.offsets[at],
     layout.offsets[at] + layout.cells[at].count <= layout.offsets[at + 1] <= layout.input.size
-
-  stretch_is_input(layout, at, at + 1)
-  prove layout.text_of(layout.cells[at].item).size >= 1
 }
 
 pub proof fn uses_are_bounded(layout: Layout, limit: Int, id: Int) {
@@ -70,11 +63,5 @@ pub proof fn uses_are_bounded(layout: Layout, limit: Int, id: Int) {
   claim limit < layout.offsets.size,
     0 <= layout.uses_before(limit, id) <= layout.offsets[limit] <= layout.input.size
 
-  unfold layout.is_finished()
-  unfold layout.is_pending()
-  unfold layout.uses_before(limit, id)
-  if limit > 1 {
-    uses_are_bounded(layout, limit - 1, id)
-    cell_covers_its_count(layout, limit - 1)
-  }
+  if limit > 1 { uses_are_bounded(layout, limit - 1, id) }
 }

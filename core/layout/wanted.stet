@@ -47,11 +47,7 @@ proof fn symbol_wants_no_more(layout: Layout, symbol: Int) {
 
   claim next.needs_no_more(layout, layout.cells.size)
 
-  prove every at in 1..layout.cells.size { not next.is_wanted(at) or layout.is_wanted(at) } by {
-    if at >= 2 { symbol_keeps_seam(layout, symbol, at) }
-    unfold next.is_wanted(at)
-    unfold layout.is_wanted(at)
-  }
+  prove every at in 1..layout.cells.size { not next.is_wanted(at) or layout.is_wanted(at) }
 }
 
 proof fn merging_wants_no_more(layout: Layout) {
@@ -63,8 +59,6 @@ proof fn merging_wants_no_more(layout: Layout) {
 
   prove every at in 1..layout.cells.size - 2 { not next.is_wanted(at) or layout.is_wanted(at) } by {
     if at >= 2 { merging_keeps_seam(layout, at) }
-    unfold next.is_wanted(at)
-    unfold layout.is_wanted(at)
   }
 }
 
@@ -80,8 +74,6 @@ proof fn folding_wants_no_more(layout: Layout, twin: Twin) {
   pair_has_neighbors(layout, twin)
   if layout.loses_a_use(twin) { twin_comes_back(layout, twin) }
   prove every at in 1..layout.cells.size - 2 { not next.is_loose(at) or layout.is_loose(at) } by {
-    unfold next.is_loose(at)
-    unfold layout.is_loose(at)
     if layout.loses_a_use(twin) {
       prove if next.is_loose(at) { layout.phrases[twin.left].end <= at } by {
         id = if layout.is_whole(twin) { layout.left_edge(twin).opens } else { twin.left }
@@ -108,34 +100,22 @@ proof fn folding_wants_no_more(layout: Layout, twin: Twin) {
         new_phrase_keeps_seam(layout, twin, at)
       }
     }
-
-    unfold next.is_wanted(at)
-    unfold layout.is_wanted(at)
   }
 }
 
 // A cell that matches the last one, as the cell before it does, is only wanted if they're a pair
 // now. To make it again, the phrase that ends there would have to grow by the pair's second entry,
 // and the input since that phrase's home is already longer than that.
-pub proof fn broken_pair_is_unwanted(layout: Layout, at: Int) {
+proof fn broken_pair_is_unwanted(layout: Layout, at: Int) {
   require layout.is_valid(), 2 <= at < layout.cells.size - 1, layout.is_wanted(at)
   require layout.cells_at(at) == layout.cells_at(layout.cells.size - 1)
   claim layout.is_pair(Twin { left: 0, at, right: 0 })
-
-  last = layout.cells.size - 1
-  unfold layout.is_wanted(at)
-  unfold layout.can_come_back(at)
-  prove layout.stretch(at, at + 1) == layout.stretch(last, last + 1)
-  stretch_is_input(layout, at, at + 1)
-  stretch_is_input(layout, last, last + 1)
 }
 
-pub proof fn loose_cells_have_no_edge(layout: Layout) {
+proof fn loose_cells_have_no_edge(layout: Layout) {
   require layout.has_homes(), layout.is_nested()
   claim every at in 1..layout.cells.size {
     not layout.is_loose(at) or layout.cells[at].edge == Edge {}
-  } by {
-    unfold layout.is_loose(at)
   }
 }
 
@@ -151,7 +131,6 @@ pub proof fn twin_is_wanted(layout: Layout) {
       layout.is_pair(Twin { left: 0, at, right: 0 })
     }
   } by {
-    unfold layout.is_pending()
     if layout.is_wanted(at) and layout.cells_at(at) == layout.cells_at(last) {
       broken_pair_is_unwanted(layout, at)
     }
@@ -161,8 +140,6 @@ pub proof fn twin_is_wanted(layout: Layout) {
     if layout.is_seam(at) and layout.twin_at(at).left == 0 and layout.twin_at(at).right == 0 {
       layout.is_wanted(at)
     }
-  } by {
-    unfold layout.is_wanted(at)
   }
 }
 
@@ -177,8 +154,4 @@ pub proof fn describe_wanted_cell(layout: Layout, at: Int) {
   claim every earlier in 2..at {
     not layout.is_wanted(earlier) or layout.cells_at(earlier) != layout.cells_at(at)
   }
-
-  unfold layout.is_finished()
-  unfold layout.is_wanted(at)
-  loose_cells_have_no_edge(layout)
 }

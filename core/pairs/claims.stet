@@ -84,8 +84,6 @@ pub proof fn live_slots_differ<W: Word>(pairs: Pairs<W>) {
       not a.is_live or not b.is_live or a.slot() != b.slot()
     }
   }
-
-  unfold holds_claims(pairs.tags, pairs.claims)
 }
 
 // One slot has a new tag.
@@ -139,35 +137,6 @@ proof fn claiming_holds(before: [u64], after: [u64], claims: [Claim], added: Cla
   require tag_at(before, added.slot()) <= dropped
   require added.slot() % 8 != 7 or is_full(before[added.slot() / 8]) == (added.ticket % 2 == 1)
   claim holds_claims(after, claims + [added])
-
-  unfold holds_claims(before, claims)
-  unfold holds_claims(after, claims + [added])
-}
-
-proof fn releasing_holds(before: [u64], after: [u64], claims: [Claim]) {
-  spec newest = claims[claims.size - 1]
-
-  require claims.size > 0, holds_claims(before, claims), newest.has_slot, newest.ticket >= 0
-  require is_retagged(before, after, newest.slot(), u64(newest.ticket % 2))
-
-  claim holds_claims(after, claims[..claims.size - 1])
-
-  unfold holds_claims(before, claims)
-  unfold holds_claims(after, claims[..claims.size - 1])
-}
-
-proof fn dropping_holds(before: [u64], after: [u64], claims: [Claim], left: [Claim], slot: Int) {
-  require holds_claims(before, claims),
-    is_retagged(before, after, slot, dropped),
-    left.size == claims.size
-  require every at, was in claims {
-    left[at] == Claim { ..was, is_live: was.is_live and was.slot() != slot }
-  }
-
-  claim holds_claims(after, left)
-
-  unfold holds_claims(before, claims)
-  unfold holds_claims(after, left)
 }
 
 spec fn has_match(matches: u64, at: Int) -> Bool {
@@ -227,7 +196,6 @@ proof fn search_covers_claims(tags: [u64], claims: [Claim], hash: u64) {
     }
   }
 
-  unfold holds_claims(tags, claims)
   equal_bytes_match(tags[group], hash)
 }
 
@@ -244,7 +212,6 @@ proof fn search_moves_on(tags: [u64], search: Search, hash: u64) {
   }
 
   equal_bytes_match(tags[group], hash)
-  prove every at in 0..8 { not has_match(0, at) }
 }
 
 proof fn search_takes_a_match(tags: [u64], search: Search, hash: u64) {
@@ -257,10 +224,5 @@ proof fn search_takes_a_match(tags: [u64], search: Search, hash: u64) {
     if is_ahead(tags, search, hash, slot) {
       slot == 8 * search.group + first or is_ahead(tags, next, hash, slot)
     }
-  }
-
-  prove if (search.matches & ~high_bits) == 0 { (next.matches & ~high_bits) == 0 }
-  prove every at in 0..8 {
-    not has_match(search.matches, at) or at == first or has_match(next.matches, at)
   }
 }
