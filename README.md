@@ -73,12 +73,25 @@ To measure your machine, run `stet build bench/loads/main.stet -o tmp/loads`, an
 The grammar may be larger than the smallest possible. In `C D E C C D E C`, for example, the two middle notes become one entry. That is no longer the same as a single `C`, so only `D E` becomes a phrase.
 
 ## What's proved and what's tested
-**Proved:** whatever the hash is, a symbol is only taken for an earlier one if `equal` says that they're the same. Otherwise it's stored as it is, and the symbols that were already stored don't change. The proof is checked for the symbol types and functions that this project uses.
+**Proved,** for any input and any hash, of the code that runs:
+- Expanding gives exactly the input so far, however it was divided between `push` and `extend`. That holds for any mix of `next`, `next_piece` and `skip`, and for `size` and `symbols_left`. A symbol comes back as itself, or as one that `equal` says is the same.
+- The entries of the top level expand to the input, and those of a phrase to what its `expand` gives.
+- No adjacent pair of entries, counts included, occurs twice. Neighbors never have the same item, and a phrase has at least two entries.
+- A phrase's `uses()` is at least 2, and is the sum of the counts of its uses in the stored grammar. That browsing meets each of those uses once is only tested.
+- If every call has the same `equal` and `hash`, a symbol is never stored when an equal one with the same hash already is.
+- Every number that a push stores in a 16-bit or 32-bit grammar fits.
+- A stream of n symbols takes at most n folds of a repeated pair, and 2n searches for a pair, not counting the work of growing the table. How long a search takes is only tested.
 
-**Only tested:** everything about the grammar.
-- Expanding gives exactly the input, however it was divided between calls.
-- Every phrase is used at least twice, no adjacent pair of entries occurs twice, and neighbors never have the same item.
-- Browsing, counting occurrences, reading in pieces and skipping agree with the input.
-- Time is linear. The tests run two million symbols of each of eight shapes, and the three loads above, under a time limit.
+proved.stet states the round trip and the rules about pairs as a user would call them. core/layout.stet is the model behind the proofs.
 
-The tests check the grammar's rules on every string of up to 13 symbols from two letters and up to 8 from three, and on generated input. They also compare it with two plain versions of the algorithm. The package relies on a repeated pair only ever arising at the end of the input, which isn't proved, and those versions don't. Indexes and arithmetic that aren't proved safe are checked at run time.
+**Where the proofs stop:**
+- They're about calls that return. That no call panics or runs forever is only tested. Indexes and arithmetic that aren't proved safe are checked at run time, as are the narrow numbers that reading and the table of symbols use.
+- They're checked for the symbol types that this project uses, and the rules about pairs reach the caller's own symbols only for `Int`. They take it that `equal` and `hash` edit nothing and use no ports.
+
+**Only tested:**
+- `phrases()` lists each phrase once, outermost first, with the right number of occurrences, and `describe` writes them out.
+- The grammar itself is the same however the input is divided, and is the one that two plain versions of the algorithm make.
+- Time is linear. test/work.py counts the work of feeding and of each way of reading, on eight shapes of input at three sizes up to 640,000 symbols, and limits it for each symbol.
+- Long streams work. The tests read grammars back on each side of the 16-bit limits, and test/widest.sh grows one to 64 bits. slow/billions.sh feeds in 4.4 billion symbols, and is run by hand.
+
+The tests also check the grammar's rules on every string of up to 13 symbols from two letters and up to 8 from three, and on generated input.
