@@ -508,7 +508,27 @@ inline fn Grammar.add_phrase(edit self, twin: Twin, end: Int, size: Int) {
     prove @has_phrase(id)
     prove every other in 1..id { @phrases[other].inner.int() == @layout.phrases[other].inner }
     prove every other in 1..id {
-      stands_for(@phrases[other].edge.int(), @layout.phrases[other].edge)
+      stored = @phrases[other].edge.int()
+      stored
+        == if other == twin.right {
+          4 * id + 2
+        } else if other == twin.left {
+          4 * id + 1
+        } else {
+          (old @phrases)[other].edge.int()
+        }
+    }
+
+    prove every other in 1..id {
+      model = @layout.phrases[other].edge
+      model
+        == if other == twin.right {
+          layout.Edge { closes: id }
+        } else if other == twin.left {
+          layout.Edge { opens: id }
+        } else {
+          (old @layout).phrases[other].edge
+        }
     }
 
     prove every other in 1..id { @has_phrase(other) }
