@@ -188,6 +188,20 @@ test "a symbol that isn't equal to itself comes back each time" {
   expect summary.expand().map(x => x.is_nan()) == [true, false, true]
 }
 
+test "a NaN isn't compared with every earlier one" {
+  readings = List.filled_by(2000, at => if at % 10 == 0 { 0.0 / 0.0 } else { F64(at % 10) })
+  var summary = Summary<F64>.new(), comparisons = 0
+  summary.extend(
+    readings,
+    (a, b) => {
+      comparisons += 1
+      a == b
+    },
+    x => x.bits(),
+  )
+  expect comparisons <= readings.size
+}
+
 test "a loop's grammar stops growing, whatever comes before it" (seed: u32, start: u8, size: u8) {
   input = repetitive_input(seed, 100)
   body = input[Int(start) % 50..][..1 + Int(size) % 30]
