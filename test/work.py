@@ -13,6 +13,8 @@ SHAPE_COUNT = 8
 LIMITS = {
     "push": ("nothing", 1600),
     "extend": ("nothing", 1600),
+    "push_nans": ("nothing", 1600),
+    "extend_nans": ("nothing", 1600),
     "next": ("extend", 600),
     "next_piece": ("extend", 600),
     "skip": ("extend", 450),
@@ -20,7 +22,7 @@ LIMITS = {
 }
 
 line = f"run(each(Job.all), each(Shape.all), each({SIZES}))"
-command = ["stet", "eval", "bench/work.stet", "-v", "--cost", line]
+command = ["stet", "eval", "bench/work.stet", "-v", "--cost", "--for", "5m", line]
 run = subprocess.run(command, stdout=subprocess.PIPE, text=True)
 output = run.stdout
 costs = re.findall(r"cost for \((\w+), (\w+), (\d+)\): (\d+) units", output)
