@@ -15,7 +15,8 @@
 ## Other rules
 - A pair only repeats if its counts do too, so `a^2 b` and `a b` don't share a phrase.
 - A phrase has at least two entries. A run of one symbol is just an entry with a count.
-- A hash that gives equal symbols different values may miss repeats, but the expansion is still exact. So is that of a symbol that isn't equal to itself, such as NaN.
+- A hash that gives equal symbols different values may miss repeats, but the expansion is still exact.
+- A symbol that isn't equal to itself, such as NaN, is taken to equal nothing. Each copy is stored and comes back, in linear time, but is never part of a run or a phrase. To tell, each new symbol is compared with itself once.
 - Reading or skipping past the end of an expansion stops at the end, and isn't an error.
 - A phrase's occurrences count only the places where the grammar uses it, and not every place where its symbols appear.
 - The numbers in `describe` are positions in `phrases()`, counted from 1, and aren't ids.

@@ -53,6 +53,7 @@ demo/main.stet summarises a call trace and a melody. Build it with `stet build d
 
 - A symbol can be of any type that can be copied. Each distinct one is stored once.
 - Pass the same `equal` and `hash` on every call, and give equal symbols equal hashes. The hash needn't look random, so an integer can be its own. If someone hostile chooses the input, use a hash with a secret key, such as siphash.
+- Under `==`, each NaN is a new symbol, and -0.0 is the same as 0.0. To fold NaNs and get floats back bit for bit, compare and hash their `bits()`.
 - Phrases, entries and expansions borrow the summary, so the compiler won't let you use one after a push. To carry on reading later, call `expand()` again and `skip` what you've read. That takes a step for each entry that it passes.
 - Phrases can nest thousands deep in a long stream. The package never recurses, and `phrases()` lets you visit them all without recursing.
 
@@ -78,7 +79,7 @@ The grammar may be larger than the smallest possible. In `C D E C C D E C`, for 
 - The entries of the top level expand to the input, and those of a phrase to what its `expand` gives.
 - No adjacent pair of entries, counts included, occurs twice. Neighbors never have the same item, and a phrase has at least two entries.
 - A phrase's `uses()` is at least 2, and is the sum of the counts of its uses in the stored grammar. That browsing meets each of those uses once is only tested.
-- If every call has the same `equal` and `hash`, a symbol is never stored when an equal one with the same hash already is.
+- If every call has the same `equal` and `hash`, a symbol is never stored when an equal one with the same hash already is, provided that one is equal to itself.
 - Every number that a push stores in a 16-bit or 32-bit grammar fits.
 - A stream of n symbols takes at most n folds of a repeated pair, and 2n searches for a pair, not counting the work of growing the table. How long a search takes is only tested.
 

@@ -33,7 +33,8 @@ pub spec fn Summary.has_added(self, earlier: [T], symbols: [T], equal: fn(T, T) 
     }
 }
 
-// Whether no two of the symbols that it keeps are equal and have the same hash.
+// Whether no two of the symbols that it keeps are equal and have the same hash, leaving aside any
+// that isn't equal to itself.
 pub spec fn Summary.keeps_each_once(self, equal: fn(T, T) -> Bool, hash: fn(T) -> u64) -> Bool {
   @alphabet.has_each_once(equal, hash)
 }

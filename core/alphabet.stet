@@ -7,7 +7,7 @@ import ./index { Index }
 pub type Alphabet<T: Copy> { pub readonly symbols: List<T>, ids: Index }
   claim @ids.hashes.size == @symbols.size
 
-// The hash that each symbol came with.
+// The hash that each symbol is filed under.
 pub spec fn Alphabet.hashes(self) -> [u64] {
   claim result.size == @symbols.size
 
@@ -34,10 +34,11 @@ pub spec fn spelled<T: Exact>(symbols: [T], ids: [Int]) -> [T] {
   }
 }
 
-// Whether each symbol came with its own hash, and is unequal to the earlier ones that have that.
+// Whether each symbol that's equal to itself is filed under its own hash, and none is equal to an
+// earlier one that's filed under its hash.
 pub spec fn Alphabet.has_each_once(self, equal: fn(T, T) -> Bool, hash: fn(T) -> u64) -> Bool {
   every id, symbol in @symbols {
-    @hashes()[id] == hash(symbol) and every earlier in 0..id {
+    (@hashes()[id] == hash(symbol) or not equal(symbol, symbol)) and every earlier in 0..id {
       @hashes()[earlier] != hash(symbol) or not equal(@symbols[earlier], symbol)
     }
   }
@@ -61,17 +62,23 @@ pub inline fn Alphabet.intern(edit self, symbol: T, hash: u64, equal: fn(T, T) -
     identical(@symbols, old @symbols + [symbol])
   }
 
-  // A symbol is only new if none that came with the same hash is equal to it.
-  claim @hashes() == (old self).hashes() + if result < old @symbols.size { [] } else { [hash] }
+  // A symbol is only new if none that's filed under its hash is equal to it.
+  claim every id, known in (old self).hashes() { @hashes().get(id) == known }
+  claim if result == old @symbols.size and equal(symbol, symbol) { @hashes()[result] == hash }
   claim every id, known in old @symbols {
     if (old self).hashes()[id] == hash and equal(known, symbol) { result < old @symbols.size }
   }
 
   if @ids.find(hash, id => equal(@symbols[id], symbol)) is some(id) { return id }
-  @ids.add(hash)
+
+  // A symbol such as NaN is new every time. Under its own hash, each copy would lengthen the search
+  // for the next, so they're scattered.
+  @ids.add(if equal(symbol, symbol) { hash } else { scattered(hash, @symbols.size) })
   @symbols.push(symbol)
   @symbols.size - 1
 }
+
+fn scattered(hash: u64, id: Size) -> u64 { hash +% u64(id + 1) *% 0x9e37_79b9_7f4a_7c15 }
 
 // Interns each symbol, and writes down its id. `_hash` is what gave the hashes, for the claims.
 pub inline fn Alphabet.intern_all(

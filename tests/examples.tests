@@ -69,5 +69,6 @@ test "each symbol is hashed once, and only compared with those that have its has
     )
   }
 
-  expect hashes == 1000 and comparisons == 700
+  // Each of the 300 new symbols is compared with itself.
+  expect hashes == 1000 and comparisons == 700 + 300
 }
