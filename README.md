@@ -69,7 +69,7 @@ These times are from a 2.5 GHz Xeon. Each load is fed in, has its phrases listed
 - Input that hardly repeats needs about 20 bytes a symbol, and about 25 more for each distinct one, besides the symbol itself. The first figure doubles once a grammar has some 67 million entries or its input 2 billion symbols. A steady loop needs no more memory as it runs, and even an empty summary takes about 2.5 KB.
 - On long input that hardly repeats, `extend` is much faster than `push`, because it can fetch memory ahead. `next_piece` is likewise faster than `next`.
 
-To measure your machine, run `stet build bench/loads/main.stet -o tmp/loads`, and then `tmp/loads trace`, `words` or `melodies`. bench/main.stet times eight other shapes of input, and takes the number of symbols as its argument.
+To measure your machine, run `stet build bench/loads/main.stet -o tmp/loads`, and then `tmp/loads trace`, `words` or `melodies`. bench/main.stet times ten other shapes of input, and takes the number of symbols as its argument.
 
 The grammar may be larger than the smallest possible. In `C D E C C D E C`, for example, the two middle notes become one entry. That is no longer the same as a single `C`, so only `D E` becomes a phrase.
 
@@ -92,7 +92,7 @@ proved.stet states the round trip and the rules about pairs as a user would call
 **Only tested:**
 - `phrases()` lists each phrase once, outermost first, with the right number of occurrences, and `describe` writes them out.
 - The grammar itself is the same however the input is divided, and is the one that two plain versions of the algorithm make.
-- Time is linear. test/work.py counts the work of feeding and of each way of reading, on eight shapes of input at three sizes up to 640,000 symbols, and limits it for each symbol.
+- Time is linear. test/work.py counts the work of feeding and of each way of reading, on ten shapes of input at three sizes up to 640,000 symbols, and limits it for each symbol. One shape is an attack on the table of pairs by someone who doesn't know the hash's key.
 - Long streams work. The tests read grammars back on each side of the 16-bit limits, and test/widest.sh grows one to 64 bits. slow/billions.sh feeds in 4.4 billion symbols, and is run by hand.
 
 The tests also check the grammar's rules on every string of up to 13 symbols from two letters and up to 8 from three, and on generated input.

@@ -1,6 +1,8 @@
 // Streams that are hard for the package in different ways.
 
 import random
+import ../core/grammar { symbol_item }
+import ../core/pairs { seeded_hash }
 
 pub type Shape =
   | one_run
@@ -11,6 +13,8 @@ pub type Shape =
   | random_bytes
   | all_different
   | broken_pairs
+  | uneven_runs
+  | crowded_pairs
 
 pub fn stream(shape: Shape, size: Size) -> List<u64> {
   var rng = random.new(1), symbols = List<u64>()
@@ -35,6 +39,9 @@ pub fn stream(shape: Shape, size: Size) -> List<u64> {
         fresh = u64(symbols.size) + 2
         symbols.extend([fresh, 0, 1, fresh + 1, fresh, 0, fresh + 2])
       }
+      // Thousands of pairs differ only in their counts.
+      :uneven_runs => for symbol in 0..2 { symbols.grow_by(1 + rng.below(60), u64(symbol)) }
+      :crowded_pairs => symbols.push(crowding_symbol(symbols, edit rng))
     }
   }
 
@@ -45,4 +52,19 @@ pub fn stream(shape: Shape, size: Size) -> List<u64> {
 // One step of the Fibonacci word, which repeats at every scale but never settles into a loop.
 fn grown(symbol: u64) -> List<u64> {
   if symbol == 0 { [0, 1] } else { [0] }
+}
+
+// Adding this to an id stands in for a keyed hash, since each symbol is its own hash.
+const secret: u64 = 0x5851_f42d_4c95_7f2d
+const crowd_size = 4096
+
+// An attacker knows the ids, and picks pairs that would all start in a sixteenth of the table if it
+// had no seed. They're harmless as long as the table is seeded from the caller's hash.
+fn crowding_symbol(earlier: [u64], edit rng: random.Rng) -> u64 {
+  if earlier.size < crowd_size { return secret + u64(earlier.size) }
+  left = symbol_item(Size(earlier[earlier.size - 1] - secret))
+  loop {
+    id = rng.below(crowd_size)
+    if (seeded_hash(0, left, 1, symbol_item(id), 1) & 0xf00) == 0 { return secret + u64(id) }
+  }
 }

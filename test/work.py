@@ -6,7 +6,7 @@ import subprocess
 import sys
 
 SIZES = [2_500, 40_000, 640_000]
-SHAPE_COUNT = 8
+SHAPE_COUNT = 10
 
 # For each job, the one that it's measured from, and the most units that it may take for a symbol.
 # The worst shapes now take about three quarters of that.
