@@ -4,7 +4,18 @@ import sequitur { Summary }
 import ./shapes { Shape, stream }
 
 // Every job first makes the input, and those that read a summary first do what `extend` does.
-pub type Job = nothing | push | extend | push_nans | extend_nans | next | next_piece | skip | browse
+pub type Job =
+  | nothing
+  | push
+  | extend
+  | push_nans
+  | extend_nans
+  | next
+  | next_piece
+  | skip
+  | skip_far
+  | browse
+  | describe
 
 pub fn run(job: Job, shape: Shape, size: Size) -> Int {
   input = stream(shape, size)
@@ -23,6 +34,13 @@ pub fn run(job: Job, shape: Shape, size: Size) -> Int {
     :next => while expansion.next() is not none {}
     :next_piece => while not expansion.next_piece(100).is_empty() {}
     :skip => while expansion.symbols_left() > 0 { expansion.skip(7) }
+    // The fewer entries there are to pass, the more often it skips, so the total stays linear only
+    // if a skip takes a step for each entry.
+    :skip_far => for _ in 0..size / summary.entries().count() {
+      expansion = summary.expand()
+      expansion.skip(size)
+    }
+    :describe => return summary.describe(_ => "x").size
     :browse => {
       return summary.entries().count()
         + summary.phrases().sum(each => each.phrase.entries().count())

@@ -18,7 +18,9 @@ LIMITS = {
     "next": ("extend", 600),
     "next_piece": ("extend", 600),
     "skip": ("extend", 450),
+    "skip_far": ("extend", 600),
     "browse": ("extend", 750),
+    "describe": ("extend", 850),
 }
 
 line = f"run(each(Job.all), each(Shape.all), each({SIZES}))"
