@@ -72,3 +72,18 @@ test "each symbol is hashed once, and only compared with those that have its has
   // Each of the 300 new symbols is compared with itself.
   expect hashes == 1000 and comparisons == 700 + 300
 }
+
+test "a long batch hashes each symbol once, and keeps the first of those that are equal" {
+  input = List.filled_by(30_000, at => at)
+  var summary = Summary<Int>.new(), hashed = List<Int>()
+  summary.extend(
+    input,
+    (a, b) => a % 300 == b % 300,
+    symbol => {
+      hashed.push(symbol)
+      u64(symbol % 100)
+    },
+  )
+  expect hashed == input
+  expect summary.expand().list() == input.map(symbol => symbol % 300)
+}

@@ -64,6 +64,16 @@ test "symbols that own their data come back whole" {
   expect expansion.next() == "read"
 }
 
+test "a symbol that's none doesn't end the expansion" {
+  melody: List<Int?> = List.filled_by(40, at => if at % 3 == 0 { none } else { at % 4 })
+  var summary = Summary<Int?>.new()
+  summary.extend(melody, (a, b) => a == b, note => u64(note else 9))
+  expect summary.expand().list() == melody
+
+  var expansion = summary.expand()
+  expect expansion.next_piece(5) == melody[..5] and expansion.next_piece(99) == melody[5..]
+}
+
 test "pieces of any size agree with a long input" {
   set_time_limit(120s)
   input = repetitive_input(u32(each(0..3)), 40_000)

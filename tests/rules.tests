@@ -1,6 +1,7 @@
 // Checks the rules in NOTES.md through the public interface, without trusting any size or number of
 // uses that the package keeps.
 
+import random
 import sequitur { Entries, Summary }
 import ./helpers { hash_char, repetitive_input, same_char, summarize }
 
@@ -127,6 +128,24 @@ test "large batches give the same grammar as single pushes" {
   for symbol in input { pushed.push(symbol, same_char, hash_char) }
   for batch in input.chunks(size) { extended.extend(batch, same_char, hash_char) }
   expect plain_grammar(pushed) == plain_grammar(extended)
+}
+
+test "batches of any size agree with pushes, in a grammar that's large enough to look ahead in" {
+  set_time_limit(120s)
+  var rng = random.new(1)
+  input = List.filled_by(90_000, _ => Char(256 + rng.below(400)))
+  var extended = summarize(input[..70_000])
+  expect extended.entries().count() > 50_000
+
+  var pushed = copy extended
+  for size in List.filled_by(150, at => at) + [1023, 1024, 1025, 2049] {
+    batch = input[extended.size()..][..size]
+    extended.extend(batch, same_char, hash_char)
+    for symbol in batch { pushed.push(symbol, same_char, hash_char) }
+  }
+
+  expect plain_grammar(extended) == plain_grammar(pushed)
+  expect_rules(extended, input[..extended.size()])
 }
 
 fn PlainGrammar.count_occurrences(self, entries: [PlainEntry], edit counts: Map<Int, Int>) {
