@@ -2,6 +2,8 @@
 
 ## Open questions
 - **What does "exactly the input" mean if the caller's equality is loose,** as when it ignores case? Equal symbols are taken to be the same symbol. The first one to arrive is kept, and stands for the later ones in every expansion.
+- **Should reading between pushes be linear too?** A reader has to start again after a push, and skip what it has read. Doing that every 100 symbols of noise takes 0.5 s for 100,000 symbols, and about a minute for 800,000. The alternative is to keep an index of positions, which costs every user some memory and some time on each push.
+- **Does a "well-behaved hash" have to be keyed, if someone hostile chooses the input?** It's taken to. An attacker who knows the hash can make pairs collide, even if no two symbols do. The alternative is a random seed, which needs the Random port or another argument to `new`.
 
 ## Rules that must always hold
 1. I get back exactly what I fed in, at any point in the stream.

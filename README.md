@@ -54,7 +54,7 @@ demo/main.stet summarises a call trace and a melody. Build it with `stet build d
 - A symbol can be of any type that can be copied. Each distinct one is stored once.
 - Pass the same `equal` and `hash` on every call, and give equal symbols equal hashes. The hash needn't look random, so an integer can be its own. If someone hostile chooses the input, use a hash with a secret key, such as siphash.
 - Under `==`, each NaN is a new symbol, and -0.0 is the same as 0.0. To fold NaNs and get floats back bit for bit, compare and hash their `bits()`.
-- Phrases, entries and expansions borrow the summary, so the compiler won't let you use one after a push. To carry on reading later, call `expand()` again and `skip` what you've read. That takes a step for each entry that it passes.
+- Phrases, entries and expansions borrow the summary, so the compiler won't let you use one after a push. To carry on reading later, call `expand()` again and `skip` what you've read. That takes a step for each entry that it passes, from the start. So if the input hardly repeats, doing it after every few pushes takes quadratic time.
 - Phrases can nest thousands deep in a long stream. The package never recurses, and `phrases()` lets you visit them all without recursing.
 
 ## Time and memory
@@ -66,7 +66,7 @@ These times are from a 2.5 GHz Xeon. Each load is fed in, has its phrases listed
 | 10 million words, in batches of 1,000 | 1.4 s | 0.4 s | 220 MB |
 | 100,000 melodies of 200 notes, with a summary each | 0.8 s | 0.4 s | 280 MB if all are kept |
 
-- Input that hardly repeats needs about 20 bytes a symbol, and about 25 more for each distinct one, besides the symbol itself. The first figure doubles once a grammar has some 67 million entries or its input 2 billion symbols. A steady loop needs no more memory as it runs, and even an empty summary takes about 2.5 KB.
+- Input that hardly repeats needs about 20 bytes a symbol, and about 25 more for each distinct one, besides the symbol itself. The first figure doubles once a grammar has some 67 million entries or its input 2 billion symbols. The grammar is copied at that point, which briefly takes three times the memory. A steady loop needs no more memory as it runs, and even an empty summary takes about 2.5 KB.
 - On long input that hardly repeats, `extend` is much faster than `push`, because it can fetch memory ahead. `next_piece` is likewise faster than `next`.
 
 To measure your machine, run `stet build bench/loads/main.stet -o tmp/loads`, and then `tmp/loads trace`, `words` or `melodies`. bench/main.stet times ten other shapes of input, and takes the number of symbols as its argument.
@@ -81,18 +81,18 @@ The grammar may be larger than the smallest possible. In `C D E C C D E C`, for 
 - A phrase's `uses()` is at least 2, and is the sum of the counts of its uses in the stored grammar. That browsing meets each of those uses once is only tested.
 - If every call has the same `equal` and `hash`, a symbol is never stored when an equal one with the same hash already is, provided that one is equal to itself.
 - Every number that a push stores in a 16-bit or 32-bit grammar fits.
-- A stream of n symbols takes at most n folds of a repeated pair, and 2n searches for a pair, not counting the work of growing the table. How long a search takes is only tested.
+- A stream of n symbols takes at most n folds of a repeated pair, and 2n searches of the table of pairs, not counting the work of growing or widening it. How long a search takes is only tested.
 
 proved.stet states the round trip and the rules about pairs as a user would call them. core/layout.stet is the model behind the proofs.
 
 **Where the proofs stop:**
 - They're about calls that return. That no call panics or runs forever is only tested. Indexes and arithmetic that aren't proved safe are checked at run time, as are the narrow numbers that reading and the table of symbols use.
-- They're checked for the symbol types that this project uses, and the rules about pairs reach the caller's own symbols only for `Int`. They take it that `equal` and `hash` edit nothing and use no ports.
+- They're checked for the symbol types that this project uses, and the rules about pairs reach the caller's own symbols only for `Int`, compared by `==` and with the same hash on every call. They take it that `equal` and `hash` edit nothing and use no ports.
 
 **Only tested:**
 - `phrases()` lists each phrase once, outermost first, with the right number of occurrences, and `describe` writes them out.
 - The grammar itself is the same however the input is divided, and is the one that two plain versions of the algorithm make.
-- Time is linear. test/work.py counts the work of feeding and of each way of reading, on ten shapes of input at three sizes up to 640,000 symbols, and limits it for each symbol. One shape is an attack on the table of pairs by someone who doesn't know the hash's key.
+- Time is linear, and a skip takes a step for each entry. test/work.py counts the work of feeding and of each way of reading, on ten shapes of input at three sizes up to 640,000 symbols, and limits it for each symbol. One shape is an attack on the table of pairs by someone who doesn't know the hash's key.
 - Long streams work. The tests read grammars back on each side of the 16-bit limits, and test/widest.sh grows one to 64 bits. slow/billions.sh feeds in 4.4 billion symbols, and is run by hand.
 
 The tests also check the grammar's rules on every string of up to 13 symbols from two letters and up to 8 from three, and on generated input.
