@@ -2,13 +2,19 @@
 
 pub module
 
+part sequitur/locator
+
 import ./core/alphabet { Alphabet, spelled }
 import ./core/cursor { Cursor }
 import ./core/grammar { PhraseId, Range, id_of, is_phrase, phrase_item, top }
 import ./core/layout
+import ./core/offsets { Offsets }
 import ./core/store { Store }
 
 const block_size = 1024
+
+// The number of symbols that come before one in the input.
+pub type Position = Int where it >= 0
 
 // A grammar of the phrases that repeat among the symbols that have been pushed so far.
 pub type Summary<T: Copy> { alphabet: Alphabet<T>, grammar: Store }

@@ -7,6 +7,7 @@ part cursor/position
 
 import ./grammar { Grammar, Item, Range, id_of, is_phrase }
 import ./layout { Layout, copies }
+import ./offsets { Offsets }
 import ./word { Word }
 
 // The item of a range's current cell, and how many of its copies haven't been started.
@@ -112,6 +113,32 @@ pub fn Cursor.skip(edit self, grammar: Grammar<any Word>, count: Size) {
       @frame.copies_left -= passed
       distance -= passed * size
     }
+  }
+}
+
+// Does what `skip` does, for a cursor that hasn't moved yet, with a binary search in each phrase
+// that it stops in.
+pub fn Cursor.seek(edit self, grammar: Grammar<any Word>, offsets: Offsets, count: Int) {
+  if count >= @symbols_left {
+    @frame.range.at = @frame.range.end
+    @symbols_left = 0
+    return
+  }
+
+  var distance = count
+  @symbols_left -= distance
+  loop {
+    at = offsets.cell_at(@frame.range, distance)
+    distance -= offsets.between(@frame.range.at, at)
+    @frame.range.at = at
+    @start_cell(grammar)
+
+    size = grammar.size_of(@frame.item)
+    passed = distance / size
+    @frame.copies_left -= passed
+    distance -= passed * size
+    if distance == 0 { return }
+    @enter(grammar)
   }
 }
 

@@ -5,6 +5,7 @@ import ./census
 import ./cursor { Cursor }
 import ./grammar { Grammar, Item, PhraseId, Range, phrase_item, top }
 import ./layout { Layout }
+import ./offsets { Offsets }
 import ./word { Word }
 
 type AnyGrammar = small(Grammar<u16>) | medium(Grammar<u32>) | large(Grammar<Int>)
@@ -166,6 +167,26 @@ pub fn Store.cursor_for(self, phrase: PhraseId) -> Cursor {
   range = @range_of(phrase)
   size = if phrase == top { @size() } else { @size_of(phrase_item(phrase)) }
   Cursor.new(range, size, proof_only(@layout()))
+}
+
+pub fn Store.offsets(self) -> Offsets {
+  match @grammar {
+    :small(grammar) => Offsets.new(grammar)
+    :medium(grammar) => Offsets.new(grammar)
+    :large(grammar) => Offsets.new(grammar)
+  }
+}
+
+// A cursor at a position in the input, or at its end.
+pub fn Store.cursor_at(self, offsets: Offsets, position: Int) -> Cursor {
+  var cursor = @cursor_for(top)
+  match @grammar {
+    :small(grammar) => cursor.seek(grammar, offsets, position)
+    :medium(grammar) => cursor.seek(grammar, offsets, position)
+    :large(grammar) => cursor.seek(grammar, offsets, position)
+  }
+
+  cursor
 }
 
 pub inline fn Store.next_symbol(self, edit cursor: Cursor) -> Int? {
