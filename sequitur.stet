@@ -9,6 +9,7 @@ import ./core/cursor { Cursor }
 import ./core/grammar { PhraseId, Range, id_of, is_phrase, phrase_item, top }
 import ./core/layout
 import ./core/offsets { Offsets }
+import ./core/outline { Outline }
 import ./core/store { Store }
 
 const block_size = 1024
@@ -286,13 +287,15 @@ pub Entries<T> is Iterator {
     }
 
     (code, count) = try @summary.grammar.next_entry(edit @range)
-    item: Item<T> = if is_phrase(code) {
-      :phrase(Phrase { summary: @summary, id: id_of(code) })
-    } else {
-      :symbol(@summary.alphabet.symbols[id_of(code)])
-    }
+    Entry { item: @summary.item_of(code), count }
+  }
+}
 
-    Entry { item, count }
+inline fn Summary.item_of(self, code: Int) -> Item<T> {
+  if is_phrase(code) {
+    :phrase(Phrase { summary: self, id: id_of(code) })
+  } else {
+    :symbol(@alphabet.symbols[id_of(code)])
   }
 }
 

@@ -6,6 +6,7 @@ import ./cursor { Cursor }
 import ./grammar { Grammar, Item, PhraseId, Range, phrase_item, top }
 import ./layout { Layout }
 import ./offsets { Offsets }
+import ./outline { Outline }
 import ./word { Word }
 
 type AnyGrammar = small(Grammar<u16>) | medium(Grammar<u32>) | large(Grammar<Int>)
@@ -174,6 +175,14 @@ pub fn Store.offsets(self) -> Offsets {
     :small(grammar) => Offsets.new(grammar)
     :medium(grammar) => Offsets.new(grammar)
     :large(grammar) => Offsets.new(grammar)
+  }
+}
+
+pub fn Store.outline(self) -> Outline {
+  match @grammar {
+    :small(grammar) => Outline.new(grammar)
+    :medium(grammar) => Outline.new(grammar)
+    :large(grammar) => Outline.new(grammar)
   }
 }
 

@@ -27,6 +27,27 @@ pub fn nested(entries: Entries<Char>) -> Text {
   parts.join("")
 }
 
+// The demo's trace of 50,402 calls.
+pub fn demo_trace() -> Summary<Str> {
+  var calls = Summary<Str>.new()
+  calls.push("start", same_word, hash_word)
+  for _ in 0..200 {
+    calls.push("open", same_word, hash_word)
+    for _ in 0..50 {
+      calls.extend(["read", "parse", "parse", "parse", "write"], same_word, hash_word)
+    }
+
+    calls.push("close", same_word, hash_word)
+  }
+
+  calls.push("exit", same_word, hash_word)
+  calls
+}
+
+pub fn same_word(a: Str, b: Str) -> Bool { a == b }
+
+pub fn hash_word(word: Str) -> u64 { u64(word.size) }
+
 // Makes input that's rich in runs, loops and near repeats, by copying stretches of itself.
 pub fn repetitive_input(seed: u32, size: Size) -> List<Char> {
   var rng = random.new(seed), input = List<Char>()
