@@ -3,11 +3,14 @@
 pub module
 
 part sequitur/locator
+part sequitur/places
 
 import ./core/alphabet { Alphabet, spelled }
+import ./core/copies { find_copies }
 import ./core/cursor { Cursor }
 import ./core/grammar { PhraseId, Range, id_of, is_phrase, phrase_item, top }
 import ./core/layout
+import ./core/marks { Group, Marks, Walk }
 import ./core/offsets { Offsets }
 import ./core/outline { Outline }
 import ./core/store { Store }

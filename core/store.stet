@@ -160,6 +160,14 @@ pub fn Store.list_phrases<R>(self, report: fn(PhraseId, Int) -> R) -> List<R> {
   }
 }
 
+// Every phrase, each after all those that it uses, and then the top level.
+pub fn Store.innermost_first(self) -> List<PhraseId> {
+  var order = @list_phrases((id, _) => id)
+  order.reverse()
+  order.push(top)
+  order
+}
+
 // A cursor at the start of a phrase, or of the whole input.
 pub fn Store.cursor_for(self, phrase: PhraseId) -> Cursor {
   claim 0 <= phrase < @layout().phrases.size, result.fits(@layout())

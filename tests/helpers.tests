@@ -1,5 +1,5 @@
 import random
-import sequitur { Entries, Summary }
+import sequitur { Entries, Places, Summary }
 
 pub fn same_char(a: Char, b: Char) -> Bool { a == b }
 
@@ -65,4 +65,12 @@ pub fn repetitive_input(seed: u32, size: Size) -> List<Char> {
 
   input.truncate(size)
   input
+}
+
+// Checks the count, and the positions from every start.
+pub fn expect_places<T: Copy>(places: Places<T>, expected: [Int], input_size: Int) {
+  expect places.count() == expected.size and places.positions().list() == expected
+  for start in 1..=input_size + 1 {
+    expect places.positions(start).list() == expected.filter(position => position >= start)
+  }
 }
