@@ -78,6 +78,12 @@ pub inline fn Alphabet.intern(edit self, symbol: T, hash: u64, equal: fn(T, T) -
   @symbols.size - 1
 }
 
+// The id of the symbol that's equal to this one, if there is one under its hash.
+pub fn Alphabet.find(self, symbol: T, hash: u64, equal: fn(T, T) -> Bool) -> Int? {
+  if not equal(symbol, symbol) { return none }
+  @ids.find(hash, id => equal(@symbols[id], symbol))
+}
+
 fn scattered(hash: u64, id: Size) -> u64 { hash +% u64(id + 1) *% 0x9e37_79b9_7f4a_7c15 }
 
 // Interns each symbol, and writes down its id. `_hash` is what gave the hashes, for the claims.

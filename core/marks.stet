@@ -34,6 +34,19 @@ pub inline fn Marks.add(edit self, group: Group, shift: Int, step: Int, copies: 
   }
 }
 
+// Adds one position. Those that are evenly spaced share a mark, unless it's before `first_mark`.
+pub fn Marks.add_position(edit self, position: Int, first_mark: Int) {
+  if edit @list[first_mark..].last() is some(mark) and mark.group == origin {
+    if mark.copies == 1 { mark.step = position - mark.shift }
+    if position == mark.last() + mark.step {
+      mark.copies += 1
+      return
+    }
+  }
+
+  @add(origin, position, 1, 1)
+}
+
 // Groups the marks that have been added since there were `start` of them.
 pub fn Marks.group_since(self, start: Int) -> Group {
   if start == @list.size { return no_positions }
