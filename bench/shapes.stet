@@ -9,6 +9,7 @@ pub type Shape =
   | nested_loops
   | fibonacci
   | growing_prefixes
+  | spaced_prefixes
   | coin_flips
   | random_bytes
   | all_different
@@ -29,6 +30,12 @@ pub fn stream(shape: Shape, size: Size) -> List<u64> {
       // Each prefix is a phrase inside the next, so these nest thousands deep.
       :growing_prefixes => for symbol in 0..=(2 * symbols.size).isqrt() + 1 {
         symbols.push(u64(symbol))
+      }
+      // So do these, and a match that starts in the run before one has to look at how it opens.
+      :spaced_prefixes => {
+        length = symbols.size.isqrt() + 1
+        symbols.grow_by(length, 0)
+        for symbol in 1..=length { symbols.push(u64(symbol)) }
       }
       :coin_flips => symbols.push(u64(rng.below(2)))
       :random_bytes => symbols.push(u64(rng.below(256)))

@@ -6,7 +6,7 @@ import subprocess
 import sys
 
 SIZES = [2_500, 40_000, 640_000]
-SHAPE_COUNT = 10
+SHAPE_COUNT = 11
 
 # For each job, the one that it's measured from, and the most units that it may take for a symbol.
 # The worst shapes now take about three quarters of that.
@@ -23,23 +23,56 @@ LIMITS = {
     "describe": ("extend", 850),
 }
 
-line = f"run(each(Job.all), each(Shape.all), each({SIZES}))"
-command = ["stet", "eval", "bench/work.stet", "-v", "--cost", "--for", "5m", line]
-run = subprocess.run(command, stdout=subprocess.PIPE, text=True)
-output = run.stdout
-costs = re.findall(r"cost for \((\w+), (\w+), (\d+)\): (\d+) units", output)
-work = {(job, shape, int(size)): int(units) for job, shape, size, units in costs}
-if len(work) != (len(LIMITS) + 1) * SHAPE_COUNT * len(SIZES) or run.returncode != 0:
-    sys.exit(f"{output}\nA job panicked, or took so much work that it was stopped.")
+# The same for each question, whose work is divided by the number that `ask` returns.
+QUESTION_LIMITS = {
+    "search": ("nothing", 1900),
+    "long_search": ("nothing", 1000),
+    "every_position": ("nothing", 950),
+    "places": ("nothing", 1100),
+    "locator": ("nothing", 550),
+    "covering": ("locator", 950),
+    "expand_from": ("covering", 600),
+}
 
-is_over = False
-for job, (base, limit) in LIMITS.items():
-    most, shape, size = max(
-        ((units - work[base, shape, size]) // size, shape, size)
-        for (name, shape, size), units in work.items()
-        if name == job
-    )
-    print(f"{job}: {most} units a symbol of {limit} allowed, on {size} symbols of {shape}")
-    is_over |= most > limit
+CALL = r"\((\w+), (\w+), (\d+)\)"
 
-sys.exit(int(is_over))
+
+# Returns the work and the result of each call, by its job, shape and size.
+def measure(file, function, kind, job_count):
+    line = f"{function}(each({kind}.all), each(Shape.all), each({SIZES}))"
+    command = ["stet", "eval", file, "-v", "--cost", "--for", "5m", line]
+    run = subprocess.run(command, stdout=subprocess.PIPE, text=True)
+    output = run.stdout
+    costs = re.findall(rf"cost for {CALL}: (\d+) units", output)
+    work = {(job, shape, int(size)): int(units) for job, shape, size, units in costs}
+    if len(work) != job_count * SHAPE_COUNT * len(SIZES) or run.returncode != 0:
+        sys.exit(f"{output}\nA job panicked, or took so much work that it was stopped.")
+
+    # Calls that have the same result share a line.
+    results = {
+        (job, shape, int(size)): int(result)
+        for calls, result in re.findall(r"(.*) => (\d+)", output)
+        for job, shape, size in re.findall(CALL, calls)
+    }
+    return work, results
+
+
+def is_within(limits, work, divisors, per):
+    is_over = False
+    for job, (base, limit) in limits.items():
+        most, shape, size = max(
+            ((units - work[base, shape, size]) // divisors[name, shape, size], shape, size)
+            for (name, shape, size), units in work.items()
+            if name == job
+        )
+        print(f"{job}: {most} units {per} of {limit} allowed, on {size} symbols of {shape}")
+        is_over |= most > limit
+
+    return not is_over
+
+
+work, _ = measure("bench/work.stet", "run", "Job", len(LIMITS) + 1)
+jobs_pass = is_within(LIMITS, work, {call: call[2] for call in work}, "a symbol")
+work, results = measure("bench/questions.stet", "ask", "Question", len(QUESTION_LIMITS) + 1)
+questions_pass = is_within(QUESTION_LIMITS, work, results, "each")
+sys.exit(int(not (jobs_pass and questions_pass)))
