@@ -1,8 +1,8 @@
 #!/bin/sh
-# Grows a grammar past the 67,108,864 cells that 32 bits allow, and reads it back. This needs about
-# 4 GB of memory.
+# Grows a grammar past the 67,108,864 cells that 32 bits allow, reads it back and asks about it. This
+# needs about 4 GB of memory.
 set -e
 stet build bench/huge/main.stet -o tmp/widest
 answer=$(tmp/widest noise 70)
-expected="noise: 68901456 entries at the top, checks [true, true, true]"
+expected="noise: 68901456 entries at the top, checks [true, true, true, true]"
 [ "$answer" = "$expected" ] || { echo "$answer, but expected $expected"; exit 1; }

@@ -60,6 +60,24 @@ fn own_symbols(take entries: Entries<u64>) -> Int {
   total
 }
 
+// The noise repeats no block, so each has one place, and the symbol in the middle has many.
+fn answers_agree(summary: Summary<u64>, stream: Stream) -> Bool {
+  locator = summary.locator()
+  is_located = [0, stream.size - noisy_size - 500, stream.size - block_size].all(start => {
+    block = stream.block(start)
+    locator.expand_from(start).next_piece(block_size) == block
+      and locator.covering(start).last()?.start == start
+      and summary.search(block, (a, b) => a == b, symbol => symbol).positions().list() == [start]
+  })
+
+  middle = stream.size / 2
+  places = summary.search([stream.symbol(middle)], (a, b) => a == b, symbol => symbol)
+  is_located and places.positions(middle).first() == middle and match stream.shape {
+    :run => places.count() == stream.size - 2 * noisy_size
+    :loop_of_eight | :noise => places.count() == places.positions().count()
+  }
+}
+
 fn main() -> u8 {
   args = Env.args()
   size = (args.get(1)?.to_int() else 0) * 1_000_000
@@ -78,6 +96,7 @@ fn main() -> u8 {
     expands_to_input(summary, stream),
     skips_to_input(summary, stream),
     counts_add_up(summary, stream),
+    answers_agree(summary, stream),
   ]
   Console.print("{shape.name}: {summary.entries().count()} entries at the top, checks {checks}")
   if checks.has(false) { 1 } else { 0 }
