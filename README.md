@@ -35,7 +35,33 @@ fn main() {
 }
 ```
 
-demo/main.stet summarises a call trace and a melody. Build it with `stet build demo/main.stet -o tmp/demo`, and run `tmp/demo`.
+To find where things happen, search for a pattern, or ask what covers a position. Positions and copies count from 0. With the summary above:
+
+```stet
+// 4 times, and from position 3 on at [7, 9]
+places = summary.search("aba".char_list(), same, hash)
+Console.print("{places.count()} times, and from position 3 on at {places.positions(3).list()}")
+
+// Make one locator after feeding, and ask it about any number of positions.
+locator = summary.locator()
+
+// copy 1 of 2 of abababc, from 7
+// copy 2 of 3 of ab, from 11
+// copy 0 of 1 of a, from 11
+for cover in locator.covering(11) {
+  symbols: Text = match cover.item {
+    :symbol(symbol) => "{symbol}"
+    :phrase(phrase) => phrase.expand().map(symbol => "{symbol}").join("")
+  }
+
+  Console.print("copy {cover.copy_number} of {cover.count} of {symbols}, from {cover.start}")
+}
+
+// abc
+Console.print(locator.expand_from(11).map(symbol => "{symbol}").join(""))
+```
+
+demo/main.stet summarises a call trace and a melody, and asks about them. Build it with `stet build demo/main.stet -o tmp/demo`, and run `tmp/demo`.
 
 ## Calls
 | On a | Call | What it does |
@@ -43,18 +69,26 @@ demo/main.stet summarises a call trace and a melody. Build it with `stet build d
 | Summary | `push(symbol, equal, hash)`, `extend(symbols, equal, hash)` | Adds to the input. |
 | | `phrases()` | Lists every phrase, outermost first, with the number of its occurrences. |
 | | `describe(show)` | Writes out the grammar for people to read. |
+| | `search(pattern, equal, hash)` | Returns the Places of every appearance of some symbols, however the grammar groups them, including those that overlap. |
+| | `locator()` | Returns a Locator, which is an index of positions. |
 | Summary or Phrase | `size()` | The number of symbols that it expands to. |
 | | `entries()` | Goes through its entries. Each has a `count` and an `item`, which is a symbol or a Phrase. |
 | | `expand()` | Returns an Expansion, which goes through its symbols. |
 | Phrase | `uses()` | Adds up the counts of the entries that use it. |
 | | `id()` | Tells it from the other phrases, until the next push. |
+| | `places()` | Returns the Places of the copies that its occurrences count. To find its symbols anywhere, use `search`. |
+| Places | `count()` | Says how many there are, without visiting them. |
+| | `positions(start = 0)` | Goes through where they start, in rising order, from any position. |
+| Locator | `covering(position)` | Lists the entries around a position, from the top level down to the symbol. Each has an `item`, a `count`, the `copy_number` that holds the position, and that copy's `start`. |
+| | `expand_from(position)` | Returns an Expansion of the input from there on. |
 | Expansion | `next()`, `next_piece(limit)`, `list()` | Reads one symbol, several, or all the rest. |
 | | `skip(count)`, `symbols_left()` | Passes over symbols without expanding them, and says how many remain. |
 
 - A symbol can be of any type that can be copied. Each distinct one is stored once.
 - Pass the same `equal` and `hash` on every call, and give equal symbols equal hashes. The hash needn't look random, so an integer can be its own. If someone hostile chooses the input, use a hash with a secret key, such as siphash.
 - Under `==`, each NaN is a new symbol, and -0.0 is the same as 0.0. To fold NaNs and get floats back bit for bit, compare and hash their `bits()`.
-- Phrases, entries and expansions borrow the summary, so the compiler won't let you use one after a push. To carry on reading later, call `expand()` again and `skip` what you've read. That takes a step for each entry that it passes, from the start. So if the input hardly repeats, doing it after every few pushes takes quadratic time.
+- A position at or past the end gives nothing. An empty pattern appears nowhere, and nor does one with a symbol that was never fed or isn't equal to itself.
+- Phrases, entries, expansions, places and locators borrow the summary, so the compiler won't let you use one after a push, and no answer is stale. To ask again, search again or make a new locator. To carry on reading later, call `expand()` again and `skip` what you've read. That takes a step for each entry that it passes, from the start. So if the input hardly repeats, doing it after every few pushes takes quadratic time.
 - Phrases can nest thousands deep in a long stream. The package never recurses, and `phrases()` lets you visit them all without recursing.
 
 ## Time and memory
@@ -69,7 +103,11 @@ These times are from a 2.5 GHz Xeon. Each load is fed in, has its phrases listed
 - Input that hardly repeats needs about 20 bytes a symbol, and about 25 more for each distinct one, besides the symbol itself. The first figure doubles once a grammar has some 67 million entries or its input 2 billion symbols. The grammar is copied at that point, which briefly takes three times the memory. A steady loop needs no more memory as it runs, and even an empty summary takes about 2.5 KB.
 - On long input that hardly repeats, `extend` is much faster than `push`, because it can fetch memory ahead. `next_piece` is likewise faster than `next`.
 
-To measure your machine, run `stet build bench/loads/main.stet -o tmp/loads`, and then `tmp/loads trace`, `words` or `melodies`. bench/main.stet times ten other shapes of input, and takes the number of symbols as its argument.
+No question expands the input, and a summary keeps nothing for them.
+- A search takes time in proportion to the grammar times the pattern at most, and never more than in proportion to the input plus the pattern. Each call of `places()` takes one pass over the grammar. Keep the Places to count them or to start from several positions, since that work isn't done again.
+- A locator takes one pass too, and about 16 bytes for each entry. A question then takes a binary search for each level of nesting. Covering a million random positions in a million symbols of noise, and reading from each, takes about 3 s. test/asking.sh prints such times.
+
+To measure your machine, run `stet build bench/loads/main.stet -o tmp/loads`, and then `tmp/loads trace`, `words` or `melodies`. bench/main.stet times eleven other shapes of input, and takes the number of symbols as its argument.
 
 The grammar may be larger than the smallest possible. In `C D E C C D E C`, for example, the two middle notes become one entry. That is no longer the same as a single `C`, so only `D E` becomes a phrase.
 
@@ -92,7 +130,7 @@ proved.stet states the round trip and the rules about pairs as a user would call
 **Only tested:**
 - `phrases()` lists each phrase once, outermost first, with the right number of occurrences, and `describe` writes them out.
 - The grammar itself is the same however the input is divided, and is the one that two plain versions of the algorithm make.
-- Time is linear, and a skip takes a step for each entry. test/work.py counts the work of feeding and of each way of reading, on ten shapes of input at three sizes up to 640,000 symbols, and limits it for each symbol. One shape is an attack on the table of pairs by someone who doesn't know the hash's key.
+- Time is linear, and a skip takes a step for each entry. test/work.py counts the work of feeding and of each way of reading, on eleven shapes of input at three sizes up to 640,000 symbols, and limits it for each symbol. One shape is an attack on the table of pairs by someone who doesn't know the hash's key.
 - Long streams work. The tests read grammars back on each side of the 16-bit limits, and test/widest.sh grows one to 64 bits. slow/billions.sh feeds in 4.4 billion symbols, and is run by hand.
 
 The tests also check the grammar's rules on every string of up to 13 symbols from two letters and up to 8 from three, and on generated input.

@@ -1,4 +1,4 @@
-// Finds the loops in a call trace, and the motifs in a melody.
+// Finds the loops in a call trace and where things happen in it, and the motifs in a melody.
 
 import sequitur { Summary }
 
@@ -36,6 +36,28 @@ fn show_loops() {
   var replay = trace.expand()
   replay.skip(25_199)
   Console.print("After 25199 calls: {replay.next_piece(4).map(call => call.name).join(" ")}")
+  show_where(trace)
+}
+
+fn show_where(trace: Summary<Call>) {
+  pattern = ["write", "close", "open"].map(name => Call { name })
+  places = trace.search(pattern, same_call, hash_call)
+  Console.print("write close open appears {places.count()} times")
+  Console.print("From call 49500 on: {places.positions(49_500).list()}")
+
+  locator = trace.locator()
+  Console.print("Call 25197 is in:")
+  for cover in locator.covering(25_197) {
+    name: Text = match cover.item {
+      :symbol(call) => call.name
+      :phrase(phrase) => "a loop of {phrase.size()} calls"
+    }
+
+    Console.print("  copy {cover.copy_number} of {cover.count} of {name}, from {cover.start}")
+  }
+
+  calls = locator.expand_from(25_197).next_piece(4)
+  Console.print("From there: {calls.map(call => call.name).join(" ")}")
 }
 
 const twinkle = """
@@ -51,6 +73,7 @@ fn show_motifs() {
   Console.print(melody.describe(note => note))
   for motif in melody.phrases() {
     Console.print("{motif.occurrences} times: {motif.phrase.expand().list().join(" ")}")
+    Console.print("  at {motif.phrase.places().positions().list()}")
   }
 }
 

@@ -9,6 +9,13 @@ test "it finds the loops and the motifs" {
     #1 = open #2^50 close
     #2 = read parse^3 write
     After 25199 calls: write close open read
+    write close open appears 199 times
+    From call 49500 on: [49643, 49895, 50147]
+    Call 25197 is in:
+      copy 99 of 200 of a loop of 252 calls, from 24949
+      copy 49 of 50 of a loop of 5 calls, from 25195
+      copy 1 of 3 of parse, from 25197
+    From there: parse parse write close
 
     Twinkle, Twinkle, Little Star:
     top = #2 #1^2 #2
@@ -16,8 +23,11 @@ test "it finds the loops and the motifs" {
     #2 = C^2 G^2 A^2 G #3 D^2 C
     #3 = F^2 E^2
     2 times: G G F F E E D
+      at [14, 21]
     2 times: C C G G A A G F F E E D D C
+      at [0, 28]
     4 times: F F E E
+      at [7, 16, 23, 35]
 
     """
 }
