@@ -5,7 +5,7 @@
 
 part cursor/position
 
-import ./grammar { Grammar, Item, Range, id_of, is_phrase }
+import ./grammar { Grammar, Item, Range, id_of, is_phrase, top }
 import ./layout { Layout, copies }
 import ./offsets { Offsets }
 import ./word { Word }
@@ -116,29 +116,61 @@ pub fn Cursor.skip(edit self, grammar: Grammar<any Word>, count: Size) {
   }
 }
 
-// Does what `skip` does, for a cursor that hasn't moved yet, with a binary search in each phrase
-// that it stops in.
-pub fn Cursor.seek(edit self, grammar: Grammar<any Word>, offsets: Offsets, count: Int) {
-  if count >= @symbols_left {
-    @frame.range.at = @frame.range.end
-    @symbols_left = 0
-    return
+// A cursor at a position in the input, or at its end. It takes a binary search in each phrase that
+// it stops in.
+pub fn Cursor.at(grammar: Grammar<any Word>, offsets: Offsets, position: Int) -> Cursor {
+  spec model = grammar.layout
+  spec is_ready = grammar.is_stored() and offsets.fits(model) and position >= 0
+
+  claim if is_ready {
+    result.fits(model) and result.rest(model) == model.input[min(position, model.input.size)..]
   }
 
-  var distance = count
-  @symbols_left -= distance
-  loop {
-    at = offsets.cell_at(@frame.range, distance)
-    distance -= offsets.between(@frame.range.at, at)
-    @frame.range.at = at
-    @start_cell(grammar)
+  all = grammar.range_of(top)
+  proof if is_ready { layout.describe_range(model, top) }
+  if position >= grammar.size {
+    return Cursor.new(Range { ..all, at: all.end }, 0, proof_only(model))
+  }
 
-    size = grammar.size_of(@frame.item)
+  var cursor = Cursor.new(all, grammar.size, proof_only(model)), distance = position
+  cursor.symbols_left -= position
+  loop {
+    spec range = cursor.frame.range
+
+    invariant cursor.frame.copies_left == 0, cursor.symbols_left == grammar.size - position
+    invariant if is_ready {
+      0 <= distance <= position
+        and distance < model.stretch(range.at, range.end).size
+        and cursor.position().fits(model)
+        and cursor.rest(model) == model.input[position - distance..]
+    }
+
+    at = offsets.cell_at(cursor.frame.range, distance)
+    proof if is_ready {
+      describe_position(model, cursor.position())
+      layout.measure_stretch(model, range.at, range.end)
+      layout.measure_stretch(model, range.at, at)
+      layout.measure_stretch(model, at, at + 1)
+      layout.describe_cell(model, at)
+      pass_cells(model, cursor.position(), at)
+    }
+
+    distance -= offsets.between(cursor.frame.range.at, at)
+    cursor.frame.range.at = at
+    cursor.start_cell(grammar)
+
+    size = grammar.size_of(cursor.frame.item)
     passed = distance / size
-    @frame.copies_left -= passed
+    proof if is_ready {
+      layout.find_copy(model.text_of(cursor.frame.item), cursor.frame.copies_left, distance)
+      pass_copies(model, cursor.position(), passed)
+    }
+
+    cursor.frame.copies_left -= passed
     distance -= passed * size
-    if distance == 0 { return }
-    @enter(grammar)
+    if distance == 0 { return cursor }
+    proof if is_ready { layout.describe_range(model, cursor.frame.item / 2) }
+    cursor.enter(grammar)
   }
 }
 
@@ -293,6 +325,10 @@ inline fn Cursor.start_cell(edit self, grammar: Grammar<any Word>) {
   proved require @frame.copies_left == 0, @frame.range.at != @frame.range.end
   claim if grammar.is_stored() and (old self).position().fits(model) {
     @position().is_as_far_as(model, (old self).position()) and @frame.copies_left > 0
+  }
+
+  claim if grammar.is_stored() {
+    (@frame.item, @frame.copies_left) == model.entry(0, old @frame.range.at)
   }
 
   (@frame.item, @frame.copies_left) = grammar.read_cell(@frame.range.at)

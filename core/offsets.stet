@@ -2,17 +2,38 @@
 // binary search.
 
 import ./grammar { Grammar, Range, top }
+import ./layout { Layout }
 import ./word { Word }
 
-// Every call has to pass ranges of the grammar that the offsets were made for, unchanged.
+// Every call has to pass cells of the grammar that the offsets were made for, unchanged.
 pub type Offsets { starts: List<Int> }
 
+// Whether these are the offsets of that layout.
+pub spec fn Offsets.fits(self, model: Layout) -> Bool {
+  @starts.size == model.offsets.size
+    and every at in 1..@starts.size { @starts[at] == model.offsets[at] }
+}
+
 pub fn Offsets.new(grammar: Grammar<any Word>) -> Offsets {
+  spec model = grammar.layout
+
+  claim if grammar.is_stored() { result.fits(model) }
+
   cells = grammar.range_of(top)
 
   // The first cell is a placeholder, and takes up no room.
   var starts = List.filled(cells.end + 1, 0)
+  proof if grammar.is_stored() { layout.measure_stretch(model, 1, 1) }
   for at in cells.at..cells.end {
+    invariant if grammar.is_stored() {
+      every done in 1..=at { starts[done] == model.offsets[done] }
+    }
+
+    proof if grammar.is_stored() {
+      layout.describe_cell(model, at)
+      layout.measure_stretch(model, at, at + 1)
+    }
+
     (item, count) = grammar.read_cell(at)
     starts[at + 1] = starts[at] + count * grammar.size_of(item)
   }

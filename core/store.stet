@@ -179,6 +179,8 @@ pub fn Store.cursor_for(self, phrase: PhraseId) -> Cursor {
 }
 
 pub fn Store.offsets(self) -> Offsets {
+  claim result.fits(@layout())
+
   match @grammar {
     :small(grammar) => Offsets.new(grammar)
     :medium(grammar) => Offsets.new(grammar)
@@ -196,14 +198,17 @@ pub fn Store.outline(self) -> Outline {
 
 // A cursor at a position in the input, or at its end.
 pub fn Store.cursor_at(self, offsets: Offsets, position: Int) -> Cursor {
-  var cursor = @cursor_for(top)
-  match @grammar {
-    :small(grammar) => cursor.seek(grammar, offsets, position)
-    :medium(grammar) => cursor.seek(grammar, offsets, position)
-    :large(grammar) => cursor.seek(grammar, offsets, position)
+  spec input = @layout().input
+
+  claim if offsets.fits(@layout()) and position >= 0 {
+    result.fits(@layout()) and result.rest(@layout()) == input[min(position, input.size)..]
   }
 
-  cursor
+  match @grammar {
+    :small(grammar) => Cursor.at(grammar, offsets, position)
+    :medium(grammar) => Cursor.at(grammar, offsets, position)
+    :large(grammar) => Cursor.at(grammar, offsets, position)
+  }
 }
 
 pub inline fn Store.next_symbol(self, edit cursor: Cursor) -> Int? {

@@ -3,16 +3,27 @@
 part of sequitur
 
 // An index of a summary's positions. It borrows the summary, so it can't be used after a push.
-pub type Locator<T: Copy> { summary: read Summary<T>, offsets: Offsets, outline: Outline }
+pub type Locator<T: Copy> {
+  internal readonly summary: read Summary<T>,
+  offsets: Offsets,
+  outline: Outline,
+}
+  claim @offsets.fits(@summary.layout())
 
 // Prepares for any number of questions about positions, in time and memory that are in proportion
 // to the grammar.
 pub fn Summary.locator(self) -> Locator<T> {
+  claim identical(result.summary, self)
+
   Locator { summary: self, offsets: @grammar.offsets(), outline: @grammar.outline() }
 }
 
 // The input from a position on, which is nothing if that's at or past the end.
 pub fn Locator.expand_from(self, position: Position) -> Expansion<T> {
+  spec input = @summary.input()
+
+  claim identical(result.remaining(), input[min(position, input.size)..])
+
   Expansion { summary: @summary, cursor: @summary.grammar.cursor_at(@offsets, position) }
 }
 

@@ -51,6 +51,12 @@ pub proof fn split_stretch(layout: Layout, start: Int, middle: Int, end: Int) {
   claim layout.stretch(end, end).is_empty()
 }
 
+pub proof fn measure_stretch(layout: Layout, start: Int, end: Int) {
+  require layout.is_finished(), 1 <= start <= end <= layout.cells.size
+  claim layout.offsets.size == layout.cells.size + 1, layout.offsets[1] == 0
+  claim layout.stretch(start, end).size == layout.offsets[end] - layout.offsets[start]
+}
+
 // The largest phrase that starts at a cell and is inside the phrase `outer`, or else 0.
 pub spec fn Layout.first_use_at(self, outer: Int, at: Int) -> Int {
   innermost = @edge_of(0, at).opens

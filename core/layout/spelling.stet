@@ -9,6 +9,15 @@ pub proof fn copies_join(text: [Int], first: Int, second: Int) {
   if first > 0 { copies_join(text, first - 1, second) }
 }
 
+// The copy of a text that holds an offset.
+pub proof fn find_copy(text: [Int], count: Int, offset: Int) {
+  require 0 <= offset < copies(text, count).size
+
+  claim text.size > 0
+  claim 0 <= offset / text.size < count
+  claim offset / text.size * text.size <= offset < offset / text.size * text.size + text.size
+}
+
 proof fn stretches_join(layout: Layout, start: Int, middle: Int, end: Int) {
   require layout.has_offsets(), 1 <= start <= middle <= end <= layout.cells.size
   claim layout.stretch(start, middle) + layout.stretch(middle, end) == layout.stretch(start, end)
