@@ -189,6 +189,8 @@ pub fn Store.offsets(self) -> Offsets {
 }
 
 pub fn Store.outline(self) -> Outline {
+  claim result.fits(@layout())
+
   match @grammar {
     :small(grammar) => Outline.new(grammar)
     :medium(grammar) => Outline.new(grammar)

@@ -189,6 +189,49 @@ pub proof fn describe_entry(layout: Layout, outer: Int, at: Int) {
   }
 }
 
+// Whether the input has a copy of a phrase, or of the top level, that starts there and holds a
+// position.
+pub spec fn Layout.has_copy(self, id: Int, start: Int, position: Int) -> Bool {
+  0 <= id < @phrases.size and @has_text(@text_of_range(id), start, position)
+}
+
+pub spec fn Layout.has_text(self, text: [Int], start: Int, position: Int) -> Bool {
+  0 <= start <= position < start + text.size <= @input.size
+    and @input[start..start + text.size] == text
+}
+
+// If an entry of a copy of a phrase holds a position, so does a copy of that entry's item.
+pub proof fn find_entry_copy(layout: Layout, outer: Int, at: Int, start: Int, position: Int) {
+  spec first = layout.start_of_range(outer)
+  spec next = layout.after_entry(outer, at)
+  spec entry = layout.entry_at(outer, at)
+  spec text = layout.text_of(entry.0)
+  spec entry_start = start + layout.stretch(first, at).size
+
+  require layout.is_finished(), layout.has_entry(outer, at), layout.has_copy(outer, start, position)
+  require layout.offsets[at] <= layout.offsets[first] + position - start < layout.offsets[next]
+
+  claim layout.has_item(entry.0), text.size > 0, 1 <= first
+  claim entry_start == start + layout.offsets[at] - layout.offsets[first], entry_start <= position
+  claim 0 <= (position - entry_start) / text.size < entry.1
+  claim layout.has_text(
+    text,
+    entry_start + (position - entry_start) / text.size * text.size,
+    position,
+  )
+
+  describe_range(layout, outer)
+  describe_entry(layout, outer, at)
+  measure_stretch(layout, first, at)
+  measure_stretch(layout, at, next)
+  split_stretch(layout, first, at, layout.end_of_range(outer))
+  split_stretch(layout, at, next, layout.end_of_range(outer))
+  find_copy(text, entry.1, position - entry_start)
+  read_copy(text, entry.1, (position - entry_start) / text.size)
+  prove layout.input[entry_start..entry_start + layout.stretch(at, next).size]
+    == copies(text, entry.1)
+}
+
 // Whether a cell is between two entries of a phrase.
 pub spec fn Layout.is_between_entries(self, outer: Int, at: Int) -> Bool {
   @has_entry(outer, at) and at != @start_of_range(outer)

@@ -18,6 +18,14 @@ pub proof fn find_copy(text: [Int], count: Int, offset: Int) {
   claim offset / text.size * text.size <= offset < offset / text.size * text.size + text.size
 }
 
+proof fn read_copy(text: [Int], count: Int, number: Int) {
+  require 0 <= number < count
+  claim 0 <= number * text.size, number * text.size + text.size <= copies(text, count).size
+  claim copies(text, count)[number * text.size..number * text.size + text.size] == text
+
+  copies_join(text, number, count - number)
+}
+
 proof fn stretches_join(layout: Layout, start: Int, middle: Int, end: Int) {
   require layout.has_offsets(), 1 <= start <= middle <= end <= layout.cells.size
   claim layout.stretch(start, middle) + layout.stretch(middle, end) == layout.stretch(start, end)
