@@ -8,10 +8,10 @@ pub fn find_copies(store: Store, wanted: PhraseId) -> (Marks, Group) {
   order = store.innermost_first()
 
   // Each phrase's group has the places in one copy of it.
-  var marks = Marks.new(), groups = List.filled(order.size, no_positions)
+  var marks = Marks.new(), groups = List.filled(order.size, no_positions())
   for id in order {
     if id == wanted {
-      groups[id] = origin
+      groups[id] = origin()
       continue
     }
 

@@ -21,7 +21,7 @@ pub fn Summary.search(
 
   ids = pattern.filter_map(symbol => @alphabet.find(symbol, hash(symbol), equal))
   if ids.is_empty() or ids.size < pattern.size {
-    return Places { summary: self, marks: Marks.new(), all: no_positions }
+    return Places { summary: self, marks: Marks.new(), all: no_positions() }
   }
 
   (marks, all) = find_pattern(@grammar, Pattern.new(ids))

@@ -189,6 +189,28 @@ pub proof fn describe_entry(layout: Layout, outer: Int, at: Int) {
   }
 }
 
+// An entry adds its copies to the part of its phrase that comes before it.
+pub proof fn pass_entry(layout: Layout, outer: Int, at: Int) {
+  spec start = layout.start_of_range(outer)
+  spec end = layout.end_of_range(outer)
+  spec entry = layout.entry_at(outer, at)
+  spec next = layout.after_entry(outer, at)
+  spec text = copies(layout.text_of(entry.0), entry.1)
+
+  require layout.is_finished(), layout.has_entry(outer, at)
+
+  claim layout.has_item(entry.0), entry.1 >= 1, at < next <= end, layout.is_at_entry(outer, next)
+  claim layout.stretch(start, next) == layout.stretch(start, at) + text
+  claim layout.stretch(at, end) == text + layout.stretch(next, end)
+  claim layout.text_of_range(outer) == layout.stretch(start, next) + layout.stretch(next, end)
+
+  describe_range(layout, outer)
+  describe_entry(layout, outer, at)
+  split_stretch(layout, start, at, next)
+  split_stretch(layout, at, next, end)
+  split_stretch(layout, start, next, end)
+}
+
 // Whether the input has a copy of a phrase, or of the top level, that starts there and holds a
 // position.
 pub spec fn Layout.has_copy(self, id: Int, start: Int, position: Int) -> Bool {
