@@ -46,6 +46,32 @@ pub fn read_in_pieces(input: [Int], skipped: Size, limit: Size, hash: fn(Int) ->
   output
 }
 
+spec fn appears(pattern: [Int], input: [Int], position: Int) -> Bool {
+  pattern.size > 0
+    and 0 <= position <= input.size - pattern.size
+    and every at, symbol in pattern { input[position + at] == symbol }
+}
+
+// A search gives the positions that a scan would find, each once and in order, and counts them.
+pub fn search(input: [Int], pattern: [Int], hash: fn(Int) -> u64) -> (Int, List<Int>) {
+  spec positions = result.1
+
+  claim result.0 == positions.size
+  claim every at in 1..positions.size { positions[at - 1] < positions[at] }
+  claim every position in positions { appears(pattern, input, position) }
+  claim every position in 0..input.size {
+    if appears(pattern, input, position) { positions.has(position) }
+  }
+
+  var summary = Summary<Int>.new()
+  summary.extend(input, same, hash)
+  prove summary.input() == input
+  prove every symbol in pattern { summary.can_look_up(symbol, same, hash) }
+  places = summary.search(pattern, same, hash)
+  prove places.all().filter(position => position >= 0) == places.all()
+  (places.count(), places.positions().list())
+}
+
 // Consecutive copies of an item are one entry, anywhere in the grammar.
 pub fn neighbors_differ(entries: Entries<Int>, _hash: fn(Int) -> u64) -> Bool {
   claim if entries.summary.keeps_each_once(same, _hash) { result }

@@ -10,10 +10,10 @@ import ./core/copies { find_copies }
 import ./core/cursor { Cursor }
 import ./core/grammar { PhraseId, Range, id_of, is_phrase, phrase_item, top }
 import ./core/layout
-import ./core/marks { Group, Marks, Walk, no_positions }
+import ./core/marks { Group, Marks, Walk, is_rising, no_positions }
 import ./core/offsets { Offsets }
 import ./core/outline { Outline }
-import ./core/pattern { Pattern }
+import ./core/pattern as matching { Pattern }
 import ./core/search { find_pattern }
 import ./core/store { Store }
 

@@ -78,8 +78,24 @@ pub inline fn Alphabet.intern(edit self, symbol: T, hash: u64, equal: fn(T, T) -
   @symbols.size - 1
 }
 
+// Whether at most one symbol is equal to this one, and is then filed under its hash.
+pub spec fn Alphabet.can_find(self, symbol: T, hash: u64, equal: fn(T, T) -> Bool) -> Bool {
+  every id, known in @symbols {
+    if equal(known, symbol) {
+      equal(symbol, symbol)
+        and @hashes()[id] == hash
+        and every earlier in 0..id { not equal(@symbols[earlier], symbol) }
+    }
+  }
+}
+
 // The id of the symbol that's equal to this one, if there is one under its hash.
 pub fn Alphabet.find(self, symbol: T, hash: u64, equal: fn(T, T) -> Bool) -> Int? {
+  claim if result is some(id) { 0 <= id < @symbols.size and equal(@symbols[id], symbol) }
+  claim if result is none and @can_find(symbol, hash, equal) {
+    every known in @symbols { not equal(known, symbol) }
+  }
+
   if not equal(symbol, symbol) { return none }
   @ids.find(hash, id => equal(@symbols[id], symbol))
 }

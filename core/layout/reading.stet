@@ -51,6 +51,11 @@ pub proof fn split_stretch(layout: Layout, start: Int, middle: Int, end: Int) {
   claim layout.stretch(end, end).is_empty()
 }
 
+pub proof fn phrase_has_symbols(layout: Layout, id: Int) {
+  require layout.is_finished(), 1 <= id < layout.phrases.size
+  claim layout.text_of_range(id).size > 0
+}
+
 pub proof fn measure_stretch(layout: Layout, start: Int, end: Int) {
   require layout.is_finished(), 1 <= start <= end <= layout.cells.size
   claim layout.offsets.size == layout.cells.size + 1, layout.offsets[1] == 0

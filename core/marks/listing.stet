@@ -81,6 +81,20 @@ pub proof fn follow_on(first: Marks, second: Marks, third: Marks) {
   split_joined(third.list, first.list.size, second.list.size, third.list.size, 0)
 }
 
+pub proof fn pass_low(all: [Int], rest: [Int], lowest: Int) {
+  spec passed = all[..max(all.size - rest.size, 0)]
+
+  require is_rising(all), has_passed(all, rest, lowest), rest.is_empty() or rest[0] >= lowest
+
+  claim rest == all.filter(position => position >= lowest)
+
+  prove all == passed + rest
+  prove every position in passed { position < lowest }
+  prove every position in rest { position >= lowest }
+  prove passed.filter(position => position >= lowest).is_empty()
+  prove rest.filter(position => position >= lowest) == rest
+}
+
 proof fn pass_more(all: [Int], part: [Int], rest: [Int], later: [Int], position: Int) {
   claim if has_passed(all, part + later, position) and has_passed(part, rest, position) {
     has_passed(all, rest + later, position)
