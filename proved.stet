@@ -65,7 +65,6 @@ pub fn search(input: [Int], pattern: [Int], hash: fn(Int) -> u64) -> (Int, List<
 
   var summary = Summary<Int>.new()
   summary.extend(input, same, hash)
-  prove summary.input() == input
   prove every symbol in pattern { summary.can_look_up(symbol, same, hash) }
   places = summary.search(pattern, same, hash)
   prove places.all().filter(position => position >= 0) == places.all()

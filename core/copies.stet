@@ -35,8 +35,6 @@ pub fn find_copies(store: Store, wanted: PhraseId) -> (Marks, Group) {
   order = store.innermost_first()
   var marked = Marks.new(), groups: List<Group?> = List.filled(order.size, none)
   for id in order {
-    invariant are_groups(groups, marked, model, wanted)
-
     whole = store.range_of(id)
     if id == wanted {
       proof layout.phrase_has_symbols(model, id)
@@ -72,7 +70,6 @@ fn gather(
   proof {
     layout.describe_range(model, id)
     layout.range_starts_with_an_entry(model, id)
-    layout.split_stretch(model, start, start, start)
   }
 
   loop {
@@ -109,14 +106,6 @@ fn gather(
   marked.group_since(first_mark)
 }
 
-proof fn add_copy(wanted: [Int], text: [Int], positions: [Int], item: [Int], inside: [Int]) {
-  require are_places(wanted, text, positions), are_places(wanted, item, inside)
-  claim are_places(wanted, text + item, positions + shifted(inside, text.size))
-
-  prove every position in positions { starts_at(wanted, text + item, position) }
-  prove every position in inside { starts_at(wanted, text + item, text.size + position) }
-}
-
 proof fn add_copies(
   wanted: [Int],
   text: [Int],
@@ -134,7 +123,6 @@ proof fn add_copies(
   )
 
   if count > 0 {
-    add_copy(wanted, text, positions, item, inside)
     add_copies(wanted, text + item, positions + shifted(inside, text.size), item, inside, count - 1)
   }
 }

@@ -127,7 +127,6 @@ pub fn Cursor.at(grammar: Grammar<any Word>, offsets: Offsets, position: Int) ->
   }
 
   all = grammar.range_of(top)
-  proof if is_ready { layout.describe_range(model, top) }
   if position >= grammar.size {
     return Cursor.new(Range { ..all, at: all.end }, 0, proof_only(model))
   }
@@ -147,7 +146,6 @@ pub fn Cursor.at(grammar: Grammar<any Word>, offsets: Offsets, position: Int) ->
 
     at = offsets.cell_at(cursor.frame.range, distance)
     proof if is_ready {
-      describe_position(model, cursor.position())
       layout.measure_stretch(model, range.at, range.end)
       layout.measure_stretch(model, range.at, at)
       layout.measure_stretch(model, at, at + 1)

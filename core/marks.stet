@@ -3,7 +3,7 @@
 
 part marks/listing
 
-// The positions of some consecutive marks, how many there are, and the highest.
+// The marks from `start` up to `end`, with the number of their positions and the highest one.
 pub type Group {
   start: Int = 0,
   end: Int = 0,
@@ -89,7 +89,6 @@ fn Marks.push(edit self, mark: Mark) {
   claim @follows(old self, mark.positions(0))
 
   @list.push(mark)
-  proof join_one(@list, @list.size - 1, 0)
 }
 
 // Adds one position. Those that are evenly spaced share a mark, unless it's before `first_mark`.
@@ -98,7 +97,6 @@ pub fn Marks.add_position(edit self, position: Int, first_mark: Int) {
   claim @shares(old self, first_mark),
     @since(first_mark) == (old self).since(first_mark) + [position]
 
-  spec before = self
   if @list[first_mark..].last() is some(mark) and mark.group.is_origin() {
     step = if mark.copies == 1 { position - mark.shift } else { mark.step }
     if position == mark.last + step {
@@ -110,13 +108,11 @@ pub fn Marks.add_position(edit self, position: Int, first_mark: Int) {
       }
 
       @list[@list.size - 1] = longer
-      proof join_last(@list[first_mark..], 0)
       return
     }
   }
 
   @add(origin(), position, 1, 1)
-  proof split_joined(@list, first_mark, before.list.size, @list.size, 0)
 }
 
 // Groups the marks that have been added since there were `start` of them.
@@ -165,20 +161,12 @@ pub fn Marks.walk(self, group: Group, position: Int) -> Walk {
 
   var frames = List<Frame>(), frame = Frame { at: group.start, end: group.end, shift: 0 }
   if group.count == 0 or position > group.last { return Walk { marks: self, frames } }
-  proof start_frame(frame, @list)
   loop {
-    invariant frame.is_in(@list),
-      frame.copies_done == 0,
-      every outer in frames { outer.is_in(@list) }
     invariant if is_ready {
       has_passed(all, frame.rest(@list) + rest_of(frames, @list), position)
     }
 
-    spec unskipped = frame
     frame.skip_to(@list, position)
-    proof if is_ready {
-      pass_more(all, unskipped.rest(@list), frame.rest(@list), rest_of(frames, @list), position)
-    }
 
     mark = @list[frame.at]
     if mark.group.is_origin() {
@@ -193,7 +181,7 @@ pub fn Marks.walk(self, group: Group, position: Int) -> Walk {
   }
 }
 
-// Moves on to the first copy of a mark that has a position as high as that.
+// Moves on to the first copy of a mark that has a position as high as that. There has to be one.
 fn Frame.skip_to(edit self, marks: [Mark], position: Int) {
   spec was = old self
 
@@ -210,10 +198,7 @@ fn Frame.skip_to(edit self, marks: [Mark], position: Int) {
   proof skip_marks(was, self, marks, position)
   spec middle = self
   @copies_done = max(0, mark.copies - 1 - (mark.last - wanted) / mark.step)
-  proof {
-    skip_copies(middle, self, marks, position)
-    pass_more(was.rest(marks), middle.rest(marks), @rest(marks), [], position)
-  }
+  proof { skip_copies(middle, self, marks, position) }
 }
 
 // Moves past the next copy of the current mark, and returns a frame for that copy.
@@ -234,7 +219,6 @@ inline fn Frame.enter(edit self, marks: [Mark]) -> Frame {
   inner = Frame { at: mark.group.start, end: mark.group.end, shift }
   proof {
     start_frame(self, marks)
-    start_frame(inner, marks)
     shift_joined(marks[inner.at..inner.end], shift)
   }
 

@@ -23,16 +23,12 @@ pub fn Offsets.new(grammar: Grammar<any Word>) -> Offsets {
 
   // The first cell is a placeholder, and takes up no room.
   var starts = List.filled(cells.end + 1, 0)
-  proof if grammar.is_stored() { layout.measure_stretch(model, 1, 1) }
   for at in cells.at..cells.end {
     invariant if grammar.is_stored() {
       every done in 1..=at { starts[done] == model.offsets[done] }
     }
 
-    proof if grammar.is_stored() {
-      layout.describe_cell(model, at)
-      layout.measure_stretch(model, at, at + 1)
-    }
+    proof if grammar.is_stored() { layout.describe_cell(model, at) }
 
     (item, count) = grammar.read_cell(at)
     starts[at + 1] = starts[at] + count * grammar.size_of(item)

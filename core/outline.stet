@@ -58,13 +58,9 @@ fn add_entries(grammar: Grammar<any Word>, id: Int, edit cells: List<Int>) {
   }
 
   var range = grammar.range_of(id)
-  proof if grammar.is_stored() {
-    layout.describe_range(model, id)
-    layout.range_starts_with_an_entry(model, id)
-  }
+  proof if grammar.is_stored() { layout.range_starts_with_an_entry(model, id) }
 
   while range.at != range.end {
-    invariant earlier.is_prefix_of(cells)
     invariant if grammar.is_stored() {
       range.phrase == id
         and range.is_at_entry(model)
@@ -94,11 +90,6 @@ pub fn Outline.entry_at(
       and model.offsets[result]
         <= model.offsets[whole.at] + distance
         < model.offsets[model.after_entry(id, result)]
-  }
-
-  proof if is_ready {
-    layout.describe_range(model, id)
-    layout.measure_stretch(model, whole.at, whole.end)
   }
 
   entries = @cells[@bounds[whole.phrase]..@bounds[whole.phrase + 1]]

@@ -27,10 +27,7 @@ pub fn Pattern.new(take ids: List<Int>) -> Pattern {
 
   var fallbacks: List<Int> = [0]
   for at in 1..ids.size {
-    invariant fallbacks.size == at, are_fallbacks(ids, fallbacks)
-
     proof extend_longest(ids, ids[..at], at - 1, ids[at], at)
-    prove ids[..at] + [ids[at]] == ids[..at + 1]
     fallbacks.push(matched(ids, fallbacks, fallbacks[at - 1], ids[at]))
   }
 
@@ -43,7 +40,6 @@ pub inline fn Pattern.step(self, state: Int, id: Int) -> (Int, Bool) {
   claim result.0 == next_state(@ids, state, id), result.1 == completes(@ids, state, id)
 
   size = matched(@ids, @fallbacks, state, id)
-  proof extend_match(@ids, @ids[..state], id, state)
   if size == @ids.size { (@fallbacks[size - 1], true) } else { (size, false) }
 }
 
@@ -56,8 +52,10 @@ inline fn matched(ids: [Int], fallbacks: [Int], state: Int, id: Int) -> Int {
 
   var size = state
   while ids[size] != id {
-    invariant 0 <= size <= state, ends_with(ids, text, size)
-    invariant longest(ids, text + [id], state + 1) <= size + 1
+    // The text ends with this much of the pattern, and no longer match can go on.
+    invariant 0 <= size <= state,
+      ends_with(ids, text, size),
+      longest(ids, text + [id], state + 1) <= size + 1
 
     proof fall_back(ids, text, id, size, state + 1)
     if size == 0 { return 0 }

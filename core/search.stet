@@ -19,6 +19,7 @@ type Scan { inside: Group, state: Int, opener: PhraseId }
 // The item of a range's current entry, and how many of its copies haven't been started.
 type Frame { range: Range, item: Item = 0, copies_left: Int = 0 }
 
+// `scans` has a place for each phrase, which is filled once it has been scanned.
 type Search { store: read Store, pattern: read Pattern, scans: List<Scan?> }
 
 // What a search changes as it goes. `frames` is the stack for reading the start of a phrase.
@@ -32,7 +33,6 @@ pub fn find_pattern(store: Store, pattern: Pattern) -> (Marks, Group) {
   var search = Search { store, pattern, scans: List.filled(order.size, none) }
   var progress = Progress {}
   for id in order {
-    invariant identical(search.store, store), identical(search.pattern, pattern)
     invariant search.has_scans(), search.has_marks(progress.marks)
 
     search.scans[id] = search.scan(id, edit progress)
@@ -78,11 +78,9 @@ fn Search.scan(self, id: PhraseId, edit progress: Progress) -> Scan {
     // Without this, reading one symbol could take a step for each level of nesting.
     if offset == 0 and is_phrase(item) and size >= @pattern.ids.size {
       opener = @scan_of(id_of(item)).opener
-      proof open_with_entry(model, id, at, ids.size)
     }
 
     spec before = progress.marks
-    proof keep_marks(self, old progress.marks, before)
     state = @pass_copies(item, size, count, offset, state, edit progress)
     proof {
       pattern.read_both(ids, 0, text, copies(model.text_of(item), count), 0)
@@ -179,7 +177,8 @@ inline fn Search.pass_copy(
   // Once the partial match is all within this copy, the rest goes as it did in the phrase's scan.
   while state > done {
     invariant 0 <= done <= size, done < ids.size, state == state_after(ids, before, text[..done])
-    invariant progress.marks.follows(old progress.marks, found(ids, before, text[..done], offset))
+
+    // The frames may have gone into openers, so they're only right for the size of the pattern.
     invariant fit(progress.frames, model),
       agree(rest_of(progress.frames, model), text[done..], ids.size - done)
 
@@ -188,7 +187,6 @@ inline fn Search.pass_copy(
     id = @next_symbol(edit progress.frames)
     proof {
       read_one(unread, id, rest_of(progress.frames, model), text, done, ids.size)
-      pattern.read_both(ids, before, text[..done], [id], offset)
     }
 
     state = @step(state, id, offset + done, first_mark, edit progress.marks)
@@ -196,7 +194,6 @@ inline fn Search.pass_copy(
   }
 
   spec crossed = progress.marks
-  proof keep_marks(self, old progress.marks, crossed)
   progress.marks.add(scan.inside, offset, size, 1)
   proof {
     read_rest(ids, before, text, done, offset)
@@ -271,11 +268,5 @@ inline fn Search.enter(self, id: PhraseId, edit frames: List<Frame>) {
   proof {
     layout.describe_range(model, opener)
     layout.range_starts_with_an_entry(model, opener)
-    agree_further(
-      model.text_of_range(opener),
-      model.text_of_range(id),
-      rest_of(old frames, model),
-      @pattern.ids.size,
-    )
   }
 }

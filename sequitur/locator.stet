@@ -88,8 +88,8 @@ pub fn Locator.covering(self, position: Position) -> List<Cover<T>> {
   var covers = List<Cover<T>>(), outer = top, start = 0
   if position >= @summary.size() { return covers }
   loop {
+    // The input has a copy of `outer` at `start`, and that holds the position.
     invariant @summary.layout().has_copy(outer, start, position)
-    invariant every cover in covers { cover.is_around(input, position) }
     invariant @summary.has_chain(covers)
     invariant if covers.last() is some(last) {
       last.item is :phrase(phrase) and phrase.id == outer and last.start == start

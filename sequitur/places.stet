@@ -62,15 +62,6 @@ pub fn Summary.search(
   spec wanted = ids
   (marked, group) = find_pattern(@grammar, Pattern.new(ids))
   proof matching.find_all(wanted, @layout().input)
-  prove every position in 0..@input().size {
-    if matching.starts_at(wanted, @layout().input, position) { @has_at(position, pattern, equal) }
-  }
-
-  prove every position in 0..@input().size {
-    if is_exact and @has_at(position, pattern, equal) {
-      matching.starts_at(wanted, @layout().input, position)
-    }
-  }
 
   Places { summary: self, marks: marked, group }
 }
@@ -102,7 +93,6 @@ pub fn Places.positions(self, start: Position = 0) -> Positions {
   claim result.remaining() == @all().filter(position => position >= start)
 
   walk = @marks.walk(@group, start)
-  proof marks.pass_low(@all(), walk.remaining(), start)
   Positions { walk }
 }
 

@@ -213,7 +213,6 @@ pub proof fn pass_entry(layout: Layout, outer: Int, at: Int) {
   describe_entry(layout, outer, at)
   split_stretch(layout, start, at, next)
   split_stretch(layout, at, next, end)
-  split_stretch(layout, start, next, end)
 }
 
 // Whether the input has a copy of a phrase, or of the top level, that starts there and holds a
@@ -250,13 +249,8 @@ pub proof fn find_entry_copy(layout: Layout, outer: Int, at: Int, start: Int, po
   describe_range(layout, outer)
   describe_entry(layout, outer, at)
   measure_stretch(layout, first, at)
-  measure_stretch(layout, at, next)
-  split_stretch(layout, first, at, layout.end_of_range(outer))
   split_stretch(layout, at, next, layout.end_of_range(outer))
-  find_copy(text, entry.1, position - entry_start)
   read_copy(text, entry.1, (position - entry_start) / text.size)
-  prove layout.input[entry_start..entry_start + layout.stretch(at, next).size]
-    == copies(text, entry.1)
 }
 
 // Whether a cell is between two entries of a phrase.

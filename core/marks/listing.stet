@@ -81,26 +81,6 @@ pub proof fn follow_on(first: Marks, second: Marks, third: Marks) {
   split_joined(third.list, first.list.size, second.list.size, third.list.size, 0)
 }
 
-pub proof fn pass_low(all: [Int], rest: [Int], lowest: Int) {
-  spec passed = all[..max(all.size - rest.size, 0)]
-
-  require is_rising(all), has_passed(all, rest, lowest), rest.is_empty() or rest[0] >= lowest
-
-  claim rest == all.filter(position => position >= lowest)
-
-  prove all == passed + rest
-  prove every position in passed { position < lowest }
-  prove every position in rest { position >= lowest }
-  prove passed.filter(position => position >= lowest).is_empty()
-  prove rest.filter(position => position >= lowest) == rest
-}
-
-proof fn pass_more(all: [Int], part: [Int], rest: [Int], later: [Int], position: Int) {
-  claim if has_passed(all, part + later, position) and has_passed(part, rest, position) {
-    has_passed(all, rest + later, position)
-  }
-}
-
 pub proof fn split_spaced(positions: [Int], shift: Int, step: Int, first: Int, second: Int) {
   require first >= 0, second >= 0
   decreases first
@@ -139,8 +119,6 @@ proof fn end_spaced(positions: [Int], shift: Int, step: Int, copies: Int) {
 
   claim all.size > 0,
     all[all.size - 1] == shift + (copies - 1) * step + positions[positions.size - 1]
-
-  split_spaced(positions, shift, step, copies - 1, 1)
 }
 
 proof fn describe_mark(mark: Mark, shift: Int) {
@@ -182,9 +160,6 @@ proof fn join_last(marks: [Mark], shift: Int) {
   require last >= 0
 
   claim joined(marks, shift) == joined(marks[..last], shift) + marks[last].positions(shift)
-
-  split_joined(marks, 0, last, marks.size, shift)
-  join_one(marks, last, shift)
 }
 
 proof fn count_joined(marks: [Mark], shift: Int) {
@@ -214,8 +189,6 @@ proof fn skip_marks(frame: Frame, next: Frame, marks: [Mark], position: Int) {
 
   claim has_passed(frame.rest(marks), next.rest(marks), position)
 
-  start_frame(frame, marks)
-  start_frame(next, marks)
   split_joined(marks, frame.at, next.at, frame.end, frame.shift)
   if next.at > frame.at {
     join_last(marks[frame.at..next.at], frame.shift)

@@ -75,9 +75,7 @@ proof fn fall_back(ids: [Int], text: [Int], id: Int, size: Int, limit: Int) {
 
   claim ends_with(ids, text, fallback), best <= if size == 0 { 0 } else { fallback + 1 }
 
-  extend_match(ids, text, id, best - 1)
   shorten_match(ids, text, size, best - 1)
-  shorten_match(ids, text, size, fallback)
 }
 
 // The next match depends only on the last one, and not on the rest of the text.
@@ -90,25 +88,17 @@ proof fn extend_longest(ids: [Int], text: [Int], limit: Int, id: Int, next_limit
 
   claim whole == part
 
-  extend_match(ids, text, id, whole - 1)
-  extend_match(ids, ids[..state], id, whole - 1)
-  shorten_match(ids, text, state, whole - 1)
   extend_match(ids, text, id, part - 1)
-  extend_match(ids, ids[..state], id, part - 1)
-  shorten_match(ids, text, state, part - 1)
 }
 
 proof fn state_is_longest(ids: [Int], state: Int, text: [Int]) {
   require 0 <= state < ids.size
   claim state_after(ids, state, text) == longest(ids, ids[..state] + text, ids.size - 1)
 
-  if text.is_empty() {
-    prove ends_with(ids, ids[..state] + text, state)
-  } else {
+  if not text.is_empty() {
     (earlier, id) = (text[..text.size - 1], text[text.size - 1])
     state_is_longest(ids, state, earlier)
     extend_longest(ids, ids[..state] + earlier, ids.size - 1, id, ids.size - 1)
-    prove ids[..state] + earlier + [id] == ids[..state] + text
   }
 }
 
@@ -122,9 +112,7 @@ pub proof fn forget_state(ids: [Int], state: Int, text: [Int]) {
   claim after == fresh
 
   state_is_longest(ids, state, text)
-  state_is_longest(ids, 0, text)
   prove ends_with(ids, ids[..0] + text, after)
-  prove ends_with(ids, ids[..state] + text, fresh)
 }
 
 pub proof fn read_both(ids: [Int], state: Int, first: [Int], second: [Int], offset: Int) {
@@ -136,7 +124,6 @@ pub proof fn read_both(ids: [Int], state: Int, first: [Int], second: [Int], offs
 
   if not second.is_empty() {
     read_both(ids, state, first, second[..second.size - 1], offset)
-    prove (first + second)[..first.size + second.size - 1] == first + second[..second.size - 1]
   }
 }
 
@@ -169,12 +156,5 @@ pub proof fn find_all(ids: [Int], text: [Int]) {
     (earlier, id) = (text[..text.size - 1], text[text.size - 1])
     find_all(ids, earlier)
     state_is_longest(ids, 0, earlier)
-    extend_match(ids, earlier, id, ids.size - 1)
-    prove ids[..0] + earlier == earlier, earlier + [id] == text
-    prove completes(ids, state_after(ids, 0, earlier), id) == ends_with(ids, text, ids.size)
-    prove ends_with(ids, text, ids.size) == starts_at(ids, text, text.size - ids.size)
-    prove every position in 0..text.size - ids.size {
-      starts_at(ids, text, position) == starts_at(ids, earlier, position)
-    }
   }
 }

@@ -61,11 +61,6 @@ proof fn keep_marks(search: Search, earlier: Marks, later: Marks) {
   claim search.has_marks(later)
 }
 
-proof fn agree_further(a: [Int], b: [Int], rest: [Int], size: Int) {
-  require agree(a, b, size)
-  claim agree(a + rest, b + rest, size)
-}
-
 proof fn start_entry(model: Layout, range: Range) {
   spec entry = model.entry_at(range.phrase, range.at)
   spec next = model.after_entry(range.phrase, range.at)
@@ -83,32 +78,13 @@ proof fn start_entry(model: Layout, range: Range) {
         == copies(model.text_of(entry.0), entry.1) + model.stretch(next, range.end)
   }
 
-  layout.describe_range(model, range.phrase)
-  layout.split_stretch(model, range.at, range.end, range.end)
   if range.at != range.end { layout.pass_entry(model, range.phrase, range.at) }
-}
-
-// A phrase starts as its first entry's item does.
-proof fn open_with_entry(model: Layout, id: Int, at: Int, size: Int) {
-  spec text = model.text_of(model.entry_at(id, at).0)
-
-  require model.is_finished(), model.has_entry(id, at), text.size >= size
-  require model.stretch(model.start_of_range(id), at).is_empty()
-
-  claim agree(text, model.text_of_range(id), size)
-
-  layout.pass_entry(model, id, at)
 }
 
 proof fn read_one(unread: [Int], id: Int, rest: [Int], text: [Int], done: Int, size: Int) {
   require 0 <= done < text.size, done < size
   require agree(unread, text[done..], size - done), agree([id] + rest, unread, size)
   claim text[..done] + [id] == text[..done + 1], agree(rest, text[done + 1..], size - done - 1)
-
-  prove id == unread[0] == text[done..][0]
-  prove every at in 0..min(rest.size, size - done - 1) {
-    ([id] + rest)[at + 1] == unread[at + 1] == text[done..][at + 1]
-  }
 }
 
 // Once a match is all within a text, the rest has the appearances that the text has by itself.
@@ -119,13 +95,8 @@ proof fn read_rest(ids: [Int], state: Int, text: [Int], done: Int, offset: Int) 
   claim found(ids, state, text, offset)
     == found(ids, state, text[..done], offset) + shifted(found(ids, 0, text, 0), offset)
 
-  prove text[..done] + text[done..] == text
-
   pattern.forget_state(ids, state, text[..done])
-  pattern.read_both(ids, state, text[..done], text[done..], offset)
-  pattern.read_both(ids, 0, text[..done], text[done..], offset)
   pattern.find_none_in_short(ids, text[..done], offset)
-  pattern.move_found(ids, 0, text, 0, offset)
 }
 
 proof fn read_copies(ids: [Int], state: Int, text: [Int], first: Int, second: Int, offset: Int) {
