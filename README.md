@@ -118,19 +118,27 @@ The grammar may be larger than the smallest possible. In `C D E C C D E C`, for 
 - No adjacent pair of entries, counts included, occurs twice. Neighbors never have the same item, and a phrase has at least two entries.
 - A phrase's `uses()` is at least 2, and is the sum of the counts of its uses in the stored grammar. That browsing meets each of those uses once is only tested.
 - If every call has the same `equal` and `hash`, a symbol is never stored when an equal one with the same hash already is, provided that one is equal to itself.
+- A search gives just the positions that a scan of the input would find, each once and in rising order, from any start, and its count is how many there are. It never invents one. It misses none if each symbol of the pattern is equal to itself, and to at most one stored symbol, which has the same hash. That this follows from feeding with the same `equal` and `hash` is proved for `Int` under `==`, and tested for others.
+- A phrase's places rise, its symbols are in the input at each, and the count is how many are given. That they're just the copies which its occurrences count is only tested.
+- The covers of a position are an entry of the top level, then an entry of that one's phrase, and so on down to a symbol. Each names the copy that holds the position, and the input has its item at its `start`. There are none just when the position is at or past the end.
+- `expand_from` gives exactly the input from that position on.
 - Every number that a push stores in a 16-bit or 32-bit grammar fits.
 - A stream of n symbols takes at most n folds of a repeated pair, and 2n searches of the table of pairs, not counting the work of growing or widening it. How long a search takes is only tested.
 
-proved.stet states the round trip and the rules about pairs as a user would call them. core/layout.stet is the model behind the proofs.
+Asking only reads the summary, so the compiler rules out its changing anything. test/stale.sh checks that the compiler also refuses places and locators after a push.
+
+proved.stet states the round trip, searching and the rules about pairs as a user would call them. core/layout.stet is the model behind the proofs.
 
 **Where the proofs stop:**
 - They're about calls that return. That no call panics or runs forever is only tested. Indexes and arithmetic that aren't proved safe are checked at run time, as are the narrow numbers that reading and the table of symbols use.
+- A search and `places()` need the phrases in order, innermost first. That order is checked on every call.
 - They're checked for the symbol types that this project uses, and the rules about pairs reach the caller's own symbols only for `Int`, compared by `==` and with the same hash on every call. They take it that `equal` and `hash` edit nothing and use no ports.
 
 **Only tested:**
 - `phrases()` lists each phrase once, outermost first, with the right number of occurrences, and `describe` writes them out.
 - The grammar itself is the same however the input is divided, and is the one that two plain versions of the algorithm make.
 - Time is linear, and a skip takes a step for each entry. test/work.py counts the work of feeding and of each way of reading, on eleven shapes of input at three sizes up to 640,000 symbols, and limits it for each symbol. One shape is an attack on the table of pairs by someone who doesn't know the hash's key.
-- Long streams work. The tests read grammars back on each side of the 16-bit limits, and test/widest.sh grows one to 64 bits. slow/billions.sh feeds in 4.4 billion symbols, and is run by hand.
+- Questions take the time that's given above. test/work.py limits the work of each on the same shapes, mostly for each entry of the grammar, and test/asking.sh asks about 20 million symbols and phrases 6,000 deep.
+- Long streams work. The tests read grammars back on each side of the 16-bit limits, and test/widest.sh grows one to 64 bits. slow/billions.sh feeds in 4.4 billion symbols, and is run by hand. Both scripts also search, cover and read from a position.
 
-The tests also check the grammar's rules on every string of up to 13 symbols from two letters and up to 8 from three, and on generated input.
+The tests also check the grammar's rules on every string of up to 13 symbols from two letters and up to 8 from three, and on generated input. They compare searches with a plain scan, and places and covers with a full expansion.
