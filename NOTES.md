@@ -1,7 +1,7 @@
 # Notes
 
 ## Open questions
-None.
+- Should a run always be one entry, even where pushing its copies would split it? The ticket says that the copies "show as an entry with a count, as runs do today", and today `abxabbbb` is `#1 x #1 b^3`. Rule 2 outranks it, so `push_run` gives that too, and not `a b x a b^4`.
 
 ## Rules that must always hold
 1. I get back exactly what I fed in, at any point in the stream.
@@ -14,6 +14,8 @@ None.
 8. A search gives exactly the positions that I'd find by scanning the expanded input, each once, and its count is how many there are.
 9. Every position that I'm told is true: reading from it gives that pattern, phrase or symbol.
 10. Asking never changes the summary, or what later feeding makes of it.
+11. After I feed a run, I get back what I had before, followed by exactly that many copies.
+12. A long run of a symbol that's equal to itself doesn't cost me time or memory for each copy.
 
 ## Other rules
 - With a loose equality, the first symbol to arrive stands for later equal ones.
@@ -21,7 +23,7 @@ None.
 - A pair only repeats if its counts do too, so `a^2 b` and `a b` don't share a phrase.
 - A phrase has at least two entries. A run of one symbol is just an entry with a count.
 - A hash that gives equal symbols different values may miss repeats, but the expansion is still exact.
-- A symbol that isn't equal to itself, such as NaN, is taken to equal nothing. Each copy is stored and comes back, in linear time, but is never part of a run or a phrase. To tell, each new symbol is compared with itself once.
+- A symbol that isn't equal to itself, such as NaN, is taken to equal nothing. Each copy is stored and comes back, in linear time, but is never part of a run or a phrase. To tell, each new symbol is compared with itself once, and so is the symbol of each run.
 - Reading or skipping past the end of an expansion stops at the end, and isn't an error.
 - A phrase's occurrences count only the places where the grammar uses it, and not every place where its symbols appear.
 - The numbers in `describe` are positions in `phrases()`, counted from 1, and aren't ids.
@@ -31,4 +33,5 @@ None.
 - A search takes the equality to be symmetric and transitive, as feeding does. If it isn't, or the hash gives equal symbols different values, a search may miss appearances, but never invents one.
 - A phrase's places are just the copies that its occurrences count.
 - No question expands the input. Counting doesn't visit each appearance, and taking the first few positions doesn't pay for the rest.
-- Someone who never asks pays nothing for it, in time or memory.
+- Someone who never asks, or never feeds a run, pays nothing for it, in time or memory.
+- A run that would pass the limit on a summary's size panics before any of its copies is added.
