@@ -8,7 +8,7 @@ part sequitur/places
 import ./core/alphabet { Alphabet, spelled }
 import ./core/copies { find_copies }
 import ./core/cursor { Cursor }
-import ./core/grammar { PhraseId, Range, id_of, is_phrase, phrase_item, top }
+import ./core/grammar { PhraseId, Range, id_of, is_phrase, max_size, phrase_item, top }
 import ./core/layout
 import ./core/marks { Group, Marks, Walk, is_rising, no_positions }
 import ./core/offsets { Offsets }
@@ -21,6 +21,9 @@ const block_size = 1024
 
 // The number of symbols that come before one in the input.
 pub type Position = Int where it >= 0
+
+// A number of copies of a symbol.
+pub type Count = Int where it >= 0
 
 // A grammar of the phrases that repeat among the symbols that have been pushed so far.
 pub type Summary<T: Copy> { alphabet: Alphabet<T>, grammar: Store }
@@ -114,6 +117,22 @@ pub fn Summary.extend(edit self, symbols: [T], equal: fn(T, T) -> Bool, hash: fn
       identical(@input()[was.size + at], @alphabet.symbols[ids[at]])
     }
   }
+}
+
+// Adds that many copies of a symbol, and leaves the grammar as pushing each of them would. It takes
+// no time or memory for each copy, unless the symbol isn't equal to itself.
+pub fn Summary.push_run(
+  edit self,
+  symbol: T,
+  count: Count,
+  equal: fn(T, T) -> Bool,
+  hash: fn(T) -> u64,
+) {
+  from symbol
+
+  if count == 0 { return }
+  if count > max_size - @size() { panic("the input is too long for a summary") }
+  for _ in 0..count { @push(symbol, equal, hash) }
 }
 
 // The number of symbols that have been pushed.

@@ -25,6 +25,10 @@ import ./layout { Layout, empty_layout }
 import ./pairs { Pairs, Search, Ticket, live_slots_differ, seeded_hash, slot_of }
 import ./word { Word, convert, fit, fits, limit }
 
+// The most symbols that the widest grammar holds. It's the largest Size, so one skip can pass them
+// all, and a sum of a few positions can't overflow.
+pub const max_size = 1 << 56
+
 // A position in `Grammar.phrases`. Once a phrase is gone, a new one may get its id.
 pub type PhraseId = Int
 
@@ -185,7 +189,9 @@ pub fn Grammar.has_room(self, symbols: Size, highest_id: Size) -> Bool {
   claim if @is_stored() and result { @can_take(symbols) and fits<W>(2 * highest_id + 1) }
 
   half = 1 << min(W.bits - 1, 62)
-  @size <= half - symbols and @cells.size <= (1 << (W.bits - 6)) - symbols and highest_id < half
+  @size <= min(half, max_size) - symbols
+    and @cells.size <= (1 << (W.bits - 6)) - symbols
+    and highest_id < half
 }
 
 // The same grammar in a wider type.

@@ -3,7 +3,7 @@
 
 import ./census
 import ./cursor { Cursor }
-import ./grammar { Grammar, Item, PhraseId, Range, phrase_item, top }
+import ./grammar { Grammar, Item, PhraseId, Range, max_size, phrase_item, top }
 import ./layout { Layout }
 import ./offsets { Offsets }
 import ./outline { Outline }
@@ -47,7 +47,7 @@ pub inline fn Store.append(edit self, symbol: Size) {
   match edit @grammar {
     :medium(grammar) => if grammar.has_room(1, symbol) { return grammar.append(symbol) }
     :small(grammar) => if grammar.has_room(1, symbol) { return grammar.append(symbol) }
-    :large(grammar) => return grammar.append(symbol)
+    :large(grammar) => if grammar.size < max_size { return grammar.append(symbol) }
   }
 
   @append_all([symbol])
@@ -80,7 +80,7 @@ fn Store.has_room(self, symbols: Size, highest_id: Size) -> Bool {
   match @grammar {
     :small(grammar) => grammar.has_room(symbols, highest_id)
     :medium(grammar) => grammar.has_room(symbols, highest_id)
-    :large(_) => true
+    :large(grammar) => grammar.has_room(symbols, highest_id)
   }
 }
 
@@ -90,7 +90,7 @@ fn Store.widen(edit self) {
   match @grammar {
     :small(grammar) => @grammar = :medium(grammar.widened())
     :medium(grammar) => @grammar = :large(grammar.widened())
-    :large(_) => {}
+    :large(_) => panic("the input is too long for a summary")
   }
 }
 
