@@ -69,12 +69,24 @@ pub fn Summary.push(edit self, symbol: T, equal: fn(T, T) -> Bool, hash: fn(T) -
   claim @has_added((old self).input(), [symbol], equal)
   claim if (old self).keeps_each_once(equal, hash) { @keeps_each_once(equal, hash) }
 
+  @grammar.append(@intern(symbol, equal, hash))
+}
+
+// Returns the id of a symbol that's about to be added to the grammar.
+inline fn Summary.intern(
+  edit self,
+  symbol: T,
+  equal: fn(T, T) -> Bool,
+  hash: fn(T) -> u64,
+) -> Size {
+  from symbol
+
   symbol_hash = hash(symbol)
 
   // Pairs are hashed by their ids, which anyone can predict. With this seed, a caller's keyed hash
   // also keeps hostile input from making pairs collide.
   if @alphabet.symbols.is_empty() { @grammar.set_seed(symbol_hash) }
-  @grammar.append(@alphabet.intern(symbol, symbol_hash, equal))
+  @alphabet.intern(symbol, symbol_hash, equal)
 }
 
 // Pushes each of the symbols in turn.
@@ -132,7 +144,11 @@ pub fn Summary.push_run(
 
   if count == 0 { return }
   if count > max_size - @size() { panic("the input is too long for a summary") }
-  for _ in 0..count { @push(symbol, equal, hash) }
+  if equal(symbol, symbol) {
+    @grammar.append_run(@intern(symbol, equal, hash), count)
+  } else {
+    for _ in 0..count { @push(symbol, equal, hash) }
+  }
 }
 
 // The number of symbols that have been pushed.

@@ -19,7 +19,7 @@
 // layout.stet proves these of a model, and the claims here prove that the code keeps to that model.
 // `stet doc core/grammar.stet --code` prints this file without them.
 
-part grammar/storage, lookahead, reading
+part grammar/leaps, grammar/storage, lookahead, reading
 
 import ./layout { Layout, empty_layout }
 import ./pairs { Pairs, Search, Ticket, live_slots_differ, seeded_hash, slot_of }

@@ -7,11 +7,13 @@ import ./grammar { Grammar, Item, PhraseId, Range, max_size, phrase_item, top }
 import ./layout { Layout }
 import ./offsets { Offsets }
 import ./outline { Outline }
+import ./runs { RunIndex }
 import ./word { Word }
 
 type AnyGrammar = small(Grammar<u16>) | medium(Grammar<u32>) | large(Grammar<Int>)
 
-pub type Store { grammar: AnyGrammar }
+// `runs` is made when a run first needs it.
+pub type Store { grammar: AnyGrammar, runs: Box<RunIndex>? = none }
   claim match @grammar {
     :small(grammar) => grammar.is_valid()
     :medium(grammar) => grammar.is_valid()
@@ -74,6 +76,29 @@ pub fn Store.append_all(edit self, symbols: [Size]) {
     :medium(grammar) => grammar.append_all(symbols)
     :large(grammar) => grammar.append_all(symbols)
   }
+}
+
+// Has the same result as appending each copy.
+pub fn Store.append_run(edit self, symbol: Size, count: Size) {
+  var left: Int = count
+  while left > 0 {
+    @append(symbol)
+    left -= 1
+    if left > 0 { left -= @leap(symbol, left) }
+  }
+}
+
+// A leap stops where the grammar's type is full, so it's the next append that widens it.
+fn Store.leap(edit self, symbol: Size, most: Int) -> Int {
+  var index = @runs.take() else Box.of(RunIndex.new())
+  copies = match edit @grammar {
+    :small(grammar) => index.leap(edit grammar, symbol, most)
+    :medium(grammar) => index.leap(edit grammar, symbol, most)
+    :large(grammar) => index.leap(edit grammar, symbol, most)
+  }
+
+  @runs = index
+  copies
 }
 
 fn Store.has_room(self, symbols: Size, highest_id: Size) -> Bool {

@@ -26,6 +26,14 @@ fn Store.expect_input(self, input: [Size]) {
   }
 }
 
+fn Store.bits(self) -> Int {
+  match @grammar {
+    :small(_) => 16
+    :medium(_) => 32
+    :large(_) => 64
+  }
+}
+
 fn widest_store() -> Store { Store { grammar: :large(Grammar.new()) } }
 
 test "the grammar is the same wherever it's widened" (seed: u32, first: u8, second: u8) {
@@ -109,12 +117,15 @@ test "it widens for an id that doesn't fit, by two steps if it has to" {
     for symbol in input { store.append(symbol) }
   }
 
-  expect bits == match store.grammar {
-    :small(_) => 16
-    :medium(_) => 32
-    :large(_) => 64
-  }
+  expect store.bits() == bits
 
   var cursor = store.cursor_for(top)
   for symbol in input { expect store.next_symbol(edit cursor) == symbol }
+}
+
+test "a run widens it only when its size stops fitting" {
+  (count, bits) = each((1 << 15, 16), ((1 << 15) + 1, 32), (1 << 31, 32), ((1 << 31) + 1, 64))
+  var store = Store.new()
+  store.append_run(0, Size(count))
+  expect store.bits() == bits and store.listing() == [(1, count, [(1, count)])]
 }

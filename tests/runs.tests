@@ -1,5 +1,7 @@
 import random
 import sequitur { Summary }
+import sim
+import tasks
 import ./helpers { hash_char, same_char, summary_of }
 
 fn push(edit summary: Summary<Char>, symbols: Str) {
@@ -35,6 +37,100 @@ test "a run joins its neighbors, and an empty one changes nothing" {
   push_run(edit summary, 'a', 1)
   push(edit summary, "a")
   expect grammar_of(summary) == "top = a^7" and count_of(summary, "b") == 0
+}
+
+const trillion = 1_000_000_000_000
+
+test "a trillion copies go in at once, and can be asked about" {
+  var summary = summary_of("x")
+  push_run(edit summary, 'a', trillion)
+  push(edit summary, "y")
+  expect summary.size() == trillion + 2 and count_of(summary, "aa") == trillion - 1
+  expect summary.search(['a', 'y'], same_char, hash_char).positions().list() == [trillion]
+
+  locator = summary.locator()
+  [cover] = locator.covering(500_000_000_000) else panic("there's one cover")
+  expect cover.item is :symbol('a') and cover.count == trillion
+  expect cover.copy_number == 499_999_999_999 and cover.start == 500_000_000_000
+  expect locator.expand_from(trillion - 1).list() == "aay".char_list()
+}
+
+test "long runs are folded into phrases" {
+  var summary = Summary<Char>.new()
+  for _ in 0..3 {
+    push_run(edit summary, 'a', 5_000_000_000)
+    push(edit summary, "b")
+  }
+
+  expect grammar_of(summary) == "top = #1^3\n#1 = a^5000000000 b"
+  [counted] = summary.phrases() else panic("there's one phrase")
+  expect counted.phrase.uses() == 3 and counted.occurrences == 3
+  expect counted.phrase.places().positions().list() == [0, 5_000_000_001, 10_000_000_002]
+}
+
+test "a log of 100,000 long runs fits" {
+  set_time_limit(120s)
+  var summary = Summary<u64>.new()
+  for key in 0..100_000 {
+    summary.push_run(u64(key), 10_000_000_000, (a, b) => a == b, n => n)
+  }
+
+  expect summary.size() == 1000 * trillion
+  expect summary.entries().count() == 100_000 and summary.phrases().is_empty()
+  expect summary.search([7, 8], (a, b) => a == b, n => n).positions().list() == [79_999_999_999]
+  expect summary.locator().expand_from(1000 * trillion - 1).list() == [99_999]
+}
+
+// The limit that README.md gives.
+const limit = 72_057_594_037_927_936
+
+test "a summary that's full gives true answers" {
+  half = limit / 2
+  var summary = Summary<Char>.new()
+  for _ in 0..2 {
+    push_run(edit summary, 'a', half - 1)
+    push(edit summary, "b")
+  }
+
+  expect summary.size() == limit and grammar_of(summary) == "top = #1^2\n#1 = a^{half - 1} b"
+  expect count_of(summary, "a") == limit - 2 and count_of(summary, "aaa") == limit - 6
+  expect summary.search(['a'], same_char, hash_char).positions(limit - 2).list() == [limit - 2]
+  expect summary.phrases()[0].phrase.places().positions().list() == [0, half]
+  expect summary.locator().covering(limit - 1).map(cover => cover.start) == [half, limit - 1]
+
+  var expansion = summary.expand()
+  expansion.skip(limit - 20)
+  expect expansion.next_piece(limit) == List.filled(19, 'a') + ['b']
+}
+
+type Feeding = pushes | batch | run
+
+// The size after feeding more symbols to a summary of some size, or none if that panics.
+fn size_after(size: Int, feeding: Feeding, count: Int) -> Int? {
+  sim.allow_panics(1)
+  tasks.isolated(() => {
+    var summary = Summary<Char>.new()
+    push_run(edit summary, 'a', size)
+    match feeding {
+      :pushes => push(edit summary, "a".repeat(count))
+      :batch => summary.extend("b".repeat(count).char_list(), same_char, hash_char)
+      :run => push_run(edit summary, 'a', count)
+    }
+
+    summary.size()
+  }) catch _ {
+    return none
+  }
+}
+
+test "each way of feeding goes up to the limit, and panics past it" {
+  (feeding, count) = (each(Feeding.all), each(1, 2, 40))
+  expect size_after(limit - count, feeding, count) == limit
+  expect size_after(limit - count + 1, feeding, count) is none
+}
+
+test "a count that's negative or far too large panics" {
+  expect size_after(5, :run, each(-1, Int.min_value(), Int.max_value())) is none
 }
 
 fn same_letter(a: Char, b: Char) -> Bool { a.lower_ascii() == b.lower_ascii() }
