@@ -1,0 +1,46 @@
+// Logs of runs that are hard for the package in different ways.
+
+import random
+
+pub data Run { symbol: u64, count: Int = 1 }
+
+pub type Shape =
+  | all_different
+  | steady_loop
+  | random_lengths
+  | shrinking
+  | growing
+  | growing_unevenly
+  | growing_with_dips
+  | growing_then_random
+
+// Returns a log with at least that many long runs. Most have about `length` copies.
+pub fn make_log(shape: Shape, runs: Size, length: Int) -> List<Run> {
+  var rng = random.new(1), log = List<Run>()
+  for at in 0..runs {
+    fresh = u64(at) + 2
+    log.append(match shape {
+      :all_different => [Run { symbol: fresh, count: length }]
+      :steady_loop => [Run { symbol: u64(at % 5), count: length }]
+      :random_lengths => after_a_call(1 + rng.below(length))
+      // Each run makes a new pair with the same entry.
+      :shrinking => after_a_call(length + runs - at)
+      // Each run finishes a phrase for the one before, which is inside that for the next. These
+      // nest tens of thousands deep.
+      :growing => after_a_call(length + at)
+      :growing_unevenly => after_a_call(length + 3 * at + rng.below(8))
+      // A short run makes a pair partway up those phrases, which a new phrase then breaks.
+      :growing_with_dips => {
+        dip = [Run { symbol: 0, count: 2 }, Run { symbol: fresh }]
+        after_a_call(length + 5 * at) + after_a_call(length + 5 * (at / 4)) + dip + dip
+      }
+      :growing_then_random =>
+        after_a_call(length + if at < runs / 2 { at } else { rng.below(runs / 2) })
+          + [Run { symbol: u64(2 + rng.below(runs / 10)) }]
+    })
+  }
+
+  log
+}
+
+fn after_a_call(count: Int) -> List<Run> { [Run { symbol: 1 }, Run { symbol: 0, count }] }
