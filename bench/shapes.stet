@@ -72,6 +72,6 @@ fn crowding_symbol(earlier: [u64], edit rng: random.Rng) -> u64 {
   left = symbol_item(Size(earlier[earlier.size - 1] - secret))
   loop {
     id = rng.below(crowd_size)
-    if (seeded_hash(0, left, 1, symbol_item(id), 1) & 0xf00) == 0 { return secret + u64(id) }
+    if (seeded_hash<u32>(0, left, 1, symbol_item(id), 1) & 0xf00) == 0 { return secret + u64(id) }
   }
 }

@@ -104,20 +104,28 @@ pub inline fn Pairs.hash(
   second: Int,
   second_count: Int,
 ) -> u64 {
-  claim result == seeded_hash(@seed, first, first_count, second, second_count)
+  claim result == seeded_hash<W>(@seed, first, first_count, second, second_count)
 
-  seeded_hash(@seed, first, first_count, second, second_count)
+  seeded_hash<W>(@seed, first, first_count, second, second_count)
 }
 
-pub inline fn seeded_hash(
+pub inline fn seeded_hash<W: Word>(
   seed: u64,
   first: Int,
   first_count: Int,
   second: Int,
   second_count: Int,
 ) -> u64 {
-  once = fold_multiply(side_by_side(first, second) ^ seed, 0xbf58_476d_1ce4_e5b9)
-  fold_multiply(once ^ side_by_side(first_count, second_count), 0x94d0_49bb_1331_11eb)
+  var mixed = fold_multiply(side_by_side(first, second) ^ seed, 0xbf58_476d_1ce4_e5b9)
+
+  // Counts this large overlap when they're side by side. Unless their upper halves were mixed in
+  // first, runs could be chosen to collide under any seed.
+  if W.bits == 64 and max(first_count, second_count) >= 1 << 32 {
+    upper_halves = side_by_side(first_count >> 32, second_count >> 32)
+    mixed = fold_multiply(mixed ^ upper_halves, 0xbf58_476d_1ce4_e5b9)
+  }
+
+  fold_multiply(mixed ^ side_by_side(first_count, second_count), 0x94d0_49bb_1331_11eb)
 }
 
 fn side_by_side(a: Int, b: Int) -> u64 { u64.wrap(a) +% u64.wrap(b).rotate_left(32) }

@@ -47,3 +47,13 @@ test "pairs that were chosen to collide under one seed don't under another" {
   expect crowded.size > 100
   expect Set.of(homes).size > crowded.size / 2
 }
+
+test "pairs are spread out even if their counts differ only above 32 bits, or make up for that" {
+  (first_step, second_step) = each((1 << 32, -1), (-1, 1 << 32), (1 << 32, 0), (0, 1 << 32))
+  pairs = empty_pairs<Int>(256, 1)
+  homes = List.filled_by(200, at => {
+    pairs.home(pairs.hash(1, 200 + at * first_step, 3, 200 + at * second_step))
+  })
+
+  expect Set.of(homes).size > homes.size / 2
+}

@@ -9,6 +9,7 @@ pub type Shape =
   | steady_loop
   | random_lengths
   | shrinking
+  | aligned_counts
   | growing
   | growing_unevenly
   | growing_with_dips
@@ -25,6 +26,14 @@ pub fn make_log(shape: Shape, runs: Size, length: Int) -> List<Run> {
       :random_lengths => after_a_call(1 + rng.below(length))
       // Each run makes a new pair with the same entry.
       :shrinking => after_a_call(length + runs - at)
+      // Each pair's counts have the same sum, once the second is rotated by 32 bits.
+      :aligned_counts => {
+        if at % 2 == 1 { continue }
+        (side, unit) = ((runs / 2).isqrt() + 1, min(length, 1 << 32))
+        (row, column) = (at / 2 / side, at / 2 % side)
+        first = Run { symbol: 0, count: row * unit + side - column }
+        [Run { symbol: fresh }, first, Run { symbol: 1, count: column * unit + side - row }]
+      }
       // Each run finishes a phrase for the one before, which is inside that for the next. These
       // nest tens of thousands deep.
       :growing => after_a_call(length + at)
@@ -34,9 +43,9 @@ pub fn make_log(shape: Shape, runs: Size, length: Int) -> List<Run> {
         dip = [Run { symbol: 0, count: 2 }, Run { symbol: fresh }]
         after_a_call(length + 5 * at) + after_a_call(length + 5 * (at / 4)) + dip + dip
       }
-      :growing_then_random =>
-        after_a_call(length + if at < runs / 2 { at } else { rng.below(runs / 2) })
-          + [Run { symbol: u64(2 + rng.below(runs / 10)) }]
+      :growing_then_random => after_a_call(
+        length + if at < runs / 2 { at } else { rng.below(runs / 2) }
+      ) + [Run { symbol: u64(2 + rng.below(runs / 10)) }]
     })
   }
 

@@ -146,14 +146,14 @@ spec fn Grammar.has_open_hash(self) -> Bool {
 }
 
 spec fn Grammar.hash_of(self, pair: layout.Pair) -> u64 {
-  hash_with_seed(@pairs.seed, pair.left.0, pair.left.1, pair.right.0, pair.right.1)
+  hash_with_seed<W>(@pairs.seed, pair.left.0, pair.left.1, pair.right.0, pair.right.1)
 }
 
-spec fn hash_with_seed(seed: u64, a: Int, b: Int, c: Int, d: Int) -> u64 {
+spec fn hash_with_seed<W: Word>(seed: u64, a: Int, b: Int, c: Int, d: Int) -> u64 {
   opaque
 
   if is_int(a) and is_int(b) and is_int(c) and is_int(d) {
-    seeded_hash(seed, a, b, c, d)
+    seeded_hash<W>(seed, a, b, c, d)
   } else {
     0
   }
