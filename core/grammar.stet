@@ -19,7 +19,7 @@
 // layout.stet proves these of a model, and the claims here prove that the code keeps to that model.
 // `stet doc core/grammar.stet --code` prints this file without them.
 
-part grammar/leaps, grammar/storage, lookahead, reading
+part grammar/families, grammar/leaps, grammar/storage, lookahead, reading
 
 import ./layout { Layout, empty_layout }
 import ./pairs { Pairs, Search, Ticket, live_slots_differ, seeded_hash, slot_of }
@@ -163,6 +163,8 @@ pub type Grammar<W: Word> {
   open_hash: u64 = 0,
   // The cells from here on have a slot in `pairs`, but may not have been written to it.
   unwritten: Int = 1,
+  // Those of the phrases from 1 on. It's empty until a run needs them.
+  lineages: List<Lineage> = [],
   pub readonly size: Int = 0,
   pub readonly layout: ProofOnly<Layout> = proof_only(empty_layout()),
 }
@@ -204,6 +206,7 @@ internal fn Grammar.widened<W: Word, V: Word>(self) -> Grammar<V> {
     phrases: @phrases.map(phrase => phrase.to()),
     pairs: @pairs.widened(),
     open_hash: @open_hash,
+    lineages: @lineages,
     size: @size,
     layout: @layout,
   }
