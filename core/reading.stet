@@ -91,11 +91,12 @@ pub inline fn Grammar.read_cell(self, at: Int) -> (Item, Int) {
 // The position of the last cell.
 pub fn Grammar.open_cell(self) -> Int { @cells.size - 1 }
 
-// The largest entry that starts where a phrase's first use ends. It may be in another phrase.
-pub fn Grammar.after_first_use(self, id: PhraseId) -> (Item, Int)? {
+// The largest entry that starts where a phrase's first use ends. It may be in another phrase. A
+// settled cell has to use this one.
+pub fn Grammar.after_first_use(self, id: PhraseId) -> (Item, Int) {
   at = @phrase(id).end + Int(@first_count(id) > 1)
   var rest = Range { phrase: top, at, end: @cells.size }
-  @next_entry(edit rest)
+  @next_entry(edit rest) else panic("the open cell comes later")
 }
 
 // The largest phrase inside the range's own that starts at its next cell.

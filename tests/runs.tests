@@ -211,3 +211,29 @@ test "runs give the same grammar as pushes, however the two are mixed" (seed: u3
   log = repetitive_log(edit rng, 300)
   expect_same_as_pushes(log, edit rng)
 }
+
+// Makes a log of runs that mostly follow an x and mostly grow, so that each finishes many phrases.
+// What's around them varies, to make pairs with those phrases and to break them.
+fn growing_log(edit rng: random.Rng, size: Int) -> List<Run> {
+  (growth, disorder, noise) = (rng.float() / 2, rng.float() / 2, rng.float() * 0.7)
+  var log = List<Run>(), longest = 2
+  while log.size < size {
+    if rng.chance(growth) { longest += 1 + rng.below(4) }
+    count = if rng.chance(disorder) { 1 + rng.below(longest) } else { longest }
+    log.extend([Run { symbol: 'x', count: 1 }, Run { symbol: 'a', count }])
+    while rng.chance(noise) {
+      log.push(Run { symbol: ['a', 'b', 'c'][rng.below(3)], count: 1 + rng.below(2) })
+    }
+
+    if rng.chance(noise) { log.push(Run { symbol: Char(256 + log.size), count: 1 }) }
+  }
+
+  log
+}
+
+test "runs that keep growing give the same grammar as pushes" (seed: u32) {
+  set_time_limit(120s)
+  var rng = random.new(seed)
+  log = growing_log(edit rng, 400)
+  expect_same_as_pushes(log, edit rng)
+}
