@@ -34,18 +34,26 @@ QUESTION_LIMITS = {
     "expand_from": ("covering", 600),
 }
 
+# The same for each call of `push_run`, in logs with this many long runs.
+RUN_SIZES = [400, 4_000, 40_000]
+RUN_SHAPE_COUNT = 9
+RUN_LIMITS = {
+    "short_runs": ("nothing", 24000),
+    "long_runs": ("nothing", 24000),
+}
+
 CALL = r"\((\w+), (\w+), (\d+)\)"
 
 
 # Returns the work and the result of each call, by its job, shape and size.
-def measure(file, function, kind, job_count):
-    line = f"{function}(each({kind}.all), each(Shape.all), each({SIZES}))"
+def measure(file, function, kind, job_count, sizes=SIZES, shape_count=SHAPE_COUNT):
+    line = f"{function}(each({kind}.all), each(Shape.all), each({sizes}))"
     command = ["stet", "eval", file, "-v", "--cost", "--for", "5m", line]
     run = subprocess.run(command, stdout=subprocess.PIPE, text=True)
     output = run.stdout
     costs = re.findall(rf"cost for {CALL}: (\d+) units", output)
     work = {(job, shape, int(size)): int(units) for job, shape, size, units in costs}
-    if len(work) != job_count * SHAPE_COUNT * len(SIZES) or run.returncode != 0:
+    if len(work) != job_count * shape_count * len(sizes) or run.returncode != 0:
         sys.exit(f"{output}\nA job panicked, or took so much work that it was stopped.")
 
     # Calls that have the same result share a line.
@@ -57,7 +65,7 @@ def measure(file, function, kind, job_count):
     return work, results
 
 
-def is_within(limits, work, divisors, per):
+def is_within(limits, work, divisors, per, unit="symbols"):
     is_over = False
     for job, (base, limit) in limits.items():
         most, shape, size = max(
@@ -65,7 +73,7 @@ def is_within(limits, work, divisors, per):
             for (name, shape, size), units in work.items()
             if name == job
         )
-        print(f"{job}: {most} units {per} of {limit} allowed, on {size} symbols of {shape}")
+        print(f"{job}: {most} units {per} of {limit} allowed, on {size} {unit} of {shape}")
         is_over |= most > limit
 
     return not is_over
@@ -75,4 +83,8 @@ work, _ = measure("bench/work.stet", "run", "Job", len(LIMITS) + 1)
 jobs_pass = is_within(LIMITS, work, {call: call[2] for call in work}, "a symbol")
 work, results = measure("bench/questions.stet", "ask", "Question", len(QUESTION_LIMITS) + 1)
 questions_pass = is_within(QUESTION_LIMITS, work, results, "each")
-sys.exit(int(not (jobs_pass and questions_pass)))
+work, results = measure(
+    "bench/runs/work.stet", "feed", "Job", len(RUN_LIMITS) + 1, RUN_SIZES, RUN_SHAPE_COUNT
+)
+runs_pass = is_within(RUN_LIMITS, work, results, "a call", "runs")
+sys.exit(int(not (jobs_pass and questions_pass and runs_pass)))
