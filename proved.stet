@@ -2,7 +2,7 @@
 // hash function.
 
 import ./core/layout
-import ./sequitur { Entries, Entry, Summary }
+import ./sequitur { Count, Entries, Entry, Position, Summary }
 
 fn same(a: Int, b: Int) -> Bool { a == b }
 
@@ -44,6 +44,30 @@ pub fn read_in_pieces(input: [Int], skipped: Size, limit: Size, hash: fn(Int) ->
   }
 
   output
+}
+
+// A run comes back as exactly that many copies, between what was fed before it and after it. This
+// returns the size and the symbol at any position, since the input may be too long for a list.
+pub fn read_around_run(
+  first: [Int],
+  symbol: Int,
+  count: Count,
+  last: [Int],
+  position: Position,
+  hash: fn(Int) -> u64,
+) -> (Int, Int?) {
+  spec end = first.size + count
+
+  claim result.0 == end + last.size, (result.1 is none) == (position >= result.0)
+  claim if position < first.size { result.1 == first[position] }
+  claim if first.size <= position < end { result.1 == symbol }
+  claim if end <= position < end + last.size { result.1 == last[position - end] }
+
+  var summary = Summary<Int>.new()
+  summary.extend(first, same, hash)
+  summary.push_run(symbol, count, same, hash)
+  summary.extend(last, same, hash)
+  (summary.size(), summary.locator().expand_from(position).next())
 }
 
 spec fn appears(pattern: [Int], input: [Int], position: Int) -> Bool {

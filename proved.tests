@@ -4,6 +4,7 @@ fn hash(symbol: Int) -> u64 { u64.wrap(symbol) }
 
 expect round_trip([1, 2, 1], 2, [3, 1, 2], hash) == [1, 2, 1, 2, 3, 1, 2]
 expect read_in_pieces([1, 2, 1, 2, 3, 1, 2], 3, 3, hash) == [2, 3, 1, 2]
+expect read_around_run([1, 2], 3, 1 << 50, [4], 1 << 50, hash) == ((1 << 50) + 3, 3)
 expect search([1, 2, 1, 2, 1, 3, 1, 2, 1], [1, 2, 1], hash) == (3, [0, 2, 6])
 
 test "the laws about entries compare real ones" {

@@ -141,19 +141,26 @@ pub fn Summary.push_run(
   hash: fn(T) -> u64,
 ) {
   from symbol
+  claim @has_added((old self).input(), range_list(0, count).map(_ => symbol), equal)
+  claim if (old self).keeps_each_once(equal, hash) { @keeps_each_once(equal, hash) }
+  claim if count == 0 { identical(self, old self) }
 
   if count == 0 { return }
   if count > max_size - @size() { panic("the input is too long for a summary") }
   if equal(symbol, symbol) {
     @grammar.append_run(@intern(symbol, equal, hash), count)
   } else {
-    for _ in 0..count { @push(symbol, equal, hash) }
+    for done in 0..count {
+      invariant @has_added((old self).input(), range_list(0, done).map(_ => symbol), equal)
+
+      @push(symbol, equal, hash)
+    }
   }
 }
 
 // The number of symbols that have been pushed.
 pub fn Summary.size(self) -> Int {
-  claim result == @input().size
+  claim result == @input().size <= max_size
 
   @grammar.size()
 }

@@ -322,6 +322,7 @@ inline fn Grammar.fold(edit self, twin: Twin, last: Cell, item: Item, count: Int
 
   // The twin's edges are about to change, and they may hold tickets.
   if twin.at >= @unwritten { @write_pairs() }
+  prove @can_fold(twin), @end_of(twin, count) == @layout.end_of(twin.model())
   size = @size_of(item) * count
   if is_used_only_here {
     @lengthen_phrase(twin, @end_of(twin, count), size)
@@ -485,6 +486,7 @@ inline fn Grammar.add_phrase(edit self, twin: Twin, end: Int, size: Int) {
     layout.describe_twin(@layout, twin.model())
     layout.describe_links(@layout, twin.model())
     layout.fold(@layout, twin.model())
+    folding_keeps_lineages(@layout, twin.model(), @lineages)
   }
 
   id = @phrases.size
@@ -557,6 +559,7 @@ inline fn Grammar.lengthen_phrase(edit self, twin: Twin, end: Int, added_size: I
     layout.describe_twin(@layout, twin.model())
     layout.describe_links(@layout, twin.model())
     layout.fold(@layout, twin.model())
+    folding_keeps_lineages(@layout, twin.model(), @lineages)
   }
 
   id = twin.left
@@ -589,6 +592,7 @@ inline fn Grammar.dissolve(edit self, twin: Twin) {
     layout.describe_twin(@layout, twin.model())
     layout.describe_links(@layout, twin.model())
     layout.fold(@layout, twin.model())
+    folding_keeps_lineages(@layout, twin.model(), @lineages)
   }
 
   id = twin.left

@@ -11,7 +11,9 @@
 // Pushes don't pay to keep the stops up to date. Each leap first reads the cells that have changed.
 
 import sorted { SortedSet }
-import ./grammar { Grammar, Item, PhraseId, id_of, is_phrase, phrase_item, phrase_or_top, top }
+import ./grammar {
+  Grammar, Item, PhraseId, id_of, is_phrase, max_size, phrase_item, phrase_or_top, symbol_item, top,
+}
 import ./word { Word }
 
 // An item and its count.
@@ -54,12 +56,16 @@ internal fn RunIndex.leap(
   symbol: Size,
   most: Int,
 ) -> Int {
+  proved require grammar.is_valid(), grammar.size <= max_size
+  claim grammar.has_added(old grammar, symbol, result)
+
   @catch_up(edit grammar)
   open = grammar.read_cell(grammar.open_cell())
   rung = @rung_of(grammar, open) else return 0
   reach = @reach(grammar, rung, rung.size + min(most, grammar.room()))
-  if not is_phrase(open.0) {
-    if reach > rung.size { grammar.lengthen_run(symbol, reach - rung.size) }
+  if open.0 == symbol_item(symbol) {
+    if reach <= rung.size { return 0 }
+    grammar.lengthen_run(symbol, reach - rung.size)
     return reach - rung.size
   }
 
@@ -135,6 +141,9 @@ fn RunIndex.highest_above(
 
 // Reads the settled cells that are new or have been rewritten.
 fn RunIndex.catch_up(edit self, edit grammar: Grammar<any Word>) {
+  proved require grammar.is_valid()
+  claim grammar.is_valid(), grammar.layout == old grammar.layout
+
   changed = @first_changed_cell(grammar)
   @starts.truncate(changed + 1)
   while @homes.last() is some(home) and home >= changed { _ = @homes.pop() }

@@ -4,7 +4,7 @@
 import ./census
 import ./cursor { Cursor }
 import ./grammar { Grammar, Item, PhraseId, Range, max_size, phrase_item, top }
-import ./layout { Layout }
+import ./layout { Layout, adds_run }
 import ./offsets { Offsets }
 import ./outline { Outline }
 import ./runs { RunIndex }
@@ -17,7 +17,7 @@ pub type Store { grammar: AnyGrammar, runs: Box<RunIndex>? = none }
   claim match @grammar {
     :small(grammar) => grammar.is_valid()
     :medium(grammar) => grammar.is_valid()
-    :large(grammar) => grammar.is_valid()
+    :large(grammar) => grammar.is_valid() and grammar.size <= max_size
   }
 
 pub spec fn Store.layout(self) -> Layout {
@@ -80,8 +80,15 @@ pub fn Store.append_all(edit self, symbols: [Size]) {
 
 // Has the same result as appending each copy.
 pub fn Store.append_run(edit self, symbol: Size, count: Size) {
-  var left: Int = count
+  spec earlier = (old self).layout().input
+
+  claim @layout().input.size == earlier.size + count, adds_run(earlier, @layout().input, symbol)
+
+  var left: Size = count
   while left > 0 {
+    invariant @layout().input.size == earlier.size + count - left
+    invariant adds_run(earlier, @layout().input, symbol)
+
     @append(symbol)
     left -= 1
     if left > 0 { left -= @leap(symbol, left) }
@@ -90,6 +97,10 @@ pub fn Store.append_run(edit self, symbol: Size, count: Size) {
 
 // A leap stops where the grammar's type is full, so it's the next append that widens it.
 fn Store.leap(edit self, symbol: Size, most: Int) -> Int {
+  spec earlier = (old self).layout().input
+
+  claim @layout().input.size == earlier.size + result, adds_run(earlier, @layout().input, symbol)
+
   var index = @runs.take() else Box.of(RunIndex.new())
   copies = match edit @grammar {
     :small(grammar) => index.leap(edit grammar, symbol, most)
@@ -120,7 +131,7 @@ fn Store.widen(edit self) {
 }
 
 pub fn Store.size(self) -> Int {
-  claim result == @layout().input.size
+  claim result == @layout().input.size <= max_size
 
   match @grammar {
     :small(grammar) => grammar.size

@@ -1,0 +1,166 @@
+// A leap adds symbols to the input, and puts an entry in the last cell that covers them too. It
+// leads from a finished layout to a pending one, as adding a cell does.
+
+part of layout
+
+// Whether a text is an earlier one, and then nothing but copies of a symbol.
+pub spec fn adds_run(earlier: [Int], text: [Int], symbol: Int) -> Bool {
+  earlier.size <= text.size and every at, id in text {
+    id == if at < earlier.size { earlier[at] } else { symbol }
+  }
+}
+
+pub proof fn describe_run(symbol: Int, count: Int) {
+  decreases count
+  claim every id in copies([symbol], count) { id == symbol }
+
+  if count > 0 { describe_run(symbol, count - 1) }
+}
+
+// The symbols that a leap adds, and the entry that's then in the last cell.
+pub spec data Leap { added: List<Int>, item: Int, count: Int }
+
+pub spec fn Layout.can_leap(self, leap: Leap) -> Bool {
+  last = @cells.size - 1
+  last >= 1
+    and @has_item(leap.item)
+    and leap.count >= 1
+    and (every id in 1..@phrases.size { @phrases[id].home < last })
+    and copies(@text_of(leap.item), leap.count) == @stretch(last, last + 1) + leap.added
+}
+
+pub spec fn Layout.after_leap(self, leap: Leap) -> Layout {
+  Layout {
+    cells: @cells[..max(@cells.size - 1, 0)] + [Cell { item: leap.item, count: leap.count }],
+    phrases: @phrases,
+    input: @input + leap.added,
+    offsets: @offsets[..max(@offsets.size - 1, 0)] + [@input.size + leap.added.size],
+    seams: @seams,
+  }
+}
+
+pub proof fn take_leap(layout: Layout, leap: Leap) {
+  require layout.is_finished(), layout.can_leap(leap)
+
+  spec next = layout.after_leap(leap)
+  spec last = layout.cells.size - 1
+
+  claim next.is_pending(), next.keeps_cells(layout, last), next.keeps_fixed_cells(layout)
+
+  leap_keeps_nesting(layout, leap)
+  leap_keeps_spelling(layout, leap)
+  leap_keeps_seams(layout, leap)
+  leap_keeps_uniqueness(layout, leap)
+  leap_wants_no_more(layout, leap)
+  leap_keeps_fixed_cells(layout, leap)
+  same_cells_have_same_uses(layout, next, last)
+  same_cells_have_same_uses(layout, next, last - 1)
+  prove next.is_linked()
+  prove next.wants_last_cells(last)
+}
+
+proof fn leap_keeps_nesting(layout: Layout, leap: Leap) {
+  require layout.has_homes(), layout.is_nested(), layout.can_leap(leap)
+
+  spec next = layout.after_leap(leap)
+
+  claim next.has_homes(), next.is_nested(), next.is_open()
+}
+
+proof fn leap_keeps_stretches(layout: Layout, leap: Leap) {
+  require layout.has_offsets(), layout.cells.size >= 2
+
+  spec next = layout.after_leap(leap)
+  spec last = layout.cells.size - 1
+
+  claim next.has_offsets()
+  claim next.stretch(last, last + 1) == layout.stretch(last, last + 1) + leap.added
+  claim every end in 1..=last {
+    every start in 1..=end { next.stretch(start, end) == layout.stretch(start, end) }
+  }
+}
+
+proof fn leap_keeps_spelling(layout: Layout, leap: Leap) {
+  require layout.has_homes(), layout.spells_input(), layout.can_leap(leap)
+  claim layout.after_leap(leap).spells_input()
+
+  leap_keeps_stretches(layout, leap)
+}
+
+proof fn leap_keeps_seams(layout: Layout, leap: Leap) {
+  require layout.has_homes(), layout.is_nested(), layout.has_seams(), layout.can_leap(leap)
+  claim layout.after_leap(leap).has_seams()
+}
+
+proof fn leap_keeps_seam(layout: Layout, leap: Leap, at: Int) {
+  require layout.is_valid(), layout.can_leap(leap), 2 <= at < layout.cells.size - 1
+
+  spec next = layout.after_leap(leap)
+
+  claim next.is_seam(at) == layout.is_seam(at)
+  claim if layout.is_seam(at) { next.pair_at(at) == layout.pair_at(at) }
+  claim hides_as_before(layout, next, at)
+
+  unfold layout.pair_at(at)
+}
+
+proof fn leap_keeps_uniqueness(layout: Layout, leap: Leap) {
+  require layout.is_valid(), layout.can_leap(leap), layout.is_unique_so_far()
+
+  spec next = layout.after_leap(leap)
+
+  claim next.is_unique_so_far()
+
+  hiding_is_bounded(next)
+  prove every at in 2..layout.cells.size - 1 {
+    next.is_seam(at) == layout.is_seam(at)
+      and (not layout.is_seam(at) or next.pair_at(at) == layout.pair_at(at))
+      and hides_as_before(layout, next, at)
+  } by {
+    leap_keeps_seam(layout, leap, at)
+  }
+}
+
+proof fn leap_wants_no_more(layout: Layout, leap: Leap) {
+  require layout.is_valid(), layout.can_leap(leap)
+
+  spec next = layout.after_leap(leap)
+
+  claim next.needs_no_more(layout, layout.cells.size - 1)
+
+  prove every at in 1..layout.cells.size - 1 { not next.is_wanted(at) or layout.is_wanted(at) } by {
+    if at >= 2 { leap_keeps_seam(layout, leap, at) }
+  }
+}
+
+pub proof fn run_can_grow(layout: Layout, symbol: Int, more: Int) {
+  spec last = layout.cells.size - 1
+  spec count = layout.entry(0, last).1
+
+  require layout.is_finished(), layout.entry(0, last).0 == 2 * symbol + 1, more >= 0
+
+  claim layout.can_leap(Leap {
+    added: copies([symbol], more),
+    item: 2 * symbol + 1,
+    count: count + more,
+  })
+
+  describe_cell(layout, last)
+  copies_join([symbol], count, more)
+}
+
+pub proof fn phrase_can_grow(layout: Layout, symbol: Int, shorter: Int, longer: Int) {
+  spec last = layout.cells.size - 1
+  spec low = layout.text_of_range(shorter)
+  spec high = layout.text_of_range(longer)
+  spec added = copies([symbol], high.size - low.size)
+
+  require layout.is_finished(), layout.entry(0, last) == (2 * shorter, 1)
+  require 1 <= shorter < longer < layout.phrases.size, adds_run(low, high, symbol)
+
+  claim layout.can_leap(Leap { added, item: 2 * longer, count: 1 })
+
+  describe_cell(layout, last)
+  describe_run(symbol, high.size - low.size)
+  prove high == low + added
+}
