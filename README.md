@@ -61,12 +61,27 @@ for cover in locator.covering(11) {
 Console.print(locator.expand_from(11).map(symbol => "{symbol}").join(""))
 ```
 
+If your stream arrives already counted, feed each run in one call:
+
+```stet
+var log = Summary<Char>.new()
+for _ in 0..3 {
+  log.push_run('a', 5_000_000_000, same, hash)
+  log.push('b', same, hash)
+}
+
+// top = #1^3
+// #1 = a^5000000000 b
+Console.print(log.describe(symbol => "{symbol}"))
+```
+
 demo/main.stet summarises a call trace and a melody, and asks about them. Build it with `stet build demo/main.stet -o tmp/demo`, and run `tmp/demo`.
 
 ## Calls
 | On a | Call | What it does |
 |-|-|-|
 | Summary | `push(symbol, equal, hash)`, `extend(symbols, equal, hash)` | Adds to the input. |
+| | `push_run(symbol, count, equal, hash)` | Adds that many copies of a symbol at once, with the same result as pushing each. |
 | | `phrases()` | Lists every phrase, outermost first, with the number of its occurrences. |
 | | `describe(show)` | Writes out the grammar for people to read. |
 | | `search(pattern, equal, hash)` | Returns the Places of every appearance of some symbols, however the grammar groups them, including those that overlap. |
@@ -86,6 +101,8 @@ demo/main.stet summarises a call trace and a melody, and asks about them. Build 
 
 - A symbol can be of any type that can be copied. Each distinct one is stored once.
 - Pass the same `equal` and `hash` on every call, and give equal symbols equal hashes. The hash needn't look random, so an integer can be its own. If someone hostile chooses the input, use a hash with a secret key, such as siphash.
+- A summary holds up to 2^56 symbols, which is 72,057,594,037,927,936. Feeding past that panics, by any call.
+- A run's count may be 0, which changes nothing. A negative one panics. As with pushes, the first copies of a run can finish a phrase, so `abxa` and then four `b` give `#1 x #1 b^3`. A run of a symbol that isn't equal to itself is stored copy by copy.
 - Under `==`, each NaN is a new symbol, and -0.0 is the same as 0.0. To fold NaNs and get floats back bit for bit, compare and hash their `bits()`.
 - A position at or past the end gives nothing. An empty pattern appears nowhere, and nor does one with a symbol that was never fed or isn't equal to itself.
 - Phrases, entries, expansions, places and locators borrow the summary, so the compiler won't let you use one after a push, and no answer is stale. To ask again, search again or make a new locator. To carry on reading later, call `expand()` again and `skip` what you've read. That takes a step for each entry that it passes, from the start. So if the input hardly repeats, doing it after every few pushes takes quadratic time.
@@ -103,6 +120,11 @@ These times are from a 2.5 GHz Xeon. Each load is fed in, has its phrases listed
 - Input that hardly repeats needs about 20 bytes a symbol, and about 25 more for each distinct one, besides the symbol itself. The first figure doubles once a grammar has some 67 million entries or its input 2 billion symbols. The grammar is copied at that point, which briefly takes three times the memory. A steady loop needs no more memory as it runs, and even an empty summary takes about 2.5 KB.
 - On long input that hardly repeats, `extend` is much faster than `push`, because it can fetch memory ahead. `next_piece` is likewise faster than `next`.
 
+A run takes no time or memory for each copy. A log of 100,000 runs of ten billion takes from 0.01 to 0.9 s, depending on its shape, and test/runs.sh prints such times.
+- `push_run` keeps an index, whose memory is in proportion to the grammar. A log that hardly repeats takes a few hundred bytes a run in all. A summary that's never fed a run has no index.
+- Each run first indexes what has been pushed since the last, so one that follows ten million pushes of noise takes about 0.7 s.
+- If the runs have only a few dozen copies or fewer, pushing them is quicker.
+
 No question expands the input, and a summary keeps nothing for them.
 - A search takes time in proportion to the grammar times the pattern at most, and never more than in proportion to the input plus the pattern. Each call of `places()` takes one pass over the grammar. Keep the Places to count them or to start from several positions, since that work isn't done again.
 - A locator takes one pass too, and about 16 bytes for each entry. A question then takes a binary search for each level of nesting. Covering a million random positions in a million symbols of noise, and reading from each, takes about 3 s. test/asking.sh prints such times.
@@ -113,7 +135,8 @@ The grammar may be larger than the smallest possible. In `C D E C C D E C`, for 
 
 ## What's proved and what's tested
 **Proved,** for any input and any hash, of the code that runs:
-- Expanding gives exactly the input so far, however it was divided between `push` and `extend`. That holds for any mix of `next`, `next_piece` and `skip`, and for `size` and `symbols_left`. A symbol comes back as itself, or as one that `equal` says is the same.
+- Expanding gives exactly the input so far, however it was divided between `push`, `extend` and `push_run`. That holds for any mix of `next`, `next_piece` and `skip`, and for `size` and `symbols_left`. A symbol comes back as itself, or as one that `equal` says is the same.
+- A run adds exactly its count of copies to what was there, and an empty one changes nothing at all. A summary's size is never above the limit.
 - The entries of the top level expand to the input, and those of a phrase to what its `expand` gives.
 - No adjacent pair of entries, counts included, occurs twice. Neighbors never have the same item, and a phrase has at least two entries.
 - A phrase's `uses()` is at least 2, and is the sum of the counts of its uses in the stored grammar. That browsing meets each of those uses once is only tested.
@@ -122,21 +145,24 @@ The grammar may be larger than the smallest possible. In `C D E C C D E C`, for 
 - A phrase's places rise, its symbols are in the input at each, and the count is how many are given. That they're just the copies which its occurrences count is only tested.
 - The covers of a position are an entry of the top level, then an entry of that one's phrase, and so on down to a symbol. Each names the copy that holds the position, and the input has its item at its `start`. There are none just when the position is at or past the end.
 - `expand_from` gives exactly the input from that position on.
-- Every number that a push stores in a 16-bit or 32-bit grammar fits.
-- A stream of n symbols takes at most n folds of a repeated pair, and 2n searches of the table of pairs, not counting the work of growing or widening it. How long a search takes is only tested.
+- Every number that a push or a run stores in a 16-bit or 32-bit grammar fits.
+- A stream of n pushed symbols takes at most n folds of a repeated pair, and 2n searches of the table of pairs, not counting the work of growing or widening it. How long a search takes is only tested.
 
 Asking only reads the summary, so the compiler rules out its changing anything. test/stale.sh checks that the compiler also refuses places and locators after a push.
 
-proved.stet states the round trip, searching and the rules about pairs as a user would call them. core/layout.stet is the model behind the proofs.
+proved.stet states the round trip, runs, searching and the rules about pairs as a user would call them. core/layout.stet is the model behind the proofs.
 
 **Where the proofs stop:**
 - They're about calls that return. That no call panics or runs forever is only tested. Indexes and arithmetic that aren't proved safe are checked at run time, as are the narrow numbers that reading and the table of symbols use.
+- A run may leap from one phrase to another that only has more copies at its end. That the two are related in that way is checked on every leap, against a record that's proved.
 - A search and `places()` need the phrases in order, innermost first. That order is checked on every call.
 - They're checked for the symbol types that this project uses, and the rules about pairs reach the caller's own symbols only for `Int`, compared by `==` and with the same hash on every call. They take it that `equal` and `hash` edit nothing and use no ports.
 
 **Only tested:**
 - `phrases()` lists each phrase once, outermost first, with the right number of occurrences, and `describe` writes them out.
-- The grammar itself is the same however the input is divided, and is the one that two plain versions of the algorithm make.
+- The grammar itself is the same however the input is divided, and is the one that two plain versions of the algorithm make. That includes feeding any of it as runs, which is compared with pushing each copy on generated logs.
+- A run costs nothing for each copy. test/work.py limits the work of a call on nine shapes of log, with the same limit for runs of a hundred and of ten billion, and test/runs.sh feeds 100,000 runs of each shape.
+- A summary can be filled right up to its limit, and still be asked about.
 - Time is linear, and a skip takes a step for each entry. test/work.py counts the work of feeding and of each way of reading, on eleven shapes of input at three sizes up to 640,000 symbols, and limits it for each symbol. One shape is an attack on the table of pairs by someone who doesn't know the hash's key.
 - Questions take the time that's given above. test/work.py limits the work of each on the same shapes, mostly for each entry of the grammar, and test/asking.sh asks about 20 million symbols and phrases 6,000 deep.
 - Long streams work. The tests read grammars back on each side of the 16-bit limits, and test/widest.sh grows one to 64 bits. slow/billions.sh feeds in 4.4 billion symbols, and is run by hand. Both scripts also search, cover and read from a position.
