@@ -86,6 +86,7 @@ pub fn Store.append_run(edit self, symbol: Size, count: Size) {
 
   var left: Size = count
   while left > 0 {
+    // The input has all of the run but for the copies that are left.
     invariant @layout().input.size == earlier.size + count - left
     invariant adds_run(earlier, @layout().input, symbol)
 

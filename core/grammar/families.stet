@@ -31,12 +31,7 @@ internal fn Grammar.trace_lineage(edit self, id: PhraseId) {
     }
   }
 
-  proof {
-    layout.phrase_is_fixed(@layout, id)
-    if lineage.parent != top { layout.phrase_is_fixed(@layout, lineage.parent) }
-    add_lineage(@layout, @lineages, id, lineage)
-  }
-
+  proof add_lineage(@layout, @lineages, id, lineage)
   @lineages.truncate(id - 1)
   @lineages.push(lineage)
 }
@@ -54,8 +49,6 @@ fn Grammar.phrase_before_run(self, id: PhraseId, ending: Item) -> PhraseId? {
   proof {
     layout.range_starts_with_an_entry(model, id)
     layout.pass_entry(model, id, range.at)
-    layout.split_stretch(model, range.at, range.at, range.at)
-    layout.describe_range(model, id)
   }
 
   (first, count) = try @next_entry(edit range)
@@ -107,8 +100,6 @@ proof fn add_lineage(model: Layout, lineages: [Lineage], id: Int, lineage: Linea
 proof fn keep_lineages(model: Layout, next: Layout, lineages: [Lineage]) {
   require has_lineages(model, lineages), next.keeps_fixed_cells(model)
   claim has_lineages(next, lineages)
-
-  prove every lineage in lineages { lineage.text(next) == lineage.text(model) }
 }
 
 proof fn folding_keeps_lineages(model: Layout, twin: layout.Twin, lineages: [Lineage]) {
@@ -116,5 +107,4 @@ proof fn folding_keeps_lineages(model: Layout, twin: layout.Twin, lineages: [Lin
   claim has_lineages(model.folded(twin), lineages)
 
   layout.folding_keeps_fixed_cells(model, twin)
-  keep_lineages(model, model.folded(twin), lineages)
 }

@@ -39,7 +39,6 @@ pub proof fn merging_keeps_fixed_cells(layout: Layout) {
 
   claim next.keeps_fixed_cells(layout)
 
-  merging_keeps_nesting(layout)
   rewrite_keeps_stretches(layout, next)
 }
 
@@ -47,7 +46,6 @@ pub proof fn folding_keeps_fixed_cells(layout: Layout, twin: Twin) {
   require layout.is_pending(), layout.repeats(twin)
   claim layout.folded(twin).keeps_fixed_cells(layout)
 
-  twin_is_earlier(layout, twin)
   folding_wants_no_more(layout, twin)
   rewrite_keeps_fixed_cells(layout, layout.folded(twin))
 }
@@ -61,13 +59,4 @@ proof fn rewrite_keeps_fixed_cells(layout: Layout, next: Layout) {
   require next.needs_no_more(layout, before)
 
   claim next.keeps_fixed_cells(layout)
-
-  rewrite_keeps_stretches(layout, next)
-}
-
-proof fn leap_keeps_fixed_cells(layout: Layout, leap: Leap) {
-  require layout.has_offsets(), layout.cells.size >= 2
-  claim layout.after_leap(leap).keeps_fixed_cells(layout)
-
-  leap_keeps_stretches(layout, leap)
 }

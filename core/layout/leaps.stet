@@ -47,61 +47,23 @@ pub proof fn take_leap(layout: Layout, leap: Leap) {
 
   claim next.is_pending(), next.keeps_cells(layout, last), next.keeps_fixed_cells(layout)
 
-  leap_keeps_nesting(layout, leap)
   leap_keeps_spelling(layout, leap)
   leap_keeps_seams(layout, leap)
   leap_keeps_uniqueness(layout, leap)
   leap_wants_no_more(layout, leap)
-  leap_keeps_fixed_cells(layout, leap)
   same_cells_have_same_uses(layout, next, last)
   same_cells_have_same_uses(layout, next, last - 1)
-  prove next.is_linked()
   prove next.wants_last_cells(last)
-}
-
-proof fn leap_keeps_nesting(layout: Layout, leap: Leap) {
-  require layout.has_homes(), layout.is_nested(), layout.can_leap(leap)
-
-  spec next = layout.after_leap(leap)
-
-  claim next.has_homes(), next.is_nested(), next.is_open()
-}
-
-proof fn leap_keeps_stretches(layout: Layout, leap: Leap) {
-  require layout.has_offsets(), layout.cells.size >= 2
-
-  spec next = layout.after_leap(leap)
-  spec last = layout.cells.size - 1
-
-  claim next.has_offsets()
-  claim next.stretch(last, last + 1) == layout.stretch(last, last + 1) + leap.added
-  claim every end in 1..=last {
-    every start in 1..=end { next.stretch(start, end) == layout.stretch(start, end) }
-  }
 }
 
 proof fn leap_keeps_spelling(layout: Layout, leap: Leap) {
   require layout.has_homes(), layout.spells_input(), layout.can_leap(leap)
   claim layout.after_leap(leap).spells_input()
-
-  leap_keeps_stretches(layout, leap)
 }
 
 proof fn leap_keeps_seams(layout: Layout, leap: Leap) {
   require layout.has_homes(), layout.is_nested(), layout.has_seams(), layout.can_leap(leap)
   claim layout.after_leap(leap).has_seams()
-}
-
-proof fn leap_keeps_seam(layout: Layout, leap: Leap, at: Int) {
-  require layout.is_valid(), layout.can_leap(leap), 2 <= at < layout.cells.size - 1
-
-  spec next = layout.after_leap(leap)
-
-  claim next.is_seam(at) == layout.is_seam(at)
-  claim if layout.is_seam(at) { next.pair_at(at) == layout.pair_at(at) }
-  claim hides_as_before(layout, next, at)
-
-  unfold layout.pair_at(at)
 }
 
 proof fn leap_keeps_uniqueness(layout: Layout, leap: Leap) {
@@ -116,8 +78,6 @@ proof fn leap_keeps_uniqueness(layout: Layout, leap: Leap) {
     next.is_seam(at) == layout.is_seam(at)
       and (not layout.is_seam(at) or next.pair_at(at) == layout.pair_at(at))
       and hides_as_before(layout, next, at)
-  } by {
-    leap_keeps_seam(layout, leap, at)
   }
 }
 
@@ -128,9 +88,7 @@ proof fn leap_wants_no_more(layout: Layout, leap: Leap) {
 
   claim next.needs_no_more(layout, layout.cells.size - 1)
 
-  prove every at in 1..layout.cells.size - 1 { not next.is_wanted(at) or layout.is_wanted(at) } by {
-    if at >= 2 { leap_keeps_seam(layout, leap, at) }
-  }
+  prove every at in 1..layout.cells.size - 1 { not next.is_wanted(at) or layout.is_wanted(at) }
 }
 
 pub proof fn run_can_grow(layout: Layout, symbol: Int, more: Int) {
@@ -145,7 +103,6 @@ pub proof fn run_can_grow(layout: Layout, symbol: Int, more: Int) {
     count: count + more,
   })
 
-  describe_cell(layout, last)
   copies_join([symbol], count, more)
 }
 
@@ -162,5 +119,4 @@ pub proof fn phrase_can_grow(layout: Layout, symbol: Int, shorter: Int, longer: 
 
   describe_cell(layout, last)
   describe_run(symbol, high.size - low.size)
-  prove high == low + added
 }
