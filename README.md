@@ -154,6 +154,7 @@ proved.stet states the round trip, runs, searching and the rules about pairs as 
 
 **Where the proofs stop:**
 - They're about calls that return. That no call panics or runs forever is only tested. Indexes and arithmetic that aren't proved safe are checked at run time, as are the narrow numbers that reading and the table of symbols use.
+- A run adds most of its copies in leaps. That a leap adds no more copies than the run has left, or than the grammar's numbers and the limit have room for, is checked on every leap.
 - A run may leap from one phrase to another that only has more copies at its end. That the two are related in that way is checked on every leap, against a record that's proved.
 - A search and `places()` need the phrases in order, innermost first. That order is checked on every call.
 - They're checked for the symbol types that this project uses, and the rules about pairs reach the caller's own symbols only for `Int`, compared by `==` and with the same hash on every call. They take it that `equal` and `hash` edit nothing and use no ports.
