@@ -139,14 +139,15 @@ The grammar may be larger than the smallest possible. In `C D E C C D E C`, for 
 - A run adds exactly its count of copies to what was there, and an empty one changes nothing at all. A summary's size is never above the limit.
 - The entries of the top level expand to the input, and those of a phrase to what its `expand` gives.
 - No adjacent pair of entries, counts included, occurs twice. Neighbors never have the same item, and a phrase has at least two entries.
-- A phrase's `uses()` is at least 2, and is the sum of the counts of its uses in the stored grammar. That browsing meets each of those uses once is only tested.
-- If every call has the same `equal` and `hash`, a symbol is never stored when an equal one with the same hash already is, provided that one is equal to itself.
-- A search gives just the positions that a scan of the input would find, each once and in rising order, from any start, and its count is how many there are. It never invents one. It misses none if each symbol of the pattern is equal to itself, and to at most one stored symbol, which has the same hash. That this follows from feeding with the same `equal` and `hash` is proved for `Int` under `==`, and tested for others.
-- A phrase's places rise, its symbols are in the input at each, and the count is how many are given. That they're just the copies which its occurrences count is only tested.
+- Every phrase is used at least twice, and `uses()` adds up the counts of its uses. That browsing shows each of those uses once is only tested.
+- Equal symbols with the same hash are stored only once, if every call has the same `equal` and `hash`. That leaves out symbols that aren't equal to themselves.
+- A search never invents a position. It gives each once and in rising order, from any start, and its count is how many it gives.
+- A search misses nothing if your symbols are `Int`s, compared by `==` and with the same hash on every call. For other symbols, it misses nothing if each one in the pattern equals itself, and equals at most one stored symbol, which has the same hash. That feeding leaves them stored like that is only tested.
+- A phrase's symbols are in the input at each of its places. The places rise, and their count is how many are given. That none is missing, and that they're just the copies which its occurrences count, is only tested.
 - The covers of a position are an entry of the top level, then an entry of that one's phrase, and so on down to a symbol. Each names the copy that holds the position, and the input has its item at its `start`. There are none just when the position is at or past the end.
 - `expand_from` gives exactly the input from that position on.
-- Every number that a push or a run stores in a 16-bit or 32-bit grammar fits.
-- A stream of n pushed symbols takes at most n folds of a repeated pair, and 2n searches of the table of pairs, not counting the work of growing or widening it. How long a search takes is only tested.
+- A small grammar is stored in 16-bit or 32-bit numbers, and feeding never overflows them.
+- On average, a pushed symbol folds at most one repeated pair, and looks in the table of pairs at most twice. That leaves out the work of growing the table. The time that feeding takes is only tested.
 
 Asking only reads the summary, so the compiler rules out its changing anything. test/stale.sh checks that the compiler also refuses places and locators after a push.
 
@@ -154,10 +155,10 @@ proved.stet states the round trip, runs, searching and the rules about pairs as 
 
 **Where the proofs stop:**
 - They're about calls that return. That no call panics or runs forever is only tested. Indexes and arithmetic that aren't proved safe are checked at run time, as are the narrow numbers that reading and the table of symbols use.
-- A run adds most of its copies in leaps. That a leap adds no more copies than the run has left, or than the grammar's numbers and the limit have room for, is checked on every leap.
-- A run may leap from one phrase to another that only has more copies at its end. That the two are related in that way is checked on every leap, against a record that's proved.
+- A run adds most of its copies many at a time, in leaps. Each leap is checked at run time, and would panic if it added more copies than the run has left or the summary has room for. A leap that swaps one phrase for a longer one also checks that the two differ only in the length of their last run.
 - A search and `places()` need the phrases in order, innermost first. That order is checked on every call.
-- They're checked for the symbol types that this project uses, and the rules about pairs reach the caller's own symbols only for `Int`, compared by `==` and with the same hash on every call. They take it that `equal` and `hash` edit nothing and use no ports.
+- They cover `Int` symbols with any `equal` and `hash` that edit nothing and use no ports. Other types run the same code, but the proofs only cover those that this project uses.
+- The rules about pairs and neighbors are proved of the numbers that stand for symbols inside the grammar. That they hold of your own symbols is proved for `Int`, compared by `==` and with the same hash on every call, and is tested for others.
 
 **Only tested:**
 - `phrases()` lists each phrase once, outermost first, with the right number of occurrences, and `describe` writes them out.
