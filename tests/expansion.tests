@@ -15,6 +15,19 @@ test "a phrase expands to one copy of itself" {
   expect phrase.expand().list() == "abababc".char_list()
 }
 
+test "the largest Int skips or reads all the rest" {
+  summary = summary_of("abcabc")
+  var expansion = summary.expand()
+  expect expansion.next() == 'a'
+  if each(true, false) {
+    expansion.skip(Int.max_value())
+  } else {
+    expect expansion.next_piece(Int.max_value()) == "bcabc".char_list()
+  }
+
+  expect expansion.symbols_left() == 0 and expansion.next() is none
+}
+
 type Read = one | piece(u8) | skip(u8)
 
 test "any mix of reading and skipping agrees with the input" (seed: u32, reads: List<Read>) {
