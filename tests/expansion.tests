@@ -1,5 +1,7 @@
 import sequitur { Summary }
-import ./helpers { repetitive_input, summarize, summary_of }
+import sim
+import tasks
+import ./helpers { hash_char, repetitive_input, same_char, summarize, summary_of }
 
 test "an empty summary expands to nothing" {
   summary = summary_of("")
@@ -26,6 +28,36 @@ test "the largest Int skips or reads all the rest" {
   }
 
   expect expansion.symbols_left() == 0 and expansion.next() is none
+}
+
+// Every call that takes a position or a number of symbols to read.
+type Reach = skip | next_piece | expand_from | covering | positions
+
+// How many of the symbols of `aaaaaa` a call finds from that far in, or none if it panics.
+fn symbols_beyond(reach: Reach, distance: Int) -> Int? {
+  sim.allow_panics(1)
+  tasks.isolated(() => {
+    summary = summary_of("aaaaaa")
+    locator = summary.locator()
+    var expansion = summary.expand()
+    match reach {
+      :skip => {
+        expansion.skip(distance)
+        expansion.symbols_left()
+      }
+      :next_piece => 6 - expansion.next_piece(distance).size
+      :expand_from => locator.expand_from(distance).symbols_left()
+      :covering => locator.covering(distance).sum(cover => cover.count - cover.copy_number)
+      :positions => summary.search(['a'], same_char, hash_char).positions(distance).count()
+    }
+  }) catch _ {
+    return none
+  }
+}
+
+test "each call goes any distance from 0 up, and stops at the end" (drawn: Int) {
+  (reach, distance) = (each(Reach.all), each(drawn, drawn % 8, drawn | (1 << 62)))
+  expect symbols_beyond(reach, distance) == if distance < 0 { none } else { max(6 - distance, 0) }
 }
 
 type Read = one | piece(u8) | skip(u8)
