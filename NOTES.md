@@ -16,6 +16,7 @@
 10. Asking never changes the summary, or what later feeding makes of it.
 11. After I feed a run, I get back what I had before, followed by exactly that many copies.
 12. A long run of a symbol that's equal to itself doesn't cost me time or memory for each copy.
+13. Reading or skipping past the end stops at the end, however far past I ask for.
 
 ## Other rules
 - With a loose equality, the first symbol to arrive stands for later equal ones.
@@ -24,7 +25,7 @@
 - A phrase has at least two entries. A run of one symbol is just an entry with a count.
 - A hash that gives equal symbols different values may miss repeats, but the expansion is still exact.
 - A symbol that isn't equal to itself, such as NaN, is taken to equal nothing. Each copy is stored and comes back, in linear time, but is never part of a run or a phrase. To tell, each new symbol is compared with itself once, and so is the symbol of each run.
-- Reading or skipping past the end of an expansion stops at the end, and isn't an error.
+- A negative number of symbols to read or skip is the caller's mistake, and panics.
 - A phrase's occurrences count only the places where the grammar uses it, and not every place where its symbols appear.
 - The numbers in `describe` are positions in `phrases()`, counted from 1, and aren't ids.
 - `extend` may hash up to 1,024 symbols before it compares or adds any of them. Each is still hashed once.

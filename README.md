@@ -104,7 +104,7 @@ demo/main.stet summarises a call trace and a melody, and asks about them. Build 
 - A summary holds up to 2^56 symbols, which is 72,057,594,037,927,936. Feeding past that panics, by any call.
 - A run's count may be 0, which changes nothing. A negative one panics. As with pushes, the first copies of a run can finish a phrase, so `abxa` and then four `b` give `#1 x #1 b^3`. A run of a symbol that isn't equal to itself is stored copy by copy.
 - Under `==`, each NaN is a new symbol, and -0.0 is the same as 0.0. To fold NaNs and get floats back bit for bit, compare and hash their `bits()`.
-- A position at or past the end gives nothing. An empty pattern appears nowhere, and nor does one with a symbol that was never fed or isn't equal to itself.
+- `skip` and `next_piece` take any Int from 0 up, and stop at the end. A position at or past the end gives nothing. An empty pattern appears nowhere, and nor does one with a symbol that was never fed or isn't equal to itself.
 - Phrases, entries, expansions, places and locators borrow the summary, so the compiler won't let you use one after a push, and no answer is stale. To ask again, search again or make a new locator. To carry on reading later, call `expand()` again and `skip` what you've read. That takes a step for each entry that it passes, from the start. So if the input hardly repeats, doing it after every few pushes takes quadratic time.
 - Phrases can nest thousands deep in a long stream. The package never recurses, and `phrases()` lets you visit them all without recursing.
 

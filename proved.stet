@@ -26,7 +26,12 @@ pub fn round_trip(first: [Int], middle: Int, last: [Int], hash: fn(Int) -> u64) 
 }
 
 // So does reading in pieces of any size, after skipping any number of symbols.
-pub fn read_in_pieces(input: [Int], skipped: Size, limit: Size, hash: fn(Int) -> u64) -> List<Int> {
+pub fn read_in_pieces(
+  input: [Int],
+  skipped: Count,
+  limit: Count,
+  hash: fn(Int) -> u64,
+) -> List<Int> {
   spec rest = input[min(skipped, input.size)..]
 
   require limit > 0

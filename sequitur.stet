@@ -22,7 +22,7 @@ const block_size = 1024
 // The number of symbols that come before one in the input.
 pub type Position = Int where it >= 0
 
-// A number of copies of a symbol.
+// A number of symbols to feed, read or skip.
 pub type Count = Int where it >= 0
 
 // A grammar of the phrases that repeat among the symbols that have been pushed so far.
@@ -369,7 +369,7 @@ pub Expansion<T> is Iterator {
 }
 
 // Returns the next symbols. There are fewer than `limit` only at the end.
-pub fn Expansion.next_piece(edit self, limit: Size) -> List<T> {
+pub fn Expansion.next_piece(edit self, limit: Count) -> List<T> {
   spec whole = (old self).remaining()
 
   claim result.size == min(limit, whole.size)
@@ -395,12 +395,12 @@ pub fn Expansion.next_piece(edit self, limit: Size) -> List<T> {
 
 // Passes over that many symbols, or all that are left, without expanding them. It takes a step for
 // each entry that it passes, whatever that entry's size and count.
-pub fn Expansion.skip(edit self, count: Size) {
+pub fn Expansion.skip(edit self, count: Count) {
   spec whole = (old self).remaining()
 
   claim identical(@remaining(), whole[min(count, whole.size)..])
 
-  @summary.grammar.skip(edit @cursor, count)
+  @summary.grammar.skip(edit @cursor, min(count, @symbols_left()))
 }
 
 pub fn Expansion.symbols_left(self) -> Int {
