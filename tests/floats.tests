@@ -1,0 +1,41 @@
+// Compares floats in the ways that README.md shows.
+
+import sequitur { Summary }
+
+fn same_value(a: F64, b: F64) -> Bool { a == b }
+
+fn hash_value(x: F64) -> u64 { x.bits() }
+
+fn same_bits(a: F64, b: F64) -> Bool { a.bits() == b.bits() }
+
+fn hash_bits(x: F64) -> u64 { x.bits() }
+
+type Way = by_value | bit_for_bit
+
+fn find(way: Way, input: [F64], sought: F64) -> List<Int> {
+  match way {
+    :by_value => search(input, sought, same_value, hash_value)
+    :bit_for_bit => search(input, sought, same_bits, hash_bits)
+  }
+}
+
+fn search(
+  input: [F64],
+  sought: F64,
+  equal: fn(F64, F64) -> Bool,
+  hash: fn(F64) -> u64,
+) -> List<Int> {
+  var summary = Summary<F64>.new()
+  summary.extend(input, equal, hash)
+  summary.search([sought], equal, hash).positions().list()
+}
+
+test "the two zeros are one value, and NaN is only found bit for bit" {
+  nan = 0.0 / 0.0
+  input = [0.0, -0.0, nan, 0.0, -0.0, nan]
+  expect find(:by_value, input, 0.0) == [0, 1, 3, 4]
+  expect find(:by_value, input, nan).is_empty()
+  expect find(:bit_for_bit, input, 0.0) == [0, 3]
+  expect find(:bit_for_bit, input, -0.0) == [1, 4]
+  expect find(:bit_for_bit, input, nan) == [2, 5]
+}
