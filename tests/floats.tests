@@ -39,3 +39,13 @@ test "the two zeros are one value, and NaN is only found bit for bit" {
   expect find(:bit_for_bit, input, -0.0) == [1, 4]
   expect find(:bit_for_bit, input, nan) == [2, 5]
 }
+
+test "each way finds what a scan does" (drawn: List<F64>, way: Way) {
+  input = drawn.flat_map(x => [x, -x])
+  for sought in input {
+    is_match =
+      input.map(x => if way is :by_value { x == sought } else { x.bits() == sought.bits() })
+    expect find(way, input, sought)
+      == List.filled_by(input.size, at => at).filter(at => is_match[at])
+  }
+}
