@@ -75,6 +75,24 @@ for _ in 0..3 {
 Console.print(log.describe(symbol => "{symbol}"))
 ```
 
+If your symbols are floats, use one of these two pairs:
+
+```stet
+// By value: -0.0 is the same as 0.0, and each NaN is a new symbol that no search finds.
+fn same_value(a: F64, b: F64) -> Bool { a == b }
+
+fn hash_value(x: F64) -> u64 {
+  if x == 0.0 { 0 } else { x.bits() }
+}
+
+// Bit for bit: the two zeros differ, NaNs are folded and found, and floats come back exactly.
+fn same_bits(a: F64, b: F64) -> Bool { a.bits() == b.bits() }
+
+fn hash_bits(x: F64) -> u64 { x.bits() }
+```
+
+**Don't mix the pairs.** `hash_bits` tells the two zeros apart, so with `same_value` a search for 0.0 would silently miss each -0.0.
+
 demo/main.stet summarises a call trace and a melody, and asks about them. Build it with `stet build demo/main.stet -o tmp/demo`, and run `tmp/demo`.
 
 ## Calls
@@ -103,7 +121,6 @@ demo/main.stet summarises a call trace and a melody, and asks about them. Build 
 - Pass the same `equal` and `hash` on every call, and give equal symbols equal hashes. The hash needn't look random, so an integer can be its own. If someone hostile chooses the input, use a hash with a secret key, such as siphash.
 - A summary holds up to 2^56 symbols, which is 72,057,594,037,927,936. Feeding past that panics, by any call.
 - A run's count may be 0, which changes nothing. A negative one panics. As with pushes, the first copies of a run can finish a phrase, so `abxa` and then four `b` give `#1 x #1 b^3`. A run of a symbol that isn't equal to itself is stored copy by copy.
-- Under `==`, each NaN is a new symbol, and -0.0 is the same as 0.0. To fold NaNs and get floats back bit for bit, compare and hash their `bits()`.
 - `skip` and `next_piece` take any Int from 0 up, and stop at the end. A position at or past the end gives nothing. An empty pattern appears nowhere, and nor does one with a symbol that was never fed or isn't equal to itself.
 - Phrases, entries, expansions, places and locators borrow the summary, so the compiler won't let you use one after a push, and no answer is stale. To ask again, search again or make a new locator. To carry on reading later, call `expand()` again and `skip` what you've read. That takes a step for each entry that it passes, from the start. So if the input hardly repeats, doing it after every few pushes takes quadratic time.
 - Phrases can nest thousands deep in a long stream. The package never recurses, and `phrases()` lets you visit them all without recursing.

@@ -2,13 +2,26 @@
 
 import sequitur { Summary }
 
+// By value: -0.0 is the same as 0.0, and each NaN is a new symbol that no search finds.
 fn same_value(a: F64, b: F64) -> Bool { a == b }
 
-fn hash_value(x: F64) -> u64 { x.bits() }
+fn hash_value(x: F64) -> u64 {
+  if x == 0.0 { 0 } else { x.bits() }
+}
 
+// Bit for bit: the two zeros differ, NaNs are folded and found, and floats come back exactly.
 fn same_bits(a: F64, b: F64) -> Bool { a.bits() == b.bits() }
 
 fn hash_bits(x: F64) -> u64 { x.bits() }
+
+const readme: [u8] = embed "../README.md"
+const this_file: [u8] = embed "floats.tests"
+
+test "README.md shows the functions above" {
+  example =
+    try readme.utf8_lossy().split_text("```stet\n").first_where(code => code.contains("F64"))
+  expect this_file.contains(example.cut_text("```").0)
+}
 
 type Way = by_value | bit_for_bit
 
