@@ -50,7 +50,7 @@ fn PlainGrammar.expand(self, entries: [PlainEntry]) -> List<Char> {
   symbols
 }
 
-fn expect_rules(summary: Summary<Char>, input: [Char]) {
+pub fn expect_rules(summary: Summary<Char>, input: [Char]) {
   plain = plain_grammar(summary)
   expect plain.expand(plain.top) == input
   expect summary.expand().list() == input and summary.size() == input.size

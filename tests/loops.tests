@@ -1,0 +1,67 @@
+// A pass that repeats exactly, with inner loops of uneven length, settles within ten passes.
+
+import sequitur { Summary }
+import ./helpers { hash_char, same_char, summarize }
+import ./rules { expect_rules }
+
+// Makes a pass. Each step is given a number that looks random, and the length of its inner loop.
+fn make_pass(steps: Int, longest: Int, step: fn(Int, Int) -> Text) -> List<Char> {
+  var r = 1, pass = ""
+  for _ in 0..steps {
+    r = r * 48_271 % 2_147_483_647
+    pass.add(step(r, 1 + r % longest))
+  }
+
+  pass.char_list()
+}
+
+fn entry_count(summary: Summary<Char>) -> Int {
+  summary.entries().count() + summary.phrases().sum(counted => counted.phrase.entries().count())
+}
+
+fn expect_settled(pass: [Char], passes: Int, most_entries: Int) {
+  var summary = Summary<Char>.new(), input = List<Char>(), settled = 0
+  for done in 1..=passes {
+    summary.extend(pass, same_char, hash_char)
+    input.extend(pass)
+    if done == 10 { settled = entry_count(summary) }
+    if done < 10 { continue }
+    expect entry_count(summary) == settled and settled <= most_entries
+    expect summary.entries().any(entry => {
+      entry.item is :phrase(phrase) and phrase.size() == pass.size and entry.count >= done - 10
+    })
+  }
+
+  expect_rules(summary, input)
+}
+
+fn waits() -> List<Char> { make_pass(100, 100, (_, length) => "x" + "a".repeat(length)) }
+
+test "a loop of uneven waits settles" {
+  expect waits().size == 5482
+  expect_settled(waits(), 30, 500)
+}
+
+test "pushes, batches and runs make the same grammar of it" {
+  var pushed = Summary<Char>.new(), counted = Summary<Char>.new(), input = List<Char>()
+  for _ in 0..30 { input.extend(waits()) }
+  for symbol in input { pushed.push(symbol, same_char, hash_char) }
+  for run in input.chunks_by(symbol => symbol) {
+    counted.push_run(run[0], run.size, same_char, hash_char)
+  }
+
+  grammar = pushed.describe(symbol => "{symbol}")
+  expect summarize(input).describe(symbol => "{symbol}") == grammar
+  expect counted.describe(symbol => "{symbol}") == grammar
+}
+
+test "it settles if the inner loop repeats several symbols" {
+  set_time_limit(120s)
+  expect_settled(make_pass(300, 300, (_, length) => "x" + "abc".repeat(length)), 30, 1500)
+}
+
+test "it settles if the calls differ, and each step ends alike" {
+  set_time_limit(120s)
+  pass = make_pass(300, 100, (r, length) => "{r / 7 % 10}{"a".repeat(length)}y")
+  expect_settled(pass, 30, 1500)
+}
