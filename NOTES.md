@@ -1,8 +1,5 @@
 # Notes
 
-## Open questions
-- Should a run always be one entry, even where pushing its copies would split it? The ticket says that the copies "show as an entry with a count, as runs do today", and today `abxabbbb` is `#1 x #1 b^3`. Rule 2 outranks it, so `push_run` gives that too, and not `a b x a b^4`.
-
 ## Rules that must always hold
 1. I get back exactly what I fed in, at any point in the stream.
 2. It makes no difference how I divide the input between calls.
@@ -17,6 +14,7 @@
 11. After I feed a run, I get back what I had before, followed by exactly that many copies.
 12. A long run of a symbol that's equal to itself doesn't cost me time or memory for each copy.
 13. Reading or skipping past the end stops at the end, however far past I ask for.
+14. A loop that repeats exactly, with inner loops of uneven length, shows as one counted phrase and stops taking memory within ten passes.
 
 ## Other rules
 - With a loose equality, the first symbol to arrive stands for later equal ones.

@@ -1,5 +1,6 @@
 // A pass that repeats exactly, with inner loops of uneven length, settles within ten passes.
 
+import random
 import sequitur { Summary }
 import ./helpers { hash_char, same_char, summarize }
 import ./rules { expect_rules }
@@ -64,4 +65,35 @@ test "it settles if the calls differ, and each step ends alike" {
   set_time_limit(120s)
   pass = make_pass(300, 100, (r, length) => "{r / 7 % 10}{"a".repeat(length)}y")
   expect_settled(pass, 30, 1500)
+}
+
+// Makes a pass whose steps each draw a call, the body of an inner loop and its length. A body is
+// any few of the first letters, and may have a run of its own.
+fn any_pass(edit rng: random.Rng, steps: Int, calls: [Char]) -> List<Char> {
+  (letters, longest) = ("abcdef".char_list(), 10 + rng.below(20))
+  bodies = List.filled_by(1 + rng.below(4), _ => {
+    List.filled_by(1 + rng.below(4), _ => letters[rng.below(letters.size)])
+  })
+
+  var pass = List<Char>()
+  for _ in 0..steps {
+    pass.push(calls[rng.below(calls.size)])
+    body = bodies[rng.below(bodies.size)]
+    for _ in 0..=rng.below(longest) { pass.extend(body) }
+  }
+
+  pass
+}
+
+test "any loop of uneven inner loops settles" (seed: u32) {
+  set_time_limit(120s)
+  var rng = random.new(seed)
+  (steps, calls) = (20 + rng.below(30), "xyz".char_list()[..1 + rng.below(3)].list())
+  expect_settled(any_pass(edit rng, steps, calls), 13, 8 * steps)
+}
+
+test "it settles if the calls are in the inner loops too" {
+  set_time_limit(120s)
+  var rng = random.new(u32(each(0..40)))
+  expect_settled(any_pass(edit rng, 60, "abcx".char_list()), 13, 8 * 60)
 }
