@@ -22,7 +22,7 @@
 part grammar/families, grammar/leaps, grammar/storage, lookahead, reading
 
 import ./layout { Layout, empty_layout }
-import ./pairs { Pairs, Search, Ticket, live_slots_differ, seeded_hash, slot_of }
+import ./pairs { Pairs, Search, describe_slots, no_slot, seeded_hash }
 import ./word { Word, convert, fit, fits, limit }
 
 // The most symbols that the widest grammar holds. It's the largest Size, so one skip can pass them
@@ -94,11 +94,13 @@ fn closes(edge: Edge) -> Bool { (edge & closing_bit) != 0 }
 
 fn phrase_of(edge: Edge) -> PhraseId { edge >> 2 }
 
-// A cell that can still be removed is in no phrase, so the upper bits of its edge are free. They
-// hold its ticket from the table of pairs.
-fn middle_with_ticket(ticket: Ticket) -> Edge { ticket * 4 }
+// If a cell neither opens nor closes a phrase, the upper bits of its edge are free. They hold its
+// slot in the table of pairs, unless it has opened or closed one since it was given that.
+fn middle_with_slot(slot: Int) -> Edge { (slot + 1) * 4 }
 
-fn ticket_of(edge: Edge) -> Ticket { edge >> 2 }
+fn slot_of(edge: Edge) -> Int {
+  if opens(edge) or closes(edge) { no_slot } else { (edge >> 2) - 1 }
+}
 
 data Cell<W: Word = Int> { item: W, count: W, edge: W }
 
@@ -150,8 +152,9 @@ const one_cell: PhraseId = 0
 
 // The first cell is a placeholder that matches nothing, and so is the phrase `top`.
 //
-// `pairs` finds a cell by the pair that it made with the one before when it was added. A first use
-// isn't a cell, so its pairs are found from its phrase instead.
+// `pairs` finds a cell by the pair that it made with the one before when it was added. A phrase may
+// since have come between them, but only the latest cell to make a pair can still make it. A first
+// use isn't a cell, so its pairs are found from its phrase instead.
 //
 // The last cell is open: it isn't in `pairs` or counted in its phrase's uses, because the next
 // symbol will often replace it. The others are settled.
@@ -161,8 +164,6 @@ pub type Grammar<W: Word> {
   pairs: Pairs<W>,
   // The hash of the pair that ends with the open cell.
   open_hash: u64 = 0,
-  // The cells from here on have a slot in `pairs`, but may not have been written to it.
-  unwritten: Int = 1,
   // Those of the phrases from 1 on. It's empty until a run needs them.
   lineages: List<Lineage> = [],
   pub readonly size: Int = 0,
@@ -186,7 +187,7 @@ pub fn Grammar.new() -> Grammar<W> {
 
 // Whether every number is sure to fit in W after that many more symbols, with ids up to this. The
 // size of the input bounds the counts. Of the other numbers the largest is an edge that holds a
-// ticket, which is less than 64 times the number of cells.
+// slot, which is less than 32 times the number of cells.
 pub fn Grammar.has_room(self, symbols: Size, highest_id: Size) -> Bool {
   claim if @is_stored() and result { @can_take(symbols) and fits<W>(2 * highest_id + 1) }
 
@@ -320,8 +321,8 @@ inline fn Grammar.fold(edit self, twin: Twin, last: Cell, item: Item, count: Int
     return phrase_item(phrase_of(twin.left_edge))
   }
 
-  // The twin's edges are about to change, and they may hold tickets.
-  if twin.at >= @unwritten { @write_pairs() }
+  // The twin's edges are about to change, and they may hold slots.
+  if twin.at >= @pairs.unwritten { @write_pairs() }
   prove @can_fold(twin), @end_of(twin, count) == @layout.end_of(twin.model())
   size = @size_of(item) * count
   if is_used_only_here {
@@ -399,15 +400,16 @@ inline fn Grammar.two_cells(edit self, hash: u64, left: Cell, item: Item, count:
     layout.twin_is_wanted(@layout)
   }
 
-  match @pairs.glance(hash) {
+  at = match @pairs.glance(hash) {
     :absent => return none
-    :likely(at) if @has_cells(at, left, item, count) and @are_neighbors(at) => {
-      return @cells_ending_at(at)
+    :likely(cell) if @has_cells(cell, left, item, count) => cell
+    else => {
+      slot = try @search_pairs(hash, left, item, count)
+      @pairs.cell(slot)
     }
-    else => {}
   }
 
-  @cells_ending_at(try @search_pairs(hash, left, item, count))
+  if @are_neighbors(at) { @cells_ending_at(at) } else { none }
 }
 
 inline fn Grammar.cells_ending_at(self, at: Int) -> Twin {
@@ -427,44 +429,41 @@ inline fn Grammar.cells_ending_at(self, at: Int) -> Twin {
   Twin { left: one_cell, left_edge, at, right: one_cell, right_edge }
 }
 
-// This is for the few searches that a glance doesn't settle.
-//
-// Any number of cells may once have made this pair, so those that no longer do are dropped as they
-// are met. None of them can make it again. That would take the phrase that ends there growing by
-// the pair's second entry, and the input since that phrase's last use is already longer than that.
-// `layout.broken_pair_is_unwanted` proves it.
+// Returns the slot of the cells that end a pair. This is for the few searches that a glance doesn't
+// settle.
 fn Grammar.search_pairs(edit self, hash: u64, left: Cell, item: Item, count: Int) -> Int? {
   spec pair = pair_of(left, item, count)
 
-  proved require @has_cells_before(@cells.size - 1), @has_table(), hash == @hash_of(pair)
-  proved require every at in 2..@pairs.claims.size { not @wants(at, pair) or @are_neighbors(at) }
-  claim @has_table(), @pairs.claims.size == old @pairs.claims.size
-  claim @unwritten >= min(old @unwritten, @cells.size - 1)
-  claim if result is some(at) { @has_cells(at, left, item, count) and @are_neighbors(at) }
-  claim if result is none {
-    every at in 2..@pairs.claims.size { not @wants(at, pair) }
+  proved require @has_cells_before(@pairs.size), @has_table(), hash == @hash_of(pair)
+  claim @has_table(), @pairs.claims == old @pairs.claims, @pairs.unwritten >= old @pairs.unwritten
+  claim if result is some(slot) {
+    at = @pairs.cell(slot)
+    @pairs.unwritten == @pairs.size
+      and @pairs.is_latest(at)
+      and @pairs.claims[at].slot == slot
+      and @pairs.claims[at].pair == pair
+  } else {
+    every known in @pairs.claims { not known.is_for(pair) }
   }
 
   var search = @pairs.search(hash)
   while @pairs.next_slot(edit search, hash) is some(slot) {
-    invariant @has_table(), @pairs.claims.size == old @pairs.claims.size
-    invariant every at in 2..@pairs.claims.size {
-      not @wants(at, pair) or @pairs.is_ahead(search, hash, @pairs.claims[at].slot())
+    invariant @has_table(), @pairs.claims == old @pairs.claims
+    invariant every known in @pairs.claims {
+      not known.is_for(pair) or @pairs.is_ahead(search, hash, known.slot)
     }
 
     @write_pairs()
-    at = @pairs.cell(slot)
-    if not @has_cells(at, left, item, count) { continue }
-    if @are_neighbors(at) { return at }
-    @pairs.drop(slot)
+    proof describe_slots(@pairs)
+    if @has_cells(@pairs.cell(slot), left, item, count) { return slot }
   }
 
   none
 }
 
-// Whether these are the settled cells that end at a position. It may come from an unwritten slot.
+// Whether these are the cells that end at a position from the table.
 inline fn Grammar.has_cells(self, at: Int, left: Cell, item: Item, count: Int) -> Bool {
-  0 < at < @cells.size - 1
+  at > 0
     and @cell(at - 1).item == left.item
     and @cell(at).item == item
     and @cell(at - 1).count == left.count
@@ -611,8 +610,7 @@ inline fn Grammar.dissolve(edit self, twin: Twin) {
   }
 }
 
-// Settles the open cell, and opens another for a symbol. A repeat cell is part of a first use, so
-// it doesn't go in `pairs`.
+// Settles the open cell, and opens another for a symbol.
 inline fn Grammar.add_cell(edit self, last: Cell, symbol: Item, hash: u64) {
   proved require @is_searching(last, symbol, 1), @cells.size == @layout.cells.size - 1
   proved require not is_phrase(symbol), @has_open_hash(), hash == @hash_of(pair_of(last, symbol, 1))
@@ -629,14 +627,7 @@ inline fn Grammar.add_cell(edit self, last: Cell, symbol: Item, hash: u64) {
   }
 
   if is_phrase(last.item) { @add_uses(id_of(last.item), last.count) }
-  if last.edge != repeat {
-    ticket = @pairs.claim_slot(@open_hash)
-    @cells[@cells.size - 1].edge = fit(middle_with_ticket(ticket))
-    @pairs.prefetch_slot(slot_of(ticket))
-  } else {
-    @pairs.skip_cell()
-  }
-
+  _ = @index_next_cell(@open_hash)
   @open_hash = hash
   @cells.push(Cell<Int> { item: symbol, count: 1, edge: middle }.to())
   if @cells.size > @pairs.capacity { @grow_pairs() }
@@ -647,8 +638,7 @@ inline fn Grammar.reopen(edit self, cell: Cell) {
   proved require @has_state(),
     @cells.size == @layout.cells.size >= 3,
     cell == @cell(@cells.size - 2)
-  proved require @layout.is_pending(),
-    @layout.is_loose(@cells.size - 2) or @layout.is_repeat(@cells.size - 2)
+  proved require @layout.is_pending()
   claim @has_state(), @cells == (old @cells)[..old @cells.size - 1]
 
   proof {
@@ -656,14 +646,16 @@ inline fn Grammar.reopen(edit self, cell: Cell) {
     layout.uses_grow_by_a_cell(@layout, @cells.size - 2)
   }
 
-  _ = @cells.pop()
-  @unwritten = min(@unwritten, @cells.size - 1)
-  if is_phrase(cell.item) {
-    @add_uses(id_of(cell.item), -cell.count)
-    if cell.edge == repeat { return @pairs.forget_newest() }
+  var slot = slot_of(cell.edge)
+  if slot == no_slot and cell.edge != repeat {
+    at = @cells.size - 2
+    slot = @search_pairs(@hash_at(at), @cell(at - 1), cell.item, cell.count)
+      else panic("the cell is in the table")
   }
 
-  @pairs.release_newest(ticket_of(cell.edge))
+  _ = @cells.pop()
+  @pairs.release_newest(slot)
+  if is_phrase(cell.item) { @add_uses(id_of(cell.item), -cell.count) }
 }
 
 inline fn Grammar.add_uses(edit self, id: PhraseId, count: Int) {
@@ -673,17 +665,14 @@ inline fn Grammar.add_uses(edit self, id: PhraseId, count: Int) {
 }
 
 fn Grammar.write_pairs(edit self) {
-  proved require @has_cells_before(@cells.size - 1), @has_table()
-  claim @has_table(), @unwritten == @cells.size - 1
+  proved require @has_cells_before(@pairs.size), @has_table()
+  claim @has_table(), @pairs.unwritten == @pairs.size
 
-  for at in @unwritten..@cells.size - 1 {
-    invariant @pairs.cells.size == old @pairs.cells.size, @is_written_before(at)
+  while @pairs.unwritten < @pairs.size {
+    invariant @has_table()
 
-    edge = @cell(at).edge
-    if edge != repeat { @pairs.write(slot_of(ticket_of(edge)), at) }
+    @pairs.write_next(slot_of(@cell(@pairs.unwritten).edge))
   }
-
-  @unwritten = @cells.size - 1
 }
 
 fn Grammar.grow_pairs(edit self) {
@@ -700,13 +689,9 @@ fn Grammar.index_cells(edit self) {
   proved require @is_within_limits()
   claim @is_valid()
 
-  @unwritten = max(@cells.size - 1, 1)
-  if @cells.size > 1 { @pairs.skip_cell() }
-  for at in 1..@cells.size - 1 {
-    invariant @is_stored(), @has_table(), @unwritten >= @cells.size - 1
-    invariant @pairs.claims.size == min(at, @cells.size - 1)
+  for at in 0..@cells.size - 1 {
+    invariant @is_stored(), @has_table(), @pairs.size == @pairs.unwritten == at
 
-    proof layout.describe_wanted_cell(@layout, at)
     if at + 16 < @cells.size {
       later = @hash_at(at + 16)
       @pairs.prefetch_tags(later)
@@ -714,44 +699,37 @@ fn Grammar.index_cells(edit self) {
       @cells.prefetch(at + 128)
     }
 
-    cell = @cell(at)
-    if cell.edge == repeat or opens(cell.edge) {
-      @pairs.skip_cell()
-      continue
-    }
-
-    hash = @hash_at(at)
-
-    // The phrase that ends here may yet grow. Only the last such cell with this pair is kept.
-    if closes(@cell(at - 1).edge) {
-      _ = @search_pairs(hash, @cell(at - 1), cell.item, cell.count)
-    }
-
-    @index_cell(at, cell.edge, hash)
+    slot = @index_next_cell(if at == 0 { 0 } else { @hash_at(at) })
+    if @pairs.unwritten == at { @pairs.write_next(slot) }
   }
 }
 
-inline fn Grammar.index_cell(edit self, at: Int, edge: Edge, hash: u64) {
-  proved require @is_stored(),
-    @has_table(),
-    1 <= at == @pairs.claims.size,
-    at < @cells.size - 1 <= @unwritten
-  proved require edge == @cell(at).edge,
-    edge != repeat,
-    not opens(edge),
-    hash == @hash_of(@layout.cells_at(at))
-  claim @is_stored(), @has_table(), @pairs.claims.size == at + 1
-
-  ticket = @pairs.claim_slot(hash)
-  proof live_slots_differ(@pairs)
-  @pairs.write(slot_of(ticket), at)
-  if not closes(edge) { @cells[at].edge = fit(middle_with_ticket(ticket)) }
-
-  proof {
-    layout.describe_wanted_cell(@layout, at)
-    prove (old self).has_cell(at), @has_cell(at), @has_claim(at)
-    prove every earlier in 0..at { (old self).has_claim(earlier) and @has_claim(earlier) }
+// Gives the table its next cell, and returns that one's slot. A repeat cell is part of a first use,
+// so it gets none.
+inline fn Grammar.index_next_cell(edit self, hash: u64) -> Int {
+  at = @pairs.size
+  cell = @cell(at)
+  if cell.edge == repeat {
+    @pairs.skip_cell()
+    return no_slot
   }
+
+  if @pairs.glance(hash) is not :absent
+      and @search_pairs(hash, @cell(at - 1), cell.item, cell.count) is some(shared) {
+    @pairs.cover(shared)
+    @note_slot(at, shared)
+    return shared
+  }
+
+  slot = @pairs.claim_slot(hash, proof_only(@layout.cells_at(at)))
+  @pairs.prefetch_slot(slot)
+  @note_slot(at, slot)
+  slot
+}
+
+inline fn Grammar.note_slot(edit self, at: Int, slot: Int) {
+  edge = @cell(at).edge
+  if not opens(edge) and not closes(edge) { @cells[at].edge = W.of_int(middle_with_slot(slot)) }
 }
 
 // The hash of the pair that ends with a cell.

@@ -1,14 +1,16 @@
-// A hash table that finds a cell by the pair of entries that ends there.
+// A hash table that finds the latest cell to end a pair of entries.
 //
 // Slots come in groups of eight, which fill from the front and overflow into the next group. Each
 // slot has a tag, which is a byte of its hash, and a group's tags are compared all at once. Most
 // searches find nothing, and so only read the tags, which are a small part of the table.
 //
-// A cell that's released has to be the newest, so its slot can simply go back to what it was. An
-// older one can be dropped, which leaves a mark that searches pass over and a new cell can take.
+// Cells come and go as on a stack, so releasing one puts the table back as it was. Any number of
+// them may end the same pair. Those share a slot, and each covers the one before until it's
+// released.
 
 part pairs/claims
 
+import ./layout { Pair }
 import ./word { Word, fit, fits, fold_multiply }
 
 const group_size = 8
@@ -16,35 +18,48 @@ const first_group_count = 32
 const low_bits: u64 = 0x0101_0101_0101_0101
 const high_bits: u64 = 0x8080_8080_8080_8080
 
-// A vacant slot's tag is 0, and a cell's is above this.
-const dropped: u64 = 1
+pub const no_slot = -1
 
-// A slot, above a bit for the tag that it had before it was claimed.
-pub type Ticket = Int
+type Cover { cell: Int, covered: Int }
 
-pub fn slot_of(ticket: Ticket) -> Int { ticket >> 1 }
-
-// The number of groups is a power of two. `capacity` is how many cells it should hold at most.
-// `claims` has an item for each cell, oldest first.
+// The number of groups is a power of two. A slot that's vacant has 0 for its tag and its cell.
+// `capacity` is how many cells it should hold at most.
 pub type Pairs<W: Word> {
   tags: List<u64>,
   pub readonly cells: List<W>,
+  covers: List<Cover> = [],
+  // The cells that it has been given are those before this one.
+  pub readonly size: Int = 0,
+  // The cells from here on haven't been written to their slots yet.
+  pub readonly unwritten: Int = 0,
   pub readonly seed: u64,
   pub readonly capacity: Int,
   pub readonly claims: ProofOnly<List<Claim>> = proof_only([]),
 }
 
-// What a cell was given. It's live until it's dropped, and a cell that was skipped has no slot.
-pub spec data Claim { hash: u64, ticket: Int, has_slot: Bool, is_live: Bool }
-
-pub spec fn Claim.slot(self) -> Int { @ticket / 2 }
+// What a cell was given. `covered` is the cell that had its slot before, or 0.
+pub spec data Claim { pair: Pair, hash: u64, slot: Int, covered: Int = 0 }
 
 pub spec fn Pairs.is_valid(self) -> Bool {
   is_group_count(@tags.size)
     and @cells.size == group_size * @tags.size
     and 5 * @tags.size <= @capacity
+    and 0 <= @unwritten <= @size
+    and @size == @claims.size
     and holds_claims(@tags, @claims)
+    and shares_slots(@claims)
+    and holds_cells(@cells, @claims, @unwritten)
+    and holds_covers(@covers, @claims)
 }
+
+// Whether a cell has a slot, and no later one ends the same pair.
+pub spec fn Pairs.is_latest(self, at: Int) -> Bool {
+  0 < at < @claims.size
+    and @claims[at].slot != no_slot
+    and every later in at + 1..@claims.size { not @claims[later].is_for(@claims[at].pair) }
+}
+
+pub spec fn Claim.is_for(self, pair: Pair) -> Bool { @slot != no_slot and @pair == pair }
 
 // Whether a search will come to a slot, if it's carried on.
 pub spec fn Pairs.is_ahead(self, search: Search, hash: u64, slot: Int) -> Bool {
@@ -134,8 +149,10 @@ pub type Glance = absent | likely(Int) | unknown
 
 pub inline fn Pairs.glance(self, hash: u64) -> Glance {
   claim if @is_valid() and result is :absent {
-    every known in @claims { not known.is_live or known.hash != hash }
+    every known in @claims { known.slot == no_slot or known.hash != hash }
   }
+
+  claim if @is_valid() and result is :likely(at) { at == 0 or @is_latest(at) }
 
   group = @home(hash)
   tags = @tags[group]
@@ -166,7 +183,7 @@ pub type Search { group: Int, matches: u64 }
 pub inline fn Pairs.search(self, hash: u64) -> Search {
   claim if @is_valid() {
     every known in @claims {
-      not known.is_live or known.hash != hash or @is_ahead(result, hash, known.slot())
+      known.slot == no_slot or known.hash != hash or @is_ahead(result, hash, known.slot)
     }
   }
 
@@ -206,104 +223,97 @@ pub inline fn Pairs.next_slot(self, edit search: Search, hash: u64) -> Int? {
   slot
 }
 
-// Takes a slot for a new cell. Until the cell is written to it, it has whatever was there before.
-pub inline fn Pairs.claim_slot(edit self, hash: u64) -> Ticket {
-  claim if (old self).is_valid() { @is_valid() and 0 <= result < 2 * @cells.size }
-  claim @claims == old @claims + [Claim { hash, ticket: result, has_slot: true, is_live: true }]
+// Takes a slot for the next cell, whose pair is new.
+internal inline fn Pairs.claim_slot(edit self, hash: u64, _pair: ProofOnly<Pair>) -> Int {
+  proved require @is_valid(), @size > 0, every known in @claims { not known.is_for(_pair) }
+  claim @is_valid(), 0 <= result < @cells.size
+  claim @claims == old @claims + [Claim { pair: _pair, hash, slot: result }]
 
   var group = @home(hash)
-  loop {
-    invariant if @is_valid() { is_full_between(@tags, home_of(hash, @tags.size), group) }
-
-    tags = @tags[group]
-    free = zero_bytes(tags & ~low_bits)
-    proof free_bytes_are_found(tags, hash)
-    if free != 0 {
-      shift = free.trailing_zeros() & 56
-      old_tag = (tags >> shift) & 1
-      @tags[group] = tags ^ ((tag_of(hash) ^ old_tag) <<% shift)
-      ticket = group * group_size * 2 + (shift >> 2) + Int(old_tag)
-      spec added = Claim { hash, ticket, has_slot: true, is_live: true }
-      proof if (old self).is_valid() {
-        group_is_retagged(old @tags, @tags, added.slot(), tag_of(hash))
-        claiming_holds(old @tags, @tags, @claims, added)
-      }
-
-      @claims = proof_only(@claims + [added])
-      return ticket
-    }
+  while is_full(@tags[group]) {
+    invariant is_full_between(@tags, home_of(hash, @tags.size), group)
 
     group = @after(group)
   }
-}
 
-// Notes that a new cell gets no slot. This and `forget_newest` only matter to proofs.
-pub inline fn Pairs.skip_cell(edit self) {
-  claim if (old self).is_valid() { @is_valid() }
-  claim @claims == old @claims + [Claim { hash: 0, ticket: 0, has_slot: false, is_live: false }]
-
-  @claims = proof_only(@claims + [Claim { hash: 0, ticket: 0, has_slot: false, is_live: false }])
-}
-
-pub inline fn Pairs.forget_newest(edit self) {
-  claim if (old self).is_valid() { @is_valid() }
-  claim @claims == (old @claims)[..max(old @claims.size - 1, 0)]
-
-  @claims = proof_only(@claims[..max(@claims.size - 1, 0)])
-}
-
-pub inline fn Pairs.release_newest(edit self, ticket: Ticket) {
-  spec is_newest = (old self).is_valid()
-    and (old @claims).last() is some(newest)
-    and newest.has_slot
-    and newest.ticket == ticket
-
-  claim if is_newest { @is_valid() }
-  claim @claims == (old @claims)[..max(old @claims.size - 1, 0)]
-
-  @set_tag(slot_of(ticket), u64(ticket & 1))
-  @claims = proof_only(@claims[..max(@claims.size - 1, 0)])
-}
-
-pub fn Pairs.drop(edit self, slot: Int) {
-  claim if (old self).is_valid() { @is_valid() }
-  claim @claims.size == old @claims.size
-  claim every at, was in old @claims {
-    @claims[at] == Claim { ..was, is_live: was.is_live and was.slot() != slot }
-  }
-
-  // A search that's under way still finds the other slots.
-  claim every search: Search {
-    every hash: u64 {
-      every other in 0..@cells.size {
-        other == slot
-          or not (old self).is_ahead(search, hash, other)
-          or @is_ahead(search, hash, other)
-      }
-    }
-  }
-
-  @set_tag(slot, dropped)
-  @claims =
-    proof_only(@claims.map(was => Claim { ..was, is_live: was.is_live and was.slot() != slot }))
-}
-
-inline fn Pairs.set_tag(edit self, slot: Int, tag: u64) {
-  proved require tag <= dropped
-  claim is_retagged(old @tags, @tags, slot, tag)
-
-  shift = (slot & 7) * 8
-  edit tags = @tags[slot >> 3]
-  tags = (tags & ~(u64(0xff) <<% shift)) | (tag <<% shift)
+  tags = @tags[group]
+  shift = zero_bytes(tags).trailing_zeros() & 56
+  @tags[group] = tags | (tag_of(hash) <<% shift)
+  slot = group * group_size + (shift >> 3)
+  spec added = Claim { pair: _pair, hash, slot }
   proof {
-    setting_changes_one_byte((old @tags)[slot / 8], slot % 8, tag)
+    vacant_byte_is_found(tags, hash)
+    group_is_retagged(old @tags, @tags, slot, tag_of(hash))
+    claiming_holds(old @tags, @tags, @claims, added)
   }
+
+  @size += 1
+  @claims = proof_only(@claims + [added])
+  slot
 }
 
-internal inline fn Pairs.write(edit self, slot: Int, cell: Int) {
-  proved require fits<W>(cell)
+// Gives the next cell the slot of an earlier one that ends the same pair.
+internal fn Pairs.cover(edit self, slot: Int) {
+  spec covered = (old self).cell(slot)
 
-  @cells[slot] = fit(cell)
+  proved require @is_valid(), @unwritten == @size, fits<W>(@size)
+  proved require 0 <= slot < @cells.size, @cell(slot) != 0
+  claim @is_valid(), @unwritten == @size, @cells.size == old @cells.size
+  claim @claims == old @claims + [Claim { ..(old @claims)[covered], covered }]
+
+  @covers.push(Cover { cell: @size, covered: @cell(slot) })
+  @cells[slot] = fit(@size)
+  @size += 1
+  @unwritten = @size
+  @claims = proof_only(@claims + [Claim { ..@claims[covered], covered }])
+}
+
+// Gives the next cell no slot.
+internal inline fn Pairs.skip_cell(edit self) {
+  spec added = Claim { pair: Pair { left: (0, 0), right: (0, 0) }, hash: 0, slot: no_slot }
+
+  proved require @is_valid()
+  claim @is_valid(), @claims == old @claims + [added]
+
+  @size += 1
+  @claims = proof_only(@claims + [added])
+}
+
+// Writes the first unwritten cell to its slot, if it has one.
+internal inline fn Pairs.write_next(edit self, slot: Int) {
+  proved require @is_valid(), @unwritten < @size, fits<W>(@size), slot == @claims[@unwritten].slot
+  claim @is_valid(), @unwritten == old @unwritten + 1, @cells.size == old @cells.size
+
+  if slot != no_slot { @cells[slot] = fit(@unwritten) }
+  @unwritten += 1
+}
+
+internal inline fn Pairs.release_newest(edit self, slot: Int) {
+  proved require @is_valid(), @size > 0, fits<W>(@size), slot == @claims[@size - 1].slot
+  claim @is_valid(), @claims == (old @claims)[..old @size - 1], @cells.size == old @cells.size
+  claim @unwritten == min(old @unwritten, @size)
+
+  @size -= 1
+  @claims = proof_only(@claims[..@size])
+  if @size < @unwritten {
+    @unwritten = @size
+    if @covers.last() is some(cover) and cover.cell == @size {
+      @cells[slot] = fit(cover.covered)
+      _ = @covers.pop()
+      return
+    }
+
+    if slot != no_slot { @cells[slot] = fit(0) }
+  }
+
+  if slot != no_slot { @clear_tag(slot) }
+}
+
+inline fn Pairs.clear_tag(edit self, slot: Int) {
+  claim is_retagged(old @tags, @tags, slot, 0)
+
+  @tags[slot >> 3] &= ~(u64(0xff) <<% ((slot & 7) * 8))
+  proof clearing_changes_one_byte((old @tags)[slot / 8], slot % 8)
 }
 
 pub inline fn Pairs.cell(self, slot: Int) -> Int { @cells[slot].int() }
@@ -322,7 +332,7 @@ fn Pairs.after(self, group: Int) -> Int {
   (group + 1) & (@tags.size - 1)
 }
 
-fn tag_of(hash: u64) -> u64 { max(hash >> 56, dropped + 1) }
+fn tag_of(hash: u64) -> u64 { max(hash >> 56, 1) }
 
 fn is_full(tags: u64) -> Bool { tags >> 56 != 0 }
 

@@ -1,36 +1,35 @@
 import random
 
-test "it agrees with a stack, however many cells share a hash" (seed: u32) {
+test "it agrees with a stack, however many cells share a hash or a pair" (seed: u32) {
   hash_count = each(1, 5, 1000)
   var rng = random.new(seed), pairs = Pairs<u16>.new()
-  var keys = List<Int?>(), tickets = List<Ticket>()
+  var keys: List<Int?> = [none], slots: List<Int> = [no_slot]
+  pairs.skip_cell()
   for _ in 0..200 {
     key = rng.below(40)
     hash = pairs.hash((key + seed) % hash_count, 1, 0, 1)
+    while pairs.unwritten < pairs.size { pairs.write_next(slots[pairs.unwritten]) }
     var search = pairs.search(hash), found: Int? = none
     while found is none and pairs.next_slot(edit search, hash) is some(slot) {
       if keys[pairs.cell(slot)] == key { found = pairs.cell(slot) }
     }
 
-    expect found == keys.find(key)
+    expect found == keys.find_last_where(known => known == key)
+    keys.push(key)
     if found is some(cell) {
       expect pairs.glance(hash) is not :absent
-      if rng.chance(0.3) {
-        pairs.drop(slot_of(tickets[cell]))
-        keys[cell] = none
-      }
+      pairs.cover(slots[cell])
+      slots.push(slots[cell])
     } else {
-      tickets.push(pairs.claim_slot(hash))
-      pairs.write(slot_of(tickets[keys.size]), keys.size)
-      keys.push(key)
+      slots.push(pairs.claim_slot(hash, proof_only(Pair { left: (key, 1), right: (0, 1) })))
     }
 
-    while rng.chance(0.3) and tickets.pop() is some(ticket) {
-      pairs.release_newest(ticket)
+    while rng.chance(0.3) and slots.size > 1 {
+      pairs.release_newest(try slots.pop())
       _ = keys.pop()
     }
 
-    expect pairs.count() <= tickets.size
+    expect pairs.count() == Set.of(slots).size - 1
   }
 }
 

@@ -93,16 +93,12 @@ spec fn Grammar.has_phrase(self, id: PhraseId) -> Bool {
     and phrase.last.int() == model.last
 }
 
-// The table can find each cell that's wanted, of those that it has been given.
+// The table knows the pair that each of its cells ends.
 spec fn Grammar.has_table(self) -> Bool {
-  settled = @cells.size - 1
   @pairs.is_valid()
     and @is_within_limits()
-    and @pairs.claims.size <= settled < @layout.cells.size
-    and 0 <= @unwritten <= max(settled, 1)
-    and (@pairs.claims.size == settled or @unwritten >= settled)
-    and @is_written_before(@unwritten)
-    and every at in 0..@pairs.claims.size { @has_claim(at) }
+    and @pairs.size <= @cells.size <= @layout.cells.size
+    and every at in 0..@pairs.size { @has_claim(at) }
 }
 
 spec fn Grammar.is_within_limits(self) -> Bool {
@@ -115,29 +111,17 @@ pub spec fn Grammar.can_take(self, symbols: Int) -> Bool {
       and 64 * (@layout.cells.size + symbols) <= limit<W>())
 }
 
-spec fn Grammar.is_written_before(self, end: Int) -> Bool {
-  every at, known in @pairs.claims {
-    if known.is_live and at < end {
-      0 <= known.slot() < @pairs.cells.size and @pairs.cells[known.slot()].int() == at
-    }
-  }
-}
-
-// A cell that may yet be written or released has its ticket.
+// A cell that's yet to be written has its slot in its edge.
 spec fn Grammar.has_claim(self, at: Int) -> Bool {
   require 0 <= at < @pairs.claims.size, at < @cells.size, at < @layout.cells.size
 
   known = @pairs.claims[at]
-  has_ticket = known.has_slot and @cells[at].edge.int() == 4 * known.ticket
-  (at == 0
-      or not @layout.is_wanted(at)
-      or (known.is_live and known.hash == @hash_of(@layout.cells_at(at))))
-    and if @layout.is_repeat(at) {
-      not known.is_live
-    } else {
-      (at < @unwritten or (known.is_live and has_ticket))
-        and (not @layout.is_loose(at) or has_ticket)
-    }
+  edge = @cells[at].edge.int()
+  if @layout.is_repeat(at) { return known.slot == no_slot }
+  known.slot >= 0
+    and known.pair == @layout.cells_at(at)
+    and known.hash == @hash_of(known.pair)
+    and (edge == 4 * (known.slot + 1) or (at < @pairs.unwritten and (edge == 0 or edge % 4 != 0)))
 }
 
 spec fn Grammar.has_open_hash(self) -> Bool {
@@ -164,10 +148,6 @@ spec fn is_int(number: Int) -> Bool { Int.min_value() <= number <= Int.max_value
 
 spec fn pair_of(left: Cell, item: Item, count: Int) -> layout.Pair {
   layout.Pair { left: (left.item, left.count), right: (item, count) }
-}
-
-spec fn Grammar.wants(self, at: Int, pair: layout.Pair) -> Bool {
-  @layout.is_wanted(at) and @layout.cells_at(at) == pair
 }
 
 spec fn Twin.model(self) -> layout.Twin { layout.Twin { left: @left, at: @at, right: @right } }
@@ -197,7 +177,7 @@ spec fn Grammar.can_reuse(self, twin: Twin) -> Bool {
 spec fn Grammar.can_rewrite(self, twin: Twin, end: Int) -> Bool {
   @can_fold(twin)
     and not @layout.is_whole(twin.model())
-    and twin.at < @unwritten
+    and twin.at < @pairs.unwritten
     and end == @layout.end_of(twin.model())
 }
 

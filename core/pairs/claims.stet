@@ -1,5 +1,5 @@
-// Proves that a search comes to every cell that was claimed with its hash, and hasn't been dropped
-// or released since.
+// Proves that a search comes to every cell that was claimed with its hash, and that each slot holds
+// the latest cell that has it.
 
 part of pairs
 
@@ -55,34 +55,92 @@ spec fn holds_claims(tags: [u64], claims: [Claim]) -> Bool {
 }
 
 spec fn holds_claim(tags: [u64], known: Claim) -> Bool {
-  if not known.has_slot { return not known.is_live }
-  0 <= known.ticket < 16 * tags.size
-    and is_full_between(tags, home_of(known.hash, tags.size), known.slot() / 8)
-    and (not known.is_live or tag_at(tags, known.slot()) == tag_of(known.hash))
+  known.slot == no_slot
+    or (0 <= known.slot < 8 * tags.size
+      and is_full_between(tags, home_of(known.hash, tags.size), known.slot / 8)
+      and tag_at(tags, known.slot) == tag_of(known.hash))
 }
 
-// Giving the newer slot its old tag won't hide the older one, or end a search before it's reached.
+// Vacating the newer slot won't hide the older one, or end a search before it's reached.
 spec fn can_be_released_before(newer: Claim, older: Claim, group_count: Int) -> Bool {
-  not newer.has_slot
-    or not older.has_slot
-    or ((not older.is_live or older.slot() != newer.slot())
-      and (newer.ticket % 2 == 1
-        or newer.slot() % 8 != 7
-        or not is_on_the_way(home_of(older.hash, group_count), newer.slot() / 8, older.slot() / 8)))
+  newer.slot == no_slot
+    or newer.covered != 0
+    or older.slot == no_slot
+    or (older.slot != newer.slot
+      and (newer.slot % 8 != 7
+        or not is_on_the_way(home_of(older.hash, group_count), newer.slot / 8, older.slot / 8)))
 }
 
-// Each live cell has a slot of its own.
-pub proof fn live_slots_differ<W: Word>(pairs: Pairs<W>) {
+// Cells have the same slot just if they end the same pair, and each covers the last before it.
+spec fn shares_slots(claims: [Claim]) -> Bool {
+  opaque
+
+  (every at, known in claims {
+    (at > 0 or known.slot == no_slot)
+      and (known.covered == 0
+        or (0 < known.covered < at
+          and known.slot != no_slot
+          and claims[known.covered].slot == known.slot))
+  })
+    and every newer in 0..claims.size {
+      every older in 0..newer {
+        (a, b) = (claims[older], claims[newer])
+        a.slot == no_slot
+          or b.slot == no_slot
+          or if a.slot == b.slot {
+            a.pair == b.pair and older <= b.covered
+          } else {
+            a.pair != b.pair
+          }
+      }
+    }
+}
+
+// Each slot has the latest cell that has been written to it, or else 0.
+spec fn holds_cells<W: Word>(cells: [W], claims: [Claim], unwritten: Int) -> Bool {
+  opaque
+
+  0 <= unwritten <= claims.size
+    and (every slot, cell in cells {
+      cell.int() == 0 or (0 < cell.int() < unwritten and claims[cell.int()].slot == slot)
+    })
+    and every at, known in claims {
+      known.slot == no_slot
+        or (0 <= known.slot < cells.size
+          and if at < unwritten { at <= cells[known.slot].int() } else { known.covered == 0 })
+    }
+}
+
+// There's a Cover for each cell that covers another, in order.
+spec fn holds_covers(covers: [Cover], claims: [Claim]) -> Bool {
+  opaque
+
+  decreases claims.size
+  claim if result and covers.last() is some(cover) { cover.cell < claims.size }
+
+  newest = claims.last() else return covers.is_empty()
+  earlier = claims[..claims.size - 1]
+  if newest.covered == 0 { return holds_covers(covers, earlier) }
+  cover = covers.last() else return false
+  cover.cell == earlier.size
+    and cover.covered == newest.covered
+    and holds_covers(covers[..covers.size - 1], earlier)
+}
+
+// What a slot's cell says about the claims.
+pub proof fn describe_slots<W: Word>(pairs: Pairs<W>) {
   require pairs.is_valid()
-  claim every known in pairs.claims {
-    not known.is_live or (known.has_slot and 0 <= known.slot() < pairs.cells.size)
+  claim every slot in 0..pairs.cells.size {
+    at = pairs.cells[slot].int()
+    at == 0 or (pairs.is_latest(at) and pairs.claims[at].slot == slot)
   }
 
-  claim every newer in 0..pairs.claims.size {
-    every older in 0..newer {
-      (a, b) = (pairs.claims[older], pairs.claims[newer])
-      not a.is_live or not b.is_live or a.slot() != b.slot()
-    }
+  claim every at, known in pairs.claims {
+    known.slot == no_slot
+      or (0 <= known.slot < pairs.cells.size
+        and (at >= pairs.unwritten
+          or (at <= pairs.cells[known.slot].int() < pairs.size
+            and pairs.claims[pairs.cells[known.slot].int()].pair == known.pair)))
   }
 }
 
@@ -111,31 +169,24 @@ proof fn group_is_retagged(before: [u64], after: [u64], slot: Int, tag: u64) {
   claim is_retagged(before, after, slot, tag)
 }
 
-proof fn setting_changes_one_byte(word: u64, at: Int, tag: u64) {
-  require 0 <= at < 8, tag <= 1
-  claim has_new_byte(word, (word & ~(u64(0xff) <<% (at * 8))) | (tag <<% (at * 8)), at, tag)
+proof fn clearing_changes_one_byte(word: u64, at: Int) {
+  require 0 <= at < 8
+  claim has_new_byte(word, word & ~(u64(0xff) <<% (at * 8)), at, 0)
 }
 
-proof fn free_bytes_are_found(word: u64, hash: u64) {
-  spec free = zero_bytes(word & ~low_bits)
-  spec shift = free.trailing_zeros() & 56
-  spec old_tag = (word >> shift) & 1
+proof fn vacant_byte_is_found(word: u64, hash: u64) {
+  spec shift = zero_bytes(word).trailing_zeros() & 56
 
-  claim if free == 0 { is_full(word) }
-  claim if free != 0 {
-    shift % 8 == 0
-      and byte_of(word, shift / 8) == old_tag
-      and (shift != 56 or is_full(word) == (old_tag == 1))
-      and has_new_byte(word, word ^ ((tag_of(hash) ^ old_tag) <<% shift), shift / 8, tag_of(hash))
-  }
+  require not is_full(word)
+
+  claim shift % 8 == 0, byte_of(word, shift / 8) == 0
+  claim has_new_byte(word, word | (tag_of(hash) <<% shift), shift / 8, tag_of(hash))
 }
 
 proof fn claiming_holds(before: [u64], after: [u64], claims: [Claim], added: Claim) {
-  require holds_claims(before, claims), added.has_slot, added.ticket >= 0
-  require is_retagged(before, after, added.slot(), tag_of(added.hash))
-  require is_full_between(before, home_of(added.hash, before.size), added.slot() / 8)
-  require tag_at(before, added.slot()) <= dropped
-  require added.slot() % 8 != 7 or is_full(before[added.slot() / 8]) == (added.ticket % 2 == 1)
+  require holds_claims(before, claims), is_retagged(before, after, added.slot, tag_of(added.hash))
+  require is_full_between(before, home_of(added.hash, before.size), added.slot / 8)
+  require tag_at(before, added.slot) == 0, not is_full(before[added.slot / 8])
   claim holds_claims(after, claims + [added])
 }
 
@@ -191,8 +242,8 @@ proof fn search_covers_claims(tags: [u64], claims: [Claim], hash: u64) {
   spec search = Search { group, matches: matching_bytes(tags[group], hash) }
 
   claim every known in claims {
-    if known.is_live and known.hash == hash {
-      is_ahead(tags, search, hash, known.slot()) and (search.matches != 0 or is_full(tags[group]))
+    if known.slot != no_slot and known.hash == hash {
+      is_ahead(tags, search, hash, known.slot) and (search.matches != 0 or is_full(tags[group]))
     }
   }
 
