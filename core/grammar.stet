@@ -19,7 +19,7 @@
 // layout.stet proves these of a model, and the claims here prove that the code keeps to that model.
 // `stet doc core/grammar.stet --code` prints this file without them.
 
-part grammar/families, grammar/leaps, grammar/storage, lookahead, reading
+part grammar/leaps, grammar/storage, lookahead, reading
 
 import ./layout { Layout, empty_layout }
 import ./pairs { Pairs, Search, describe_slots, no_slot, seeded_hash }
@@ -164,8 +164,6 @@ pub type Grammar<W: Word> {
   pairs: Pairs<W>,
   // The hash of the pair that ends with the open cell.
   open_hash: u64 = 0,
-  // Those of the phrases from 1 on. It's empty until a run needs them.
-  lineages: List<Lineage> = [],
   pub readonly size: Int = 0,
   pub readonly layout: ProofOnly<Layout> = proof_only(empty_layout()),
 }
@@ -207,7 +205,6 @@ internal fn Grammar.widened<W: Word, V: Word>(self) -> Grammar<V> {
     phrases: @phrases.map(phrase => phrase.to()),
     pairs: @pairs.widened(),
     open_hash: @open_hash,
-    lineages: @lineages,
     size: @size,
     layout: @layout,
   }
@@ -485,7 +482,6 @@ inline fn Grammar.add_phrase(edit self, twin: Twin, end: Int, size: Int) {
     layout.describe_twin(@layout, twin.model())
     layout.describe_links(@layout, twin.model())
     layout.fold(@layout, twin.model())
-    folding_keeps_lineages(@layout, twin.model(), @lineages)
   }
 
   id = @phrases.size
@@ -558,7 +554,6 @@ inline fn Grammar.lengthen_phrase(edit self, twin: Twin, end: Int, added_size: I
     layout.describe_twin(@layout, twin.model())
     layout.describe_links(@layout, twin.model())
     layout.fold(@layout, twin.model())
-    folding_keeps_lineages(@layout, twin.model(), @lineages)
   }
 
   id = twin.left
@@ -591,7 +586,6 @@ inline fn Grammar.dissolve(edit self, twin: Twin) {
     layout.describe_twin(@layout, twin.model())
     layout.describe_links(@layout, twin.model())
     layout.fold(@layout, twin.model())
-    folding_keeps_lineages(@layout, twin.model(), @lineages)
   }
 
   id = twin.left

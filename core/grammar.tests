@@ -57,18 +57,3 @@ test "cells that no longer make a pair don't pile up in its search" {
     expect candidates <= 4
   }
 }
-
-test "a phrase can leap to any longer one of its family" {
-  var grammar = Grammar<Int>.new()
-  for symbol in "xa1xa2xaa3xaa4xaaaa5xaaaa6xaab7xaab8xa".bytes { grammar.append(symbol) }
-  for id in 1..grammar.id_limit() { grammar.trace_lineage(id) }
-
-  // The last is #2 b, which ends with another symbol.
-  expect grammar.lineages.map(lineage => (lineage.root, lineage.parent, lineage.depth))
-    == [(1, top, 0), (1, 1, 1), (1, 2, 2), (4, top, 0)]
-
-  var pushed = copy grammar
-  for symbol in "aaa".bytes { pushed.append(symbol) }
-  expect grammar.climb(u8('a'), 3) == 3
-  expect grammar.size == pushed.size and grammar.cells == pushed.cells
-}

@@ -5,7 +5,6 @@
 // layout/steps.stet proves that this leads from one finished layout to another, and is the part to
 // read first. Most of the others each show that every rewrite keeps one of the conditions here.
 
-part layout/fixed
 part layout/leaps
 part layout/links
 part layout/nesting

@@ -15,8 +15,7 @@ test "a loop of runs that keeps going needs no more memory" {
       }
     }
 
-    routes = index.routes.values().sum(route => route.size)
-    sizes.push([index.starts.size, index.homes.size, index.stops.size(), index.added.size, routes])
+    sizes.push([index.starts.size, index.homes.size, index.stops.size(), index.changes.size])
   }
 
   expect sizes[0] == sizes[1]

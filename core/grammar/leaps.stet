@@ -16,63 +16,27 @@ pub spec fn Grammar.has_added(self, earlier: Grammar<W>, symbol: Int, copies: In
 
 // Adds copies of the symbol that's in the open cell.
 internal fn Grammar.lengthen_run(edit self, symbol: Size, copies: Int) {
-  proved require @is_valid(), @layout.entry(0, @cells.size - 1).0 == 2 * symbol + 1, copies > 0
-  claim @has_added(old self, symbol, copies)
-
-  proof layout.run_can_grow(@layout, symbol, copies)
-  @leap(symbol, copies, symbol_item(symbol), @last_cell().count + copies)
-}
-
-// Adds the copies that turn the open cell's phrase into a longer one of its family, and returns how
-// many that is.
-internal fn Grammar.climb(edit self, symbol: Size, longer: PhraseId) -> Int {
-  proved require @is_valid()
-  claim @has_added(old self, symbol, result)
-
-  last = @last_cell()
-  shorter = id_of(last.item)
-  copies = @phrase(longer).size - @phrase(shorter).size
-  (low, high) = (@lineage_of(shorter), @lineage_of(longer))
-  are_related = low.root == high.root and low.ending == high.ending == symbol_item(symbol)
-  if not (is_phrase(last.item)
-      and last.count == 1
-      and shorter < longer
-      and copies > 0
-      and are_related) {
-    panic("a leap stays in its family")
+  spec leap = layout.Leap {
+    added: layout.copies([symbol], copies),
+    item: 2 * symbol + 1,
+    count: (old @layout).entry(0, old @cells.size - 1).1 + copies,
   }
 
-  proof {
-    layout.numbers_are_bounded(@layout)
-    layout.phrase_is_fixed(@layout, shorter)
-    layout.phrase_is_fixed(@layout, longer)
-    prove has_lineage(@layout, @lineages, shorter - 1), has_lineage(@layout, @lineages, longer - 1)
-    layout.phrase_can_grow(@layout, symbol, shorter, longer)
-  }
-
-  @leap(symbol, copies, phrase_item(longer), 1)
-  copies
-}
-
-// Puts an entry in the open cell that stands for what's there now, and then for the copies.
-fn Grammar.leap(edit self, _symbol: Size, copies: Int, item: Item, count: Int) {
-  spec leap = layout.Leap { added: layout.copies([_symbol], copies), item, count }
-
-  proved require @is_valid(), @layout.can_leap(leap), fits<W>(item)
+  proved require @is_valid(), @layout.entry(0, @cells.size - 1).0 == 2 * symbol + 1
   require 0 < copies <= @room()
-  claim @has_added(old self, _symbol, copies)
+  claim @has_added(old self, symbol, copies)
 
   // It costs no more than one push.
   claim Grammar.two_cells.calls.size + @cells.size <= old @cells.size + 1
   claim Grammar.fold.calls.size + @cells.size <= old @cells.size
 
   proof {
-    layout.describe_run(_symbol, copies)
+    layout.run_can_grow(@layout, symbol, copies)
+    layout.describe_run(symbol, copies)
     layout.take_leap(@layout, leap)
-    keep_lineages(@layout, @layout.after_leap(leap), @lineages)
   }
 
   @size += copies
   @layout = proof_only(@layout.after_leap(leap))
-  @replace_open_cell(item, count)
+  @replace_open_cell(symbol_item(symbol), @last_cell().count + copies)
 }

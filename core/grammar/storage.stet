@@ -77,7 +77,6 @@ spec fn Grammar.has_phrases(self) -> Bool {
     and @phrases.size >= 1
     and @phrases[top].start.int() == 1
     and @phrases[top].end.int() == 0
-    and has_lineages(@layout, @lineages)
     and every id in 1..@phrases.size { @has_phrase(id) }
 }
 
@@ -191,12 +190,7 @@ inline fn Grammar.note_symbol(edit self, symbol: Size) {
   claim @is_pending(2 * symbol + 1, 1), @cells.size == @layout.cells.size - 1, @has_open_hash()
   claim @layout.input == old @layout.input + [symbol]
 
-  proof {
-    layout.add_symbol(@layout, symbol)
-    layout.symbol_keeps_fixed_cells(@layout, symbol)
-    keep_lineages(@layout, @layout.with_symbol(symbol), @lineages)
-  }
-
+  proof layout.add_symbol(@layout, symbol)
   @layout = proof_only(@layout.with_symbol(symbol))
 }
 
@@ -210,12 +204,7 @@ inline fn Grammar.note_merge(edit self) {
     @layout.is_repeat(before) == (old @layout).is_repeat(before)
   claim if @layout.is_repeat(before) { @layout.is_finished() } else { @layout.is_pending() }
 
-  proof {
-    layout.merge(@layout)
-    layout.merging_keeps_fixed_cells(@layout)
-    keep_lineages(@layout, @layout.merged(), @lineages)
-  }
-
+  proof layout.merge(@layout)
   @layout = proof_only(@layout.merged())
 }
 
@@ -227,7 +216,6 @@ inline fn Grammar.note_reuse(edit self, twin: Twin) {
   proof {
     layout.describe_twin(@layout, twin.model())
     layout.fold(@layout, twin.model())
-    folding_keeps_lineages(@layout, twin.model(), @lineages)
   }
 
   @layout = proof_only(@layout.reusing(twin.model()))

@@ -45,7 +45,7 @@ pub proof fn take_leap(layout: Layout, leap: Leap) {
   spec next = layout.after_leap(leap)
   spec last = layout.cells.size - 1
 
-  claim next.is_pending(), next.keeps_cells(layout, last), next.keeps_fixed_cells(layout)
+  claim next.is_pending(), next.keeps_cells(layout, last)
 
   leap_keeps_spelling(layout, leap)
   leap_keeps_seams(layout, leap)
@@ -104,19 +104,4 @@ pub proof fn run_can_grow(layout: Layout, symbol: Int, more: Int) {
   })
 
   copies_join([symbol], count, more)
-}
-
-pub proof fn phrase_can_grow(layout: Layout, symbol: Int, shorter: Int, longer: Int) {
-  spec last = layout.cells.size - 1
-  spec low = layout.text_of_range(shorter)
-  spec high = layout.text_of_range(longer)
-  spec added = copies([symbol], high.size - low.size)
-
-  require layout.is_finished(), layout.entry(0, last) == (2 * shorter, 1)
-  require 1 <= shorter < longer < layout.phrases.size, adds_run(low, high, symbol)
-
-  claim layout.can_leap(Leap { added, item: 2 * longer, count: 1 })
-
-  describe_cell(layout, last)
-  describe_run(symbol, high.size - low.size)
 }
