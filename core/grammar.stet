@@ -19,7 +19,7 @@
 // layout.stet proves these of a model, and the claims here prove that the code keeps to that model.
 // `stet doc core/grammar.stet --code` prints this file without them.
 
-part grammar/leaps, grammar/storage, lookahead, reading
+part grammar/leaps, grammar/storage, grammar/undoing, lookahead, reading
 
 import ./layout { Layout, empty_layout }
 import ./pairs { Pairs, Search, describe_slots, no_slot, seeded_hash }
@@ -164,6 +164,8 @@ pub type Grammar<W: Word> {
   pairs: Pairs<W>,
   // The hash of the pair that ends with the open cell.
   open_hash: u64 = 0,
+  // This tells an index of runs which cells to read again.
+  first_removed: Int = Int.max_value(),
   pub readonly size: Int = 0,
   pub readonly layout: ProofOnly<Layout> = proof_only(empty_layout()),
 }
@@ -205,6 +207,7 @@ internal fn Grammar.widened<W: Word, V: Word>(self) -> Grammar<V> {
     phrases: @phrases.map(phrase => phrase.to()),
     pairs: @pairs.widened(),
     open_hash: @open_hash,
+    first_removed: @first_removed,
     size: @size,
     layout: @layout,
   }
@@ -233,7 +236,7 @@ internal fn Grammar.append(edit self, symbol: Size) {
   claim Grammar.fold.calls.size + @cells.size <= old @cells.size + 1
 
   @size += 1
-  @note_symbol(symbol)
+  @note_entry(symbol_item(symbol), 1)
   last = @last_cell()
   var item = symbol_item(symbol), count = 1
   if last.item == item {
@@ -588,13 +591,7 @@ inline fn Grammar.dissolve(edit self, twin: Twin) {
     layout.fold(@layout, twin.model())
   }
 
-  id = twin.left
-  phrase = @phrase(id)
-  first = if @cell(phrase.start).edge == opening(id) { one_cell } else { phrase.inner }
-  @set_edge(first, phrase.start, phrase.edge)
-  @set_edge(phrase.last, phrase.end - 1, middle)
-  @phrases[phrase_of(phrase.edge)].inner = fit(phrase.inner)
-  @phrases.truncate(id)
+  @remove_newest_phrase()
   @layout = proof_only(@layout.dissolved(twin.model()))
 
   proof {
@@ -602,6 +599,18 @@ inline fn Grammar.dissolve(edit self, twin: Twin) {
     prove every other in 1..@phrases.size { @has_phrase(other) }
     prove every settled in 0..@cells.size - 1 { @has_claim(settled) }
   }
+}
+
+// Hands the newest phrase's entries back to the phrase around it, or to the top level.
+inline fn Grammar.remove_newest_phrase(edit self) {
+  id = @phrases.size - 1
+  Phrase { start, end, edge, inner, last, .. } = @phrase(id)
+  innermost = phrase_of(@cell(start).edge)
+  @phrases[if opens(edge) { phrase_of(edge) } else { innermost }].inner = @phrases[id].inner
+  first = if innermost == id { one_cell } else { inner }
+  @set_edge(first, start, if opens(edge) { edge } else { middle })
+  @set_edge(last, end - 1, if closes(edge) { edge } else { middle })
+  @phrases.truncate(id)
 }
 
 // Settles the open cell, and opens another for a symbol.
@@ -620,11 +629,15 @@ inline fn Grammar.add_cell(edit self, last: Cell, symbol: Item, hash: u64) {
     if @cells.size > 1 { layout.describe_wanted_cell(@layout, @cells.size - 1) }
   }
 
-  if is_phrase(last.item) { @add_uses(id_of(last.item), last.count) }
-  _ = @index_next_cell(@open_hash)
+  @settle_open_cell(last)
   @open_hash = hash
   @cells.push(Cell<Int> { item: symbol, count: 1, edge: middle }.to())
   if @cells.size > @pairs.capacity { @grow_pairs() }
+}
+
+inline fn Grammar.settle_open_cell(edit self, last: Cell) {
+  if is_phrase(last.item) { @add_uses(id_of(last.item), last.count) }
+  _ = @index_next_cell(@open_hash)
 }
 
 // Removes the open cell, and opens this one, which is before it.
@@ -632,7 +645,7 @@ inline fn Grammar.reopen(edit self, cell: Cell) {
   proved require @has_state(),
     @cells.size == @layout.cells.size >= 3,
     cell == @cell(@cells.size - 2)
-  proved require @layout.is_pending()
+  proved require @layout.is_pending() or @layout.is_finished()
   claim @has_state(), @cells == (old @cells)[..old @cells.size - 1]
 
   proof {

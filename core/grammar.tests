@@ -34,6 +34,38 @@ test "nothing is left behind by a rewrite" (seed: u32) {
   expect paired <= grammar.pairs.count() < settled
 }
 
+// All that a grammar stores, but for the table of pairs and the slots in it.
+fn contents(grammar: Grammar<Int>) -> (List<Cell>, List<Phrase>, Int) {
+  cells = grammar.cells.map(cell => {
+    Cell { ..cell, edge: if cell.edge % 4 == 0 { middle } else { cell.edge } }
+  })
+
+  (cells, grammar.phrases, grammar.size)
+}
+
+test "without its last cell, a grammar is as it was, and goes on as it would have" (seed: u32) {
+  var rng = random.new(seed), grammar = Grammar<Int>.new(), earlier: List<Grammar<Int>> = []
+  for _ in 0..400 {
+    earlier.push(grammar)
+    var undisturbed = copy grammar
+    for _ in 0..rng.below(12) {
+      if grammar.cells.size > 2 and rng.chance(0.1) {
+        grammar.remove_last_cell()
+        undisturbed = copy try earlier.last_where(was => was.cells.size == grammar.cells.size)
+        expect contents(grammar) == contents(undisturbed)
+      }
+    }
+
+    is_symbol = grammar.id_limit() == 1 or rng.chance(0.9)
+    id = rng.below(if is_symbol { 3 } else { grammar.id_limit() - 1 })
+    item = if is_symbol { symbol_item(Size(id)) } else { phrase_item(id + 1) }
+    count = 1 + Int(rng.chance(0.1))
+    grammar.append_entry(item, count)
+    undisturbed.append_entry(item, count)
+    expect contents(grammar) == contents(undisturbed)
+  }
+}
+
 test "a loop that keeps running needs no more memory" {
   var grammar = Grammar<Int>.new(), sizes = List<(Int, Int, Int)>()
   for _ in 0..2 {

@@ -12,6 +12,7 @@ part layout/reading
 part layout/seams
 part layout/spelling
 part layout/steps
+part layout/undoing
 part layout/uniqueness
 part layout/uses
 part layout/wanted
@@ -349,13 +350,14 @@ pub spec fn Layout.loses_a_use(self, twin: Twin) -> Bool {
   1 <= twin.left < @phrases.size and @phrases[twin.left].home == @cells.size - 2
 }
 
-pub spec fn Layout.with_symbol(self, symbol: Int) -> Layout {
+pub spec fn Layout.with_entry(self, item: Int, count: Int) -> Layout {
   last = @cells.size - 1
+  input = @input + copies(@text_of(item), count)
   Layout {
-    cells: @cells + [Cell { item: 2 * symbol + 1, count: 1 }],
+    cells: @cells + [Cell { item, count }],
     phrases: @phrases,
-    input: @input + [symbol],
-    offsets: @offsets + [@input.size + 1],
+    input,
+    offsets: @offsets + [input.size],
     seams: @seams
       + [Seam { left: if last >= 0 and @is_repeat(last) { @cells[last].item / 2 } else { 0 } }],
   }

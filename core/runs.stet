@@ -49,7 +49,8 @@ internal fn RunIndex.leap(
 
   (item, count) = grammar.read_cell(grammar.open_cell())
   if item != symbol_item(symbol) { return 0 }
-  @catch_up(grammar)
+  first_removed = grammar.take_first_removed()
+  @catch_up(grammar, first_removed)
   copies = @reach(grammar, item, count, count + min(most, grammar.room())) - count
   if copies <= 0 { return 0 }
   grammar.lengthen_run(symbol, copies)
@@ -73,8 +74,8 @@ fn RunIndex.reach(self, grammar: Grammar<any Word>, item: Item, count: Int, goal
 }
 
 // Reads the settled cells that are new or have been rewritten.
-fn RunIndex.catch_up(edit self, grammar: Grammar<any Word>) {
-  changed = @first_changed_cell(grammar)
+fn RunIndex.catch_up(edit self, grammar: Grammar<any Word>, first_removed: Int) {
+  changed = @first_changed_cell(grammar, first_removed)
   @starts.truncate(changed + 1)
   while @homes.last() is some(home) and home >= changed { _ = @homes.pop() }
   while @changes.last() is some(change) and change.cell >= changed {
@@ -102,14 +103,14 @@ fn RunIndex.catch_up(edit self, grammar: Grammar<any Word>) {
   }
 }
 
-// A rewrite always moves the end of a cell on. So if one ends where it did, none up to there has
-// been rewritten.
-fn RunIndex.first_changed_cell(self, grammar: Grammar<any Word>) -> Int {
+// A rewrite always moves the end of a cell on. So if one ends where it did, and none up to there
+// has been removed, none has been rewritten either.
+fn RunIndex.first_changed_cell(self, grammar: Grammar<any Word>, first_removed: Int) -> Int {
   var cell = grammar.open_cell(), start = grammar.size
   loop {
     (item, count) = grammar.read_cell(cell)
     start -= count * grammar.size_of(item)
-    if @starts.get(cell) == start { return cell }
+    if cell <= first_removed and @starts.get(cell) == start { return cell }
     cell -= 1
   }
 }

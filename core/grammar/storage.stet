@@ -105,9 +105,11 @@ spec fn Grammar.is_within_limits(self) -> Bool {
 }
 
 pub spec fn Grammar.can_take(self, symbols: Int) -> Bool {
-  W.bits == 64
-    or (2 * (@layout.input.size + symbols) <= limit<W>()
-      and 64 * (@layout.cells.size + symbols) <= limit<W>())
+  has_room_for<W>(@layout.input.size + symbols, @layout.cells.size + symbols)
+}
+
+spec fn has_room_for<W: Word>(symbols: Int, cells: Int) -> Bool {
+  W.bits == 64 or (2 * symbols <= limit<W>() and 32 * cells <= limit<W>())
 }
 
 // A cell that's yet to be written has its slot in its edge.
@@ -181,17 +183,19 @@ spec fn Grammar.can_rewrite(self, twin: Twin, end: Int) -> Bool {
 }
 
 // These three steps change nothing but the layout, so they compile to nothing.
-inline fn Grammar.note_symbol(edit self, symbol: Size) {
-  proved require @layout.is_finished(),
-    @size == @layout.input.size + 1,
+inline fn Grammar.note_entry(edit self, item: Item, count: Int) {
+  spec next = (old @layout).with_entry(item, count)
+
+  proved require @layout.is_finished(), @layout.has_item(item), count >= 1, fits<W>(item)
+  proved require @size == @layout.with_entry(item, count).input.size,
     @cells.size == @layout.cells.size
   proved require @has_cells_before(@cells.size), @has_phrases(), @has_table(), @has_open_hash()
-  proved require @pairs.claims.size == @cells.size - 1, @can_take(1), fits<W>(2 * symbol + 1)
-  claim @is_pending(2 * symbol + 1, 1), @cells.size == @layout.cells.size - 1, @has_open_hash()
-  claim @layout.input == old @layout.input + [symbol]
+  proved require @pairs.claims.size == @cells.size - 1, has_room_for<W>(@size, @cells.size + 1)
+  claim @is_pending(item, count), @cells.size == @layout.cells.size - 1, @has_open_hash()
+  claim @layout == next
 
-  proof layout.add_symbol(@layout, symbol)
-  @layout = proof_only(@layout.with_symbol(symbol))
+  proof layout.add_entry(@layout, item, count)
+  @layout = proof_only(@layout.with_entry(item, count))
 }
 
 inline fn Grammar.note_merge(edit self) {

@@ -51,10 +51,10 @@ proof fn whole_twin_is_a_phrase(layout: Layout, twin: Twin) {
   claim layout.phrases[id].end == layout.end_of(twin)
 }
 
-proof fn symbol_keeps_nesting(layout: Layout, symbol: Int) {
-  require layout.has_homes(), layout.is_nested(), symbol >= 0
+proof fn entry_keeps_nesting(layout: Layout, item: Int, count: Int) {
+  require layout.has_homes(), layout.is_nested(), layout.has_item(item), count >= 1
 
-  spec next = layout.with_symbol(symbol)
+  spec next = layout.with_entry(item, count)
 
   claim next.has_homes(), next.is_nested(), next.is_open()
 }

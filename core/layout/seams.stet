@@ -25,9 +25,13 @@ proof fn pair_has_neighbors(layout: Layout, twin: Twin) {
   }
 }
 
-proof fn symbol_keeps_seams(layout: Layout, symbol: Int) {
-  require layout.has_homes(), layout.is_nested(), layout.has_seams(), symbol >= 0
-  claim layout.with_symbol(symbol).has_seams()
+proof fn entry_keeps_seams(layout: Layout, item: Int, count: Int) {
+  require layout.has_homes(),
+    layout.is_nested(),
+    layout.has_seams(),
+    layout.has_item(item),
+    count >= 1
+  claim layout.with_entry(item, count).has_seams()
 }
 
 proof fn merging_keeps_seams(layout: Layout) {

@@ -69,10 +69,10 @@ proof fn rewrite_keeps_stretches(layout: Layout, next: Layout) {
   }
 }
 
-proof fn symbol_keeps_spelling(layout: Layout, symbol: Int) {
-  require layout.has_homes(), layout.spells_input(), symbol >= 0
+proof fn entry_keeps_spelling(layout: Layout, item: Int, count: Int) {
+  require layout.has_homes(), layout.spells_input(), layout.has_item(item), count >= 1
 
-  spec next = layout.with_symbol(symbol)
+  spec next = layout.with_entry(item, count)
 
   claim next.spells_input()
 }

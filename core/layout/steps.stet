@@ -58,19 +58,19 @@ pub proof fn pending_is_valid(layout: Layout) {
     layout.is_open()
 }
 
-pub proof fn add_symbol(layout: Layout, symbol: Int) {
-  require layout.is_finished(), symbol >= 0
+pub proof fn add_entry(layout: Layout, item: Int, count: Int) {
+  require layout.is_finished(), layout.has_item(item), count >= 1
 
-  spec next = layout.with_symbol(symbol)
+  spec next = layout.with_entry(item, count)
 
   claim next.is_pending(), next.keeps_cells(layout, layout.cells.size)
 
   // As in each step, the conditions are kept one at a time.
-  symbol_keeps_nesting(layout, symbol)
-  symbol_keeps_spelling(layout, symbol)
-  symbol_keeps_seams(layout, symbol)
-  symbol_keeps_uniqueness(layout, symbol)
-  symbol_wants_no_more(layout, symbol)
+  entry_keeps_nesting(layout, item, count)
+  entry_keeps_spelling(layout, item, count)
+  entry_keeps_seams(layout, item, count)
+  entry_keeps_uniqueness(layout, item, count)
+  entry_wants_no_more(layout, item, count)
   same_cells_have_same_uses(layout, next, layout.cells.size)
   same_cells_have_same_uses(layout, next, layout.cells.size - 1)
   prove next.wants_last_cells(layout.cells.size)

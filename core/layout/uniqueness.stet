@@ -101,10 +101,10 @@ proof fn twin_comes_back(layout: Layout, twin: Twin) {
   twin_is_as_long(layout, twin)
 }
 
-proof fn symbol_keeps_seam(layout: Layout, symbol: Int, at: Int) {
-  require layout.is_valid(), symbol >= 0, 2 <= at < layout.cells.size
+proof fn entry_keeps_seam(layout: Layout, item: Int, count: Int, at: Int) {
+  require layout.is_valid(), layout.has_item(item), count >= 1, 2 <= at < layout.cells.size
 
-  spec next = layout.with_symbol(symbol)
+  spec next = layout.with_entry(item, count)
 
   claim next.is_seam(at) == layout.is_seam(at)
   claim if layout.is_seam(at) { next.pair_at(at) == layout.pair_at(at) }
@@ -231,11 +231,11 @@ proof fn lengthening_keeps_seam(layout: Layout, twin: Twin, at: Int) {
   unfold next.hidden_pair(at)
 }
 
-proof fn symbol_keeps_uniqueness(layout: Layout, symbol: Int) {
-  require layout.is_valid(), symbol >= 0
+proof fn entry_keeps_uniqueness(layout: Layout, item: Int, count: Int) {
+  require layout.is_valid(), layout.has_item(item), count >= 1
   require layout.has_no_repeats_before(layout.cells.size), layout.hides_no_repeats()
 
-  spec next = layout.with_symbol(symbol)
+  spec next = layout.with_entry(item, count)
 
   claim next.is_unique_so_far()
 
@@ -245,7 +245,7 @@ proof fn symbol_keeps_uniqueness(layout: Layout, symbol: Int) {
       and (not layout.is_seam(at) or next.pair_at(at) == layout.pair_at(at))
       and hides_as_before(layout, next, at)
   } by {
-    symbol_keeps_seam(layout, symbol, at)
+    entry_keeps_seam(layout, item, count, at)
   }
 }
 

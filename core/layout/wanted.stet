@@ -40,10 +40,10 @@ pub spec fn Layout.needs_no_more(self, earlier: Layout, limit: Int) -> Bool {
   }
 }
 
-proof fn symbol_wants_no_more(layout: Layout, symbol: Int) {
-  require layout.is_valid(), symbol >= 0
+proof fn entry_wants_no_more(layout: Layout, item: Int, count: Int) {
+  require layout.is_valid(), layout.has_item(item), count >= 1
 
-  spec next = layout.with_symbol(symbol)
+  spec next = layout.with_entry(item, count)
 
   claim next.needs_no_more(layout, layout.cells.size)
 
