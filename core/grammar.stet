@@ -19,7 +19,7 @@
 // layout.stet proves these of a model, and the claims here prove that the code keeps to that model.
 // `stet doc core/grammar.stet --code` prints this file without them.
 
-part grammar/leaps, grammar/storage, grammar/undoing, lookahead, reading
+part grammar/leaps, grammar/rejoining, grammar/storage, grammar/undoing, lookahead, reading
 
 import ./layout { Layout, empty_layout }
 import ./pairs { Pairs, Search, describe_slots, no_slot, seeded_hash }
@@ -124,6 +124,8 @@ type Phrase<W: Word = Int> {
   inner: W,
   // Its last entry when it was made or lengthened, in the form that a Twin has.
   last: W,
+  // Its last symbol.
+  ending: W,
 }
 
 inline fn Phrase.to<W: Word, V: Word>(self) -> Phrase<V> {
@@ -132,6 +134,7 @@ inline fn Phrase.to<W: Word, V: Word>(self) -> Phrase<V> {
     fits<V>(@edge.int()),
     fits<V>(@size.int())
   proved require fits<V>(@uses.int()), fits<V>(@inner.int()), fits<V>(@last.int())
+  proved require fits<V>(@ending.int())
 
   Phrase {
     start: convert(@start),
@@ -141,6 +144,7 @@ inline fn Phrase.to<W: Word, V: Word>(self) -> Phrase<V> {
     uses: convert(@uses),
     inner: convert(@inner),
     last: convert(@last),
+    ending: convert(@ending),
   }
 }
 
@@ -164,6 +168,8 @@ pub type Grammar<W: Word> {
   pairs: Pairs<W>,
   // The hash of the pair that ends with the open cell.
   open_hash: u64 = 0,
+  // The last symbol of the input.
+  ending: Item = 0,
   // This tells an index of runs which cells to read again.
   first_removed: Int = Int.max_value(),
   pub readonly size: Int = 0,
@@ -174,7 +180,16 @@ pub fn Grammar.new() -> Grammar<W> {
   claim result.is_valid(), result.size == 0
 
   cell = Cell<Int> { item: phrase_item(top), count: 0, edge: repeat }
-  phrase = Phrase<Int> { start: 1, end: 0, edge: middle, size: 0, uses: 0, inner: top, last: 0 }
+  phrase = Phrase<Int> {
+    start: 1,
+    end: 0,
+    edge: middle,
+    size: 0,
+    uses: 0,
+    inner: top,
+    last: 0,
+    ending: 0,
+  }
 
   // The lists start with room for a few hundred symbols, so a short input seldom has to grow them.
   var grammar = Grammar<W> { cells: [], phrases: [], pairs: Pairs.new() }
@@ -187,13 +202,15 @@ pub fn Grammar.new() -> Grammar<W> {
 
 // Whether every number is sure to fit in W after that many more symbols, with ids up to this. The
 // size of the input bounds the counts. Of the other numbers the largest is an edge that holds a
-// slot, which is less than 32 times the number of cells.
+// slot, which is less than 32 times the number of cells. A symbol adds a cell, and rejoining loops
+// may add more.
 pub fn Grammar.has_room(self, symbols: Size, highest_id: Size) -> Bool {
   claim if @is_stored() and result { @can_take(symbols) and fits<W>(2 * highest_id + 1) }
 
   half = 1 << min(W.bits - 1, 62)
   @size <= min(half, max_size) - symbols
     and @cells.size <= (1 << (W.bits - 6)) - symbols
+    and symbols <= (1 << (W.bits - 6)) / most_entries
     and highest_id < half
 }
 
@@ -207,6 +224,7 @@ internal fn Grammar.widened<W: Word, V: Word>(self) -> Grammar<V> {
     phrases: @phrases.map(phrase => phrase.to()),
     pairs: @pairs.widened(),
     open_hash: @open_hash,
+    ending: @ending,
     first_removed: @first_removed,
     size: @size,
     layout: @layout,
@@ -226,6 +244,15 @@ pub fn Grammar.set_seed(edit self, seed: u64) {
 
 // Adds a symbol to the end of the input.
 internal fn Grammar.append(edit self, symbol: Size) {
+  proved require @is_valid(), @can_take(1), fits<W>(2 * symbol + 1)
+  claim @is_valid(), @layout.input == old @layout.input + [symbol]
+
+  if symbol_item(symbol) != @ending and @may_be_split() { @rejoin_loops() }
+  @ending = symbol_item(symbol)
+  @append_symbol(symbol)
+}
+
+inline fn Grammar.append_symbol(edit self, symbol: Size) {
   proved require @is_valid(), @can_take(1), fits<W>(2 * symbol + 1)
   claim @is_valid(),
     @layout.input == old @layout.input + [symbol],
@@ -325,12 +352,14 @@ inline fn Grammar.fold(edit self, twin: Twin, last: Cell, item: Item, count: Int
   if twin.at >= @pairs.unwritten { @write_pairs() }
   prove @can_fold(twin), @end_of(twin, count) == @layout.end_of(twin.model())
   size = @size_of(item) * count
+  ending = @ending_of(item)
   if is_used_only_here {
     @lengthen_phrase(twin, @end_of(twin, count), size)
   } else {
     @add_phrase(twin, @end_of(twin, count), size + @size_of(last.item) * last.count)
   }
 
+  @phrases[@phrases.size - 1].ending = W.of_int(ending)
   none
 }
 
@@ -500,7 +529,9 @@ inline fn Grammar.add_phrase(edit self, twin: Twin, end: Int, size: Int) {
   }
 
   edge = if opens(left_edge) { left_edge } else if closes(right_edge) { right_edge } else { middle }
-  @phrases.push(Phrase<Int> { start, end, edge, size, uses: 1, inner, last: twin.right }.to())
+  @phrases.push(
+    Phrase<Int> { start, end, edge, size, uses: 1, inner, last: twin.right, ending: 0 }.to()
+  )
   @set_edge(twin.left, start, opening(id))
   @set_edge(twin.right, twin.at, closing(id))
 

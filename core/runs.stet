@@ -9,12 +9,9 @@
 
 import sorted { SortedSet }
 import ./grammar {
-  Grammar, Item, id_of, is_phrase, max_size, phrase_item, phrase_or_top, symbol_item, top,
+  Entry, Grammar, Item, id_of, is_phrase, max_size, phrase_item, phrase_or_top, symbol_item, top,
 }
 import ./word { Word }
-
-// An item and its count.
-type Entry = (Item, Int)
 
 // A cell that's a run of a symbol, and the one before it.
 type Stop { left: Entry, run: Entry, cell: Int }

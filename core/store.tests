@@ -100,10 +100,10 @@ test "it reads the same as a 64-bit grammar, just before it widens and just afte
 
 test "a batch that doesn't fit widens it first" {
   set_time_limit(120s)
-  input = List.filled_by(each(1023, 1024, 40_000), at => Size(at % 30_000))
+  input = List.filled_by(each(32, 33, 1023, 1024, 40_000), at => Size(at % 30_000))
   var store = Store.new()
   store.append_all(input)
-  expect (store.grammar is :small(_)) == (input.size == 1023)
+  expect (store.grammar is :small(_)) == (input.size == 32)
   store.expect_input(input)
 }
 

@@ -17,6 +17,9 @@ test folded {
   "aabab"          => "a2bab"
   "abbcabbb"       => "(ab2)c(ab2)b"
   "abababcabababc" => "((ab)3c)2"
+  "xaayxaaaaa"     => "(xa2)y(xa2)a3"
+  "xaayxaaaaaz"    => "xa2yxa5z"
+  "xababyxabababz" => "x(ab)2yx(ab)3z"
 }
 
 fn described(input: Str) -> Text { summary_of(input).describe(symbol => "{symbol}") }

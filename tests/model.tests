@@ -1,19 +1,42 @@
 // Compares the package with a plain version, which searches its whole grammar for each rewrite.
 
 import ./helpers { nested, repetitive_input, summarize }
-
-type Item = symbol(Char) | phrase(Int)
-type Entry { item: Item, count: Int = 1 }
+import ./rejoining { Entry, Rejoinable, rejoin }
 
 // The first body is the top level. A phrase that's gone has an empty one.
-type Model { bodies: List<List<Entry>> = [[]] }
+type Model { bodies: List<List<Entry>> = [[]], latest: Char? = none }
 
 fn Model.push(edit self, symbol: Char) {
-  @bodies[0].push(Entry { item: :symbol(symbol) })
+  if replace(edit @latest, symbol) != symbol { rejoin(edit self) }
+  @append(Entry { item: :symbol(Int(symbol)) })
+}
+
+Model is Rejoinable {
+  fn body(self, phrase: Int) -> List<Entry> { @bodies[phrase] }
+  fn uses(self, phrase: Int) -> Int { @all_uses()[phrase] }
+
+  fn last_pair(self) -> (Entry, Entry)? {
+    [before, last] = @bodies[0].last_items(2) else return none
+    (before, last)
+  }
+
+  fn remove_copies(edit self, count: Int) {
+    last = @bodies[0].pop() else panic("there's an entry")
+    if last.count > count { @bodies[0].push(Entry { ..last, count: last.count - count }) }
+    @restore_rules()
+  }
+
+  fn append(edit self, entry: Entry) {
+    @bodies[0].push(entry)
+    @restore_rules()
+  }
+}
+
+fn Model.restore_rules(edit self) {
   while @dissolve_a_phrase() or @merge_neighbors() or @fold_a_pair() {}
 }
 
-fn Model.dissolve_a_phrase(edit self) -> Bool {
+fn Model.all_uses(self) -> List<Int> {
   var uses = List.filled(@bodies.size, 0)
   for body in @bodies {
     for entry in body {
@@ -21,7 +44,11 @@ fn Model.dissolve_a_phrase(edit self) -> Bool {
     }
   }
 
-  phrase = uses.find(1) else return false
+  uses
+}
+
+fn Model.dissolve_a_phrase(edit self) -> Bool {
+  phrase = @all_uses().find(1) else return false
   @replace_all([Entry { item: :phrase(phrase) }], replace(edit @bodies[phrase], []), phrase)
   true
 }
@@ -81,7 +108,7 @@ fn Model.replace_all(edit self, before: [Entry], after: [Entry], except_in: Int)
 fn Model.nested(self, id: Int) -> Text {
   parts = @bodies[id].map(entry => {
     item = match entry.item {
-      :symbol(symbol) => "{symbol}"
+      :symbol(symbol) => "{Char(u8(symbol))}"
       :phrase(inner) => "({@nested(inner)})"
     }
 

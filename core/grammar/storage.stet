@@ -105,7 +105,7 @@ spec fn Grammar.is_within_limits(self) -> Bool {
 }
 
 pub spec fn Grammar.can_take(self, symbols: Int) -> Bool {
-  has_room_for<W>(@layout.input.size + symbols, @layout.cells.size + symbols)
+  has_room_for<W>(@layout.input.size + symbols, @layout.cells.size + (1 + most_entries) * symbols)
 }
 
 spec fn has_room_for<W: Word>(symbols: Int, cells: Int) -> Bool {
