@@ -124,8 +124,10 @@ type Phrase<W: Word = Int> {
   inner: W,
   // Its last entry when it was made or lengthened, in the form that a Twin has.
   last: W,
-  // Its last symbol.
+  // Its last symbol, and the two parts of an Unfinished. These only suggest where to rejoin a loop.
   ending: W,
+  repeated: W,
+  due: W,
 }
 
 inline fn Phrase.to<W: Word, V: Word>(self) -> Phrase<V> {
@@ -134,7 +136,7 @@ inline fn Phrase.to<W: Word, V: Word>(self) -> Phrase<V> {
     fits<V>(@edge.int()),
     fits<V>(@size.int())
   proved require fits<V>(@uses.int()), fits<V>(@inner.int()), fits<V>(@last.int())
-  proved require fits<V>(@ending.int())
+  proved require fits<V>(@ending.int()), fits<V>(@repeated.int()), fits<V>(@due.int())
 
   Phrase {
     start: convert(@start),
@@ -145,6 +147,8 @@ inline fn Phrase.to<W: Word, V: Word>(self) -> Phrase<V> {
     inner: convert(@inner),
     last: convert(@last),
     ending: convert(@ending),
+    repeated: convert(@repeated),
+    due: convert(@due),
   }
 }
 
@@ -189,6 +193,8 @@ pub fn Grammar.new() -> Grammar<W> {
     inner: top,
     last: 0,
     ending: 0,
+    repeated: top,
+    due: 0,
   }
 
   // The lists start with room for a few hundred symbols, so a short input seldom has to grow them.
@@ -352,14 +358,14 @@ inline fn Grammar.fold(edit self, twin: Twin, last: Cell, item: Item, count: Int
   if twin.at >= @pairs.unwritten { @write_pairs() }
   prove @can_fold(twin), @end_of(twin, count) == @layout.end_of(twin.model())
   size = @size_of(item) * count
-  ending = @ending_of(item)
+  unfinished = @unfinished(last.item, last.count)
   if is_used_only_here {
     @lengthen_phrase(twin, @end_of(twin, count), size)
   } else {
     @add_phrase(twin, @end_of(twin, count), size + @size_of(last.item) * last.count)
   }
 
-  @phrases[@phrases.size - 1].ending = W.of_int(ending)
+  @note_ending(unfinished, item, count)
   none
 }
 
@@ -530,7 +536,18 @@ inline fn Grammar.add_phrase(edit self, twin: Twin, end: Int, size: Int) {
 
   edge = if opens(left_edge) { left_edge } else if closes(right_edge) { right_edge } else { middle }
   @phrases.push(
-    Phrase<Int> { start, end, edge, size, uses: 1, inner, last: twin.right, ending: 0 }.to()
+    Phrase<Int> {
+      start,
+      end,
+      edge,
+      size,
+      uses: 1,
+      inner,
+      last: twin.right,
+      ending: 0,
+      repeated: top,
+      due: 0,
+    }.to()
   )
   @set_edge(twin.left, start, opening(id))
   @set_edge(twin.right, twin.at, closing(id))

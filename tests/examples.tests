@@ -20,6 +20,7 @@ test folded {
   "xaayxaaaaa"     => "(xa2)y(xa2)a3"
   "xaayxaaaaaz"    => "xa2yxa5z"
   "xababyxabababz" => "x(ab)2yx(ab)3z"
+  "ababayabababz"  => "(ab)2ay(ab)3z"
 }
 
 fn described(input: Str) -> Text { summary_of(input).describe(symbol => "{symbol}") }

@@ -37,6 +37,7 @@ Linked is Rejoinable {
   }
 
   fn uses(self, phrase: Int) -> Int { @phrases[phrase].uses }
+  fn size(self, phrase: Int) -> Int { @phrases[phrase].size }
 
   fn last_pair(self) -> (Entry, Entry)? {
     (item, count, last_item, last_count) = try @pair_at(@nodes[@nodes[0].previous].previous)

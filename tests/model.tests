@@ -15,6 +15,12 @@ Model is Rejoinable {
   fn body(self, phrase: Int) -> List<Entry> { @bodies[phrase] }
   fn uses(self, phrase: Int) -> Int { @all_uses()[phrase] }
 
+  fn size(self, phrase: Int) -> Int {
+    @bodies[phrase].sum(
+      entry => entry.count * if entry.item is :phrase(id) { @size(id) } else { 1 }
+    )
+  }
+
   fn last_pair(self) -> (Entry, Entry)? {
     [before, last] = @bodies[0].last_items(2) else return none
     (before, last)

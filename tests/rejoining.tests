@@ -7,6 +7,7 @@ pub data Entry { item: Item, count: Int = 1 }
 pub trait Rejoinable {
   body(self, phrase: Int) -> List<Entry>
   uses(self, phrase: Int) -> Int
+  size(self, phrase: Int) -> Int
 
   // The last two entries of the top level.
   last_pair(self) -> (Entry, Entry)?
@@ -26,7 +27,7 @@ pub fn rejoin<G: Rejoinable>(edit grammar: G) {
     is_going = is_new(grammar, whole)
     if is_going and whole.item is :phrase(id) and grammar.uses(id) > 2 { return }
     before = if is_going { Entry { item: whole.item } } else { whole }
-    entries = joined(grammar, before, last) else return
+    entries = joined(grammar, [before], last) else finished(grammar, before, last) else return
     if entries.size > room { return }
     room -= entries.size
     grammar.remove_copies(last.count)
@@ -40,19 +41,67 @@ fn is_new<G: Rejoinable>(grammar: G, entry: Entry) -> Bool {
   entry.item is :phrase(id) and grammar.uses(id) - entry.count < 2
 }
 
-// If one entry ends with copies of the next one's item, takes it apart until they can be joined.
-fn joined<G: Rejoinable>(grammar: G, before: Entry, last: Entry) -> List<Entry>? {
-  var entries: List<Entry> = [before], steps = 0
+// If some entries end with copies of the next one's item, takes them apart until those can join it.
+fn joined<G: Rejoinable>(grammar: G, take entries: List<Entry>, last: Entry) -> List<Entry>? {
+  var steps = 0
   while (try entries.last()).item != last.item { steps += try unfold(grammar, edit entries) }
   entries[entries.size - 1].count += last.count
   if steps <= most_entries { entries } else { none }
 }
 
+// If the last entry finishes another copy of a phrase that the one before repeats, joins that copy.
+fn finished<G: Rejoinable>(grammar: G, before: Entry, last: Entry) -> List<Entry>? {
+  (repeated, due) = try unfinished_copies(grammar, [before], 0).max_by(candidate => candidate.1)
+  if due != size_of(grammar, last.item) * last.count { return none }
+
+  // The two are compared from their ends, taking the longer apart wherever they differ.
+  var entries: List<Entry> = [before, last], wanted: List<Entry> = [Entry { item: repeated }]
+  var steps = 0
+  while wanted.last() is some(next) {
+    end = try entries.last()
+    if end.item == next.item {
+      remove_copy(edit entries)
+      remove_copy(edit wanted)
+    } else if size_of(grammar, end.item) >= size_of(grammar, next.item) {
+      steps += try unfold(grammar, edit entries)
+    } else {
+      steps += try unfold(grammar, edit wanted)
+    }
+  }
+
+  if steps <= most_entries { joined(grammar, entries, Entry { item: repeated }) } else { none }
+}
+
+// Each phrase that has a count anywhere in some entries, outermost first, with the symbols that
+// another copy of it would still need, given that there are `later` ones after these entries.
+// allow(may-not-terminate): no phrase is inside itself.
+fn unfinished_copies<G: Rejoinable>(grammar: G, entries: [Entry], later: Int) -> List<(Item, Int)> {
+  var found = List<(Item, Int)>()
+  var after = later + entries.sum(entry => size_of(grammar, entry.item) * entry.count)
+  for entry in entries {
+    after -= size_of(grammar, entry.item) * entry.count
+    :phrase(id) = entry.item else continue
+    if grammar.size(id) <= after { continue }
+    if entry.count > 1 { found.push((entry.item, grammar.size(id) - after)) }
+    found.append(unfinished_copies(grammar, grammar.body(id), after))
+  }
+
+  found
+}
+
+fn size_of<G: Rejoinable>(grammar: G, item: Item) -> Int {
+  if item is :phrase(id) { grammar.size(id) } else { 1 }
+}
+
+fn remove_copy(edit entries: List<Entry>) {
+  entries[entries.size - 1].count -= 1
+  entries.retain(entry => entry.count > 0)
+}
+
 // Writes out the last copy of the last entry, if it's a phrase, and returns its number of entries.
 fn unfold<G: Rejoinable>(grammar: G, edit entries: List<Entry>) -> Int? {
-  entry = try entries.pop()
-  :phrase(id) = entry.item else return none
-  if entry.count > 1 { entries.push(Entry { ..entry, count: entry.count - 1 }) }
+  :phrase(id) = (try entries.last()).item else return none
+  remove_copy(edit entries)
   body = grammar.body(id)
   entries.extend(body)
   body.size
