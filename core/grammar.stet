@@ -124,10 +124,12 @@ type Phrase<W: Word = Int> {
   inner: W,
   // Its last entry when it was made or lengthened, in the form that a Twin has.
   last: W,
-  // Its last symbol, and the two parts of an Unfinished. These only suggest where to rejoin a loop.
+  // The rest only suggest where to rejoin a loop. This is its last symbol.
   ending: W,
+  // Of the phrases that have a count anywhere inside it, the one whose next copy would end furthest
+  // past it, and the number of symbols from its start to there. Both are 0 if there's none.
   repeated: W,
-  due: W,
+  reach: W,
 }
 
 inline fn Phrase.to<W: Word, V: Word>(self) -> Phrase<V> {
@@ -136,7 +138,7 @@ inline fn Phrase.to<W: Word, V: Word>(self) -> Phrase<V> {
     fits<V>(@edge.int()),
     fits<V>(@size.int())
   proved require fits<V>(@uses.int()), fits<V>(@inner.int()), fits<V>(@last.int())
-  proved require fits<V>(@ending.int()), fits<V>(@repeated.int()), fits<V>(@due.int())
+  proved require fits<V>(@ending.int()), fits<V>(@repeated.int()), fits<V>(@reach.int())
 
   Phrase {
     start: convert(@start),
@@ -148,7 +150,7 @@ inline fn Phrase.to<W: Word, V: Word>(self) -> Phrase<V> {
     last: convert(@last),
     ending: convert(@ending),
     repeated: convert(@repeated),
-    due: convert(@due),
+    reach: convert(@reach),
   }
 }
 
@@ -173,7 +175,9 @@ pub type Grammar<W: Word> {
   // The hash of the pair that ends with the open cell.
   open_hash: u64 = 0,
   // The last symbol of the input.
-  ending: Item = 0,
+  ending: W,
+  // This is false if the last two cells are sure not to split a loop.
+  may_be_split: Bool = false,
   // This tells an index of runs which cells to read again.
   first_removed: Int = Int.max_value(),
   pub readonly size: Int = 0,
@@ -194,11 +198,11 @@ pub fn Grammar.new() -> Grammar<W> {
     last: 0,
     ending: 0,
     repeated: top,
-    due: 0,
+    reach: 0,
   }
 
   // The lists start with room for a few hundred symbols, so a short input seldom has to grow them.
-  var grammar = Grammar<W> { cells: [], phrases: [], pairs: Pairs.new() }
+  var grammar = Grammar<W> { cells: [], phrases: [], pairs: Pairs.new(), ending: fit(0) }
   grammar.cells.reserve_exact(96)
   grammar.cells.push(cell.to())
   grammar.phrases.reserve_exact(24)
@@ -230,7 +234,8 @@ internal fn Grammar.widened<W: Word, V: Word>(self) -> Grammar<V> {
     phrases: @phrases.map(phrase => phrase.to()),
     pairs: @pairs.widened(),
     open_hash: @open_hash,
-    ending: @ending,
+    ending: convert(@ending),
+    may_be_split: @may_be_split,
     first_removed: @first_removed,
     size: @size,
     layout: @layout,
@@ -253,8 +258,8 @@ internal fn Grammar.append(edit self, symbol: Size) {
   proved require @is_valid(), @can_take(1), fits<W>(2 * symbol + 1)
   claim @is_valid(), @layout.input == old @layout.input + [symbol]
 
-  if symbol_item(symbol) != @ending and @may_be_split() { @rejoin_loops() }
-  @ending = symbol_item(symbol)
+  if @may_be_split and symbol_item(symbol) != @ending.int() { @rejoin_loops() }
+  @ending = fit(symbol_item(symbol))
   @append_symbol(symbol)
 }
 
@@ -307,6 +312,7 @@ inline fn Grammar.replace_open_cell(edit self, new_item: Item, new_count: Int) {
       if before.edge != repeat { continue }
       proof layout.numbers_are_bounded(@layout)
       @cells[@cells.size - 1].count = fit(count)
+      @may_be_split = false
       return
     }
 
@@ -318,10 +324,12 @@ inline fn Grammar.replace_open_cell(edit self, new_item: Item, new_count: Int) {
       }
     } else {
       hash = @pairs.hash(before.item, before.count, item, count)
+      @prefetch_next_pairs(hash, before, item, count)
       twin = @two_cells(hash, before, item, count) else {
         proof layout.numbers_are_bounded(@layout)
         @cells[@cells.size - 1] = Cell<Int> { item, count, edge: middle }.to()
         @open_hash = hash
+        @may_be_split = @may_split_a_loop(before, item, count)
         proof layout.finish(@layout)
         return
       }
@@ -358,14 +366,17 @@ inline fn Grammar.fold(edit self, twin: Twin, last: Cell, item: Item, count: Int
   if twin.at >= @pairs.unwritten { @write_pairs() }
   prove @can_fold(twin), @end_of(twin, count) == @layout.end_of(twin.model())
   size = @size_of(item) * count
-  unfinished = @unfinished(last.item, last.count)
   if is_used_only_here {
     @lengthen_phrase(twin, @end_of(twin, count), size)
   } else {
-    @add_phrase(twin, @end_of(twin, count), size + @size_of(last.item) * last.count)
+    left_size = @size_of(last.item) * last.count
+    @add_phrase(twin, @end_of(twin, count), left_size + size)
+    @note_loop(last.item, last.count, left_size)
   }
 
-  @note_ending(unfinished, item, count)
+  @note_loop(item, count, @phrase(@phrases.size - 1).size)
+  @phrases[@phrases.size - 1].ending = @ending
+  @may_be_split = false
   none
 }
 
@@ -546,7 +557,7 @@ inline fn Grammar.add_phrase(edit self, twin: Twin, end: Int, size: Int) {
       last: twin.right,
       ending: 0,
       repeated: top,
-      due: 0,
+      reach: 0,
     }.to()
   )
   @set_edge(twin.left, start, opening(id))
@@ -679,6 +690,7 @@ inline fn Grammar.add_cell(edit self, last: Cell, symbol: Item, hash: u64) {
 
   @settle_open_cell(last)
   @open_hash = hash
+  @may_be_split = @may_split_a_loop(last, symbol, 1)
   @cells.push(Cell<Int> { item: symbol, count: 1, edge: middle }.to())
   if @cells.size > @pairs.capacity { @grow_pairs() }
 }
@@ -769,22 +781,24 @@ inline fn Grammar.index_next_cell(edit self, hash: u64) -> Int {
     return no_slot
   }
 
-  if @pairs.glance(hash) is not :absent
-      and @search_pairs(hash, @cell(at - 1), cell.item, cell.count) is some(shared) {
-    @pairs.cover(shared)
-    @note_slot(at, shared)
-    return shared
-  }
-
-  slot = @pairs.claim_slot(hash, proof_only(@layout.cells_at(at)))
+  slot = @pairs.claim_if_absent(hash, proof_only(@layout.cells_at(at))) else @find_slot(hash, cell)
   @pairs.prefetch_slot(slot)
   @note_slot(at, slot)
   slot
 }
 
+// The next cell gets the slot of any others that end its pair, or else one of its own.
+fn Grammar.find_slot(edit self, hash: u64, cell: Cell) -> Int {
+  at = @pairs.size
+  slot = @search_pairs(hash, @cell(at - 1), cell.item, cell.count)
+    else return @pairs.claim_slot(hash, proof_only(@layout.cells_at(at)))
+  @pairs.cover(slot)
+  slot
+}
+
 inline fn Grammar.note_slot(edit self, at: Int, slot: Int) {
   edge = @cell(at).edge
-  if not opens(edge) and not closes(edge) { @cells[at].edge = W.of_int(middle_with_slot(slot)) }
+  if not opens(edge) and not closes(edge) { @cells[at].edge = fit(middle_with_slot(slot)) }
 }
 
 // The hash of the pair that ends with a cell.
@@ -795,11 +809,28 @@ inline fn Grammar.hash_at(self, at: Int) -> u64 {
   @pairs.hash(before.item, before.count, cell.item, cell.count)
 }
 
-inline fn Grammar.cell(self, at: Int) -> Cell { @cells[at].to() }
+inline fn Grammar.cell(self, at: Int) -> Cell {
+  cell = @cells[at]
+  Cell { item: cell.item.int(), count: cell.count.int(), edge: cell.edge.int() }
+}
 
 inline fn Grammar.last_cell(self) -> Cell { @cell(@cells.size - 1) }
 
-inline fn Grammar.phrase(self, id: PhraseId) -> Phrase { @phrases[id].to() }
+inline fn Grammar.phrase(self, id: PhraseId) -> Phrase {
+  Phrase { start, end, edge, size, uses, inner, last, ending, repeated, reach } = @phrases[id]
+  Phrase {
+    start: start.int(),
+    end: end.int(),
+    edge: edge.int(),
+    size: size.int(),
+    uses: uses.int(),
+    inner: inner.int(),
+    last: last.int(),
+    ending: ending.int(),
+    repeated: repeated.int(),
+    reach: reach.int(),
+  }
+}
 
 inline fn Grammar.set_edge(edit self, first_use: PhraseId, cell: Int, edge: Edge) {
   proved require fits<W>(edge)

@@ -131,3 +131,13 @@ inline fn Grammar.guess(self, left: Item, right: Item, first: Int, last: Int) ->
   @pairs.prefetch_tags(hash)
   Guess { hash, first, last }
 }
+
+// An entry is often followed by another copy, or by the rest of the phrase that it opens. Either
+// then makes a new pair with the cell before, which is seldom in the cache if that's a lone phrase.
+inline fn Grammar.prefetch_next_pairs(self, hash: u64, before: Cell, item: Item, count: Int) {
+  if @cells.size <= most_cached_cells or not is_phrase(before.item) or before.count > 1 { return }
+  opened = phrase_item(phrase_of(@phrase(phrase_or_top(item)).edge))
+  @pairs.prefetch_slots(hash)
+  @pairs.prefetch_tags(@pairs.hash(before.item, 1, item, count + 1))
+  @pairs.prefetch_tags(@pairs.hash(before.item, 1, opened, 1))
+}

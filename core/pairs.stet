@@ -224,10 +224,10 @@ pub inline fn Pairs.next_slot(self, edit search: Search, hash: u64) -> Int? {
 }
 
 // Takes a slot for the next cell, whose pair is new.
-internal inline fn Pairs.claim_slot(edit self, hash: u64, _pair: ProofOnly<Pair>) -> Int {
-  proved require @is_valid(), @size > 0, every known in @claims { not known.is_for(_pair) }
+internal inline fn Pairs.claim_slot(edit self, hash: u64, pair: ProofOnly<Pair>) -> Int {
+  proved require @is_valid(), @size > 0, every known in @claims { not known.is_for(pair) }
   claim @is_valid(), 0 <= result < @cells.size
-  claim @claims == old @claims + [Claim { pair: _pair, hash, slot: result }]
+  claim @claims == old @claims + [Claim { pair: pair, hash, slot: result }]
 
   var group = @home(hash)
   while is_full(@tags[group]) {
@@ -236,11 +236,22 @@ internal inline fn Pairs.claim_slot(edit self, hash: u64, _pair: ProofOnly<Pair>
     group = @after(group)
   }
 
+  @claim_in(group, hash, pair)
+}
+
+// The same for any pair, if a glance shows that it's new.
+internal inline fn Pairs.claim_if_absent(edit self, hash: u64, pair: ProofOnly<Pair>) -> Int? {
+  group = @home(hash)
+  if matching_bytes(@tags[group], hash) != 0 or is_full(@tags[group]) { return none }
+  @claim_in(group, hash, pair)
+}
+
+inline fn Pairs.claim_in(edit self, group: Int, hash: u64, pair: ProofOnly<Pair>) -> Int {
   tags = @tags[group]
   shift = zero_bytes(tags).trailing_zeros() & 56
   @tags[group] = tags | (tag_of(hash) <<% shift)
   slot = group * group_size + (shift >> 3)
-  spec added = Claim { pair: _pair, hash, slot }
+  spec added = Claim { pair: pair, hash, slot }
   proof {
     vacant_byte_is_found(tags, hash)
     group_is_retagged(old @tags, @tags, slot, tag_of(hash))

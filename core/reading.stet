@@ -6,10 +6,10 @@ part of grammar
 pub fn Grammar.id_limit(self) -> Int { @phrases.size }
 
 // The number of symbols that one copy of an item expands to.
-pub fn Grammar.size_of(self, item: Item) -> Int {
+pub inline fn Grammar.size_of(self, item: Item) -> Int {
   claim if @is_stored() and @layout.has_item(item) { result == @layout.text_of(item).size }
 
-  if is_phrase(item) { @phrase(id_of(item)).size } else { 1 }
+  if is_phrase(item) { @phrases[id_of(item)].size.int() } else { 1 }
 }
 
 pub fn Grammar.uses_of(self, phrase: PhraseId) -> Int {

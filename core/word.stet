@@ -7,6 +7,10 @@ pub trait Word: Plain + Equal {
   of_int(number: Int) -> Self
     claim result.int() == number
 
+  // The same, for a number that's proved to fit.
+  of_fitting(number: Int) -> Self
+    claim if fits<Self>(number) { result.int() == number }
+
   int(self) -> Int
     claim fits<Self>(result)
 }
@@ -14,18 +18,21 @@ pub trait Word: Plain + Equal {
 u16 is Word {
   bits = 16
   inline fn of_int(number: Int) -> u16 { u16(number) }
+  inline fn of_fitting(number: Int) -> u16 { u16.wrap(number) }
   inline fn int(self) -> Int { self }
 }
 
 u32 is Word {
   bits = 32
   inline fn of_int(number: Int) -> u32 { u32(number) }
+  inline fn of_fitting(number: Int) -> u32 { u32.wrap(number) }
   inline fn int(self) -> Int { self }
 }
 
 Int is Word {
   bits = 64
   inline fn of_int(number: Int) -> Int { number }
+  inline fn of_fitting(number: Int) -> Int { number }
   inline fn int(self) -> Int { self }
 }
 
@@ -41,7 +48,7 @@ internal inline fn fit<W: Word>(number: Int) -> W {
   proved require fits<W>(number)
   claim result.int() == number
 
-  W.of_int(number)
+  W.of_fitting(number)
 }
 
 internal inline fn convert<W: Word, V: Word>(word: W) -> V {

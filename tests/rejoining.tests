@@ -51,7 +51,8 @@ fn joined<G: Rejoinable>(grammar: G, take entries: List<Entry>, last: Entry) -> 
 
 // If the last entry finishes another copy of a phrase that the one before repeats, joins that copy.
 fn finished<G: Rejoinable>(grammar: G, before: Entry, last: Entry) -> List<Entry>? {
-  (repeated, due) = try unfinished_copies(grammar, [before], 0).max_by(candidate => candidate.1)
+  (repeated, due) = try unfinished_copies(grammar, [Entry { item: before.item }], 0)
+    .max_by(candidate => candidate.1)
   if due != size_of(grammar, last.item) * last.count { return none }
 
   // The two are compared from their ends, taking the longer apart wherever they differ.

@@ -19,42 +19,37 @@ pub type Entry = (Item, Int)
 // time linear on any input.
 const most_entries = 32
 
-// A phrase that an entry repeats near its end, and how many more symbols would finish another copy
-// of it. Of several, it's the one that needs the most. If there's none, `due` is 0.
-type Unfinished { phrase: PhraseId, due: Int }
+// The symbols that are missing from the copy that it leaves unfinished, or else 0 or less.
+inline fn Phrase.due(self) -> Int { @reach.int() - @size.int() }
 
-inline fn Grammar.unfinished(self, item: Item, count: Int) -> Unfinished {
-  phrase = @phrase(phrase_or_top(item))
-  if count > 1 {
-    return Unfinished { phrase: phrase_or_top(item), due: phrase.size }
+// Notes an entry of the newest phrase, which ends that many symbols from the phrase's start.
+inline fn Grammar.note_loop(edit self, item: Item, count: Int, end: Int) {
+  if not is_phrase(item) { return }
+  inner = @phrase(id_of(item))
+  (repeated, due) = if count > 1 {
+    (id_of(item), inner.size)
+  } else {
+    (inner.repeated, inner.due())
   }
 
-  Unfinished { phrase: phrase.repeated, due: phrase.due }
-}
-
-// Fills in how the newest phrase ends, once it has been made of these entries.
-inline fn Grammar.note_ending(edit self, left: Unfinished, item: Item, count: Int) {
-  right = @unfinished(item, count)
-  due = left.due - @size_of(item) * count
-  ending = @ending_of(item)
   edit phrase = @phrases[@phrases.size - 1]
-  phrase.ending = W.of_int(ending)
-  phrase.repeated = W.of_int(if due >= right.due { left.phrase } else { right.phrase })
-  phrase.due = W.of_int(max(due, right.due))
+  if due > 0 and end + due > phrase.reach.int() {
+    phrase.repeated = W.of_int(repeated)
+    phrase.reach = W.of_int(end + due)
+  }
 }
 
-// A quick test that rules out most pushes.
-inline fn Grammar.may_be_split(self) -> Bool {
-  if @cells.size < 3 { return false }
-  (before, last) = (@cell(@cells.size - 2), @last_cell())
-  is_phrase(before.item)
-    and (@ending_of(before.item) == @ending
-      or @unfinished(before.item, before.count).due == @size_of(last.item) * last.count)
+// A quick test of the last two cells, which rules out most pushes.
+inline fn Grammar.may_split_a_loop(self, before: Cell, item: Item, count: Int) -> Bool {
+  if not is_phrase(before.item) { return false }
+  phrase = @phrase(id_of(before.item))
+  size = @size_of(item)
+  (phrase.ending == @ending.int() and size < phrase.size) or @may_finish(phrase, size * count)
 }
 
-// The last symbol of an item.
-inline fn Grammar.ending_of(self, item: Item) -> Item {
-  if is_phrase(item) { @phrase(id_of(item)).ending } else { item }
+// Whether the last few symbols could be the rest of the copy that a phrase leaves unfinished.
+inline fn Grammar.may_finish(self, phrase: Phrase, symbols: Int) -> Bool {
+  phrase.due() == symbols and @phrase(phrase.repeated).ending == @ending.int()
 }
 
 // A loop that's rejoined may finish a copy of an outer one, so this can take several rounds.
@@ -67,18 +62,37 @@ fn Grammar.rejoin_loops(edit self) {
 }
 
 // Returns entries that stand for the last two cells, with a loop that they split in one piece.
-fn Grammar.rejoined(self) -> List<Entry>? {
-  if not @may_be_split() or @ends_with_home() { return none }
+inline fn Grammar.rejoined(self) -> List<Entry>? {
+  if not @may_be_split { return none }
   (before, last) = (@read_cell(@cells.size - 2), @read_cell(@cells.size - 1))
+  phrase = @phrase(id_of(before.0))
+  has_copies = @ends_with(before.0, last.0)
+  finishes_copy = @may_finish(phrase, @size_of(last.0) * last.1)
+  if not (has_copies or finishes_copy) or @ends_with_home() { return none }
 
   // A phrase goes with its home, so that can't be asked to put back further copies.
-  if before.1 > 1 and @uses_of(id_of(before.0)) == before.1 + 1 { return none }
-  if @ending_of(before.0) == @ending and @joined([before], last) is some(entries) { return entries }
+  if before.1 > 1 and phrase.uses == before.1 + 1 { return none }
+  if has_copies and @joined([before], last) is some(entries) { return entries }
+  if not finishes_copy { return none }
+  repeated = phrase_item(phrase.repeated)
+  @joined(try @without_copy([before, last], repeated), (repeated, 1))
+}
 
-  unfinished = @unfinished(before.0, before.1)
-  if unfinished.due != @size_of(last.0) * last.1 { return none }
-  rest = try @without_copy([before, last], phrase_item(unfinished.phrase))
-  @joined(rest, (phrase_item(unfinished.phrase), 1))
+// Whether an item is the last entry of another, or of that entry, and so on. This saves unfolding
+// a phrase in vain, so it gives up where that would.
+inline fn Grammar.ends_with(self, outer: Item, item: Item) -> Bool {
+  size = @size_of(item)
+  item_end = @phrase(phrase_or_top(item)).end
+  var inner = outer
+  for _ in 0..most_entries {
+    if not is_phrase(inner) { break }
+    phrase = @phrases[id_of(inner)]
+    if phrase.size.int() <= size { break }
+    if phrase.end.int() == item_end { return true }
+    inner = @cells[phrase.end.int() - 1].item.int()
+  }
+
+  inner == item
 }
 
 // If some entries end with copies of an item, unfolds them until those can take more.

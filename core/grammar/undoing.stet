@@ -37,6 +37,7 @@ fn Grammar.append_entry(edit self, item: Item, count: Int) {
   claim @is_valid()
 
   @size += @size_of(item) * count
+  @ending = if is_phrase(item) { @phrases[id_of(item)].ending } else { fit(item) }
   @note_entry(item, count)
   @settle_open_cell(@last_cell())
   @cells.push(Cell<Int> { item, count: 1, edge: middle }.to())
