@@ -16,6 +16,8 @@
 //   were neighbors before it was made, so they need no check.
 // - A phrase that has just been made or lengthened is in no repeated pair.
 //
+// A loop that a phrase has split is mended at the end too: see grammar/rejoining.stet.
+//
 // layout.stet proves these of a model, and the claims here prove that the code keeps to that model.
 // `stet doc core/grammar.stet --code` prints this file without them.
 
@@ -257,6 +259,17 @@ pub fn Grammar.set_seed(edit self, seed: u64) {
 internal fn Grammar.append(edit self, symbol: Size) {
   proved require @is_valid(), @can_take(1), fits<W>(2 * symbol + 1)
   claim @is_valid(), @layout.input == old @layout.input + [symbol]
+  claim @cells.size <= old @cells.size + 1 + most_entries
+
+  // Over all pushes, these come to at most two searches for a twin and one fold for each symbol,
+  // and for each of the few entries that are put back.
+  claim Grammar.append_entry.calls.size <= most_entries
+  claim is_paid_for(
+    1 + Grammar.append_entry.calls.size,
+    @cells.size - old @cells.size,
+    Grammar.two_cells.calls.size,
+    Grammar.fold.calls.size,
+  )
 
   if @may_be_split and symbol_item(symbol) != @ending.int() { @rejoin_loops() }
   @ending = fit(symbol_item(symbol))
@@ -264,14 +277,16 @@ internal fn Grammar.append(edit self, symbol: Size) {
 }
 
 inline fn Grammar.append_symbol(edit self, symbol: Size) {
-  proved require @is_valid(), @can_take(1), fits<W>(2 * symbol + 1)
+  proved require @is_valid(), has_room_for<W>(@size + 1, @cells.size + 1), fits<W>(2 * symbol + 1)
   claim @is_valid(),
     @layout.input == old @layout.input + [symbol],
     @cells.size <= old @cells.size + 1
-
-  // Over all pushes, these come to at most two searches of the table and one fold for each symbol.
-  claim Grammar.two_cells.calls.size + @cells.size <= old @cells.size + 2
-  claim Grammar.fold.calls.size + @cells.size <= old @cells.size + 1
+  claim is_paid_for(
+    1,
+    @cells.size - old @cells.size,
+    Grammar.two_cells.calls.size,
+    Grammar.fold.calls.size,
+  )
 
   @size += 1
   @note_entry(symbol_item(symbol), 1)
@@ -295,6 +310,7 @@ inline fn Grammar.append_symbol(edit self, symbol: Size) {
 inline fn Grammar.replace_open_cell(edit self, new_item: Item, new_count: Int) {
   proved require @is_pending(new_item, new_count), @cells.size == @layout.cells.size
   claim @is_valid(), @layout.input == old @layout.input, @cells.size <= old @cells.size
+  claim @layout.keeps_texts(old @layout)
   claim Grammar.two_cells.calls.size + @cells.size <= old @cells.size + 1
   claim Grammar.fold.calls.size + @cells.size <= old @cells.size
 
@@ -302,8 +318,10 @@ inline fn Grammar.replace_open_cell(edit self, new_item: Item, new_count: Int) {
   loop {
     invariant @is_pending(item, count), @cells.size == @layout.cells.size
     invariant Grammar.two_cells.calls.size + @cells.size <= old @cells.size
+    invariant @layout.keeps_texts(old @layout)
     decreases @cells.size
 
+    proof layout.pending_phrases_last(@layout)
     before = @cell(@cells.size - 2)
     if before.item == item {
       @reopen(before)
@@ -349,6 +367,7 @@ inline fn Grammar.fold(edit self, twin: Twin, last: Cell, item: Item, count: Int
   proved require @is_searching(last, item, count), @is_twin(twin)
   proved require @cells.size == @layout.cells.size - 1
   claim @layout.input == old @layout.input, @cells.size == @layout.cells.size == old @cells.size
+  claim @layout.keeps_texts(old @layout)
   claim if result is some(phrase) { @is_pending(phrase, 1) }
   claim if result is none { @is_valid_but_for_open_hash() }
   claim if result is none and (twin.left == one_cell or (old self).has_open_hash()) {
@@ -375,7 +394,6 @@ inline fn Grammar.fold(edit self, twin: Twin, last: Cell, item: Item, count: Int
   }
 
   @note_loop(item, count, @phrase(@phrases.size - 1).size)
-  @phrases[@phrases.size - 1].ending = @ending
   @may_be_split = false
   none
 }
@@ -441,11 +459,7 @@ inline fn Grammar.two_cells(edit self, hash: u64, left: Cell, item: Item, count:
     @has_no_twin(false, false)
   }
 
-  proof {
-    layout.pending_is_valid(@layout)
-    layout.twin_is_wanted(@layout)
-  }
-
+  proof layout.pending_is_valid(@layout)
   at = match @pairs.glance(hash) {
     :absent => return none
     :likely(cell) if @has_cells(cell, left, item, count) => cell
@@ -455,7 +469,37 @@ inline fn Grammar.two_cells(edit self, hash: u64, left: Cell, item: Item, count:
     }
   }
 
+  proof @only_the_latest_is_a_twin(at)
   if @are_neighbors(at) { @cells_ending_at(at) } else { none }
+}
+
+proof fn Grammar.only_the_latest_is_a_twin(self, at: Int) {
+  spec last = @layout.cells.size - 1
+
+  require @has_state(), @layout.is_pending(), @pairs.is_latest(at)
+  require @pairs.claims[at].pair == @layout.cells_at(last)
+
+  claim @are_neighbors(at) or @has_no_twin(false, false)
+
+  layout.pending_is_valid(@layout)
+  layout.twin_is_latest(@layout)
+  prove @has_claim(at), @has_cell(at - 1), @has_cell(at)
+  prove @layout.cells_at(at) == @layout.cells_at(last)
+  prove every other in 2..last {
+    twin = @layout.twin_at(other)
+    if twin.left == 0 and twin.right == 0 and @layout.repeats(twin) {
+      other == at and @are_neighbors(at)
+    }
+  } by {
+    twin = @layout.twin_at(other)
+    if twin.left == 0 and twin.right == 0 and @layout.repeats(twin) {
+      prove @layout.is_seam(other), @layout.cells_at(other) == @layout.cells_at(last)
+      prove other >= at
+      layout.describe_twin(@layout, twin)
+      prove other < @pairs.size, @has_claim(other)
+      prove other == at
+    }
+  }
 }
 
 inline fn Grammar.cells_ending_at(self, at: Int) -> Twin {
@@ -483,11 +527,7 @@ fn Grammar.search_pairs(edit self, hash: u64, left: Cell, item: Item, count: Int
   proved require @has_cells_before(@pairs.size), @has_table(), hash == @hash_of(pair)
   claim @has_table(), @pairs.claims == old @pairs.claims, @pairs.unwritten >= old @pairs.unwritten
   claim if result is some(slot) {
-    at = @pairs.cell(slot)
-    @pairs.unwritten == @pairs.size
-      and @pairs.is_latest(at)
-      and @pairs.claims[at].slot == slot
-      and @pairs.claims[at].pair == pair
+    @pairs.unwritten == @pairs.size and @pairs.has_pair(slot, pair)
   } else {
     every known in @pairs.claims { not known.is_for(pair) }
   }
@@ -525,7 +565,7 @@ inline fn Grammar.are_neighbors(self, at: Int) -> Bool {
 inline fn Grammar.add_phrase(edit self, twin: Twin, end: Int, size: Int) {
   proved require @can_rewrite(twin, end), not @layout.loses_a_use(twin.model())
   proved require size == @layout.size_at(@cells.size - 1) + @layout.size_at(@cells.size)
-  claim @is_valid(), @layout.input == old @layout.input
+  claim @is_valid(), @layout.input == old @layout.input, @layout.keeps_texts(old @layout)
 
   proof {
     layout.describe_twin(@layout, twin.model())
@@ -536,15 +576,7 @@ inline fn Grammar.add_phrase(edit self, twin: Twin, end: Int, size: Int) {
   id = @phrases.size
   Twin { left_edge, right_edge, .. } = twin
   start = if twin.left == one_cell { twin.at - 1 } else { @phrase(twin.left).start }
-
-  // It joins the ring after the phrase that it opens, or else as the outermost.
-  ring_edge = if opens(left_edge) { left_edge } else { @cell(start).edge }
-  inner = if opens(ring_edge) {
-    replace(edit @phrases[phrase_of(ring_edge)].inner, fit<W>(id)).int()
-  } else {
-    id
-  }
-
+  inner = @join_ring(twin, start)
   edge = if opens(left_edge) { left_edge } else if closes(right_edge) { right_edge } else { middle }
   @phrases.push(
     Phrase<Int> {
@@ -560,8 +592,7 @@ inline fn Grammar.add_phrase(edit self, twin: Twin, end: Int, size: Int) {
       reach: 0,
     }.to()
   )
-  @set_edge(twin.left, start, opening(id))
-  @set_edge(twin.right, twin.at, closing(id))
+  @enclose(twin, id)
 
   at = @cells.size - 1
   before = @cell(at - 1)
@@ -572,6 +603,10 @@ inline fn Grammar.add_phrase(edit self, twin: Twin, end: Int, size: Int) {
 
   proof {
     prove @has_cell(at), @has_open_hash()
+    prove every settled in 0..at {
+      @layout.is_repeat(settled) == (old @layout).is_repeat(settled)
+    }
+
     prove every settled in 0..@cells.size - 1 { @has_cell(settled) }
     prove @has_phrase(id)
     prove every other in 1..id { @phrases[other].inner.int() == @layout.phrases[other].inner }
@@ -599,9 +634,74 @@ inline fn Grammar.add_phrase(edit self, twin: Twin, end: Int, size: Int) {
         }
     }
 
-    prove every other in 1..id { @has_phrase(other) }
-    prove every settled in 0..@cells.size - 1 { @has_claim(settled) }
+    prove every other in 1..id { @has_phrase(other) } by { prove (old self).has_phrase(other) }
+    prove every settled in 0..@cells.size - 1 { @has_claim(settled) } by {
+      prove (old self).has_claim(settled)
+    }
   }
+}
+
+// Makes way for a phrase of the twin in its ring, and returns the next one in. It goes after the
+// phrase that it opens, or else is the outermost.
+inline fn Grammar.join_ring(edit self, twin: Twin, start: Int) -> PhraseId {
+  spec owner = (old @layout).ring_owner(twin.model())
+
+  proved require @can_fold(twin), start == @layout.start_of(twin.model())
+  claim @phrases.size == old @phrases.size, fits<W>(result)
+  claim result == if owner == 0 { @phrases.size } else { @layout.phrases[owner].inner }
+  claim every other, phrase in @phrases {
+    was = (old @phrases)[other]
+    identical(phrase, Phrase { ..was, inner: phrase.inner })
+      and phrase.inner.int()
+        == if owner != 0 and other == owner { @phrases.size } else { was.inner.int() }
+  }
+
+  proof {
+    layout.describe_twin(@layout, twin.model())
+    layout.describe_links(@layout, twin.model())
+    prove @has_cell(start), owner == 0 or @has_phrase(owner)
+  }
+
+  id = @phrases.size
+  edge = if opens(twin.left_edge) { twin.left_edge } else { @cell(start).edge }
+  if not opens(edge) { return id }
+  prove phrase_of(edge) == owner
+  replace(edit @phrases[phrase_of(edge)].inner, fit<W>(id)).int()
+}
+
+// Marks the twin's entries as the first and last of a phrase.
+inline fn Grammar.enclose(edit self, twin: Twin, id: PhraseId) {
+  proved require fits<W>(4 * id + 1), fits<W>(4 * id + 2)
+  claim @cells.size == old @cells.size, @phrases.size == old @phrases.size
+  claim every at, cell in @cells {
+    was = (old @cells)[at]
+    cell.item.int() == was.item.int()
+      and cell.count.int() == was.count.int()
+      and cell.edge.int()
+        == if twin.right == one_cell and at == twin.at {
+          4 * id + 2
+        } else if twin.left == one_cell and at == twin.at - 1 {
+          4 * id + 1
+        } else {
+          was.edge.int()
+        }
+  }
+
+  claim every other, phrase in @phrases {
+    was = (old @phrases)[other]
+    identical(phrase, Phrase { ..was, edge: phrase.edge })
+      and phrase.edge.int()
+        == if other != one_cell and other == twin.right {
+          4 * id + 2
+        } else if other != one_cell and other == twin.left {
+          4 * id + 1
+        } else {
+          was.edge.int()
+        }
+  }
+
+  @set_edge(twin.left, twin.at - 1, opening(id))
+  @set_edge(twin.right, twin.at, closing(id))
 }
 
 // Moves the twin's second entry into the phrase before it. That has the effect of making a phrase
@@ -610,6 +710,7 @@ inline fn Grammar.lengthen_phrase(edit self, twin: Twin, end: Int, added_size: I
   proved require @can_rewrite(twin, end), @layout.loses_a_use(twin.model())
   proved require added_size == @layout.size_at(@cells.size)
   claim @is_valid_but_for_open_hash(), @layout.input == old @layout.input
+  claim @layout.keeps_texts(old @layout)
   claim if (old self).has_open_hash() { @has_open_hash() }
 
   proof {
@@ -643,6 +744,7 @@ inline fn Grammar.dissolve(edit self, twin: Twin) {
   proved require @can_reuse(twin), @layout.loses_a_use(twin.model())
   claim @is_pending(phrase_item(phrase_of(twin.left_edge)), 1)
   claim @layout.input == old @layout.input, @cells.size == @layout.cells.size
+  claim @layout.keeps_texts(old @layout)
 
   proof {
     layout.describe_twin(@layout, twin.model())
@@ -682,10 +784,6 @@ inline fn Grammar.add_cell(edit self, last: Cell, symbol: Item, hash: u64) {
   proof {
     layout.pending_is_valid(@layout)
     layout.finish(@layout)
-    layout.numbers_are_bounded(@layout)
-    layout.uses_are_bounded(@layout, @cells.size, last.item / 2)
-    layout.uses_grow_by_a_cell(@layout, @cells.size - 1)
-    if @cells.size > 1 { layout.describe_wanted_cell(@layout, @cells.size - 1) }
   }
 
   @settle_open_cell(last)
@@ -696,8 +794,22 @@ inline fn Grammar.add_cell(edit self, last: Cell, symbol: Item, hash: u64) {
 }
 
 inline fn Grammar.settle_open_cell(edit self, last: Cell) {
+  proved require @has_state(), @layout.is_pending(), @cells.size == @layout.cells.size - 1
+  proved require @has_open_hash(), last == @last_cell()
+  claim @has_cells_before(@cells.size), @has_table(), @pairs.size == @cells.size
+  claim @has_phrases_before(@cells.size)
+
+  proof {
+    layout.pending_is_valid(@layout)
+    layout.uses_are_bounded(@layout, @cells.size, last.item / 2)
+    layout.uses_grow_by_a_cell(@layout, @cells.size - 1)
+  }
+
   if is_phrase(last.item) { @add_uses(id_of(last.item), last.count) }
-  _ = @index_next_cell(@open_hash)
+  if last.edge == repeat { return @pairs.skip_cell() }
+  slot = @take_slot(@open_hash)
+  @cells[@cells.size - 1].edge = fit(middle_with_slot(slot))
+  @pairs.prefetch_slot(slot)
 }
 
 // Removes the open cell, and opens this one, which is before it.
@@ -766,39 +878,53 @@ fn Grammar.index_cells(edit self) {
       @cells.prefetch(at + 128)
     }
 
-    slot = @index_next_cell(if at == 0 { 0 } else { @hash_at(at) })
-    if @pairs.unwritten == at { @pairs.write_next(slot) }
+    @index_cell(at)
+  }
+}
+
+inline fn Grammar.index_cell(edit self, at: Int) {
+  proved require @is_stored(),
+    @has_table(),
+    at == @pairs.size == @pairs.unwritten,
+    at < @cells.size - 1
+  claim @is_stored(), @has_table(), at + 1 == @pairs.size == @pairs.unwritten
+
+  edge = @cell(at).edge
+  if edge == repeat {
+    @pairs.skip_cell()
+    return @pairs.write_next(no_slot)
+  }
+
+  slot = @take_slot(@hash_at(at))
+  if @pairs.unwritten == at { @pairs.write_next(slot) }
+  if not opens(edge) and not closes(edge) { @cells[at].edge = fit(middle_with_slot(slot)) }
+
+  proof {
+    prove (old self).has_cell(at), @has_cell(at), @has_claim(at)
+    prove every earlier in 0..at { @has_claim(earlier) }
   }
 }
 
 // Gives the table its next cell, and returns that one's slot. A repeat cell is part of a first use,
-// so it gets none.
-inline fn Grammar.index_next_cell(edit self, hash: u64) -> Int {
-  at = @pairs.size
-  cell = @cell(at)
-  if cell.edge == repeat {
-    @pairs.skip_cell()
-    return no_slot
-  }
+// so it has to be skipped instead.
+inline fn Grammar.take_slot(edit self, hash: u64) -> Int {
+  proved require @can_take_slot(hash)
+  claim @has_taken_slot(old self, hash, result)
 
-  slot = @pairs.claim_if_absent(hash, proof_only(@layout.cells_at(at))) else @find_slot(hash, cell)
-  @pairs.prefetch_slot(slot)
-  @note_slot(at, slot)
-  slot
+  @pairs.claim_if_absent(hash, proof_only(@layout.cells_at(@pairs.size))) else @find_slot(hash)
 }
 
 // The next cell gets the slot of any others that end its pair, or else one of its own.
-fn Grammar.find_slot(edit self, hash: u64, cell: Cell) -> Int {
+fn Grammar.find_slot(edit self, hash: u64) -> Int {
+  proved require @can_take_slot(hash)
+  claim @has_taken_slot(old self, hash, result)
+
   at = @pairs.size
+  cell = @cell(at)
   slot = @search_pairs(hash, @cell(at - 1), cell.item, cell.count)
     else return @pairs.claim_slot(hash, proof_only(@layout.cells_at(at)))
   @pairs.cover(slot)
   slot
-}
-
-inline fn Grammar.note_slot(edit self, at: Int, slot: Int) {
-  edge = @cell(at).edge
-  if not opens(edge) and not closes(edge) { @cells[at].edge = fit(middle_with_slot(slot)) }
 }
 
 // The hash of the pair that ends with a cell.

@@ -232,6 +232,10 @@ pub spec fn Layout.uses_before(self, limit: Int, id: Int) -> Int {
 pub spec fn Layout.is_finished(self) -> Bool {
   opaque
 
+  @keeps_rules() and @has_past()
+}
+
+spec fn Layout.keeps_rules(self) -> Bool {
   @is_valid()
     and @has_no_repeats_before(@cells.size)
     and @hides_no_repeats()
@@ -242,7 +246,11 @@ pub spec fn Layout.is_finished(self) -> Bool {
 pub spec fn Layout.is_pending(self) -> Bool {
   opaque
 
-  @is_valid() and @is_open() and @is_unique_so_far() and @wants_last_cells(@cells.size - 1)
+  @is_valid()
+    and @is_open()
+    and @is_unique_so_far()
+    and @wants_last_cells(@cells.size - 1)
+    and @has_past()
 }
 
 // The edge of a first use, or if that's 0, of the cell.
@@ -455,15 +463,15 @@ spec fn Layout.phrases_after(
       and now.last == was.last
       and now.text == was.text
       and now.edge == edge_after(first, second, id, 0, was.edge)
-      and now.inner == (if id == inner.0 { inner.1 } else { was.inner })
-      and now.closer == (if id == closer.0 { closer.1 } else { was.closer })
+      and now.inner == (if 0 < id == inner.0 { inner.1 } else { was.inner })
+      and now.closer == (if 0 < id == closer.0 { closer.1 } else { was.closer })
   }
 
   range_list(0, count).map(id => Phrase {
     ..@phrases[id],
     edge: edge_after(first, second, id, 0, @phrases[id].edge),
-    inner: if id == inner.0 { inner.1 } else { @phrases[id].inner },
-    closer: if id == closer.0 { closer.1 } else { @phrases[id].closer },
+    inner: if 0 < id == inner.0 { inner.1 } else { @phrases[id].inner },
+    closer: if 0 < id == closer.0 { closer.1 } else { @phrases[id].closer },
   })
 }
 
@@ -479,11 +487,11 @@ spec fn Layout.seams_after(
 
   claim result.size == max(@seams.size - 1, 0)
   claim every at in 0..result.size {
-    result[at].right == (if at == right.0 { right.1 } else { @seams[at].right })
+    result[at].right == (if 1 < at == right.0 { right.1 } else { @seams[at].right })
       and result[at].left
-        == if at == left.0 {
+        == if 1 < at == left.0 {
           left.1
-        } else if at == other_left.0 {
+        } else if 1 < at == other_left.0 {
           other_left.1
         } else {
           @seams[at].left
@@ -491,14 +499,14 @@ spec fn Layout.seams_after(
   }
 
   range_list(0, max(@seams.size - 1, 0)).map(at => Seam {
-    left: if at == left.0 {
+    left: if 1 < at == left.0 {
       left.1
-    } else if at == other_left.0 {
+    } else if 1 < at == other_left.0 {
       other_left.1
     } else {
       @seams[at].left
     },
-    right: if at == right.0 { right.1 } else { @seams[at].right },
+    right: if 1 < at == right.0 { right.1 } else { @seams[at].right },
   })
 }
 

@@ -59,6 +59,20 @@ pub spec fn Pairs.is_latest(self, at: Int) -> Bool {
     and every later in at + 1..@claims.size { not @claims[later].is_for(@claims[at].pair) }
 }
 
+// Whether a slot is that of the cells which end a pair, and has the latest of them.
+pub spec fn Pairs.has_pair(self, slot: Int, pair: Pair) -> Bool {
+  if not (0 <= slot < @cells.size) { return false }
+  at = @cells[slot].int()
+  @is_latest(at)
+    and @claims[at].pair == pair
+    and every known in @claims { not known.is_for(pair) or known.slot == slot }
+}
+
+// Whether it's an earlier table with one more cell, which has a slot.
+pub spec fn Pairs.has_claimed(self, earlier: Pairs<W>, added: Claim) -> Bool {
+  @is_valid() and 0 <= added.slot < @cells.size and @claims == earlier.claims + [added]
+}
+
 pub spec fn Claim.is_for(self, pair: Pair) -> Bool { @slot != no_slot and @pair == pair }
 
 // Whether a search will come to a slot, if it's carried on.
@@ -156,7 +170,11 @@ pub inline fn Pairs.glance(self, hash: u64) -> Glance {
 
   group = @home(hash)
   tags = @tags[group]
-  proof if @is_valid() { search_covers_claims(@tags, @claims, hash) }
+  proof if @is_valid() {
+    search_covers_claims(@tags, @claims, hash)
+    describe_slots(self)
+  }
+
   matches = matching_bytes(tags, hash)
   if matches != 0 {
     return :likely(@cell(group * group_size + (matches.trailing_zeros() >> 3)))
@@ -226,8 +244,7 @@ pub inline fn Pairs.next_slot(self, edit search: Search, hash: u64) -> Int? {
 // Takes a slot for the next cell, whose pair is new.
 internal inline fn Pairs.claim_slot(edit self, hash: u64, pair: ProofOnly<Pair>) -> Int {
   proved require @is_valid(), @size > 0, every known in @claims { not known.is_for(pair) }
-  claim @is_valid(), 0 <= result < @cells.size
-  claim @claims == old @claims + [Claim { pair: pair, hash, slot: result }]
+  claim @has_claimed(old self, Claim { pair, hash, slot: result })
 
   var group = @home(hash)
   while is_full(@tags[group]) {
@@ -241,12 +258,26 @@ internal inline fn Pairs.claim_slot(edit self, hash: u64, pair: ProofOnly<Pair>)
 
 // The same for any pair, if a glance shows that it's new.
 internal inline fn Pairs.claim_if_absent(edit self, hash: u64, pair: ProofOnly<Pair>) -> Int? {
+  proved require @is_valid(), @size > 0
+  proved require every known in @claims { not known.is_for(pair) or known.hash == hash }
+  claim if result is some(slot) {
+    @has_claimed(old self, Claim { pair, hash, slot })
+  } else {
+    identical(self, old self)
+  }
+
   group = @home(hash)
+  proof search_covers_claims(@tags, @claims, hash)
   if matching_bytes(@tags[group], hash) != 0 or is_full(@tags[group]) { return none }
   @claim_in(group, hash, pair)
 }
 
 inline fn Pairs.claim_in(edit self, group: Int, hash: u64, pair: ProofOnly<Pair>) -> Int {
+  proved require @is_valid(), @size > 0, every known in @claims { not known.is_for(pair) }
+  proved require 0 <= group < @tags.size, not is_full(@tags[group])
+  proved require is_full_between(@tags, home_of(hash, @tags.size), group)
+  claim @has_claimed(old self, Claim { pair, hash, slot: result })
+
   tags = @tags[group]
   shift = zero_bytes(tags).trailing_zeros() & 56
   @tags[group] = tags | (tag_of(hash) <<% shift)

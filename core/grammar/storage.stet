@@ -72,22 +72,27 @@ spec fn stands_for(edge: Int, model: layout.Edge) -> Bool {
   edge >= 0 and edge % 4 == 0
 }
 
-spec fn Grammar.has_phrases(self) -> Bool {
+spec fn Grammar.has_phrases(self) -> Bool { @has_phrases_before(@cells.size - 1) }
+
+// Their uses are counted in the cells before `settled`.
+spec fn Grammar.has_phrases_before(self, settled: Int) -> Bool {
   @phrases.size == @layout.phrases.size
     and @phrases.size >= 1
     and @phrases[top].start.int() == 1
     and @phrases[top].end.int() == 0
-    and every id in 1..@phrases.size { @has_phrase(id) }
+    and every id in 1..@phrases.size { @has_phrase_before(id, settled) }
 }
 
-spec fn Grammar.has_phrase(self, id: PhraseId) -> Bool {
+spec fn Grammar.has_phrase(self, id: PhraseId) -> Bool { @has_phrase_before(id, @cells.size - 1) }
+
+spec fn Grammar.has_phrase_before(self, id: PhraseId, settled: Int) -> Bool {
   if not (1 <= id < @phrases.size and id < @layout.phrases.size) { return false }
   (phrase, model) = (@phrases[id], @layout.phrases[id])
   phrase.start.int() == model.start
     and phrase.end.int() == model.end
     and stands_for(phrase.edge.int(), model.edge)
     and phrase.size.int() == model.text.size
-    and phrase.uses.int() == 1 + @layout.uses_before(@cells.size - 1, id)
+    and phrase.uses.int() == 1 + @layout.uses_before(settled, id)
     and phrase.inner.int() == model.inner
     and phrase.last.int() == model.last
 }
@@ -123,6 +128,32 @@ spec fn Grammar.has_claim(self, at: Int) -> Bool {
     and known.pair == @layout.cells_at(at)
     and known.hash == @hash_of(known.pair)
     and (edge == 4 * (known.slot + 1) or (at < @pairs.unwritten and (edge == 0 or edge % 4 != 0)))
+}
+
+spec fn Grammar.can_take_slot(self, hash: u64) -> Bool {
+  at = @pairs.size
+  @has_table() and at >= 1 and @has_cells_before(at + 1) and hash == @hash_of(@layout.cells_at(at))
+}
+
+// Whether the table has one more cell than an earlier grammar's. Its slot isn't in its edge yet.
+spec fn Grammar.has_taken_slot(self, earlier: Grammar<W>, hash: u64, slot: Int) -> Bool {
+  at = earlier.pairs.size
+  @pairs.is_valid()
+    and @is_within_limits()
+    and 0 <= at < @cells.size <= @layout.cells.size
+    and @pairs.size == at + 1
+    and @pairs.unwritten >= earlier.pairs.unwritten
+    and (every older in 0..at { @has_claim(older) })
+    and 0 <= slot < @pairs.cells.size
+    and @pairs.claims[at].slot == slot
+    and @pairs.claims[at].hash == hash
+    and @pairs.claims[at].pair == @layout.cells_at(at)
+}
+
+// Each entry that's added pays for a cell, a fold and two searches for a twin. A cell that's
+// removed hands back what it saved.
+spec fn is_paid_for(entries: Int, new_cells: Int, searches: Int, folds: Int) -> Bool {
+  new_cells <= entries and searches + new_cells <= 2 * entries and folds + new_cells <= entries
 }
 
 spec fn Grammar.has_open_hash(self) -> Bool {
@@ -206,6 +237,7 @@ inline fn Grammar.note_merge(edit self) {
   claim @layout == (old @layout).merged(),
     @has_state(),
     @layout.is_repeat(before) == (old @layout).is_repeat(before)
+  claim @layout.keeps_texts(old @layout)
   claim if @layout.is_repeat(before) { @layout.is_finished() } else { @layout.is_pending() }
 
   proof layout.merge(@layout)
@@ -216,6 +248,7 @@ inline fn Grammar.note_reuse(edit self, twin: Twin) {
   proved require @can_reuse(twin), not @layout.loses_a_use(twin.model())
   claim @is_pending(phrase_item(phrase_of(twin.left_edge)), 1)
   claim @layout.input == old @layout.input, @cells.size == @layout.cells.size
+  claim @layout.keeps_texts(old @layout)
 
   proof {
     layout.describe_twin(@layout, twin.model())

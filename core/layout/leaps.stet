@@ -49,6 +49,7 @@ pub proof fn take_leap(layout: Layout, leap: Leap) {
 
   leap_keeps_spelling(layout, leap)
   leap_keeps_seams(layout, leap)
+  leap_keeps_past(layout, leap)
   leap_keeps_uniqueness(layout, leap)
   leap_wants_no_more(layout, leap)
   same_cells_have_same_uses(layout, next, last)
@@ -104,4 +105,14 @@ pub proof fn run_can_grow(layout: Layout, symbol: Int, more: Int) {
   })
 
   copies_join([symbol], count, more)
+}
+
+proof fn leap_keeps_past(layout: Layout, leap: Leap) {
+  require layout.is_valid(), layout.has_past(), layout.can_leap(leap)
+
+  spec next = layout.after_leap(leap)
+
+  claim next.has_past()
+
+  prove next.without_last_cell() == layout.without_last_cell()
 }

@@ -39,7 +39,6 @@ pub spec fn Layout.folded(self, twin: Twin) -> Layout {
 // Whether the cells before `limit` are those of an earlier layout, apart from their edges.
 pub spec fn Layout.keeps_cells(self, earlier: Layout, limit: Int) -> Bool {
   0 <= limit <= min(@cells.size, earlier.cells.size)
-    and @needs_no_more(earlier, limit)
     and (every at in 0..limit {
       @entry(0, at) == earlier.entry(0, at) and @is_repeat(at) == earlier.is_repeat(at)
     })
@@ -69,6 +68,7 @@ pub proof fn add_entry(layout: Layout, item: Int, count: Int) {
   entry_keeps_nesting(layout, item, count)
   entry_keeps_spelling(layout, item, count)
   entry_keeps_seams(layout, item, count)
+  entry_keeps_past(layout, item, count)
   entry_keeps_uniqueness(layout, item, count)
   entry_wants_no_more(layout, item, count)
   same_cells_have_same_uses(layout, next, layout.cells.size)
@@ -83,11 +83,13 @@ pub proof fn merge(layout: Layout) {
   spec before = layout.cells.size - 2
 
   claim if layout.is_repeat(before) { next.is_finished() } else { next.is_pending() }
-  claim next.keeps_cells(layout, before)
+  claim next.keeps_cells(layout, before), next.keeps_texts(layout)
 
   merging_keeps_nesting(layout)
   merging_keeps_spelling(layout)
   merging_keeps_seams(layout)
+  merging_is_undone(layout)
+  rewrite_keeps_past(layout, next)
   merging_keeps_uniqueness(layout)
   merging_wants_no_more(layout)
   same_cells_have_same_uses(layout, next, before)
@@ -135,10 +137,12 @@ pub proof fn fold(layout: Layout, twin: Twin) {
   claim if layout.is_whole(twin) { next.is_pending() } else { next.is_finished() }
   claim next.keeps_cells(layout, before), next.cells.size == before + 1, next.input == layout.input
   claim next.is_repeat(before) == (not layout.is_whole(twin) and layout.end_of(twin) == before)
-  claim every at in 1..before { not next.is_loose(at) or next.cells[at].edge == Edge {} }
+  claim next.keeps_texts(layout)
 
   folding_is_valid(layout, twin)
-  loose_cells_have_no_edge(next)
+  folding_is_undone(layout, twin)
+  rewrite_keeps_past(layout, next)
+  folding_keeps_texts(layout, twin)
   folding_wants_no_more(layout, twin)
   prove next.cells.size == before + 1
   twin_is_earlier(layout, twin)
@@ -189,7 +193,8 @@ pub proof fn describe_twin(layout: Layout, twin: Twin) {
   spec start = layout.start_of(twin)
   spec end = layout.end_of(twin)
 
-  claim 1 <= start < twin.at < end <= before, not layout.is_repeat(before), layout.is_loose(before)
+  claim 1 <= start < twin.at < end <= before, not layout.is_repeat(before)
+  claim layout.cells[before].edge == Edge {}
   claim layout.uses_before(before, layout.phrases.size) == 0
   claim if twin.left != 0 {
     layout.loses_a_use(twin) == (layout.uses_before(before, twin.left) == 0)

@@ -132,7 +132,7 @@ pub proof fn describe_slots<W: Word>(pairs: Pairs<W>) {
   require pairs.is_valid()
   claim every slot in 0..pairs.cells.size {
     at = pairs.cells[slot].int()
-    at == 0 or (pairs.is_latest(at) and pairs.claims[at].slot == slot)
+    at == 0 or (0 < at < pairs.size and pairs.has_pair(slot, pairs.claims[at].pair))
   }
 
   claim every at, known in pairs.claims {
