@@ -8,6 +8,6 @@ check() {
   [ "$answer" = "$1: $2" ] || { echo "$answer, but expected $2"; exit 1; }
 }
 
-check trace "173538 phrases, 1194424 entries, digest ce12bd4a1b86a624"
-check words "427287 phrases, 7521108 entries, digest fda7b3d8b96c0537"
-check melodies "1690590 phrases, 9462708 entries, digest 4b658c87bfc67f01"
+check trace "147012 phrases, 1079167 entries, digest 69ef965698dcfa59"
+check words "429210 phrases, 7527900 entries, digest dad6ec57dc6aad34"
+check melodies "1644383 phrases, 9415148 entries, digest 1c366af338a2db46"

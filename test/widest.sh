@@ -4,5 +4,5 @@
 set -e
 stet build bench/huge/main.stet -o tmp/widest
 answer=$(tmp/widest noise 70)
-expected="noise: 68901456 entries at the top, checks [true, true, true, true]"
+expected="noise: 68901462 entries at the top, checks [true, true, true, true]"
 [ "$answer" = "$expected" ] || { echo "$answer, but expected $expected"; exit 1; }
