@@ -1,5 +1,8 @@
 # Notes
 
+## Open questions
+- Rule 14 is tested, and not proved. A few short loops of pieces that are very alike take more than ten passes, or settle as a phrase of two or three passes. README.md lists them, as the ticket allows. Should the rule name those exceptions, or do they have to settle too?
+
 ## Rules that must always hold
 1. I get back exactly what I fed in, at any point in the stream.
 2. It makes no difference how I divide the input between calls.
@@ -21,6 +24,8 @@
 - Starting to read again after each push may cost time in proportion to the grammar.
 - A pair only repeats if its counts do too, so `a^2 b` and `a b` don't share a phrase.
 - A phrase has at least two entries. A run of one symbol is just an entry with a count.
+- A run gives the grammar that pushing each copy gives, even where that splits it.
+- A loop that a phrase has split is only put back together when a symbol arrives that differs from the last. So the end of the input may show it split, and a push may remove a phrase that the loop had made.
 - A hash that gives equal symbols different values may miss repeats, but the expansion is still exact.
 - A symbol that isn't equal to itself, such as NaN, is taken to equal nothing. Each copy is stored and comes back, in linear time, but is never part of a run or a phrase. To tell, each new symbol is compared with itself once, and so is the symbol of each run.
 - A negative number of symbols to read or skip is the caller's mistake, and panics.

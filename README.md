@@ -120,10 +120,20 @@ demo/main.stet summarises a call trace and a melody, and asks about them. Build 
 - A symbol can be of any type that can be copied. Each distinct one is stored once.
 - Pass the same `equal` and `hash` on every call, and give equal symbols equal hashes. The hash needn't look random, so an integer can be its own. If someone hostile chooses the input, use a hash with a secret key, such as siphash.
 - A summary holds up to 2^56 symbols, which is 72,057,594,037,927,936. Feeding past that panics, by any call.
-- A run's count may be 0, which changes nothing. A negative one panics. As with pushes, the first copies of a run can finish a phrase, so `abxa` and then four `b` give `#1 x #1 b^3`. A run of a symbol that isn't equal to itself is stored copy by copy.
+- A run's count may be 0, which changes nothing. A negative one panics. As with pushes, the first copies of a run can finish a phrase, which splits it for a while. A run of a symbol that isn't equal to itself is stored copy by copy.
 - `skip` and `next_piece` take any Int from 0 up, and stop at the end. A position at or past the end gives nothing. An empty pattern appears nowhere, and nor does one with a symbol that was never fed or isn't equal to itself.
 - Phrases, entries, expansions, places and locators borrow the summary, so the compiler won't let you use one after a push, and no answer is stale. To ask again, search again or make a new locator. To carry on reading later, call `expand()` again and `skip` what you've read. That takes a step for each entry that it passes, from the start. So if the input hardly repeats, doing it after every few pushes takes quadratic time.
 - Phrases can nest thousands deep in a long stream. The package never recurses, and `phrases()` lets you visit them all without recursing.
+
+## Steady loops
+A loop that repeats exactly *settles*: the top level shows it as one counted phrase that's as long as a pass, and further passes add no entries. If each step is a call and then an inner loop of one symbol or several, whose length differs from step to step, that takes at most ten passes, and usually three to five. It leaves a few entries for each step, typically two or three. The phrase may start partway through a pass, and the first few passes may stand outside its count.
+
+For that, an inner loop is kept in one piece. Its first copies may finish an earlier phrase, so `abxa` and then four `b` give `#1 x #1 b^3`. When a different symbol arrives, the loop is put back together, and a `y` makes that `a b x a b^4 y`.
+
+Settling is only tested, and these kinds of loop can take longer:
+- A short pass of a few pieces that are very alike, such as inner loops of only one to three copies, or pieces that earlier input has already grouped in other ways. Now and then it takes more than ten passes, or settles as a phrase of two or three passes.
+- A pass whose calls and inner loops are made of the same few symbols, so that it's unclear where an inner loop starts. That too is rare.
+- A pass whose inner loops are split deep inside long phrases. A loop is only put back together if that means writing out at most 32 entries.
 
 ## Time and memory
 These times are from a 2.5 GHz Xeon. Each load is fed in, has its phrases listed and their entries read, and is expanded in pieces of 4,096. The memory is the whole benchmark's, including about 60 MB for the text itself.
@@ -134,10 +144,11 @@ These times are from a 2.5 GHz Xeon. Each load is fed in, has its phrases listed
 | 10 million words, in batches of 1,000 | 1.4 s | 0.4 s | 220 MB |
 | 100,000 melodies of 200 notes, with a summary each | 0.8 s | 0.4 s | 280 MB if all are kept |
 
-- Input that hardly repeats needs about 20 bytes a symbol, and about 25 more for each distinct one, besides the symbol itself. The first figure doubles once a grammar has some 67 million entries or its input 2 billion symbols. The grammar is copied at that point, which briefly takes three times the memory. A steady loop needs no more memory as it runs, and even an empty summary takes about 2.5 KB.
+- Input that hardly repeats needs about 20 bytes a symbol, and about 25 more for each distinct one, besides the symbol itself. The first figure doubles once a grammar has some 67 million entries or its input 2 billion symbols. The grammar is copied at that point, which briefly takes three times the memory. A loop that has settled needs no more memory as it runs, and even an empty summary takes about 2.5 KB.
+- Noise made of only two or three symbols is the slowest to feed for its size, since short loops are split and put back together all the time.
 - On long input that hardly repeats, `extend` is much faster than `push`, because it can fetch memory ahead. `next_piece` is likewise faster than `next`.
 
-A run takes no time or memory for each copy. A log of 100,000 runs of ten billion takes from 0.01 to 0.9 s, depending on its shape, and test/runs.sh prints such times.
+A run takes no time or memory for each copy. A log of 100,000 runs of ten billion takes from 0.05 to 0.4 s, depending on its shape, and test/runs.sh prints such times.
 - `push_run` keeps an index, whose memory is in proportion to the grammar. A log that hardly repeats takes a few hundred bytes a run in all. A summary that's never fed a run has no index.
 - Each run first indexes what has been pushed since the last, so one that follows ten million pushes of noise takes about 0.7 s.
 - If the runs have only a few dozen copies or fewer, pushing them is quicker.
@@ -164,7 +175,7 @@ The grammar may be larger than the smallest possible. In `C D E C C D E C`, for 
 - The covers of a position are an entry of the top level, then an entry of that one's phrase, and so on down to a symbol. Each names the copy that holds the position, and the input has its item at its `start`. There are none just when the position is at or past the end.
 - `expand_from` gives exactly the input from that position on.
 - A small grammar is stored in 16-bit or 32-bit numbers, and feeding never overflows them.
-- On average, a pushed symbol folds at most one repeated pair, and looks in the table of pairs at most twice. That leaves out the work of growing the table. The time that feeding takes is only tested.
+- On average, a pushed symbol folds at most one repeated pair, and looks for one in the table of pairs at most twice. So does each entry that's put back to rejoin a loop, and a push puts back at most 32. That leaves out the work of keeping the table, and of finding which loops to rejoin. The time that feeding takes is only tested.
 
 Asking only reads the summary, so the compiler rules out its changing anything. test/stale.sh checks that the compiler also refuses places and locators after a push.
 
@@ -172,7 +183,8 @@ proved.stet states the round trip, runs, searching and the rules about pairs as 
 
 **Where the proofs stop:**
 - They're about calls that return. That no call panics or runs forever is only tested. Indexes and arithmetic that aren't proved safe are checked at run time, as are the narrow numbers that reading and the table of symbols use.
-- A run adds most of its copies many at a time, in leaps. Each leap is checked at run time, and would panic if it added more copies than the run has left or the summary has room for. A leap that swaps one phrase for a longer one also checks that the two differ only in the length of their last run.
+- A run adds most of its copies many at a time, in leaps. Each leap is checked at run time, and would panic if it added more copies than the run has left or the summary has room for.
+- Rejoining a loop takes two entries off the end and puts others back. That the phrases which those use are still there is checked on every call.
 - A search and `places()` need the phrases in order, innermost first. That order is checked on every call.
 - They cover `Int` symbols with any `equal` and `hash` that edit nothing and use no ports. Other types run the same code, but the proofs only cover those that this project uses.
 - The rules about pairs and neighbors are proved of the numbers that stand for symbols inside the grammar. That they hold of your own symbols is proved for `Int`, compared by `==` and with the same hash on every call, and is tested for others.
@@ -180,6 +192,7 @@ proved.stet states the round trip, runs, searching and the rules about pairs as 
 **Only tested:**
 - `phrases()` lists each phrase once, outermost first, with the right number of occurrences, and `describe` writes them out.
 - The grammar itself is the same however the input is divided, and is the one that two plain versions of the algorithm make. That includes feeding any of it as runs, which is compared with pushing each copy on generated logs.
+- Steady loops settle. The tests feed drawn loops of uneven inner loops, and test/loops.sh feeds passes of up to 10,000 steps and five billion symbols.
 - A run costs nothing for each copy. test/work.py limits the work of a call on nine shapes of log, with the same limit for runs of a hundred and of ten billion, and test/runs.sh feeds 100,000 runs of each shape.
 - A summary can be filled right up to its limit, and still be asked about.
 - Time is linear, and a skip takes a step for each entry. test/work.py counts the work of feeding and of each way of reading, on eleven shapes of input at three sizes up to 640,000 symbols, and limits it for each symbol. One shape is an attack on the table of pairs by someone who doesn't know the hash's key.

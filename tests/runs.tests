@@ -212,8 +212,8 @@ test "runs give the same grammar as pushes, however the two are mixed" (seed: u3
   expect_same_as_pushes(log, edit rng)
 }
 
-// Makes a log of runs that mostly follow an x and mostly grow, so that each finishes many phrases.
-// What's around them varies, to make pairs with those phrases and to break them.
+// Makes a log of runs that mostly follow an x and mostly grow, so that each is split and rejoined.
+// What's around them varies, to make pairs with those runs and to break them.
 fn growing_log(edit rng: random.Rng, size: Int) -> List<Run> {
   (growth, disorder, noise) = (rng.float() / 2, rng.float() / 2, rng.float() * 0.7)
   var log = List<Run>(), longest = 2

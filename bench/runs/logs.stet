@@ -34,11 +34,10 @@ pub fn make_log(shape: Shape, runs: Size, length: Int) -> List<Run> {
         first = Run { symbol: 0, count: row * unit + side - column }
         [Run { symbol: fresh }, first, Run { symbol: 1, count: column * unit + side - row }]
       }
-      // Each run finishes a phrase for the one before, which is inside that for the next. These
-      // nest tens of thousands deep.
+      // Each run passes the length of every earlier one, and so is split and then rejoined.
       :growing => after_a_call(length + at)
       :growing_unevenly => after_a_call(length + 3 * at + rng.below(8))
-      // A short run makes a pair partway up those phrases, which a new phrase then breaks.
+      // A shorter run repeats an earlier pair, and a new phrase then breaks that.
       :growing_with_dips => {
         dip = [Run { symbol: 0, count: 2 }, Run { symbol: fresh }]
         after_a_call(length + 5 * at) + after_a_call(length + 5 * (at / 4)) + dip + dip
