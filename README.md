@@ -140,9 +140,9 @@ These times are from a 2.5 GHz Xeon. Each load is fed in, has its phrases listed
 
 | Load | Feeding | Reading | Peak memory |
 |-|-|-|-|
-| 50 million calls from nested loops, pushed one at a time | 2.1 s | 0.3 s | 37 MB |
-| 10 million words, in batches of 1,000 | 1.4 s | 0.4 s | 220 MB |
-| 100,000 melodies of 200 notes, with a summary each | 0.8 s | 0.4 s | 280 MB if all are kept |
+| 50 million calls from nested loops, pushed one at a time | 2.4 s | 0.3 s | 37 MB |
+| 10 million words, in batches of 1,000 | 1.5 s | 0.4 s | 235 MB |
+| 100,000 melodies of 200 notes, with a summary each | 0.95 s | 0.4 s | 305 MB if all are kept |
 
 - Input that hardly repeats needs about 20 bytes a symbol, and about 25 more for each distinct one, besides the symbol itself. The first figure doubles once a grammar has some 67 million entries or its input 2 billion symbols. The grammar is copied at that point, which briefly takes three times the memory. A loop that has settled needs no more memory as it runs, and even an empty summary takes about 2.5 KB.
 - Noise made of only two or three symbols is the slowest to feed for its size, since short loops are split and put back together all the time.
