@@ -251,7 +251,6 @@ internal fn Grammar.widened<W: Word, V: Word>(self) -> Grammar<V> {
 pub fn Grammar.set_seed(edit self, seed: u64) {
   claim if (old self).is_valid() and @size == 0 { @is_valid() }
 
-  proof if @is_valid() { layout.sizes_are_bounded(@layout) }
   @pairs.set_seed(seed)
 }
 
@@ -318,7 +317,6 @@ inline fn Grammar.replace_open_cell(edit self, new_item: Item, new_count: Int) {
   loop {
     invariant @is_pending(item, count), @cells.size == @layout.cells.size
     invariant Grammar.two_cells.calls.size + @cells.size <= old @cells.size
-    invariant @layout.keeps_texts(old @layout)
     decreases @cells.size
 
     proof layout.pending_phrases_last(@layout)
@@ -352,7 +350,6 @@ inline fn Grammar.replace_open_cell(edit self, new_item: Item, new_count: Int) {
         return
       }
 
-      proof layout.describe_twin(@layout, twin.model())
       @reopen(before)
       item = @fold(twin, before, item, count) else return
     }
@@ -481,9 +478,7 @@ proof fn Grammar.only_the_latest_is_a_twin(self, at: Int) {
 
   claim @are_neighbors(at) or @has_no_twin(false, false)
 
-  layout.pending_is_valid(@layout)
   layout.twin_is_latest(@layout)
-  prove @has_claim(at), @has_cell(at - 1), @has_cell(at)
   prove @layout.cells_at(at) == @layout.cells_at(last)
   prove every other in 2..last {
     twin = @layout.twin_at(other)
@@ -493,9 +488,8 @@ proof fn Grammar.only_the_latest_is_a_twin(self, at: Int) {
   } by {
     twin = @layout.twin_at(other)
     if twin.left == 0 and twin.right == 0 and @layout.repeats(twin) {
-      prove @layout.is_seam(other), @layout.cells_at(other) == @layout.cells_at(last)
+      // No later cell ends the twin's pair, and none ends the pair at `at`, so they're one cell.
       prove other >= at
-      layout.describe_twin(@layout, twin)
       prove other < @pairs.size, @has_claim(other)
       prove other == at
     }
@@ -534,13 +528,11 @@ fn Grammar.search_pairs(edit self, hash: u64, left: Cell, item: Item, count: Int
 
   var search = @pairs.search(hash)
   while @pairs.next_slot(edit search, hash) is some(slot) {
-    invariant @has_table(), @pairs.claims == old @pairs.claims
     invariant every known in @pairs.claims {
       not known.is_for(pair) or @pairs.is_ahead(search, hash, known.slot)
     }
 
     @write_pairs()
-    proof describe_slots(@pairs)
     if @has_cells(@pairs.cell(slot), left, item, count) { return slot }
   }
 
@@ -619,18 +611,6 @@ inline fn Grammar.add_phrase(edit self, twin: Twin, end: Int, size: Int) {
           4 * id + 1
         } else {
           (old @phrases)[other].edge.int()
-        }
-    }
-
-    prove every other in 1..id {
-      model = @layout.phrases[other].edge
-      model
-        == if other == twin.right {
-          layout.Edge { closes: id }
-        } else if other == twin.left {
-          layout.Edge { opens: id }
-        } else {
-          (old @layout).phrases[other].edge
         }
     }
 
@@ -847,11 +827,7 @@ fn Grammar.write_pairs(edit self) {
   proved require @has_cells_before(@pairs.size), @has_table()
   claim @has_table(), @pairs.unwritten == @pairs.size
 
-  while @pairs.unwritten < @pairs.size {
-    invariant @has_table()
-
-    @pairs.write_next(slot_of(@cell(@pairs.unwritten).edge))
-  }
+  while @pairs.unwritten < @pairs.size { @pairs.write_next(slot_of(@cell(@pairs.unwritten).edge)) }
 }
 
 fn Grammar.grow_pairs(edit self) {
@@ -869,8 +845,6 @@ fn Grammar.index_cells(edit self) {
   claim @is_valid()
 
   for at in 0..@cells.size - 1 {
-    invariant @is_stored(), @has_table(), @pairs.size == @pairs.unwritten == at
-
     if at + 16 < @cells.size {
       later = @hash_at(at + 16)
       @pairs.prefetch_tags(later)
@@ -899,10 +873,7 @@ inline fn Grammar.index_cell(edit self, at: Int) {
   if @pairs.unwritten == at { @pairs.write_next(slot) }
   if not opens(edge) and not closes(edge) { @cells[at].edge = fit(middle_with_slot(slot)) }
 
-  proof {
-    prove (old self).has_cell(at), @has_cell(at), @has_claim(at)
-    prove every earlier in 0..at { @has_claim(earlier) }
-  }
+  proof { prove (old self).has_cell(at), @has_cell(at), @has_claim(at) }
 }
 
 // Gives the table its next cell, and returns that one's slot. A repeat cell is part of a first use,

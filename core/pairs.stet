@@ -170,10 +170,7 @@ pub inline fn Pairs.glance(self, hash: u64) -> Glance {
 
   group = @home(hash)
   tags = @tags[group]
-  proof if @is_valid() {
-    search_covers_claims(@tags, @claims, hash)
-    describe_slots(self)
-  }
+  proof if @is_valid() { search_covers_claims(@tags, @claims, hash) }
 
   matches = matching_bytes(tags, hash)
   if matches != 0 {
@@ -247,11 +244,7 @@ internal inline fn Pairs.claim_slot(edit self, hash: u64, pair: ProofOnly<Pair>)
   claim @has_claimed(old self, Claim { pair, hash, slot: result })
 
   var group = @home(hash)
-  while is_full(@tags[group]) {
-    invariant is_full_between(@tags, home_of(hash, @tags.size), group)
-
-    group = @after(group)
-  }
+  while is_full(@tags[group]) { group = @after(group) }
 
   @claim_in(group, hash, pair)
 }

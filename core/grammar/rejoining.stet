@@ -72,15 +72,8 @@ fn Grammar.rejoin_loops(edit self) {
 
   var room = most_entries
   while @may_be_split and @rejoined() is some(entries) and entries.size <= room {
-    invariant @is_valid(), @layout.input == old @layout.input
     invariant room >= 0, @cells.size + room <= old @cells.size + most_entries
     invariant room == most_entries - Grammar.append_entry.calls.size
-    invariant is_paid_for(
-      most_entries - room,
-      @cells.size - old @cells.size,
-      Grammar.two_cells.calls.size,
-      Grammar.fold.calls.size,
-    )
 
     room -= entries.size
     @replace_last_cells(entries)
@@ -106,7 +99,6 @@ inline fn Grammar.rejoined(self) -> List<Entry>? {
   proof {
     layout.describe_cell(@layout, @cells.size - 2)
     layout.describe_cell(@layout, @cells.size - 1)
-    layout.numbers_are_bounded(@layout)
     layout.spell_one_more(@layout, [before], last)
     prove @has_cell(@cells.size - 2), @has_cell(@cells.size - 1)
   }

@@ -24,7 +24,6 @@ fn Grammar.remove_last_cell(edit self) {
     @layout == (old @layout).without_last_cell(),
     @cells.size == old @cells.size - 1
 
-  proof layout.remove_last_cell(@layout)
   last = @last_cell()
   is_home = @ends_with_home()
   size = @size_of(last.item) * last.count
@@ -50,7 +49,6 @@ inline fn Grammar.drop_last_cell(edit self, size: Int, is_home: Bool) {
   @layout = proof_only(@layout.without_last_cell())
 
   proof {
-    unfold (old @layout).without_last_cell()
     prove every at in 0..@cells.size { @has_cell(at) }
     prove every id in 1..@phrases.size { @has_phrase(id) }
     prove every settled in 0..@cells.size - 1 { @has_claim(settled) }

@@ -52,7 +52,6 @@ proof fn twin_spells_last_cells(layout: Layout, twin: Twin) {
   claim layout.stretch(start, end) == layout.stretch(size - 2, size)
 
   if twin.left != 0 { first_use_spells(layout, twin.left) }
-  prove layout.stretch(start, twin.at) == layout.stretch(size - 2, size - 1)
   prove layout.stretch(twin.at, end) == layout.stretch(size - 1, size)
 }
 

@@ -147,7 +147,6 @@ pub proof fn fold(layout: Layout, twin: Twin) {
   prove next.cells.size == before + 1
   twin_is_earlier(layout, twin)
   same_cells_have_same_uses(layout, next, before)
-  same_cells_have_same_uses(layout, next, before - 1)
   prove every at in 2..before { next.cells_at(at) == layout.cells_at(at) }
   prove next.wants_last_cells(before)
   if not layout.is_whole(twin) {
@@ -167,8 +166,6 @@ pub proof fn finish(layout: Layout) {
   claim layout.is_finished()
 
   last = layout.cells.size - 1
-  unfold layout.is_pending()
-  unfold layout.is_finished()
   prove every at in 2..last {
     not layout.is_wanted(at) or layout.cells_at(at) != layout.cells_at(last)
   } by {

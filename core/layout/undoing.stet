@@ -93,8 +93,6 @@ proof fn entry_keeps_past(layout: Layout, item: Int, count: Int) {
   spec next = layout.with_entry(item, count)
 
   claim next.has_past()
-
-  prove next.without_last_cell() == layout
 }
 
 // Whether a rewrite of the last two cells goes away with the cell that it leaves.
@@ -107,8 +105,6 @@ spec fn is_undone(layout: Layout, next: Layout) -> Bool {
 proof fn rewrite_keeps_past(layout: Layout, next: Layout) {
   require layout.has_past(), is_undone(layout, next)
   claim next.has_past()
-
-  prove layout.without_last_cell().has_past()
 }
 
 proof fn merging_is_undone(layout: Layout) {
@@ -170,9 +166,7 @@ proof fn new_phrase_is_undone(layout: Layout, twin: Twin) {
   prove now.cells == was.cells
   prove every id in 0..now.phrases.size { now.phrases[id].edge == was.phrases[id].edge }
   prove every id in 0..now.phrases.size { now.phrases[id].inner == was.phrases[id].inner }
-  prove every id in 0..now.phrases.size { now.phrases[id].closer == was.phrases[id].closer }
   prove every id in 0..now.phrases.size { now.phrases[id] == was.phrases[id] }
-  prove now.phrases == was.phrases
   prove every at in 0..now.seams.size { now.seams[at] == was.seams[at] }
 }
 
@@ -196,7 +190,6 @@ proof fn lengthening_is_undone(layout: Layout, twin: Twin) {
   prove every id in 0..now.phrases.size { now.phrases[id].inner == was.phrases[id].inner }
   prove every id in 0..now.phrases.size { now.phrases[id].closer == was.phrases[id].closer }
   prove every id in 0..now.phrases.size { now.phrases[id] == was.phrases[id] }
-  prove now.phrases == was.phrases
   prove every at in 0..now.seams.size { now.seams[at] == was.seams[at] }
 }
 
@@ -312,9 +305,6 @@ pub proof fn spell_in_parts(
   claim layout.spelled(entries + [(item, first + second)])
     == layout.spelled(start) + layout.spelled([(item, second)])
 
-  spell_one_more(layout, entries, (item, first))
-  spell_one_more(layout, entries, (item, second))
-  spell_one_more(layout, entries, (item, first + second))
   copies_join(layout.text_of(item), first, second)
 }
 
@@ -331,18 +321,11 @@ pub proof fn remove_last_cells(layout: Layout) {
 
   remove_last_cell(layout)
   remove_last_cell(layout.without_last_cell())
-  spell_one_more(layout.without_last_cell(), [], layout.entry(0, last - 1))
   spell_one_more(layout, [], layout.entry(0, last - 1))
-  spell_one_more(layout, [layout.entry(0, last - 1)], layout.entry(0, last))
 }
 
 // A first use has the same item as its phrase's home.
 pub proof fn entry_is_in_a_cell(layout: Layout, outer: Int, at: Int) {
   require layout.is_finished(), layout.has_entry(outer, at)
   claim any cell in 0..layout.cells.size { layout.cells[cell].item == layout.entry_at(outer, at).0 }
-
-  describe_entry(layout, outer, at)
-  id = layout.first_use_at(outer, at)
-  prove layout.entry(0, if id == 0 { at } else { layout.phrases[id].home }).0
-    == layout.entry_at(outer, at).0
 }

@@ -158,8 +158,6 @@ proof fn dissolving_keeps_seam(layout: Layout, twin: Twin, at: Int) {
   twin_is_earlier(layout, twin)
   twin_is_as_long(layout, twin)
   unfold next.can_come_back(at)
-  unfold next.can_come_back(twin.at)
-  unfold layout.hidden_pair(at)
 }
 
 // What a seam has once the twin has become a phrase, which is the newest.

@@ -48,13 +48,6 @@ pub proof fn numbers_are_bounded(layout: Layout) {
     0 <= layout.cells[last].count <= layout.input.size
 
   prove every id in 1..layout.phrases.size { layout.phrases[id].home > id }
-  if last >= 1 { cell_covers_its_count(layout, last) }
-}
-
-proof fn cell_covers_its_count(layout: Layout, at: Int) {
-  require layout.has_homes(), layout.spells_input(), 1 <= at < layout.cells.size
-  claim 0 <= layout.offsets[at],
-    layout.offsets[at] + layout.cells[at].count <= layout.offsets[at + 1] <= layout.input.size
 }
 
 pub proof fn uses_are_bounded(layout: Layout, limit: Int, id: Int) {

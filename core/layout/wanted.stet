@@ -49,9 +49,7 @@ proof fn merging_wants_no_more(layout: Layout) {
 
   claim next.needs_no_more(layout, layout.cells.size - 2)
 
-  prove every at in 1..layout.cells.size - 2 { not next.is_wanted(at) or layout.is_wanted(at) } by {
-    if at >= 2 { merging_keeps_seam(layout, at) }
-  }
+  prove every at in 1..layout.cells.size - 2 { not next.is_wanted(at) or layout.is_wanted(at) }
 }
 
 proof fn folding_wants_no_more(layout: Layout, twin: Twin) {
@@ -61,8 +59,6 @@ proof fn folding_wants_no_more(layout: Layout, twin: Twin) {
 
   claim next.needs_no_more(layout, layout.cells.size - 2)
 
-  twin_is_earlier(layout, twin)
-  pair_is_at_its_seam(layout, twin)
   pair_has_neighbors(layout, twin)
   if layout.loses_a_use(twin) { twin_comes_back(layout, twin) }
   prove every at in 1..layout.cells.size - 2 { not next.is_wanted(at) or layout.is_wanted(at) } by {
@@ -91,10 +87,6 @@ pub proof fn twin_is_latest(layout: Layout) {
   claim every at in 2..last {
     if layout.is_seam(at) and layout.twin_at(at).left == 0 and layout.twin_at(at).right == 0 {
       every later in at + 1..last { layout.cells_at(later) != layout.cells_at(at) }
-    }
-  } by {
-    prove if layout.is_seam(at) and layout.twin_at(at).left == 0 and layout.twin_at(at).right == 0 {
-      layout.is_wanted(at)
     }
   }
 }
