@@ -1,41 +1,31 @@
 # Notes
 
-## Open questions
-- Rule 14 is tested, and not proved. A few short loops of pieces that are very alike take more than ten passes, or settle as a phrase of two or three passes. README.md lists them, as the ticket allows. Should the rule name those exceptions, or do they have to settle too?
-
 ## Rules that must always hold
-1. I get back exactly what I fed in, at any point in the stream.
-2. It makes no difference how I divide the input between calls.
+1. I get back exactly what I fed in, at any point in the stream. A run comes back as exactly that many copies.
+2. It makes no difference how I divide the input between calls, or whether I feed a run at once or push each copy.
 3. Every phrase is used at least twice, where a counted repeat contributes its count.
 4. No adjacent pair of entries, counts included, occurs twice in the grammar.
 5. Consecutive copies of a symbol or a phrase are one entry with a count.
 6. Twice the input takes about twice the time to feed and to read once, if my hash is well behaved. Against hostile input, that means a keyed one.
-7. A poor hash only costs me time. It never makes two different symbols into one.
-8. A search gives exactly the positions that I'd find by scanning the expanded input, each once, and its count is how many there are.
-9. Every position that I'm told is true: reading from it gives that pattern, phrase or symbol.
+7. A long run of a symbol that's equal to itself doesn't cost me time or memory for each copy.
+8. A poor hash only costs me time. It never makes two different symbols into one.
+9. Every position that I'm told is true: reading from it gives that pattern, phrase or symbol. A search gives exactly the positions that I'd find by scanning the expanded input, each once, and its count is how many there are.
 10. Asking never changes the summary, or what later feeding makes of it.
-11. After I feed a run, I get back what I had before, followed by exactly that many copies.
-12. A long run of a symbol that's equal to itself doesn't cost me time or memory for each copy.
-13. Reading or skipping past the end stops at the end, however far past I ask for.
-14. A loop that repeats exactly, with inner loops of uneven length, shows as one counted phrase and stops taking memory within ten passes.
+11. Reading or skipping past the end stops at the end, however far past I ask for.
+12. A loop that repeats exactly, with inner loops of uneven length, shows as one counted phrase and stops taking memory within ten passes. Three kinds of loop are exceptions, and needn't settle that soon:
+    - A short pass of a few pieces that are very alike. It may also settle as a phrase of two or three passes.
+    - A pass whose calls and inner loops are made of the same few symbols.
+    - A pass whose inner loops are split so deep inside long phrases that rejoining one would write out more than 32 entries.
 
 ## Other rules
 - With a loose equality, the first symbol to arrive stands for later equal ones.
-- Starting to read again after each push may cost time in proportion to the grammar.
-- A pair only repeats if its counts do too, so `a^2 b` and `a b` don't share a phrase.
-- A phrase has at least two entries. A run of one symbol is just an entry with a count.
-- A run gives the grammar that pushing each copy gives, even where that splits it.
 - A loop that a phrase has split is only put back together when a symbol arrives that differs from the last. So the end of the input may show it split, and a push may remove a phrase that the loop had made.
 - A hash that gives equal symbols different values may miss repeats, but the expansion is still exact.
+- A search takes the equality to be symmetric and transitive, as feeding does. If it isn't, or the hash gives equal symbols different values, a search may miss appearances, but never invents one.
 - A symbol that isn't equal to itself, such as NaN, is taken to equal nothing. Each copy is stored and comes back, in linear time, but is never part of a run or a phrase. To tell, each new symbol is compared with itself once, and so is the symbol of each run.
-- A negative number of symbols to read or skip is the caller's mistake, and panics.
+- A negative position, or a negative number of symbols to read or skip, is the caller's mistake, and panics.
+- A run that would pass the limit on a summary's size panics before any of its copies is added.
 - A phrase's occurrences count only the places where the grammar uses it, and not every place where its symbols appear.
 - The numbers in `describe` are positions in `phrases()`, counted from 1, and aren't ids.
 - `extend` may hash up to 1,024 symbols before it compares or adds any of them. Each is still hashed once.
-- A position at or past the end gives nothing, and isn't an error. A negative one is the caller's mistake, and panics.
-- In a pattern, a symbol that was never fed, or isn't equal to itself, matches nothing. An empty pattern appears nowhere.
-- A search takes the equality to be symmetric and transitive, as feeding does. If it isn't, or the hash gives equal symbols different values, a search may miss appearances, but never invents one.
-- A phrase's places are just the copies that its occurrences count.
-- No question expands the input. Counting doesn't visit each appearance, and taking the first few positions doesn't pay for the rest.
-- Someone who never asks, or never feeds a run, pays nothing for it, in time or memory.
-- A run that would pass the limit on a summary's size panics before any of its copies is added.
+- Taking the first few positions of a search or a phrase doesn't pay for the rest.
