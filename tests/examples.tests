@@ -1,5 +1,5 @@
 import sequitur { Summary }
-import ./helpers { nested, summary_of }
+import ./helpers { grammar_of, nested, summary_of }
 
 fn folded(input: Str) -> Text { nested(summary_of(input).entries()) }
 
@@ -23,7 +23,7 @@ test folded {
   "ababayabababz"  => "(ab)2ay(ab)3z"
 }
 
-fn described(input: Str) -> Text { summary_of(input).describe(symbol => "{symbol}") }
+fn described(input: Str) -> Text { grammar_of(summary_of(input)) }
 
 test described {
   ""               => "top ="

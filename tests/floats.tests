@@ -1,4 +1,4 @@
-// Compares floats in the ways that README.md shows.
+// Floats as symbols, compared in the ways that README.md shows.
 
 import sequitur { Summary }
 
@@ -61,4 +61,45 @@ test "each way finds what a scan does" (drawn: List<F64>, way: Way) {
     expect find(way, input, sought)
       == List.filled_by(input.size, at => at).filter(at => is_match[at])
   }
+}
+
+test "a symbol that isn't equal to itself comes back each time" {
+  var summary = Summary<F64>.new()
+  summary.extend([0.0 / 0.0, 1.0, 0.0 / 0.0], same_value, hash_value)
+  expect summary.expand().map(x => x.is_nan()) == [true, false, true]
+}
+
+test "a NaN isn't compared with every earlier one" {
+  readings = List.filled_by(2000, at => if at % 10 == 0 { 0.0 / 0.0 } else { F64(at % 10) })
+  var summary = Summary<F64>.new(), comparisons = 0
+  summary.extend(readings, (a, b) => {
+    comparisons += 1
+    a == b
+  }, hash_value)
+
+  expect comparisons <= readings.size
+}
+
+test "a run of NaN is stored copy by copy" {
+  var summary = Summary<F64>.new()
+  summary.push_run(0.0 / 0.0, 3, same_value, hash_value)
+  summary.push_run(1.0, 2, same_value, hash_value)
+  expect summary.size() == 5
+  expect summary.describe(x => "{x}") == "top = NaN NaN NaN 1^2"
+}
+
+test "a NaN matches nothing" {
+  nan = 0.0 / 0.0
+  var summary = Summary<F64>.new()
+  summary.extend([1.0, nan, 1.0, nan], same_value, hash_value)
+  expect summary.search([1.0], same_value, hash_value).positions().list() == [0, 2]
+  expect summary.search([1.0, nan], same_value, hash_value).count() == 0
+}
+
+test "a NaN is covered by itself alone" {
+  var summary = Summary<F64>.new()
+  summary.extend([1.0, 0.0 / 0.0, 1.0, 0.0 / 0.0], same_value, hash_value)
+  [cover] = summary.locator().covering(3) else panic("there's one cover")
+  expect cover.item is :symbol(symbol) and symbol.is_nan()
+  expect (cover.count, cover.copy_number, cover.start) == (1, 0, 3)
 }

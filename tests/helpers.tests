@@ -1,9 +1,11 @@
 import random
-import sequitur { Entries, Places, Summary }
+import sequitur { Entries, Item, Places, Summary }
 
 pub fn same_char(a: Char, b: Char) -> Bool { a == b }
 
 pub fn hash_char(c: Char) -> u64 { u64(Int(c)) }
+
+pub fn same_letter(a: Char, b: Char) -> Bool { a.lower_ascii() == b.lower_ascii() }
 
 pub fn summarize(input: [Char]) -> Summary<Char> {
   var summary = Summary<Char>.new()
@@ -12,6 +14,35 @@ pub fn summarize(input: [Char]) -> Summary<Char> {
 }
 
 pub fn summary_of(input: Str) -> Summary<Char> { summarize(input.char_list()) }
+
+pub fn push(edit summary: Summary<Char>, symbols: Str) {
+  for symbol in symbols.chars { summary.push(symbol, same_char, hash_char) }
+}
+
+pub fn push_run(edit summary: Summary<Char>, symbol: Char, count: Int) {
+  summary.push_run(symbol, count, same_char, hash_char)
+}
+
+pub fn count_of(summary: Summary<Char>, pattern: Str) -> Int {
+  summary.search(pattern.char_list(), same_char, hash_char).count()
+}
+
+pub fn grammar_of(summary: Summary<Char>) -> Text { summary.describe(symbol => "{symbol}") }
+
+// The number of entries at the top level and in all the phrases.
+pub fn entry_count(summary: Summary<Char>) -> Int {
+  summary.entries().count() + summary.phrases().sum(counted => counted.phrase.entries().count())
+}
+
+// An item that can be compared, and that doesn't borrow its summary.
+pub type PlainItem = symbol(Char) | phrase(Int)
+
+pub fn plain_item(item: Item<Char>) -> PlainItem {
+  match item {
+    :symbol(symbol) => :symbol(symbol)
+    :phrase(phrase) => :phrase(phrase.id())
+  }
+}
 
 // Writes each phrase in place, in parentheses.
 pub fn nested(entries: Entries<Char>) -> Text {

@@ -1,5 +1,5 @@
-import sequitur { Cover, Entries, Item, Summary }
-import ./helpers { demo_trace, repetitive_input, summarize, summary_of }
+import sequitur { Cover, Entries, Item }
+import ./helpers { PlainItem, demo_trace, plain_item, repetitive_input, summarize, summary_of }
 
 fn read_from(input: Str, position: Int) -> Text {
   summary = summary_of(input)
@@ -63,23 +63,7 @@ test "a call is covered by the loops that the program was in" {
   expect covers[2].item is :symbol("parse")
 }
 
-test "a NaN is covered by itself alone" {
-  var summary = Summary<F64>.new()
-  summary.extend([1.0, 0.0 / 0.0, 1.0, 0.0 / 0.0], (a, b) => a == b, x => x.bits())
-  [cover] = summary.locator().covering(3) else panic("there's one cover")
-  expect cover.item is :symbol(symbol) and symbol.is_nan()
-  expect (cover.count, cover.copy_number, cover.start) == (1, 0, 3)
-}
-
-type PlainItem = symbol(Char) | phrase(Int)
 type PlainCover { item: PlainItem, count: Int, copy_number: Int, start: Int }
-
-fn plain_item(item: Item<Char>) -> PlainItem {
-  match item {
-    :symbol(symbol) => :symbol(symbol)
-    :phrase(phrase) => :phrase(phrase.id())
-  }
-}
 
 // Goes through every copy of every entry, and adds the covers of each symbol that it comes to.
 fn add_covers(entries: Entries<Char>, outer: [PlainCover], edit all: List<List<PlainCover>>) {

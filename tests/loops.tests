@@ -2,7 +2,9 @@
 
 import random
 import sequitur { Summary }
-import ./helpers { hash_char, same_char, summarize }
+import ./helpers {
+  entry_count, grammar_of, hash_char, push_run, repetitive_input, same_char, summarize,
+}
 import ./rules { expect_rules }
 
 // Makes a pass. Each step is given a number that looks random, and the length of its inner loop.
@@ -14,10 +16,6 @@ fn make_pass(steps: Int, longest: Int, step: fn(Int, Int) -> Text) -> List<Char>
   }
 
   pass.char_list()
-}
-
-fn entry_count(summary: Summary<Char>) -> Int {
-  summary.entries().count() + summary.phrases().sum(counted => counted.phrase.entries().count())
 }
 
 fn expect_settled(pass: [Char], passes: Int, most_entries: Int) {
@@ -47,13 +45,10 @@ test "pushes, batches and runs make the same grammar of it" {
   var pushed = Summary<Char>.new(), counted = Summary<Char>.new(), input = List<Char>()
   for _ in 0..30 { input.extend(waits()) }
   for symbol in input { pushed.push(symbol, same_char, hash_char) }
-  for run in input.chunks_by(symbol => symbol) {
-    counted.push_run(run[0], run.size, same_char, hash_char)
-  }
+  for run in input.chunks_by(symbol => symbol) { push_run(edit counted, run[0], run.size) }
 
-  grammar = pushed.describe(symbol => "{symbol}")
-  expect summarize(input).describe(symbol => "{symbol}") == grammar
-  expect counted.describe(symbol => "{symbol}") == grammar
+  expect grammar_of(summarize(input)) == grammar_of(pushed)
+  expect grammar_of(counted) == grammar_of(pushed)
 }
 
 test "it settles if the inner loop repeats several symbols" {
@@ -96,4 +91,16 @@ test "it settles if the calls are in the inner loops too" {
   set_time_limit(120s)
   var rng = random.new(u32(each(0..40)))
   expect_settled(any_pass(edit rng, 60, "abcx".char_list()), 13, 8 * 60)
+}
+
+test "a loop's grammar stops growing, whatever comes before it" (seed: u32, start: u8, size: u8) {
+  input = repetitive_input(seed, 100)
+  body = input[Int(start) % 50..][..1 + Int(size) % 30]
+  var summary = summarize(input), sizes = List<Int>()
+  for _ in 0..2 {
+    for _ in 0..60 { summary.extend(body, same_char, hash_char) }
+    sizes.push(entry_count(summary))
+  }
+
+  expect sizes[1] <= sizes[0]
 }

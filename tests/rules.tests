@@ -3,9 +3,8 @@
 
 import random
 import sequitur { Entries, Summary }
-import ./helpers { hash_char, repetitive_input, same_char, summarize }
+import ./helpers { PlainItem, hash_char, repetitive_input, same_char, same_letter, summarize }
 
-type PlainItem = symbol(Char) | phrase(Int)
 type PlainEntry { item: PlainItem, count: Int }
 
 // A copy of a grammar in plain lists, with what each phrase says about itself.
@@ -193,43 +192,6 @@ test "a hash that changes between calls loses no input" (seed: u32) {
 test "the first of the symbols that are equal stands for them all" {
   var summary = Summary<Char>.new()
   letters = "AbaB".char_list()
-  summary.extend(
-    letters,
-    (a, b) => a.lower_ascii() == b.lower_ascii(),
-    c => hash_char(c.lower_ascii()),
-  )
+  summary.extend(letters, same_letter, c => hash_char(c.lower_ascii()))
   expect summary.expand().list() == "AbAb".char_list()
-}
-
-test "a symbol that isn't equal to itself comes back each time" {
-  var summary = Summary<F64>.new()
-  summary.extend([0.0 / 0.0, 1.0, 0.0 / 0.0], (a, b) => a == b, x => x.bits())
-  expect summary.expand().map(x => x.is_nan()) == [true, false, true]
-}
-
-test "a NaN isn't compared with every earlier one" {
-  readings = List.filled_by(2000, at => if at % 10 == 0 { 0.0 / 0.0 } else { F64(at % 10) })
-  var summary = Summary<F64>.new(), comparisons = 0
-  summary.extend(
-    readings,
-    (a, b) => {
-      comparisons += 1
-      a == b
-    },
-    x => x.bits(),
-  )
-  expect comparisons <= readings.size
-}
-
-test "a loop's grammar stops growing, whatever comes before it" (seed: u32, start: u8, size: u8) {
-  input = repetitive_input(seed, 100)
-  body = input[Int(start) % 50..][..1 + Int(size) % 30]
-  var summary = summarize(input), sizes = List<Int>()
-  for _ in 0..2 {
-    for _ in 0..60 { summary.extend(body, same_char, hash_char) }
-    plain = plain_grammar(summary)
-    sizes.push(plain.top.size + plain.phrases.values().sum(phrase => phrase.entries.size))
-  }
-
-  expect sizes[1] <= sizes[0]
 }

@@ -2,20 +2,8 @@ import random
 import sequitur { Summary }
 import sim
 import tasks
-import ./helpers { hash_char, same_char, summary_of }
-
-fn push(edit summary: Summary<Char>, symbols: Str) {
-  for symbol in symbols.chars { summary.push(symbol, same_char, hash_char) }
-}
-
-fn push_run(edit summary: Summary<Char>, symbol: Char, count: Int) {
-  summary.push_run(symbol, count, same_char, hash_char)
-}
-
-fn grammar_of(summary: Summary<Char>) -> Text { summary.describe(symbol => "{symbol}") }
-
-fn count_of(summary: Summary<Char>, pattern: Str) -> Int {
-  summary.search(pattern.char_list(), same_char, hash_char).count()
+import ./helpers {
+  count_of, grammar_of, hash_char, push, push_run, same_char, same_letter, summary_of,
 }
 
 test "a run is an entry with a count" {
@@ -133,8 +121,6 @@ test "a count that's negative or far too large panics" {
   expect size_after(5, :run, each(-1, Int.min_value(), Int.max_value())) is none
 }
 
-fn same_letter(a: Char, b: Char) -> Bool { a.lower_ascii() == b.lower_ascii() }
-
 test "the symbol of an empty run doesn't stand for one that's fed later" {
   var summary = Summary<Char>.new()
   summary.push_run('B', 0, same_letter, _ => 7)
@@ -142,14 +128,6 @@ test "the symbol of an empty run doesn't stand for one that's fed later" {
   summary.push_run('A', 3, same_letter, _ => 7)
   summary.push_run('b', 2, same_letter, _ => 7)
   expect summary.expand().list() == "aaaabb".char_list()
-}
-
-test "a run of NaN is stored copy by copy" {
-  var summary = Summary<F64>.new()
-  summary.push_run(0.0 / 0.0, 3, (a, b) => a == b, x => x.bits())
-  summary.push_run(1.0, 2, (a, b) => a == b, x => x.bits())
-  expect summary.size() == 5
-  expect summary.describe(x => "{x}") == "top = NaN NaN NaN 1^2"
 }
 
 test "the start of a run can finish a phrase, as it does when it's pushed" {

@@ -1,8 +1,8 @@
 import random
 import sequitur { Summary }
 import ./helpers {
-  demo_trace, expect_places, hash_char, hash_word, repetitive_input, same_char, same_word,
-  summarize, summary_of,
+  count_of, demo_trace, expect_places, grammar_of, hash_char, hash_word, repetitive_input,
+  same_char, same_letter, same_word, summarize, summary_of,
 }
 
 fn search(summary: Summary<Char>, pattern: Str, start: Int = 0) -> List<Int> {
@@ -12,10 +12,7 @@ fn search(summary: Summary<Char>, pattern: Str, start: Int = 0) -> List<Int> {
 // The count, and the positions from a start.
 fn found(input: Str, pattern: Str, start: Int) -> (Int, List<Int>) {
   summary = summary_of(input)
-  (
-    summary.search(pattern.char_list(), same_char, hash_char).count(),
-    search(summary, pattern, start),
-  )
+  (count_of(summary, pattern), search(summary, pattern, start))
 }
 
 test found {
@@ -40,7 +37,7 @@ test "a search after more feeding sees all of it" {
   expect search(summary, "aaa") == [1, 2, 3] and search(summary, "aay") == [4]
   expect summary.locator().covering(4).map(cover => (cover.count, cover.copy_number, cover.start))
     == [(5, 3, 4)]
-  expect summary.describe(c => "{c}") == summary_of("xaaaaay").describe(c => "{c}")
+  expect grammar_of(summary) == grammar_of(summary_of("xaaaaay"))
 }
 
 test "calls are found across the ends of loops, and inside runs" {
@@ -53,20 +50,10 @@ test "calls are found across the ends of loops, and inside runs" {
   expect inside.count() == 20_000 and inside.positions().list()[..3] == [3, 4, 8]
 }
 
-fn same_letter(a: Char, b: Char) -> Bool { a.lower_ascii() == b.lower_ascii() }
-
 test "symbols match by the caller's equality, even under a constant hash" {
   var summary = Summary<Char>.new()
   summary.extend("aBAbxab".char_list(), same_letter, _ => 7)
   expect summary.search("AB".char_list(), same_letter, _ => 7).positions().list() == [0, 2, 5]
-}
-
-test "a NaN matches nothing" {
-  nan = 0.0 / 0.0
-  var summary = Summary<F64>.new()
-  summary.extend([1.0, nan, 1.0, nan], (a, b) => a == b, x => x.bits())
-  expect summary.search([1.0], (a, b) => a == b, x => x.bits()).positions().list() == [0, 2]
-  expect summary.search([1.0, nan], (a, b) => a == b, x => x.bits()).count() == 0
 }
 
 fn scan(input: [Char], pattern: [Char]) -> List<Int> {
@@ -171,7 +158,7 @@ test "asking between pushes gives fresh answers, and leaves the grammar as it wo
     expect locator.covering(at).last()?.start == at and locator.expand_from(at).list() == [symbol]
   }
 
-  expect summary.describe(c => "{c}") == summarize(input).describe(c => "{c}")
+  expect grammar_of(summary) == grammar_of(summarize(input))
 }
 
 test "a symbol that was only searched for doesn't stand for one that's fed later" {
