@@ -1,10 +1,16 @@
-// The rule by which both plain versions put a split loop back together.
+// Two plain versions of the algorithm, which plain.tests compares the package with. They share no
+// code with it, so that one slip can't change both.
+//
+// This file has what the two have in common: their entries, and the rule by which they put a split
+// loop back together.
 
-pub type Item = symbol(Int) | phrase(Int)
-pub data Entry { item: Item, count: Int = 1 }
+part plain/linked, plain/model
+
+type Item = symbol(Int) | phrase(Int)
+type Entry { item: Item, count: Int = 1 }
 
 // What the rule needs from a grammar. Phrase 0 is the top level.
-pub trait Rejoinable {
+trait Rejoinable {
   body(self, phrase: Int) -> List<Entry>
   uses(self, phrase: Int) -> Int
   size(self, phrase: Int) -> Int
@@ -20,7 +26,7 @@ pub trait Rejoinable {
 const most_entries = 32
 
 // This is done before each symbol that differs from the last one.
-pub fn rejoin<G: Rejoinable>(edit grammar: G) {
+fn rejoin<G: Rejoinable>(edit grammar: G) {
   var room = most_entries
   while grammar.last_pair() is some((whole, last)) and not is_new(grammar, last) {
     // A new phrase only gives up its second copy, and is then dissolved.

@@ -1,7 +1,6 @@
-// Compares the package with a plain version, which searches its whole grammar for each rewrite.
+// The plainest version, which searches its whole grammar for each rewrite.
 
-import ./helpers { nested, repetitive_input, summarize }
-import ./rejoining { Entry, Rejoinable, rejoin }
+part of plain
 
 // The first body is the top level. A phrase that's gone has an empty one.
 type Model { bodies: List<List<Entry>> = [[]], latest: Char? = none }
@@ -109,26 +108,4 @@ fn Model.replace_all(edit self, before: [Entry], after: [Entry], except_in: Int)
 
     @bodies[id] = rewritten
   }
-}
-
-fn Model.nested(self, id: Int) -> Text {
-  parts = @bodies[id].map(entry => {
-    item = match entry.item {
-      :symbol(symbol) => "{Char(u8(symbol))}"
-      :phrase(inner) => "({@nested(inner)})"
-    }
-
-    if entry.count == 1 { item } else { "{item}{entry.count}" }
-  })
-
-  parts.join("")
-}
-
-test "it finds the same phrases as the plain version" (seed: u32) {
-  set_time_limit(120s)
-  input = repetitive_input(seed, 200)
-  var model = Model {}
-  for symbol in input { model.push(symbol) }
-  summary = summarize(input)
-  expect nested(summary.entries()) == model.nested(0)
 }
