@@ -17,6 +17,16 @@ test "a phrase expands to one copy of itself" {
   expect phrase.expand().list() == "abababc".char_list()
 }
 
+test "a piece of a phrase may be empty, or all the rest" {
+  summary = summary_of("abababcabababc")
+  var expansion = summary.phrases()[0].phrase.expand()
+  expect expansion.next_piece(0).is_empty() and expansion.symbols_left() == 7
+
+  expansion.skip(2)
+  expect expansion.next_piece(Int.max_value()) == "ababc".char_list()
+  expect expansion.symbols_left() == 0
+}
+
 test "the largest Int skips or reads all the rest" {
   summary = summary_of("abcabc")
   var expansion = summary.expand()

@@ -53,6 +53,21 @@ test "the two zeros are one value, and NaN is only found bit for bit" {
   expect find(:bit_for_bit, input, nan) == [2, 5]
 }
 
+test "by value, the first zero to arrive stands for both" {
+  var summary = Summary<F64>.new()
+  summary.extend([-0.0, 0.0, 1.0, 0.0], same_value, hash_value)
+  expect summary.entries().map(entry => entry.count) == [2, 1, 1]
+  expect summary.expand().map(x => x.bits()) == [-0.0, -0.0, 1.0, -0.0].map(x => x.bits())
+}
+
+test "bit for bit, a run of NaN is one entry" {
+  (nan, count) = (0.0 / 0.0, 1_000_000_000_000)
+  var summary = Summary<F64>.new()
+  summary.push_run(nan, count, same_bits, hash_bits)
+  expect summary.entries().map(entry => entry.count) == [count]
+  expect summary.search([nan, nan], same_bits, hash_bits).count() == 999_999_999_999
+}
+
 test "each way finds what a scan does" (drawn: List<F64>, way: Way) {
   input = drawn.flat_map(x => [x, -x])
   for sought in input {

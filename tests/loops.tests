@@ -3,7 +3,8 @@
 import random
 import sequitur { Summary }
 import ./helpers {
-  entry_count, grammar_of, hash_char, push_run, repetitive_input, same_char, summarize,
+  count_of, entry_count, grammar_of, hash_char, push_run, repetitive_input, same_char, summarize,
+  summary_of,
 }
 import ./rules { expect_rules }
 
@@ -49,6 +50,17 @@ test "pushes, batches and runs make the same grammar of it" {
 
   expect grammar_of(summarize(input)) == grammar_of(pushed)
   expect grammar_of(counted) == grammar_of(pushed)
+}
+
+test "a loop that has settled can be asked about" {
+  var summary = Summary<Char>.new()
+  for _ in 0..30 {
+    for run in waits().chunks_by(symbol => symbol) { push_run(edit summary, run[0], run.size) }
+  }
+
+  outermost = summary.locator().covering(100_000)[0]
+  expect (outermost.copy_number, outermost.count, outermost.start) == (18, 30, 98_676)
+  expect count_of(summary, "x") == 3000 and count_of(summary, "ax") == 2999
 }
 
 test "it settles if the inner loop repeats several symbols" {
@@ -103,4 +115,12 @@ test "a loop's grammar stops growing, whatever comes before it" (seed: u32, star
   }
 
   expect sizes[1] <= sizes[0]
+}
+
+test "a split loop is only rejoined if that writes out at most 32 entries" {
+  (size, top, ending) = each((31, "#1 a^2 y #1 a^5 z", ""), (32, "#1 y #1 a^3 z", " a^2"))
+  letters = "ABCDEFGHIJKLMNOPQRSTUVWXYZ012345"[..size]
+  spaced = letters.char_list().map(letter => "{letter}").join(" ")
+  expect grammar_of(summary_of("{letters}aay{letters}aaaaaz"))
+    == "top = {top}\n#1 = {spaced}{ending}"
 }

@@ -136,6 +136,22 @@ test "the start of a run can finish a phrase, as it does when it's pushed" {
   expect grammar_of(summary) == "top = #1 x #1 b^3\n#1 = a b"
 }
 
+test "a copy of a summary rejoins a split run, and the original goes on as it was" {
+  var summary = Summary<Char>.new()
+  for count in [5_000_000_000, 7_000_000_000] {
+    push(edit summary, "x")
+    push_run(edit summary, 'a', count)
+  }
+
+  var other = copy summary
+  push(edit other, "y")
+  expect grammar_of(other) == "top = x a^5000000000 x a^7000000000 y"
+  expect grammar_of(summary) == "top = #1^2 a^2000000000\n#1 = x a^5000000000"
+
+  push_run(edit summary, 'a', 3_000_000_000)
+  expect grammar_of(summary) == "top = #1^2 a^5000000000\n#1 = x a^5000000000"
+}
+
 type Run { symbol: Char, count: Int }
 
 // Makes a log that repeats stretches of itself, often with longer or shorter runs.
