@@ -157,7 +157,7 @@ No question expands the input, and a summary keeps nothing for them.
 - A search takes time in proportion to the grammar times the pattern at most, and never more than in proportion to the input plus the pattern. Each call of `places()` takes one pass over the grammar. Keep the Places to count them or to start from several positions, since that work isn't done again.
 - A locator takes one pass too, and about 16 bytes for each entry. A question then takes a binary search for each level of nesting. Covering a million random positions in a million symbols of noise, and reading from each, takes about 3 s. test/asking.sh prints such times.
 
-To measure your machine, run `stet build bench/loads/main.stet -o tmp/loads`, and then `tmp/loads trace`, `words` or `melodies`. bench/main.stet times eleven other shapes of input, and takes the number of symbols as its argument.
+To measure your machine, run `stet build bench/timing/loads.stet -o tmp/loads`, and then `tmp/loads trace`, `words` or `melodies`. bench/timing/shapes.stet times eleven other shapes of input, and takes the number of symbols as its argument.
 
 The grammar may be larger than the smallest possible. In `C D E C C D E C`, for example, the two middle notes become one entry. That is no longer the same as a single `C`, so only `D E` becomes a phrase.
 

@@ -2,7 +2,7 @@
 # Runs the three loads through the built package. The digests cover every phrase and entry in order,
 # and were recorded from the linked version of the algorithm.
 set -e
-stet build bench/loads/main.stet -o tmp/loads
+stet build bench/timing/loads.stet -o tmp/loads
 check() {
   answer=$(timeout 120 tmp/loads "$1")
   [ "$answer" = "$1: $2" ] || { echo "$answer, but expected $2"; exit 1; }

@@ -79,12 +79,12 @@ def is_within(limits, work, divisors, per, unit="symbols"):
     return not is_over
 
 
-work, _ = measure("bench/work.stet", "run", "Job", len(LIMITS) + 1)
+work, _ = measure("bench/work/streams.stet", "run", "Job", len(LIMITS) + 1)
 jobs_pass = is_within(LIMITS, work, {call: call[2] for call in work}, "a symbol")
-work, results = measure("bench/questions.stet", "ask", "Question", len(QUESTION_LIMITS) + 1)
+work, results = measure("bench/work/questions.stet", "ask", "Question", len(QUESTION_LIMITS) + 1)
 questions_pass = is_within(QUESTION_LIMITS, work, results, "each")
 work, results = measure(
-    "bench/runs/work.stet", "feed", "Job", len(RUN_LIMITS) + 1, RUN_SIZES, RUN_SHAPE_COUNT
+    "bench/work/runs.stet", "feed", "Job", len(RUN_LIMITS) + 1, RUN_SIZES, RUN_SHAPE_COUNT
 )
 runs_pass = is_within(RUN_LIMITS, work, results, "a call", "runs")
 sys.exit(int(not (jobs_pass and questions_pass and runs_pass)))

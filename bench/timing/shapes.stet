@@ -1,20 +1,19 @@
 // Times the package on streams of several shapes, and checks that each expands to its input. The
 // argument is the number of symbols in each stream.
 
-import sequitur { Summary }
-import ./shapes { Shape, stream }
+import ../common/keys { entry_count, summarize }
+import ../common/shapes { Shape, stream }
 
 fn measure(shape: Shape, size: Size) -> Bool {
   input = stream(shape, size)
-  var summary = Summary<u64>.new()
   started = Clock.monotonic()
-  summary.extend(input, (a, b) => a == b, symbol => symbol)
+  summary = summarize(input)
   pushed = Clock.monotonic()
   output = summary.expand().list()
   expanded = Clock.monotonic()
 
   phrases = summary.phrases()
-  entries = summary.entries().count() + phrases.sum(counted => counted.phrase.entries().count())
+  entries = entry_count(summary)
   push_time = (pushed - started).micros() * 1000 / size
   expand_time = (expanded - pushed).micros() * 1000 / size
   Console.print(
@@ -26,7 +25,7 @@ fn measure(shape: Shape, size: Size) -> Bool {
 fn main() -> u8 {
   size = Env.args().first()?.to_int() else 0
   if size < 1 {
-    Log.line("usage: bench SYMBOLS")
+    Log.line("usage: shapes SYMBOLS")
     return 2
   }
 

@@ -6,7 +6,7 @@
 
 import random
 import sequitur { Entries, Summary }
-import ./inputs { Program, Vocabulary, melody }
+import ../common/realistic { Program, Vocabulary, melody }
 
 type Load = trace | words | melodies | kept_melodies
 

@@ -1,8 +1,8 @@
 // Streams that are hard for the package in different ways.
 
 import random
-import ../core/grammar { symbol_item }
-import ../core/pairs { seeded_hash }
+import ../../core/grammar { symbol_item }
+import ../../core/pairs { seeded_hash }
 
 pub type Shape =
   | one_run

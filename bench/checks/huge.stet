@@ -2,6 +2,7 @@
 // are a shape's name and the number of symbols, in millions.
 
 import sequitur { Entries, Summary }
+import ../common/keys { hash, same }
 
 // A run and a loop have noise at each end, so there are phrases on both sides of a widening.
 type Shape = run | loop_of_eight | noise
@@ -67,11 +68,11 @@ fn answers_agree(summary: Summary<u64>, stream: Stream) -> Bool {
     block = stream.block(start)
     locator.expand_from(start).next_piece(block_size) == block
       and locator.covering(start).last()?.start == start
-      and summary.search(block, (a, b) => a == b, symbol => symbol).positions().list() == [start]
+      and summary.search(block, same, hash).positions().list() == [start]
   })
 
   middle = stream.size / 2
-  places = summary.search([stream.symbol(middle)], (a, b) => a == b, symbol => symbol)
+  places = summary.search([stream.symbol(middle)], same, hash)
   is_located and places.positions(middle).first() == middle and match stream.shape {
     :run => places.count() == stream.size - 2 * noisy_size
     :loop_of_eight | :noise => places.count() == places.positions().count()
@@ -88,9 +89,7 @@ fn main() -> u8 {
 
   stream = Stream { shape, size }
   var summary = Summary<u64>.new()
-  for start in 0..size by block_size {
-    summary.extend(stream.block(start), (a, b) => a == b, symbol => symbol)
-  }
+  for start in 0..size by block_size { summary.extend(stream.block(start), same, hash) }
 
   checks = [
     expands_to_input(summary, stream),

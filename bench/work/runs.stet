@@ -1,7 +1,8 @@
 // The logs whose work test/work.py counts.
 
 import sequitur { Summary }
-import ./logs { Shape, make_log }
+import ../common/keys { hash, same }
+import ../common/logs { Shape, make_log }
 
 // Every job first makes a log.
 pub type Job = nothing | short_runs | long_runs
@@ -12,9 +13,7 @@ pub fn feed(job: Job, shape: Shape, runs: Size) -> Int {
   if job is :nothing { return log.size }
 
   var summary = Summary<u64>.new()
-  for run in log {
-    summary.push_run(run.symbol, run.count, (a, b) => a == b, key => key)
-  }
+  for run in log { summary.push_run(run.symbol, run.count, same, hash) }
 
   log.size
 }

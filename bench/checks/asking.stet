@@ -2,17 +2,8 @@
 
 import random
 import sequitur { Summary }
-import ../shapes { Shape, stream }
-
-fn same(a: u64, b: u64) -> Bool { a == b }
-
-fn hash(key: u64) -> u64 { key }
-
-fn summarize(input: [u64]) -> Summary<u64> {
-  var summary = Summary<u64>.new()
-  summary.extend(input, same, hash)
-  summary
-}
+import ../common/keys { hash, same, summarize }
+import ../common/shapes { Shape, stream }
 
 fn timed(title: Str, is_right: fn() -> Bool) -> Bool {
   started = Clock.monotonic()

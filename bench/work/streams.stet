@@ -1,7 +1,8 @@
-// The jobs whose work test/work.py counts.
+// The ways of feeding and reading a stream whose work test/work.py counts.
 
 import sequitur { Summary }
-import ./shapes { Shape, stream }
+import ../common/keys { entry_count, hash, same }
+import ../common/shapes { Shape, stream }
 
 // Every job first makes the input, and those that read a summary first do what `extend` does.
 pub type Job =
@@ -22,10 +23,10 @@ pub fn run(job: Job, shape: Shape, size: Size) -> Int {
   var summary = Summary<u64>.new()
   match job {
     :nothing => return input.size
-    :push => for symbol in input { summary.push(symbol, (a, b) => a == b, key => key) }
-    :push_nans => for symbol in input { summary.push(symbol, same_if_odd, key => key) }
-    :extend_nans => summary.extend(input, same_if_odd, key => key)
-    else => summary.extend(input, (a, b) => a == b, key => key)
+    :push => for symbol in input { summary.push(symbol, same, hash) }
+    :push_nans => for symbol in input { summary.push(symbol, same_if_odd, hash) }
+    :extend_nans => summary.extend(input, same_if_odd, hash)
+    else => summary.extend(input, same, hash)
   }
 
   var expansion = summary.expand()
@@ -41,10 +42,7 @@ pub fn run(job: Job, shape: Shape, size: Size) -> Int {
       expansion.skip(size)
     }
     :describe => return summary.describe(_ => "x").size
-    :browse => {
-      return summary.entries().count()
-        + summary.phrases().sum(each => each.phrase.entries().count())
-    }
+    :browse => return entry_count(summary)
   }
 
   summary.size()

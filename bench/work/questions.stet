@@ -1,7 +1,7 @@
 // The questions whose work test/work.py counts.
 
-import sequitur { Summary }
-import ./shapes { Shape, stream }
+import ../common/keys { entry_count, hash, same, summarize }
+import ../common/shapes { Shape, stream }
 
 // Each is asked of a whole summary. Those after `locator` first do what it does.
 pub type Question =
@@ -17,12 +17,11 @@ pub type Question =
 // Returns what the work should be in proportion to, which is mostly the number of entries.
 pub fn ask(question: Question, shape: Shape, size: Size) -> Int {
   input = stream(shape, size)
-  var summary = Summary<u64>.new()
-  summary.extend(input, same, hash)
+  summary = summarize(input)
   phrases = summary.phrases().map(counted => counted.phrase)
 
   // The 10 allows for the fixed cost of a question about a tiny grammar.
-  entries = 10 + summary.entries().count() + phrases.sum(phrase => phrase.entries().count())
+  entries = 10 + entry_count(summary)
   match question {
     :nothing => {}
     :search => _ = summary.search(input[..3], same, hash).positions(size / 2).first()
@@ -47,7 +46,3 @@ pub fn ask(question: Question, shape: Shape, size: Size) -> Int {
 
   entries
 }
-
-fn same(a: u64, b: u64) -> Bool { a == b }
-
-fn hash(key: u64) -> u64 { key }

@@ -2,25 +2,22 @@
 // steps in a pass, the longest wait, and the number of passes.
 
 import sequitur { Entries, Entry, Summary }
+import ../common/keys { entry_count, hash, same }
 
-type Run = (Char, Int)
-
-fn same(a: Char, b: Char) -> Bool { a == b }
-
-fn hash(symbol: Char) -> u64 { u64(Int(symbol)) }
+type Run = (u64, Int)
 
 fn make_pass(steps: Int, longest: Int) -> List<Run> {
   var r = 1, pass = List<Run>()
   for _ in 0..steps {
     r = r * 48_271 % 2_147_483_647
-    pass.extend([('x', 1), ('a', 1 + r % longest)])
+    pass.extend([(1, 1), (0, 1 + r % longest)])
   }
 
   pass
 }
 
 // An entry as two numbers. A phrase's item is negative.
-fn numbers(entry: Entry<Char>) -> (Int, Int) {
+fn numbers(entry: Entry<u64>) -> (Int, Int) {
   match entry.item {
     :symbol(symbol) => (Int(symbol), entry.count)
     :phrase(phrase) => (-phrase.id(), entry.count)
@@ -28,12 +25,12 @@ fn numbers(entry: Entry<Char>) -> (Int, Int) {
 }
 
 // The entries of the top level, and then those of each phrase.
-fn bodies(summary: Summary<Char>) -> List<List<(Int, Int)>> {
+fn bodies(summary: Summary<u64>) -> List<List<(Int, Int)>> {
   [summary.entries().map(numbers)]
     + summary.phrases().map(counted => counted.phrase.entries().map(numbers))
 }
 
-fn keeps_rules(summary: Summary<Char>) -> Bool {
+fn keeps_rules(summary: Summary<u64>) -> Bool {
   var uses = Map<Int, Int>(), pairs = Set<((Int, Int), (Int, Int))>()
   for body in bodies(summary) {
     for at, entry in body {
@@ -48,7 +45,7 @@ fn keeps_rules(summary: Summary<Char>) -> Bool {
 }
 
 // allow(may-not-terminate): no phrase is inside itself.
-fn add_runs(edit runs: List<Run>, entries: Entries<Char>) {
+fn add_runs(edit runs: List<Run>, entries: Entries<u64>) {
   for entry in copy entries {
     match entry.item {
       :phrase(phrase) => for _ in 0..entry.count { add_runs(edit runs, phrase.entries()) }
@@ -60,7 +57,7 @@ fn add_runs(edit runs: List<Run>, entries: Entries<Char>) {
   }
 }
 
-fn expands_to(summary: Summary<Char>, pass: [Run], passes: Int) -> Bool {
+fn expands_to(summary: Summary<u64>, pass: [Run], passes: Int) -> Bool {
   var runs = List<Run>()
   add_runs(edit runs, summary.entries())
   runs.size == pass.size * passes and runs.chunks(pass.size).all(part => part == pass)
@@ -74,11 +71,11 @@ fn main() -> u8 {
 
   pass = make_pass(steps, longest)
   size = pass.sum(run => run.1)
-  var summary = Summary<Char>.new(), settled = 0
+  var summary = Summary<u64>.new(), settled = 0
   for done in 1..=passes {
     for (symbol, count) in pass { summary.push_run(symbol, count, same, hash) }
     if done < 10 { continue }
-    entries = bodies(summary).sum(body => body.size)
+    entries = entry_count(summary)
     if done == 10 { settled = entries }
     has_loop = summary.entries().any(entry => {
       entry.item is :phrase(phrase) and phrase.size() == size and entry.count >= done - 10

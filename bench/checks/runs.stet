@@ -2,11 +2,8 @@
 // runs in each log.
 
 import sequitur { Summary }
-import ./logs { Run, Shape, make_log }
-
-fn same(a: u64, b: u64) -> Bool { a == b }
-
-fn hash(key: u64) -> u64 { key }
+import ../common/keys { hash, same }
+import ../common/logs { Run, Shape, make_log }
 
 fn summarize(log: [Run]) -> Summary<u64> {
   var summary = Summary<u64>.new()
