@@ -8,7 +8,8 @@ part sequitur/places
 import ./core/alphabet { Alphabet, spelled }
 import ./core/copies { find_copies }
 import ./core/cursor { Cursor }
-import ./core/grammar { PhraseId, Range, id_of, is_phrase, max_size, phrase_item, top }
+import ./core/grammar { Range, max_size }
+import ./core/items { PhraseId, id_of, is_phrase, phrase_item, top }
 import ./core/layout
 import ./core/marks { Group, Marks, Walk, is_rising, no_positions }
 import ./core/offsets { Offsets }

@@ -1,6 +1,7 @@
 // Lists a grammar's phrases, and counts how often each occurs in the input.
 
-import ./grammar { Grammar, PhraseId, phrase_or_top, top }
+import ./grammar { Grammar }
+import ./items { PhraseId, phrase_or_top, top }
 import ./word { Word, add }
 
 // The uses of a phrase that are yet to be seen, and the occurrences that the others account for.

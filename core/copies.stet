@@ -1,6 +1,7 @@
 // Finds where each copy of a phrase starts in the input.
 
-import ./grammar { PhraseId, Range, id_of, is_phrase, top }
+import ./grammar { Range }
+import ./items { PhraseId, id_of, is_phrase, top }
 import ./layout { Layout, copies }
 import ./marks { Group, Marks, is_rising, origin, shifted, spaced }
 import ./pattern { starts_at }

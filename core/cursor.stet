@@ -5,7 +5,8 @@
 
 part cursor/position
 
-import ./grammar { Grammar, Item, Range, id_of, is_phrase, top }
+import ./grammar { Grammar, Range }
+import ./items { Item, id_of, is_phrase, top }
 import ./layout { Layout, copies }
 import ./offsets { Offsets }
 import ./word { Word }

@@ -23,6 +23,9 @@
 
 part grammar/leaps, grammar/rejoining, grammar/storage, grammar/undoing, lookahead, reading
 
+import ./items {
+  Entry, Item, PhraseId, id_of, is_phrase, phrase_item, phrase_or_top, symbol_item, top,
+}
 import ./layout { Layout, empty_layout }
 import ./pairs { Pairs, Search, describe_slots, no_slot, seeded_hash }
 import ./word { Word, convert, fit, fits, limit }
@@ -30,42 +33,6 @@ import ./word { Word, convert, fit, fits, limit }
 // The most symbols that the widest grammar holds. It's the largest Size, so one skip can pass them
 // all, and a sum of a few positions can't overflow.
 pub const max_size = 1 << 56
-
-// A position in `Grammar.phrases`. Once a phrase is gone, a new one may get its id.
-pub type PhraseId = Int
-
-// Stands for the top level. No entry uses it.
-pub const top: PhraseId = 0
-
-// The id of a symbol or a phrase, above a bit that says which.
-pub type Item = Int
-
-pub fn symbol_item(symbol: Size) -> Item {
-  claim result == 2 * symbol + 1
-
-  (symbol << 1) | 1
-}
-
-pub fn phrase_item(phrase: PhraseId) -> Item {
-  claim result == 2 * phrase
-
-  phrase << 1
-}
-
-pub fn id_of(item: Item) -> Int {
-  claim 2 * result <= item <= 2 * result + 1
-
-  item >> 1
-}
-
-pub fn is_phrase(item: Item) -> Bool {
-  claim result == (item % 2 == 0)
-
-  (item & 1) == 0
-}
-
-// This doesn't branch on which kind the item is, since that's hard to predict.
-pub fn phrase_or_top(item: Item) -> PhraseId { id_of(item) & -Int(is_phrase(item)) }
 
 // Says if an entry is the first or last of its phrase, which is then in the bits above these two.
 // An entry can't be both, since a phrase has at least two.

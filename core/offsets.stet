@@ -1,7 +1,8 @@
 // Says where each of a grammar's cells starts in the input, so that a position can be found by
 // binary search.
 
-import ./grammar { Grammar, Range, top }
+import ./grammar { Grammar, Range }
+import ./items { top }
 import ./layout { Layout }
 import ./word { Word }
 

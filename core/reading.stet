@@ -42,7 +42,7 @@ pub spec fn Range.is_at_entry(self, model: Layout) -> Bool {
 }
 
 // Whether the range has just passed the next entry of an earlier one, which is this.
-pub spec fn Range.has_passed(self, model: Layout, earlier: Range, entry: (Item, Int)?) -> Bool {
+pub spec fn Range.has_passed(self, model: Layout, earlier: Range, entry: Entry?) -> Bool {
   if earlier.at == earlier.end { return entry is none and self == earlier }
   entry is some(passed)
     and passed == model.entry_at(earlier.phrase, earlier.at)
@@ -60,8 +60,8 @@ pub fn Grammar.range_of(self, phrase: PhraseId) -> Range {
   Range { phrase, at: record.start, end: if phrase == top { @cells.size } else { record.end } }
 }
 
-// Returns the item and the count of a range's next entry, and moves past it.
-pub inline fn Grammar.next_entry(self, edit range: Range) -> (Item, Int)? {
+// Returns a range's next entry, and moves past it.
+pub inline fn Grammar.next_entry(self, edit range: Range) -> Entry? {
   claim if @is_stored() and (old range).is_at_entry(@layout) {
     range.has_passed(@layout, old range, result)
   }
@@ -81,7 +81,7 @@ pub inline fn Grammar.next_entry(self, edit range: Range) -> (Item, Int)? {
 }
 
 // The item and the count of a cell.
-pub inline fn Grammar.read_cell(self, at: Int) -> (Item, Int) {
+pub inline fn Grammar.read_cell(self, at: Int) -> Entry {
   claim if @is_stored() { result == @layout.entry(0, at) }
 
   Cell { item, count, .. } = @cell(at)
@@ -93,7 +93,7 @@ pub fn Grammar.open_cell(self) -> Int { @cells.size - 1 }
 
 // The largest entry that starts where a phrase's first use ends. It may be in another phrase. A
 // settled cell has to use this one.
-pub fn Grammar.after_first_use(self, id: PhraseId) -> (Item, Int) {
+pub fn Grammar.after_first_use(self, id: PhraseId) -> Entry {
   at = @phrase(id).end + Int(@first_count(id) > 1)
   var rest = Range { phrase: top, at, end: @cells.size }
   @next_entry(edit rest) else panic("the open cell comes later")

@@ -8,9 +8,8 @@
 // Pushes don't pay to keep the stops up to date. Each leap first reads the cells that have changed.
 
 import sorted { SortedSet }
-import ./grammar {
-  Entry, Grammar, Item, id_of, is_phrase, max_size, phrase_item, phrase_or_top, symbol_item, top,
-}
+import ./grammar { Grammar, max_size }
+import ./items { Entry, Item, id_of, is_phrase, phrase_item, phrase_or_top, symbol_item, top }
 import ./word { Word }
 
 // A cell that's a run of a symbol, and the one before it.

@@ -6,7 +6,8 @@
 
 part search/scanning
 
-import ./grammar { Item, PhraseId, Range, id_of, is_phrase, top }
+import ./grammar { Range }
+import ./items { Item, PhraseId, id_of, is_phrase, top }
 import ./layout { Layout, copies }
 import ./marks { Group, Marks, shifted, spaced }
 import ./pattern { Pattern, found, state_after }

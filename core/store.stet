@@ -3,7 +3,8 @@
 
 import ./census
 import ./cursor { Cursor }
-import ./grammar { Grammar, Item, PhraseId, Range, max_size, phrase_item, top }
+import ./grammar { Grammar, Range, max_size }
+import ./items { Entry, Item, PhraseId, phrase_item, top }
 import ./layout { Layout, adds_run }
 import ./offsets { Offsets }
 import ./outline { Outline }
@@ -173,7 +174,7 @@ pub fn Store.range_of(self, phrase: PhraseId) -> Range {
   }
 }
 
-pub inline fn Store.next_entry(self, edit range: Range) -> (Item, Int)? {
+pub inline fn Store.next_entry(self, edit range: Range) -> Entry? {
   claim if (old range).is_at_entry(@layout()) { range.has_passed(@layout(), old range, result) }
 
   match @grammar {
@@ -184,7 +185,7 @@ pub inline fn Store.next_entry(self, edit range: Range) -> (Item, Int)? {
 }
 
 // Callers mostly go on to ask about the phrases that they meet.
-inline fn browse(grammar: Grammar<any Word>, edit range: Range) -> (Item, Int)? {
+inline fn browse(grammar: Grammar<any Word>, edit range: Range) -> Entry? {
   if grammar.upcoming_phrase(range) is some(later) { grammar.prefetch_phrase(later) }
   grammar.next_entry(edit range)
 }

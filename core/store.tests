@@ -1,9 +1,9 @@
 import random
 
-fn Store.listing(self) -> List<(Int, Int, List<(Item, Int)>)> {
+fn Store.listing(self) -> List<(Int, Int, List<Entry>)> {
   phrases: List<(Int, Int)> = [(top, 1)]
   (phrases + @list_phrases((id, occurrences) => (id, occurrences))).map(((id, occurrences)) => {
-    var range = @range_of(id), entries = List<(Item, Int)>()
+    var range = @range_of(id), entries = List<Entry>()
     while @next_entry(edit range) is some(entry) { entries.push(entry) }
     (occurrences, if id == top { @size() } else { @size_of(phrase_item(id)) }, entries)
   })

@@ -1,7 +1,7 @@
 // Streams that are hard for the package in different ways.
 
 import random
-import ../../core/grammar { symbol_item }
+import ../../core/items { symbol_item }
 import ../../core/pairs { seeded_hash }
 
 pub type Shape =

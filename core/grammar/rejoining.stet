@@ -12,9 +12,6 @@
 
 part of grammar
 
-// An item and its count.
-pub type Entry = (Item, Int)
-
 // One try unfolds at most this many entries, and one push puts back at most as many. That keeps the
 // time linear on any input.
 const most_entries = 32
