@@ -21,7 +21,14 @@
 // layout.stet proves these of a model, and the claims here prove that the code keeps to that model.
 // `stet doc core/grammar.stet --code` prints this file without them.
 
-part grammar/leaps, grammar/rejoining, grammar/storage, grammar/undoing, lookahead, reading
+part grammar/edges
+part grammar/leaps
+part grammar/lookahead
+part grammar/reading
+part grammar/records
+part grammar/rejoining
+part grammar/storage
+part grammar/undoing
 
 import ./items {
   Entry, Item, PhraseId, id_of, is_phrase, phrase_item, phrase_or_top, symbol_item, top,
@@ -33,95 +40,6 @@ import ./word { Word, convert, fit, fits, limit }
 // The most symbols that the widest grammar holds. It's the largest Size, so one skip can pass them
 // all, and a sum of a few positions can't overflow.
 pub const max_size = 1 << 56
-
-// Says if an entry is the first or last of its phrase, which is then in the bits above these two.
-// An entry can't be both, since a phrase has at least two.
-type Edge = Int
-
-const opening_bit = 1
-const closing_bit = 2
-const middle: Edge = 0
-
-// A repeat cell ends the first use of a phrase, much as its last entry would have.
-const repeat: Edge = closing_bit
-
-fn opening(phrase: PhraseId) -> Edge {
-  claim result == 4 * phrase + 1
-
-  (phrase << 2) | opening_bit
-}
-
-fn closing(phrase: PhraseId) -> Edge {
-  claim result == 4 * phrase + 2
-
-  (phrase << 2) | closing_bit
-}
-
-fn opens(edge: Edge) -> Bool { (edge & opening_bit) != 0 }
-
-fn closes(edge: Edge) -> Bool { (edge & closing_bit) != 0 }
-
-fn phrase_of(edge: Edge) -> PhraseId { edge >> 2 }
-
-// If a cell neither opens nor closes a phrase, the upper bits of its edge are free. They hold its
-// slot in the table of pairs, unless it has opened or closed one since it was given that.
-fn middle_with_slot(slot: Int) -> Edge { (slot + 1) * 4 }
-
-fn slot_of(edge: Edge) -> Int {
-  if opens(edge) or closes(edge) { no_slot } else { (edge >> 2) - 1 }
-}
-
-data Cell<W: Word = Int> { item: W, count: W, edge: W }
-
-inline fn Cell.to<W: Word, V: Word>(self) -> Cell<V> {
-  proved require fits<V>(@item.int()), fits<V>(@count.int()), fits<V>(@edge.int())
-
-  Cell { item: convert(@item), count: convert(@count), edge: convert(@edge) }
-}
-
-// A phrase, and the entry that is its first use.
-type Phrase<W: Word = Int> {
-  start: W,
-  end: W,
-  edge: W,
-  // The number of symbols that it expands to.
-  size: W,
-  // The sum of the counts of the entries that use it.
-  uses: W,
-  // The phrases that start at one cell form a ring. Each names the next one in, which is its first
-  // entry, and the innermost names the outermost.
-  inner: W,
-  // Its last entry when it was made or lengthened, in the form that a Twin has.
-  last: W,
-  // The rest only suggest where to rejoin a loop. This is its last symbol.
-  ending: W,
-  // Of the phrases that have a count anywhere inside it, the one whose next copy would end furthest
-  // past it, and the number of symbols from its start to there. Both are 0 if there's none.
-  repeated: W,
-  reach: W,
-}
-
-inline fn Phrase.to<W: Word, V: Word>(self) -> Phrase<V> {
-  proved require fits<V>(@start.int()),
-    fits<V>(@end.int()),
-    fits<V>(@edge.int()),
-    fits<V>(@size.int())
-  proved require fits<V>(@uses.int()), fits<V>(@inner.int()), fits<V>(@last.int())
-  proved require fits<V>(@ending.int()), fits<V>(@repeated.int()), fits<V>(@reach.int())
-
-  Phrase {
-    start: convert(@start),
-    end: convert(@end),
-    edge: convert(@edge),
-    size: convert(@size),
-    uses: convert(@uses),
-    inner: convert(@inner),
-    last: convert(@last),
-    ending: convert(@ending),
-    repeated: convert(@repeated),
-    reach: convert(@reach),
-  }
-}
 
 // Two neighboring entries, the second of which starts at the cell `at`. Each is the first use of
 // the phrase that's named, or else a single cell.
@@ -784,12 +702,6 @@ inline fn Grammar.reopen(edit self, cell: Cell) {
   if is_phrase(cell.item) { @add_uses(id_of(cell.item), -cell.count) }
 }
 
-inline fn Grammar.add_uses(edit self, id: PhraseId, count: Int) {
-  proved require 0 <= id < @phrases.size, fits<W>(@phrases[id].uses.int() + count)
-
-  @phrases[id].uses = fit(@phrases[id].uses.int() + count)
-}
-
 fn Grammar.write_pairs(edit self) {
   proved require @has_cells_before(@pairs.size), @has_table()
   claim @has_table(), @pairs.unwritten == @pairs.size
@@ -873,50 +785,7 @@ inline fn Grammar.hash_at(self, at: Int) -> u64 {
   @pairs.hash(before.item, before.count, cell.item, cell.count)
 }
 
-inline fn Grammar.cell(self, at: Int) -> Cell {
-  cell = @cells[at]
-  Cell { item: cell.item.int(), count: cell.count.int(), edge: cell.edge.int() }
-}
-
-inline fn Grammar.last_cell(self) -> Cell { @cell(@cells.size - 1) }
-
-inline fn Grammar.phrase(self, id: PhraseId) -> Phrase {
-  Phrase { start, end, edge, size, uses, inner, last, ending, repeated, reach } = @phrases[id]
-  Phrase {
-    start: start.int(),
-    end: end.int(),
-    edge: edge.int(),
-    size: size.int(),
-    uses: uses.int(),
-    inner: inner.int(),
-    last: last.int(),
-    ending: ending.int(),
-    repeated: repeated.int(),
-    reach: reach.int(),
-  }
-}
-
-inline fn Grammar.set_edge(edit self, first_use: PhraseId, cell: Int, edge: Edge) {
-  proved require fits<W>(edge)
-
-  if first_use == one_cell {
-    @cells[cell].edge = fit(edge)
-  } else {
-    @phrases[first_use].edge = fit(edge)
-  }
-}
-
 // The cell after the twin, whose second entry has this count.
 inline fn Grammar.end_of(self, twin: Twin, count: Int) -> Int {
   if twin.right == one_cell { twin.at + 1 } else { @phrase(twin.right).end + Int(count > 1) }
-}
-
-// The count of a phrase's first use.
-inline fn Grammar.first_count(self, id: PhraseId) -> Int {
-  claim if @layout.has_homes() and @has_phrase(id) and @has_cell(@phrase(id).end) {
-    result == @layout.first_count(id)
-  }
-
-  next = @cell(@phrase(id).end)
-  if next.edge == repeat and next.item == phrase_item(id) { next.count + 1 } else { 1 }
 }
