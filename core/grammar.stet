@@ -28,6 +28,8 @@ part grammar/reading
 part grammar/records
 part grammar/rejoining
 part grammar/storage
+part grammar/twins
+part grammar/table
 part grammar/undoing
 
 import ./items {
@@ -41,17 +43,7 @@ import ./word { Word, convert, fit, fits, limit }
 // all, and a sum of a few positions can't overflow.
 pub const max_size = 1 << 56
 
-// Two neighboring entries, the second of which starts at the cell `at`. Each is the first use of
-// the phrase that's named, or else a single cell.
-type Twin { left: PhraseId, left_edge: Edge, at: Int, right: PhraseId, right_edge: Edge }
-
-const one_cell: PhraseId = 0
-
 // The first cell is a placeholder that matches nothing, and so is the phrase `top`.
-//
-// `pairs` finds a cell by the pair that it made with the one before when it was added. A phrase may
-// since have come between them, but only the latest cell to make a pair can still make it. A first
-// use isn't a cell, so its pairs are found from its phrase instead.
 //
 // The last cell is open: it isn't in `pairs` or counted in its phrase's uses, because the next
 // symbol will often replace it. The others are settled.
@@ -280,164 +272,6 @@ inline fn Grammar.fold(edit self, twin: Twin, last: Cell, item: Item, count: Int
   none
 }
 
-// Looks for a twin in which either entry is a first use.
-inline fn Grammar.twin_with_first_use(self, left: Cell, item: Item, count: Int) -> Twin? {
-  proved require @is_searching(left, item, count)
-  claim if result is some(twin) { @is_twin(twin) }
-  claim if result is none {
-    @has_no_twin(true, false) and @has_no_twin(false, true) and @has_no_twin(true, true)
-  }
-
-  proof layout.pending_is_valid(@layout)
-  if is_phrase(left.item) and @first_use_then_cell(left, item, count) is some(twin) { return twin }
-  if not is_phrase(item) { return none }
-  right = id_of(item)
-  Phrase { start: at, edge: right_edge, .. } = @phrase(right)
-  if opens(right_edge) { return none }
-
-  previous = @cell(at - 1)
-  if not closes(previous.edge) {
-    if previous.item != left.item or previous.count != left.count { return none }
-    if @first_count(right) != count { return none }
-    return Twin { left: one_cell, left_edge: previous.edge, at, right, right_edge }
-  }
-
-  if not is_phrase(left.item) { return none }
-  Phrase { end, edge: left_edge, .. } = @phrase(id_of(left.item))
-  if end + Int(left.count > 1) != at or closes(left_edge) { return none }
-  if @first_count(id_of(left.item)) != left.count or @first_count(right) != count { return none }
-  Twin { left: id_of(left.item), left_edge, at, right, right_edge }
-}
-
-// Looks for a twin that's a first use and then a cell.
-inline fn Grammar.first_use_then_cell(self, left: Cell, item: Item, count: Int) -> Twin? {
-  proved require @is_searching(left, item, count), is_phrase(left.item)
-  claim if result is some(twin) { @is_twin(twin) } else { @has_no_twin(true, false) }
-
-  proof layout.pending_is_valid(@layout)
-  id = id_of(left.item)
-  var at = @phrase(id).end
-  if left.count > 1 {
-    at += 1
-    if at >= @cells.size - 1 or @first_count(id) != left.count { return none }
-  }
-
-  // If the count is 1 and the first use's isn't, this is its repeat cell, which can't match.
-  next = @cell(at)
-  if next.item != item or next.count != count or opens(next.edge) { return none }
-  left_edge = @phrase(id).edge
-  if closes(left_edge) { return none }
-  proof if id != top { layout.first_use_has_neighbor(@layout, id) }
-  Twin { left: id, left_edge, at, right: one_cell, right_edge: next.edge }
-}
-
-// Looks for a twin that's two cells.
-inline fn Grammar.two_cells(edit self, hash: u64, left: Cell, item: Item, count: Int) -> Twin? {
-  proved require @is_searching(left, item, count), hash == @hash_of(pair_of(left, item, count))
-  claim @has_table(), @pairs.claims.size == old @pairs.claims.size
-  claim if result is some(twin) {
-    @is_twin(twin) and twin.left == one_cell
-  } else {
-    @has_no_twin(false, false)
-  }
-
-  proof layout.pending_is_valid(@layout)
-  at = match @pairs.glance(hash) {
-    :absent => return none
-    :likely(cell) if @has_cells(cell, left, item, count) => cell
-    else => {
-      slot = try @search_pairs(hash, left, item, count)
-      @pairs.cell(slot)
-    }
-  }
-
-  proof @only_the_latest_is_a_twin(at)
-  if @are_neighbors(at) { @cells_ending_at(at) } else { none }
-}
-
-proof fn Grammar.only_the_latest_is_a_twin(self, at: Int) {
-  spec last = @layout.cells.size - 1
-
-  require @has_state(), @layout.is_pending(), @pairs.is_latest(at)
-  require @pairs.claims[at].pair == @layout.cells_at(last)
-
-  claim @are_neighbors(at) or @has_no_twin(false, false)
-
-  layout.twin_is_latest(@layout)
-  prove @layout.cells_at(at) == @layout.cells_at(last)
-  prove every other in 2..last {
-    twin = @layout.twin_at(other)
-    if twin.left == 0 and twin.right == 0 and @layout.repeats(twin) {
-      other == at and @are_neighbors(at)
-    }
-  } by {
-    twin = @layout.twin_at(other)
-    if twin.left == 0 and twin.right == 0 and @layout.repeats(twin) {
-      // No later cell ends the twin's pair, and none ends the pair at `at`, so they're one cell.
-      prove other >= at
-      prove other < @pairs.size, @has_claim(other)
-      prove other == at
-    }
-  }
-}
-
-inline fn Grammar.cells_ending_at(self, at: Int) -> Twin {
-  spec last = @layout.cells.size - 1
-
-  proved require @layout.is_pending(), @has_cells_before(last), 0 < at < last, @are_neighbors(at)
-  proved require @layout.cells_at(at) == @layout.cells_at(last),
-    @layout.entry(0, at - 1).0 != @layout.entry(0, at).0
-  claim @is_twin(result), result.left == one_cell
-
-  proof {
-    layout.cells_are_a_twin(@layout, at)
-    prove @has_cell(at - 1), @has_cell(at)
-  }
-
-  (left_edge, right_edge) = (@cell(at - 1).edge, @cell(at).edge)
-  Twin { left: one_cell, left_edge, at, right: one_cell, right_edge }
-}
-
-// Returns the slot of the cells that end a pair. This is for the few searches that a glance doesn't
-// settle.
-fn Grammar.search_pairs(edit self, hash: u64, left: Cell, item: Item, count: Int) -> Int? {
-  spec pair = pair_of(left, item, count)
-
-  proved require @has_cells_before(@pairs.size), @has_table(), hash == @hash_of(pair)
-  claim @has_table(), @pairs.claims == old @pairs.claims, @pairs.unwritten >= old @pairs.unwritten
-  claim if result is some(slot) {
-    @pairs.unwritten == @pairs.size and @pairs.has_pair(slot, pair)
-  } else {
-    every known in @pairs.claims { not known.is_for(pair) }
-  }
-
-  var search = @pairs.search(hash)
-  while @pairs.next_slot(edit search, hash) is some(slot) {
-    invariant every known in @pairs.claims {
-      not known.is_for(pair) or @pairs.is_ahead(search, hash, known.slot)
-    }
-
-    @write_pairs()
-    if @has_cells(@pairs.cell(slot), left, item, count) { return slot }
-  }
-
-  none
-}
-
-// Whether these are the cells that end at a position from the table.
-inline fn Grammar.has_cells(self, at: Int, left: Cell, item: Item, count: Int) -> Bool {
-  at > 0
-    and @cell(at - 1).item == left.item
-    and @cell(at).item == item
-    and @cell(at - 1).count == left.count
-    and @cell(at).count == count
-}
-
-// A cell and the one before stop being a pair when a phrase ends or starts between them.
-inline fn Grammar.are_neighbors(self, at: Int) -> Bool {
-  not closes(@cell(at - 1).edge) and not opens(@cell(at).edge)
-}
-
 // Makes a phrase of the twin, and puts it in the open cell.
 inline fn Grammar.add_phrase(edit self, twin: Twin, end: Int, size: Int) {
   proved require @can_rewrite(twin, end), not @layout.loses_a_use(twin.model())
@@ -656,136 +490,4 @@ inline fn Grammar.add_cell(edit self, last: Cell, symbol: Item, hash: u64) {
   @may_be_split = @may_split_a_loop(last, symbol, 1)
   @cells.push(Cell<Int> { item: symbol, count: 1, edge: middle }.to())
   if @cells.size > @pairs.capacity { @grow_pairs() }
-}
-
-inline fn Grammar.settle_open_cell(edit self, last: Cell) {
-  proved require @has_state(), @layout.is_pending(), @cells.size == @layout.cells.size - 1
-  proved require @has_open_hash(), last == @last_cell()
-  claim @has_cells_before(@cells.size), @has_table(), @pairs.size == @cells.size
-  claim @has_phrases_before(@cells.size)
-
-  proof {
-    layout.pending_is_valid(@layout)
-    layout.uses_are_bounded(@layout, @cells.size, last.item / 2)
-    layout.uses_grow_by_a_cell(@layout, @cells.size - 1)
-  }
-
-  if is_phrase(last.item) { @add_uses(id_of(last.item), last.count) }
-  if last.edge == repeat { return @pairs.skip_cell() }
-  slot = @take_slot(@open_hash)
-  @cells[@cells.size - 1].edge = fit(middle_with_slot(slot))
-  @pairs.prefetch_slot(slot)
-}
-
-// Removes the open cell, and opens this one, which is before it.
-inline fn Grammar.reopen(edit self, cell: Cell) {
-  proved require @has_state(),
-    @cells.size == @layout.cells.size >= 3,
-    cell == @cell(@cells.size - 2)
-  proved require @layout.is_pending() or @layout.is_finished()
-  claim @has_state(), @cells == (old @cells)[..old @cells.size - 1]
-
-  proof {
-    layout.uses_are_bounded(@layout, @cells.size - 2, cell.item / 2)
-    layout.uses_grow_by_a_cell(@layout, @cells.size - 2)
-  }
-
-  var slot = slot_of(cell.edge)
-  if slot == no_slot and cell.edge != repeat {
-    at = @cells.size - 2
-    slot = @search_pairs(@hash_at(at), @cell(at - 1), cell.item, cell.count)
-      else panic("the cell is in the table")
-  }
-
-  _ = @cells.pop()
-  @pairs.release_newest(slot)
-  if is_phrase(cell.item) { @add_uses(id_of(cell.item), -cell.count) }
-}
-
-fn Grammar.write_pairs(edit self) {
-  proved require @has_cells_before(@pairs.size), @has_table()
-  claim @has_table(), @pairs.unwritten == @pairs.size
-
-  while @pairs.unwritten < @pairs.size { @pairs.write_next(slot_of(@cell(@pairs.unwritten).edge)) }
-}
-
-fn Grammar.grow_pairs(edit self) {
-  proved require @is_valid(), @cells.size > @pairs.capacity
-  claim @is_valid()
-
-  @pairs.clear_and_grow()
-  @index_cells()
-}
-
-// Fills an empty table. The cells go in order, so that the last can still be taken back first.
-fn Grammar.index_cells(edit self) {
-  proved require @is_stored(), @has_open_hash(), @pairs.is_valid(), @pairs.claims.is_empty()
-  proved require @is_within_limits()
-  claim @is_valid()
-
-  for at in 0..@cells.size - 1 {
-    if at + 16 < @cells.size {
-      later = @hash_at(at + 16)
-      @pairs.prefetch_tags(later)
-      @pairs.prefetch_slots(later)
-      @cells.prefetch(at + 128)
-    }
-
-    @index_cell(at)
-  }
-}
-
-inline fn Grammar.index_cell(edit self, at: Int) {
-  proved require @is_stored(),
-    @has_table(),
-    at == @pairs.size == @pairs.unwritten,
-    at < @cells.size - 1
-  claim @is_stored(), @has_table(), at + 1 == @pairs.size == @pairs.unwritten
-
-  edge = @cell(at).edge
-  if edge == repeat {
-    @pairs.skip_cell()
-    return @pairs.write_next(no_slot)
-  }
-
-  slot = @take_slot(@hash_at(at))
-  if @pairs.unwritten == at { @pairs.write_next(slot) }
-  if not opens(edge) and not closes(edge) { @cells[at].edge = fit(middle_with_slot(slot)) }
-
-  proof { prove (old self).has_cell(at), @has_cell(at), @has_claim(at) }
-}
-
-// Gives the table its next cell, and returns that one's slot. A repeat cell is part of a first use,
-// so it has to be skipped instead.
-inline fn Grammar.take_slot(edit self, hash: u64) -> Int {
-  proved require @can_take_slot(hash)
-  claim @has_taken_slot(old self, hash, result)
-
-  @pairs.claim_if_absent(hash, proof_only(@layout.cells_at(@pairs.size))) else @find_slot(hash)
-}
-
-// The next cell gets the slot of any others that end its pair, or else one of its own.
-fn Grammar.find_slot(edit self, hash: u64) -> Int {
-  proved require @can_take_slot(hash)
-  claim @has_taken_slot(old self, hash, result)
-
-  at = @pairs.size
-  cell = @cell(at)
-  slot = @search_pairs(hash, @cell(at - 1), cell.item, cell.count)
-    else return @pairs.claim_slot(hash, proof_only(@layout.cells_at(at)))
-  @pairs.cover(slot)
-  slot
-}
-
-// The hash of the pair that ends with a cell.
-inline fn Grammar.hash_at(self, at: Int) -> u64 {
-  claim result == @hash_of(pair_of(@cell(at - 1), @cell(at).item, @cell(at).count))
-
-  (before, cell) = (@cell(at - 1), @cell(at))
-  @pairs.hash(before.item, before.count, cell.item, cell.count)
-}
-
-// The cell after the twin, whose second entry has this count.
-inline fn Grammar.end_of(self, twin: Twin, count: Int) -> Int {
-  if twin.right == one_cell { twin.at + 1 } else { @phrase(twin.right).end + Int(count > 1) }
 }
