@@ -4,9 +4,6 @@
 
 part of grammar
 
-// The most symbols that a leap can add before a number stops fitting in W.
-pub fn Grammar.room(self) -> Int { min(1 << min(W.bits - 1, 62), max_size) - @size }
-
 // Whether it's valid, and its input is an earlier grammar's and then that many copies of a symbol.
 pub spec fn Grammar.has_added(self, earlier: Grammar<W>, symbol: Int, copies: Int) -> Bool {
   @is_valid()
