@@ -29,7 +29,7 @@ part grammar/edges, grammar/records, grammar/room
 part grammar/twins, grammar/rewrites, grammar/table
 
 // Putting a loop back together after a phrase has split it.
-part grammar/rejoining, grammar/undoing
+part grammar/hints, grammar/rejoining, grammar/undoing
 
 // Adding many symbols at once, and reading.
 part grammar/lookahead, grammar/leaps, grammar/reading
@@ -54,10 +54,7 @@ pub type Grammar<W: Word> {
   pairs: Pairs<W>,
   // The hash of the pair that ends with the open cell.
   open_hash: u64 = 0,
-  // The last symbol of the input.
-  ending: W,
-  // This is false if the last two cells are sure not to split a loop.
-  may_be_split: Bool = false,
+  hints: EndHints<W>,
   // This tells an index of runs which cells to read again.
   first_removed: Int = Int.max_value(),
   pub readonly size: Int = 0,
@@ -76,13 +73,11 @@ pub fn Grammar.new() -> Grammar<W> {
     uses: 0,
     inner: top,
     last: 0,
-    ending: 0,
-    repeated: top,
-    reach: 0,
+    hints: no_hints,
   }
 
   // The lists start with room for a few hundred symbols, so a short input seldom has to grow them.
-  var grammar = Grammar<W> { cells: [], phrases: [], pairs: Pairs.new(), ending: fit(0) }
+  var grammar = Grammar<W> { cells: [], phrases: [], pairs: Pairs.new(), hints: EndHints.new() }
   grammar.cells.reserve_exact(96)
   grammar.cells.push(cell.to())
   grammar.phrases.reserve_exact(24)
@@ -113,8 +108,8 @@ internal fn Grammar.append(edit self, symbol: Size) {
     Grammar.fold.calls.size,
   )
 
-  if @may_be_split and symbol_item(symbol) != @ending.int() { @rejoin_loops() }
-  @ending = fit(symbol_item(symbol))
+  if @should_rejoin_before(symbol) { @rejoin_loops() }
+  @update_hints_for_item(symbol_item(symbol))
   @append_symbol(symbol)
 }
 
@@ -162,7 +157,7 @@ inline fn Grammar.add_cell(edit self, last: Cell, symbol: Item, hash: u64) {
 
   @settle_open_cell(last)
   @open_hash = hash
-  @may_be_split = @may_split_a_loop(last, symbol, 1)
+  @update_hints_for_pair(last, symbol, 1)
   @cells.push(Cell<Int> { item: symbol, count: 1, edge: middle }.to())
   if @cells.size > @pairs.capacity { @grow_pairs() }
 }
@@ -190,7 +185,6 @@ inline fn Grammar.replace_open_cell(edit self, new_item: Item, new_count: Int) {
       if before.edge != repeat { continue }
       proof layout.numbers_are_bounded(@layout)
       @cells[@cells.size - 1].count = fit(count)
-      @may_be_split = false
       return
     }
 
@@ -207,7 +201,7 @@ inline fn Grammar.replace_open_cell(edit self, new_item: Item, new_count: Int) {
         proof layout.numbers_are_bounded(@layout)
         @cells[@cells.size - 1] = Cell<Int> { item, count, edge: middle }.to()
         @open_hash = hash
-        @may_be_split = @may_split_a_loop(before, item, count)
+        @update_hints_for_pair(before, item, count)
         proof layout.finish(@layout)
         return
       }
@@ -249,10 +243,9 @@ inline fn Grammar.fold(edit self, twin: Twin, last: Cell, item: Item, count: Int
   } else {
     left_size = @size_of(last.item) * last.count
     @add_phrase(twin, @end_of(twin, count), left_size + size)
-    @note_loop(last.item, last.count, left_size)
+    @update_hints_for_phrase(last.item, last.count, left_size)
   }
 
-  @note_loop(item, count, @phrase(@phrases.size - 1).size)
-  @may_be_split = false
+  @update_hints_for_phrase(item, count, @phrase(@phrases.size - 1).size)
   none
 }

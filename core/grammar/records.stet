@@ -24,12 +24,7 @@ type Phrase<W: Word = Int> {
   inner: W,
   // Its last entry when it was made or lengthened, in the form that a Twin has.
   last: W,
-  // The rest only suggest where to rejoin a loop. This is its last symbol.
-  ending: W,
-  // Of the phrases that have a count anywhere inside it, the one whose next copy would end furthest
-  // past it, and the number of symbols from its start to there. Both are 0 if there's none.
-  repeated: W,
-  reach: W,
+  hints: PhraseHints<W>,
 }
 
 inline fn Phrase.to<W: Word, V: Word>(self) -> Phrase<V> {
@@ -38,7 +33,7 @@ inline fn Phrase.to<W: Word, V: Word>(self) -> Phrase<V> {
     fits<V>(@edge.int()),
     fits<V>(@size.int())
   proved require fits<V>(@uses.int()), fits<V>(@inner.int()), fits<V>(@last.int())
-  proved require fits<V>(@ending.int()), fits<V>(@repeated.int()), fits<V>(@reach.int())
+  proved require @hints.fit_in<V>()
 
   Phrase {
     start: convert(@start),
@@ -48,9 +43,7 @@ inline fn Phrase.to<W: Word, V: Word>(self) -> Phrase<V> {
     uses: convert(@uses),
     inner: convert(@inner),
     last: convert(@last),
-    ending: convert(@ending),
-    repeated: convert(@repeated),
-    reach: convert(@reach),
+    hints: @hints.to(),
   }
 }
 
@@ -62,7 +55,7 @@ inline fn Grammar.cell(self, at: Int) -> Cell {
 inline fn Grammar.last_cell(self) -> Cell { @cell(@cells.size - 1) }
 
 inline fn Grammar.phrase(self, id: PhraseId) -> Phrase {
-  Phrase { start, end, edge, size, uses, inner, last, ending, repeated, reach } = @phrases[id]
+  Phrase { start, end, edge, size, uses, inner, last, hints } = @phrases[id]
   Phrase {
     start: start.int(),
     end: end.int(),
@@ -71,9 +64,7 @@ inline fn Grammar.phrase(self, id: PhraseId) -> Phrase {
     uses: uses.int(),
     inner: inner.int(),
     last: last.int(),
-    ending: ending.int(),
-    repeated: repeated.int(),
-    reach: reach.int(),
+    hints: hints.to(),
   }
 }
 

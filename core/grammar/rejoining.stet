@@ -5,7 +5,7 @@
 // where later loops are split, and a pass that repeats exactly wouldn't come out the same twice. So
 // the last two cells are taken back, and `x` and `a^5` are added in their place.
 // A split can also come partway through a copy, as when `(abc)^2 a` is a phrase and `bc` follows
-// it.
+// it. hints.stet says where to look for each.
 //
 // That's only done just before a symbol that differs from the last one. So it never interrupts a
 // leap, and a run is rejoined once however long it is.
@@ -15,43 +15,6 @@ part of grammar
 // One try unfolds at most this many entries, and one push puts back at most as many. That keeps the
 // time linear on any input.
 const most_entries = 32
-
-// The symbols that are missing from the copy that it leaves unfinished, or else 0 or less.
-inline fn Phrase.due(self) -> Int { @reach.int() - @size.int() }
-
-// Notes an entry of the newest phrase, which ends that many symbols from the phrase's start.
-inline fn Grammar.note_loop(edit self, item: Item, count: Int, end: Int) {
-  proved require @has_phrases()
-  claim @has_phrases()
-
-  @phrases[@phrases.size - 1].ending = @ending
-  if not is_phrase(item) { return }
-  inner = @phrase(id_of(item))
-  (repeated, due) = if count > 1 {
-    (id_of(item), inner.size)
-  } else {
-    (inner.repeated, inner.due())
-  }
-
-  edit phrase = @phrases[@phrases.size - 1]
-  if due > 0 and end + due > phrase.reach.int() {
-    phrase.repeated = W.of_int(repeated)
-    phrase.reach = W.of_int(end + due)
-  }
-}
-
-// A quick test of the last two cells, which rules out most pushes.
-inline fn Grammar.may_split_a_loop(self, before: Cell, item: Item, count: Int) -> Bool {
-  if not is_phrase(before.item) { return false }
-  phrase = @phrase(id_of(before.item))
-  size = @size_of(item)
-  (phrase.ending == @ending.int() and size < phrase.size) or @may_finish(phrase, size * count)
-}
-
-// Whether the last few symbols could be the rest of the copy that a phrase leaves unfinished.
-inline fn Grammar.may_finish(self, phrase: Phrase, symbols: Int) -> Bool {
-  phrase.due() == symbols and @phrase(phrase.repeated).ending == @ending.int()
-}
 
 // A loop that's rejoined may finish a copy of an outer one, so this can take several rounds.
 fn Grammar.rejoin_loops(edit self) {
@@ -68,7 +31,7 @@ fn Grammar.rejoin_loops(edit self) {
   )
 
   var room = most_entries
-  while @may_be_split and @rejoined() is some(entries) and entries.size <= room {
+  while @hints.may_be_split and @rejoined() is some(entries) and entries.size <= room {
     invariant room >= 0, @cells.size + room <= old @cells.size + most_entries
     invariant room == most_entries - Grammar.append_entry.calls.size
 
@@ -100,6 +63,7 @@ inline fn Grammar.rejoined(self) -> List<Entry>? {
     prove @has_cell(@cells.size - 2), @has_cell(@cells.size - 1)
   }
 
+  if not is_phrase(before.0) { return none }
   phrase = @phrase(id_of(before.0))
   has_copies = @ends_with(before.0, last.0)
   finishes_copy = @may_finish(phrase, @size_of(last.0) * last.1)
@@ -109,8 +73,8 @@ inline fn Grammar.rejoined(self) -> List<Entry>? {
   if before.1 > 1 and phrase.uses == before.1 + 1 { return none }
   if has_copies and @joined([before], last) is some(entries) { return entries }
   if not finishes_copy { return none }
-  repeated = phrase_item(phrase.repeated)
-  @joined(try @without_copy([before, last], phrase.repeated), (repeated, 1))
+  repeated = phrase.hints.repeated
+  @joined(try @without_copy([before, last], repeated), (phrase_item(repeated), 1))
 }
 
 // Whether an item is the last entry of another, or of that entry, and so on. This saves unfolding

@@ -20,18 +20,7 @@ inline fn Grammar.add_phrase(edit self, twin: Twin, end: Int, size: Int) {
   inner = @join_ring(twin, start)
   edge = if opens(left_edge) { left_edge } else if closes(right_edge) { right_edge } else { middle }
   @phrases.push(
-    Phrase<Int> {
-      start,
-      end,
-      edge,
-      size,
-      uses: 1,
-      inner,
-      last: twin.right,
-      ending: 0,
-      repeated: top,
-      reach: 0,
-    }.to()
+    Phrase<Int> { start, end, edge, size, uses: 1, inner, last: twin.right, hints: no_hints }.to()
   )
   @enclose(twin, id)
 

@@ -33,8 +33,7 @@ internal fn Grammar.widened<W: Word, V: Word>(self) -> Grammar<V> {
     phrases: @phrases.map(phrase => phrase.to()),
     pairs: @pairs.widened(),
     open_hash: @open_hash,
-    ending: convert(@ending),
-    may_be_split: @may_be_split,
+    hints: @hints.to(),
     first_removed: @first_removed,
     size: @size,
     layout: @layout,

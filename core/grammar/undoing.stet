@@ -17,6 +17,9 @@ inline fn Grammar.ends_with_home(self) -> Bool {
 }
 
 // Removes the open cell, and the symbols that it covers.
+//
+// That leaves the hints about the end stale. Nothing reads them, since a cell is only removed to
+// make way for other entries, and `append_entry` begins by setting them afresh.
 fn Grammar.remove_last_cell(edit self) {
   proved require @is_valid()
   require @cells.size >= 3
@@ -70,7 +73,7 @@ fn Grammar.append_entry(edit self, item: Item, count: Int) {
     Grammar.fold.calls.size,
   )
 
-  @ending = if is_phrase(item) { @phrases[id_of(item)].ending } else { fit(item) }
+  @update_hints_for_item(item)
   @size += @size_of(item) * count
   @note_entry(item, count)
   @settle_open_cell(@last_cell())
