@@ -132,12 +132,16 @@ inline fn Grammar.guess(self, left: Item, right: Item, first: Int, last: Int) ->
   Guess { hash, first, last }
 }
 
-// An entry is often followed by another copy, or by the rest of the phrase that it opens. Either
-// then makes a new pair with the cell before, which is seldom in the cache if that's a lone phrase.
+// An entry is often followed by another copy, and a single copy by the rest of the phrase that it
+// opens. Either then makes a new pair with the cell before, which is seldom in the cache if that's
+// a phrase. A loop's next count has often been seen there before, so its slot is fetched too.
 inline fn Grammar.prefetch_next_pairs(self, hash: u64, before: Cell, item: Item, count: Int) {
-  if @cells.size <= most_cached_cells or not is_phrase(before.item) or before.count > 1 { return }
-  opened = phrase_item(phrase_of(@phrase(phrase_or_top(item)).edge))
+  if @cells.size <= most_cached_cells or not is_phrase(before.item) { return }
   @pairs.prefetch_slots(hash)
-  @pairs.prefetch_tags(@pairs.hash(before.item, 1, item, count + 1))
-  @pairs.prefetch_tags(@pairs.hash(before.item, 1, opened, 1))
+  one_more = @pairs.hash(before.item, before.count, item, count + 1)
+  @pairs.prefetch_tags(one_more)
+  @pairs.prefetch_slots(one_more)
+  if count > 1 { return }
+  opened = phrase_item(phrase_of(@phrase(phrase_or_top(item)).edge))
+  @pairs.prefetch_tags(@pairs.hash(before.item, before.count, opened, 1))
 }

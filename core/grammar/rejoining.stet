@@ -71,10 +71,20 @@ inline fn Grammar.rejoined(self) -> List<Entry>? {
 
   // A phrase goes with its home, so that can't be asked to put back further copies.
   if before.1 > 1 and phrase.uses == before.1 + 1 { return none }
-  if has_copies and @joined([before], last) is some(entries) { return entries }
+  if has_copies and @joined(starting_with(before), last) is some(entries) { return entries }
   if not finishes_copy { return none }
   repeated = phrase.hints.repeated
   @joined(try @without_copy([before, last], repeated), (phrase_item(repeated), 1))
+}
+
+// Most loops are rejoined with only a few entries, and then this list never has to grow.
+inline fn starting_with(first: Entry) -> List<Entry> {
+  claim result == [first]
+
+  var entries = List<Entry>()
+  entries.reserve_exact(8)
+  entries.push(first)
+  entries
 }
 
 // Whether an item is the last entry of another, or of that entry, and so on. This saves unfolding
@@ -95,7 +105,7 @@ inline fn Grammar.ends_with(self, outer: Item, item: Item) -> Bool {
 }
 
 // If some entries end with copies of an item, unfolds them until those can take more.
-fn Grammar.joined(self, take entries: List<Entry>, more: Entry) -> List<Entry>? {
+inline fn Grammar.joined(self, take entries: List<Entry>, more: Entry) -> List<Entry>? {
   spec text = @layout.spelled(old entries)
 
   proved require @is_stored(), @spells(entries, text), more.1 >= 1
@@ -164,7 +174,7 @@ inline fn Grammar.remove_copies(self, edit entries: List<Entry>, copies: Int) {
 
 // Puts a phrase's entries in place of the last copy of it, at a step each. Returns false if the
 // last entry is a symbol, or the steps run out.
-fn Grammar.unfold_last(self, edit entries: List<Entry>, edit steps: Int) -> Bool {
+inline fn Grammar.unfold_last(self, edit entries: List<Entry>, edit steps: Int) -> Bool {
   spec text = @layout.spelled(old entries)
 
   proved require @is_stored(), @spells(entries, text)

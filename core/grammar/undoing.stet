@@ -20,7 +20,7 @@ inline fn Grammar.ends_with_home(self) -> Bool {
 //
 // That leaves the hints about the end stale. Nothing reads them, since a cell is only removed to
 // make way for other entries, and `append_entry` begins by setting them afresh.
-fn Grammar.remove_last_cell(edit self) {
+inline fn Grammar.remove_last_cell(edit self) {
   proved require @is_valid()
   require @cells.size >= 3
   claim @is_valid(),
@@ -59,7 +59,7 @@ inline fn Grammar.drop_last_cell(edit self, size: Int, is_home: Bool) {
 }
 
 // Adds copies of a symbol or a phrase to the end of the input, as one entry.
-fn Grammar.append_entry(edit self, item: Item, count: Int) {
+inline fn Grammar.append_entry(edit self, item: Item, count: Int) {
   spec text = layout.copies((old @layout).text_of(item), count)
 
   proved require @is_valid(), @can_hold((item, count))
