@@ -20,6 +20,10 @@ import ./core/store { Store }
 
 const block_size = 1024
 
+// Reading in bulk starts by making two scratch lists, and gains by copying phrases that repeat
+// within the piece. A shorter piece than this has few of those, so it's read a symbol at a time.
+const least_bulk_piece = 16
+
 // The number of symbols that come before one in the input.
 pub type Position = Int where it >= 0
 
@@ -377,7 +381,7 @@ pub fn Expansion.next_piece(edit self, limit: Count) -> List<T> {
   claim identical(result, whole[..result.size]), identical(@remaining(), whole[result.size..])
 
   size = min(limit, @symbols_left())
-  if size < 16 {
+  if size < least_bulk_piece {
     var piece = List<T>()
     piece.reserve_exact(size)
     for at in 0..size {

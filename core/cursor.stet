@@ -181,6 +181,10 @@ type Sighting<W: Word> { item: W, at: W }
 
 // Returns the ids of the next symbols, of which there have to be enough. A phrase that has already
 // been expanded among them is copied from there.
+//
+// The loop takes the steps of `leave_finished_frames`, `start_cell` and `enter` without calling
+// them. That lets it keep the frame in registers, and write out a single symbol without starting
+// its cell. Calling them takes a tenth longer, and over half as long again on noise.
 pub fn Cursor.next_ids<W: Word>(edit self, grammar: Grammar<W>, size: Size) -> List<W> {
   spec model = grammar.layout
   spec is_ready = grammar.is_stored() and (old self).fits(model)
