@@ -253,7 +253,7 @@ pub fn Cursor.next_ids<W: Word>(edit self, grammar: Grammar<W>, size: Size) -> L
       frame.copies_left -= run
       proof {
         pass_copies(model, now, run)
-        copies_of_a_symbol(frame.item / 2, run)
+        layout.describe_run(frame.item / 2, run)
         split_rest(
           whole,
           done,

@@ -421,24 +421,23 @@ spec fn edge_after(first: Mark, second: Mark, first_use: Int, at: Int, edge: Edg
   edge
 }
 
-// The cells with those two edges, and with one use of a phrase in place of the last two.
-spec fn Layout.cells_after(self, first: Mark, second: Mark, id: Int) -> [Cell] {
+spec fn one_use(id: Int) -> Cell { Cell { item: 2 * id, count: 1 } }
+
+// The first `count` cells with those two edges.
+spec fn Layout.cells_after(self, count: Int, first: Mark, second: Mark) -> [Cell] {
   opaque
 
-  require @cells.size >= 2
-  claim result.size == @cells.size - 1
-  claim result[result.size - 1] == Cell { item: 2 * id, count: 1 }
-  claim every at in 0..result.size - 1 {
+  require 0 <= count <= @cells.size
+  claim result.size == count
+  claim every at in 0..count {
     result[at].item == @cells[at].item
       and result[at].count == @cells[at].count
       and result[at].edge == edge_after(first, second, 0, at, @cells[at].edge)
   }
 
-  kept = range_list(0, @cells.size - 2).map(at => {
+  range_list(0, count).map(at => {
     Cell { ..@cells[at], edge: edge_after(first, second, 0, at, @cells[at].edge) }
   })
-
-  kept + [Cell { item: 2 * id, count: 1 }]
 }
 
 // The first `count` phrases with those two edges. One phrase gets a new `inner`, and one a new
@@ -550,7 +549,7 @@ pub spec fn Layout.with_phrase(self, twin: Twin) -> Layout {
   older = @phrases_after(id, first, second, (owner, id), (@right_edge(twin).closes, id))
   phrase = @phrase_of(twin, if 1 <= owner < id { @phrases[owner].inner } else { id })
   seams = @seams_after((@seam_before(twin), id), (@seam_after(twin), id), (0, 0))
-  @rewritten(@cells_after(first, second, id), older + [phrase], seams)
+  @rewritten(@cells_after(@cells.size - 2, first, second) + [one_use(id)], older + [phrase], seams)
 }
 
 // Moves the twin's second entry into its first, which is the newest phrase.
@@ -563,7 +562,7 @@ pub spec fn Layout.lengthened(self, twin: Twin) -> Layout {
   older = @phrases_after(id, first, second, (0, 0), (@right_edge(twin).closes, id))
   phrase = @phrase_of(twin, @phrases[id].inner)
   seams = @seams_after((0, 0), (@seam_after(twin), id), (twin.at, @phrases[id].last))
-  @rewritten(@cells_after(first, second, id), older + [phrase], seams)
+  @rewritten(@cells_after(@cells.size - 2, first, second) + [one_use(id)], older + [phrase], seams)
 }
 
 // Uses the phrase that the twin is the whole of, and hands it the entries of the twin's first,
@@ -582,7 +581,7 @@ pub spec fn Layout.dissolved(self, twin: Twin) -> Layout {
   second = Mark { first_use: last, at: twin.at - 1, edge: Edge {} }
   older = @phrases_after(id, first, second, (edge.opens, inner), (0, 0))
   @rewritten(
-    @cells_after(first, second, edge.opens),
+    @cells_after(@cells.size - 2, first, second) + [one_use(edge.opens)],
     older,
     @seams_after((0, 0), (0, 0), (twin.at, last)),
   )

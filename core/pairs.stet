@@ -36,6 +36,7 @@ pub type Pairs<W: Word> {
   pub readonly capacity: Int,
   pub readonly claims: ProofOnly<List<Claim>> = proof_only([]),
 }
+  claim @size == @claims.size
 
 // What a cell was given. `covered` is the cell that had its slot before, or 0.
 pub spec data Claim { pair: Pair, hash: u64, slot: Int, covered: Int = 0 }
@@ -45,7 +46,6 @@ pub spec fn Pairs.is_valid(self) -> Bool {
     and @cells.size == group_size * @tags.size
     and 5 * @tags.size <= @capacity
     and 0 <= @unwritten <= @size
-    and @size == @claims.size
     and holds_claims(@tags, @claims)
     and shares_slots(@claims)
     and holds_cells(@cells, @claims, @unwritten)
@@ -54,9 +54,9 @@ pub spec fn Pairs.is_valid(self) -> Bool {
 
 // Whether a cell has a slot, and no later one ends the same pair.
 pub spec fn Pairs.is_latest(self, at: Int) -> Bool {
-  0 < at < @claims.size
+  0 < at < @size
     and @claims[at].slot != no_slot
-    and every later in at + 1..@claims.size { not @claims[later].is_for(@claims[at].pair) }
+    and every later in at + 1..@size { not @claims[later].is_for(@claims[at].pair) }
 }
 
 // Whether a slot is that of the cells which end a pair, and has the latest of them.
@@ -81,16 +81,14 @@ pub spec fn Pairs.is_ahead(self, search: Search, hash: u64, slot: Int) -> Bool {
 }
 
 pub fn Pairs.new() -> Pairs<W> {
-  claim result.is_valid(),
-    result.claims.is_empty(),
-    result.cells.size == first_group_count * group_size
+  claim result.is_valid(), result.size == 0, result.cells.size == first_group_count * group_size
 
   empty_pairs(first_group_count, 0)
 }
 
 fn empty_pairs<W: Word>(group_count: Int, seed: u64) -> Pairs<W> {
   claim if is_group_count(group_count) { result.is_valid() }
-  claim result.claims.is_empty(), result.seed == seed, result.cells.size == group_count * group_size
+  claim result.size == 0, result.seed == seed, result.cells.size == group_count * group_size
 
   Pairs {
     tags: List.filled(group_count, u64(0)),
@@ -109,7 +107,7 @@ fn cells_per_group(group_count: Int) -> Int {
 // An empty table of the same size and seed.
 pub fn Pairs.widened<W: Word, V: Word>(self) -> Pairs<V> {
   claim if @is_valid() { result.is_valid() and result.cells.size == @cells.size }
-  claim result.claims.is_empty(), result.seed == @seed
+  claim result.size == 0, result.seed == @seed
 
   empty_pairs(@tags.size, @seed)
 }
@@ -119,7 +117,7 @@ pub fn Pairs.set_seed(edit self, seed: u64) { @seed = seed }
 
 pub fn Pairs.clear_and_grow(edit self) {
   claim if (old self).is_valid() { @is_valid() and @cells.size == 2 * old @cells.size }
-  claim @claims.is_empty(), @seed == old @seed
+  claim @size == 0, @seed == old @seed
 
   group_count = @tags.size * 2
   (@tags, @cells) = ([], [])  // This frees the old table before the new one is made.

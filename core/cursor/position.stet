@@ -169,10 +169,6 @@ proof fn enter_phrase(model: Layout, position: Position, next: Position) {
   }
 }
 
-proof fn copies_of_a_symbol(symbol: Int, count: Int) {
-  claim every at in 0..count { copies([symbol], count)[at] == symbol }
-}
-
 proof fn split_rest(whole: [Int], done: Int, passed: [Int], rest: [Int]) {
   claim if 0 <= done <= whole.size and whole[done..] == passed + rest {
     done + passed.size <= whole.size

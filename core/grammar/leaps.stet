@@ -13,11 +13,7 @@ pub spec fn Grammar.has_added(self, earlier: Grammar<W>, symbol: Int, copies: In
 
 // Adds copies of the symbol that's in the open cell.
 internal fn Grammar.lengthen_run(edit self, symbol: Size, copies: Int) {
-  spec leap = layout.Leap {
-    added: layout.copies([symbol], copies),
-    item: 2 * symbol + 1,
-    count: (old @layout).entry(0, old @cells.size - 1).1 + copies,
-  }
+  spec leap = layout.Leap { symbol, count: copies }
 
   proved require @is_valid(), @layout.entry(0, @cells.size - 1).0 == 2 * symbol + 1
   require 0 < copies <= @room()
@@ -28,7 +24,6 @@ internal fn Grammar.lengthen_run(edit self, symbol: Size, copies: Int) {
   claim Grammar.fold.calls.size + @cells.size <= old @cells.size
 
   proof {
-    layout.run_can_grow(@layout, symbol, copies)
     layout.describe_run(symbol, copies)
     layout.take_leap(@layout, leap)
   }

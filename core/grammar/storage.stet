@@ -9,7 +9,7 @@ part of grammar
 pub spec fn Grammar.is_valid(self) -> Bool { @is_valid_but_for_open_hash() and @has_open_hash() }
 
 spec fn Grammar.is_valid_but_for_open_hash(self) -> Bool {
-  @is_stored() and @has_table() and @pairs.claims.size == @cells.size - 1
+  @is_stored() and @has_table() and @pairs.size == @cells.size - 1
 }
 
 // All that reading the grammar relies on.
@@ -28,7 +28,7 @@ spec fn Grammar.has_state(self) -> Bool {
     and @has_cells_before(@layout.cells.size - 1)
     and @has_phrases()
     and @has_table()
-    and @pairs.claims.size == @cells.size - 1
+    and @pairs.size == @cells.size - 1
 }
 
 // The layout ends with this entry, and its pair is yet to be looked for.
@@ -119,7 +119,7 @@ spec fn has_room_for<W: Word>(symbols: Int, cells: Int) -> Bool {
 
 // A cell that's yet to be written has its slot in its edge.
 spec fn Grammar.has_claim(self, at: Int) -> Bool {
-  require 0 <= at < @pairs.claims.size, at < @cells.size, at < @layout.cells.size
+  require 0 <= at < @pairs.size, at < @cells.size, at < @layout.cells.size
 
   known = @pairs.claims[at]
   edge = @cells[at].edge.int()
@@ -221,7 +221,7 @@ inline fn Grammar.note_entry(edit self, item: Item, count: Int) {
   proved require @size == @layout.with_entry(item, count).input.size,
     @cells.size == @layout.cells.size
   proved require @has_cells_before(@cells.size), @has_phrases(), @has_table(), @has_open_hash()
-  proved require @pairs.claims.size == @cells.size - 1, has_room_for<W>(@size, @cells.size + 1)
+  proved require @pairs.size == @cells.size - 1, has_room_for<W>(@size, @cells.size + 1)
   claim @is_pending(item, count), @cells.size == @layout.cells.size - 1, @has_open_hash()
   claim @layout == next
 

@@ -123,7 +123,7 @@ fn Grammar.grow_pairs(edit self) {
 
 // Fills an empty table. The cells go in order, so that the last can still be taken back first.
 fn Grammar.index_cells(edit self) {
-  proved require @is_stored(), @has_open_hash(), @pairs.is_valid(), @pairs.claims.is_empty()
+  proved require @is_stored(), @has_open_hash(), @pairs.is_valid(), @pairs.size == 0
   proved require @is_within_limits()
   claim @is_valid()
 

@@ -65,7 +65,7 @@ inline fn Grammar.first_use_then_cell(self, left: Cell, item: Item, count: Int) 
 // Looks for a twin that's two cells.
 inline fn Grammar.two_cells(edit self, hash: u64, left: Cell, item: Item, count: Int) -> Twin? {
   proved require @is_searching(left, item, count), hash == @hash_of(pair_of(left, item, count))
-  claim @has_table(), @pairs.claims.size == old @pairs.claims.size
+  claim @has_table(), @pairs.size == old @pairs.size
   claim if result is some(twin) {
     @is_twin(twin) and twin.left == one_cell
   } else {

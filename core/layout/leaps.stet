@@ -1,5 +1,5 @@
-// A leap adds symbols to the input, and puts an entry in the last cell that covers them too. It
-// leads from a finished layout to a pending one, as adding a cell does.
+// A leap adds copies of the symbol that's in the last cell, by raising that cell's count. It leads
+// from a finished layout to a pending one, as adding a cell does.
 
 part of layout
 
@@ -17,24 +17,20 @@ pub proof fn describe_run(symbol: Int, count: Int) {
   if count > 0 { describe_run(symbol, count - 1) }
 }
 
-// The symbols that a leap adds, and the entry that's then in the last cell.
-pub spec data Leap { added: List<Int>, item: Int, count: Int }
+pub spec data Leap { symbol: Int, count: Int }
 
 pub spec fn Layout.can_leap(self, leap: Leap) -> Bool {
-  last = @cells.size - 1
-  last >= 1
-    and @has_item(leap.item)
-    and leap.count >= 1
-    and (every id in 1..@phrases.size { @phrases[id].home < last })
-    and copies(@text_of(leap.item), leap.count) == @stretch(last, last + 1) + leap.added
+  leap.symbol >= 0 and leap.count >= 0 and @entry(0, @cells.size - 1).0 == 2 * leap.symbol + 1
 }
 
 pub spec fn Layout.after_leap(self, leap: Leap) -> Layout {
+  (item, count) = @entry(0, @cells.size - 1)
+  input = @input + copies([leap.symbol], leap.count)
   Layout {
-    cells: @cells[..max(@cells.size - 1, 0)] + [Cell { item: leap.item, count: leap.count }],
+    cells: @cells[..max(@cells.size - 1, 0)] + [Cell { item, count: count + leap.count }],
     phrases: @phrases,
-    input: @input + leap.added,
-    offsets: @offsets[..max(@offsets.size - 1, 0)] + [@input.size + leap.added.size],
+    input,
+    offsets: @offsets[..max(@offsets.size - 1, 0)] + [input.size],
     seams: @seams,
   }
 }
@@ -60,6 +56,8 @@ pub proof fn take_leap(layout: Layout, leap: Leap) {
 proof fn leap_keeps_spelling(layout: Layout, leap: Leap) {
   require layout.has_homes(), layout.spells_input(), layout.can_leap(leap)
   claim layout.after_leap(leap).spells_input()
+
+  copies_join([leap.symbol], layout.entry(0, layout.cells.size - 1).1, leap.count)
 }
 
 proof fn leap_keeps_seams(layout: Layout, leap: Leap) {
@@ -90,21 +88,6 @@ proof fn leap_wants_no_more(layout: Layout, leap: Leap) {
   claim next.needs_no_more(layout, layout.cells.size - 1)
 
   prove every at in 1..layout.cells.size - 1 { not next.is_wanted(at) or layout.is_wanted(at) }
-}
-
-pub proof fn run_can_grow(layout: Layout, symbol: Int, more: Int) {
-  spec last = layout.cells.size - 1
-  spec count = layout.entry(0, last).1
-
-  require layout.is_finished(), layout.entry(0, last).0 == 2 * symbol + 1, more >= 0
-
-  claim layout.can_leap(Leap {
-    added: copies([symbol], more),
-    item: 2 * symbol + 1,
-    count: count + more,
-  })
-
-  copies_join([symbol], count, more)
 }
 
 proof fn leap_keeps_past(layout: Layout, leap: Leap) {

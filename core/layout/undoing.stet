@@ -41,7 +41,7 @@ pub spec fn Layout.without_last_cell(self) -> Layout {
   second = Mark { first_use: closer, at: end - 1, edge: Edge { closes: edge.closes } }
   Layout {
     ..shorter,
-    cells: @cells_marked(last, first, second),
+    cells: @cells_after(last, first, second),
     phrases: @phrases_after(id, first, second, (owner, inner), (edge.closes, closer)),
     seams: @seams_after(
       (if edge.opens == 0 { start } else { 0 }, opener),
@@ -56,23 +56,6 @@ spec fn Layout.opener(self, id: Int) -> Int {
   require 0 <= id < @phrases.size
 
   if @edge_of(0, @phrases[id].start).opens == id { 0 } else { @phrases[id].inner }
-}
-
-// The first `count` cells, with two new edges.
-spec fn Layout.cells_marked(self, count: Int, first: Mark, second: Mark) -> [Cell] {
-  opaque
-
-  require 0 <= count <= @cells.size
-  claim result.size == count
-  claim every at in 0..count {
-    result[at].item == @cells[at].item
-      and result[at].count == @cells[at].count
-      and result[at].edge == edge_after(first, second, 0, at, @cells[at].edge)
-  }
-
-  range_list(0, count).map(at => {
-    Cell { ..@cells[at], edge: edge_after(first, second, 0, at, @cells[at].edge) }
-  })
 }
 
 pub proof fn describe_last_cell(layout: Layout) {

@@ -30,14 +30,6 @@ proof fn uses_start_at_home(layout: Layout, limit: Int, id: Int) {
   if limit > 1 { uses_start_at_home(layout, limit - 1, id) }
 }
 
-// Each cell covers at least one symbol.
-pub proof fn sizes_are_bounded(layout: Layout) {
-  require layout.is_finished()
-  claim layout.cells.size <= layout.input.size + 1
-
-  prove every at in 1..=layout.cells.size { layout.offsets[at] >= at - 1 }
-}
-
 pub proof fn numbers_are_bounded(layout: Layout) {
   spec last = layout.cells.size - 1
 
