@@ -43,6 +43,10 @@ inline fn PhraseHints.to<W: Word, V: Word>(self) -> PhraseHints<V> {
   PhraseHints { ending: convert(@ending), repeated: convert(@repeated), reach: convert(@reach) }
 }
 
+inline fn PhraseHints.unpacked(self) -> PhraseHints<Int> {
+  PhraseHints { ending: @ending.int(), repeated: @repeated.int(), reach: @reach.int() }
+}
+
 spec fn PhraseHints.fit_in<W: Word, V: Word>(self) -> Bool {
   fits<V>(@ending.int()) and fits<V>(@repeated.int()) and fits<V>(@reach.int())
 }

@@ -64,7 +64,7 @@ inline fn Grammar.phrase(self, id: PhraseId) -> Phrase {
     uses: uses.int(),
     inner: inner.int(),
     last: last.int(),
-    hints: hints.to(),
+    hints: hints.unpacked(),
   }
 }
 
