@@ -4,7 +4,7 @@
 // - The phrase ends with copies of the last cell's item, as `x a^2` does before `a^3`.
 // - The last cell finishes a copy that the phrase has started, as `bc` does after `(abc)^2 a`.
 //
-// The three `update_hints` functions are all that change the hints. No proof relies on one, so a
+// The `update_hints` functions are all that change the hints. No proof relies on one, so a
 // wrong hint could change which loops are rejoined, but never the input or the grammar's rules.
 
 part of grammar
@@ -51,26 +51,29 @@ spec fn PhraseHints.fit_in<W: Word, V: Word>(self) -> Bool {
   fits<V>(@ending.int()) and fits<V>(@repeated.int()) and fits<V>(@reach.int())
 }
 
-// This comes first whenever copies of an item are added to the input. It sets all the hints about
-// the end, whatever they were.
+// Copies of an item are about to be added to the input. That ends in one of the three ways below,
+// so the hints about the end are then right, whatever they were before.
 inline fn Grammar.update_hints_for_item(edit self, item: Item) {
   proved require fits<W>(item)
 
-  ending = if is_phrase(item) { @phrases[id_of(item)].hints.ending } else { fit<W>(item) }
-  @hints = EndHints { ending, may_be_split: false }
+  @hints.ending = if is_phrase(item) { @phrases[id_of(item)].hints.ending } else { fit(item) }
 }
 
-// This comes last if those copies leave a new pair in the last two cells. Otherwise the last cell
-// is the home of a phrase, and no loop is rejoined there.
+// The last two cells make a new pair.
 inline fn Grammar.update_hints_for_pair(edit self, before: Cell, item: Item, count: Int) {
   @hints.may_be_split = @may_split_a_loop(before, item, count)
 }
 
-// The newest phrase has gained an entry, which ends that many symbols from the phrase's start.
+// The last cell is a repeat cell. That's its phrase's home, where no loop is rejoined.
+inline fn Grammar.update_hints_for_repeat(edit self) { @hints.may_be_split = false }
+
+// The last cell is the home of the newest phrase. That has gained an entry, which ends that many
+// symbols from the phrase's start.
 inline fn Grammar.update_hints_for_phrase(edit self, item: Item, count: Int, end: Int) {
   proved require @has_phrases()
   claim @has_phrases()
 
+  @hints.may_be_split = false
   @phrases[@phrases.size - 1].hints.ending = @hints.ending
   if not is_phrase(item) { return }
   inner = @phrase(id_of(item))

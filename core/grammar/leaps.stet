@@ -28,7 +28,6 @@ internal fn Grammar.lengthen_run(edit self, symbol: Size, copies: Int) {
     layout.take_leap(@layout, leap)
   }
 
-  @update_hints_for_item(symbol_item(symbol))
   @size += copies
   @layout = proof_only(@layout.after_leap(leap))
   @replace_open_cell(symbol_item(symbol), @last_cell().count + copies)

@@ -47,15 +47,15 @@ inline fn Grammar.first_use_then_cell(self, left: Cell, item: Item, count: Int) 
 
   proof layout.pending_is_valid(@layout)
   id = id_of(left.item)
-  at = @phrase(id).end + Int(left.count > 1)
-  if at >= @cells.size { return none }
+  var at = @phrase(id).end
+  if left.count > 1 {
+    at += 1
+    if at >= @cells.size - 1 or @first_count(id) != left.count { return none }
+  }
 
   // If the count is 1 and the first use's isn't, this is its repeat cell, which can't match.
   next = @cell(at)
   if next.item != item or next.count != count or opens(next.edge) { return none }
-
-  // Whether there's a count is hard to predict, so it's only asked of the few that get this far.
-  if left.count > 1 and (at == @cells.size - 1 or @first_count(id) != left.count) { return none }
   left_edge = @phrase(id).edge
   if closes(left_edge) { return none }
   proof if id != top { layout.first_use_has_neighbor(@layout, id) }

@@ -19,7 +19,7 @@ inline fn Grammar.ends_with_home(self) -> Bool {
 // Removes the open cell, and the symbols that it covers.
 //
 // That leaves the hints about the end stale. Nothing reads them, since a cell is only removed to
-// make way for other entries, and `append_entry` begins by setting them afresh.
+// make way for other entries, and `append_entry` sets them afresh.
 inline fn Grammar.remove_last_cell(edit self) {
   proved require @is_valid()
   require @cells.size >= 3
