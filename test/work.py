@@ -9,37 +9,38 @@ SIZES = [2_500, 40_000, 640_000]
 SHAPE_COUNT = 11
 
 # For each job, the one that it's measured from, and the most units that it may take for a symbol.
-# The worst shapes now take about three quarters of that.
+# Here and below, the worst shapes now take about three quarters of their limits, except that
+# `push` and `extend` take nine tenths.
 LIMITS = {
     "push": ("nothing", 1600),
     "extend": ("nothing", 1600),
-    "push_nans": ("nothing", 1600),
-    "extend_nans": ("nothing", 1600),
-    "next": ("extend", 600),
-    "next_piece": ("extend", 600),
-    "skip": ("extend", 450),
-    "skip_far": ("extend", 600),
-    "browse": ("extend", 750),
-    "describe": ("extend", 850),
+    "push_nans": ("nothing", 1200),
+    "extend_nans": ("nothing", 1200),
+    "next": ("extend", 370),
+    "next_piece": ("extend", 350),
+    "skip": ("extend", 220),
+    "skip_far": ("extend", 370),
+    "browse": ("extend", 500),
+    "describe": ("extend", 580),
 }
 
 # The same for each question, whose work is divided by the number that `ask` returns.
 QUESTION_LIMITS = {
-    "search": ("nothing", 1900),
-    "long_search": ("nothing", 1000),
-    "every_position": ("nothing", 950),
-    "places": ("nothing", 1100),
-    "locator": ("nothing", 550),
-    "covering": ("locator", 950),
-    "expand_from": ("covering", 600),
+    "search": ("nothing", 1400),
+    "long_search": ("nothing", 690),
+    "every_position": ("nothing", 600),
+    "places": ("nothing", 760),
+    "locator": ("nothing", 310),
+    "covering": ("locator", 570),
+    "expand_from": ("covering", 470),
 }
 
 # The same for each call of `push_run`, in logs with this many long runs.
 RUN_SIZES = [400, 4_000, 40_000]
 RUN_SHAPE_COUNT = 9
 RUN_LIMITS = {
-    "short_runs": ("nothing", 24000),
-    "long_runs": ("nothing", 24000),
+    "short_runs": ("nothing", 5000),
+    "long_runs": ("nothing", 5000),
 }
 
 CALL = r"\((\w+), (\w+), (\d+)\)"
