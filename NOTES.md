@@ -18,14 +18,19 @@
     - A pass whose inner loops are split so deep inside long phrases that rejoining one would write out more than 32 entries.
 
 ## Other rules
-- With a loose equality, the first symbol to arrive stands for later equal ones.
-- A loop that a phrase has split is only put back together when a symbol arrives that differs from the last. So the end of the input may show it split, and a push may remove a phrase that the loop had made.
+- A symbol can be of any type that can be copied, and each distinct one is stored once. With a loose equality, the first symbol to arrive stands for later equal ones.
 - A hash that gives equal symbols different values may miss repeats, but the expansion is still exact.
 - A search takes the equality to be symmetric and transitive, as feeding does. If it isn't, or the hash gives equal symbols different values, a search may miss appearances, but never invents one.
 - A symbol that isn't equal to itself, such as NaN, is taken to equal nothing. Each copy is stored and comes back, in linear time, but is never part of a run or a phrase. To tell, each new symbol is compared with itself once, and so is the symbol of each run.
-- A negative position, or a negative number of symbols to read or skip, is the caller's mistake, and panics.
-- A run that would pass the limit on a summary's size panics before any of its copies is added.
-- A phrase's occurrences count only the places where the grammar uses it, and not every place where its symbols appear.
-- The numbers in `describe` are positions in `phrases()`, counted from 1, and aren't ids.
 - `extend` may hash up to 1,024 symbols before it compares or adds any of them. Each is still hashed once.
-- Taking the first few positions of a search or a phrase doesn't pay for the rest.
+- A run of 0 copies changes nothing. A negative count, position or distance is the caller's mistake, and panics.
+- Feeding past the limit on a summary's size panics. A run does so before any of its copies is added.
+- The first copies of a loop or a run may finish an earlier phrase, which splits it. It's only put back together when a symbol arrives that differs from the last. So the end of the input may show it split, and a push may remove a phrase that the loop had made.
+- A phrase's occurrences and places are only the copies that the grammar uses, and not everywhere that its symbols appear. A search finds them all, including those that overlap.
+- A phrase's id only holds until the next push. The numbers in `describe` are positions in `phrases()`, counted from 1, and aren't ids.
+- A position at or past the end gives nothing, and isn't an error. An empty pattern appears nowhere, and nor does one with a symbol that was never fed.
+- A search never takes more time than in proportion to the input plus the pattern. Counting doesn't visit each appearance, and taking the first few positions doesn't pay for the rest.
+- A locator takes about 16 bytes for each entry, and then a binary search for each level of nesting in a question. The summary itself keeps nothing for questions.
+- A skip takes a step for each entry that it passes. So starting to read again after each push may cost time in proportion to the grammar.
+- Runs need an index, whose memory is in proportion to the grammar. Each run first indexes what has been pushed since the last, and a summary that's never fed a run has no index.
+- A grammar's memory doubles once it has some 67 million entries or its input 2 billion symbols. It's copied at that point, which briefly takes three times the memory.

@@ -508,8 +508,10 @@ test "it agrees with the linked version on a grammar that's large enough to look
   expect_same_answers(words + repetitive_input(1, 3000) + words[..3000])
 }
 
-const source: [u8] = embed "../README.md"
+const readme: [u8] = embed "../README.md"
+const notes: [u8] = embed "../NOTES.md"
+const brief: [u8] = embed "../SPEC.md"
 
 test "it agrees with the linked version on English" {
-  expect_same_answers(source.utf8_lossy().char_list())
+  expect_same_answers(concat([readme, notes, brief]).utf8_lossy().char_list())
 }

@@ -72,7 +72,7 @@ fn main() -> u8 {
     searches_a_long_loop(),
     locates(:random_bytes, 1_000_000, 1_000_000),
     locates(:all_different, 1_000_000, 1_000_000),
-    // These phrases nest 6,000 deep.
+    // These phrases nest about 3,000 deep.
     locates(:growing_prefixes, 20_000_000, 1000),
     searches(:growing_prefixes, 20_000_000),
   ]
