@@ -150,11 +150,7 @@ inline fn Grammar.add_cell(edit self, last: Cell, symbol: Item, hash: u64) {
   proved require @has_no_twin(false, false), not is_phrase(last.item) or @has_no_twin(true, false)
   claim @is_valid(), @cells.size == old @cells.size + 1
 
-  proof {
-    layout.pending_is_valid(@layout)
-    layout.finish(@layout)
-  }
-
+  proof layout.finish(@layout)
   @settle_open_cell(last)
   @open_hash = hash
   @update_hints_for_pair(last, symbol, 1)

@@ -135,7 +135,6 @@ pub fn Grammar.pass_first_use(self, edit range: Range, limit: Int) -> Int? {
     id = @phrase(id).inner
   }
 
-  proof layout.describe_inner_phrase(@layout, id, range.at, range.end)
   range.at = @phrase(id).end
   @phrase(id).size
 }

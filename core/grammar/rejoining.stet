@@ -60,7 +60,6 @@ inline fn Grammar.rejoined(self) -> List<Entry>? {
     layout.describe_cell(@layout, @cells.size - 2)
     layout.describe_cell(@layout, @cells.size - 1)
     layout.spell_one_more(@layout, [before], last)
-    prove @has_cell(@cells.size - 2), @has_cell(@cells.size - 1)
   }
 
   if not is_phrase(before.0) { return none }

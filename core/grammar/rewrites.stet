@@ -39,23 +39,9 @@ inline fn Grammar.add_phrase(edit self, twin: Twin, end: Int, size: Int) {
 
     prove every settled in 0..@cells.size - 1 { @has_cell(settled) }
     prove @has_phrase(id)
-    prove every other in 1..id { @phrases[other].inner.int() == @layout.phrases[other].inner }
-    prove every other in 1..id {
-      stored = @phrases[other].edge.int()
-      stored
-        == if other == twin.right {
-          4 * id + 2
-        } else if other == twin.left {
-          4 * id + 1
-        } else {
-          (old @phrases)[other].edge.int()
-        }
-    }
 
     prove every other in 1..id { @has_phrase(other) } by { prove (old self).has_phrase(other) }
-    prove every settled in 0..@cells.size - 1 { @has_claim(settled) } by {
-      prove (old self).has_claim(settled)
-    }
+    prove every settled in 0..@cells.size - 1 { @has_claim(settled) }
   }
 }
 

@@ -122,7 +122,6 @@ proof fn Grammar.only_the_latest_is_a_twin(self, at: Int) {
   claim @are_neighbors(at) or @has_no_twin(false, false)
 
   layout.twin_is_latest(@layout)
-  prove @layout.cells_at(at) == @layout.cells_at(last)
   prove every other in 2..last {
     twin = @layout.twin_at(other)
     if twin.left == 0 and twin.right == 0 and @layout.repeats(twin) {

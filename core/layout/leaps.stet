@@ -86,8 +86,6 @@ proof fn leap_wants_no_more(layout: Layout, leap: Leap) {
   spec next = layout.after_leap(leap)
 
   claim next.needs_no_more(layout, layout.cells.size - 1)
-
-  prove every at in 1..layout.cells.size - 1 { not next.is_wanted(at) or layout.is_wanted(at) }
 }
 
 proof fn leap_keeps_past(layout: Layout, leap: Leap) {
